@@ -1,0 +1,32 @@
+// An XML document as a tree, with its namespaces resolved.
+import scan { Position }
+
+pub const namespace = "http://www.w3.org/XML/1998/namespace"
+
+// The prefix is only how the file spelled the namespace, so compare names with `matches`.
+pub data Name { namespace: Text = "", prefix: Text = "", local: Text }
+pub data Attribute { name: Name, value: Text }
+pub data Tag { name: Name, attributes: List<Attribute> = [], position: Position }
+pub data Element { tag: Tag, children: List<Content> = [] }
+pub type Content = element(Element) | text(Text)
+
+// Why a file can't be read, and where.
+pub data Invalid { position: Position, message: Text }
+
+pub Name is Shown {
+  fn text(self) -> Text {
+    if @prefix.is_empty() { @local } else { "{@prefix}:{@local}" }
+  }
+}
+
+pub fn place(position: Position) -> Text { "{position.line}:{position.column}" }
+
+pub fn Name.matches(self, uri: Str, local: Str) -> Bool { @local == local and @namespace == uri }
+
+pub fn Tag.get(self, uri: Str, local: Str) -> Str? {
+  from self
+
+  (try @attributes.first_where(attribute => attribute.name.matches(uri, local))).value
+}
+
+pub fn Tag.invalid(self, message: Str) -> Invalid { Invalid { position: @position, message } }
