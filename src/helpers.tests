@@ -5,3 +5,16 @@ import ./seconds { Seconds }
 pub fn ratio(numerator: u64, denominator: u64) -> Seconds {
   Seconds.fraction(Nat.from_u64(numerator), Nat.from_u64(denominator))
 }
+
+// Wraps `content` in a root element, so that it begins at line 2, column 1.
+pub fn ttml(content: Str, attributes: Str = "") -> Text {
+  home = "http://www.w3.org/ns/ttml"
+  "<tt xmlns='{home}' xmlns:ttm='{home}#metadata' xmlns:ttp='{home}#parameter'"
+    + " xmlns:tts='{home}#styling' xmlns:itunes='http://music.apple.com/lyric-ttml-internal'"
+    + " {attributes}>\n{content}</tt>"
+}
+
+// Wraps `lines` in a document with one verse, so that they begin at line 3, column 1.
+pub fn song(lines: Str, attributes: Str = "") -> Text {
+  ttml("<body><div>\n{lines}</div></body>", attributes)
+}

@@ -1,0 +1,208 @@
+// A TTML document as it's written: its times are still relative, but its labels are inherited.
+import big { Nat }
+import scan { Position }
+import unicode
+import ./seconds { Seconds }
+import ./time_text { Rate, Rates }
+import ./xml { Attribute, Element, Tag }
+import ./xml_reader
+
+pub const tt = "http://www.w3.org/ns/ttml"
+pub const ttm = "http://www.w3.org/ns/ttml#metadata"
+pub const ttp = "http://www.w3.org/ns/ttml#parameter"
+pub const tts = "http://www.w3.org/ns/ttml#styling"
+
+// `preamble` is what the root holds apart from the body, which is usually just the head.
+pub data Document { root: Tag, preamble: List<Element>, body: Node }
+
+pub data Node {
+  kind: Kind,
+  position: Position,  // For a text, this is the position of the element that holds it.
+  voice: Voice,
+  timing: Timing = Timing {},
+  attributes: List<Attribute> = [],  // These leave out the ones that `timing` came from.
+  children: List<Node> = [],
+}
+
+// A `text` has something to show, and a `space` doesn't. `other` is metadata or an animation.
+pub type Kind = container(Level) | text(Text) | space(Text) | line_break | other(Element)
+
+pub table Level | element: Str | holds_text: Bool {
+  body          | "body"       | false
+  verse         | "div"        | false
+  line          | "p"          | true
+  span          | "span"       | true
+}
+
+pub data Timing {
+  begin: Seconds? = none,
+  end: Seconds? = none,
+  duration: Seconds? = none,
+  is_sequence: Bool = false,
+}
+
+// `singers` holds sorted ids, and is empty if nothing has a label.
+pub data Voice { singers: List<Text> = [], layer: Layer = :lead }
+
+// An annotation is text that nobody sings, such as a translation.
+pub type Layer = lead | background | annotation
+
+// What an element passes down to its children.
+data Inherited { voice: Voice = Voice {}, keeps_spaces: Bool = false }
+
+pub fn parse(text: Str) -> Document {
+  root = xml_reader.parse(text, tt)
+  if not root.tag.name.matches(tt, "tt") { fail root.tag.invalid("expected TTML's <tt> element") }
+  rates = read_rates(root.tag)
+  inherited = Inherited {}.through(root.tag)
+
+  var preamble = List<Element>(), body: Node? = none
+  for content in root.children {
+    match content {
+      :text(stray) => refuse_text(root.tag, stray)
+      :element(child) if child.tag.name.matches(tt, "body") and body is none =>
+        body = read_container(child, :body, inherited, rates)
+      :element(child) if child.tag.name.matches(tt, "head") or child.tag.name.namespace != tt =>
+        preamble.push(child)
+      :element(child) => fail misplaced(child.tag, root.tag)
+    }
+  }
+
+  empty = Node { kind: :container(:body), position: root.tag.position, voice: Voice {} }
+  Document { root: root.tag, preamble, body: body else empty }
+}
+
+fn read_container(element: Element, level: Level, outer: Inherited, rates: Rates) -> Node {
+  tag = element.tag
+  inherited = outer.through(tag)
+  var children = List<Node>()
+  for content in element.children {
+    match content {
+      :text(text) if level.holds_text => children.push(read_text(text, tag.position, inherited))
+      :text(stray) => refuse_text(tag, stray)
+      :element(child) => children.push(
+        read_child(child, level, inherited, rates) else fail misplaced(child.tag, tag)
+      )
+    }
+  }
+
+  Node {
+    kind: :container(level),
+    position: tag.position,
+    voice: inherited.voice,
+    timing: read_timing(tag, rates),
+    attributes: tag.attributes.filter(attribute => not is_timing(attribute.name)),
+    children,
+  }
+}
+
+// Returns none if the element can't be in this parent.
+fn read_child(element: Element, parent: Level, inherited: Inherited, rates: Rates) -> Node? {
+  name = element.tag.name
+  kind: Kind = match name.local {
+    _ if name.namespace != tt => :other(element)
+    "metadata" | "set" | "animate" => :other(element)
+    "br" if parent.holds_text => :line_break
+    "span" if parent.holds_text => return read_container(element, :span, inherited, rates)
+    "p" if not parent.holds_text => return read_container(element, :line, inherited, rates)
+    "div" if not parent.holds_text => return read_container(element, :verse, inherited, rates)
+    else => return none
+  }
+
+  Node { kind, position: element.tag.position, voice: inherited.voice }
+}
+
+fn misplaced(child: Tag, parent: Tag) -> xml.Invalid {
+  child.invalid("unexpected <{child.name}> in <{parent.name}>")
+}
+
+fn refuse_text(parent: Tag, text: Str) {
+  if not text.is_blank() {
+    fail parent.invalid("<{parent.name}> has text that isn't in a <p>")
+  }
+}
+
+fn read_text(written: Str, position: Position, inherited: Inherited) -> Node {
+  text: Text = if inherited.keeps_spaces { written } else { collapse_spaces(written) }
+  kind: Kind = if unicode.trim(text).is_empty() { :space(text) } else { :text(text) }
+  Node { kind, position, voice: inherited.voice }
+}
+
+fn collapse_spaces(text: Str) -> Text {
+  var collapsed = ""
+  for char in text.chars {
+    if char is not ' ' | '\t' | '\n' | '\r' {
+      collapsed.push_char(char)
+    } else if not collapsed.ends_with(" ") {
+      collapsed.push(' ')
+    }
+  }
+
+  collapsed
+}
+
+// Returns what holds inside the element that has this tag.
+fn Inherited.through(self, tag: Tag) -> Inherited {
+  var singers: List<Text> = (tag.get(ttm, "agent") else "").words().map(id => "{id}").sorted()
+  singers.dedup()
+  if singers.is_empty() { singers = @voice.singers }
+  Inherited {
+    voice: Voice { singers, layer: layer_of(tag, @voice.layer) },
+    keeps_spaces: tag.get(xml.namespace, "space").map(mode => mode == "preserve")
+      else @keeps_spaces,
+  }
+}
+
+pub const background_role = "x-bg"
+
+fn layer_of(tag: Tag, outer: Layer) -> Layer {
+  roles = (tag.get(ttm, "role") else "").words().list()
+  is_annotation = outer is :annotation
+    or roles.any(role => role is "x-translation" | "x-roman")
+    or tag.get(tts, "ruby") is some("text" | "textContainer" | "delimiter")
+  if is_annotation { :annotation } else if roles.has(background_role) { :background } else { outer }
+}
+
+fn is_timing(name: xml.Name) -> Bool {
+  name.namespace.is_empty() and name.local is "begin" | "end" | "dur" | "timeContainer"
+}
+
+fn read_timing(tag: Tag, rates: Rates) -> Timing {
+  order = tag.get("", "timeContainer") else "par"
+  if order is not "par" | "seq" { fail tag.invalid("timeContainer has to be par or seq") }
+  Timing {
+    begin: read_time(tag, "begin", rates),
+    end: read_time(tag, "end", rates),
+    duration: read_time(tag, "dur", rates),
+    is_sequence: order == "seq",
+  }
+}
+
+fn read_time(tag: Tag, name: Str, rates: Rates) -> Seconds? {
+  text = try tag.get("", name)
+  time_text.parse(text.trim(), rates) else fail tag.invalid("{name}=\"{text}\" isn't a valid time")
+}
+
+fn read_rates(root: Tag) -> Rates {
+  if root.get(ttp, "timeBase") is some(base) and base != "media" {
+    fail root.invalid("ttp:timeBase has to be media, so that times count from the song's start")
+  }
+
+  multiplier = root.get(ttp, "frameRateMultiplier") else "1 1"
+  [some(multiplier_top), some(multiplier_bottom)] = multiplier.words().map(parse_rate)
+    else fail root.invalid("ttp:frameRateMultiplier has to be two positive whole numbers")
+  Rates {
+    frame_rate: read_rate(root, "frameRate"),
+    multiplier_top,
+    multiplier_bottom,
+    sub_frame_rate: read_rate(root, "subFrameRate") else Nat.from_u64(1),
+    tick_rate: read_rate(root, "tickRate"),
+  }
+}
+
+fn read_rate(root: Tag, name: Str) -> Rate? {
+  text = try root.get(ttp, name)
+  parse_rate(text.trim()) else fail root.invalid("ttp:{name} has to be a positive whole number")
+}
+
+fn parse_rate(digits: Str) -> Rate? { Rate.of(try Nat.parse_decimal(digits)) }

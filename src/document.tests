@@ -1,0 +1,58 @@
+import ./helpers { ratio, song, ttml }
+
+fn voices(node: Node) -> List<Text> {
+  :text(text) = node.kind else return node.children.flat_map(child => voices(child))
+  ["{text}: {node.voice.singers.join("+")} {node.voice.layer.name}"]
+}
+
+fn first_line(text: Str) -> Node { parse(text).body.children[0].children[0] }
+
+fn refusal(text: Str) -> Text {
+  _ = parse(text) catch e { return "{xml.place(e.position)}: {e.message}" }
+  "accepted"
+}
+
+test "the nearest singer label is inherited" {
+  text = ttml("<body ttm:agent='a'><div><p>1<span ttm:agent='c b c'>2</span>3</p></div></body>")
+  expect voices(parse(text).body) == ["1: a lead", "2: b+c lead", "3: a lead"]
+}
+
+test "background vocals and annotations are inherited too" {
+  text = song(
+    "<p ttm:agent='a'><span ttm:role='lyrics x-bg'><span ttm:agent='b'>1</span>"
+      + "<span ttm:role='x-translation'><span ttm:role='x-bg'>2</span></span></span></p>"
+  )
+  expect voices(parse(text).body) == ["1: b background", "2: a annotation"]
+}
+
+test "times are read at the root's rates" {
+  rates = "ttp:frameRate='24' ttp:frameRateMultiplier='1000 1001' ttp:tickRate='7'"
+  line = first_line(song("<p begin='1f' end='3t' dur='2s' timeContainer='seq'/>", rates))
+  expect line.timing == Timing {
+    begin: ratio(1001, 24_000),
+    end: ratio(3, 7),
+    duration: ratio(2, 1),
+    is_sequence: true,
+  }
+}
+
+test "spaces collapse unless they're preserved" {
+  line = first_line(song("<p>a\n  b <span xml:space='preserve'>c  d</span>\n </p>"))
+  expect line.children.map(child => child.kind) == [:text("a b "), :container(:span), :space(" ")]
+  expect line.children[1].children[0].kind == :text("c  d")
+}
+
+expect refusal("<tt/>") == "accepted"
+
+test "lyrics that would be skipped or mistimed are refused" {
+  expect refusal("<html/>") == "1:1: expected TTML's <tt> element"
+  expect refusal(song("la")) == "2:7: <div> has text that isn't in a <p>"
+  expect refusal(song("<span>la</span>")) == "3:1: unexpected <span> in <div>"
+  expect refusal(song("<p><spam>la</spam></p>")) == "3:4: unexpected <spam> in <p>"
+  expect refusal(ttml("<body/><body/>")) == "2:8: unexpected <body> in <tt>"
+  expect refusal(song("<p end='soon'/>")) == `3:1: end="soon" isn't a valid time`
+  expect refusal(song("<p timeContainer='excl'/>")) == "3:1: timeContainer has to be par or seq"
+  expect refusal(ttml("", "ttp:timeBase='smpte'")).contains("has to be media")
+  expect refusal(ttml("", "ttp:tickRate='0'")).contains("a positive whole number")
+  expect refusal(ttml("", "ttp:frameRateMultiplier='1 0'")).contains("two positive whole numbers")
+}
