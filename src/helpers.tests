@@ -1,5 +1,6 @@
 // Helpers that the tests of several modules share.
 import big { Nat }
+import ./interval { Interval }
 import ./seconds { Seconds }
 
 pub fn ratio(numerator: u64, denominator: u64) -> Seconds {
@@ -17,4 +18,10 @@ pub fn ttml(content: Str, attributes: Str = "") -> Text {
 // Wraps `lines` in a document with one verse, so that they begin at line 3, column 1.
 pub fn song(lines: Str, attributes: Str = "") -> Text {
   ttml("<body><div>\n{lines}</div></body>", attributes)
+}
+
+// Writes an interval in exact seconds, as in 1..5/2, or 1.. if it has no end.
+pub fn brief(interval: Interval?) -> Text {
+  active = interval else return "never"
+  "{active.begin}..{active.end.map(end => end.text()) else ""}"
 }
