@@ -79,5 +79,5 @@ pub fn hull(a: Interval?, b: Interval?) -> Interval? {
   first = a else return b
   second = b else return a
   begin = if second.begin.is_before(first.begin) { second.begin } else { first.begin }
-  Interval { begin, end: later_end(first.end, second.end) }
+  Interval { begin: copy begin, end: later_end(first.end, second.end) }
 }
