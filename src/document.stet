@@ -12,6 +12,11 @@ pub const ttm = "http://www.w3.org/ns/ttml#metadata"
 pub const ttp = "http://www.w3.org/ns/ttml#parameter"
 pub const tts = "http://www.w3.org/ns/ttml#styling"
 
+const apple_namespaces: List<Text> = [
+  "http://music.apple.com/lyric-ttml-internal",
+  "http://itunes.apple.com/lyric-ttml-extensions",
+]
+
 // `preamble` is what the root holds apart from the body, which is usually just the head.
 pub data Document { root: Tag, preamble: List<Element>, body: Node }
 
@@ -70,6 +75,11 @@ pub fn parse(text: Str) -> Document {
 
   empty = Node { kind: :container(:body), position: root.tag.position, voice: Voice {} }
   Document { root: root.tag, preamble, body: body else empty }
+}
+
+// Apple's lyric files look like TTML, but all of their times count from the start of the song.
+pub fn Document.is_apple_dialect(self) -> Bool {
+  apple_namespaces.any(uri => @root.get(uri, "timing") is not none)
 }
 
 fn read_container(element: Element, level: Level, outer: Inherited, rates: Rates) -> Node {

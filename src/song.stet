@@ -1,0 +1,16 @@
+// All that the commands need to know about one file.
+import ./document { Document }
+import ./lyrics { Line }
+import ./timing { Timed, Times }
+
+pub data Song { document: read Document, body: Timed, lines: List<Line> }
+
+// Without `chosen`, the document says what its times count from.
+pub fn Song.new(document: Document, chosen: Times? = none) -> Song {
+  from document
+
+  usual: Times = if document.is_apple_dialect() { :absolute } else { :relative }
+  body = timing.resolve(document.body, chosen else usual)
+  lines = lyrics.flatten(body)
+  Song { document, body, lines }
+}
