@@ -1,8 +1,11 @@
 // The command line. This is the only module that reads or writes anything.
 import cli
 import io
+import printf
+import scan { Position }
 import system
 import ./document
+import ./mistakes
 import ./song { Song }
 import ./timing { Times }
 import ./word_table
@@ -17,6 +20,7 @@ data Options {
 }
 
 type Command =
+  | check(file: cli.FileOrDash)  // report timing mistakes, and exit with 1 if there are any
   | words(file: cli.FileOrDash, WordOptions)  // list every word with its absolute times
 
 data WordOptions {
@@ -26,6 +30,7 @@ data WordOptions {
 Options is cli.Cli { out as "-o --out", times as "--times", command as "COMMAND" }
 WordOptions is cli.Cli
 
+const found_mistakes: u8 = 1
 const bad_input: u8 = 2
 const lost_output: u8 = 3
 
@@ -33,7 +38,7 @@ data Failure { exit_code: u8, message: Text }
 
 fn Command.file(self) -> cli.FileOrDash {
   match self {
-    :words(file, _) => file
+    :check(file) | :words(file, _) => file
   }
 }
 
@@ -53,18 +58,28 @@ fn run(options: Options) -> u8 {
   }
 
   parsed = document.parse(source) catch e {
-    fail Failure {
-      exit_code: bad_input,
-      message: "{file.text()}:{xml.place(e.position)}: {e.message}",
-    }
+    fail Failure { exit_code: bad_input, message: located(file, e.position, e.message) }
   }
 
   resolved = Song(parsed, options.times)
   match options.command {
+    :check(_) => {
+      report = list_mistakes(file, resolved)
+      write(options.out, report.map(line => "{line}\n").join(""))
+      if not report.is_empty() { return found_mistakes }
+    }
     :words(_, chosen) => write(options.out, word_table.write(resolved.lines, chosen.exact))
   }
 
   0
+}
+
+fn located(file: cli.FileOrDash, position: Position, message: Str) -> Text {
+  printf.replace_control_chars("{file.text()}:{xml.place(position)}: {message}")
+}
+
+fn list_mistakes(file: cli.FileOrDash, resolved: Song) -> List<Text> {
+  mistakes.find(resolved).map(mistake => located(file, mistake.position, mistake.message))
 }
 
 fn write(out: cli.File?, text: Str) {

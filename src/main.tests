@@ -47,6 +47,16 @@ test "Apple's files have absolute times, unless --times says otherwise" with sce
   })
 }
 
+const duet_mistake = `duet.ttml:19:60: "ever" in "forever" is cut off by the line at 18:7:`
+  + " timed from 00:14+1/6 to 00:16+1/6, but active from 00:14+1/6 to 00:15.500\n"
+
+test "check exits with 1 only if it finds a mistake" with scenarios {
+  with_tool(() => {
+    expect run_command("check duet.ttml") == CommandResult { exit_code: 1, stdout: duet_mistake }
+    expect run_command("check -", input: helpers.song("<p>la</p>")) == CommandResult {}
+  })
+}
+
 test "input that can't be read exits with 2" with scenarios {
   with_tool(() => {
     expect run_command("words x") == refused(2, "x: no such file or folder")

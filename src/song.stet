@@ -1,9 +1,10 @@
 // All that the commands need to know about one file.
 import ./document { Document }
 import ./lyrics { Line }
+import ./parts { Part }
 import ./timing { Timed, Times }
 
-pub data Song { document: read Document, body: Timed, lines: List<Line> }
+pub data Song { document: read Document, body: Timed, lines: List<Line>, parts: List<Part> }
 
 // Without `chosen`, the document says what its times count from.
 pub fn Song.new(document: Document, chosen: Times? = none) -> Song {
@@ -12,5 +13,6 @@ pub fn Song.new(document: Document, chosen: Times? = none) -> Song {
   usual: Times = if document.is_apple_dialect() { :absolute } else { :relative }
   body = timing.resolve(document.body, chosen else usual)
   lines = lyrics.flatten(body)
-  Song { document, body, lines }
+  sung = parts.split(lines)
+  Song { document, body, lines, parts: sung }
 }

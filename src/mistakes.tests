@@ -1,0 +1,62 @@
+import ./helpers
+
+fn found(lines: [Str]) -> List<Text> {
+  parsed = document.parse(helpers.song(lines.join("\n")))
+  find(Song(parsed)).map(mistake => "{xml.place(mistake.position)}: {mistake.message}")
+}
+
+test "a word that's cut off is reported with its exact times" {
+  expect found(["<p end='1s'>to<span end='31f'>night</span> <span begin='2s'>oh</span></p>"]) == [
+    `3:15: "night" in "tonight" is cut off by the line at 3:1:`
+      + " timed from 00:00.000 to 00:01+1/30, but active from 00:00.000 to 00:01.000",
+    `3:44: "oh" is cut off by the line at 3:1: timed from 00:02.000 on, but never active`,
+  ]
+}
+
+test "a word that ends just as its line does isn't cut off" {
+  third = "<span dur='10f'>la</span>"
+  expect found(["<p dur='1s' timeContainer='seq'>{third.repeat(3)},</p>"]).is_empty()
+}
+
+test "a word that's never active is reported with the reason" {
+  expect found(["<p timeContainer='seq'>a</p>", "<div timeContainer='seq'><p>b</p><p>c</p></div>"])
+    == [
+      `3:1: "a" is never active: its text has no duration`,
+      `4:34: "c" is never active: the line at 4:34 follows something that never ends`,
+    ]
+}
+
+test "one singer can't sing two lines at once" {
+  expect found(["<p ttm:agent='a' begin='1s'>x</p>", "<p ttm:agent='a' end='2s'>y</p>"]) == [
+    "3:1: this line overlaps the line at 4:1 from 00:01.000 to 00:02.000, and both are sung by a",
+  ]
+}
+
+table Label | attributes: Str                 | is_known_lead: Bool {
+  ann       | "ttm:agent='a'"                 | true
+  ben       | "ttm:agent='b'"                 | true
+  both      | "ttm:agent='a b'"               | true
+  backing   | "ttm:agent='a' ttm:role='x-bg'" | false
+  unknown   | ""                              | false
+}
+
+type Second = Int where 1 <= it <= 6
+data Sung { label: Label, begin: Second, length: Second }
+
+test "a line is reported just when it begins during another by the same lead" (lines: List<Sung>) {
+  written =
+    lines.map(line => "<p {line.label.attributes} begin='{line.begin}' dur='{line.length}'>x</p>")
+  parsed = document.parse(helpers.song(written.join("\n")))
+
+  var expected = List<Int>()
+  for i, line in lines {
+    for j, other in lines {
+      is_during = (other.begin, j) < (line.begin, i) and line.begin < other.begin + other.length
+      if is_during and other.label == line.label and line.label.is_known_lead {
+        expected.push_unique(i + 3)
+      }
+    }
+  }
+
+  expect find(Song(parsed)).map(mistake => mistake.position.line) == expected
+}
