@@ -6,6 +6,7 @@ import scan { Position }
 import system
 import ./document
 import ./mistakes
+import ./sheet
 import ./song { Song }
 import ./timing { Times }
 import ./word_table
@@ -22,6 +23,7 @@ data Options {
 type Command =
   | check(file: cli.FileOrDash)  // report timing mistakes, and exit with 1 if there are any
   | words(file: cli.FileOrDash, WordOptions)  // list every word with its absolute times
+  | sheet(file: cli.FileOrDash)  // write a simple timed lyric sheet (LRC)
 
 data WordOptions {
   exact: Bool,  // print times as exact fractions of seconds
@@ -38,7 +40,7 @@ data Failure { exit_code: u8, message: Text }
 
 fn Command.file(self) -> cli.FileOrDash {
   match self {
-    :check(file) | :words(file, _) => file
+    :check(file) | :words(file, _) | :sheet(file) => file
   }
 }
 
@@ -69,6 +71,7 @@ fn run(options: Options) -> u8 {
       if not report.is_empty() { return found_mistakes }
     }
     :words(_, chosen) => write(options.out, word_table.write(resolved.lines, chosen.exact))
+    :sheet(_) => write(options.out, sheet.write(resolved))
   }
 
   0

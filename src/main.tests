@@ -57,6 +57,21 @@ test "check exits with 1 only if it finds a mistake" with scenarios {
   })
 }
 
+const duet_sheet = """
+  [ti:Harbor Lights]
+  [00:10.00]Ann: Stay tonight
+  [00:12.00]Ann (background): (stay)
+  [00:12.50]Ben: Or forever
+  [00:15.50]
+
+  """
+
+test "sheet writes a row for each voice" with scenarios {
+  with_tool(() => {
+    expect run_command("sheet duet.ttml") == CommandResult { stdout: duet_sheet }
+  })
+}
+
 test "input that can't be read exits with 2" with scenarios {
   with_tool(() => {
     expect run_command("words x") == refused(2, "x: no such file or folder")

@@ -90,6 +90,16 @@ pub fn Seconds.rounded(self, precision: Precision) -> Nat {
   division.quotient
 }
 
+// Rounding never swaps two times, so a rounded word stays within its rounded line.
+pub proof fn rounding_keeps_order(a: Seconds, b: Seconds, precision: Precision) {
+  require not precedes(b, a)
+  claim a.rounded(precision).value() <= b.rounded(precision).value()
+}
+
+pub fn Seconds.nearest(self, precision: Precision) -> Seconds {
+  Seconds.fraction(@rounded(precision), Nat.from_u64(precision))
+}
+
 // Whether rounding leaves this time as it is.
 pub fn Seconds.fits(self, precision: Precision) -> Bool {
   @denominator.to_u64() is some(denominator) and precision % denominator == 0

@@ -30,3 +30,16 @@ pub fn Tag.get(self, uri: Str, local: Str) -> Str? {
 }
 
 pub fn Tag.invalid(self, message: Str) -> Invalid { Invalid { position: @position, message } }
+
+pub fn Element.elements(self) -> List<Element> {
+  @children.filter_map(child => if child is :element(element) { element } else { none })
+}
+
+pub fn Element.own_text(self) -> Text {
+  var joined = ""
+  for child in @children {
+    if child is :text(text) { joined.add(text) }
+  }
+
+  joined
+}
