@@ -79,7 +79,17 @@ pub fn parse(text: Str) -> Document {
 
 // Apple's lyric files look like TTML, but all of their times count from the start of the song.
 pub fn Document.is_apple_dialect(self) -> Bool {
-  apple_namespaces.any(uri => @root.get(uri, "timing") is not none)
+  @root.attributes.any(attribute => is_apple_mark(attribute.name))
+}
+
+fn is_apple_mark(name: xml.Name) -> Bool {
+  apple_namespaces.any(uri => name.matches(uri, "timing"))
+}
+
+// Whether this attribute of the root only says how to read the times.
+pub fn is_time_setting(name: xml.Name) -> Bool {
+  settings = ["timeBase", "frameRate", "frameRateMultiplier", "subFrameRate", "tickRate"]
+  is_apple_mark(name) or settings.any(local => name.matches(ttp, local))
 }
 
 fn read_container(element: Element, level: Level, outer: Inherited, rates: Rates) -> Node {

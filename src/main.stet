@@ -5,8 +5,10 @@ import printf
 import scan { Position }
 import system
 import ./document
+import ./losses { Losses }
 import ./mistakes
 import ./sheet
+import ./sheet_losses
 import ./song { Song }
 import ./timing { Times }
 import ./word_table
@@ -71,7 +73,10 @@ fn run(options: Options) -> u8 {
       if not report.is_empty() { return found_mistakes }
     }
     :words(_, chosen) => write(options.out, word_table.write(resolved.lines, chosen.exact))
-    :sheet(_) => write(options.out, sheet.write(resolved))
+    :sheet(_) => {
+      write(options.out, sheet.write(resolved))
+      warn(file, resolved, sheet_losses.find(resolved))
+    }
   }
 
   0
@@ -83,6 +88,11 @@ fn located(file: cli.FileOrDash, position: Position, message: Str) -> Text {
 
 fn list_mistakes(file: cli.FileOrDash, resolved: Song) -> List<Text> {
   mistakes.find(resolved).map(mistake => located(file, mistake.position, mistake.message))
+}
+
+// An export's warnings go to standard error, so that they can't end up in it.
+fn warn(file: cli.FileOrDash, resolved: Song, lost: Losses) {
+  for line in list_mistakes(file, resolved) + lost.report() { io.print_error(line) }
 }
 
 fn write(out: cli.File?, text: Str) {

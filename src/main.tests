@@ -66,9 +66,20 @@ const duet_sheet = """
 
   """
 
-test "sheet writes a row for each voice" with scenarios {
+const duet_sheet_losses = """
+  lost: which voices share a line (at 12:7)
+  lost: the times of words and syllables (at 12:7, 18:7)
+  lost: the end of a row that doesn't stop where the next begins (at 12:7)
+  lost: the grouping of lines into verses (at 11:5)
+  lost: the attribute xml:lang (at 2:1)
+  lost: the list of singers, apart from the names on the rows (at 6:7, 7:7)
+
+  """
+
+test "sheet writes a row for each voice, and lists what's lost" with scenarios {
   with_tool(() => {
-    expect run_command("sheet duet.ttml") == CommandResult { stdout: duet_sheet }
+    expect run_command("sheet duet.ttml")
+      == CommandResult { stdout: duet_sheet, stderr: duet_mistake + duet_sheet_losses }
   })
 }
 

@@ -1,0 +1,55 @@
+// The list of what an export leaves out.
+import scan { Position }
+import ./interval { Interval, hull }
+import ./seconds { Precision }
+import ./timing { Timed }
+import ./xml
+
+const places_shown = 3
+
+// For each thing that's lost, the lines and columns of the elements that had it.
+pub type Losses { places: Map<Text, Set<(Int, Int)>> }
+
+pub fn Losses.new() -> Losses { Losses { places: Map() } }
+
+pub fn Losses.add(edit self, what: Str, position: Position) {
+  @places.get_or_insert(what, Set()).add((position.line, position.column))
+}
+
+// Records that an export rounds this interval, if that changes it.
+pub fn Losses.add_rounding(edit self, active: Interval, precision: Precision, position: Position) {
+  if not active.begin.fits(precision) or (active.end is some(end) and not end.fits(precision)) {
+    @add("exact times, which are rounded to 1/{precision} of a second", position)
+  }
+}
+
+// Records that an export drops this container's own times, unless its words have the same ones.
+pub fn Losses.add_container_times(edit self, timed: Timed) {
+  :container(level) = timed.node.kind else return
+  stated = timed.node.timing
+  if stated.begin is none and stated.end is none and stated.duration is none { return }
+  if timed.node.voice.layer is not :annotation and timed.active != sung_time(timed) {
+    @add("the time that a {level.name} lasts before or after its words", timed.node.position)
+  }
+}
+
+fn sung_time(timed: Timed) -> Interval? {
+  if timed.node.voice.layer is :annotation { return none }
+  if timed.node.kind is :text(_) { return timed.active }
+
+  var covered: Interval? = none
+  for child in timed.children { covered = hull(covered, sung_time(child)) }
+  covered
+}
+
+// Returns a line for each thing that's lost.
+pub fn Losses.report(self) -> List<Text> {
+  @places.map((what, places) => {
+    shown = places.keys()
+      .sorted()
+      .first_items(places_shown)
+      .map(((line, column)) => xml.place(Position { line, column }))
+    rest = if places.size > shown.size { " and {places.size - shown.size} more" } else { "" }
+    "lost: {what} (at {shown.join(", ")}{rest})"
+  })
+}

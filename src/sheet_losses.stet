@@ -1,0 +1,103 @@
+// Works out what a song has that its sheet doesn't.
+import ./document { Document, background_role, ttm }
+import ./losses { Losses }
+import ./lyrics { Line }
+import ./metadata
+import ./parts { Part }
+import ./seconds { Seconds, hundredths }
+import ./sheet
+import ./song { Song }
+import ./timing { Timed }
+import ./xml { Attribute }
+
+pub fn find(song: Song) -> Losses {
+  var lost = Losses()
+  for line in song.lines { check_line(line, edit lost) }
+  for part in song.parts { check_part(part, edit lost) }
+  check_ends(sheet.rows(song.parts), edit lost)
+  check_markup(song.body, edit lost)
+  check_head(song.document, edit lost)
+  lost
+}
+
+fn check_line(line: Line, edit lost: Losses) {
+  var voices = Set<document.Voice>()
+  for word in line.words {
+    if word.active is none {
+      lost.add("the word \"{word.text()}\", which is never active", word.position())
+    } else {
+      voices.add(word.voice())
+    }
+  }
+
+  if voices.size > 1 { lost.add("which voices share a line", line.position) }
+}
+
+fn check_part(part: Part, edit lost: Losses) {
+  for word in part.words {
+    if word.syllables.any(syllable => syllable.active != part.active) {
+      lost.add("the times of words and syllables", part.position)
+    }
+
+    if word.syllables.any(syllable => syllable.voice != part.voice) {
+      lost.add("who sings which syllable of \"{word.text()}\"", word.position())
+    }
+  }
+
+  lost.add_rounding(part.active, hundredths, part.position)
+}
+
+// On a sheet, a row lasts until the next later one begins.
+fn check_ends(rows: [sheet.Row], edit lost: Losses) {
+  var implied_end: Seconds? = none
+  for index, row in reverse rows {
+    if rows.get(index + 1) is some(next) and next.time != row.time { implied_end = next.time }
+    if row.part is some(part) and part.active.end.map(sheet.stamp) != implied_end {
+      lost.add("the end of a row that doesn't stop where the next begins", part.position)
+    }
+  }
+}
+
+fn check_markup(timed: Timed, edit lost: Losses) {
+  node = timed.node
+  match node.kind {
+    :container(:verse) => lost.add("the grouping of lines into verses", node.position)
+    :text(_) if node.voice.layer is :annotation =>
+      lost.add("translations and readings", node.position)
+    :line_break => lost.add("breaks within a line", node.position)
+    :other(element) => lost.add("the element <{element.tag.name}>", node.position)
+    :container(_) | :text(_) | :space(_) => {}
+  }
+
+  lost.add_container_times(timed)
+  for attribute in node.attributes {
+    if not is_in_caption(attribute) { lost.add("the attribute {attribute.name}", node.position) }
+  }
+
+  for child in timed.children { check_markup(child, edit lost) }
+}
+
+fn is_in_caption(attribute: Attribute) -> Bool {
+  attribute.name.matches(ttm, "agent")
+    or (attribute.name.matches(ttm, "role") and attribute.value == background_role)
+}
+
+fn check_head(source: Document, edit lost: Losses) {
+  for attribute in source.root.attributes {
+    if not document.is_time_setting(attribute.name) {
+      lost.add("the attribute {attribute.name}", source.root.position)
+    }
+  }
+
+  var has_title = false
+  for item in metadata.items(source) {
+    tag = item.tag
+    if tag.name.matches(ttm, "title") and not has_title {
+      has_title = true
+    } else if tag.name.matches(ttm, "agent") {
+      lost.add("the list of singers, apart from the names on the rows", tag.position)
+    } else {
+      lost.add("the element <{tag.name}>", tag.position)
+    }
+  }
+}

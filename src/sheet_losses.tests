@@ -1,0 +1,57 @@
+import ./helpers { ttml }
+
+fn lost_from(source: Str) -> List<Text> {
+  parsed = document.parse(source)
+  find(Song(parsed)).report().map(line => "{line.trim_prefix("lost: ")}")
+}
+
+// The lines begin at line 3, and aren't in a verse.
+fn lost(lines: [Str]) -> List<Text> { lost_from(ttml("<body>\n{lines.join("\n")}</body>")) }
+
+test "plain timed lines lose nothing" {
+  expect lost([
+    "<p begin='1' end='2' ttm:agent='a'>one two</p>",
+    "<p begin='1' end='2' ttm:role='x-bg'>ooh</p>",
+    "<p begin='3.25'>three</p>",
+  ]).is_empty()
+}
+
+test "lost words and voices are listed" {
+  expect lost(["<p end='1'>a <span begin='1'>b</span></p>"])
+    == [`the word "b", which is never active (at 3:14)`]
+  expect lost(["<p>a <span ttm:role='x-bg'>b</span></p>"]) == ["which voices share a line (at 3:1)"]
+  expect lost(["<p ttm:agent='a'>u<span ttm:agent='b'>s</span></p>"])
+    == [`who sings which syllable of "us" (at 3:1)`]
+}
+
+test "lost times are listed" {
+  expect lost(["<p>a<span begin='1'>b</span></p>"]) == ["the times of words and syllables (at 3:1)"]
+  expect lost(["<p {each("begin", "end")}='1.005'>a</p>"])
+    == ["exact times, which are rounded to 1/100 of a second (at 3:1)"]
+  expect lost(["<p end='2'><span end='1'>a</span></p>", "<p dur='9'/>"])
+    == ["the time that a line lasts before or after its words (at 3:1, 4:1)"]
+  expect lost(["<p end='3'>a</p>", "<p begin='1' end='4'>b</p>"])
+    == ["the end of a row that doesn't stop where the next begins (at 3:1)"]
+}
+
+test "lost markup is listed" {
+  head = "<head><ttm:title>a</ttm:title>\n<ttm:title>b</ttm:title>\n<styling/></head>"
+  line = "<p style='s'>a\n<br/>\n<set/>\n<span ttm:role='x-roman'>b</span></p>"
+  source = ttml("{head}<body>\n<div>\n{line}</div></body>", "xml:lang='en' ttp:frameRate='25'")
+  expect lost_from(source) == [
+    "the grouping of lines into verses (at 5:1)",
+    "the attribute style (at 6:1)",
+    "breaks within a line (at 7:1)",
+    "the element <set> (at 8:1)",
+    "the attribute ttm:role (at 9:1)",
+    "translations and readings (at 9:1)",
+    "the attribute xml:lang (at 1:1)",
+    "the element <ttm:title> (at 3:1)",
+    "the element <styling> (at 4:1)",
+  ]
+}
+
+test "a common loss is counted" {
+  expect lost(["<p>{"<br/>".repeat(5)}</p>"])
+    == ["breaks within a line (at 3:4, 3:9, 3:14 and 2 more)"]
+}
