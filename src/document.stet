@@ -25,6 +25,7 @@ pub data Node {
   position: Position,  // For a text, this is the position of the element that holds it.
   voice: Voice,
   timing: Timing = Timing {},
+  keeps_spaces: Bool = false,
   attributes: List<Attribute> = [],  // These leave out the ones that `timing` came from.
   children: List<Node> = [],
 }
@@ -111,6 +112,7 @@ fn read_container(element: Element, level: Level, outer: Inherited, rates: Rates
     position: tag.position,
     voice: inherited.voice,
     timing: read_timing(tag, rates),
+    keeps_spaces: inherited.keeps_spaces,
     attributes: tag.attributes.filter(attribute => not is_timing(attribute.name)),
     children,
   }
@@ -122,6 +124,8 @@ fn read_child(element: Element, parent: Level, inherited: Inherited, rates: Rate
   kind: Kind = match name.local {
     _ if name.namespace != tt => :other(element)
     "metadata" | "set" | "animate" => :other(element)
+    "br" if not is_plain_break(element) =>
+      fail element.tag.invalid("<br> can't have times or content")
     "br" if parent.holds_text => :line_break
     "span" if parent.holds_text => return read_container(element, :span, inherited, rates)
     "p" if not parent.holds_text => return read_container(element, :line, inherited, rates)
@@ -129,7 +133,13 @@ fn read_child(element: Element, parent: Level, inherited: Inherited, rates: Rate
     else => return none
   }
 
-  Node { kind, position: element.tag.position, voice: inherited.voice }
+  attributes: List<Attribute> = if kind is :line_break { element.tag.attributes } else { [] }
+  Node { kind, position: element.tag.position, voice: inherited.voice, attributes }
+}
+
+fn is_plain_break(element: Element) -> Bool {
+  element.children.all(child => child is :text(text) and text.is_blank())
+    and not element.tag.attributes.any(attribute => is_timing(attribute.name))
 }
 
 fn misplaced(child: Tag, parent: Tag) -> xml.Invalid {

@@ -49,6 +49,7 @@ test "lyrics that would be skipped or mistimed are refused" {
   expect refusal(song("la")) == "2:7: <div> has text that isn't in a <p>"
   expect refusal(song("<span>la</span>")) == "3:1: unexpected <span> in <div>"
   expect refusal(song("<p><spam>la</spam></p>")) == "3:4: unexpected <spam> in <p>"
+  expect refusal(song("<p><br>la</br></p>")) == "3:4: <br> can't have times or content"
   expect refusal(ttml("<body/><body/>")) == "2:8: unexpected <body> in <tt>"
   expect refusal(song("<p end='soon'/>")) == `3:1: end="soon" isn't a valid time`
   expect refusal(song("<p timeContainer='excl'/>")) == "3:1: timeContainer has to be par or seq"

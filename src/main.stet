@@ -7,6 +7,7 @@ import system
 import ./document
 import ./losses { Losses }
 import ./mistakes
+import ./normalize
 import ./sheet
 import ./sheet_losses
 import ./song { Song }
@@ -26,6 +27,7 @@ type Command =
   | check(file: cli.FileOrDash)  // report timing mistakes, and exit with 1 if there are any
   | words(file: cli.FileOrDash, WordOptions)  // list every word with its absolute times
   | sheet(file: cli.FileOrDash)  // write a simple timed lyric sheet (LRC)
+  | ttml(file: cli.FileOrDash)  // write normalized TTML
 
 data WordOptions {
   exact: Bool,  // print times as exact fractions of seconds
@@ -42,7 +44,7 @@ data Failure { exit_code: u8, message: Text }
 
 fn Command.file(self) -> cli.FileOrDash {
   match self {
-    :check(file) | :words(file, _) | :sheet(file) => file
+    :check(file) | :words(file, _) | :sheet(file) | :ttml(file) => file
   }
 }
 
@@ -76,6 +78,11 @@ fn run(options: Options) -> u8 {
     :sheet(_) => {
       write(options.out, sheet.write(resolved))
       warn(file, resolved, sheet_losses.find(resolved))
+    }
+    :ttml(_) => {
+      normalized = normalize.write(resolved)
+      write(options.out, normalized.text)
+      warn(file, resolved, normalized.lost)
     }
   }
 

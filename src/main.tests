@@ -83,6 +83,19 @@ test "sheet writes a row for each voice, and lists what's lost" with scenarios {
   })
 }
 
+test "ttml writes the same words at the same times, with nothing left to cut off" with scenarios {
+  with_tool(() => {
+    lost = "lost: exact times, which are rounded to 1/1000 of a second"
+      + " (at 14:38, 14:63, 19:9 and 2 more)\n"
+    expect run_command("ttml duet.ttml -o flat.ttml")
+      == CommandResult { stderr: duet_mistake + lost }
+    expect run_command("check flat.ttml") == CommandResult {}
+    expect run_command("sheet flat.ttml").stdout == duet_sheet
+    expect run_command("words flat.ttml").stdout
+      == run_command("words duet.ttml").stdout.replace("cut", "whole")
+  })
+}
+
 test "input that can't be read exits with 2" with scenarios {
   with_tool(() => {
     expect run_command("words x") == refused(2, "x: no such file or folder")

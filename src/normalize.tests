@@ -1,0 +1,53 @@
+import ./helpers
+
+fn normalized(source: Str) -> Normalized {
+  parsed = document.parse(source)
+  write(Song(parsed))
+}
+
+// Normalizes a song of one line, and returns that line. Its times are cut to their seconds.
+fn line(source: Str, attributes: Str = "") -> Text {
+  text = normalized(helpers.song(source, attributes)).text
+  text.lines()[4].trim().replace("00:00:0", "").replace(".000", "").replace("\"", "'")
+}
+
+fn lost(source: Str) -> List<Text> { normalized(helpers.song(source)).lost.report() }
+
+test "a line of plain text keeps its own times" {
+  expect line("<p begin='1s' dur='2s' xml:id='l1'>a &amp;\n b<br/>c</p>")
+    == "<p begin='1' end='3' xml:id='l1'>a &amp; b<br/>c</p>"
+}
+
+test "only the span around a text is timed, and syllables still touch" {
+  expect line(
+    "<p begin='1s' end='4s'> <span begin='1s'>a<span end='9s'>b</span> </span> <br/>c</p>"
+  )
+    == "<p><span begin='2' end='4'>a</span><span begin='2' end='4'>b</span> "
+      + "<span begin='1' end='4'><br/></span><span begin='1' end='4'>c</span></p>"
+}
+
+test "in Apple's dialect a line keeps its times" {
+  source = "<p begin='1' end='4'><span begin='2' end='3'>a</span></p>"
+  expect line(source, "itunes:timing='Word'") == source
+}
+
+test "a syllable that's never active stays in its word, with no duration" {
+  expect line("<p end='1s'><span>for</span><span begin='2s'>ever</span></p>")
+    == "<p><span begin='0' end='1'>for</span><span begin='1' end='1'>ever</span></p>"
+}
+
+test "preserved spaces and metadata are kept" {
+  expect line("<p xml:space='preserve'> <span>a  b</span><metadata>c</metadata></p>")
+    == "<p xml:space='preserve'> <span begin='0'>a  b</span><metadata>c</metadata></p>"
+}
+
+test "what's lost is listed" {
+  expect lost("<p begin='1s' end='2s'><span end='1s'>a</span></p>").is_empty()
+  expect lost("<p end='2s'><span end='1s'>a</span></p>")
+    == ["lost: the time that a line lasts before or after its words (at 3:1)"]
+  expect lost("<p animate='x'>a<set begin='1s'/></p>") == ["lost: animations (at 3:1, 3:17)"]
+  expect lost("<p end='0.4ms'>a</p>") == [
+    "lost: exact times, which are rounded to 1/1000 of a second (at 3:1)",
+    "lost: a duration so short that it rounds to nothing (at 3:1)",
+  ]
+}
