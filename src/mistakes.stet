@@ -8,6 +8,8 @@ import ./song { Song }
 import ./timing { Fault, Site }
 import ./xml
 
+const quoted_bytes = 60
+
 pub data Mistake { position: Position, message: Text }
 
 // Returns the mistakes in the order of the source.
@@ -15,9 +17,9 @@ pub fn find(song: Song) -> List<Mistake> {
   var mistakes = List<Mistake>()
   for line in song.lines {
     for word in line.words {
+      context = if word.syllables.size > 1 { " in \"{abridged(word.text())}\"" } else { "" }
       for syllable in lyrics.sounded(word.syllables) {
         fault = syllable.fault else continue
-        context = if word.syllables.size > 1 { " in \"{word.text()}\"" } else { "" }
         message = "\"{syllable.text}\"{context} {describe_fault(syllable, fault)}"
         mistakes.push(Mistake { position: syllable.position, message })
       }
@@ -27,6 +29,11 @@ pub fn find(song: Song) -> List<Mistake> {
   for clash in clashes(song.parts) { mistakes.push(describe_clash(clash)) }
   mistakes.sort_by(mistake => (mistake.position.line, mistake.position.column))
   mistakes
+}
+
+// In a script that has no spaces, a word is a whole line.
+fn abridged(word: Str) -> Text {
+  if word.size <= quoted_bytes { word } else { "{word.first_bytes(quoted_bytes)}…" }
 }
 
 fn describe_fault(syllable: Syllable, fault: Fault) -> Text {

@@ -1,0 +1,30 @@
+#!/bin/sh
+# Runs each command of the built program, $PROGRAM, on files far larger and deeper than any song.
+set -eu
+
+# Prints a text this many times, with no line breaks.
+repeat() { awk -v count="$1" -v text="$2" 'BEGIN { while (count-- > 0) printf "%s", text }'; }
+
+# This has 30,000 lines of three frames each, at 29.97 frames a second, which is exactly 3,003 s.
+{
+  printf '<tt xmlns:p="http://www.w3.org/ns/ttml#parameter" p:frameRateMultiplier="1000 1001"'
+  printf ' xmlns:m="http://www.w3.org/ns/ttml#metadata"><body timeContainer="seq" m:agent="v1">'
+  repeat 30000 '<p timeContainer="seq"><span dur="1f">oh </span><span dur="1f">to</span><span dur="1f">day</span></p>'
+  printf '</body></tt>'
+} > long.ttml
+"$PROGRAM" check long.ttml
+[ "$("$PROGRAM" words long.ttml --exact | tail -n 1 | cut -f 3)" = 3003 ]
+[ "$("$PROGRAM" sheet long.ttml 2> err | tail -n 1)" = '[50:03.00]' ]
+[ "$("$PROGRAM" ttml long.ttml 2> err | grep -c '<p ')" = 30000 ]
+
+# This is nested as deeply as the reader allows.
+echo "<tt><body><p>$(repeat 253 '<span begin="1s" style="s">')la$(repeat 253 '</span>')</p></body></tt>" > deep.ttml
+"$PROGRAM" check deep.ttml
+"$PROGRAM" ttml deep.ttml -o flat.ttml 2> err
+[ "$("$PROGRAM" sheet flat.ttml 2> err)" = '[04:13.00]la' ]
+
+# This is one word of 5,000 syllables, all cut off. The report mustn't repeat the word for each.
+echo "<tt><body><p end='1s'>$(repeat 5000 '<span end="2s">la</span>')</p></body></tt>" > word.ttml
+"$PROGRAM" check word.ttml > report || [ $? = 1 ]
+[ "$(wc -l < report)" -eq 5000 ]
+[ "$(wc -c < report)" -lt 2000000 ]
