@@ -26,8 +26,7 @@ pub fn Losses.add_rounding(edit self, active: Interval, precision: Precision, po
 // Records that an export drops this container's own times, unless its words have the same ones.
 pub fn Losses.add_container_times(edit self, timed: Timed) {
   :container(level) = timed.node.kind else return
-  stated = timed.node.timing
-  if stated.begin is none and stated.end is none and stated.duration is none { return }
+  if not timed.node.timing.has_times() { return }
   if timed.node.voice.layer is not :annotation and timed.active != sung_time(timed) {
     @add("the time that a {level.name} lasts before or after its words", timed.node.position)
   }

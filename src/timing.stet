@@ -19,6 +19,8 @@ pub type Timed {
 }
   // Nothing is active outside its parent's interval.
   claim every child in @children { is_within(child.active, @active) }
+
+  // Whatever loses any time has a fault, and nothing else does.
   claim (@fault is none) == is_whole(@wanted, @active)
 
 spec fn is_whole(wanted: Interval?, active: Interval?) -> Bool {
@@ -109,9 +111,26 @@ fn resolve_node(node: Node, edit slot: Slot, parent: Parent) -> Timed {
   slot.advance(end)
 
   own = clip(node, child_slot.start, end, parent)
+  is_wrapper =
+    node.kind is :container(_) and not node.timing.has_times() and not slot.is_in_sequence
+  holder = if is_wrapper { own.blaming(parent) } else { own }
   var children = List<Timed>()
-  for child in node.children { children.push(resolve_node(child, edit child_slot, own)) }
+  for child in node.children { children.push(resolve_node(child, edit child_slot, holder)) }
   Timed { node, wanted: own.wanted, active: own.active, fault: own.fault, children }
+}
+
+// A wrapper with no times, as around a background vocal, only begins when it does because `outer`
+// does. So it's `outer` that cuts off a word that's timed before them both.
+fn Parent.blaming(self, outer: Parent) -> Parent {
+  fault: Fault? = if @wanted is not none {
+    @fault
+  } else if outer.wanted is none {
+    outer.fault
+  } else {
+    Fault { cause: :cuts_off, site: outer.site }
+  }
+
+  Parent { ..self, site: outer.site, fault }
 }
 
 // Confines a node to its parent, and works out who's to blame if that costs it any time.

@@ -85,3 +85,11 @@ test "absolute times count from the song's start, and are cut off at both ends" 
     `)
   expect resolved(source, :absolute) == "a 10..11, line cuts_off; b 12..13; c 13..14, line cuts_off"
 }
+
+test "a wrapper with no times isn't blamed for a word that's timed before its line" {
+  source = song(`
+    <p begin="10" end="14"><span><span begin="9" end="11">a</span></span>
+    <span><span begin="7" end="8">b</span></span></p>
+    `)
+  expect resolved(source, :absolute) == "a 10..11, line cuts_off; b never, line cuts_off"
+}
