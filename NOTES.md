@@ -12,3 +12,27 @@
 4. Different singers, and lead and background vocals, never share a row of the sheet.
 5. Overlapping lines from different singers are never reported as a timing mistake.
 6. Nothing is lost silently: every word that's cut off is reported, and an export lists what it leaves out.
+
+## Other rules
+### Reading
+- A file has to be UTF-8, on the media time base, with no DOCTYPE declarations, at most 256 elements deep, and with at most 5,000 digits in a row in a time.
+- Text outside a `<p>`, an unknown or misplaced TTML element, and a malformed time are refused. An element with no namespace counts as TTML's, and one in another namespace holds no lyrics.
+- `1:02.5` and `62.5` are accepted as times. The times of regions and animations don't affect words.
+- The nearest `ttm:agent` replaces those around it, and may name several singers.
+- Text with the role `x-translation` or `x-roman`, and ruby readings, aren't words, and aren't checked.
+
+### Timing
+- With both `end` and `dur`, the earlier wins. An end before the begin means no duration, and its words are reported as never active.
+- Text with no end lasts as long as its container, and that doesn't count as being cut off. Directly in a sequence it has no duration.
+- Any Unicode space, or a `<br/>`, ends a word. A word lasts from its earliest active syllable to its latest.
+- Punctuation in a run of its own that touches a word is part of it, but doesn't affect its time and isn't checked.
+
+### Output
+- `words` rounds to milliseconds unless it's given `--exact`. It prints `-` for no singer, no end, or no time at all. A word's state is `whole`, `cut` or `never`.
+- The sheet rounds to hundredths. A row begins with its earliest word, rows are in order of time, and a blank row marks where everyone stops singing.
+- The sheet prints a word whole if any of it is active, and otherwise leaves it out and lists it.
+- Normalized TTML rounds to milliseconds, and keeps the head, the other attributes and the metadata, but no animations.
+- In normalized TTML only the element directly around a text has times, since a container's begin would shift them. In Apple's files containers keep theirs too. Text that's never active is kept, with no duration.
+- A tie rounds to the later time. Messages are never rounded.
+- Each kind of loss is listed once, with its first three places and a count of the rest. An export exits with 0 whatever it lists.
+- `--out` is written whole or not at all, and can't be the input file.
