@@ -9,7 +9,7 @@
 1. A word is never active outside its parent's interval.
 2. Times stay exact until export, which rounds each one once, to the nearest.
 3. Syllables that touch in the source remain one word.
-4. Different singers, and lead and background vocals, never share a row of the sheet.
+4. Each row of the sheet is in one voice: all of its words have the same singers, and are all lead or all background.
 5. Overlapping lines from different singers are never reported as a timing mistake.
 6. Nothing is lost silently: every word that's cut off is reported, and an export lists what it leaves out.
 
