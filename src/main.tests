@@ -118,3 +118,86 @@ test "--out saves the output, but never over the input" with scenarios {
 test "whatever fails, --out is written whole or not at all" with scenarios {
   with_tool(() => check_all_or_nothing("words duet.ttml -o words.tsv"))
 }
+
+// Runs a command on a song with this body, which begins at line 3.
+fn run_on(command: Str, body: [Str]) -> CommandResult {
+  run_command("{command} -", input: helpers.ttml("<body>\n{body.join("\n")}\n</body>"))
+}
+
+test "a comma doesn't keep a line open" with scenarios {
+  with_tool(() => {
+    expect run_on("sheet", [
+      "<div timeContainer='seq'>",
+      "<p><span dur='1s'>Hello</span>, <span begin='1s' dur='1s'>you</span></p>",
+      "<p dur='2s'>next</p>",
+      "</div>",
+    ]).stdout == "[00:00.00]Hello, you\n[00:02.00]next\n[00:04.00]\n"
+  })
+}
+
+test "a comma doesn't give a word to the line's singer" with scenarios {
+  line = "<p begin='1s' end='5s' ttm:agent='v1'><span end='1s'>Hello</span>"
+    + " <span begin='1s' end='2s' ttm:agent='v2'>there</span>,"
+    + " <span begin='2s' end='3s' ttm:agent='v2'>you</span></p>"
+  with_tool(() => {
+    expect run_on("sheet", [line]).stdout
+      == "[00:01.00]v1: Hello\n[00:02.00]v2: there, you\n[00:04.00]\n"
+  })
+}
+
+test "brackets go with the background vocal that they touch" with scenarios {
+  first = "<p begin='1s' end='9s' ttm:agent='v1'><span begin='1s' end='2s'>stay</span>"
+    + " (<span ttm:role='x-bg' begin='2s' end='3s'>oh</span>)</p>"
+  second = "<p begin='5s' end='8s' ttm:agent='v1'>next</p>"
+  with_tool(() => {
+    expect run_on("check", [first, second]) == CommandResult {}
+    expect run_on("sheet", [first, second]).stdout
+      == "[00:02.00]v1: stay\n[00:03.00]v1 (background): (oh)\n[00:04.00]\n"
+        + "[00:05.00]v1: next\n[00:08.00]\n"
+  })
+}
+
+test "a spaced mark has its own row, with its syllable's times" with scenarios {
+  line = "<p begin='1s' end='9s'>« <span begin='2s' end='3s'>Pour</span>"
+    + "<span begin='3s' end='4s'>quoi</span> ? »</p>"
+  with_tool(() => {
+    expect run_on("words", [line]) == word_rows([
+      "1 3.000 4.000 - lead whole «",
+      "1 3.000 5.000 - lead whole Pourquoi",
+      "1 4.000 5.000 - lead whole ?",
+      "1 4.000 5.000 - lead whole »",
+    ])
+  })
+}
+
+test "a dash in a sequence stays on the sheet" with scenarios {
+  line =
+    "<p begin='1s' timeContainer='seq'><span dur='1s'>Wait</span> — <span dur='1s'>go</span></p>"
+  with_tool(() => {
+    expect run_on("sheet", [line]).stdout == "[00:01.00]Wait — go\n[00:03.00]\n"
+  })
+}
+
+test "a spaced mark isn't reported when its word is cut off" with scenarios {
+  line = "<p end='5s'><span begin='1s' end='3s'>Stop</span> !</p>"
+  report = `-:4:13: "Stop" is cut off by the verse at 3:1:`
+    + " timed from 00:01.000 to 00:03.000, but active from 00:01.000 to 00:02.000\n"
+  with_tool(() => {
+    expect run_on("check", ["<div end='2s'>", line, "</div>"])
+      == CommandResult { exit_code: 1, stdout: report }
+  })
+}
+
+test "a span or a line that holds only marks has its own times" with scenarios {
+  line = "<p end='9s'><span end='1s'>stay</span>"
+    + "<span ttm:role='x-bg'>(<span begin='1s' end='2s'>oh</span>)</span>"
+    + " <span begin='3s' end='10s'>♪</span></p>"
+  with_tool(() => {
+    expect run_on("words", [line, "<p begin='10s' end='12s'>…</p>"]) == word_rows([
+      "1 0.000 1.000 - lead whole stay",
+      "1 1.000 2.000 - background whole (oh)",
+      "1 3.000 9.000 - lead cut ♪",
+      "2 10.000 12.000 - lead whole …",
+    ])
+  })
+}
