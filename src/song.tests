@@ -18,8 +18,9 @@ data Group {
   is_background: Bool,
 }
 
-// A syllable is a span with one letter in it, and `letter` is a letter with no span.
-type Item = letter | space | syllable(Group) | span(Group, List<Item>)
+// A syllable is a span with one letter in it, and a note is one with a ♪. `letter` and `comma` have
+// no span.
+type Item = letter | comma | space | syllable(Group) | note(Group) | span(Group, List<Item>)
 data Paragraph { group: Group, items: List<Item> }
 data Verse { group: Group, paragraphs: List<Paragraph> }
 
@@ -34,20 +35,29 @@ fn Group.around(self, name: Str, content: Str) -> Text {
   "{tag}>{content}</{name}>"
 }
 
+fn has_letter(items: [Item]) -> Bool {
+  items.any(
+    item => item is :letter | :syllable(_) or (item is :span(_, inner) and has_letter(inner))
+  )
+}
+
 // The empty spans take no time. They stop letters from merging, and a span from being plain text.
-fn markup(items: [Item]) -> Text {
+fn markup(items: [Item], loose_comma: Str) -> Text {
   items
     .map(item => match item {
       :letter => "x<span/>"
+      :comma => "{if has_letter(items) { loose_comma } else { "," }}<span/>"
       :space => " "
       :syllable(group) => group.around("span", "x")
-      :span(group, inner) => group.around("span", markup(inner))
+      :note(group) => group.around("span", "♪")
+      :span(group, inner) => group.around("span", markup(inner, loose_comma))
     })
     .join("")
 }
 
-fn Verse.source(self, root_attributes: Str) -> Text {
-  lines = @paragraphs.map(paragraph => paragraph.group.around("p", markup(paragraph.items)))
+fn Verse.source(self, root_attributes: Str, loose_comma: Str = ",") -> Text {
+  lines =
+    @paragraphs.map(paragraph => paragraph.group.around("p", markup(paragraph.items, loose_comma)))
   ttml("<body>{@group.around("div", lines.join("\n"))}</body>", root_attributes)
 }
 
@@ -55,14 +65,15 @@ fn Verse.source(self, root_attributes: Str) -> Text {
 const forever_ticks = 1_000_000
 
 // How long after its slot starts an item ends.
-fn reach(item: Item, is_in_sequence: Bool) -> Int {
+fn reach(item: Item, is_in_sequence: Bool, siblings: [Item]) -> Int {
   text_length = if is_in_sequence { 0 } else { forever_ticks }
   match item {
     :space => 0
-    :letter => text_length
-    :syllable(group) => group.reach(text_length)
+    :comma if has_letter(siblings) => 0
+    :letter | :comma => text_length
+    :syllable(group) | :note(group) => group.reach(text_length)
     :span(group, inner) => {
-      reaches = inner.map(child => reach(child, group.is_sequence))
+      reaches = inner.map(child => reach(child, group.is_sequence, inner))
       group.reach(if group.is_sequence { reaches.sum() } else { reaches.max() else 0 })
     }
   }
@@ -80,30 +91,61 @@ fn Group.reach(self, natural_length: Int) -> Int {
 
 // `limit` is the earliest end of any container around it, and `end` is that of the nearest one
 // that has an end.
-data Letter { begin: Int, end: Int, limit: Int, singer: Singer?, is_background: Bool }
+data Letter {
+  begin: Int,
+  end: Int,
+  limit: Int,
+  singer: Singer?,
+  is_background: Bool,
+  text: Text = "x",
+  is_loose: Bool = false,
+}
 
 // Lists an item's letters, with none for each space. `outer.begin` is where its slot starts.
-fn letters(item: Item, is_in_sequence: Bool, outer: Letter) -> List<Letter?> {
-  end = outer.begin + reach(item, is_in_sequence)
+fn letters(item: Item, is_in_sequence: Bool, siblings: [Item], outer: Letter) -> List<Letter?> {
+  end = outer.begin + reach(item, is_in_sequence, siblings)
   var own = Letter { ..outer, limit: min(outer.limit, end) }
   if end < forever_ticks { own.end = end }
   (group, inner) = match item {
     :space => return [none]
     :letter => return [own]
+    :comma => return [Letter { ..own, text: ",", is_loose: has_letter(siblings) }]
     :span(group, inner) => (group, inner)
-    :syllable(group) => (group, List.filled(1, Item.letter))
+    :syllable(group) | :note(group) => (group, List.filled(1, Item.letter))
   }
 
+  if item is :note(_) { own.text = "♪" }
   own.begin += group.begin else 0
   own.singer = group.singer else outer.singer
   own.is_background = group.is_background or outer.is_background
-  var found = List<Letter?>()
+  var found = List<Letter?>(), loose = List<Int>()
   for child in inner {
-    found.append(letters(child, group.is_sequence, own))
-    if group.is_sequence { own.begin += reach(child, true) }
+    if child is :comma and has_letter(inner) { loose.push(found.size) }
+    found.append(letters(child, group.is_sequence, inner, own))
+    if group.is_sequence { own.begin += reach(child, true, inner) }
+  }
+
+  for at in loose {
+    owner = owner_between(found[..at].reversed(), found[at + 1..])
+    found[at] = Letter { ..owner, text: ",", is_loose: true }
   }
 
   found
+}
+
+// Each side lists what a loose comma's element holds, going away from the comma.
+fn owner_between(before: [Letter?], after: [Letter?]) -> Letter {
+  touching = [touched(before), touched(after)].filter_map(letter => letter)
+  sung = (before + after).filter_map(letter => letter).filter(letter => letter.text == "x")
+  (touching.filter(letter => letter.text == "x") + touching + sung)[0]
+}
+
+fn touched(side: [Letter?]) -> Letter? {
+  for next in side {
+    if next?.is_loose != true { return next }
+  }
+
+  none
 }
 
 fn Verse.words(self) -> List<List<Letter>> {
@@ -121,7 +163,7 @@ fn Verse.words(self) -> List<List<Letter>> {
   }
 
   var words = List<List<Letter>>()
-  for run in letters(:span(@group, lines), false, whole)
+  for run in letters(:span(@group, lines), false, [], whole)
       .chunks_by(letter => letter?.is_background) {
     if run[0] is not none { words.push(run.filter_map(letter => letter)) }
   }
@@ -131,22 +173,38 @@ fn Verse.words(self) -> List<List<Letter>> {
 
 fn Letter.is_whole(self) -> Bool { @begin < @limit and @limit == @end }
 
+// A word has the times of its letters, or else of its timed marks, or else of its loose ones.
+fn timekeepers(word: [Letter]) -> List<Letter> {
+  if word.any(letter => letter.text == "x") { return word.filter(letter => letter.text == "x") }
+  without_loose(word)
+}
+
+fn without_loose(word: [Letter]) -> List<Letter> {
+  word.filter(letter => not letter.is_loose or word.all(other => other.is_loose))
+}
+
+fn singers_of(word: [Letter]) -> List<Singer> {
+  Singer.all.filter(singer => without_loose(word).any(letter => letter.singer == singer))
+}
+
+fn spelling(word: [Letter]) -> Text { word.map(letter => letter.text).join("") }
+
 fn expected_row(word: [Letter]) -> Text {
-  heard = word.filter(letter => letter.begin < letter.limit)
+  heard = timekeepers(word).filter(letter => letter.begin < letter.limit)
   begin = heard.map(letter => letter.begin).min() else forever_ticks
   end = heard.map(letter => letter.limit).max() else forever_ticks
-  singers = Singer.all.filter(singer => word.any(letter => letter.singer == singer))
+  singers = singers_of(word)
   names = if singers.is_empty() { "-" } else { singers.map(singer => singer.name).join(" ") }
   layer = if word[0].is_background { "background" } else { "lead" }
   state = if heard.is_empty() {
     "never"
-  } else if word.all(letter => letter.is_whole()) {
+  } else if timekeepers(word).all(letter => letter.is_whole()) {
     "whole"
   } else {
     "cut"
   }
 
-  "{thirds(begin)}\t{thirds(end)}\t{names}\t{layer}\t{state}\t{"x".repeat(word.size)}"
+  "{thirds(begin)}\t{thirds(end)}\t{names}\t{layer}\t{state}\t{spelling(word)}"
 }
 
 fn thirds(ticks: Int) -> Text {
@@ -159,18 +217,20 @@ test "words and their mistakes match the model" (verse: Verse) {
   table = word_table.write(song.lines, is_exact: true)
   expect table.lines()[1..].filter_map(row => row.cut('\t').1).join("\n")
     == verse.words().map(word => expected_row(word)).join("\n")
-  expect mistakes.find(song).count(mistake => mistake.message.starts_with("\"x\""))
-    == verse.words().sum(word => word.count(letter => not letter.is_whole()))
+  expect mistakes.find(song).count(mistake => mistake.message.starts_with("\""))
+    == verse.words()
+      .flat_map(word => timekeepers(word))
+      .count(letter => not letter.is_loose and not letter.is_whole())
 }
 
 test "the sheet has each active word once, under its own singers" (verse: Verse) {
   var expected = List<Text>()
   for word in verse.words() {
-    if word.all(letter => letter.begin >= letter.limit) { continue }
-    singers = Singer.all.filter(singer => word.any(letter => letter.singer == singer))
+    if timekeepers(word).all(letter => letter.begin >= letter.limit) { continue }
+    singers = singers_of(word)
     names = singers.map(singer => singer.name).join(" & ")
     caption = if word[0].is_background { "{names} (background)" } else { names }
-    expected.push("{caption.trim()} {word.size}")
+    expected.push("{caption.trim()} {spelling(word)}")
   }
 
   parsed = document.parse(verse.source("ttp:tickRate='3'"))
@@ -178,7 +238,7 @@ test "the sheet has each active word once, under its own singers" (verse: Verse)
   for row in sheet.write(Song(parsed)).lines() {
     (first, rest) = (try row.cut(']').1).cut(':')
     caption = if rest is none { "" } else { first }
-    for word in (rest else first).words() { printed.push("{caption} {word.size}") }
+    for word in (rest else first).words() { printed.push("{caption} {word}") }
   }
 
   expect printed.sorted() == expected.sorted()
@@ -198,4 +258,47 @@ test "normalized TTML has the same syllables, whichever way its times are read" 
   normalized = document.parse(normalize.write(Song(parsed)).text)
   expect summary(Song(normalized)) == summary(Song(parsed))
   expect summary(Song(normalized, :absolute)) == summary(Song(parsed))
+}
+
+// Returns the table of words without their states, since normalizing leaves nothing to cut off.
+fn stateless_words(song: Song) -> Text {
+  word_table.write(song.lines, is_exact: false).replace("cut", "whole")
+}
+
+test "normalized TTML has the same words, and no more mistakes" (verse: Verse, is_apple: Bool) {
+  dialect = if is_apple { "itunes:timing='Word'" } else { "" }
+  parsed = document.parse(verse.source("ttp:tickRate='3' {dialect}"))
+  normalized = document.parse(normalize.write(Song(parsed)).text)
+  expect stateless_words(Song(normalized)) == stateless_words(Song(parsed))
+  expect mistakes.find(Song(normalized)).size <= mistakes.find(Song(parsed)).size
+}
+
+// Describes each sung syllable and each mistake, but not the word that a mistake is in.
+fn singing(source: Str) -> List<Text> {
+  parsed = document.parse(source)
+  song = Song(parsed)
+  var facts = List<Text>()
+  for word in song.lines.flat_map(line => line.words) {
+    for sung in word.syllables.filter(syllable => syllable.text == "x") {
+      facts.push("{brief(sung.active)} {sung.voice} in {brief(word.active)} {word.voice()}")
+    }
+  }
+
+  for mistake in mistakes.find(song) {
+    facts.push("{mistake.position} {mistake.message.cut_last('"').1 else mistake.message}")
+  }
+
+  facts
+}
+
+// This doesn't depend on which syllable a mark belongs to.
+test "loose punctuation changes nothing that's sung, and no mistake" (
+  verse: Verse,
+  is_apple: Bool,
+) {
+  dialect = if is_apple { "itunes:timing='Word'" } else { "" }
+
+  // The comma and the comment are equally long, so that no element moves.
+  expect singing(verse.source(dialect, loose_comma: "&#0044;"))
+    == singing(verse.source(dialect, loose_comma: "<!---->"))
 }
