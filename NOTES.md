@@ -1,9 +1,7 @@
 # Notes
 
 ## Open questions
-- **Do syllables that touch stay one word when the voice changes between them?** If the singer changes, they do, and the word is credited to all of its singers. A lead and a background syllable are never joined, since files often have no space before a background vocal.
-- **Which overlaps are mistakes?** Only those between the lead vocals of two lines that name exactly the same singers. Lines with no label may have different singers, so they aren't reported.
-- **Does a space between timed words keep a line open?** Read strictly, TTML says that it does, so a line with no end of its own would never end. Here spaces and `<br/>` take no time, and such a line ends with its last word.
+- **Is a timed `♪` a "sung syllable" that loose punctuation can belong to?** Here a sung syllable has a letter or a digit, so a spaced mark skips the `♪`. But a mark that touches the `♪` and nothing sung goes with it, so that `(♪)` stays one word.
 
 ## Rules that must always hold
 1. A word is never active outside its parent's interval.
@@ -12,6 +10,7 @@
 4. Each row of the sheet is in one voice: all of its words have the same singers, and are all lead or all background.
 5. Overlapping lines from different singers are never reported as a timing mistake.
 6. Nothing is lost silently: every word that's cut off is reported, and an export lists what it leaves out.
+7. Loose punctuation never changes when a sung syllable is active or who sings it, and never causes a timing mistake.
 
 ## Other rules
 ### Reading
@@ -25,12 +24,17 @@
 - With both `end` and `dur`, the earlier wins. An end before the begin means no duration, and its words are reported as never active.
 - Text with no end lasts as long as its container, and that doesn't count as being cut off. Directly in a sequence it has no duration.
 - Any Unicode space, or a `<br/>`, ends a word. A word lasts from its earliest active syllable to its latest.
-- Punctuation in a run of its own that touches a word is part of it, but doesn't affect its time and isn't checked.
+- Spaces and `<br/>` take no time, so a line with no end of its own ends with its last word.
+- A word whose singer changes stays whole, and is credited to all of its singers. A lead and a background syllable are never joined.
+- Punctuation that touches a word is part of it, but doesn't affect its time and isn't checked, even in a span of its own.
+- A loose mark that touches a word outside its own element is printed with that word, unless their layers differ, and changes neither its times nor its singers.
+- An overlap is a mistake only between the lead vocals of two lines that name exactly the same singers. Lines with no label aren't reported.
 
 ### Output
 - `words` rounds to milliseconds unless it's given `--exact`. It prints `-` for no singer, no end, or no time at all. A word's state is `whole`, `cut` or `never`.
 - The sheet rounds to hundredths. A row begins with its earliest word, rows are in order of time, and a blank row marks where everyone stops singing.
-- The sheet prints a word whole if any of it is active, and otherwise leaves it out and lists it.
+- The sheet prints a word whole if any of it is active, and otherwise leaves it out and lists it. That goes for a spaced mark too.
+- A spaced mark beside a shared word has only its own syllable's singers, so it's on their row of the sheet.
 - Normalized TTML rounds to milliseconds, and keeps the head, the other attributes and the metadata, but no animations.
 - In normalized TTML only the element directly around a text has times, since a container's begin would shift them. In Apple's files containers keep theirs too. Text that's never active is kept, with no duration.
 - A tie rounds to the later time. Messages are never rounded.

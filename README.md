@@ -27,6 +27,17 @@ Both exports list the mistakes, and what the export loses, on standard error, by
 - A file named `-` is standard input.
 - The exit code is 1 if `check` finds a mistake, 2 for bad input or options, and 3 if the output can't be written.
 
+## Loose punctuation
+Files that time only their words leave commas, dashes and brackets outside the spans. A text between two tags is *loose punctuation* if it has no letter or digit, and the line or span directly around it holds a sung one elsewhere. Translations and readings aren't sung.
+
+It takes no time, and is never reported as a mistake. Each piece of it, between spaces, has the times, singers, layer and state of one sung syllable in that same line or span:
+1. the one that it touches, directly or through other loose punctuation, or the earlier if it touches two
+2. otherwise the nearest before it, or else the nearest after it
+
+A spaced mark keeps its own row in `words`. A span or a line that holds only marks, such as a timed `♪`, has its own times and is checked, and loose marks that touch nothing else go with it.
+
+**The rule is a guess,** from where a mark is and not from what it means. In `dit « oui »` the spaced `«` goes with "dit", though it opens "oui". To choose for yourself, put the mark inside its word's span.
+
 ## What's proved
 - No span, line or verse is active outside its parent's interval, and no word outside its line's. Cutting an interval keeps just the moments that it shares with its parent's.
 - Adding, scaling and comparing times is exact. (That reducing a fraction leaves no remainder is checked on every call.) Rounding is off by at most half a step, and never swaps two times.

@@ -30,8 +30,13 @@ pub data Node {
   children: List<Node> = [],
 }
 
-// A `text` has something to show, and a `space` doesn't. `other` is metadata or an animation.
-pub type Kind = container(Level) | text(Text) | space(Text) | line_break | other(Element)
+pub type Kind =
+  | container(Level)
+  | text(Text)               // It has something to show, and takes time.
+  | loose_punctuation(Text)  // It has no letter or digit, but its element holds a sung one.
+  | space(Text)
+  | line_break
+  | other(Element)  // This is metadata or an animation.
 
 pub table Level | element: Str | holds_text: Bool {
   body          | "body"       | false
@@ -111,6 +116,14 @@ fn read_container(element: Element, level: Level, outer: Inherited, rates: Rates
     }
   }
 
+  if children.any(holds_singing) {
+    for edit child in children {
+      if child.kind is :text(text) and not has_letter_or_digit(text) {
+        child.kind = :loose_punctuation(text)
+      }
+    }
+  }
+
   Node {
     kind: :container(level),
     position: tag.position,
@@ -120,6 +133,16 @@ fn read_container(element: Element, level: Level, outer: Inherited, rates: Rates
     attributes: tag.attributes.filter(attribute => not is_timing(attribute.name)),
     children,
   }
+}
+
+fn holds_singing(node: Node) -> Bool {
+  if node.voice.layer is :annotation { return false }
+  if node.kind is :text(text) { return has_letter_or_digit(text) }
+  node.children.any(child => holds_singing(child))
+}
+
+pub fn has_letter_or_digit(text: Str) -> Bool {
+  text.chars.any(char => unicode.is_letter(char) or unicode.is_digit(char))
 }
 
 // Returns none if the element can't be in this parent.

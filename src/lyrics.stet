@@ -1,14 +1,16 @@
 // Flattens a resolved document into lines of words.
 import scan { Position }
 import unicode
-import ./document { Voice }
+import ./document { Voice, has_letter_or_digit }
 import ./interval { Interval, hull, is_within }
 import ./timing { Fault, Timed }
 
-// A run of text with no space or tag in it. Its times and its fault are those of its `Timed`.
+// A run of text with no space or tag in it. Its voice, times and fault are those of its `Timed`,
+// or for a piece of loose punctuation, those of the syllable that it belongs to.
 pub data Syllable {
   text: Text,
   follows_space: Bool,
+  is_loose: Bool,
   voice: Voice,
   position: Position,
   wanted: Interval?,
@@ -50,15 +52,26 @@ fn collect(timed: Timed, edit syllables: List<Syllable>, edit follows_space: Boo
 
   node = timed.node
   match node.kind {
-    :container(_) => for child in timed.children {
-      collect(child, edit syllables, edit follows_space)
+    :container(_) => {
+      start = syllables.size
+      var own_marks = List<Size>()
+      for child in timed.children {
+        child_start = syllables.size
+        collect(child, edit syllables, edit follows_space)
+        if child.node.kind is :loose_punctuation(_) {
+          for at in child_start..syllables.size { own_marks.push(at - start) }
+        }
+      }
+
+      if not own_marks.is_empty() { attach(own_marks, edit syllables[start..]) }
     }
-    :text(text) => for index, piece in split_at_spaces(text) {
+    :text(text) | :loose_punctuation(text) => for index, piece in split_at_spaces(text) {
       if index > 0 { follows_space = true }
       if piece.is_empty() or node.voice.layer is :annotation { continue }
       syllables.push(Syllable {
         text: piece,
         follows_space,
+        is_loose: node.kind is :loose_punctuation(_),
         voice: node.voice,
         position: node.position,
         wanted: timed.wanted,
@@ -72,6 +85,54 @@ fn collect(timed: Timed, edit syllables: List<Syllable>, edit follows_space: Boo
     :other(_) => {}
   }
 }
+
+// Gives the loose mark at each of these indexes the voice and timing of the syllable that it
+// belongs to. `syllables` are all those in the marks' own element.
+fn attach(marks: [Size], edit syllables: [Syllable]) {
+  claim every outer: Interval? {
+    if are_within(old syllables, outer) { are_within(syllables, outer) }
+  }
+
+  owners = find_owners(syllables)
+  for at in marks {
+    mark = syllables[at]
+    syllables[at] = Syllable {
+      ..syllables[owners[at]],
+      text: mark.text,
+      follows_space: mark.follows_space,
+      is_loose: true,
+      position: mark.position,
+    }
+  }
+}
+
+// Returns, for each index, the index of the syllable that a loose mark there belongs to.
+fn find_owners(syllables: [Syllable]) -> List<Size> {
+  var touched_after = List<Size?>.filled(syllables.size, none), next: Size? = none
+  for at, syllable in reverse syllables {
+    if not syllable.is_loose { next = at }
+    touched_after[at] = next
+    if syllable.follows_space { next = none }
+  }
+
+  var nearest = syllables.find_where(is_sung) else panic("loose punctuation is beside singing")
+  var owners = List<Size>(), touched_before: Size? = none
+  for at, syllable in syllables {
+    if syllable.follows_space { touched_before = none }
+    if not syllable.is_loose { touched_before = at }
+    if is_sung(syllable) { nearest = at }
+
+    // Brackets around a timed ♪ touch nothing that's sung, but are in one word with it.
+    touched = [touched_before, touched_after[at]].filter_map(index => index)
+    owners.push(
+      touched.first_where(index => is_sung(syllables[index])) else touched.first() else nearest
+    )
+  }
+
+  owners
+}
+
+fn is_sung(syllable: Syllable) -> Bool { has_letter_or_digit(syllable.text) }
 
 spec fn are_within(syllables: [Syllable], outer: Interval?) -> Bool {
   every syllable in syllables { is_within(syllable.active, outer) }
@@ -126,22 +187,32 @@ fn word_of(syllables: Syllables) -> Word {
   Word { syllables, active }
 }
 
-// Returns the syllables that give a word its time. A comma after a timed span lasts for the whole
+// Returns the syllables that give a word its time. A comma in an untimed span lasts for the whole
 // line, and mustn't stretch the word that it touches.
 pub fn sounded(syllables: [Syllable]) -> List<Syllable> {
-  spoken = syllables.filter(syllable => syllable.text.chars.any(is_spoken))
-  if spoken.is_empty() { syllables } else { spoken }
+  sung = syllables.filter(is_sung)
+  if not sung.is_empty() { return sung }
+  timed = syllables.filter(syllable => not syllable.is_loose)
+  if timed.is_empty() { syllables } else { timed }
 }
 
-fn is_spoken(char: Char) -> Bool { unicode.is_letter(char) or unicode.is_digit(char) }
+// Whether this is just loose punctuation, such as a dash between spaces.
+pub fn Word.is_loose(self) -> Bool { @syllables.all(syllable => syllable.is_loose) }
 
 pub fn Word.text(self) -> Text { @syllables.map(syllable => syllable.text).join("") }
 
 pub fn Word.position(self) -> Position { @syllables[0].position }
 
-// A word that's shared between singers belongs to them all.
+// A word that's shared between singers belongs to them all. Its loose punctuation adds none, though
+// a mark at the edge of a span may belong to another word.
 pub fn Word.voice(self) -> Voice {
-  var singers = @syllables.flat_map(syllable => syllable.voice.singers).sorted()
+  is_loose = @is_loose()
+  var singers = List<Text>()
+  for syllable in @syllables {
+    if is_loose or not syllable.is_loose { singers.extend(syllable.voice.singers) }
+  }
+
+  singers.sort()
   singers.dedup()
   Voice { singers, layer: @syllables[0].voice.layer }
 }

@@ -38,7 +38,53 @@ test "a word runs from its first syllable to its last, and keeps one that's cut 
 
 test "untimed punctuation doesn't stretch a word" {
   expect timed_words("<p end='9s'>(<span begin='1s' end='2s'>oh</span>), ♪</p>")
-    == ["(oh), 1..2", "♪ 0..9"]
+    == ["(oh), 1..2", "♪ 1..2"]
+  expect timed_words(
+    "<p end='9s'><span begin='1s' end='2s'>oh</span><span>,</span> <span>♪</span></p>"
+  ) == ["oh, 1..2", "♪ 0..9"]
+}
+
+// In `content`, A, B and ♪ stand for timed spans. A has a singer, and the others are background.
+fn voiced_words(content: Str) -> Text {
+  markup = content
+    .replace("A", "<span begin='1s' end='2s' ttm:agent='ann'>a</span>")
+    .replace("B", "<span begin='3s' end='4s' ttm:role='x-bg'>b</span>")
+    .replace("♪", "<span begin='5s' end='6s' ttm:role='x-bg'>♪</span>")
+  words_in("<p end='9s'>{markup}</p>")
+    .map(word => ([word.text(), brief(word.active)] + word.voice().singers).join(" "))
+    .join("; ")
+}
+
+test "a loose mark belongs to the syllable that it touches, or the earlier of two" {
+  expect voiced_words("A, (B)") == "a, 1..2 ann; (b) 3..4"
+  expect voiced_words("A-B") == "a- 1..2 ann; b 3..4"
+  expect voiced_words("A [<span>(B)</span>]") == "a 1..2 ann; [(b)] 3..4"
+}
+
+test "a spaced mark belongs to the nearest syllable before it in its element, or else after" {
+  expect voiced_words("- B<br/>* A") == "- 3..4; b 3..4; * 3..4; a 1..2 ann"
+  expect voiced_words("A <span>« B »</span>") == "a 1..2 ann; « 3..4; b 3..4; » 3..4"
+  expect voiced_words("<span end='1s'>7</span> !") == "7 0..1; ! 0..1"
+}
+
+test "a loose mark doesn't change a word that it touches outside its element" {
+  expect voiced_words("A<span ttm:agent='ben'>, <span>c</span></span>") == "a, 1..2 ann; c 0..9 ben"
+  expect voiced_words("♪<span>, B</span>") == "♪, 5..6; b 3..4"
+}
+
+test "a timed mark only gets the loose ones that touch it and nothing sung" {
+  expect voiced_words("A (♪) !") == "a 1..2 ann; (♪) 5..6; ! 1..2 ann"
+  expect voiced_words("♪(A)") == "♪ 5..6; (a) 1..2 ann"
+}
+
+test "translations and readings neither own a mark nor make it loose" {
+  unsung = "<span {each("ttm:role='x-translation'", "tts:ruby='text'")} end='1s'>c</span>"
+  expect voiced_words("A {unsung}!") == "a 1..2 ann; ! 1..2 ann"
+  expect voiced_words("… {unsung}") == "… 0..9"
+}
+
+test "untimed text that has a letter keeps its own time, marks and all" {
+  expect voiced_words("A - c") == "a 1..2 ann; - 0..9; c 0..9"
 }
 
 test "a word that two singers share stays whole" {

@@ -1,7 +1,7 @@
 // Finds a song's timing mistakes.
 import scan { Position }
 import ./document { Voice }
-import ./interval { ends_before, intersection }
+import ./interval { Interval, ends_before, intersection }
 import ./lyrics { Syllable }
 import ./parts { Part }
 import ./song { Song }
@@ -19,6 +19,7 @@ pub fn find(song: Song) -> List<Mistake> {
     for word in line.words {
       context = if word.syllables.size > 1 { " in \"{abridged(word.text())}\"" } else { "" }
       for syllable in lyrics.sounded(word.syllables) {
+        if syllable.is_loose { continue }
         fault = syllable.fault else continue
         message = "\"{syllable.text}\"{context} {describe_fault(syllable, fault)}"
         mistakes.push(Mistake { position: syllable.position, message })
@@ -26,7 +27,7 @@ pub fn find(song: Song) -> List<Mistake> {
     }
   }
 
-  for clash in clashes(song.parts) { mistakes.push(describe_clash(clash)) }
+  for clash in clashes(turns_of(song.parts)) { mistakes.push(describe_clash(clash)) }
   mistakes.sort_by(mistake => (mistake.position.line, mistake.position.column))
   mistakes
 }
@@ -54,22 +55,39 @@ fn describe_site(site: Site) -> Text {
   "the {level.name} at {xml.place(site.position)}"
 }
 
-// Two lines that the same singers would have to sing at once.
-data Clash { earlier: Part, later: Part }
+// When one voice is singing the line at `position`. A spaced mark after a shared word is in just
+// one of its singers' parts, so a part may be active for longer than this.
+data Turn { position: Position, voice: Voice, active: Interval }
 
-// `parts` are in the order in which they begin. Each is compared with the one before it, in the
+// Returns the turns in the order in which they begin, and then in that of the source.
+fn turns_of(parts: [Part]) -> List<Turn> {
+  var turns = parts.filter_map(part => Turn {
+    position: part.position,
+    voice: part.voice,
+    active: try part.sung,
+  })
+
+  turns.sort_by(turn => (turn.position.line, turn.position.column))
+  turns.sort_with((a, b) => a.active.begin.is_before(b.active.begin))
+  turns
+}
+
+// Two lines that the same singers would have to sing at once.
+data Clash { earlier: Turn, later: Turn }
+
+// `turns` are in the order in which they begin. Each is compared with the one before it, in the
 // same voice, that lasts the longest.
-fn clashes(parts: [Part]) -> List<Clash> {
+fn clashes(turns: [Turn]) -> List<Clash> {
   // Lines from different singers are never reported, and nor are lines that may be.
   claim every clash in result { has_same_singers(clash) }
 
   var found = List<Clash>(), longest = Map<Voice, Size>()
-  for index, later in parts {
-    invariant every voice, at in longest { at < parts.size and parts[at].voice == voice }
+  for index, later in turns {
+    invariant every voice, at in longest { at < turns.size and turns[at].voice == voice }
 
     if later.voice.singers.is_empty() or later.voice.layer is not :lead { continue }
     if longest.get(later.voice) is some(at) {
-      earlier = parts[at]
+      earlier = turns[at]
       if intersection(earlier.active, later.active) is not none {
         found.push(Clash { earlier, later })
       }

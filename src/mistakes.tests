@@ -32,6 +32,15 @@ test "one singer can't sing two lines at once" {
   ]
 }
 
+test "a spaced mark after a shared word makes no overlap, and hides none" {
+  shared = "<span end='1s' ttm:agent='b'>u</span><span end='2s'>s</span> !"
+  line = "<p ttm:agent='a'>{shared} <span begin='4s' end='6s'>me</span></p>"
+  expect found([line, "<p ttm:agent='a' begin='1s' end='4s'>x</p>"]).is_empty()
+  expect found([line, "<p ttm:agent='a' begin='1s' end='5s'>x</p>"]) == [
+    "3:1: this line overlaps the line at 4:1 from 00:04.000 to 00:05.000, and both are sung by a",
+  ]
+}
+
 table Label | attributes: Str                 | is_known_lead: Bool {
   ann       | "ttm:agent='a'"                 | true
   ben       | "ttm:agent='b'"                 | true

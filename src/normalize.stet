@@ -42,7 +42,10 @@ fn Builder.container(
   }
 
   var attributes = @kept_attributes(node, level)
-  is_needless = level is :span and attributes.is_empty() and not is_leaf
+
+  // Outside its own element, loose punctuation could belong to another syllable.
+  has_loose_marks = node.children.any(child => child.kind is :loose_punctuation(_))
+  is_needless = level is :span and attributes.is_empty() and not is_leaf and not has_loose_marks
   if is_leaf or (@times_containers and not is_needless) {
     attributes = @times(timed, anchor) + attributes
   } else {
@@ -65,6 +68,8 @@ fn is_timed_as_one(timed: Timed) -> Bool {
     and timed.children.all(child => match child.node.kind {
       :container(_) => false
       :text(_) => child.active == timed.active
+      // In a span, a mark may be part of a word that's outside it.
+      :loose_punctuation(_) => timed.node.kind is :container(:line)
       :space(_) | :line_break | :other(_) => true
     })
 }
@@ -80,7 +85,7 @@ fn Builder.child(
   node = timed.node
   match node.kind {
     :container(level) => @container(timed, level, anchor, depth)
-    :space(text) => [:text(text)]
+    :space(text) | :loose_punctuation(text) => [:text(text)]
     :text(text) => [if is_in_leaf { :text(text) } else { @timed_span(:text(text), timed, anchor) }]
     :line_break => {
       // An untimed break would leave a blank line on the screen for the whole song.

@@ -34,6 +34,13 @@ test "lost times are listed" {
     == ["the end of a row that doesn't stop where the next begins (at 3:1)"]
 }
 
+test "loose punctuation has no times or singers of its own to lose" {
+  word = "(<span begin='1' end='2' ttm:agent='a'>a</span>) !"
+  expect lost(["<p>{word}</p>"]).is_empty()
+  expect lost(["<p end='2'>{word}</p>"])
+    == ["the time that a line lasts before or after its words (at 3:1)"]
+}
+
 test "lost markup is listed" {
   head = "<head><ttm:title>a</ttm:title>\n<ttm:title>b</ttm:title>\n<styling/></head>"
   line = "<p style='s'>a\n<br/>\n<set/>\n<span ttm:role='x-roman'>b</span></p>"

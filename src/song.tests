@@ -246,7 +246,21 @@ test "the sheet has each active word once, under its own singers" (verse: Verse)
 
 fn summary(song: Song) -> List<List<Text>> {
   song.lines.map(line => line.words.map(word => {
-    word.syllables.map(each => "{each.text} {brief(each.active)} {each.voice}").join("|")
+    var described = List<Text>()
+    for syllable in word.syllables {
+      // Two loose commas become one text when the empty span between them is dropped.
+      pieces: List<Text> = if syllable.is_loose {
+        syllable.text.chars.map(mark => "{mark}")
+      } else {
+        [syllable.text]
+      }
+
+      for piece in pieces {
+        described.push("{piece} {brief(syllable.active)} {syllable.voice}")
+      }
+    }
+
+    described.join("|")
   }))
 }
 
