@@ -37,6 +37,7 @@
 - A spaced mark beside a shared word has only its own syllable's singers, so it's on their row of the sheet.
 - Normalized TTML rounds to milliseconds, and keeps the head, the other attributes and the metadata, but no animations.
 - In normalized TTML only the element directly around a text has times, since a container's begin would shift them. In Apple's files containers keep theirs too. Text that's never active is kept, with no duration.
+- Normalized TTML puts each loose mark in a span with its syllable's times and labels, except in a line of plain text. Where that could change a word or add a mistake, as with a shared word or a spaced mark that's never active, the line's marks stay loose, and their times are listed as lost.
 - A tie rounds to the later time. Messages are never rounded.
 - Each kind of loss is listed once, with its first three places and a count of the rest. An export exits with 0 whatever it lists.
 - `--out` is written whole or not at all, and can't be the input file.

@@ -132,7 +132,7 @@ fn find_owners(syllables: [Syllable]) -> List<Size> {
   owners
 }
 
-fn is_sung(syllable: Syllable) -> Bool { has_letter_or_digit(syllable.text) }
+pub fn is_sung(syllable: Syllable) -> Bool { has_letter_or_digit(syllable.text) }
 
 spec fn are_within(syllables: [Syllable], outer: Interval?) -> Bool {
   every syllable in syllables { is_within(syllable.active, outer) }

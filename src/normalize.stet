@@ -3,8 +3,11 @@
 // In standard TTML a container's begin shifts all that it holds, so only the element that's
 // directly around a text gets times. In Apple's dialect it doesn't, and containers keep theirs.
 import scan { Position }
-import ./document { Level, Node, tt, ttm }
+import unicode
+import ./document { Level, Node, background_role, tt, ttm }
+import ./interval { Interval }
 import ./losses { Losses }
+import ./lyrics { Line, Syllable, Word }
 import ./seconds { Seconds, milliseconds }
 import ./song { Song }
 import ./time_text
@@ -14,10 +17,23 @@ import ./xml_writer
 
 pub data Normalized { text: Text, lost: Losses }
 
-type Builder { times_containers: Bool, lost: Losses }
+type Builder {
+  times_containers: Bool,
+  lost: Losses,
+  lines: [Line],  // These haven't been begun yet.
+
+  // The current line's loose marks that are still to be timed, with the next one last. It's none
+  // if they stay loose.
+  marks: List<Syllable>? = none,
+}
 
 pub fn write(song: Song) -> Normalized {
-  var builder = Builder { times_containers: song.document.is_apple_dialect(), lost: Losses() }
+  var builder = Builder {
+    times_containers: song.document.is_apple_dialect(),
+    lost: Losses(),
+    lines: song.lines,
+  }
+
   var sections = song.document.preamble.map(section => Content.element(section))
   sections.append(builder.container(song.body, :body, Seconds.whole(0), depth: 1))
   root = Element { tag: song.document.root, children: indented(sections, depth: 0) }
@@ -36,6 +52,7 @@ fn Builder.container(
   node = timed.node
   own_anchor = timed.active?.end else timed.active?.begin else anchor
   is_leaf = is_timed_as_one(timed)
+  if level is :line { @begin_line(is_leaf) }
   var children = List<Content>()
   for child in timed.children {
     children.append(@child(child, timed, is_leaf, own_anchor, depth + 1))
@@ -44,10 +61,11 @@ fn Builder.container(
   var attributes = @kept_attributes(node, level)
 
   // Outside its own element, loose punctuation could belong to another syllable.
-  has_loose_marks = node.children.any(child => child.kind is :loose_punctuation(_))
+  has_loose_marks =
+    @marks is none and node.children.any(child => child.kind is :loose_punctuation(_))
   is_needless = level is :span and attributes.is_empty() and not is_leaf and not has_loose_marks
   if is_leaf or (@times_containers and not is_needless) {
-    attributes = @times(timed, anchor) + attributes
+    attributes = @times(timed.active, anchor, node.position) + attributes
   } else {
     @lost.add_container_times(timed)
   }
@@ -74,6 +92,29 @@ fn is_timed_as_one(timed: Timed) -> Bool {
     })
 }
 
+// Other players would show an untimed mark for the whole song, so each gets a span if that's safe.
+fn Builder.begin_line(edit self, is_leaf: Bool) {
+  line = @lines[0]
+  @lines = @lines[1..]
+  marks = line.words.flat_map(word => word.syllables.filter(syllable => syllable.is_loose))
+  @marks = none
+  if is_leaf or marks.is_empty() { return }
+  if line.words.all(allows_timed_marks) {
+    @marks = marks.reversed()
+  } else {
+    @lost.add("the times of loose punctuation", line.position)
+  }
+}
+
+// A mark in a span of its own reads back as a timed one, which counts toward its word's singers,
+// and if the word has no letter, toward its times and its mistakes too.
+fn allows_timed_marks(word: Word) -> Bool {
+  word.syllables.all(syllable => syllable.voice == word.syllables[0].voice)
+    and (word.syllables.any(lyrics.is_sung) or word.syllables.all(syllable => {
+      not syllable.is_loose or (word.active is not none and syllable.active == word.active)
+    }))
+}
+
 fn Builder.child(
   edit self,
   timed: Timed,
@@ -85,7 +126,8 @@ fn Builder.child(
   node = timed.node
   match node.kind {
     :container(level) => @container(timed, level, anchor, depth)
-    :space(text) | :loose_punctuation(text) => [:text(text)]
+    :space(text) => [:text(text)]
+    :loose_punctuation(text) => @punctuation(text, node, anchor)
     :text(text) => [if is_in_leaf { :text(text) } else { @timed_span(:text(text), timed, anchor) }]
     :line_break => {
       // An untimed break would leave a blank line on the screen for the whole song.
@@ -100,16 +142,39 @@ fn Builder.child(
   }
 }
 
-fn Builder.timed_span(edit self, content: Content, timed: Timed, anchor: Seconds) -> Content {
-  element("span", @times(timed, anchor), [content], timed.node.position)
+fn Builder.punctuation(edit self, text: Str, node: Node, anchor: Seconds) -> List<Content> {
+  if @marks is none { return [:text(text)] }
+
+  var pieces = List<Content>(), rest = text
+  loop {
+    (spaces, after) = unicode.split_prefix_where(rest, char => char.is_space())
+    if not spaces.is_empty() { pieces.push(:text(spaces)) }
+    if after.is_empty() { return pieces }
+
+    mark = @marks?.pop() else panic("a line's words have all of its loose marks")
+    var attributes = @times(mark.active, anchor, node.position)
+    if mark.voice.singers != node.voice.singers { attributes.push(agent(mark.voice.singers)) }
+    if mark.voice.layer != node.voice.layer { attributes.push(label("role", background_role)) }
+    pieces.push(element("span", attributes, [:text(mark.text)], node.position))
+    rest = after[mark.text.size..]
+  }
 }
 
-fn Builder.times(edit self, timed: Timed, anchor: Seconds) -> List<Attribute> {
-  active = timed.active else return [time("begin", anchor), time("end", anchor)]
-  @lost.add_rounding(active, milliseconds, timed.node.position)
+fn Builder.timed_span(edit self, content: Content, timed: Timed, anchor: Seconds) -> Content {
+  element("span", @times(timed.active, anchor, timed.node.position), [content], timed.node.position)
+}
+
+fn Builder.times(
+  edit self,
+  interval: Interval?,
+  anchor: Seconds,
+  position: Position,
+) -> List<Attribute> {
+  active = interval else return [time("begin", anchor), time("end", anchor)]
+  @lost.add_rounding(active, milliseconds, position)
   end = active.end else return [time("begin", active.begin)]
   if end.rounded(milliseconds) == active.begin.rounded(milliseconds) {
-    @lost.add("a duration so short that it rounds to nothing", timed.node.position)
+    @lost.add("a duration so short that it rounds to nothing", position)
   }
 
   [time("begin", active.begin), time("end", end)]
@@ -117,10 +182,7 @@ fn Builder.times(edit self, timed: Timed, anchor: Seconds) -> List<Attribute> {
 
 fn Builder.kept_attributes(edit self, node: Node, level: Level) -> List<Attribute> {
   var kept = List<Attribute>()
-  if level is :line and not node.voice.singers.is_empty() {
-    name = Name { namespace: ttm, prefix: "ttm", local: "agent" }
-    kept.push(Attribute { name, value: node.voice.singers.join(" ") })
-  }
+  if level is :line and not node.voice.singers.is_empty() { kept.push(agent(node.voice.singers)) }
 
   for attribute in node.attributes {
     if attribute.name.matches("", "animate") {
@@ -131,6 +193,12 @@ fn Builder.kept_attributes(edit self, node: Node, level: Level) -> List<Attribut
   }
 
   kept
+}
+
+fn agent(singers: [Text]) -> Attribute { label("agent", singers.join(" ")) }
+
+fn label(local: Str, value: Str) -> Attribute {
+  Attribute { name: Name { namespace: ttm, prefix: "ttm", local }, value }
 }
 
 fn time(local: Str, moment: Seconds) -> Attribute {

@@ -41,6 +41,34 @@ test "preserved spaces and metadata are kept" {
     == "<p xml:space='preserve'> <span begin='0'>a  b</span><metadata>c</metadata></p>"
 }
 
+test "a loose mark is written with its syllable's times, singers and layer" {
+  expect line("<p end='9s'><span>« <span end='1s'>a</span></span> ! <span>b</span></p>")
+    == "<p><span begin='0' end='1'>«</span> <span begin='0' end='1'>a</span>"
+      + " <span begin='0' end='1'>!</span> <span begin='0' end='9'>b</span></p>"
+
+  tag = "<span begin='1' end='2' ttm:agent='b' ttm:role='x-bg'>"
+  expect line("<p ttm:agent='a'>({tag}oh</span>)</p>")
+    == "<p ttm:agent='a'>{tag}(</span>{tag}oh</span>{tag})</span></p>"
+}
+
+test "loose punctuation needs no span in a line of plain text" {
+  source = "<p begin='1' end='2'>a<br/>…</p>"
+  expect line(source) == source
+  expect lost(source).is_empty()
+}
+
+test "a line's marks stay loose if a span would change a word or be reported" {
+  timed = "<span begin='1' end='2'>a</span>"
+  content = each(
+    "{timed}<span ttm:agent='b'>, {timed}</span>",
+    "<span begin='0' end='1'>♪</span><span>, {timed}</span>",
+    "<span ttm:agent='b'>{timed}</span>{timed} !",
+    "{timed} <span begin='2' end='2'>b</span> !",
+  )
+  expect line("<p>{content}</p>") == "<p>{content}</p>"
+  expect lost("<p>{content}</p>").has("lost: the times of loose punctuation (at 3:1)")
+}
+
 test "what's lost is listed" {
   expect lost("<p begin='1s' end='2s'><span end='1s'>a</span></p>").is_empty()
   expect lost("<p end='2s'><span end='1s'>a</span></p>")
