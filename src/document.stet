@@ -26,6 +26,7 @@ pub data Node {
   voice: Voice,
   timing: Timing = Timing {},
   keeps_spaces: Bool = false,
+  holds_singing: Bool = false,       // It has a sung letter or digit, at any depth.
   attributes: List<Attribute> = [],  // These leave out the ones that `timing` came from.
   children: List<Node> = [],
 }
@@ -116,7 +117,8 @@ fn read_container(element: Element, level: Level, outer: Inherited, rates: Rates
     }
   }
 
-  if children.any(holds_singing) {
+  holds_singing = children.any(child => child.holds_singing)
+  if holds_singing {
     for edit child in children {
       if child.kind is :text(text) and not has_letter_or_digit(text) {
         child.kind = :loose_punctuation(text)
@@ -130,15 +132,10 @@ fn read_container(element: Element, level: Level, outer: Inherited, rates: Rates
     voice: inherited.voice,
     timing: read_timing(tag, rates),
     keeps_spaces: inherited.keeps_spaces,
+    holds_singing,
     attributes: tag.attributes.filter(attribute => not is_timing(attribute.name)),
     children,
   }
-}
-
-fn holds_singing(node: Node) -> Bool {
-  if node.voice.layer is :annotation { return false }
-  if node.kind is :text(text) { return has_letter_or_digit(text) }
-  node.children.any(child => holds_singing(child))
 }
 
 pub fn has_letter_or_digit(text: Str) -> Bool {
@@ -182,7 +179,8 @@ fn refuse_text(parent: Tag, text: Str) {
 fn read_text(written: Str, position: Position, inherited: Inherited) -> Node {
   text: Text = if inherited.keeps_spaces { written } else { collapse_spaces(written) }
   kind: Kind = if unicode.trim(text).is_empty() { :space(text) } else { :text(text) }
-  Node { kind, position, voice: inherited.voice }
+  holds_singing = inherited.voice.layer is not :annotation and has_letter_or_digit(text)
+  Node { kind, position, voice: inherited.voice, holds_singing }
 }
 
 fn collapse_spaces(text: Str) -> Text {

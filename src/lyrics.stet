@@ -10,6 +10,7 @@ import ./timing { Fault, Timed }
 pub data Syllable {
   text: Text,
   follows_space: Bool,
+  is_sung: Bool,  // It has a letter or a digit. A timed ♪ is neither sung nor loose.
   is_loose: Bool,
   voice: Voice,
   position: Position,
@@ -71,6 +72,7 @@ fn collect(timed: Timed, edit syllables: List<Syllable>, edit follows_space: Boo
       syllables.push(Syllable {
         text: piece,
         follows_space,
+        is_sung: has_letter_or_digit(piece),
         is_loose: node.kind is :loose_punctuation(_),
         voice: node.voice,
         position: node.position,
@@ -95,13 +97,13 @@ fn attach(marks: [Size], edit syllables: [Syllable]) {
 
   owners = find_owners(syllables)
   for at in marks {
-    mark = syllables[at]
+    owner = syllables[owners[at]]
     syllables[at] = Syllable {
-      ..syllables[owners[at]],
-      text: mark.text,
-      follows_space: mark.follows_space,
-      is_loose: true,
-      position: mark.position,
+      ..syllables[at],
+      voice: owner.voice,
+      wanted: owner.wanted,
+      active: owner.active,
+      fault: owner.fault,
     }
   }
 }
@@ -115,24 +117,23 @@ fn find_owners(syllables: [Syllable]) -> List<Size> {
     if syllable.follows_space { next = none }
   }
 
-  var nearest = syllables.find_where(is_sung) else panic("loose punctuation is beside singing")
+  var nearest = syllables.find_where(syllable => syllable.is_sung)
+    else panic("loose punctuation is beside singing")
   var owners = List<Size>(), touched_before: Size? = none
   for at, syllable in syllables {
     if syllable.follows_space { touched_before = none }
     if not syllable.is_loose { touched_before = at }
-    if is_sung(syllable) { nearest = at }
+    if syllable.is_sung { nearest = at }
 
     // Brackets around a timed ♪ touch nothing that's sung, but are in one word with it.
     touched = [touched_before, touched_after[at]].filter_map(index => index)
     owners.push(
-      touched.first_where(index => is_sung(syllables[index])) else touched.first() else nearest
+      touched.first_where(index => syllables[index].is_sung) else touched.first() else nearest
     )
   }
 
   owners
 }
-
-pub fn is_sung(syllable: Syllable) -> Bool { has_letter_or_digit(syllable.text) }
 
 spec fn are_within(syllables: [Syllable], outer: Interval?) -> Bool {
   every syllable in syllables { is_within(syllable.active, outer) }
@@ -190,7 +191,7 @@ fn word_of(syllables: Syllables) -> Word {
 // Returns the syllables that give a word its time. A comma in an untimed span lasts for the whole
 // line, and mustn't stretch the word that it touches.
 pub fn sounded(syllables: [Syllable]) -> List<Syllable> {
-  sung = syllables.filter(is_sung)
+  sung = syllables.filter(syllable => syllable.is_sung)
   if not sung.is_empty() { return sung }
   timed = syllables.filter(syllable => not syllable.is_loose)
   if timed.is_empty() { syllables } else { timed }

@@ -96,7 +96,7 @@ fn is_timed_as_one(timed: Timed) -> Bool {
 fn Builder.begin_line(edit self, is_leaf: Bool) {
   line = @lines[0]
   @lines = @lines[1..]
-  marks = line.words.flat_map(word => word.syllables.filter(syllable => syllable.is_loose))
+  marks = line.words.flat_map(loose_marks)
   @marks = none
   if is_leaf or marks.is_empty() { return }
   if line.words.all(allows_timed_marks) {
@@ -109,10 +109,13 @@ fn Builder.begin_line(edit self, is_leaf: Bool) {
 // A mark in a span of its own reads back as a timed one, which counts toward its word's singers,
 // and if the word has no letter, toward its times and its mistakes too.
 fn allows_timed_marks(word: Word) -> Bool {
-  word.syllables.all(syllable => syllable.voice == word.syllables[0].voice)
-    and (word.syllables.any(lyrics.is_sung) or word.syllables.all(syllable => {
-      not syllable.is_loose or (word.active is not none and syllable.active == word.active)
-    }))
+  if word.syllables.any(syllable => syllable.voice != word.syllables[0].voice) { return false }
+  if word.syllables.any(syllable => syllable.is_sung) { return true }
+  loose_marks(word).all(mark => mark.active is not none and mark.active == word.active)
+}
+
+fn loose_marks(word: Word) -> List<Syllable> {
+  word.syllables.filter(syllable => syllable.is_loose)
 }
 
 fn Builder.child(

@@ -28,3 +28,14 @@ echo "<tt><body><p end='1s'>$(repeat 5000 '<span end="2s">la</span>')</p></body>
 "$PROGRAM" check word.ttml > report || [ $? = 1 ]
 [ "$(wc -l < report)" -eq 5000 ]
 [ "$(wc -c < report)" -lt 2000000 ]
+
+# This has 100,000 loose marks around one syllable. Finding it mustn't take a search for each.
+echo "<tt><body><p>$(repeat 50000 '(<span/>')<span begin='1s' end='2s'>la</span>$(repeat 50000 ' !')</p></body></tt>" > marks.ttml
+"$PROGRAM" check marks.ttml
+"$PROGRAM" words marks.ttml > marks.tsv
+[ "$(cut -f 2 marks.tsv | grep -c '^1.000$')" = 50001 ]
+"$PROGRAM" ttml marks.ttml | "$PROGRAM" words - | cmp - marks.tsv
+
+# Nor may each of 5,000 marks, at each of 250 levels, look for the letter in a syllable of 3 MB.
+echo "<tt><body><p>$(repeat 250 "<span>$(repeat 20 '(<span/>')")$(repeat 3000000 '!')a$(repeat 250 '</span>')</p></body></tt>" > scan.ttml
+"$PROGRAM" check scan.ttml
