@@ -46,4 +46,4 @@ A spaced mark keeps its own row in `words`. A span or a line that holds only mar
 - Two lines are only picked as an overlap if the same named singers sing in both.
 
 ## What's only tested
-Working out each element's begin and end, reporting every cut-off word and overlap, and putting every active word on the sheet are compared with plain models on generated songs. Normalized TTML is read back and compared with its source. Reading and writing XML and times, and the lists of losses, are tested by examples. A file of 3 MB and 30,000 lines takes under a second, and about 400 MB of memory.
+Working out each element's begin and end, reporting every cut-off word and overlap, and putting every active word on the sheet are compared with plain models on generated songs. So is which syllable a loose mark belongs to, and those songs are read with and without their loose punctuation, to see that it changes nothing that's sung and no mistake. Normalized TTML is read back and compared with its source. Reading and writing XML and times, and the lists of losses, are tested by examples. A file of 3 MB and 30,000 lines takes about a second, and 350 to 600 MB of memory.
