@@ -1,86 +1,115 @@
 // A plain model of what a song means, which counts in ticks and shares none of the code.
-import ./samples { Group, Item, Singer, Verse, has_letter }
+import ./samples { Piece, Sample, Singer }
 
 // Any time from here on stands for never.
 const forever_ticks = 1_000_000
 
-// How long after its slot starts an item ends.
-fn reach(item: Item, is_in_sequence: Bool, siblings: [Item]) -> Int {
-  text_length = if is_in_sequence { 0 } else { forever_ticks }
-  match item {
-    :space => 0
-    :comma if has_letter(siblings) => 0
-    :letter | :comma => text_length
-    :syllable(group) | :note(group) => group.reach(text_length)
-    :span(group, inner) => {
-      reaches = inner.map(child => reach(child, group.is_sequence, inner))
-      group.reach(if group.is_sequence { reaches.sum() } else { reaches.max() else 0 })
-    }
-  }
-}
-
-fn Group.reach(self, natural_length: Int) -> Int {
-  begin = @begin else 0
-  match (@end, @dur) {
-    (none, none) => begin + natural_length
-    (none, some(dur)) => begin + dur
-    (some(end), none) => max(begin, end)
-    (some(end), some(dur)) => max(begin, min(end, begin + dur))
-  }
-}
-
-// `limit` is the earliest end of any container around it, and `end` is that of the nearest one
-// that has an end.
-pub data Letter {
-  begin: Int,
-  end: Int,
-  limit: Int,
-  singer: Singer?,
-  is_background: Bool,
-  text: Text = "x",
+// A piece, with all that it gets from the elements around it. It's timed from `begin` to `end`,
+// which is the end of the nearest element that has one, and its containers stop it at `until`.
+pub data Placed {
+  piece: Piece,
   is_loose: Bool = false,
+  begin: Int = 0,
+  end: Int = forever_ticks,
+  until: Int = forever_ticks,
+  singer: Singer? = none,
+  is_background: Bool = false,
 }
 
-// Lists an item's letters, with none for each space. `outer.begin` is where its slot starts.
-fn letters(item: Item, is_in_sequence: Bool, siblings: [Item], outer: Letter) -> List<Letter?> {
-  end = outer.begin + reach(item, is_in_sequence, siblings)
-  var own = Letter { ..outer, limit: min(outer.limit, end) }
-  if end < forever_ticks { own.end = end }
-  (group, inner) = match item {
-    :space => return [none]
-    :letter => return [own]
-    :comma => return [Letter { ..own, text: ",", is_loose: has_letter(siblings) }]
-    :span(group, inner) => (group, inner)
-    :syllable(group) | :note(group) => (group, List.filled(1, Item.letter))
+pub fn Placed.is_active(self) -> Bool { @begin < @until }
+
+pub fn Placed.is_whole(self) -> Bool { @is_active() and @until == @end }
+
+// Returns when each child of an element begins and ends, if the element begins at `start`.
+fn schedule(parent: Piece, start: Int) -> List<(Int, Int)> {
+  var times = List<(Int, Int)>(), slot = start
+  for child in parent.children {
+    group = child.group
+    begin = slot + (group.begin else 0)
+    stated = [group.end.map(ticks => slot + ticks), group.dur.map(ticks => begin + ticks)]
+    end = max(begin, stated.filter_map(time => time).min() else natural_end(parent, child, begin))
+    times.push((begin, end))
+    if parent.group.is_sequence { slot = end }
   }
 
-  if item is :note(_) { own.text = "♪" }
-  own.begin += group.begin else 0
-  own.singer = group.singer else outer.singer
-  own.is_background = group.is_background or outer.is_background
-  var found = List<Letter?>(), loose = List<Int>()
-  for child in inner {
-    if child is :comma and has_letter(inner) { loose.push(found.size) }
-    found.append(letters(child, group.is_sequence, inner, own))
-    if group.is_sequence { own.begin += reach(child, true, inner) }
+  times
+}
+
+fn natural_end(parent: Piece, child: Piece, begin: Int) -> Int {
+  if parent.has_loose(child) { return begin }
+  is_just_text = child.kind is :span
+    and child.children.any(inner => not inner.text.is_blank())
+    and child.children.all(inner => inner.kind is not :span)
+  if is_just_text or not child.text.is_blank() {
+    return if parent.group.is_sequence { begin } else { forever_ticks }
+  }
+
+  schedule(child, begin).map(((_, end)) => end).max() else begin
+}
+
+fn Placed.children(self) -> List<Placed> {
+  var placed = List<Placed>()
+  for at, (begin, end) in schedule(@piece, @begin) {
+    piece = @piece.children[at]
+    placed.push(Placed {
+      piece,
+      is_loose: @piece.has_loose(piece),
+      begin,
+      end: if end < forever_ticks { end } else { @end },
+      until: min(@until, end),
+      singer: piece.group.singer else @singer,
+      is_background: piece.group.is_background or @is_background,
+    })
+  }
+
+  placed
+}
+
+fn Placed.descendants(self) -> List<Placed> {
+  @children().flat_map(child => [child] + child.descendants())
+}
+
+// Returns all of a sample's elements and texts, in the order of the source.
+fn pieces(sample: Sample) -> List<Placed> {
+  Placed { piece: Piece { kind: :body, children: [sample.body()] } }.descendants()
+}
+
+// It has the times and the voice of `owner`, which is its own text unless it's loose.
+pub data Syllable { text: Text, is_loose: Bool, owner: Placed }
+
+fn Syllable.is_sung(self) -> Bool { @text.contains("x") }
+
+// Lists the syllables, with none for each space.
+fn Placed.syllables(self) -> List<Syllable?> {
+  if @piece.text == " " { return [none] }
+  if @piece.kind is :text {
+    return [Syllable { text: @piece.text, is_loose: @is_loose, owner: self }]
+  }
+
+  var found = List<Syllable?>(), loose = List<Int>()
+  for child in @children() {
+    for syllable in child.syllables() {
+      if child.is_loose { loose.push(found.size) }
+      found.push(syllable)
+    }
   }
 
   for at in loose {
-    owner = owner_between(found[..at].reversed(), found[at + 1..])
-    found[at] = Letter { ..owner, text: ",", is_loose: true }
+    mark = found[at] else continue
+    found[at] = Syllable { ..mark, owner: owner_between(found[..at].reversed(), found[at + 1..]) }
   }
 
   found
 }
 
-// Each side lists what a loose comma's element holds, going away from the comma.
-fn owner_between(before: [Letter?], after: [Letter?]) -> Letter {
-  touching = [touched(before), touched(after)].filter_map(letter => letter)
-  sung = (before + after).filter_map(letter => letter).filter(letter => letter.text == "x")
-  (touching.filter(letter => letter.text == "x") + touching + sung)[0]
+// Each side lists what a loose mark's element holds, going away from the mark.
+fn owner_between(before: [Syllable?], after: [Syllable?]) -> Placed {
+  touching = [touched(before), touched(after)].filter_map(syllable => syllable)
+  sung = (before + after).filter_map(syllable => syllable).filter(syllable => syllable.is_sung())
+  (touching.filter(syllable => syllable.is_sung()) + touching + sung)[0].owner
 }
 
-fn touched(side: [Letter?]) -> Letter? {
+fn touched(side: [Syllable?]) -> Syllable? {
   for next in side {
     if next?.is_loose != true { return next }
   }
@@ -88,63 +117,72 @@ fn touched(side: [Letter?]) -> Letter? {
   none
 }
 
-pub fn words(verse: Verse) -> List<List<Letter>> {
-  var lines = List<Item>()
-  for paragraph in verse.paragraphs {
-    lines.append([:span(paragraph.group, paragraph.items), :space])
-  }
+pub data Word { syllables: List<Syllable> }
 
-  whole = Letter {
-    begin: 0,
-    end: forever_ticks,
-    limit: forever_ticks,
-    singer: none,
-    is_background: false,
-  }
+// `line` is where its <p> is in the file.
+pub data Line { line: Int, words: List<Word> }
 
-  var found = List<List<Letter>>()
-  for run in letters(:span(verse.group, lines), false, [], whole)
-      .chunks_by(letter => letter?.is_background) {
-    if run[0] is not none { found.push(run.filter_map(letter => letter)) }
-  }
-
-  found
+pub fn lines(sample: Sample) -> List<Line> {
+  pieces(sample).filter(placed => placed.piece.kind is :p).map(placed => {
+    runs = placed.syllables()
+      .chunks_by(syllable => syllable?.owner.is_background)
+      .map(run => Word { syllables: run.filter_map(syllable => syllable) })
+    Line { line: placed.piece.line, words: runs.filter(word => not word.syllables.is_empty()) }
+  })
 }
 
-pub fn Letter.is_whole(self) -> Bool { @begin < @limit and @limit == @end }
+pub fn words(sample: Sample) -> List<Word> { lines(sample).flat_map(line => line.words) }
+
+fn Word.is_loose(self) -> Bool { @syllables.all(syllable => syllable.is_loose) }
+
+fn Word.without_loose(self) -> List<Syllable> {
+  @syllables.filter(syllable => not syllable.is_loose or @is_loose())
+}
 
 // A word has the times of its letters, or else of its timed marks, or else of its loose ones.
-pub fn timekeepers(word: [Letter]) -> List<Letter> {
-  if word.any(letter => letter.text == "x") { return word.filter(letter => letter.text == "x") }
-  without_loose(word)
+pub fn Word.timekeepers(self) -> List<Syllable> {
+  sung = @syllables.filter(syllable => syllable.is_sung())
+  if sung.is_empty() { @without_loose() } else { sung }
 }
 
-fn without_loose(word: [Letter]) -> List<Letter> {
-  word.filter(letter => not letter.is_loose or word.all(other => other.is_loose))
+fn Word.heard(self) -> List<Placed> {
+  @timekeepers().map(syllable => syllable.owner).filter(owner => owner.is_active())
 }
 
-pub fn singers_of(word: [Letter]) -> List<Singer> {
-  Singer.all.filter(singer => without_loose(word).any(letter => letter.singer == singer))
+pub fn Word.is_active(self) -> Bool { not @heard().is_empty() }
+
+fn Word.begin(self) -> Int { @heard().map(owner => owner.begin).min() else forever_ticks }
+
+fn Word.end(self) -> Int { @heard().map(owner => owner.until).max() else forever_ticks }
+
+pub fn Word.singers(self) -> List<Text> {
+  Singer.all
+    .filter(singer => @without_loose().any(syllable => syllable.owner.singer == singer))
+    .map(singer => "{singer.name}")
 }
 
-pub fn spelling(word: [Letter]) -> Text { word.map(letter => letter.text).join("") }
+pub fn Word.is_background(self) -> Bool { @syllables[0].owner.is_background }
 
-pub fn expected_row(word: [Letter]) -> Text {
-  heard = timekeepers(word).filter(letter => letter.begin < letter.limit)
-  begin = heard.map(letter => letter.begin).min() else forever_ticks
-  end = heard.map(letter => letter.limit).max() else forever_ticks
-  singers = singers_of(word)
-  names = if singers.is_empty() { "-" } else { singers.map(singer => singer.name).join(" ") }
-  layer = if word[0].is_background { "background" } else { "lead" }
-  state = if heard.is_empty() {
-    "never"
-  } else if timekeepers(word).all(letter => letter.is_whole()) {
-    "whole"
-  } else {
-    "cut"
+pub fn Word.text(self) -> Text { @syllables.map(syllable => syllable.text).join("") }
+
+fn Word.state(self) -> Text {
+  if not @is_active() { return "never" }
+  if @timekeepers().all(syllable => syllable.owner.is_whole()) { "whole" } else { "cut" }
+}
+
+// Returns what `words --exact` prints, if a tick is a third of a second.
+pub fn word_table(sample: Sample) -> Text {
+  var table = "line\tbegin\tend\tsingers\tlayer\tstate\tword\n"
+  for index, line in lines(sample) {
+    for word in line.words {
+      names = if word.singers().is_empty() { "-" } else { word.singers().join(" ") }
+      layer = if word.is_background() { "background" } else { "lead" }
+      table.add("{index + 1}\t{thirds(word.begin())}\t{thirds(word.end())}\t")
+      table.add("{names}\t{layer}\t{word.state()}\t{word.text()}\n")
+    }
   }
 
-  "{thirds(begin)}\t{thirds(end)}\t{names}\t{layer}\t{state}\t{spelling(word)}"
+  table
 }
 
 fn thirds(ticks: Int) -> Text {

@@ -5,54 +5,131 @@ pub type Offset = Int where 0 <= it <= 3
 pub type Length = Int where 0 <= it <= 12
 pub type Singer = ann | ben
 
+// An element's attributes. Its times are in ticks.
 pub data Group {
-  begin: Offset?,
-  end: Length?,
-  dur: Length?,
-  is_sequence: Bool,
-  singer: Singer?,
-  is_background: Bool,
+  begin: Offset? = none,
+  end: Length? = none,
+  dur: Length? = none,
+  is_sequence: Bool = false,
+  singer: Singer? = none,
+  is_background: Bool = false,
 }
 
-// A syllable is a span with one letter in it, and a note is one with a ♪. `letter` and `comma` have
-// no span.
-pub type Item = letter | comma | space | syllable(Group) | note(Group) | span(Group, List<Item>)
+// The only letter is x.
+pub table Phrase | text: Str {
+  letter         | "x"
+  comma          | ","
+  space          | " "
+  note           | "♪"
+}
+
+// A `leaf` is a span that holds just its phrase.
+pub type Item = bare(Phrase) | leaf(Group, Phrase) | span(Group, List<Item>)
 pub data Paragraph { group: Group, items: List<Item> }
 pub data Verse { group: Group, paragraphs: List<Paragraph> }
+pub type Section = line(Paragraph) | verse(Verse)
+pub data Sample { group: Group, sections: List<Section> }
 
-fn Group.around(self, name: Str, content: Str) -> Text {
-  var tag = "<{name}"
-  if @begin is some(ticks) { tag.add(" begin='{ticks}t'") }
-  if @end is some(ticks) { tag.add(" end='{ticks}t'") }
-  if @dur is some(ticks) { tag.add(" dur='{ticks}t'") }
-  if @is_sequence { tag.add(" timeContainer='seq'") }
-  if @singer is some(singer) { tag.add(" ttm:agent='{singer.name}'") }
-  if @is_background { tag.add(" ttm:role='x-bg'") }
-  "{tag}>{content}</{name}>"
+// An element or a text of a sample. Each element begins on a new line of the file, so that `line`
+// says which one a message is about. A text has its element's line.
+pub data Piece {
+  kind: Kind,
+  group: Group = Group {},
+  text: Text = "",
+  children: List<Piece> = [],
+  line: Int = 0,
 }
 
-pub fn has_letter(items: [Item]) -> Bool {
-  items.any(
-    item => item is :letter | :syllable(_) or (item is :span(_, inner) and has_letter(inner))
-  )
+pub type Kind = body | div | p | span | text
+
+pub fn Sample.body(self) -> Piece {
+  var body = element(:body, @group, @sections.map(section => section.piece()))
+  var last_line = 1
+  body.number(edit last_line)
+  body
 }
 
-// The empty spans take no time. They stop letters from merging, and a span from being plain text.
-fn markup(items: [Item], loose_comma: Str) -> Text {
-  items
-    .map(item => match item {
-      :letter => "x<span/>"
-      :comma => "{if has_letter(items) { loose_comma } else { "," }}<span/>"
-      :space => " "
-      :syllable(group) => group.around("span", "x")
-      :note(group) => group.around("span", "♪")
-      :span(group, inner) => group.around("span", markup(inner, loose_comma))
+fn Section.piece(self) -> Piece {
+  match self {
+    :line(paragraph) => paragraph.piece()
+    :verse(verse) => element(:div, verse.group, verse.paragraphs.map(line => line.piece()))
+  }
+}
+
+fn Paragraph.piece(self) -> Piece { element(:p, @group, @items.map(item => item.piece())) }
+
+fn Item.piece(self) -> Piece {
+  match self {
+    :bare(phrase) => Piece { kind: :text, text: phrase.text }
+    :leaf(group, phrase) => element(:span, group, [Item.bare(phrase).piece()])
+    :span(group, items) => element(:span, group, items.map(item => item.piece()))
+  }
+}
+
+// An empty span, which takes no time, stops two texts from merging.
+fn element(kind: Kind, group: Group, content: [Piece]) -> Piece {
+  var children = List<Piece>()
+  for piece in content {
+    if piece.kind is :text and children.last()?.kind == :text {
+      children.push(Piece { kind: :span })
+    }
+
+    children.push(piece)
+  }
+
+  Piece { kind, group, children }
+}
+
+fn Piece.number(edit self, edit last_line: Int) {
+  last_line += 1
+  line = last_line
+  @line = line
+  for edit child in @children {
+    if child.kind is :text { child.line = line } else { child.number(edit last_line) }
+  }
+}
+
+fn Piece.holds_singing(self) -> Bool {
+  @text.contains("x") or @children.any(child => child.holds_singing())
+}
+
+// Whether this child of the piece is loose punctuation.
+pub fn Piece.has_loose(self, child: Piece) -> Bool {
+  not child.text.is_blank() and not child.text.contains("x") and @holds_singing()
+}
+
+fn Group.attributes(self) -> Text {
+  var written = ""
+  if @begin is some(ticks) { written.add(" begin='{ticks}t'") }
+  if @end is some(ticks) { written.add(" end='{ticks}t'") }
+  if @dur is some(ticks) { written.add(" dur='{ticks}t'") }
+  if @is_sequence { written.add(" timeContainer='seq'") }
+  if @singer is some(singer) { written.add(" ttm:agent='{singer.name}'") }
+  if @is_background { written.add(" ttm:role='x-bg'") }
+  written
+}
+
+// A mark and the comment that hides it are equally long, so that no element moves.
+fn escaped(text: Str, hides_marks: Bool) -> Text {
+  text.chars
+    .map(char => match char {
+      'x' | ' ' => "{char}"
+      _ if hides_marks => "<!---->"
+      else => "&#{Int(char).zero_pad(4)};"
     })
     .join("")
 }
 
-pub fn Verse.source(self, root_attributes: Str, loose_comma: Str = ",") -> Text {
-  lines =
-    @paragraphs.map(paragraph => paragraph.group.around("p", markup(paragraph.items, loose_comma)))
-  ttml("<body>{@group.around("div", lines.join("\n"))}</body>", root_attributes)
+fn Piece.markup(self, hides_loose_marks: Bool) -> Text {
+  content = @children.map(child => if child.kind is :text {
+    escaped(child.text, hides_loose_marks and @has_loose(child))
+  } else {
+    child.markup(hides_loose_marks)
+  })
+
+  "<{@kind.name}{@group.attributes()}\n>{content.join("")}</{@kind.name}>"
+}
+
+pub fn Sample.source(self, root_attributes: Str, hides_loose_marks: Bool = false) -> Text {
+  ttml(@body().markup(hides_loose_marks), root_attributes)
 }

@@ -1,35 +1,32 @@
 // Tries each command on generated songs.
 import ./helpers { brief, ttml }
 import ./mistakes
-import ./model { expected_row, singers_of, spelling, timekeepers }
+import ./model
 import ./normalize
-import ./samples { Verse }
+import ./samples { Sample }
 import ./sheet
 import ./word_table
 
-test "words and their mistakes match the model" (verse: Verse) {
-  parsed = document.parse(verse.source("ttp:tickRate='3'"))
+test "words and their mistakes match the model" (sample: Sample) {
+  parsed = document.parse(sample.source("ttp:tickRate='3'"))
   song = Song(parsed)
-  table = word_table.write(song.lines, is_exact: true)
-  expect table.lines()[1..].filter_map(row => row.cut('\t').1).join("\n")
-    == model.words(verse).map(word => expected_row(word)).join("\n")
+  expect word_table.write(song.lines, is_exact: true) == model.word_table(sample)
   expect mistakes.find(song).count(mistake => mistake.message.starts_with("\""))
-    == model.words(verse)
-      .flat_map(word => timekeepers(word))
-      .count(letter => not letter.is_loose and not letter.is_whole())
+    == model.words(sample)
+      .flat_map(word => word.timekeepers())
+      .count(syllable => not syllable.is_loose and not syllable.owner.is_whole())
 }
 
-test "the sheet has each active word once, under its own singers" (verse: Verse) {
+test "the sheet has each active word once, under its own singers" (sample: Sample) {
   var expected = List<Text>()
-  for word in model.words(verse) {
-    if timekeepers(word).all(letter => letter.begin >= letter.limit) { continue }
-    singers = singers_of(word)
-    names = singers.map(singer => singer.name).join(" & ")
-    caption = if word[0].is_background { "{names} (background)" } else { names }
-    expected.push("{caption.trim()} {spelling(word)}")
+  for word in model.words(sample) {
+    if not word.is_active() { continue }
+    names = word.singers().join(" & ")
+    caption = if word.is_background() { "{names} (background)" } else { names }
+    expected.push("{caption.trim()} {word.text()}")
   }
 
-  parsed = document.parse(verse.source("ttp:tickRate='3'"))
+  parsed = document.parse(sample.source("ttp:tickRate='3'"))
   var printed = List<Text>()
   for row in sheet.write(Song(parsed)).lines() {
     (first, rest) = (try row.cut(']').1).cut(':')
@@ -61,10 +58,10 @@ fn summary(song: Song) -> List<List<Text>> {
 }
 
 test "normalized TTML has the same syllables, whichever way its times are read" (
-  verse: Verse,
+  sample: Sample,
   is_apple: Bool,
 ) {
-  parsed = document.parse(verse.source(if is_apple { "itunes:timing='Word'" } else { "" }))
+  parsed = document.parse(sample.source(if is_apple { "itunes:timing='Word'" } else { "" }))
   normalized = document.parse(normalize.write(Song(parsed)).text)
   expect summary(Song(normalized)) == summary(Song(parsed))
   expect summary(Song(normalized, :absolute)) == summary(Song(parsed))
@@ -75,9 +72,9 @@ fn stateless_words(song: Song) -> Text {
   word_table.write(song.lines, is_exact: false).replace("cut", "whole")
 }
 
-test "normalized TTML has the same words, and no more mistakes" (verse: Verse, is_apple: Bool) {
+test "normalized TTML has the same words, and no more mistakes" (sample: Sample, is_apple: Bool) {
   dialect = if is_apple { "itunes:timing='Word'" } else { "" }
-  parsed = document.parse(verse.source("ttp:tickRate='3' {dialect}"))
+  parsed = document.parse(sample.source("ttp:tickRate='3' {dialect}"))
   normalized = document.parse(normalize.write(Song(parsed)).text)
   expect stateless_words(Song(normalized)) == stateless_words(Song(parsed))
   expect mistakes.find(Song(normalized)).size <= mistakes.find(Song(parsed)).size
@@ -103,12 +100,9 @@ fn singing(source: Str) -> List<Text> {
 
 // This doesn't depend on which syllable a mark belongs to.
 test "loose punctuation changes nothing that's sung, and no mistake" (
-  verse: Verse,
+  sample: Sample,
   is_apple: Bool,
 ) {
   dialect = if is_apple { "itunes:timing='Word'" } else { "" }
-
-  // The comma and the comment are equally long, so that no element moves.
-  expect singing(verse.source(dialect, loose_comma: "&#0044;"))
-    == singing(verse.source(dialect, loose_comma: "<!---->"))
+  expect singing(sample.source(dialect)) == singing(sample.source(dialect, hides_loose_marks: true))
 }
