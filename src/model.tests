@@ -1,33 +1,40 @@
 // A plain model of what a song means, which counts in ticks and shares none of the code.
-import ./samples { Piece, Sample, Singer }
+import ./samples { Piece, Sample, Singer, Tick }
 
 // Any time from here on stands for never.
 const forever_ticks = 1_000_000
 
 // A piece, with all that it gets from the elements around it. It's timed from `begin` to `end`,
-// which is the end of the nearest element that has one, and its containers stop it at `until`.
+// which is the end of the nearest element that has one. Its containers only leave it the time
+// between `since` and `until`.
 pub data Placed {
   piece: Piece,
+  is_absolute: Bool,
   is_loose: Bool = false,
   begin: Int = 0,
   end: Int = forever_ticks,
+  since: Int = 0,
   until: Int = forever_ticks,
   singer: Singer? = none,
   is_background: Bool = false,
 }
 
-pub fn Placed.is_active(self) -> Bool { @begin < @until }
+pub fn Placed.is_active(self) -> Bool { @since < @until }
 
-pub fn Placed.is_whole(self) -> Bool { @is_active() and @until == @end }
+pub fn Placed.is_whole(self) -> Bool { @is_active() and @since == @begin and @until == @end }
 
 // Returns when each child of an element begins and ends, if the element begins at `start`.
-fn schedule(parent: Piece, start: Int) -> List<(Int, Int)> {
+fn schedule(parent: Piece, start: Int, is_absolute: Bool) -> List<(Int, Int)> {
   var times = List<(Int, Int)>(), slot = start
   for child in parent.children {
     group = child.group
-    begin = slot + (group.begin else 0)
-    stated = [group.end.map(ticks => slot + ticks), group.dur.map(ticks => begin + ticks)]
-    end = max(begin, stated.filter_map(time => time).min() else natural_end(parent, child, begin))
+    origin = if is_absolute { 0 } else { slot }
+    begin = group.begin.map(ticks => origin + ticks) else slot
+    stated = [
+      group.end.map(ticks => origin + ticks),
+      group.dur.map(ticks => begin + ticks),
+    ].filter_map(time => time)
+    end = max(begin, stated.min() else natural_end(parent, child, begin, is_absolute))
     times.push((begin, end))
     if parent.group.is_sequence { slot = end }
   }
@@ -35,7 +42,7 @@ fn schedule(parent: Piece, start: Int) -> List<(Int, Int)> {
   times
 }
 
-fn natural_end(parent: Piece, child: Piece, begin: Int) -> Int {
+fn natural_end(parent: Piece, child: Piece, begin: Int, is_absolute: Bool) -> Int {
   if parent.has_loose(child) { return begin }
   is_just_text = child.kind is :span
     and child.children.any(inner => not inner.text.is_blank())
@@ -44,18 +51,20 @@ fn natural_end(parent: Piece, child: Piece, begin: Int) -> Int {
     return if parent.group.is_sequence { begin } else { forever_ticks }
   }
 
-  schedule(child, begin).map(((_, end)) => end).max() else begin
+  schedule(child, begin, is_absolute).map(((_, end)) => end).max() else begin
 }
 
 fn Placed.children(self) -> List<Placed> {
   var placed = List<Placed>()
-  for at, (begin, end) in schedule(@piece, @begin) {
+  for at, (begin, end) in schedule(@piece, @begin, @is_absolute) {
     piece = @piece.children[at]
     placed.push(Placed {
       piece,
+      is_absolute: @is_absolute,
       is_loose: @piece.has_loose(piece),
       begin,
       end: if end < forever_ticks { end } else { @end },
+      since: max(@since, begin),
       until: min(@until, end),
       singer: piece.group.singer else @singer,
       is_background: piece.group.is_background or @is_background,
@@ -71,7 +80,8 @@ fn Placed.descendants(self) -> List<Placed> {
 
 // Returns all of a sample's elements and texts, in the order of the source.
 fn pieces(sample: Sample) -> List<Placed> {
-  Placed { piece: Piece { kind: :body, children: [sample.body()] } }.descendants()
+  is_absolute = sample.chosen.map(times => times is :absolute) else sample.is_apple
+  Placed { piece: Piece { kind: :body, children: [sample.body()] }, is_absolute }.descendants()
 }
 
 // It has the times and the voice of `owner`, which is its own text unless it's loose.
@@ -151,7 +161,7 @@ fn Word.heard(self) -> List<Placed> {
 
 pub fn Word.is_active(self) -> Bool { not @heard().is_empty() }
 
-fn Word.begin(self) -> Int { @heard().map(owner => owner.begin).min() else forever_ticks }
+fn Word.begin(self) -> Int { @heard().map(owner => owner.since).min() else forever_ticks }
 
 fn Word.end(self) -> Int { @heard().map(owner => owner.until).max() else forever_ticks }
 
@@ -170,21 +180,23 @@ fn Word.state(self) -> Text {
   if @timekeepers().all(syllable => syllable.owner.is_whole()) { "whole" } else { "cut" }
 }
 
-// Returns what `words --exact` prints, if a tick is a third of a second.
+// Returns what `words --exact` prints.
 pub fn word_table(sample: Sample) -> Text {
   var table = "line\tbegin\tend\tsingers\tlayer\tstate\tword\n"
   for index, line in lines(sample) {
     for word in line.words {
       names = if word.singers().is_empty() { "-" } else { word.singers().join(" ") }
       layer = if word.is_background() { "background" } else { "lead" }
-      table.add("{index + 1}\t{thirds(word.begin())}\t{thirds(word.end())}\t")
-      table.add("{names}\t{layer}\t{word.state()}\t{word.text()}\n")
+      times = [word.begin(), word.end()].map(ticks => exact(ticks, sample.tick)).join("\t")
+      table.add("{index + 1}\t{times}\t{names}\t{layer}\t{word.state()}\t{word.text()}\n")
     }
   }
 
   table
 }
 
-fn thirds(ticks: Int) -> Text {
-  if ticks >= forever_ticks { "-" } else if ticks % 3 == 0 { "{ticks / 3}" } else { "{ticks}/3" }
+fn exact(ticks: Int, tick: Tick) -> Text {
+  if ticks >= forever_ticks { return "-" }
+  common = ticks.gcd(tick.per_second)
+  "{ticks / common}/{tick.per_second / common}".trim_suffix("/1")
 }

@@ -1,5 +1,6 @@
 // The songs that tests generate, and how they're written as TTML.
 import ./helpers { ttml }
+import ./timing { Times }
 
 pub type Offset = Int where 0 <= it <= 3
 pub type Length = Int where 0 <= it <= 12
@@ -28,7 +29,22 @@ pub type Item = bare(Phrase) | leaf(Group, Phrase) | span(Group, List<Item>)
 pub data Paragraph { group: Group, items: List<Item> }
 pub data Verse { group: Group, paragraphs: List<Paragraph> }
 pub type Section = line(Paragraph) | verse(Verse)
-pub data Sample { group: Group, sections: List<Section> }
+
+// The exports round all but the first. The last makes ties, and times that round together.
+pub table Tick      | per_second: Int {
+  second            | 1
+  third             | 3
+  quarter_hundredth | 400
+}
+
+// `chosen` is what --times says.
+pub data Sample {
+  tick: Tick,
+  is_apple: Bool,
+  chosen: Times?,
+  group: Group,
+  sections: List<Section>,
+}
 
 // An element or a text of a sample. Each element begins on a new line of the file, so that `line`
 // says which one a message is about. A text has its element's line.
@@ -130,6 +146,7 @@ fn Piece.markup(self, hides_loose_marks: Bool) -> Text {
   "<{@kind.name}{@group.attributes()}\n>{content.join("")}</{@kind.name}>"
 }
 
-pub fn Sample.source(self, root_attributes: Str, hides_loose_marks: Bool = false) -> Text {
-  ttml(@body().markup(hides_loose_marks), root_attributes)
+pub fn Sample.source(self, hides_loose_marks: Bool = false) -> Text {
+  dialect = if @is_apple { "itunes:timing='Word'" } else { "" }
+  ttml(@body().markup(hides_loose_marks), "ttp:tickRate='{@tick.per_second}' {dialect}")
 }

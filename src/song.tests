@@ -8,8 +8,8 @@ import ./sheet
 import ./word_table
 
 test "words and their mistakes match the model" (sample: Sample) {
-  parsed = document.parse(sample.source("ttp:tickRate='3'"))
-  song = Song(parsed)
+  parsed = document.parse(sample.source())
+  song = Song(parsed, sample.chosen)
   expect word_table.write(song.lines, is_exact: true) == model.word_table(sample)
   expect mistakes.find(song).count(mistake => mistake.message.starts_with("\""))
     == model.words(sample)
@@ -26,9 +26,9 @@ test "the sheet has each active word once, under its own singers" (sample: Sampl
     expected.push("{caption.trim()} {word.text()}")
   }
 
-  parsed = document.parse(sample.source("ttp:tickRate='3'"))
+  parsed = document.parse(sample.source())
   var printed = List<Text>()
-  for row in sheet.write(Song(parsed)).lines() {
+  for row in sheet.write(Song(parsed, sample.chosen)).lines() {
     (first, rest) = (try row.cut(']').1).cut(':')
     caption = if rest is none { "" } else { first }
     for word in (rest else first).words() { printed.push("{caption} {word}") }
@@ -57,14 +57,12 @@ fn summary(song: Song) -> List<List<Text>> {
   }))
 }
 
-test "normalized TTML has the same syllables, whichever way its times are read" (
-  sample: Sample,
-  is_apple: Bool,
-) {
-  parsed = document.parse(sample.source(if is_apple { "itunes:timing='Word'" } else { "" }))
-  normalized = document.parse(normalize.write(Song(parsed)).text)
-  expect summary(Song(normalized)) == summary(Song(parsed))
-  expect summary(Song(normalized, :absolute)) == summary(Song(parsed))
+test "normalized TTML has the same syllables, whichever way its times are read" (drawn: Sample) {
+  sample = Sample { ..drawn, tick: :second }  // Then nothing is rounded.
+  parsed = document.parse(sample.source())
+  normalized = document.parse(normalize.write(Song(parsed, sample.chosen)).text)
+  expect summary(Song(normalized)) == summary(Song(parsed, sample.chosen))
+  expect summary(Song(normalized, :absolute)) == summary(Song(parsed, sample.chosen))
 }
 
 // Returns the table of words without their states, since normalizing leaves nothing to cut off.
@@ -72,18 +70,17 @@ fn stateless_words(song: Song) -> Text {
   word_table.write(song.lines, is_exact: false).replace("cut", "whole")
 }
 
-test "normalized TTML has the same words, and no more mistakes" (sample: Sample, is_apple: Bool) {
-  dialect = if is_apple { "itunes:timing='Word'" } else { "" }
-  parsed = document.parse(sample.source("ttp:tickRate='3' {dialect}"))
-  normalized = document.parse(normalize.write(Song(parsed)).text)
-  expect stateless_words(Song(normalized)) == stateless_words(Song(parsed))
-  expect mistakes.find(Song(normalized)).size <= mistakes.find(Song(parsed)).size
+test "normalized TTML has the same words, and no more mistakes" (sample: Sample) {
+  parsed = document.parse(sample.source())
+  normalized = document.parse(normalize.write(Song(parsed, sample.chosen)).text)
+  expect stateless_words(Song(normalized)) == stateless_words(Song(parsed, sample.chosen))
+  expect mistakes.find(Song(normalized)).size <= mistakes.find(Song(parsed, sample.chosen)).size
 }
 
 // Describes each sung syllable and each mistake, but not the word that a mistake is in.
-fn singing(source: Str) -> List<Text> {
-  parsed = document.parse(source)
-  song = Song(parsed)
+fn singing(sample: Sample, hides_loose_marks: Bool) -> List<Text> {
+  parsed = document.parse(sample.source(hides_loose_marks))
+  song = Song(parsed, sample.chosen)
   var facts = List<Text>()
   for word in song.lines.flat_map(line => line.words) {
     for sung in word.syllables.filter(syllable => syllable.text == "x") {
@@ -99,10 +96,6 @@ fn singing(source: Str) -> List<Text> {
 }
 
 // This doesn't depend on which syllable a mark belongs to.
-test "loose punctuation changes nothing that's sung, and no mistake" (
-  sample: Sample,
-  is_apple: Bool,
-) {
-  dialect = if is_apple { "itunes:timing='Word'" } else { "" }
-  expect singing(sample.source(dialect)) == singing(sample.source(dialect, hides_loose_marks: true))
+test "loose punctuation changes nothing that's sung, and no mistake" (sample: Sample) {
+  expect singing(sample, hides_loose_marks: false) == singing(sample, hides_loose_marks: true)
 }
