@@ -1,5 +1,5 @@
 // A plain model of what a song means, which counts in ticks and shares none of the code.
-import ./samples { Piece, Sample, Singer, Tick }
+import ./samples { Label, Piece, Sample, Tick }
 
 // Any time from here on stands for never.
 const forever_ticks = 1_000_000
@@ -15,7 +15,7 @@ pub data Placed {
   end: Int = forever_ticks,
   since: Int = 0,
   until: Int = forever_ticks,
-  singer: Singer? = none,
+  label: Label? = none,
   is_background: Bool = false,
 }
 
@@ -66,7 +66,7 @@ fn Placed.children(self) -> List<Placed> {
       end: if end < forever_ticks { end } else { @end },
       since: max(@since, begin),
       until: min(@until, end),
-      singer: piece.group.singer else @singer,
+      label: piece.group.label else @label,
       is_background: piece.group.is_background or @is_background,
     })
   }
@@ -91,12 +91,15 @@ fn Syllable.is_sung(self) -> Bool { @text.contains("x") }
 
 // Lists the syllables, with none for each space.
 fn Placed.syllables(self) -> List<Syllable?> {
-  if @piece.text == " " { return [none] }
-  if @piece.kind is :text {
-    return [Syllable { text: @piece.text, is_loose: @is_loose, owner: self }]
-  }
+  if @piece.kind is :br { return [none] }
 
   var found = List<Syllable?>(), loose = List<Int>()
+  for at, text in @piece.text.split(' ').list() {
+    if at > 0 { found.push(none) }
+    if text.is_empty() or @piece.is_unsung { continue }
+    found.push(Syllable { text, is_loose: @is_loose, owner: self })
+  }
+
   for child in @children() {
     for syllable in child.syllables() {
       if child.is_loose { loose.push(found.size) }
@@ -166,9 +169,8 @@ fn Word.begin(self) -> Int { @heard().map(owner => owner.since).min() else forev
 fn Word.end(self) -> Int { @heard().map(owner => owner.until).max() else forever_ticks }
 
 pub fn Word.singers(self) -> List<Text> {
-  Singer.all
-    .filter(singer => @without_loose().any(syllable => syllable.owner.singer == singer))
-    .map(singer => "{singer.name}")
+  labels = @without_loose().filter_map(syllable => syllable.owner.label)
+  samples.singers.filter(singer => labels.any(label => label.ids.contains(singer)))
 }
 
 pub fn Word.is_background(self) -> Bool { @syllables[0].owner.is_background }

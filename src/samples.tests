@@ -4,7 +4,22 @@ import ./timing { Times }
 
 pub type Offset = Int where 0 <= it <= 3
 pub type Length = Int where 0 <= it <= 12
-pub type Singer = ann | ben
+
+pub const singers: List<Text> = ["ann", "ben"]
+
+pub table Label | ids: Str {
+  ann           | "ann"
+  ben           | "ben"
+  both          | "ann ben"
+  both_reversed | "ben ann"
+}
+
+// The ways to mark text that nobody sings.
+pub table Gloss | attribute: Str | value: Str {
+  translation   | "ttm:role"     | "x-translation"
+  romanization  | "ttm:role"     | "x-roman"
+  ruby          | "tts:ruby"     | "text"
+}
 
 // An element's attributes. Its times are in ticks.
 pub data Group {
@@ -12,7 +27,7 @@ pub data Group {
   end: Length? = none,
   dur: Length? = none,
   is_sequence: Bool = false,
-  singer: Singer? = none,
+  label: Label? = none,
   is_background: Bool = false,
 }
 
@@ -22,10 +37,22 @@ pub table Phrase | text: Str {
   comma          | ","
   space          | " "
   note           | "♪"
+  two_words      | "x xx"
+  word_end       | "x "
+  word_start     | " x"
+  clause_end     | ", "
+  spaced_marks   | " ! ("
+  dashed_words   | "x, - x"
 }
 
 // A `leaf` is a span that holds just its phrase.
-pub type Item = bare(Phrase) | leaf(Group, Phrase) | span(Group, List<Item>)
+pub type Item =
+  | bare(Phrase)
+  | leaf(Group, Phrase)
+  | span(Group, List<Item>)
+  | glossed(Gloss, Group, List<Item>)
+  | line_break
+
 pub data Paragraph { group: Group, items: List<Item> }
 pub data Verse { group: Group, paragraphs: List<Paragraph> }
 pub type Section = line(Paragraph) | verse(Verse)
@@ -51,17 +78,19 @@ pub data Sample {
 pub data Piece {
   kind: Kind,
   group: Group = Group {},
+  gloss: Gloss? = none,
   text: Text = "",
   children: List<Piece> = [],
   line: Int = 0,
+  is_unsung: Bool = false,  // It has a gloss, or is inside an element that has.
 }
 
-pub type Kind = body | div | p | span | text
+pub type Kind = body | div | p | span | br | text
 
 pub fn Sample.body(self) -> Piece {
   var body = element(:body, @group, @sections.map(section => section.piece()))
   var last_line = 1
-  body.number(edit last_line)
+  body.lay_out(edit last_line)
   body
 }
 
@@ -79,6 +108,8 @@ fn Item.piece(self) -> Piece {
     :bare(phrase) => Piece { kind: :text, text: phrase.text }
     :leaf(group, phrase) => element(:span, group, [Item.bare(phrase).piece()])
     :span(group, items) => element(:span, group, items.map(item => item.piece()))
+    :glossed(gloss, group, items) => Piece { ..Item.span(group, items).piece(), gloss }
+    :line_break => Piece { kind: :br }
   }
 }
 
@@ -96,17 +127,18 @@ fn element(kind: Kind, group: Group, content: [Piece]) -> Piece {
   Piece { kind, group, children }
 }
 
-fn Piece.number(edit self, edit last_line: Int) {
+// Fills in each piece's `line` and `is_unsung`.
+fn Piece.lay_out(edit self, edit last_line: Int) {
   last_line += 1
-  line = last_line
-  @line = line
+  @line = last_line
   for edit child in @children {
-    if child.kind is :text { child.line = line } else { child.number(edit last_line) }
+    child.is_unsung = @is_unsung or child.gloss is not none
+    if child.kind is :text { child.line = @line } else { child.lay_out(edit last_line) }
   }
 }
 
 fn Piece.holds_singing(self) -> Bool {
-  @text.contains("x") or @children.any(child => child.holds_singing())
+  not @is_unsung and (@text.contains("x") or @children.any(child => child.holds_singing()))
 }
 
 // Whether this child of the piece is loose punctuation.
@@ -114,15 +146,16 @@ pub fn Piece.has_loose(self, child: Piece) -> Bool {
   not child.text.is_blank() and not child.text.contains("x") and @holds_singing()
 }
 
-fn Group.attributes(self) -> Text {
-  var written = ""
-  if @begin is some(ticks) { written.add(" begin='{ticks}t'") }
-  if @end is some(ticks) { written.add(" end='{ticks}t'") }
-  if @dur is some(ticks) { written.add(" dur='{ticks}t'") }
-  if @is_sequence { written.add(" timeContainer='seq'") }
-  if @singer is some(singer) { written.add(" ttm:agent='{singer.name}'") }
-  if @is_background { written.add(" ttm:role='x-bg'") }
-  written
+fn Piece.attributes(self) -> Text {
+  var values = Map<Text, List<Text>>()
+  if @group.begin is some(ticks) { values["begin"] = ["{ticks}t"] }
+  if @group.end is some(ticks) { values["end"] = ["{ticks}t"] }
+  if @group.dur is some(ticks) { values["dur"] = ["{ticks}t"] }
+  if @group.is_sequence { values["timeContainer"] = ["seq"] }
+  if @group.label is some(label) { values["ttm:agent"] = [label.ids] }
+  if @group.is_background { values["ttm:role"] = ["x-bg"] }
+  if @gloss is some(gloss) { values.get_or_insert(gloss.attribute, []).push(gloss.value) }
+  values.map((name, words) => " {name}='{words.join(" ")}'").join("")
 }
 
 // A mark and the comment that hides it are equally long, so that no element moves.
@@ -143,7 +176,7 @@ fn Piece.markup(self, hides_loose_marks: Bool) -> Text {
     child.markup(hides_loose_marks)
   })
 
-  "<{@kind.name}{@group.attributes()}\n>{content.join("")}</{@kind.name}>"
+  "<{@kind.name}{@attributes()}\n>{content.join("")}</{@kind.name}>"
 }
 
 pub fn Sample.source(self, hides_loose_marks: Bool = false) -> Text {
