@@ -1,9 +1,8 @@
 // Finds a song's timing mistakes.
 import scan { Position }
 import ./document { Voice }
-import ./interval { Interval, ends_before, intersection }
-import ./lyrics { Syllable }
-import ./parts { Part }
+import ./interval { Interval, ends_before, hull, intersection }
+import ./lyrics { Line, Syllable }
 import ./song { Song }
 import ./timing { Fault, Site }
 import ./xml
@@ -27,7 +26,7 @@ pub fn find(song: Song) -> List<Mistake> {
     }
   }
 
-  for clash in clashes(turns_of(song.parts)) { mistakes.push(describe_clash(clash)) }
+  for clash in clashes(turns_of(song.lines)) { mistakes.push(describe_clash(clash)) }
   mistakes.sort_by(mistake => (mistake.position.line, mistake.position.column))
   mistakes
 }
@@ -55,21 +54,27 @@ fn describe_site(site: Site) -> Text {
   "the {level.name} at {xml.place(site.position)}"
 }
 
-// When one voice is singing the line at `position`. A spaced mark after a shared word is in just
-// one of its singers' parts, so a part may be active for longer than this.
+// When one voice is singing the line at `position`, from its first word to its last. Unlike a row
+// of the sheet, it leaves out the words that are just loose punctuation.
 data Turn { position: Position, voice: Voice, active: Interval }
 
 // Returns the turns in the order in which they begin, and then in that of the source.
-fn turns_of(parts: [Part]) -> List<Turn> {
-  var turns = parts.filter_map(part => Turn {
-    position: part.position,
-    voice: part.voice,
-    active: try part.sung,
-  })
-
-  turns.sort_by(turn => (turn.position.line, turn.position.column))
+fn turns_of(lines: [Line]) -> List<Turn> {
+  var turns = lines.flat_map(turns_in)
   turns.sort_with((a, b) => a.active.begin.is_before(b.active.begin))
   turns
+}
+
+fn turns_in(line: Line) -> List<Turn> {
+  var by_voice = Map<Voice, Interval>()
+  for word in line.words {
+    if word.is_loose() { continue }
+    voice = word.voice()
+    covered = hull(by_voice.get(voice), word.active) else continue
+    by_voice[voice] = covered
+  }
+
+  by_voice.map((voice, active) => Turn { position: line.position, voice, active })
 }
 
 // Two lines that the same singers would have to sing at once.

@@ -41,6 +41,14 @@ test "a spaced mark after a shared word makes no overlap, and hides none" {
   ]
 }
 
+test "a spaced mark doesn't change the order of a line's overlaps" {
+  duet = "<p>{each("", "- ")}<span ttm:agent='a'>♪</span> <span ttm:agent='b'>x</span></p>"
+  expect found(["<p ttm:agent='a'>x</p>", "<p ttm:agent='b'>x</p>", duet]) == [
+    "5:1: this line overlaps the line at 3:1 from 00:00.000 on, and both are sung by a",
+    "5:1: this line overlaps the line at 4:1 from 00:00.000 on, and both are sung by b",
+  ]
+}
+
 table Label | attributes: Str                 | is_known_lead: Bool {
   ann       | "ttm:agent='a'"                 | true
   ben       | "ttm:agent='b'"                 | true

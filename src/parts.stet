@@ -5,13 +5,11 @@ import ./interval { Interval, hull }
 import ./lyrics { Line, Word }
 
 // What one voice sings of the line at `position`. It's active from its first word to its last.
-// `sung` is the same without the words that are just loose punctuation.
 pub type Part {
   pub readonly position: Position,
   pub readonly voice: Voice,
   pub readonly words: List<Word>,
   pub readonly active: Interval,
-  pub readonly sung: Interval?,
 }
   // Singers and background vocals are kept apart.
   claim every word in @words { word.voice() == @voice }
@@ -35,11 +33,9 @@ fn split_line(line: Line) -> List<Part> {
       voice,
       words: [],
       active,
-      sung: none,
     })
 
     part.active = hull(part.active, active) else panic("a hull covers both intervals")
-    if not word.is_loose() { part.sung = hull(part.sung, active) }
     part.words.push(word)
   }
 
