@@ -2,8 +2,9 @@
 import ./helpers { ttml }
 import ./timing { Times }
 
-pub type Offset = Int where 0 <= it <= 3
-pub type Length = Int where 0 <= it <= 12
+pub const max_ticks = 24
+
+pub type Ticks = Int where 0 <= it <= max_ticks
 
 pub const singers: List<Text> = ["ann", "ben"]
 
@@ -21,11 +22,11 @@ pub table Gloss | attribute: Str | value: Str {
   ruby          | "tts:ruby"     | "text"
 }
 
-// An element's attributes. Its times are in ticks.
+// An element's attributes.
 pub data Group {
-  begin: Offset? = none,
-  end: Length? = none,
-  dur: Length? = none,
+  begin: Ticks? = none,
+  end: Ticks? = none,
+  dur: Ticks? = none,
   is_sequence: Bool = false,
   label: Label? = none,
   is_background: Bool = false,

@@ -1,5 +1,6 @@
 // Tries each command on generated songs.
-import ./helpers { brief, ttml }
+import ./composer { Draw }
+import ./helpers { brief }
 import ./mistakes
 import ./model
 import ./normalize
@@ -7,7 +8,8 @@ import ./samples { Sample }
 import ./sheet
 import ./word_table
 
-test "words and their mistakes match the model" (sample: Sample) {
+test "words and their mistakes match the model" (draw: Draw) {
+  sample = draw.sample()
   parsed = document.parse(sample.source())
   song = Song(parsed, sample.chosen)
   expect word_table.write(song.lines, is_exact: true) == model.word_table(sample)
@@ -17,7 +19,8 @@ test "words and their mistakes match the model" (sample: Sample) {
       .count(syllable => not syllable.is_loose and not syllable.owner.is_whole())
 }
 
-test "the sheet has each active word once, under its own singers" (sample: Sample) {
+test "the sheet has each active word once, under its own singers" (draw: Draw) {
+  sample = draw.sample()
   var expected = List<Text>()
   for word in model.words(sample) {
     if not word.is_active() { continue }
@@ -57,8 +60,8 @@ fn summary(song: Song) -> List<List<Text>> {
   }))
 }
 
-test "normalized TTML has the same syllables, whichever way its times are read" (drawn: Sample) {
-  sample = Sample { ..drawn, tick: :second }  // Then nothing is rounded.
+test "normalized TTML has the same syllables, whichever way its times are read" (draw: Draw) {
+  sample = Sample { ..draw.sample(), tick: :second }  // Then nothing is rounded.
   parsed = document.parse(sample.source())
   normalized = document.parse(normalize.write(Song(parsed, sample.chosen)).text)
   expect summary(Song(normalized)) == summary(Song(parsed, sample.chosen))
@@ -70,7 +73,8 @@ fn stateless_words(song: Song) -> Text {
   word_table.write(song.lines, is_exact: false).replace("cut", "whole")
 }
 
-test "normalized TTML has the same words, and no more mistakes" (sample: Sample) {
+test "normalized TTML has the same words, and no more mistakes" (draw: Draw) {
+  sample = draw.sample()
   parsed = document.parse(sample.source())
   normalized = document.parse(normalize.write(Song(parsed, sample.chosen)).text)
   expect stateless_words(Song(normalized)) == stateless_words(Song(parsed, sample.chosen))
@@ -96,6 +100,7 @@ fn singing(sample: Sample, hides_loose_marks: Bool) -> List<Text> {
 }
 
 // This doesn't depend on which syllable a mark belongs to.
-test "loose punctuation changes nothing that's sung, and no mistake" (sample: Sample) {
+test "loose punctuation changes nothing that's sung, and no mistake" (draw: Draw) {
+  sample = draw.sample()
   expect singing(sample, hides_loose_marks: false) == singing(sample, hides_loose_marks: true)
 }

@@ -1,0 +1,109 @@
+// Makes up songs that are like real ones. Those that Stet draws are short, and have so many times
+// that most of their words are never active.
+import random
+import ./samples {
+  Gloss, Group, Item, Label, Paragraph, Phrase, Sample, Section, Tick, Verse, max_ticks,
+}
+import ./timing { Times }
+
+const composed_per_draw = 8
+
+// The input of a test on songs.
+pub data Draw { drawn: Sample, seed: u32 }
+
+// Runs the rest of the test on the drawn song, which shrinks if it fails, and on some composed
+// ones.
+pub fn Draw.sample(self) -> Sample {
+  number = each(0..=composed_per_draw)
+  if number == 0 { return @drawn }
+
+  // Stet often draws the same seed, so the drawn song is mixed in. This `each` puts the song in the
+  // report of a failure.
+  var seed = u64(@seed) * composed_per_draw + u64(number)
+  for byte in @drawn.source().bytes { seed = seed *% 31 +% u64(byte) }
+  each([compose(seed)])
+}
+
+// `timed_share` is how many of the elements have times, and `odd_share` how many have each of the
+// rarer features. They vary, so that some songs are plain and others crowded.
+type Composer { rng: random.Rng, is_absolute: Bool, timed_share: F64, odd_share: F64 }
+
+fn compose(seed: u64) -> Sample {
+  var rng = random.new(seed)
+  is_absolute = rng.chance(0.5)
+  timed_share = [0.4, 0.8, 1.0][rng.below(3)]
+  odd_share = [0.0, 0.1, 0.3][rng.below(3)]
+  var composer = Composer { rng, is_absolute, timed_share, odd_share }
+  composer.song()
+}
+
+fn Composer.one_of<T: Copy>(edit self, choices: [T]) -> T { choices[@rng.below(choices.size)] }
+
+fn Composer.is_odd(edit self) -> Bool { @rng.chance(@odd_share) }
+
+// Returns a group that begins up to `delay` ticks after its parent, and lasts for up to `length`.
+// In absolute times the parent begins at `start`, and the group may be a little early.
+fn Composer.group(edit self, start: Int, delay: Int, length: Int) -> Group {
+  begin = (if @is_absolute {
+    start + @rng.between(-1, delay)
+  } else {
+    @rng.between(0, delay)
+  }).clamp(0, max_ticks)
+
+  var group = Group { is_sequence: @is_odd(), is_background: @is_odd() and @rng.chance(0.5) }
+  if @is_odd() { group.label = @one_of(Label.all) }
+  if not @rng.chance(@timed_share) { return group }
+
+  if not @is_odd() { group.begin = begin }
+  if not @is_odd() {
+    group.end = min(begin + @rng.between(length / 3, length), max_ticks)
+  }
+
+  if @is_odd() { group.dur = @rng.between(0, length) }
+  group
+}
+
+fn Composer.song(edit self) -> Sample {
+  var group = @group(0, delay: 1, length: max_ticks)
+  if @rng.chance(0.5) { group.label = @one_of(Label.all) }
+  is_overridden = @is_odd()
+  times: Times = if @is_absolute { :absolute } else { :relative }
+  Sample {
+    tick: @one_of(Tick.all),
+    is_apple: @is_absolute != is_overridden,
+    chosen: if is_overridden { times } else { none },
+    group,
+    sections: List.filled_by(@rng.between(1, 3), _ => @section(group.begin else 0)),
+  }
+}
+
+fn Composer.section(edit self, start: Int) -> Section {
+  if @rng.chance(0.4) { return :line(@paragraph(start)) }
+  group = @group(start, delay: 8, length: 18)
+  paragraphs = List.filled_by(@rng.between(1, 2), _ => @paragraph(group.begin else start))
+  :verse(Verse { group, paragraphs })
+}
+
+fn Composer.paragraph(edit self, start: Int) -> Paragraph {
+  group = @group(start, delay: 5, length: 9)
+  Paragraph { group, items: @items(group.begin else start, most: 5) }
+}
+
+fn Composer.items(edit self, start: Int, most: Int) -> List<Item> {
+  List.filled_by(@rng.between(1, most), _ => @item(start, most))
+}
+
+fn Composer.item(edit self, start: Int, most: Int) -> Item {
+  if most > 1 and @rng.chance(0.2) {
+    group = @group(start, delay: 1, length: 6)
+    items = @items(group.begin else start, most - 2)
+    return if @is_odd() { :glossed(@one_of(Gloss.all), group, items) } else { :span(group, items) }
+  }
+
+  if @rng.chance(0.4) {
+    return if @is_odd() { :line_break } else { :bare(@one_of(Phrase.all)) }
+  }
+
+  phrase = if @rng.chance(0.6) { Phrase.letter } else { @one_of(Phrase.all) }
+  :leaf(@group(start, delay: 3, length: 3), phrase)
+}
