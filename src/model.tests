@@ -202,3 +202,62 @@ fn exact(ticks: Int, tick: Tick) -> Text {
   common = ticks.gcd(tick.per_second)
   "{ticks / common}/{tick.per_second / common}".trim_suffix("/1")
 }
+
+// What one voice sings of a line.
+pub data Row { line: Int, words: List<Word> }
+
+pub fn Row.begin(self) -> Int { @words.map(word => word.begin()).min() else forever_ticks }
+
+pub fn Row.end(self) -> Int { @words.map(word => word.end()).max() else forever_ticks }
+
+// Returns the rows of the active words that pass `is_kept`, in the order in which they begin.
+fn rows_of(sample: Sample, is_kept: fn(Word) -> Bool) -> List<Row> {
+  var found = List<Row>()
+  for line in lines(sample) {
+    kept = line.words.filter(word => word.is_active() and is_kept(word))
+    for _, words in kept.group_by(word => word.caption()) {
+      found.push(Row { line: line.line, words })
+    }
+  }
+
+  found.sorted_by(row => row.begin())
+}
+
+pub fn rows(sample: Sample) -> List<Row> { rows_of(sample, _ => true) }
+
+fn Word.caption(self) -> Text {
+  names = "{@singers().join(" & ")} {if @is_background() { "(background)" } else { "" }}"
+  if names.is_blank() { "" } else { "{names.trim()}: " }
+}
+
+// Returns the nearest whole number of steps, where a second has `steps`, or none for never.
+pub fn rounded(ticks: Int, tick: Tick, steps: Int) -> Int? {
+  if ticks >= forever_ticks { return none }
+  (2 * ticks * steps + tick.per_second) / (2 * tick.per_second)
+}
+
+// Returns what `sheet` prints.
+pub fn sheet(sample: Sample) -> Text {
+  var printed = List<(Int, Text)>(), sung = List<(Int, Int?)>()
+  for row in rows(sample) {
+    begin = rounded(row.begin(), sample.tick, 100) else panic("a row is active")
+    printed.push((begin, row.words[0].caption() + row.words.map(word => word.text()).join(" ")))
+    sung.push((begin, rounded(row.end(), sample.tick, 100)))
+  }
+
+  // There's a blank row wherever one ends and nobody is singing.
+  for time in Set.of(sung.filter_map(((_, end)) => end)) {
+    if sung.all(((begin, end)) => time < begin or (end is some(last) and last <= time)) {
+      printed.push((time, ""))
+    }
+  }
+
+  printed
+    .sorted_by(((time, _)) => time)
+    .map(((time, text)) => "[{minutes_and_seconds(time / 100)}.{(time % 100).zero_pad(2)}]{text}\n")
+    .join("")
+}
+
+fn minutes_and_seconds(seconds: Int) -> Text {
+  "{(seconds / 60).zero_pad(2)}:{(seconds % 60).zero_pad(2)}"
+}

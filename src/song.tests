@@ -19,25 +19,10 @@ test "words and their mistakes match the model" (draw: Draw) {
       .count(syllable => not syllable.is_loose and not syllable.owner.is_whole())
 }
 
-test "the sheet has each active word once, under its own singers" (draw: Draw) {
+test "the sheet's rows, times, order and blank rows match the model" (draw: Draw) {
   sample = draw.sample()
-  var expected = List<Text>()
-  for word in model.words(sample) {
-    if not word.is_active() { continue }
-    names = word.singers().join(" & ")
-    caption = if word.is_background() { "{names} (background)" } else { names }
-    expected.push("{caption.trim()} {word.text()}")
-  }
-
   parsed = document.parse(sample.source())
-  var printed = List<Text>()
-  for row in sheet.write(Song(parsed, sample.chosen)).lines() {
-    (first, rest) = (try row.cut(']').1).cut(':')
-    caption = if rest is none { "" } else { first }
-    for word in (rest else first).words() { printed.push("{caption} {word}") }
-  }
-
-  expect printed.sorted() == expected.sorted()
+  expect sheet.write(Song(parsed, sample.chosen)) == model.sheet(sample)
 }
 
 fn summary(song: Song) -> List<List<Text>> {
