@@ -85,7 +85,7 @@ fn pieces(sample: Sample) -> List<Placed> {
 }
 
 // It has the times and the voice of `owner`, which is its own text unless it's loose.
-pub data Syllable { text: Text, is_loose: Bool, owner: Placed }
+pub data Syllable { text: Text, line: Int, is_loose: Bool, owner: Placed }
 
 fn Syllable.is_sung(self) -> Bool { @text.contains("x") }
 
@@ -97,7 +97,7 @@ fn Placed.syllables(self) -> List<Syllable?> {
   for at, text in @piece.text.split(' ').list() {
     if at > 0 { found.push(none) }
     if text.is_empty() or @piece.is_unsung { continue }
-    found.push(Syllable { text, is_loose: @is_loose, owner: self })
+    found.push(Syllable { text, line: @piece.line, is_loose: @is_loose, owner: self })
   }
 
   for child in @children() {
@@ -260,4 +260,55 @@ pub fn sheet(sample: Sample) -> Text {
 
 fn minutes_and_seconds(seconds: Int) -> Text {
   "{(seconds / 60).zero_pad(2)}:{(seconds % 60).zero_pad(2)}"
+}
+
+// Returns the line and the gist of each mistake. A gist names no column, and no container to blame.
+pub fn mistakes(sample: Sample) -> List<(Int, Text)> {
+  (cut_syllables(sample) + overlaps(sample)).sorted_by(((line, _)) => line)
+}
+
+fn cut_syllables(sample: Sample) -> List<(Int, Text)> {
+  words(sample)
+    .flat_map(word => word.timekeepers())
+    .filter(syllable => not syllable.is_loose and not syllable.owner.is_whole())
+    .map(syllable => {
+      owner = syllable.owner
+      left = if owner.is_active() {
+        stretch(owner.since, owner.until, sample.tick)
+      } else {
+        "never"
+      }
+
+      (syllable.line, "{syllable.text} {left}")
+    })
+}
+
+// A line that begins during others by the same singers is reported with the one that ends last.
+fn overlaps(sample: Sample) -> List<(Int, Text)> {
+  leads = rows_of(
+    sample,
+    word => not (word.is_loose() or word.is_background() or word.singers().is_empty()),
+  )
+  var found = List<(Int, Text)>()
+  for at, row in leads {
+    singers = row.words[0].singers()
+    during =
+      leads[..at].filter(other => other.words[0].singers() == singers and row.begin() < other.end())
+    longest = during.min_by(other => -other.end()) else continue
+    shared = stretch(row.begin(), min(row.end(), longest.end()), sample.tick)
+    found.push((row.line, "{longest.line} {shared}, and both are sung by {singers.join(" & ")}"))
+  }
+
+  found
+}
+
+fn stretch(begin: Int, end: Int, tick: Tick) -> Text {
+  "from {clock(begin, tick)} {if end < forever_ticks { "to {clock(end, tick)}" } else { "on" }}"
+}
+
+fn clock(ticks: Int, tick: Tick) -> Text {
+  whole = minutes_and_seconds(ticks / tick.per_second)
+  rest = ticks % tick.per_second
+  if rest * 1000 % tick.per_second != 0 { return "{whole}+{exact(rest, tick)}" }
+  "{whole}.{(rest * 1000 / tick.per_second).zero_pad(3)}"
 }

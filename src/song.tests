@@ -8,15 +8,33 @@ import ./samples { Sample }
 import ./sheet
 import ./word_table
 
-test "words and their mistakes match the model" (draw: Draw) {
+test "the words match the model" (draw: Draw) {
   sample = draw.sample()
   parsed = document.parse(sample.source())
-  song = Song(parsed, sample.chosen)
-  expect word_table.write(song.lines, is_exact: true) == model.word_table(sample)
-  expect mistakes.find(song).count(mistake => mistake.message.starts_with("\""))
-    == model.words(sample)
-      .flat_map(word => word.timekeepers())
-      .count(syllable => not syllable.is_loose and not syllable.owner.is_whole())
+  expect word_table.write(Song(parsed, sample.chosen).lines, is_exact: true)
+    == model.word_table(sample)
+}
+
+fn gist(message: Str) -> Text {
+  if message.strip_prefix("this line overlaps the line at ") is some(rest) {
+    return "{rest.cut(':').0} {rest.cut(' ').1 else ""}"
+  }
+
+  outcome = if message.contains("never active") {
+    "never"
+  } else {
+    message.cut_text("but active ").1 else ""
+  }
+
+  "{message.trim_prefix("\"").cut('"').0} {outcome}"
+}
+
+test "the cut-off syllables and the overlaps match the model" (draw: Draw) {
+  sample = draw.sample()
+  parsed = document.parse(sample.source())
+  found = mistakes.find(Song(parsed, sample.chosen))
+  expect found.map(mistake => (mistake.position.line, gist(mistake.message)))
+    == model.mistakes(sample)
 }
 
 test "the sheet's rows, times, order and blank rows match the model" (draw: Draw) {
