@@ -51,6 +51,7 @@ fn Composer.group(edit self, start: Int, delay: Int, length: Int) -> Group {
   }).clamp(0, max_ticks)
 
   var group = Group { is_sequence: @is_odd(), is_background: @is_odd() and @rng.chance(0.5) }
+  group.has_style = @is_odd()
   if @is_odd() { group.label = @one_of(Label.all) }
   if not @rng.chance(@timed_share) { return group }
 
@@ -101,7 +102,11 @@ fn Composer.item(edit self, start: Int, most: Int) -> Item {
   }
 
   if @rng.chance(0.4) {
-    return if @is_odd() { :line_break } else { :bare(@one_of(Phrase.all)) }
+    return if @is_odd() {
+      @one_of([Item.line_break, :animation])
+    } else {
+      :bare(@one_of(Phrase.all))
+    }
   }
 
   phrase = if @rng.chance(0.6) { Phrase.letter } else { @one_of(Phrase.all) }

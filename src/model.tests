@@ -2,7 +2,7 @@
 import ./samples { Label, Piece, Sample, Tick }
 
 // Any time from here on stands for never.
-const forever_ticks = 1_000_000
+pub const forever_ticks = 1_000_000
 
 // A piece, with all that it gets from the elements around it. It's timed from `begin` to `end`,
 // which is the end of the nearest element that has one. Its containers only leave it the time
@@ -22,6 +22,14 @@ pub data Placed {
 pub fn Placed.is_active(self) -> Bool { @since < @until }
 
 pub fn Placed.is_whole(self) -> Bool { @is_active() and @since == @begin and @until == @end }
+
+pub fn Placed.active(self) -> (Int, Int)? {
+  if @is_active() { (@since, @until) } else { none }
+}
+
+pub fn Placed.singers(self) -> List<Text> {
+  samples.singers.filter(singer => @label is some(label) and label.ids.contains(singer))
+}
 
 // Returns when each child of an element begins and ends, if the element begins at `start`.
 fn schedule(parent: Piece, start: Int, is_absolute: Bool) -> List<(Int, Int)> {
@@ -74,12 +82,12 @@ fn Placed.children(self) -> List<Placed> {
   placed
 }
 
-fn Placed.descendants(self) -> List<Placed> {
+pub fn Placed.descendants(self) -> List<Placed> {
   @children().flat_map(child => [child] + child.descendants())
 }
 
 // Returns all of a sample's elements and texts, in the order of the source.
-fn pieces(sample: Sample) -> List<Placed> {
+pub fn pieces(sample: Sample) -> List<Placed> {
   is_absolute = sample.chosen.map(times => times is :absolute) else sample.is_apple
   Placed { piece: Piece { kind: :body, children: [sample.body()] }, is_absolute }.descendants()
 }
@@ -169,8 +177,8 @@ fn Word.begin(self) -> Int { @heard().map(owner => owner.since).min() else forev
 fn Word.end(self) -> Int { @heard().map(owner => owner.until).max() else forever_ticks }
 
 pub fn Word.singers(self) -> List<Text> {
-  labels = @without_loose().filter_map(syllable => syllable.owner.label)
-  samples.singers.filter(singer => labels.any(label => label.ids.contains(singer)))
+  named = @without_loose().flat_map(syllable => syllable.owner.singers())
+  samples.singers.filter(singer => named.has(singer))
 }
 
 pub fn Word.is_background(self) -> Bool { @syllables[0].owner.is_background }

@@ -36,6 +36,10 @@ test "a syllable that's never active stays in its word, with no duration" {
     == "<p><span begin='0' end='1'>for</span><span begin='1' end='1'>ever</span></p>"
 }
 
+test "texts that only an animation parted become one" {
+  expect line("<p end='1s'>a<set/>b</p>") == "<p begin='0' end='1'>ab</p>"
+}
+
 test "preserved spaces and metadata are kept" {
   expect line("<p xml:space='preserve'> <span>a  b</span><metadata>c</metadata></p>")
     == "<p xml:space='preserve'> <span begin='0'>a  b</span><metadata>c</metadata></p>"

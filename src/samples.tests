@@ -30,6 +30,7 @@ pub data Group {
   is_sequence: Bool = false,
   label: Label? = none,
   is_background: Bool = false,
+  has_style: Bool = false,
 }
 
 // The only letter is x.
@@ -53,6 +54,7 @@ pub type Item =
   | span(Group, List<Item>)
   | glossed(Gloss, Group, List<Item>)
   | line_break
+  | animation
 
 pub data Paragraph { group: Group, items: List<Item> }
 pub data Verse { group: Group, paragraphs: List<Paragraph> }
@@ -86,7 +88,7 @@ pub data Piece {
   is_unsung: Bool = false,  // It has a gloss, or is inside an element that has.
 }
 
-pub type Kind = body | div | p | span | br | text
+pub type Kind = body | div | p | span | br | set | text
 
 pub fn Sample.body(self) -> Piece {
   var body = element(:body, @group, @sections.map(section => section.piece()))
@@ -111,6 +113,7 @@ fn Item.piece(self) -> Piece {
     :span(group, items) => element(:span, group, items.map(item => item.piece()))
     :glossed(gloss, group, items) => Piece { ..Item.span(group, items).piece(), gloss }
     :line_break => Piece { kind: :br }
+    :animation => Piece { kind: :set }
   }
 }
 
@@ -155,6 +158,7 @@ fn Piece.attributes(self) -> Text {
   if @group.is_sequence { values["timeContainer"] = ["seq"] }
   if @group.label is some(label) { values["ttm:agent"] = [label.ids] }
   if @group.is_background { values["ttm:role"] = ["x-bg"] }
+  if @group.has_style { values["style"] = ["s"] }
   if @gloss is some(gloss) { values.get_or_insert(gloss.attribute, []).push(gloss.value) }
   values.map((name, words) => " {name}='{words.join(" ")}'").join("")
 }
