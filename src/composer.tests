@@ -17,11 +17,12 @@ pub fn Draw.sample(self) -> Sample {
   number = each(0..=composed_per_draw)
   if number == 0 { return @drawn }
 
-  // Stet often draws the same seed, so the drawn song is mixed in. This `each` puts the song in the
-  // report of a failure.
+  // Stet often draws the same seed, so the drawn song is mixed in.
   var seed = u64(@seed) * composed_per_draw + u64(number)
   for byte in @drawn.source().bytes { seed = seed *% 31 +% u64(byte) }
-  each([compose(seed)])
+  composed = compose(seed)
+  _ = each([composed.source()])  // This puts the song's TTML in the report of a failure.
+  composed
 }
 
 // `timed_share` is how many of the elements have times, and `odd_share` how many have each of the

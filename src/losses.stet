@@ -27,17 +27,18 @@ pub fn Losses.add_rounding(edit self, active: Interval, precision: Precision, po
 pub fn Losses.add_container_times(edit self, timed: Timed) {
   :container(level) = timed.node.kind else return
   if not timed.node.timing.has_times() { return }
-  if timed.node.voice.layer is not :annotation and timed.active != sung_time(timed) {
+  if timed.active != time_of_words(timed, timed.node.voice.layer is :annotation) {
     @add("the time that a {level.name} lasts before or after its words", timed.node.position)
   }
 }
 
-fn sung_time(timed: Timed) -> Interval? {
-  if timed.node.voice.layer is :annotation { return none }
+// A translation's words count toward its own time, but not toward that of the line around it.
+fn time_of_words(timed: Timed, is_annotation: Bool) -> Interval? {
+  if timed.node.voice.layer is :annotation and not is_annotation { return none }
   if timed.node.kind is :text(_) { return timed.active }
 
   var covered: Interval? = none
-  for child in timed.children { covered = hull(covered, sung_time(child)) }
+  for child in timed.children { covered = hull(covered, time_of_words(child, is_annotation)) }
   covered
 }
 

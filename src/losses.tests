@@ -1,7 +1,9 @@
 // Checks on generated songs that each export lists what it leaves out, and where.
 import ./composer { Draw }
 import ./document
+import ./helpers { brief, ratio }
 import ./model { Placed, forever_ticks, rounded }
+import ./normalize
 import ./samples { Sample, Tick }
 import ./sheet_losses
 import ./song { Song }
@@ -110,4 +112,111 @@ test "a sheet lists just what the model says that it loses" (draw: Draw) {
     + rows_lost_from_sheet(sample)
     + model.pieces(sample).flat_map(markup_lost_from_sheet)
   expect sheet_losses.find(Song(parsed, sample.chosen)).listed() == Set.of(expected).keys().sorted()
+}
+
+fn nodes(timed: Timed) -> List<Timed> { [timed] + timed.children.flat_map(child => nodes(child)) }
+
+// Writes these times as `brief` does, once they're rounded to milliseconds.
+fn exported(active: (Int, Int)?, tick: Tick) -> Text {
+  (since, until) = active else return "never"
+  times = [since, until].map(ticks => rounded(ticks, tick, 1000))
+  if times[0] == times[1] { return "never" }
+  times.map(time => time.map(count => ratio(u64(count), 1000).text()) else "").join("..")
+}
+
+// Returns what's lost by writing this piece's times in milliseconds.
+fn lost_by_rounding(placed: Placed, tick: Tick) -> List<Loss> {
+  var lost = List<Text>()
+  if is_rounded(placed.active(), tick, 1000) {
+    lost.push("exact times, which are rounded to 1/1000 of a second")
+  }
+
+  if placed.is_active() and exported(placed.active(), tick) == "never" {
+    lost.push("a duration so short that it rounds to nothing")
+  }
+
+  lost.map(what => (what, placed.piece.line))
+}
+
+// Returns what the export, which reads back as `written`, doesn't have of this element or text.
+fn lost_from_ttml(placed: Placed, tick: Tick, written: [Timed]) -> List<Loss> {
+  piece = placed.piece
+  if piece.kind is :set { return [("animations", piece.line)] }
+  if not (piece.text.is_blank() or placed.is_loose) { return lost_by_rounding(placed, tick) }
+  is_kept = written.any(
+    timed => timed.node.kind is :container(level)
+      and level.element == piece.kind.name
+      and timed.node.timing.has_times()
+      and brief(timed.active) == exported(placed.active(), tick)
+  )
+  if outlasts_words(placed) and not is_kept { [spare_time(placed)] } else { [] }
+}
+
+// In a line of plain text, a loose mark has the line's times in any player.
+fn has_untimed_mark(line: Timed) -> Bool {
+  line.children.any(child => child.node.kind is :container(_))
+    and nodes(line).any(timed => timed.node.kind is :loose_punctuation(_))
+}
+
+// Returns each character that isn't a space, with its times.
+fn timed_characters(text: Str, times: Str) -> List<(Char, Text)> {
+  text.chars.filter(char => char != ' ').map(char => (char, "{times}"))
+}
+
+test "normalized TTML keeps every text, sung or not, with its times rounded once" (draw: Draw) {
+  sample = draw.sample()
+  parsed = document.parse(sample.source())
+  read_back = document.parse(normalize.write(Song(parsed, sample.chosen)).text)
+  body = Song(read_back).body
+  var written = nodes(body).flat_map(timed => match timed.node.kind {
+    :text(text) | :loose_punctuation(text) => timed_characters(text, brief(timed.active))
+    else => []
+  })
+
+  for placed in model.pieces(sample) {
+    for (char, times) in timed_characters(
+      placed.piece.text,
+      exported(placed.active(), sample.tick),
+    ) {
+      next = written.remove(0)
+      expect next.0 == char
+      if not placed.is_loose { expect next.1 == times }
+    }
+  }
+
+  expect written.is_empty()
+}
+
+test "normalized TTML lists whatever doesn't read back, and no loss that can't be" (draw: Draw) {
+  sample = draw.sample()
+  parsed = document.parse(sample.source())
+  normalized = normalize.write(Song(parsed, sample.chosen))
+  read_back = document.parse(normalized.text)
+  body = Song(read_back).body
+  written = nodes(body)
+  pieces = model.pieces(sample)
+
+  var missing = pieces.flat_map(placed => lost_from_ttml(placed, sample.tick, written))
+  written_lines = written.filter(timed => timed.node.kind is :container(:line))
+  for at, line in model.lines(sample) {
+    if has_untimed_mark(written_lines[at]) {
+      missing.push(("the times of loose punctuation", line.line))
+    }
+  }
+
+  // The export chooses which containers and marks get times, so it may list these too.
+  var possible = pieces.flat_map(placed => lost_by_rounding(placed, sample.tick))
+    + pieces.filter(outlasts_words).map(spare_time)
+  for syllable in model.words(sample).flat_map(word => word.syllables) {
+    for (what, _) in lost_by_rounding(syllable.owner, sample.tick) {
+      possible.push((what, syllable.line))
+    }
+  }
+
+  listed = normalized.lost.listed()
+  expect missing.filter(loss => not listed.has(loss)) == []
+  expect listed.filter(loss => not missing.has(loss) and not possible.has(loss)) == []
+  for kept in ["style=", "x-translation", "x-roman", "ruby=", "<br", "<div"] {
+    expect normalized.text.count(kept) == sample.source().count(kept)
+  }
 }

@@ -66,6 +66,7 @@ fn Builder.container(
   is_needless = level is :span and attributes.is_empty() and not is_leaf and not has_loose_marks
   if is_leaf or (@times_containers and not is_needless) {
     attributes = @times(timed.active, anchor, node.position) + attributes
+    if gains_an_end(timed) { @lost.add_container_times(timed) }
   } else {
     @lost.add_container_times(timed)
   }
@@ -78,6 +79,16 @@ fn Builder.container(
   }
 
   [element(level.element, attributes, children, node.position)]
+}
+
+// TTML can't say that a container never ends, so it reads back as ending with its last text.
+fn gains_an_end(timed: Timed) -> Bool { is_endless(timed) and not has_endless_text(timed) }
+
+fn is_endless(timed: Timed) -> Bool { timed.active is some(active) and active.end is none }
+
+fn has_endless_text(timed: Timed) -> Bool {
+  is_endless(timed)
+    and (timed.node.kind is :text(_) or timed.children.any(child => has_endless_text(child)))
 }
 
 // Whether this container has text, and its own times do for everything in it.

@@ -83,3 +83,15 @@ test "what's lost is listed" {
     "lost: a duration so short that it rounds to nothing (at 3:1)",
   ]
 }
+
+test "a translation's own times are listed if they're lost" {
+  expect lost("<p><span ttm:role='x-translation' end='1s'><span>a</span></span></p>").is_empty()
+  expect lost("<p><span ttm:role='x-translation' end='9s'><span end='1s'>a</span></span></p>")
+    == ["lost: the time that a span lasts before or after its words (at 3:4)"]
+}
+
+test "an endless line in Apple's dialect is listed if it would read back with an end" {
+  source = "<p begin='1'><span timeContainer='seq'>a</span><span end='2'>b</span></p>"
+  expect normalized(helpers.song(source, "itunes:timing='Word'")).lost.report()
+    == ["lost: the time that a line lasts before or after its words (at 3:1)"]
+}

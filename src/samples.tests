@@ -60,11 +60,12 @@ pub data Paragraph { group: Group, items: List<Item> }
 pub data Verse { group: Group, paragraphs: List<Paragraph> }
 pub type Section = line(Paragraph) | verse(Verse)
 
-// The exports round all but the first. The last makes ties, and times that round together.
-pub table Tick      | per_second: Int {
-  second            | 1
-  third             | 3
-  quarter_hundredth | 400
+// The exports round all but the first. The last two make ties, and times that round together.
+pub table Tick        | per_second: Int {
+  second              | 1
+  third               | 3
+  quarter_hundredth   | 400
+  quarter_millisecond | 4000
 }
 
 // `chosen` is what --times says.

@@ -69,7 +69,8 @@ fn check_markup(timed: Timed, edit lost: Losses) {
     :container(_) | :text(_) | :loose_punctuation(_) | :space(_) => {}
   }
 
-  lost.add_container_times(timed)
+  // A translation is lost whole, so its times aren't listed too.
+  if node.voice.layer is not :annotation { lost.add_container_times(timed) }
   for attribute in node.attributes {
     if not is_in_caption(attribute) { lost.add("the attribute {attribute.name}", node.position) }
   }

@@ -80,7 +80,9 @@ fn stateless_words(song: Song) -> Text {
 }
 
 test "normalized TTML has the same words, and no more mistakes" (draw: Draw) {
-  sample = draw.sample()
+  // A shorter tick can round a word away. losses.tests checks that it's listed then.
+  var sample = draw.sample()
+  if sample.tick is :quarter_millisecond { sample.tick = :quarter_hundredth }
   parsed = document.parse(sample.source())
   normalized = document.parse(normalize.write(Song(parsed, sample.chosen)).text)
   expect stateless_words(Song(normalized)) == stateless_words(Song(parsed, sample.chosen))
