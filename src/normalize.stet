@@ -93,14 +93,22 @@ fn has_endless_text(timed: Timed) -> Bool {
 
 // Whether this container has text, and its own times do for everything in it.
 fn is_timed_as_one(timed: Timed) -> Bool {
+  has_several_texts =
+    timed.children.count(child => child.node.kind is :text(_) | :loose_punctuation(_)) > 1
   timed.children.any(child => child.node.kind is :text(_) | :line_break)
     and timed.children.all(child => match child.node.kind {
       :container(_) => false
       :text(_) => child.active == timed.active
       // In a span, a mark may be part of a word that's outside it.
       :loose_punctuation(_) => timed.node.kind is :container(:line)
-      :space(_) | :line_break | :other(_) => true
+      // Dropping it would join two texts, and a mark that's joined to a letter isn't loose.
+      :other(other) => not (has_several_texts and is_animation(other))
+      :space(_) | :line_break => true
     })
+}
+
+fn is_animation(other: Element) -> Bool {
+  other.tag.name.matches(tt, "set") or other.tag.name.matches(tt, "animate")
 }
 
 // Other players would show an untimed mark for the whole song, so each gets a span if that's safe.
@@ -148,7 +156,7 @@ fn Builder.child(
       bare = element("br", node.attributes, [], node.position)
       [if is_in_leaf { bare } else { @timed_span(bare, parent, anchor) }]
     }
-    :other(other) if other.tag.name.matches(tt, "set") or other.tag.name.matches(tt, "animate") => {
+    :other(other) if is_animation(other) => {
       @lost.add("animations", node.position)
       []
     }

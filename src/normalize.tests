@@ -36,8 +36,11 @@ test "a syllable that's never active stays in its word, with no duration" {
     == "<p><span begin='0' end='1'>for</span><span begin='1' end='1'>ever</span></p>"
 }
 
-test "texts that only an animation parted become one" {
-  expect line("<p end='1s'>a<set/>b</p>") == "<p begin='0' end='1'>ab</p>"
+test "texts that only an animation parted stay apart" {
+  expect line("<p end='1s'>a<set/></p>") == "<p begin='0' end='1'>a</p>"
+  expect line("<p end='1s'>a<set/>b</p>")
+    == "<p><span begin='0' end='1'>a</span><span begin='0' end='1'>b</span></p>"
+  expect line("<p end='0s'>a <set/>,</p>") == "<p><span begin='0' end='0'>a </span>,</p>"
 }
 
 test "preserved spaces and metadata are kept" {

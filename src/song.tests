@@ -43,13 +43,12 @@ test "the sheet's rows, times, order and blank rows match the model" (draw: Draw
   expect sheet.write(Song(parsed, sample.chosen)) == model.sheet(sample)
 }
 
-fn summary(song: Song, has_animations: Bool) -> List<List<Text>> {
+fn summary(song: Song) -> List<List<Text>> {
   song.lines.map(line => line.words.map(word => {
     var described = List<Text>()
     for syllable in word.syllables {
-      // Two loose commas become one text when the empty span between them is dropped, and so do
-      // any two texts when an animation is.
-      pieces: List<Text> = if syllable.is_loose or has_animations {
+      // Two loose commas become one text when the empty span between them is dropped.
+      pieces: List<Text> = if syllable.is_loose {
         syllable.text.chars.map(mark => "{mark}")
       } else {
         [syllable.text]
@@ -68,10 +67,8 @@ test "normalized TTML has the same syllables, whichever way its times are read" 
   sample = Sample { ..draw.sample(), tick: :second }  // Then nothing is rounded.
   parsed = document.parse(sample.source())
   normalized = document.parse(normalize.write(Song(parsed, sample.chosen)).text)
-  has_animations = sample.source().contains("<set")
-  expected = summary(Song(parsed, sample.chosen), has_animations)
-  expect summary(Song(normalized), has_animations) == expected
-  expect summary(Song(normalized, :absolute), has_animations) == expected
+  expect summary(Song(normalized)) == summary(Song(parsed, sample.chosen))
+  expect summary(Song(normalized, :absolute)) == summary(Song(parsed, sample.chosen))
 }
 
 // Returns the table of words without their states, since normalizing leaves nothing to cut off.
