@@ -1,10 +1,11 @@
 // Checks on generated songs that each export lists what it leaves out, and where.
 import ./composer { Draw }
 import ./document
-import ./helpers { brief, ratio }
+import ./helpers { brief, ratio, ttml }
 import ./model { Placed, forever_ticks, rounded }
 import ./normalize
 import ./samples { Sample, Tick }
+import ./sheet
 import ./sheet_losses
 import ./song { Song }
 
@@ -219,4 +220,28 @@ test "normalized TTML lists whatever doesn't read back, and no loss that can't b
   for kept in ["style=", "x-translation", "x-roman", "ruby=", "<br", "<div"] {
     expect normalized.text.count(kept) == sample.source().count(kept)
   }
+}
+
+// An attribute can go at each @, a text at each $, and an element at each $ or #. The sheet has all
+// of this song, so no other loss can stand in for theirs.
+const skeleton = "#<head@>$<metadata@>$<ttm:title@>Song$</ttm:title></metadata></head>"
+  + "<body@>#<p@>$<span@>la$</span></p></body>"
+
+// Returns the skeleton with one thing added, in each of the ways that it can be.
+fn skeleton_with_extra() -> Text {
+  at = each(List.filled_by(skeleton.size, i => i).filter(i => skeleton[i] is '@' | '$' | '#'))
+  extra = match skeleton[at] {
+    '@' => each(" extra='1'", " ttm:extra='1'")
+    '$' => each(" extra", "<ttm:extra/>")
+    else => "<ttm:extra/>"
+  }
+
+  ttml("{skeleton[..at]}{extra}{skeleton[at..]}".replace("@", "").replace("$", "").replace("#", ""))
+}
+
+test "wherever something is added to a song, each export has it or lists a loss" {
+  parsed = document.parse(skeleton_with_extra())
+  song = Song(parsed)
+  expect sheet.write(song).contains("extra") == sheet_losses.find(song).listed().is_empty()
+  expect normalize.write(song).text.contains("extra")
 }

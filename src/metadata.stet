@@ -6,9 +6,12 @@ import ./xml { Element }
 // Returns what the head holds, with its <metadata> wrappers removed.
 pub fn items(source: Document) -> List<Element> { source.preamble.flat_map(unwrap) }
 
+pub fn is_wrapper(element: Element) -> Bool {
+  element.tag.name.matches(tt, "head") or element.tag.name.matches(tt, "metadata")
+}
+
 fn unwrap(element: Element) -> List<Element> {
-  name = element.tag.name
-  if not (name.matches(tt, "head") or name.matches(tt, "metadata")) { return [element] }
+  if not is_wrapper(element) { return [element] }
   element.elements().flat_map(child => unwrap(child))
 }
 

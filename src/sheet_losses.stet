@@ -8,7 +8,7 @@ import ./seconds { Seconds, hundredths }
 import ./sheet
 import ./song { Song }
 import ./timing { Timed }
-import ./xml { Attribute }
+import ./xml { Attribute, Element }
 
 pub fn find(song: Song) -> Losses {
   var lost = Losses()
@@ -90,15 +90,38 @@ fn check_head(source: Document, edit lost: Losses) {
     }
   }
 
+  for section in source.preamble { check_wrappers(section, edit lost) }
+
   var has_title = false
   for item in metadata.items(source) {
     tag = item.tag
     if tag.name.matches(ttm, "title") and not has_title {
       has_title = true
+      check_attributes(item, edit lost)
+      for inner in item.elements() {
+        lost.add("the element <{inner.tag.name}>", inner.tag.position)
+      }
     } else if tag.name.matches(ttm, "agent") {
       lost.add("the list of singers, apart from the names on the rows", tag.position)
     } else {
       lost.add("the element <{tag.name}>", tag.position)
     }
+  }
+}
+
+// The head and its <metadata> may have attributes and text, as well as their items.
+fn check_wrappers(element: Element, edit lost: Losses) {
+  if not metadata.is_wrapper(element) { return }
+  check_attributes(element, edit lost)
+  if not element.own_text().is_blank() {
+    lost.add("the text in <{element.tag.name}>", element.tag.position)
+  }
+
+  for inner in element.elements() { check_wrappers(inner, edit lost) }
+}
+
+fn check_attributes(element: Element, edit lost: Losses) {
+  for attribute in element.tag.attributes {
+    lost.add("the attribute {attribute.name}", element.tag.position)
   }
 }

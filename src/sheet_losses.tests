@@ -58,6 +58,16 @@ test "lost markup is listed" {
   ]
 }
 
+test "what the head has around its items, or in the title, is listed" {
+  title = "<ttm:title xml:lang='en'>a\n<ttm:desc/></ttm:title>"
+  expect lost_from(ttml("<head>\n<metadata itunes:key='k'>by Jo\n{title}</metadata></head>")) == [
+    "the attribute itunes:key (at 3:1)",
+    "the text in <metadata> (at 3:1)",
+    "the attribute xml:lang (at 4:1)",
+    "the element <ttm:desc> (at 5:1)",
+  ]
+}
+
 test "a common loss is counted" {
   expect lost(["<p>{"<br/>".repeat(5)}</p>"])
     == ["breaks within a line (at 3:4, 3:9, 3:14 and 2 more)"]
