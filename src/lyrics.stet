@@ -20,7 +20,7 @@ pub data Syllable {
 }
 
 pub type Syllables = List<Syllable> where it.size > 0
-pub data Word { syllables: Syllables, active: Interval? }
+pub data Word { syllables: Syllables, voice: Voice, active: Interval? }
 
 pub type Line {
   pub readonly position: Position,
@@ -185,7 +185,21 @@ fn word_of(syllables: Syllables) -> Word {
 
   var active: Interval? = none
   for syllable in sounded(syllables) { active = hull(active, syllable.active) }
-  Word { syllables, active }
+  Word { voice: voice_of(syllables), syllables, active }
+}
+
+// A word that's shared between singers belongs to them all. Its loose punctuation adds none, though
+// a mark at the edge of a span may belong to another word.
+fn voice_of(syllables: Syllables) -> Voice {
+  is_loose = syllables.all(syllable => syllable.is_loose)
+  var singers = List<Text>()
+  for syllable in syllables {
+    if is_loose or not syllable.is_loose { singers.extend(syllable.voice.singers) }
+  }
+
+  singers.sort()
+  singers.dedup()
+  Voice { singers, layer: syllables[0].voice.layer }
 }
 
 // Returns the syllables that give a word its time. A comma in an untimed span lasts for the whole
@@ -203,19 +217,5 @@ pub fn Word.is_loose(self) -> Bool { @syllables.all(syllable => syllable.is_loos
 pub fn Word.text(self) -> Text { @syllables.map(syllable => syllable.text).join("") }
 
 pub fn Word.position(self) -> Position { @syllables[0].position }
-
-// A word that's shared between singers belongs to them all. Its loose punctuation adds none, though
-// a mark at the edge of a span may belong to another word.
-pub fn Word.voice(self) -> Voice {
-  is_loose = @is_loose()
-  var singers = List<Text>()
-  for syllable in @syllables {
-    if is_loose or not syllable.is_loose { singers.extend(syllable.voice.singers) }
-  }
-
-  singers.sort()
-  singers.dedup()
-  Voice { singers, layer: @syllables[0].voice.layer }
-}
 
 pub fn Word.is_whole(self) -> Bool { sounded(@syllables).all(syllable => syllable.fault is none) }

@@ -51,7 +51,7 @@ fn voiced_words(content: Str) -> Text {
     .replace("B", "<span begin='3s' end='4s' ttm:role='x-bg'>b</span>")
     .replace("♪", "<span begin='5s' end='6s' ttm:role='x-bg'>♪</span>")
   words_in("<p end='9s'>{markup}</p>")
-    .map(word => ([word.text(), brief(word.active)] + word.voice().singers).join(" "))
+    .map(word => ([word.text(), brief(word.active)] + word.voice.singers).join(" "))
     .join("; ")
 }
 
@@ -89,7 +89,7 @@ test "untimed text that has a letter keeps its own time, marks and all" {
 
 test "a word that two singers share stays whole" {
   words = words_in("<p ttm:agent='b'>to<span ttm:agent='a'>geth</span>er</p>")
-  expect words.map(word => word.voice()) == [Voice { singers: ["a", "b"] }]
+  expect words.map(word => word.voice) == [Voice { singers: ["a", "b"] }]
 }
 
 test "a background vocal isn't joined to the lead" {

@@ -69,9 +69,8 @@ fn turns_in(line: Line) -> List<Turn> {
   var by_voice = Map<Voice, Interval>()
   for word in line.words {
     if word.is_loose() { continue }
-    voice = word.voice()
-    covered = hull(by_voice.get(voice), word.active) else continue
-    by_voice[voice] = covered
+    covered = hull(by_voice.get(word.voice), word.active) else continue
+    by_voice[word.voice] = covered
   }
 
   by_voice.map((voice, active) => Turn { position: line.position, voice, active })

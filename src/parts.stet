@@ -12,7 +12,7 @@ pub type Part {
   pub readonly active: Interval,
 }
   // Singers and background vocals are kept apart.
-  claim every word in @words { word.voice() == @voice }
+  claim every word in @words { word.voice == @voice }
 
 // Returns the parts in the order in which they begin, without the words that are never active.
 pub fn split(lines: [Line]) -> List<Part> {
@@ -27,10 +27,9 @@ fn split_line(line: Line) -> List<Part> {
     invariant every key, part in by_voice { part.voice == key }
 
     active = word.active else continue
-    voice = word.voice()
-    edit part = by_voice.get_or_insert_by(voice, () => Part {
+    edit part = by_voice.get_or_insert_by(word.voice, () => Part {
       position: line.position,
-      voice,
+      voice: word.voice,
       words: [],
       active,
     })

@@ -26,7 +26,7 @@ fn check_line(line: Line, edit lost: Losses) {
     if word.active is none {
       lost.add("the word \"{word.text()}\", which is never active", word.position())
     } else {
-      voices.add(word.voice())
+      voices.add(word.voice)
     }
   }
 

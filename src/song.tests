@@ -93,7 +93,7 @@ fn singing(sample: Sample, hides_loose_marks: Bool) -> List<Text> {
   var facts = List<Text>()
   for word in song.lines.flat_map(line => line.words) {
     for sung in word.syllables.filter(syllable => syllable.text.contains("x")) {
-      facts.push("{brief(sung.active)} {sung.voice} in {brief(word.active)} {word.voice()}")
+      facts.push("{brief(sung.active)} {sung.voice} in {brief(word.active)} {word.voice}")
     }
   }
 

@@ -7,7 +7,7 @@ pub fn write(lines: [Line], is_exact: Bool) -> Text {
   var output = "line\tbegin\tend\tsingers\tlayer\tstate\tword\n"
   for index, line in lines {
     for word in line.words {
-      voice = word.voice()
+      voice = word.voice
       singers = if voice.singers.is_empty() { "-" } else { voice.singers.join(" ") }
       begin = time_cell(word.active?.begin, is_exact)
       end = time_cell(word.active?.end, is_exact)
