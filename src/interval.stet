@@ -23,6 +23,14 @@ pub spec fn is_active_at(interval: Interval?, moment: Seconds) -> Bool {
     and is_before_end(moment, active.end)
 }
 
+pub spec fn has_begun(interval: Interval?, moment: Seconds) -> Bool {
+  interval is some(active) and not precedes(moment, active.begin)
+}
+
+pub spec fn is_unfinished(interval: Interval?, moment: Seconds) -> Bool {
+  interval is some(active) and is_before_end(moment, active.end)
+}
+
 pub spec fn is_within(inner: Interval?, outer: Interval?) -> Bool {
   part = inner else return true
   whole = outer else return false
@@ -74,6 +82,14 @@ pub fn hull(a: Interval?, b: Interval?) -> Interval? {
   claim is_within(a, result) and is_within(b, result)
   claim every outer: Interval? {
     if is_within(a, outer) and is_within(b, outer) { is_within(result, outer) }
+  }
+
+  claim every moment: Seconds {
+    has_begun(result, moment) == (has_begun(a, moment) or has_begun(b, moment))
+  }
+
+  claim every moment: Seconds {
+    is_unfinished(result, moment) == (is_unfinished(a, moment) or is_unfinished(b, moment))
   }
 
   first = a else return b

@@ -1,4 +1,5 @@
 import ./helpers
+import ./document
 
 fn found(lines: [Str]) -> List<Text> {
   parsed = document.parse(helpers.song(lines.join("\n")))
