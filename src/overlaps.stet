@@ -4,7 +4,7 @@ import ./interval {
   Interval, ends_before, has_begun, hull, intersection, is_active_at, is_unfinished,
 }
 import ./lyrics { Line, Word }
-import ./seconds { Seconds }
+import ./seconds { Seconds, precedes }
 
 // The indexes of two lines that one voice would have to sing at once, and when.
 pub data Clash { earlier: Size, later: Size, voice: Voice, shared: Interval }
@@ -24,10 +24,45 @@ pub fn find(lines: [Line]) -> List<Clash> {
       }
   }
 
-  clashes(turns_of(lines))
+  // Whenever they're singing two lines at once, one of the two is reported.
+  claim every i in 0..lines.size {
+    every j in 0..lines.size {
+      every voice: Voice {
+        every moment: Seconds {
+          if i != j
+              and is_named_lead(voice)
+              and is_singing(voice, lines[i].words, moment)
+              and is_singing(voice, lines[j].words, moment) {
+            reports(result, i, voice) or reports(result, j, voice)
+          }
+        }
+      }
+    }
+  }
+
+  turns = turns_of(lines)
+  prove every i in 0..lines.size {
+    every voice: Voice {
+      every moment: Seconds {
+        if is_singing(voice, lines[i].words, moment) {
+          any at in 0..turns.size {
+            turns[at].line == i
+              and turns[at].voice == voice
+              and is_active_at(turns[at].active, moment)
+          }
+        }
+      }
+    }
+  }
+
+  clashes(turns)
 }
 
 spec fn is_named_lead(voice: Voice) -> Bool { voice.singers.size > 0 and voice.layer is :lead }
+
+spec fn reports(found: [Clash], line: Int, voice: Voice) -> Bool {
+  any clash in found { clash.later == line and clash.voice == voice }
+}
 
 // A voice sings a line from its first word to its last, pauses and all.
 spec fn is_singing(voice: Voice, words: [Word], moment: Seconds) -> Bool {
@@ -59,9 +94,22 @@ spec fn spans(active: Interval?, voice: Voice, words: [Word]) -> Bool {
   }
 }
 
+spec fn are_in_order(turns: [Turn]) -> Bool {
+  every j, later in turns {
+    every i in 0..j { not precedes(later.active.begin, turns[i].active.begin) }
+  }
+}
+
+spec fn has_all_voices(turns: [Turn], line: Int, words: [Word]) -> Bool {
+  every voice: Voice {
+    spans(none, voice, words) or any turn in turns { turn.line == line and turn.voice == voice }
+  }
+}
+
 // Returns the turns in the order in which they begin, and then in that of the source.
 fn turns_of(lines: [Line]) -> List<Turn> {
-  claim are_distinct(result)
+  claim are_distinct(result) and are_in_order(result)
+  claim every i, line in lines { has_all_voices(result, i, line.words) }
   claim every turn in result {
     turn.line < lines.size and spans(turn.active, turn.voice, lines[turn.line].words)
   }
@@ -69,6 +117,7 @@ fn turns_of(lines: [Line]) -> List<Turn> {
   var turns = List<Turn>()
   for index, line in lines {
     invariant are_distinct(turns)
+    invariant every i in 0..index { has_all_voices(turns, i, lines[i].words) }
     invariant every turn in turns {
       turn.line < index and spans(turn.active, turn.voice, lines[turn.line].words)
     }
@@ -77,8 +126,23 @@ fn turns_of(lines: [Line]) -> List<Turn> {
       .map((voice, active) => Turn { line: index, voice, active }))
   }
 
-  turns.sort_with((a, b) => a.active.begin.is_before(b.active.begin))
+  sort_by_begin(edit turns)
   turns
+}
+
+fn sort_by_begin(edit turns: [Turn]) {
+  claim is_permutation(turns, old turns) and are_in_order(turns)
+
+  turns.sort_with((a, b) => a.active.begin.is_before(b.active.begin))
+
+  // The sort's order isn't proved for a comparison that could run out of memory, so it's checked.
+  for at in 1..turns.size {
+    invariant are_in_order(turns[..min(at, turns.size)])
+
+    if turns[at].active.begin.is_before(turns[at - 1].active.begin) {
+      panic("the turns are sorted")
+    }
+  }
 }
 
 fn time_by_voice(words: [Word]) -> Map<Voice, Interval> {
@@ -96,12 +160,25 @@ fn time_by_voice(words: [Word]) -> Map<Voice, Interval> {
   by_voice
 }
 
-// `turns` are in the order in which they begin. Each is compared with the one before it, in the
-// same voice, that lasts the longest.
+// Compares each turn with the one before it, in the same voice, that lasts the longest.
 fn clashes(turns: [Turn]) -> List<Clash> {
+  proved require are_in_order(turns)
   claim every clash in result {
     any j, later in turns {
       any i in 0..j { is_clash_of(clash, turns[i], later) }
+    }
+  }
+
+  claim every j, later in turns {
+    every i in 0..j {
+      every moment: Seconds {
+        if later.voice == turns[i].voice
+            and is_named_lead(later.voice)
+            and is_active_at(later.active, moment)
+            and is_active_at(turns[i].active, moment) {
+          reports(result, later.line, later.voice)
+        }
+      }
     }
   }
 
@@ -111,6 +188,20 @@ fn clashes(turns: [Turn]) -> List<Clash> {
     invariant every clash in found {
       any j, second in turns {
         any i in 0..j { is_clash_of(clash, turns[i], second) }
+      }
+    }
+
+    invariant every i in 0..index {
+      if is_named_lead(turns[i].voice) {
+        longest.get(turns[i].voice) is some(at) and every moment: Seconds {
+          if is_unfinished(turns[i].active, moment) { is_unfinished(turns[at].active, moment) }
+        }
+      }
+    }
+
+    invariant every j in 0..index {
+      every i in 0..j {
+        if interrupts(turns[j], turns[i]) { reports(found, turns[j].line, turns[j].voice) }
       }
     }
 
@@ -128,6 +219,12 @@ fn clashes(turns: [Turn]) -> List<Clash> {
   }
 
   found
+}
+
+spec fn interrupts(later: Turn, earlier: Turn) -> Bool {
+  later.voice == earlier.voice
+    and is_named_lead(later.voice)
+    and is_unfinished(earlier.active, later.active.begin)
 }
 
 spec fn is_clash_of(clash: Clash, earlier: Turn, later: Turn) -> Bool {
