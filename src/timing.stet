@@ -1,6 +1,8 @@
 // Resolves a document's nested times into absolute intervals.
+part proofs/timing
+
 import scan { Position }
-import ./document { Level, Node }
+import ./document { Level, Node, Timing, Voice }
 import ./interval { Interval, earlier_end, intersection, is_within, later_end }
 import ./seconds { Seconds }
 
@@ -27,6 +29,41 @@ spec fn is_whole(wanted: Interval?, active: Interval?) -> Bool {
   active is not none and active == wanted
 }
 
+// A text that isn't loose punctuation. It's cut off just if `active` is none or isn't `wanted`.
+pub spec data TimedText { text: Text, voice: Voice, wanted: Interval?, active: Interval? }
+
+pub spec fn timed_texts(timed: Timed) -> [TimedText] {
+  match timed.node.kind {
+    :text(text) => [
+      TimedText { text, voice: timed.node.voice, wanted: timed.wanted, active: timed.active },
+    ]
+    :container(_) => timed.children.flat_map(child => timed_texts(child))
+    else => []
+  }
+}
+
+// Removes the loose punctuation, at any depth.
+pub spec fn without_marks(node: Node) -> Node {
+  Node { ..node, children: all_without_marks(node.children) }
+}
+
+spec fn all_without_marks(nodes: [Node]) -> [Node] {
+  claim result.size <= nodes.size
+  claim has_text(result) == has_text(nodes) and has_container(result) == has_container(nodes)
+
+  last = nodes.last() else return []
+  others = all_without_marks(nodes[..nodes.size - 1])
+  if last.kind is :loose_punctuation(_) { others } else { others + [without_marks(last)] }
+}
+
+// Loose punctuation can be added, changed or removed anywhere, and no text's times or voice change.
+pub proof fn marks_change_no_time(body: Node, other: Node, times: Times) {
+  require without_marks(body) == without_marks(other)
+  claim if resolve(body, times) returns first and resolve(other, times) returns second {
+    timed_texts(first) == timed_texts(second)
+  }
+}
+
 // `site` is the node that's to blame.
 pub data Fault { cause: Cause, site: Site }
 pub type Cause = cuts_off | has_no_duration | never_starts
@@ -43,6 +80,8 @@ type Parent { site: Site, wanted: Interval?, active: Interval?, fault: Fault? }
   claim (@fault is none) == is_whole(@wanted, @active)
 
 pub fn resolve(body: Node, times: Times) -> Timed {
+  claim timed_texts(result) == planned_song(without_marks(body), times)
+
   start = Seconds.whole(0)
   always = interval.between(start, none)
   song = Parent { site: site_of(body), wanted: always, active: always, fault: none }
@@ -60,13 +99,19 @@ fn Slot.at(self, offset: Seconds) -> Seconds? {
   }
 }
 
-fn Slot.begin_of(self, node: Node) -> Seconds? {
-  if node.timing.begin is some(offset) { @at(offset) } else { @start }
+fn Slot.begin_of(self, timing: Timing) -> Seconds? {
+  if timing.begin is some(offset) { @at(offset) } else { @start }
+}
+
+// An end that's written before the begin counts as the begin.
+fn Slot.stated_end(self, timing: Timing, begin: Seconds) -> Seconds? {
+  written_end = if timing.end is some(offset) { @at(offset) } else { none }
+  later_end(earlier_end(written_end, timing.duration.map(duration => begin.plus(duration))), begin)
 }
 
 // Returns the slot of the node's first child.
 fn Slot.inside(self, node: Node) -> Slot {
-  Slot { start: @begin_of(node), is_in_sequence: node.timing.is_sequence, times: @times }
+  Slot { start: @begin_of(node.timing), is_in_sequence: node.timing.is_sequence, times: @times }
 }
 
 // Moves on to the next sibling, given the end of this one.
@@ -74,19 +119,21 @@ fn Slot.advance(edit self, end: Seconds?) {
   if @is_in_sequence { @start = end }
 }
 
-// Returns when the node would end if no container cut it off, or none if it never would. An end
-// that's written before the begin counts as the begin.
+// Returns when the node would end if no container cut it off, or none if it never would.
 fn Slot.end_of(self, node: Node) -> Seconds? {
-  begin = try @begin_of(node)
-  written_end = if node.timing.end is some(offset) { @at(offset) } else { none }
-  stated = earlier_end(written_end, node.timing.duration.map(duration => begin.plus(duration)))
-  if stated is not none { return later_end(stated, begin) }
+  claim result == planned_end(self, without_marks(node))
+
+  begin = try @begin_of(node.timing)
+  if @stated_end(node.timing, begin) is some(stated) { return stated }
   if is_plain_text(node) {
     return if @is_in_sequence { begin } else { none }
   }
 
   var latest: Seconds? = begin, slot = @inside(node)
-  for child in node.children {
+  for at, child in node.children {
+    invariant (slot, latest) == planned_slot(@inside(node), all_without_marks(node.children[..at]))
+
+    if child.kind is :loose_punctuation(_) { continue }
     end = slot.end_of(child)
     latest = later_end(latest, end)
     slot.advance(end)
@@ -105,17 +152,37 @@ fn is_plain_text(node: Node) -> Bool {
 fn resolve_node(node: Node, edit slot: Slot, parent: Parent) -> Timed {
   from node
   claim is_within(result.active, parent.active)
+  claim timed_texts(result)
+    == planned_texts(without_marks(node), old slot, parent.wanted, parent.active)
+  claim slot
+    == if node.kind is :loose_punctuation(_) {
+      old slot
+    } else {
+      slot_after(old slot, without_marks(node))
+    }
 
   var child_slot = slot.inside(node)
   end = slot.end_of(node)
-  slot.advance(end)
+  if node.kind is not :loose_punctuation(_) { slot.advance(end) }
 
   own = clip(node, child_slot.start, end, parent)
   is_wrapper =
     node.kind is :container(_) and not node.timing.has_times() and not slot.is_in_sequence
   holder = if is_wrapper { own.blaming(parent) } else { own }
   var children = List<Timed>()
-  for child in node.children { children.push(resolve_node(child, edit child_slot, holder)) }
+  spec first_slot = child_slot
+  for at, child in node.children {
+    invariant child_slot == planned_slot(first_slot, all_without_marks(node.children[..at])).0
+    invariant children.flat_map(timed => timed_texts(timed)) == all_planned_texts(
+      all_without_marks(node.children[..at]),
+      first_slot,
+      own.wanted,
+      own.active,
+    )
+
+    children.push(resolve_node(child, edit child_slot, holder))
+  }
+
   Timed { node, wanted: own.wanted, active: own.active, fault: own.fault, children }
 }
 
@@ -139,13 +206,7 @@ fn clip(node: Node, begin: Seconds?, end: Seconds?, parent: Parent) -> Parent {
   scheduled = if begin is some(moment) { interval.between(moment, end) } else { none }
   active = intersection(scheduled, parent.active)
   inside_parent = intersection(scheduled, parent.wanted)
-
-  // A node with no end of its own is meant to end with its parent, so that doesn't cut it off.
-  wanted = if scheduled is some(open) and open.end is none and inside_parent is some(shared) {
-    interval.between(open.begin, shared.end)
-  } else {
-    scheduled
-  }
+  wanted = meant_time(scheduled, inside_parent)
 
   fault: Fault? = if begin is none {
     if parent.wanted is none { parent.fault } else { Fault { cause: :never_starts, site } }
@@ -160,4 +221,13 @@ fn clip(node: Node, begin: Seconds?, end: Seconds?, parent: Parent) -> Parent {
   }
 
   Parent { site, wanted, active, fault }
+}
+
+// A node with no end of its own is meant to end with its parent, so that doesn't cut it off.
+fn meant_time(scheduled: Interval?, inside_parent: Interval?) -> Interval? {
+  if scheduled is some(open) and open.end is none and inside_parent is some(shared) {
+    interval.between(open.begin, shared.end)
+  } else {
+    scheduled
+  }
 }
