@@ -2,25 +2,65 @@
 import scan { Position }
 import unicode
 import ./document { Voice, has_letter_or_digit }
-import ./interval { Interval, hull, is_within }
-import ./timing { Fault, Timed }
+import ./interval { Interval, has_begun, hull, is_unfinished, is_within }
+import ./timing { Fault, Timed, TimedText, timed_texts }
+import ./seconds
 
 // A run of text with no space or tag in it. Its voice, times and fault are those of its `Timed`,
 // or for a piece of loose punctuation, those of the syllable that it belongs to.
-pub data Syllable {
-  text: Text,
-  follows_space: Bool,
-  is_sung: Bool,  // It has a letter or a digit. A timed ♪ is neither sung nor loose.
-  is_loose: Bool,
-  voice: Voice,
-  position: Position,
-  wanted: Interval?,
-  active: Interval?,
-  fault: Fault?,
+pub type Syllable {
+  pub readonly text: Text,
+  pub readonly follows_space: Bool,
+  pub readonly is_sung: Bool,  // It has a letter or a digit. A timed ♪ is neither sung nor loose.
+  pub readonly is_loose: Bool,
+  pub readonly voice: Voice,
+  pub readonly position: Position,
+  pub readonly wanted: Interval?,
+  pub readonly active: Interval?,
+  pub readonly fault: Fault?,
 }
+  claim not (@is_sung and @is_loose)
+  claim (@fault is none) == timing.is_whole(@wanted, @active)
 
 pub type Syllables = List<Syllable> where it.size > 0
-pub data Word { syllables: Syllables, voice: Voice, active: Interval? }
+
+pub type Word {
+  pub readonly syllables: Syllables,
+  pub readonly voice: Voice,
+  pub readonly active: Interval?,
+}
+  // Loose punctuation adds no singer to a word, and no time.
+  claim has_singers_of(@voice, @syllables)
+  claim has_time_of(@active, @syllables)
+
+// A loose mark only counts in a word that has nothing else.
+spec fn counts_in(word: [Syllable], syllable: Syllable) -> Bool {
+  not syllable.is_loose or every other in word { other.is_loose }
+}
+
+pub spec fn is_sounded_in(word: [Syllable], syllable: Syllable) -> Bool {
+  counts_in(word, syllable) and (syllable.is_sung or every other in word { not other.is_sung })
+}
+
+spec fn has_singers_of(voice: Voice, word: [Syllable]) -> Bool {
+  every singer: Text {
+    voice.singers.has(singer) == any syllable in word {
+      counts_in(word, syllable) and syllable.voice.singers.has(singer)
+    }
+  }
+}
+
+// Whether `active` runs from the word's earliest sounded syllable to its latest.
+spec fn has_time_of(active: Interval?, word: [Syllable]) -> Bool {
+  every moment: seconds.Seconds {
+    some_begun = any each in word { is_sounded_in(word, each) and has_begun(each.active, moment) }
+    some_left = any each in word {
+      is_sounded_in(word, each) and is_unfinished(each.active, moment)
+    }
+
+    has_begun(active, moment) == some_begun and is_unfinished(active, moment) == some_left
+  }
+}
 
 pub type Line {
   pub readonly position: Position,
@@ -37,9 +77,32 @@ pub fn flatten(timed: Timed) -> List<Line> {
 }
 
 fn line_of(timed: Timed) -> Line {
+  // Whatever loose marks it has, its other syllables are just the pieces of its texts.
+  claim own_texts(result.words.flat_map(word => word.syllables))
+    == timed_texts(timed).flat_map(pieces_of)
+
   var syllables = List<Syllable>(), follows_space = true
   collect(timed, edit syllables, edit follows_space)
   Line { position: timed.node.position, active: timed.active, words: join(syllables).map(word_of) }
+}
+
+spec fn own_texts(syllables: [Syllable]) -> [TimedText] { syllables.flat_map(own_text) }
+
+spec fn own_text(syllable: Syllable) -> [TimedText] {
+  Syllable { text, voice, wanted, active, .. } = syllable
+  if syllable.is_loose { [] } else { [TimedText { text, voice, wanted, active }] }
+}
+
+spec fn pieces_of(whole: TimedText) -> [TimedText] {
+  split_at_spaces(whole.text).flat_map(text => piece_of(whole, text))
+}
+
+spec fn piece_of(whole: TimedText, text: Str) -> [TimedText] {
+  if text.is_empty() or whole.voice.layer is :annotation {
+    []
+  } else {
+    [TimedText { ..whole, text }]
+  }
 }
 
 // Adds the syllables that are sung in `timed`. `follows_space` says whether there has been a space
@@ -51,12 +114,26 @@ fn collect(timed: Timed, edit syllables: List<Syllable>, edit follows_space: Boo
     }
   }
 
+  claim own_texts(syllables) == own_texts(old syllables) + timed_texts(timed).flat_map(pieces_of)
+  claim (old syllables).is_prefix_of(syllables)
+  claim if timed.node.kind is :loose_punctuation(_) {
+    every at in (old syllables).size..syllables.size { syllables[at].is_loose }
+  }
+
   node = timed.node
   match node.kind {
     :container(_) => {
       start = syllables.size
       var own_marks = List<Size>()
-      for child in timed.children {
+      for index, child in timed.children {
+        invariant (old syllables).is_prefix_of(syllables)
+        invariant own_texts(syllables)
+          == own_texts(old syllables)
+            + timed.children[..index].flat_map(each => timed_texts(each)).flat_map(pieces_of)
+        invariant every at in own_marks {
+          start + at < syllables.size and syllables[start + at].is_loose
+        }
+
         child_start = syllables.size
         collect(child, edit syllables, edit follows_space)
         if child.node.kind is :loose_punctuation(_) {
@@ -64,15 +141,22 @@ fn collect(timed: Timed, edit syllables: List<Syllable>, edit follows_space: Boo
         }
       }
 
+      spec unattached = syllables
       if not own_marks.is_empty() { attach(own_marks, edit syllables[start..]) }
+      prove every at, syllable in syllables { own_text(syllable) == own_text(unattached[at]) }
+      prove own_texts(syllables) == own_texts(unattached)
     }
     :text(text) | :loose_punctuation(text) => for index, piece in split_at_spaces(text) {
+      invariant own_texts(syllables)
+        == own_texts(old syllables) + timed_texts(timed)
+          .flat_map(whole => split_at_spaces(text)[..index].flat_map(each => piece_of(whole, each)))
+
       if index > 0 { follows_space = true }
       if piece.is_empty() or node.voice.layer is :annotation { continue }
       syllables.push(Syllable {
         text: piece,
         follows_space,
-        is_sung: has_letter_or_digit(piece),
+        is_sung: node.kind is :text(_) and has_letter_or_digit(piece),
         is_loose: node.kind is :loose_punctuation(_),
         voice: node.voice,
         position: node.position,
@@ -91,8 +175,14 @@ fn collect(timed: Timed, edit syllables: List<Syllable>, edit follows_space: Boo
 // Gives the loose mark at each of these indexes the voice and timing of the syllable that it
 // belongs to. `syllables` are all those in the marks' own element.
 fn attach(marks: [Size], edit syllables: [Syllable]) {
+  proved require every at in marks { at < syllables.size and syllables[at].is_loose }
   claim every outer: Interval? {
     if are_within(old syllables, outer) { are_within(syllables, outer) }
+  }
+
+  // Only loose marks change, and they stay loose.
+  claim every at, was in old syllables {
+    if was.is_loose { syllables[at].is_loose } else { syllables[at] == was }
   }
 
   owners = find_owners(syllables)
@@ -183,14 +273,31 @@ fn word_of(syllables: Syllables) -> Word {
     if are_within(syllables, outer) { is_within(result.active, outer) }
   }
 
+  claim result.syllables == syllables
+
   var active: Interval? = none
-  for syllable in sounded(syllables) { active = hull(active, syllable.active) }
+  timekeepers = sounded(syllables)
+  for at, syllable in timekeepers {
+    invariant every moment: seconds.Seconds {
+      has_begun(active, moment) == any each in timekeepers[..at] { has_begun(each.active, moment) }
+    }
+
+    invariant every moment: seconds.Seconds {
+      is_unfinished(active, moment)
+        == any each in timekeepers[..at] { is_unfinished(each.active, moment) }
+    }
+
+    active = hull(active, syllable.active)
+  }
+
   Word { voice: voice_of(syllables), syllables, active }
 }
 
 // A word that's shared between singers belongs to them all. Its loose punctuation adds none, though
 // a mark at the edge of a span may belong to another word.
 fn voice_of(syllables: Syllables) -> Voice {
+  claim has_singers_of(result, syllables)
+
   is_loose = syllables.all(syllable => syllable.is_loose)
   var singers = List<Text>()
   for syllable in syllables {
@@ -205,6 +312,8 @@ fn voice_of(syllables: Syllables) -> Voice {
 // Returns the syllables that give a word its time. A comma in an untimed span lasts for the whole
 // line, and mustn't stretch the word that it touches.
 pub fn sounded(syllables: [Syllable]) -> List<Syllable> {
+  claim result == syllables.filter(syllable => is_sounded_in(syllables, syllable))
+
   sung = syllables.filter(syllable => syllable.is_sung)
   if not sung.is_empty() { return sung }
   timed = syllables.filter(syllable => not syllable.is_loose)

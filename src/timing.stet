@@ -25,12 +25,12 @@ pub type Timed {
   // Whatever loses any time has a fault, and nothing else does.
   claim (@fault is none) == is_whole(@wanted, @active)
 
-spec fn is_whole(wanted: Interval?, active: Interval?) -> Bool {
+pub spec fn is_whole(wanted: Interval?, active: Interval?) -> Bool {
   active is not none and active == wanted
 }
 
 // A text that isn't loose punctuation. It's cut off just if `active` is none or isn't `wanted`.
-pub spec data TimedText { text: Text, voice: Voice, wanted: Interval?, active: Interval? }
+pub data TimedText { text: Text, voice: Voice, wanted: Interval?, active: Interval? }
 
 pub spec fn timed_texts(timed: Timed) -> [TimedText] {
   match timed.node.kind {
