@@ -1,9 +1,9 @@
 // Finds a song's timing mistakes.
 import scan { Position }
-import ./lyrics { Line, Syllable }
+import ./lyrics { Line, Syllable, Word }
 import ./overlaps { Clash }
 import ./song { Song }
-import ./timing { Fault, Site }
+import ./timing { Site, is_whole }
 import ./xml
 
 const quoted_bytes = 60
@@ -12,22 +12,58 @@ pub data Mistake { position: Position, message: Text }
 
 // Returns the mistakes in the order of the source.
 pub fn find(song: Song) -> List<Mistake> {
-  var mistakes = List<Mistake>()
-  for line in song.lines {
-    for word in line.words {
-      context = if word.syllables.size > 1 { " in \"{abridged(word.text())}\"" } else { "" }
-      for syllable in lyrics.sounded(word.syllables) {
-        if syllable.is_loose { continue }
-        fault = syllable.fault else continue
-        message = "\"{syllable.text}\"{context} {describe_fault(syllable, fault)}"
-        mistakes.push(Mistake { position: syllable.position, message })
-      }
-    }
+  // There's a report at each syllable that's cut off and at each overlap, and there's no other.
+  claim if overlaps.find(song.lines) returns clashes {
+    is_permutation(
+      places_of(result),
+      song.lines.flat_map(cut_places_in) + clash_places(clashes, song.lines),
+    )
   }
 
-  for clash in overlaps.find(song.lines) { mistakes.push(describe_clash(clash, song.lines)) }
+  cuts = song.lines.flat_map(cuts_in_line)
+  found = overlaps.find(song.lines)
+  overlapping = found.map(clash => describe_clash(clash, song.lines))
+  prove places_of(cuts) == song.lines.flat_map(cut_places_in)
+  prove places_of(overlapping) == clash_places(found, song.lines)
+  var mistakes = cuts + overlapping
+  spec unsorted = mistakes
   mistakes.sort_by(mistake => (mistake.position.line, mistake.position.column))
+  prove is_permutation(places_of(mistakes), places_of(unsorted))
   mistakes
+}
+
+spec fn places_of(mistakes: [Mistake]) -> [Position] { mistakes.map(mistake => mistake.position) }
+
+spec fn clash_places(clashes: [Clash], lines: [Line]) -> [Position] {
+  clashes.filter_map(clash => lines.get(clash.later)?.position)
+}
+
+spec fn cut_places_in(line: Line) -> [Position] { line.words.flat_map(cut_places) }
+
+// Loose punctuation isn't checked, and nor is a timed mark in a word that has a letter.
+spec fn cut_places(word: Word) -> [Position] {
+  word.syllables
+    .filter(syllable => lyrics.is_sounded_in(word.syllables, syllable))
+    .filter(syllable => not syllable.is_loose and not is_whole(syllable.wanted, syllable.active))
+    .map(syllable => syllable.position)
+}
+
+fn cuts_in_line(line: Line) -> List<Mistake> {
+  claim places_of(result) == cut_places_in(line)
+
+  line.words.flat_map(cuts_in)
+}
+
+fn cuts_in(word: Word) -> List<Mistake> {
+  claim places_of(result) == cut_places(word)
+
+  context = if word.syllables.size > 1 { " in \"{abridged(word.text())}\"" } else { "" }
+  var cut = lyrics.sounded(word.syllables)
+  cut.retain(syllable => not syllable.is_loose and syllable.fault is not none)
+  cut.map(syllable => Mistake {
+    position: syllable.position,
+    message: "\"{syllable.text}\"{context} {describe_fault(syllable)}",
+  })
 }
 
 // In a script that has no spaces, a word is a whole line.
@@ -35,7 +71,8 @@ fn abridged(word: Str) -> Text {
   if word.size <= quoted_bytes { word } else { "{word.first_bytes(quoted_bytes)}…" }
 }
 
-fn describe_fault(syllable: Syllable, fault: Fault) -> Text {
+fn describe_fault(syllable: Syllable) -> Text {
+  fault = syllable.fault else panic("only a syllable with a fault is reported")
   culprit = describe_site(fault.site)
   match fault.cause {
     :has_no_duration => "is never active: {culprit} has no duration"
