@@ -12,7 +12,19 @@ pub type Losses { places: Map<Text, Set<(Int, Int)>> }
 
 pub fn Losses.new() -> Losses { Losses { places: Map() } }
 
+pub spec fn Losses.lists(self, what: Str, position: Position) -> Bool {
+  @places.get(what) is some(places) and places.has((position.line, position.column))
+}
+
+pub spec fn Losses.includes(self, other: Losses) -> Bool {
+  every what: Text {
+    every position: Position { not other.lists(what, position) or @lists(what, position) }
+  }
+}
+
 pub fn Losses.add(edit self, what: Str, position: Position) {
+  claim @lists(what, position) and @includes(old self)
+
   @places.get_or_insert(what, Set()).add((position.line, position.column))
 }
 

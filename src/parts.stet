@@ -16,15 +16,29 @@ pub type Part {
 
 // Returns the parts in the order in which they begin, without the words that are never active.
 pub fn split(lines: [Line]) -> List<Part> {
+  // Every active word is in a part of its own line.
+  claim every line in lines { has_active_words(result, line.position, line.words) }
+
   var parts = lines.flat_map(split_line)
   parts.sort_with((a, b) => a.active.begin.is_before(b.active.begin))
   parts
 }
 
+spec fn has_active_words(parts: [Part], position: Position, words: [Word]) -> Bool {
+  every word in words {
+    word.active is none or any part in parts { part.position == position and part.words.has(word) }
+  }
+}
+
 fn split_line(line: Line) -> List<Part> {
+  claim has_active_words(result, line.position, line.words)
+
   var by_voice = Map<Voice, Part>()
-  for word in line.words {
-    invariant every key, part in by_voice { part.voice == key }
+  for at, word in line.words {
+    invariant every key, part in by_voice { part.voice == key and part.position == line.position }
+    invariant every done in line.words[..at] {
+      done.active is none or (by_voice.get(done.voice) is some(part) and part.words.has(done))
+    }
 
     active = word.active else continue
     edit part = by_voice.get_or_insert_by(word.voice, () => Part {

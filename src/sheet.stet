@@ -12,6 +12,9 @@ pub data Row { time: Seconds, part: read Part? }
 
 // `parts` are in the order in which they begin.
 pub fn rows(parts: [Part]) -> List<Row> {
+  // Each part has one row, and they stay in order.
+  claim result.filter_map(row => row.part) == parts
+
   var laid_out = List<Row>(), last_end: Seconds? = Seconds.whole(0)
   for index, part in parts {
     laid_out.push(Row { time: stamp(part.active.begin), part })

@@ -1,7 +1,7 @@
 // Works out what a song has that its sheet doesn't.
 import ./document { Document, background_role, ttm }
 import ./losses { Losses }
-import ./lyrics { Line }
+import ./lyrics { Line, Word }
 import ./metadata
 import ./parts { Part }
 import ./seconds { Seconds, hundredths }
@@ -11,6 +11,9 @@ import ./timing { Timed }
 import ./xml { Attribute, Element }
 
 pub fn find(song: Song) -> Losses {
+  // The words that aren't on the sheet are all listed.
+  claim every line in song.lines { lists_inactive(result, line.words) }
+
   var lost = Losses()
   for line in song.lines { check_line(line, edit lost) }
   for part in song.parts { check_part(part, edit lost) }
@@ -20,7 +23,17 @@ pub fn find(song: Song) -> Losses {
   lost
 }
 
+spec fn lists_inactive(lost: Losses, words: [Word]) -> Bool {
+  every word in words {
+    word.active is not none or any what: Text {
+      what.ends_with("which is never active") and lost.lists(what, word.syllables[0].position)
+    }
+  }
+}
+
 fn check_line(line: Line, edit lost: Losses) {
+  claim lists_inactive(lost, line.words) and lost.includes(old lost)
+
   var voices = Set<document.Voice>()
   for word in line.words {
     if word.active is none {
@@ -34,6 +47,8 @@ fn check_line(line: Line, edit lost: Losses) {
 }
 
 fn check_part(part: Part, edit lost: Losses) {
+  claim lost.includes(old lost)
+
   for word in part.words {
     if word.syllables.any(syllable => syllable.active != part.active) {
       lost.add("the times of words and syllables", part.position)
@@ -49,6 +64,8 @@ fn check_part(part: Part, edit lost: Losses) {
 
 // On a sheet, a row lasts until the next later one begins.
 fn check_ends(rows: [sheet.Row], edit lost: Losses) {
+  claim lost.includes(old lost)
+
   var implied_end: Seconds? = none
   for index, row in reverse rows {
     if rows.get(index + 1) is some(next) and next.time != row.time { implied_end = next.time }
@@ -59,6 +76,8 @@ fn check_ends(rows: [sheet.Row], edit lost: Losses) {
 }
 
 fn check_markup(timed: Timed, edit lost: Losses) {
+  claim lost.includes(old lost)
+
   node = timed.node
   match node.kind {
     :container(:verse) => lost.add("the grouping of lines into verses", node.position)
@@ -84,6 +103,8 @@ fn is_in_caption(attribute: Attribute) -> Bool {
 }
 
 fn check_head(source: Document, edit lost: Losses) {
+  claim lost.includes(old lost)
+
   for attribute in source.root.attributes {
     if not document.is_time_setting(attribute.name) {
       lost.add("the attribute {attribute.name}", source.root.position)
@@ -111,6 +132,8 @@ fn check_head(source: Document, edit lost: Losses) {
 
 // The head and its <metadata> may have attributes and text, as well as their items.
 fn check_wrappers(element: Element, edit lost: Losses) {
+  claim lost.includes(old lost)
+
   if not metadata.is_wrapper(element) { return }
   check_attributes(element, edit lost)
   if not element.own_text().is_blank() {
