@@ -33,6 +33,9 @@ pub type Word {
   claim has_singers_of(@voice, @syllables)
   claim has_time_of(@active, @syllables)
 
+  // No background syllable is in a lead word, and no lead one in a background word.
+  claim every syllable in @syllables { syllable.voice.layer == @voice.layer }
+
 // A loose mark only counts in a word that has nothing else.
 spec fn counts_in(word: [Syllable], syllable: Syllable) -> Bool {
   not syllable.is_loose or every other in word { other.is_loose }
@@ -239,6 +242,8 @@ fn join(syllables: [Syllable]) -> List<Syllables> {
     every syllable in word { syllables.has(syllable) }
   }
 
+  claim every word in result { is_one_layer(word) }
+
   // A word goes on for just as long as its syllables touch.
   claim every word in result {
     every i in 1..word.size { touch(word[i - 1], word[i]) }
@@ -264,11 +269,16 @@ fn join(syllables: [Syllable]) -> List<Syllables> {
   words
 }
 
+spec fn is_one_layer(word: [Syllable]) -> Bool {
+  every syllable in word { syllable.voice.layer == word[0].voice.layer }
+}
+
 spec fn touch(first: Syllable, second: Syllable) -> Bool {
   not second.follows_space and first.voice.layer == second.voice.layer
 }
 
 fn word_of(syllables: Syllables) -> Word {
+  proved require is_one_layer(syllables)
   claim every outer: Interval? {
     if are_within(syllables, outer) { is_within(result.active, outer) }
   }
