@@ -86,14 +86,15 @@ test "normalized TTML has the same words, and no more mistakes" (draw: Draw) {
   expect mistakes.find(Song(normalized)).size <= mistakes.find(Song(parsed, sample.chosen)).size
 }
 
-// Describes each sung syllable and each mistake, but not the word that a mistake is in.
+// Describes each syllable that isn't loose, and each mistake, but not the word that it quotes.
 fn singing(sample: Sample, hides_loose_marks: Bool) -> List<Text> {
   parsed = document.parse(sample.source(hides_loose_marks))
   song = Song(parsed, sample.chosen)
   var facts = List<Text>()
   for word in song.lines.flat_map(line => line.words) {
-    for sung in word.syllables.filter(syllable => syllable.text.contains("x")) {
-      facts.push("{brief(sung.active)} {sung.voice} in {brief(word.active)} {word.voice}")
+    for at, own in word.syllables.filter(syllable => not syllable.is_loose) {
+      facts.push("{own.text} {brief(own.active)} {own.voice}")
+      facts.push("at {at} in {brief(word.active)} {word.voice} {word.is_whole()}")
     }
   }
 
