@@ -3,8 +3,8 @@ import scan { Position }
 import unicode
 import ./document { Voice, has_letter_or_digit }
 import ./interval { Interval, has_begun, hull, is_unfinished, is_within }
+import ./seconds { Seconds }
 import ./timing { Fault, Timed, TimedText, timed_texts }
-import ./seconds
 
 // A run of text with no space or tag in it. Its voice, times and fault are those of its `Timed`,
 // or for a piece of loose punctuation, those of the syllable that it belongs to.
@@ -55,7 +55,7 @@ spec fn has_singers_of(voice: Voice, word: [Syllable]) -> Bool {
 
 // Whether `active` runs from the word's earliest sounded syllable to its latest.
 spec fn has_time_of(active: Interval?, word: [Syllable]) -> Bool {
-  every moment: seconds.Seconds {
+  every moment: Seconds {
     some_begun = any each in word { is_sounded_in(word, each) and has_begun(each.active, moment) }
     some_left = any each in word {
       is_sounded_in(word, each) and is_unfinished(each.active, moment)
@@ -86,7 +86,21 @@ fn line_of(timed: Timed) -> Line {
 
   var syllables = List<Syllable>(), follows_space = true
   collect(timed, edit syllables, edit follows_space)
-  Line { position: timed.node.position, active: timed.active, words: join(syllables).map(word_of) }
+  Line { position: timed.node.position, active: timed.active, words: words_of(syllables) }
+}
+
+fn words_of(syllables: [Syllable]) -> List<Word> {
+  claim result.flat_map(word => word.syllables) == syllables
+  claim every outer: Interval? {
+    if are_within(syllables, outer) {
+      every word in result { is_within(word.active, outer) }
+    }
+  }
+
+  groups = join(syllables)
+  words = groups.map(word_of)
+  prove every at, word in words { word.syllables == groups[at] }  // This makes the proof quicker.
+  words
 }
 
 spec fn own_texts(syllables: [Syllable]) -> [TimedText] { syllables.flat_map(own_text) }
@@ -288,11 +302,11 @@ fn word_of(syllables: Syllables) -> Word {
   var active: Interval? = none
   timekeepers = sounded(syllables)
   for at, syllable in timekeepers {
-    invariant every moment: seconds.Seconds {
+    invariant every moment: Seconds {
       has_begun(active, moment) == any each in timekeepers[..at] { has_begun(each.active, moment) }
     }
 
-    invariant every moment: seconds.Seconds {
+    invariant every moment: Seconds {
       is_unfinished(active, moment)
         == any each in timekeepers[..at] { is_unfinished(each.active, moment) }
     }

@@ -26,9 +26,7 @@ pub fn find(song: Song) -> List<Mistake> {
   prove places_of(cuts) == song.lines.flat_map(cut_places_in)
   prove places_of(overlapping) == clash_places(found, song.lines)
   var mistakes = cuts + overlapping
-  spec unsorted = mistakes
   mistakes.sort_by(mistake => (mistake.position.line, mistake.position.column))
-  prove is_permutation(places_of(mistakes), places_of(unsorted))
   mistakes
 }
 

@@ -1,4 +1,6 @@
 // Finds the lines that the same singers would have to sing at once.
+part proofs/overlaps
+
 import ./document { Voice }
 import ./interval {
   Interval, ends_before, has_begun, hull, intersection, is_active_at, is_unfinished,
@@ -80,32 +82,6 @@ spec fn sung_by(voice: Voice, word: Word) -> Interval? {
 // the words that are just loose punctuation.
 data Turn { line: Size, voice: Voice, active: Interval }
 
-spec fn are_distinct(turns: [Turn]) -> Bool {
-  every i, a in turns {
-    every j, b in turns { i == j or a.line != b.line or a.voice != b.voice }
-  }
-}
-
-spec fn spans(active: Interval?, voice: Voice, words: [Word]) -> Bool {
-  every moment: Seconds {
-    has_begun(active, moment) == (any word in words { has_begun(sung_by(voice, word), moment) })
-      and is_unfinished(active, moment)
-        == any word in words { is_unfinished(sung_by(voice, word), moment) }
-  }
-}
-
-spec fn are_in_order(turns: [Turn]) -> Bool {
-  every j, later in turns {
-    every i in 0..j { not precedes(later.active.begin, turns[i].active.begin) }
-  }
-}
-
-spec fn has_all_voices(turns: [Turn], line: Int, words: [Word]) -> Bool {
-  every voice: Voice {
-    spans(none, voice, words) or any turn in turns { turn.line == line and turn.voice == voice }
-  }
-}
-
 // Returns the turns in the order in which they begin, and then in that of the source.
 fn turns_of(lines: [Line]) -> List<Turn> {
   claim are_distinct(result) and are_in_order(result)
@@ -137,8 +113,6 @@ fn sort_by_begin(edit turns: [Turn]) {
 
   // The sort's order isn't proved for a comparison that could run out of memory, so it's checked.
   for at in 1..turns.size {
-    invariant are_in_order(turns[..min(at, turns.size)])
-
     if turns[at].active.begin.is_before(turns[at - 1].active.begin) {
       panic("the turns are sorted")
     }
@@ -219,22 +193,4 @@ fn clashes(turns: [Turn]) -> List<Clash> {
   }
 
   found
-}
-
-spec fn interrupts(later: Turn, earlier: Turn) -> Bool {
-  later.voice == earlier.voice
-    and is_named_lead(later.voice)
-    and is_unfinished(earlier.active, later.active.begin)
-}
-
-spec fn is_clash_of(clash: Clash, earlier: Turn, later: Turn) -> Bool {
-  clash.earlier == earlier.line
-    and clash.later == later.line
-    and clash.voice == earlier.voice
-    and clash.voice == later.voice
-    and is_named_lead(clash.voice)
-    and every moment: Seconds {
-      is_active_at(clash.shared, moment)
-        == (is_active_at(earlier.active, moment) and is_active_at(later.active, moment))
-    }
 }
