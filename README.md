@@ -39,11 +39,20 @@ A spaced mark keeps its own row in `words`. A span or a line that holds only mar
 **The rule is a guess,** from where a mark is and not from what it means. In `dit « oui »` the spaced `«` goes with "dit", though it opens "oui". To choose for yourself, put the mark inside its word's span.
 
 ## What's proved
-- No span, line or verse is active outside its parent's interval, and no word outside its line's. Cutting an interval keeps just the moments that it shares with its parent's.
+The proofs begin once the file is parsed, and end before anything is printed.
+- No span, line or verse is active outside its parent's interval, and no word outside its line's. Cutting an interval keeps just the moments that it shares with its parent's. Working out each element's own begin and end is only tested.
 - Adding, scaling and comparing times is exact. (That reducing a fraction leaves no remainder is checked on every call.) Rounding is off by at most half a step, and never swaps two times.
-- Joining syllables loses and reorders none, and ends a word only at a space or between a lead and a background vocal. Finding the syllables and spaces in the source is only tested.
-- The words that are gathered for one row of the sheet all have the same singers, and are all lead or all background. Inheriting the labels and printing the row are only tested.
-- Two lines are only picked as an overlap if the same named singers sing in both.
+- Joining syllables loses and reorders none, and ends a word only at a space or between a lead and a background vocal. Finding the spaces in the source is only tested.
+- The words that are gathered for one row of the sheet all have the same singers, and their syllables are all lead or all background. Inheriting the labels and printing the row are only tested.
+- Every active word is gathered for a row, and every other word's place is on the sheet's list of losses. The other kinds of loss are only tested.
+- Two lines are only picked as an overlap if the same named leads are singing both at once, and the time given is exactly the time that they share. Singers count as singing a line from their first word in it to their last. Whenever two lines do overlap like that, one of them is picked. (That the lines are in order of time is checked on every call.)
+- There's one report at each overlap and at each syllable that's cut off or never active, and there's no other. That leaves out loose marks, and any mark in a word that has a letter. A report's wording, and which container it blames, are only tested.
+- Adding, changing or removing loose punctuation changes no other syllable's times, singers or layer, or whether it's cut off. A loose mark adds no time or singer to a word that has anything else in it, and a word of just loose marks counts toward no overlap. Which text is loose, which syllable a mark belongs to, and that a mark never joins or splits two words, are only tested.
 
 ## What's only tested
-Working out each element's begin and end, reporting every cut-off word and overlap, and putting every active word on the sheet are compared with plain models on generated songs. So is which syllable a loose mark belongs to, and those songs are read with and without their loose punctuation, to see that it changes nothing that's sung and no mistake. Normalized TTML is read back and compared with its source. Reading and writing XML and times, and the lists of losses, are tested by examples. A file of 3 MB and 30,000 lines takes about a second, and 350 to 600 MB of memory.
+Generated songs have relative or absolute times, several verses, duets, background vocals, translations, readings, line breaks, spaces inside texts, punctuation, styles and animations. On each of them:
+- The table of words, the whole sheet, the sheet's list of losses, and each mistake's place and active time are compared with a plain model.
+- Normalized TTML is read back and compared with its source. Whatever times it drops or rounds have to be on its list of losses.
+- The song is read with and without its loose punctuation, and has to have the same words and mistakes.
+
+Another test adds an attribute, an element or a text at each place in a small song, and each export has to keep it or list a loss. Reading and writing XML and times, the title and the singers' names are tested by examples. A file of 3 MB and 30,000 lines takes about a second, and 350 to 600 MB of memory.
