@@ -98,8 +98,13 @@ fn words_of(syllables: [Syllable]) -> List<Word> {
   }
 
   groups = join(syllables)
-  words = groups.map(word_of)
-  prove every at, word in words { word.syllables == groups[at] }  // This makes the proof quicker.
+  var words = List<Word>()
+  for at, group in groups {
+    invariant words.flat_map(word => word.syllables) == groups[..at].flat_map(word => word)
+
+    words.push(word_of(group))
+  }
+
   words
 }
 
