@@ -217,6 +217,14 @@ test "normalized TTML lists whatever doesn't read back, and no loss that can't b
   listed = normalized.lost.listed()
   expect missing.filter(loss => not listed.has(loss)) == []
   expect listed.filter(loss => not missing.has(loss) and not possible.has(loss)) == []
+
+  // A container whose times aren't listed as dropped has kept them, and so has rounded them.
+  for placed in pieces.filter(
+    placed => outlasts_words(placed) and not listed.has(spare_time(placed))
+  ) {
+    expect lost_by_rounding(placed, sample.tick).filter(loss => not listed.has(loss)) == []
+  }
+
   for kept in ["style=", "x-translation", "x-roman", "ruby=", "<br", "<div"] {
     expect normalized.text.count(kept) == sample.source().count(kept)
   }
