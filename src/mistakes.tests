@@ -33,6 +33,34 @@ test "one singer can't sing two lines at once" {
   ]
 }
 
+fn sung(singer: Str, begin: Int, end: Int, text: Str) -> Text {
+  "<span ttm:agent='{singer}' begin='{begin}' end='{end}'>{text}</span>"
+}
+
+test "two singers who share words may overlap each other" {
+  expect found([
+    "<p>{sung("a", 0, 2, "我爱")}{sung("b", 2, 4, "你")}</p>",
+    "<p>{sung("a", 3, 5, "永远")}{sung("b", 5, 7, "不变")}</p>",
+  ]) == []
+}
+
+test "a comma's span doesn't make an overlap for the line's singer" {
+  expect found([
+    "<p ttm:agent='a'>{sung("b", 0, 2, "there")}<span>,</span></p>",
+    "<p ttm:agent='b'>{sung("a", 1, 3, "here")}<span>,</span></p>",
+  ]) == []
+}
+
+test "sharing a word doesn't hide one singer's overlap" {
+  expect found([
+    "<p>{sung("a", 0, 3, "toge")}{sung("b", 3, 4, "ther")}</p>",
+    "<p>{sung("a", 1, 2, "x")}</p>",
+  ])
+    == [
+      "4:1: this line overlaps the line at 3:1 from 00:01.000 to 00:02.000, and both are sung by a",
+    ]
+}
+
 test "a spaced mark after a shared word makes no overlap, and hides none" {
   shared = "<span end='1s' ttm:agent='b'>u</span><span end='2s'>s</span> !"
   line = "<p ttm:agent='a'>{shared} <span begin='4s' end='6s'>me</span></p>"
