@@ -218,11 +218,11 @@ pub fn Row.begin(self) -> Int { @words.map(word => word.begin()).min() else fore
 
 pub fn Row.end(self) -> Int { @words.map(word => word.end()).max() else forever_ticks }
 
-// Returns the rows of the active words that pass `is_kept`, in the order in which they begin.
-fn rows_of(sample: Sample, is_kept: fn(Word) -> Bool) -> List<Row> {
+// Returns the rows of the active words, in the order in which they begin.
+pub fn rows(sample: Sample) -> List<Row> {
   var found = List<Row>()
   for line in lines(sample) {
-    kept = line.words.filter(word => word.is_active() and is_kept(word))
+    kept = line.words.filter(word => word.is_active())
     for _, words in kept.group_by(word => word.caption()) {
       found.push(Row { line: line.line, words })
     }
@@ -230,8 +230,6 @@ fn rows_of(sample: Sample, is_kept: fn(Word) -> Bool) -> List<Row> {
 
   found.sorted_by(row => row.begin())
 }
-
-pub fn rows(sample: Sample) -> List<Row> { rows_of(sample, _ => true) }
 
 fn Word.caption(self) -> Text {
   names = "{@singers().join(" & ")} {if @is_background() { "(background)" } else { "" }}"
@@ -291,20 +289,32 @@ fn cut_syllables(sample: Sample) -> List<(Int, Text)> {
     })
 }
 
+// Named leads sing a line from the first syllable that's theirs to the last.
+data Turn { line: Int, singers: List<Text>, begin: Int, end: Int }
+
+fn Line.turns(self) -> List<Turn> {
+  @words
+    .flat_map(word => if word.is_loose() { [] } else { word.heard() })
+    .filter(text => not text.is_background and not text.singers().is_empty())
+    .group_by(text => text.singers())
+    .map((singers, texts) => Turn {
+      line: @line,
+      singers,
+      begin: texts.map(text => text.since).min() else panic("a group isn't empty"),
+      end: texts.map(text => text.until).max() else panic("a group isn't empty"),
+    })
+}
+
 // A line that begins during others by the same singers is reported with the one that ends last.
 fn overlaps(sample: Sample) -> List<(Int, Text)> {
-  leads = rows_of(
-    sample,
-    word => not (word.is_loose() or word.is_background() or word.singers().is_empty()),
-  )
+  turns = lines(sample).flat_map(line => line.turns()).sorted_by(turn => turn.begin)
   var found = List<(Int, Text)>()
-  for at, row in leads {
-    singers = row.words[0].singers()
-    during =
-      leads[..at].filter(other => other.words[0].singers() == singers and row.begin() < other.end())
-    longest = during.min_by(other => -other.end()) else continue
-    shared = stretch(row.begin(), min(row.end(), longest.end()), sample.tick)
-    found.push((row.line, "{longest.line} {shared}, and both are sung by {singers.join(" & ")}"))
+  for at, turn in turns {
+    during = turns[..at].filter(other => other.singers == turn.singers and turn.begin < other.end)
+    longest = during.min_by(other => -other.end) else continue
+    shared = stretch(turn.begin, min(turn.end, longest.end), sample.tick)
+    names = turn.singers.join(" & ")
+    found.push((turn.line, "{longest.line} {shared}, and both are sung by {names}"))
   }
 
   found

@@ -5,7 +5,7 @@ import ./document { Voice }
 import ./interval {
   Interval, ends_before, has_begun, hull, intersection, is_active_at, is_unfinished,
 }
-import ./lyrics { Line, Word }
+import ./lyrics { Line, Syllable, Word }
 import ./seconds { Seconds, precedes }
 
 // The indexes of two lines that one voice would have to sing at once, and when.
@@ -21,8 +21,8 @@ pub fn find(lines: [Line]) -> List<Clash> {
       and clash.later < lines.size
       and every moment: Seconds {
         is_active_at(clash.shared, moment)
-          == (is_singing(clash.voice, lines[clash.earlier].words, moment)
-            and is_singing(clash.voice, lines[clash.later].words, moment))
+          == (is_singing(clash.voice, lines[clash.earlier], moment)
+            and is_singing(clash.voice, lines[clash.later], moment))
       }
   }
 
@@ -33,8 +33,8 @@ pub fn find(lines: [Line]) -> List<Clash> {
         every moment: Seconds {
           if i != j
               and is_named_lead(voice)
-              and is_singing(voice, lines[i].words, moment)
-              and is_singing(voice, lines[j].words, moment) {
+              and is_singing(voice, lines[i], moment)
+              and is_singing(voice, lines[j], moment) {
             reports(result, i, voice) or reports(result, j, voice)
           }
         }
@@ -46,7 +46,7 @@ pub fn find(lines: [Line]) -> List<Clash> {
   prove every i in 0..lines.size {
     every voice: Voice {
       every moment: Seconds {
-        if is_singing(voice, lines[i].words, moment) {
+        if is_singing(voice, lines[i], moment) {
           any at in 0..turns.size {
             turns[at].line == i
               and turns[at].voice == voice
@@ -66,16 +66,23 @@ spec fn reports(found: [Clash], line: Int, voice: Voice) -> Bool {
   any clash in found { clash.later == line and clash.voice == voice }
 }
 
-// A voice sings a line from its first word to its last, pauses and all.
-spec fn is_singing(voice: Voice, words: [Word], moment: Seconds) -> Bool {
-  (any word in words { has_begun(sung_by(voice, word), moment) })
-    and any word in words { is_unfinished(sung_by(voice, word), moment) }
+// A voice sings a line from its first syllable to its last, pauses and all.
+spec fn is_singing(voice: Voice, line: Line, moment: Seconds) -> Bool {
+  (any syllable in performed(line) { has_begun(sung_by(voice, syllable), moment) })
+    and any syllable in performed(line) { is_unfinished(sung_by(voice, syllable), moment) }
 }
 
-// Nobody sings loose punctuation.
-spec fn sung_by(voice: Voice, word: Word) -> Interval? {
-  is_sung = any syllable in word.syllables { not syllable.is_loose }
-  if is_sung and word.voice == voice { word.active } else { none }
+// Nobody sings loose punctuation, or a mark in a word that has a letter.
+spec fn performed(line: Line) -> [Syllable] { line.words.flat_map(performed_in) }
+
+spec fn performed_in(word: Word) -> [Syllable] {
+  word.syllables
+    .filter(syllable => lyrics.is_sounded_in(word.syllables, syllable))
+    .filter(syllable => not syllable.is_loose)
+}
+
+spec fn sung_by(voice: Voice, syllable: Syllable) -> Interval? {
+  if syllable.voice == voice { syllable.active } else { none }
 }
 
 // When one voice is singing the line that has this index. Unlike a row of the sheet, it leaves out
@@ -85,17 +92,17 @@ data Turn { line: Size, voice: Voice, active: Interval }
 // Returns the turns in the order in which they begin, and then in that of the source.
 fn turns_of(lines: [Line]) -> List<Turn> {
   claim are_distinct(result) and are_in_order(result)
-  claim every i, line in lines { has_all_voices(result, i, line.words) }
+  claim every i, line in lines { has_all_voices(result, i, performed(line)) }
   claim every turn in result {
-    turn.line < lines.size and spans(turn.active, turn.voice, lines[turn.line].words)
+    turn.line < lines.size and spans(turn.active, turn.voice, performed(lines[turn.line]))
   }
 
   var turns = List<Turn>()
   for index, line in lines {
     invariant are_distinct(turns)
-    invariant every i in 0..index { has_all_voices(turns, i, lines[i].words) }
+    invariant every i in 0..index { has_all_voices(turns, i, performed(lines[i])) }
     invariant every turn in turns {
-      turn.line < index and spans(turn.active, turn.voice, lines[turn.line].words)
+      turn.line < index and spans(turn.active, turn.voice, performed(lines[turn.line]))
     }
 
     turns.append(time_by_voice(line.words)
@@ -120,11 +127,15 @@ fn sort_by_begin(edit turns: [Turn]) {
 }
 
 fn time_by_voice(words: [Word]) -> Map<Voice, Interval> {
-  claim every voice: Voice { spans(result.get(voice), voice, words) }
+  claim every voice: Voice {
+    spans(result.get(voice), voice, words.flat_map(performed_in))
+  }
 
   var by_voice = Map<Voice, Interval>()
   for at, word in words {
-    invariant every voice: Voice { spans(by_voice.get(voice), voice, words[..at]) }
+    invariant every voice: Voice {
+      spans(by_voice.get(voice), voice, words[..at].flat_map(performed_in))
+    }
 
     if word.is_loose() { continue }
     covered = hull(by_voice.get(word.voice), word.active) else continue

@@ -7,12 +7,12 @@ spec fn are_distinct(turns: [Turn]) -> Bool {
   }
 }
 
-// Whether `active` runs from the first of these words that the voice sings to the last.
-spec fn spans(active: Interval?, voice: Voice, words: [Word]) -> Bool {
+// Whether `active` runs from the first of these syllables that the voice sings to the last.
+spec fn spans(active: Interval?, voice: Voice, syllables: [Syllable]) -> Bool {
   every moment: Seconds {
-    has_begun(active, moment) == (any word in words { has_begun(sung_by(voice, word), moment) })
+    has_begun(active, moment) == (any each in syllables { has_begun(sung_by(voice, each), moment) })
       and is_unfinished(active, moment)
-        == any word in words { is_unfinished(sung_by(voice, word), moment) }
+        == any each in syllables { is_unfinished(sung_by(voice, each), moment) }
   }
 }
 
@@ -22,9 +22,9 @@ spec fn are_in_order(turns: [Turn]) -> Bool {
   }
 }
 
-spec fn has_all_voices(turns: [Turn], line: Int, words: [Word]) -> Bool {
+spec fn has_all_voices(turns: [Turn], line: Int, syllables: [Syllable]) -> Bool {
   every voice: Voice {
-    spans(none, voice, words) or any turn in turns { turn.line == line and turn.voice == voice }
+    spans(none, voice, syllables) or any turn in turns { turn.line == line and turn.voice == voice }
   }
 }
 
