@@ -2,7 +2,7 @@
 
 ## Open questions
 - **Is a timed `♪` a "sung syllable" that loose punctuation can belong to?** Here a sung syllable has a letter or a digit, so a spaced mark skips the `♪`. But a mark that touches the `♪` and nothing sung goes with it, so that `(♪)` stays one word.
-- **Is it a mistake to sing one line during a pause in another?** Here it is: singers count as singing a line from their first word in it to their last, even while someone else has the words between.
+- **Is it a mistake to sing one line during a pause in another?** Here it is: singers count as singing a line from their first syllable in it to their last, even while someone else has the words between.
 - **Should a space inside a translation or a reading end the sung word around it?** Here it does, as any space does. So 東京 with the reading `とう きょう` isn't joined to a へ that follows it.
 - **Are XML comments and processing instructions losses?** Here they aren't part of the song, so both exports drop them without listing them.
 
@@ -31,7 +31,7 @@
 - A word whose singer changes stays whole, and is credited to all of its singers. A lead and a background syllable are never joined.
 - Punctuation that touches a word is part of it, but doesn't affect its time and isn't checked, even in a span of its own.
 - A loose mark that touches a word outside its own element is printed with that word, unless their layers differ, and changes neither its times nor its singers.
-- An overlap is a mistake only between the lead vocals of two lines that name exactly the same singers. Lines with no label aren't reported.
+- An overlap is a mistake only between the lead vocals of two lines that name exactly the same singers. Lines with no label aren't reported. In a shared word, each syllable counts for its own singers.
 
 ### Output
 - `words` rounds to milliseconds unless it's given `--exact`. It prints `-` for no singer, no end, or no time at all. A word's state is `whole`, `cut` or `never`.

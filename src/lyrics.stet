@@ -41,8 +41,15 @@ spec fn counts_in(word: [Syllable], syllable: Syllable) -> Bool {
   not syllable.is_loose or every other in word { other.is_loose }
 }
 
-pub spec fn is_sounded_in(word: [Syllable], syllable: Syllable) -> Bool {
+spec fn is_sounded_in(word: [Syllable], syllable: Syllable) -> Bool {
   counts_in(word, syllable) and (syllable.is_sung or every other in word { not other.is_sung })
+}
+
+// Nobody sings loose punctuation, or a timed mark in a word that has a letter.
+pub spec fn performed_in(word: Word) -> [Syllable] {
+  word.syllables
+    .filter(syllable => is_sounded_in(word.syllables, syllable))
+    .filter(syllable => not syllable.is_loose)
 }
 
 spec fn has_singers_of(voice: Voice, word: [Syllable]) -> Bool {
@@ -340,7 +347,7 @@ fn voice_of(syllables: Syllables) -> Voice {
 
 // Returns the syllables that give a word its time. A comma in an untimed span lasts for the whole
 // line, and mustn't stretch the word that it touches.
-pub fn sounded(syllables: [Syllable]) -> List<Syllable> {
+fn sounded(syllables: [Syllable]) -> List<Syllable> {
   claim result == syllables.filter(syllable => is_sounded_in(syllables, syllable))
 
   sung = syllables.filter(syllable => syllable.is_sung)
@@ -349,8 +356,12 @@ pub fn sounded(syllables: [Syllable]) -> List<Syllable> {
   if timed.is_empty() { syllables } else { timed }
 }
 
-// Whether this is just loose punctuation, such as a dash between spaces.
-pub fn Word.is_loose(self) -> Bool { @syllables.all(syllable => syllable.is_loose) }
+// Returns the syllables that can be cut off, or overlap.
+pub fn Word.performed(self) -> List<Syllable> {
+  claim result == performed_in(self)
+
+  sounded(@syllables).filter(syllable => not syllable.is_loose)
+}
 
 pub fn Word.text(self) -> Text { @syllables.map(syllable => syllable.text).join("") }
 

@@ -38,11 +38,9 @@ spec fn clash_places(clashes: [Clash], lines: [Line]) -> [Position] {
 
 spec fn cut_places_in(line: Line) -> [Position] { line.words.flat_map(cut_places) }
 
-// Loose punctuation isn't checked, and nor is a timed mark in a word that has a letter.
 spec fn cut_places(word: Word) -> [Position] {
-  word.syllables
-    .filter(syllable => lyrics.is_sounded_in(word.syllables, syllable))
-    .filter(syllable => not syllable.is_loose and not is_whole(syllable.wanted, syllable.active))
+  lyrics.performed_in(word)
+    .filter(syllable => not is_whole(syllable.wanted, syllable.active))
     .map(syllable => syllable.position)
 }
 
@@ -56,8 +54,8 @@ fn cuts_in(word: Word) -> List<Mistake> {
   claim places_of(result) == cut_places(word)
 
   context = if word.syllables.size > 1 { " in \"{abridged(word.text())}\"" } else { "" }
-  var cut = lyrics.sounded(word.syllables)
-  cut.retain(syllable => not syllable.is_loose and syllable.fault is not none)
+  var cut = word.performed()
+  cut.retain(syllable => syllable.fault is not none)
   cut.map(syllable => Mistake {
     position: syllable.position,
     message: "\"{syllable.text}\"{context} {describe_fault(syllable)}",

@@ -62,11 +62,14 @@ test "sharing a word doesn't hide one singer's overlap" {
 }
 
 test "a spaced mark after a shared word makes no overlap, and hides none" {
-  shared = "<span end='1s' ttm:agent='b'>u</span><span end='2s'>s</span> !"
+  shared = "<span end='1s' ttm:agent='b'>u</span><span end='2s'>s</span>{each("", " !")}"
   line = "<p ttm:agent='a'>{shared} <span begin='4s' end='6s'>me</span></p>"
-  expect found([line, "<p ttm:agent='a' begin='1s' end='4s'>x</p>"]).is_empty()
+  expect found([line, "<p ttm:agent='a' begin='1s' end='4s'>x</p>"]) == [
+    "4:1: this line overlaps the line at 3:1 from 00:01.000 to 00:04.000, and both are sung by a",
+  ]
+
   expect found([line, "<p ttm:agent='a' begin='1s' end='5s'>x</p>"]) == [
-    "3:1: this line overlaps the line at 4:1 from 00:04.000 to 00:05.000, and both are sung by a",
+    "4:1: this line overlaps the line at 3:1 from 00:01.000 to 00:05.000, and both are sung by a",
   ]
 }
 

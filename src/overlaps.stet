@@ -5,7 +5,7 @@ import ./document { Voice }
 import ./interval {
   Interval, ends_before, has_begun, hull, intersection, is_active_at, is_unfinished,
 }
-import ./lyrics { Line, Syllable, Word }
+import ./lyrics { Line, Syllable, performed_in }
 import ./seconds { Seconds, precedes }
 
 // The indexes of two lines that one voice would have to sing at once, and when.
@@ -72,21 +72,14 @@ spec fn is_singing(voice: Voice, line: Line, moment: Seconds) -> Bool {
     and any syllable in performed(line) { is_unfinished(sung_by(voice, syllable), moment) }
 }
 
-// Nobody sings loose punctuation, or a mark in a word that has a letter.
 spec fn performed(line: Line) -> [Syllable] { line.words.flat_map(performed_in) }
-
-spec fn performed_in(word: Word) -> [Syllable] {
-  word.syllables
-    .filter(syllable => lyrics.is_sounded_in(word.syllables, syllable))
-    .filter(syllable => not syllable.is_loose)
-}
 
 spec fn sung_by(voice: Voice, syllable: Syllable) -> Interval? {
   if syllable.voice == voice { syllable.active } else { none }
 }
 
 // When one voice is singing the line that has this index. Unlike a row of the sheet, it leaves out
-// the words that are just loose punctuation.
+// punctuation, and has just that voice's syllables of a shared word.
 data Turn { line: Size, voice: Voice, active: Interval }
 
 // Returns the turns in the order in which they begin, and then in that of the source.
@@ -105,8 +98,7 @@ fn turns_of(lines: [Line]) -> List<Turn> {
       turn.line < index and spans(turn.active, turn.voice, performed(lines[turn.line]))
     }
 
-    turns.append(time_by_voice(line.words)
-      .map((voice, active) => Turn { line: index, voice, active }))
+    turns.append(time_by_voice(line).map((voice, active) => Turn { line: index, voice, active }))
   }
 
   sort_by_begin(edit turns)
@@ -126,20 +118,16 @@ fn sort_by_begin(edit turns: [Turn]) {
   }
 }
 
-fn time_by_voice(words: [Word]) -> Map<Voice, Interval> {
-  claim every voice: Voice {
-    spans(result.get(voice), voice, words.flat_map(performed_in))
-  }
+fn time_by_voice(line: Line) -> Map<Voice, Interval> {
+  claim every voice: Voice { spans(result.get(voice), voice, performed(line)) }
 
+  syllables = line.words.flat_map(word => word.performed())
   var by_voice = Map<Voice, Interval>()
-  for at, word in words {
-    invariant every voice: Voice {
-      spans(by_voice.get(voice), voice, words[..at].flat_map(performed_in))
-    }
+  for at, syllable in syllables {
+    invariant every voice: Voice { spans(by_voice.get(voice), voice, syllables[..at]) }
 
-    if word.is_loose() { continue }
-    covered = hull(by_voice.get(word.voice), word.active) else continue
-    by_voice[word.voice] = covered
+    covered = hull(by_voice.get(syllable.voice), syllable.active) else continue
+    by_voice[syllable.voice] = covered
   }
 
   by_voice
