@@ -100,3 +100,7 @@ test "translations and readings aren't words" {
   expect spelled("yes<span ttm:role='x-translation'>mais oui</span>") == "yes"
   expect spelled("<span>愛</span><span tts:ruby='text'>あい</span>してる") == "愛-してる"
 }
+
+test "a space inside a reading doesn't end the word around it" {
+  expect spelled("<span>東京</span><span tts:ruby='text'>とう きょう</span>へ") == "東京-へ"
+}
