@@ -1,4 +1,5 @@
 import ./helpers { brief, song }
+import ./samples { Gloss, Item }
 
 fn words_in(lines: Str) -> List<Word> {
   flatten(timing.resolve(document.parse(song(lines)).body, :relative)).flat_map(line => line.words)
@@ -103,4 +104,14 @@ test "translations and readings aren't words" {
 
 test "a space inside a reading doesn't end the word around it" {
   expect spelled("<span>東京</span><span tts:ruby='text'>とう きょう</span>へ") == "東京-へ"
+}
+
+test "only a space at its edge lets unsung text part two syllables" (
+  gloss: Gloss,
+  middle: List<Item>,
+) {
+  (before, after) = (each("", " ", "<br/>"), each("", " ", "<span> </span>"))
+  content = "{before}c{samples.span_around(middle)}d{after}"
+  expect spelled("a<span {gloss.attribute}='{gloss.value}'>{content}</span>b")
+    == if before.is_empty() and after.is_empty() { "a-b" } else { "a b" }
 }

@@ -100,11 +100,17 @@ fn Syllable.is_sung(self) -> Bool { @text.contains("x") }
 // Lists the syllables, with none for each space.
 fn Placed.syllables(self) -> List<Syllable?> {
   if @piece.kind is :br { return [none] }
+  if @piece.is_unsung {
+    shown = @descendants()
+      .map(inner => if inner.piece.kind is :br { " " } else { inner.piece.text })
+      .join("")
+    return if shown.starts_with(" ") or shown.ends_with(" ") { [none] } else { [] }
+  }
 
   var found = List<Syllable?>(), loose = List<Int>()
   for at, text in @piece.text.split(' ').list() {
     if at > 0 { found.push(none) }
-    if text.is_empty() or @piece.is_unsung { continue }
+    if text.is_empty() { continue }
     found.push(Syllable { text, line: @piece.line, is_loose: @is_loose, owner: self })
   }
 

@@ -185,6 +185,10 @@ fn Piece.markup(self, hides_loose_marks: Bool) -> Text {
   "<{@kind.name}{@attributes()}\n>{content.join("")}</{@kind.name}>"
 }
 
+pub fn span_around(items: [Item]) -> Text {
+  Item.span(Group {}, items).piece().markup(hides_loose_marks: false)
+}
+
 pub fn Sample.source(self, hides_loose_marks: Bool = false) -> Text {
   dialect = if @is_apple { "itunes:timing='Word'" } else { "" }
   ttml(@body().markup(hides_loose_marks), "ttp:tickRate='{@tick.per_second}' {dialect}")
