@@ -3,7 +3,6 @@
 ## Open questions
 - **Is a timed `♪` a "sung syllable" that loose punctuation can belong to?** Here a sung syllable has a letter or a digit, so a spaced mark skips the `♪`. But a mark that touches the `♪` and nothing sung goes with it, so that `(♪)` stays one word.
 - **Is it a mistake to sing one line during a pause in another?** Here it is: singers count as singing a line from their first syllable in it to their last, even while someone else has the words between.
-- **Should a space inside a translation or a reading end the sung word around it?** Here it does, as any space does. So 東京 with the reading `とう きょう` isn't joined to a へ that follows it.
 - **Are XML comments and processing instructions losses?** Here they aren't part of the song, so both exports drop them without listing them.
 
 ## Rules that must always hold
@@ -26,7 +25,7 @@
 ### Timing
 - With both `end` and `dur`, the earlier wins. An end before the begin means no duration, and its words are reported as never active.
 - Apart from loose punctuation, text with no end lasts as long as its container, and that doesn't count as being cut off. Directly in a sequence it has no duration.
-- Any Unicode space, or a `<br/>`, ends a word. A word lasts from its earliest active syllable to its latest.
+- Any Unicode space, or a `<br/>`, ends a word, unless it's in the middle of a translation or a reading. A word lasts from its earliest active syllable to its latest.
 - Spaces and `<br/>` take no time, so a line with no end of its own ends with its last word.
 - A word whose singer changes stays whole, and is credited to all of its singers. A lead and a background syllable are never joined.
 - Punctuation that touches a word is part of it, but doesn't affect its time and isn't checked, even in a span of its own.

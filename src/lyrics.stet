@@ -1,7 +1,7 @@
 // Flattens a resolved document into lines of words.
 import scan { Position }
 import unicode
-import ./document { Voice, has_letter_or_digit }
+import ./document { Node, Voice, has_letter_or_digit }
 import ./interval { Interval, has_begun, hull, is_unfinished, is_within }
 import ./seconds { Seconds }
 import ./timing { Fault, Timed, TimedText, timed_texts }
@@ -150,6 +150,7 @@ fn collect(timed: Timed, edit syllables: List<Syllable>, edit follows_space: Boo
   }
 
   node = timed.node
+  had_space = follows_space
   match node.kind {
     :container(_) => {
       start = syllables.size
@@ -198,6 +199,23 @@ fn collect(timed: Timed, edit syllables: List<Syllable>, edit follows_space: Boo
     }
     :space(_) | :line_break => follows_space = true
     :other(_) => {}
+  }
+
+  // The spaces between a translation's own words don't part the syllables around it.
+  if node.voice.layer is :annotation { follows_space = had_space or has_space_at_edge(node) }
+}
+
+fn has_space_at_edge(node: Node) -> Bool {
+  text = all_text(node)
+  unicode.trim(text).size < text.size
+}
+
+fn all_text(node: Node) -> Text {
+  match node.kind {
+    :text(text) | :loose_punctuation(text) | :space(text) => text
+    :line_break => "\n"
+    :container(_) => node.children.map(child => all_text(child)).join("")
+    :other(_) => ""
   }
 }
 
