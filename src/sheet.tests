@@ -1,3 +1,4 @@
+import tasks
 import ./helpers
 
 fn sheet_of(source: Str) -> List<Text> {
@@ -52,4 +53,11 @@ test "singers who have the same name can be told apart" {
   lines = ["a", "b", "c"].map(id => "<p ttm:agent='{id}'>la</p>")
   expect sheet_of(helpers.ttml("<head>{agents.join("")}</head><body>{lines.join("")}</body>"))
     == ["[00:00.00]Jo Li (a): la", "[00:00.00]Jo Li (b): la", "[00:00.00]c: la"]
+}
+
+test "nested metadata isn't copied at each level" {
+  source = helpers.ttml(
+    "<head>{"<metadata>".repeat(250)}{"<ttm:a/>".repeat(5000)}{"</metadata>".repeat(250)}</head>"
+  )
+  expect tasks.isolated(limits: tasks.Limits { memory: 32 << 20 }, () => sheet_of(source)) == []
 }
