@@ -1,4 +1,5 @@
 // Tries each command on generated songs.
+import tasks
 import ./composer { Draw }
 import ./helpers { brief }
 import ./mistakes
@@ -6,6 +7,7 @@ import ./model
 import ./normalize
 import ./samples { Sample }
 import ./sheet
+import ./sheet_losses
 import ./word_table
 
 test "the words match the model" (draw: Draw) {
@@ -109,4 +111,23 @@ fn singing(sample: Sample, hides_loose_marks: Bool) -> List<Text> {
 test "loose punctuation changes nothing that's sung, and no mistake" (draw: Draw) {
   sample = draw.sample()
   expect singing(sample, hides_loose_marks: false) == singing(sample, hides_loose_marks: true)
+}
+
+test "wherever elements can nest, memory doesn't multiply with their depth" {
+  (outside, wrapper, item) = each(
+    ("<head>#</head>", "metadata", "<ttm:a/>"),
+    ("<head><ttm:title>#</ttm:title></head>", "ttm:a", "<ttm:a/>"),
+    ("<body>#</body>", "metadata", "<ttm:a/>"),
+    ("<body>#</body>", "div", "<p>a</p>"),
+    ("<body><p>#</p></body>", "span", "a<br/>"),
+    ("<body><p ttm:role='x-roman'>#</p></body>", "span", "a<br/>"),
+  )
+  nested = "<{wrapper}>".repeat(200) + item.repeat(2000) + "</{wrapper}>".repeat(200)
+  source = helpers.ttml(outside.replace("#", nested))
+  expect tasks.isolated(limits: tasks.Limits { memory: 48 << 20 }, () => {
+    parsed = document.parse(source)
+    song = Song(parsed)
+    _ = (sheet.write(song), sheet_losses.find(song), normalize.write(song))
+    mistakes.find(song).is_empty()
+  })
 }
