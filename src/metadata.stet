@@ -4,13 +4,13 @@ import ./document { Document, tt, ttm }
 import ./xml { Element }
 
 // Returns what the head holds, with its <metadata> wrappers removed.
-pub fn items(source: Document) -> List<Element> { source.preamble.flat_map(unwrap) }
+pub fn items(source: Document) -> List<read Element> { source.preamble.flat_map(unwrap) }
 
 pub fn is_wrapper(element: Element) -> Bool {
   element.tag.name.matches(tt, "head") or element.tag.name.matches(tt, "metadata")
 }
 
-fn unwrap(element: Element) -> List<Element> {
+fn unwrap(element: Element) -> List<read Element> {
   if not is_wrapper(element) { return [element] }
   element.elements().flat_map(child => unwrap(child))
 }
@@ -36,7 +36,7 @@ pub fn labels(source: Document, ids: Set<Text>) -> Map<Text, Text> {
 }
 
 // Returns the text of the first ttm element with this name, on one line, unless it's blank.
-fn first_text(elements: [Element], local: Str) -> Text? {
+fn first_text(elements: [read Element], local: Str) -> Text? {
   element = try elements.first_where(each => each.tag.name.matches(ttm, local))
   text = unicode.words(element.own_text()).join(" ")
   if text.is_empty() { none } else { text }

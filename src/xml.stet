@@ -31,8 +31,13 @@ pub fn Tag.get(self, uri: Str, local: Str) -> Str? {
 
 pub fn Tag.invalid(self, message: Str) -> Invalid { Invalid { position: @position, message } }
 
-pub fn Element.elements(self) -> List<Element> {
-  @children.filter_map(child => if child is :element(element) { element } else { none })
+pub fn Element.elements(self) -> List<read Element> {
+  var found = List<read Element>()
+  for child in @children {
+    if child is :element(element) { found.push(element) }
+  }
+
+  found
 }
 
 pub fn Element.own_text(self) -> Text {
