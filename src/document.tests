@@ -25,6 +25,12 @@ test "background vocals and annotations are inherited too" {
   expect voices(parse(text).body) == ["1: b background", "2: a annotation"]
 }
 
+test "a reading that's marked by a style isn't sung" {
+  head = "<head><styling><style xml:id='rt' tts:ruby='text'/></styling></head>"
+  text = ttml("{head}<body><p>東京<span style='rt'>とうきょう</span></p></body>")
+  expect voices(parse(text).body) == ["東京:  lead", "とうきょう:  annotation"]
+}
+
 test "times are read at the root's rates" {
   rates = "ttp:frameRate='24' ttp:frameRateMultiplier='1000 1001' ttp:tickRate='7'"
   line = first_line(song("<p begin='1f' end='3t' dur='2s' timeContainer='seq'/>", rates))
