@@ -31,6 +31,49 @@ test "a reading that's marked by a style isn't sung" {
   expect voices(parse(text).body) == ["東京:  lead", "とうきょう:  annotation"]
 }
 
+table Ruby | value: Str      | is_sung: Bool {
+  base     | "base"          | true
+  plain    | "none"          | true
+  reading  | "text"          | false
+  readings | "textContainer" | false
+  bracket  | "delimiter"     | false
+}
+
+// Each reference counts on from the next style, so there's no loop, but there may be no such style.
+type Reference = Int where 0 <= it <= 2
+type References = List<Reference> where it.size <= 3
+data Styled { ruby: Ruby?, references: References }
+type Styling = List<Styled> where it.size <= 6
+
+fn Styled.attributes(self, at: Int) -> Text {
+  own = @ruby.map(kind => " tts:ruby='{kind.value}'") else ""
+  "xml:id='s{at}' style='{@references.map(step => "s{at + 1 + step}").join(" ")}'{own}"
+}
+
+// TTML applies an element's styles in order, and then its own attributes.
+fn applied(elements: [Styled], at: Int) -> List<Ruby> {
+  element = elements.get(at) else return []
+  element.references.flat_map(step => applied(elements, at + 1 + step))
+    + [element.ruby].filter_map(kind => kind)
+}
+
+test "the last ruby that's applied says whether a span is sung" (span: Styled, styles: Styling) {
+  var declared = List.filled_by(styles.size, at => "<style {styles[at].attributes(at + 1)}/>")
+  if each(false, true) { declared.reverse() }
+  head = "<head><styling>{declared.join("")}</styling></head>"
+  text = ttml("{head}<body><p><span {span.attributes(0)}>a</span></p></body>")
+  is_sung = applied([span] + styles, 0).last()?.is_sung else true
+  expect voices(parse(text).body) == ["a:  {if is_sung { "lead" } else { "annotation" }}"]
+}
+
+test "a long chain of styles is followed, and a loop ends" {
+  chain =
+    List.filled_by(5000, at => "<style xml:id='s{at}' style='s{at} s{at + 1} s{at + 1}'/>").join("")
+  head = "<head><styling>{chain}<style xml:id='s5000' tts:ruby='text'/></styling></head>"
+  expect voices(parse(ttml("{head}<body><p><span style='s0'>a</span></p></body>")).body)
+    == ["a:  annotation"]
+}
+
 test "times are read at the root's rates" {
   rates = "ttp:frameRate='24' ttp:frameRateMultiplier='1000 1001' ttp:tickRate='7'"
   line = first_line(song("<p begin='1f' end='3t' dur='2s' timeContainer='seq'/>", rates))
