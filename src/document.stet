@@ -2,6 +2,7 @@
 import big { Nat }
 import scan { Position }
 import unicode
+import ./ruby { Styles }
 import ./seconds { Seconds }
 import ./time_text { Rate, Rates }
 import ./xml { Attribute, Element, Tag }
@@ -63,21 +64,24 @@ pub data Voice { singers: List<Text> = [], layer: Layer = :lead }
 // An annotation is text that nobody sings, such as a translation.
 pub type Layer = lead | background | annotation
 
+// What holds for every element of a document.
+data Context { rates: Rates, styles: Styles }
+
 // What an element passes down to its children.
 data Inherited { voice: Voice = Voice {}, keeps_spaces: Bool = false }
 
 pub fn parse(text: Str) -> Document {
   root = xml_reader.parse(text, tt)
   if not root.tag.name.matches(tt, "tt") { fail root.tag.invalid("expected TTML's <tt> element") }
-  rates = read_rates(root.tag)
-  inherited = Inherited {}.through(root.tag)
+  context = Context { rates: read_rates(root.tag), styles: Styles(root) }
+  inherited = Inherited {}.through(root.tag, context.styles)
 
   var preamble = List<Element>(), body: Node? = none
   for content in root.children {
     match content {
       :text(stray) => refuse_text(root.tag, stray)
       :element(child) if child.tag.name.matches(tt, "body") and body is none =>
-        body = read_container(child, :body, inherited, rates)
+        body = read_container(child, :body, inherited, context)
       :element(child) if child.tag.name.matches(tt, "head") or child.tag.name.namespace != tt =>
         preamble.push(child)
       :element(child) => fail misplaced(child.tag, root.tag)
@@ -103,16 +107,16 @@ pub fn is_time_setting(name: xml.Name) -> Bool {
   is_apple_mark(name) or settings.any(local => name.matches(ttp, local))
 }
 
-fn read_container(element: Element, level: Level, outer: Inherited, rates: Rates) -> Node {
+fn read_container(element: Element, level: Level, outer: Inherited, context: Context) -> Node {
   tag = element.tag
-  inherited = outer.through(tag)
+  inherited = outer.through(tag, context.styles)
   var children = List<Node>()
   for content in element.children {
     match content {
       :text(text) if level.holds_text => children.push(read_text(text, tag.position, inherited))
       :text(stray) => refuse_text(tag, stray)
       :element(child) => children.push(
-        read_child(child, level, inherited, rates) else fail misplaced(child.tag, tag)
+        read_child(child, level, inherited, context) else fail misplaced(child.tag, tag)
       )
     }
   }
@@ -130,7 +134,7 @@ fn read_container(element: Element, level: Level, outer: Inherited, rates: Rates
     kind: :container(level),
     position: tag.position,
     voice: inherited.voice,
-    timing: read_timing(tag, rates),
+    timing: read_timing(tag, context.rates),
     keeps_spaces: inherited.keeps_spaces,
     holds_singing,
     attributes: tag.attributes.filter(attribute => not is_timing(attribute.name)),
@@ -143,7 +147,7 @@ pub fn has_letter_or_digit(text: Str) -> Bool {
 }
 
 // Returns none if the element can't be in this parent.
-fn read_child(element: Element, parent: Level, inherited: Inherited, rates: Rates) -> Node? {
+fn read_child(element: Element, parent: Level, inherited: Inherited, context: Context) -> Node? {
   name = element.tag.name
   kind: Kind = match name.local {
     _ if name.namespace != tt => :other(element)
@@ -151,9 +155,9 @@ fn read_child(element: Element, parent: Level, inherited: Inherited, rates: Rate
     "br" if not is_plain_break(element) =>
       fail element.tag.invalid("<br> can't have times or content")
     "br" if parent.holds_text => :line_break
-    "span" if parent.holds_text => return read_container(element, :span, inherited, rates)
-    "p" if not parent.holds_text => return read_container(element, :line, inherited, rates)
-    "div" if not parent.holds_text => return read_container(element, :verse, inherited, rates)
+    "span" if parent.holds_text => return read_container(element, :span, inherited, context)
+    "p" if not parent.holds_text => return read_container(element, :line, inherited, context)
+    "div" if not parent.holds_text => return read_container(element, :verse, inherited, context)
     else => return none
   }
 
@@ -197,12 +201,12 @@ fn collapse_spaces(text: Str) -> Text {
 }
 
 // Returns what holds inside the element that has this tag.
-fn Inherited.through(self, tag: Tag) -> Inherited {
+fn Inherited.through(self, tag: Tag, styles: Styles) -> Inherited {
   var singers: List<Text> = (tag.get(ttm, "agent") else "").words().map(id => "{id}").sorted()
   singers.dedup()
   if singers.is_empty() { singers = @voice.singers }
   Inherited {
-    voice: Voice { singers, layer: layer_of(tag, @voice.layer) },
+    voice: Voice { singers, layer: layer_of(tag, @voice.layer, styles) },
     keeps_spaces: tag.get(xml.namespace, "space").map(mode => mode == "preserve")
       else @keeps_spaces,
   }
@@ -210,11 +214,11 @@ fn Inherited.through(self, tag: Tag) -> Inherited {
 
 pub const background_role = "x-bg"
 
-fn layer_of(tag: Tag, outer: Layer) -> Layer {
+fn layer_of(tag: Tag, outer: Layer, styles: Styles) -> Layer {
   roles = (tag.get(ttm, "role") else "").words().list()
   is_annotation = outer is :annotation
     or roles.any(role => role is "x-translation" | "x-roman")
-    or tag.get(tts, "ruby") is some("text" | "textContainer" | "delimiter")
+    or styles.is_reading(tag)
   if is_annotation { :annotation } else if roles.has(background_role) { :background } else { outer }
 }
 

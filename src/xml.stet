@@ -40,6 +40,12 @@ pub fn Element.elements(self) -> List<read Element> {
   found
 }
 
+pub fn Element.named(self, uri: Str, local: Str) -> List<read Element> {
+  from self
+
+  @elements().filter(child => child.tag.name.matches(uri, local))
+}
+
 pub fn Element.own_text(self) -> Text {
   var joined = ""
   for child in @children {
