@@ -14,6 +14,14 @@ test "a word that's cut off is reported with its exact times" {
   ]
 }
 
+test "a vowel sign or a 〇 that's cut off is reported" {
+  (first, last) = each(("क", "\u{940}"), ("二", "〇"))
+  expect found(["<p end='3s'>{first}<span end='4s'>{last}</span></p>"]) == [
+    "3:14: \"{last}\" in \"{first}{last}\" is cut off by the line at 3:1:"
+      + " timed from 00:00.000 to 00:04.000, but active from 00:00.000 to 00:03.000",
+  ]
+}
+
 test "a word that ends just as its line does isn't cut off" {
   third = "<span dur='10f'>la</span>"
   expect found(["<p dur='1s' timeContainer='seq'>{third.repeat(3)},</p>"]).is_empty()
