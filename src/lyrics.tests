@@ -45,6 +45,25 @@ test "untimed punctuation doesn't stretch a word" {
   ) == ["oh, 1..2", "♪ 0..9"]
 }
 
+test "in any script, a timed letter lengthens its word, and a mark doesn't" {
+  (low, high, end) = each(
+    (0x064e, 0x0650, 2),  // Arabic vowels
+    (0x093e, 0x094c, 2),  // Devanagari vowels
+    (0x0bbe, 0x0bc2, 2),  // Tamil vowels
+    (0x0e30, 0x0e39, 2),  // Thai vowels
+    (0x0e50, 0x0e59, 2),  // Thai digits
+    (0x2160, 0x217f, 2),  // Roman numerals
+    (0x3005, 0x3007, 2),  // 々, 〆 and 〇
+    (0x0964, 0x0965, 1),  // Devanagari stops
+    (0x2669, 0x266f, 1),  // notes
+    (0x3008, 0x3011, 1),  // CJK brackets
+    (0xfe00, 0xfe0f, 1),  // the selectors that follow an emoji
+  )
+  last = try Char.of(u32(each(low..=high)))
+  expect timed_words("<p><span end='1s'>a</span><span end='2s'>{last}</span></p>")
+    == ["a{last} 0..{end}"]
+}
+
 // In `content`, A, B and ♪ stand for timed spans. A has a singer, and the others are background.
 fn voiced_words(content: Str) -> Text {
   markup = content
