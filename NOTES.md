@@ -20,6 +20,7 @@
 - Text outside a `<p>`, an unknown or misplaced TTML element, and a malformed time are refused. An element with no namespace counts as TTML's, and one in another namespace holds no lyrics.
 - `1:02.5` and `62.5` are accepted as times. The times of regions and animations don't affect words.
 - The nearest `ttm:agent` replaces those around it, and may name several singers.
+- A letter is any alphabetic character in Unicode, which includes vowel signs and numerals such as 〇.
 - Text with the role `x-translation` or `x-roman`, and ruby readings, aren't words, and aren't checked. `tts:ruby` may come from a style in the head.
 
 ### Timing

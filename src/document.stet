@@ -143,7 +143,17 @@ fn read_container(element: Element, level: Level, outer: Inherited, context: Con
 }
 
 pub fn has_letter_or_digit(text: Str) -> Bool {
-  text.chars.any(char => unicode.is_letter(char) or unicode.is_digit(char))
+  text.chars.any(char => is_alphabetic(char) or unicode.is_digit(char))
+}
+
+// These are the first and last code of each range, in order.
+const alphabetic: List<Int> =
+  unicode.property_ranges("Alphabetic") else panic("Unicode has this property")
+
+// Unlike `unicode.is_letter`, this is true of a vowel sign, and of a numeral such as 〇.
+fn is_alphabetic(char: Char) -> Bool {
+  at = alphabetic.partition_point(code => code < Int(char))
+  at % 2 == 1 or alphabetic.get(at) == Int(char)
 }
 
 // Returns none if the element can't be in this parent.

@@ -91,6 +91,14 @@ test "spaces collapse unless they're preserved" {
   expect line.children[1].children[0].kind == :text("c  d")
 }
 
+test "every letter is alphabetic, and no punctuation is" {
+  for code in 0..0x3100 {
+    char = try Char.of(u32(code))
+    if unicode.is_letter(char) { expect is_alphabetic(char) }
+    if unicode.category(char).label.starts_with("P") { expect not is_alphabetic(char) }
+  }
+}
+
 expect refusal("<tt/>") == "accepted"
 
 test "lyrics that would be skipped or mistimed are refused" {
