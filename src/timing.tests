@@ -63,6 +63,19 @@ test "the container that ends first is blamed" {
     == "a 0..5, verse cuts_off; b 0..5, verse cuts_off; c 0..1; d 0..3, line cuts_off"
 }
 
+test "a line with no end isn't blamed for its verse's" {
+  source = ttml(`<body><div end="5s"><p begin="1s">a<span end="9s">b</span></p></div></body>`)
+  expect resolved(source) == "a 1..5; b 1..5, verse cuts_off"
+}
+
+test "a verse that begins late isn't blamed for a word's end" {
+  source = ttml(`
+    <body><div begin="10"><p begin="5" end="15">
+    <span begin="7" end="20"><span begin="12" end="18">a</span></span></p></div></body>
+    `)
+  expect resolved(source, :absolute) == "a 12..15, line cuts_off"
+}
+
 test "in a sequence, untimed text and a backward span take no time" {
   source = song(`
     <p timeContainer="seq">a<span>b</span><span begin="2s" end="1s">c</span>
