@@ -92,6 +92,21 @@ pub fn pieces(sample: Sample) -> List<Placed> {
   Placed { piece: Piece { kind: :body, children: [sample.body()] }, is_absolute }.descendants()
 }
 
+// Returns the begin and the end that the element on this line sets, and doesn't just inherit.
+pub fn own_edges(sample: Sample, line: Int) -> (Int?, Int?) {
+  placed = pieces(sample)
+  element = placed.first_where(one => one.piece.line == line) else panic("an element is there")
+  group = element.piece.group
+  is_in_sequence = placed.any(
+    outer => outer.piece.group.is_sequence
+      and outer.piece.children.any(child => child.kind is not :text and child.line == line)
+  )
+  (
+    if group.begin is not none or is_in_sequence { element.begin } else { none },
+    if group.end is not none or group.dur is not none { element.end } else { none },
+  )
+}
+
 // It has the times and the voice of `owner`, which is its own text unless it's loose.
 pub data Syllable { text: Text, line: Int, is_loose: Bool, owner: Placed }
 

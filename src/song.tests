@@ -6,6 +6,7 @@ import ./mistakes
 import ./model
 import ./normalize
 import ./samples { Sample }
+import ./seconds { Seconds }
 import ./sheet
 import ./sheet_losses
 import ./word_table
@@ -37,6 +38,24 @@ test "the cut-off syllables and the overlaps match the model" (draw: Draw) {
   found = mistakes.find(Song(parsed, sample.chosen))
   expect found.map(mistake => (mistake.position.line, gist(mistake.message)))
     == model.mistakes(sample)
+}
+
+test "a syllable is cut short just where the container that's blamed begins or ends" (draw: Draw) {
+  sample = draw.sample()
+  parsed = document.parse(sample.source())
+  for word in Song(parsed, sample.chosen).lines.flat_map(line => line.words) {
+    for syllable in word.syllables {
+      (some(wanted), some(active), some(fault)) =
+        (syllable.wanted, syllable.active, syllable.fault) else continue
+      (begin, end) = model.own_edges(sample, fault.site.position.line)
+      expect (active.begin != wanted.begin and is_at(active.begin, begin, sample))
+        or (active.end != wanted.end and is_at(active.end, end, sample))
+    }
+  }
+}
+
+fn is_at(time: Seconds?, ticks: Int?, sample: Sample) -> Bool {
+  ticks is some(count) and time == helpers.ratio(u64(count), u64(sample.tick.per_second))
 }
 
 test "the sheet's rows, times, order and blank rows match the model" (draw: Draw) {
