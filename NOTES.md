@@ -26,6 +26,7 @@
 ### Timing
 - With both `end` and `dur`, the earlier wins. An end before the begin means no duration, and its words are reported as never active.
 - Apart from loose punctuation, text with no end lasts as long as its container, and that doesn't count as being cut off. Directly in a sequence it has no duration.
+- A cut is blamed on the nearest container whose own begin or end makes it, and on the begin if both ends are cut.
 - Any Unicode space, or a `<br/>`, ends a word, unless it's in the middle of a translation or a reading. A word lasts from its earliest active syllable to its latest.
 - Spaces and `<br/>` take no time, so a line with no end of its own ends with its last word.
 - A word whose singer changes stays whole, and is credited to all of its singers. A lead and a background syllable are never joined.

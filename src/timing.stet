@@ -75,8 +75,9 @@ fn site_of(node: Node) -> Site {
   Site { level: if node.kind is :container(level) { level } else { none }, position: node.position }
 }
 
-// What a node needs to know about the element that holds it.
-type Parent { site: Site, wanted: Interval?, active: Interval?, fault: Fault? }
+// What a node needs to know about the element that holds it. `opener` and `closer` are the
+// containers whose own times set the begin and the end of `active`.
+type Parent { opener: Site, closer: Site, wanted: Interval?, active: Interval?, fault: Fault? }
   claim (@fault is none) == is_whole(@wanted, @active)
 
 pub fn resolve(body: Node, times: Times) -> Timed {
@@ -84,7 +85,8 @@ pub fn resolve(body: Node, times: Times) -> Timed {
 
   start = Seconds.whole(0)
   always = interval.between(start, none)
-  song = Parent { site: site_of(body), wanted: always, active: always, fault: none }
+  site = site_of(body)
+  song = Parent { opener: site, closer: site, wanted: always, active: always, fault: none }
   var slot = Slot { start, is_in_sequence: false, times }
   resolve_node(body, edit slot, song)
 }
@@ -165,7 +167,7 @@ fn resolve_node(node: Node, edit slot: Slot, parent: Parent) -> Timed {
   end = slot.end_of(node)
   if node.kind is not :loose_punctuation(_) { slot.advance(end) }
 
-  own = clip(node, child_slot.start, end, parent)
+  own = clip(node, child_slot.start, end, slot.is_in_sequence, parent)
   is_wrapper =
     node.kind is :container(_) and not node.timing.has_times() and not slot.is_in_sequence
   holder = if is_wrapper { own.blaming(parent) } else { own }
@@ -194,19 +196,24 @@ fn Parent.blaming(self, outer: Parent) -> Parent {
   } else if outer.wanted is none {
     outer.fault
   } else {
-    Fault { cause: :cuts_off, site: outer.site }
+    Fault { cause: :cuts_off, site: outer.opener }
   }
 
-  Parent { ..self, site: outer.site, fault }
+  Parent { ..self, fault }
 }
 
 // Confines a node to its parent, and works out who's to blame if that costs it any time.
-fn clip(node: Node, begin: Seconds?, end: Seconds?, parent: Parent) -> Parent {
+fn clip(
+  node: Node,
+  begin: Seconds?,
+  end: Seconds?,
+  is_in_sequence: Bool,
+  parent: Parent,
+) -> Parent {
   site = site_of(node)
   scheduled = if begin is some(moment) { interval.between(moment, end) } else { none }
   active = intersection(scheduled, parent.active)
-  inside_parent = intersection(scheduled, parent.wanted)
-  wanted = meant_time(scheduled, inside_parent)
+  wanted = meant_time(scheduled, intersection(scheduled, parent.wanted))
 
   fault: Fault? = if begin is none {
     if parent.wanted is none { parent.fault } else { Fault { cause: :never_starts, site } }
@@ -214,13 +221,23 @@ fn clip(node: Node, begin: Seconds?, end: Seconds?, parent: Parent) -> Parent {
     Fault { cause: :has_no_duration, site }
   } else if active == wanted {
     none
-  } else if parent.wanted is not none and active == inside_parent {
-    Fault { cause: :cuts_off, site: parent.site }
+  } else if parent.active is some(room) {
+    is_early = begin is some(moment) and moment.is_before(room.begin)
+    Fault { cause: :cuts_off, site: if is_early { parent.opener } else { parent.closer } }
   } else {
     parent.fault
   }
 
-  Parent { site, wanted, active, fault }
+  timing = node.timing
+  opens = (timing.begin is not none or is_in_sequence) and active?.begin == begin
+  closes = (timing.end is not none or timing.duration is not none) and active?.end == end
+  Parent {
+    opener: if opens { site } else { parent.opener },
+    closer: if closes { site } else { parent.closer },
+    wanted,
+    active,
+    fault,
+  }
 }
 
 // A node with no end of its own is meant to end with its parent, so that doesn't cut it off.
