@@ -48,6 +48,11 @@ test "preserved spaces and metadata are kept" {
     == "<p xml:space='preserve'> <span begin='0'>a  b</span><metadata>c</metadata></p>"
 }
 
+test "a span's metadata stays in its span" {
+  source = "<p><span><metadata>soft</metadata><span begin='1' end='2'>a</span></span></p>"
+  expect line(source) == source
+}
+
 test "a loose mark is written with its syllable's times, singers and layer" {
   expect line("<p end='9s'><span>« <span end='1s'>a</span></span> ! <span>b</span></p>")
     == "<p><span begin='0' end='1'>«</span> <span begin='0' end='1'>a</span>"
