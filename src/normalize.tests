@@ -1,3 +1,4 @@
+import ./composer { Draw }
 import ./helpers
 
 fn normalized(source: Str) -> Normalized {
@@ -51,6 +52,21 @@ test "preserved spaces and metadata are kept" {
 test "a span's metadata stays in its span" {
   source = "<p><span><metadata>soft</metadata><span begin='1' end='2'>a</span></span></p>"
   expect line(source) == source
+}
+
+// Returns the letters in a node, with brackets around each element that has metadata.
+fn described(node: Node) -> Text {
+  if node.kind is :text(text) { return "x".repeat(text.count("x")) }
+  inner = node.children.map(child => described(child)).join("")
+  count = node.children.count(child => child.kind is :other(other) and other.own_text() == "note")
+  "(".repeat(count) + inner + ")".repeat(count)
+}
+
+test "metadata describes the same text once it's normalized" (draw: Draw) {
+  sample = draw.sample()
+  parsed = document.parse(sample.source().replace("</span>", "<ttm:desc>note</ttm:desc></span>"))
+  read_back = document.parse(write(Song(parsed, sample.chosen)).text)
+  expect described(read_back.body) == described(parsed.body)
 }
 
 test "a loose mark is written with its syllable's times, singers and layer" {
