@@ -63,7 +63,9 @@ fn Builder.container(
   // Outside its own element, loose punctuation could belong to another syllable.
   has_loose_marks =
     @marks is none and node.children.any(child => child.kind is :loose_punctuation(_))
-  is_needless = level is :span and attributes.is_empty() and not is_leaf and not has_loose_marks
+  has_metadata = node.children.any(child => child.kind is :other(other) and not is_animation(other))
+  is_needless =
+    level is :span and attributes.is_empty() and not (is_leaf or has_loose_marks or has_metadata)
   if is_leaf or (@times_containers and not is_needless) {
     attributes = @times(timed.active, anchor, node.position) + attributes
     if gains_an_end(timed) { @lost.add_container_times(timed) }
