@@ -37,6 +37,11 @@ test "a syllable that's never active stays in its word, with no duration" {
     == "<p><span begin='0' end='1'>for</span><span begin='1' end='1'>ever</span></p>"
 }
 
+test "a break in a span of its own lasts as long as its line" {
+  expect line("<p end='5s'><span>a</span><span style='s'><br/></span></p>")
+    == "<p><span begin='0' end='5'>a</span><span begin='0' end='5' style='s'><br/></span></p>"
+}
+
 test "texts that only an animation parted stay apart" {
   expect line("<p end='1s'>a<set/></p>") == "<p begin='0' end='1'>a</p>"
   expect line("<p end='1s'>a<set/>b</p>")
