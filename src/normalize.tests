@@ -42,6 +42,27 @@ test "a break in a span of its own lasts as long as its line" {
     == "<p><span begin='0' end='5'>a</span><span begin='0' end='5' style='s'><br/></span></p>"
 }
 
+// Returns the times of each span that's around a space or a break.
+fn times_around_gaps(timed: Timed, outer: [Text]) -> List<Text> {
+  node = timed.node
+  if node.kind is :space(_) | :line_break { return outer }
+  is_timed_span = node.kind is :container(:span) and node.timing.has_times()
+  own: List<Text> = if is_timed_span { [helpers.brief(timed.active)] } else { [] }
+  timed.children.flat_map(child => times_around_gaps(child, outer + own))
+}
+
+test "untimed spans take no time from a space or a break" (styled: List<Bool>, is_apple: Bool) {
+  var gap: Text = each(" ", "<br/>", " <br/><span/>", "<metadata/> <set/>")
+  for has_style in styled {
+    gap = "<span{if has_style { " style='s'" } else { "" }}>{gap}</span>"
+  }
+
+  dialect = if is_apple { "itunes:timing='Word'" } else { "" }
+  read_back =
+    document.parse(normalized(helpers.song("<p begin='1' end='5'>a{gap}b</p>", dialect)).text)
+  expect times_around_gaps(Song(read_back).body, []).filter(times => times != "1..5") == []
+}
+
 test "texts that only an animation parted stay apart" {
   expect line("<p end='1s'>a<set/></p>") == "<p begin='0' end='1'>a</p>"
   expect line("<p end='1s'>a<set/>b</p>")
