@@ -35,7 +35,7 @@ pub fn write(song: Song) -> Normalized {
   }
 
   var sections = song.document.preamble.map(section => Content.element(section))
-  sections.append(builder.container(song.body, :body, Seconds.whole(0), depth: 1))
+  sections.append(builder.container(song.body, song.body, :body, Seconds.whole(0), depth: 1))
   root = Element { tag: song.document.root, children: indented(sections, depth: 0) }
   Normalized { text: xml_writer.write(root), lost: builder.lost }
 }
@@ -45,17 +45,19 @@ pub fn write(song: Song) -> Normalized {
 fn Builder.container(
   edit self,
   timed: Timed,
+  parent: Timed,
   level: Level,
   anchor: Seconds,
   depth: Int,
 ) -> List<Content> {
   node = timed.node
+  shown = if is_just_spacing(node) { parent } else { timed }
   own_anchor = timed.active?.end else timed.active?.begin else anchor
   is_leaf = is_timed_as_one(timed)
   if level is :line { @begin_line(is_leaf) }
   var children = List<Content>()
   for child in timed.children {
-    children.append(@child(child, timed, is_leaf, own_anchor, depth + 1))
+    children.append(@child(child, shown, is_leaf, own_anchor, depth + 1))
   }
 
   var attributes = @kept_attributes(node, level)
@@ -67,7 +69,7 @@ fn Builder.container(
   is_needless =
     level is :span and attributes.is_empty() and not (is_leaf or has_loose_marks or has_metadata)
   if is_leaf or (@times_containers and not is_needless) {
-    attributes = @times(timed.active, anchor, node.position) + attributes
+    attributes = @times(shown.active, anchor, shown.node.position) + attributes
     if gains_an_end(timed) { @lost.add_container_times(timed) }
   } else {
     @lost.add_container_times(timed)
@@ -81,6 +83,16 @@ fn Builder.container(
   }
 
   [element(level.element, attributes, children, node.position)]
+}
+
+// Such a span takes no time, but its spaces and breaks show for as long as its parent does.
+fn is_just_spacing(node: Node) -> Bool {
+  match node.kind {
+    :container(:span) =>
+      not node.timing.has_times() and node.children.all(child => is_just_spacing(child))
+    :container(_) | :text(_) | :loose_punctuation(_) => false
+    :space(_) | :line_break | :other(_) => true
+  }
 }
 
 // TTML can't say that a container never ends, so it reads back as ending with its last text.
@@ -149,7 +161,7 @@ fn Builder.child(
 ) -> List<Content> {
   node = timed.node
   match node.kind {
-    :container(level) => @container(timed, level, anchor, depth)
+    :container(level) => @container(timed, parent, level, anchor, depth)
     :space(text) => [:text(text)]
     :loose_punctuation(text) => @punctuation(text, node, anchor)
     :text(text) => [if is_in_leaf { :text(text) } else { @timed_span(:text(text), timed, anchor) }]
