@@ -96,6 +96,16 @@ test "ttml writes the same words at the same times, with nothing left to cut off
   })
 }
 
+test "both exports list a comment, but not the XML declaration" with scenarios {
+  input = "<?xml version='1.0'?>\n<!-- © Jo Li -->\n<tt/>"
+  with_tool(() => {
+    for command in ["sheet", "ttml"] {
+      expect run_command("{command} -", input: input).stderr
+        == "lost: XML comments and processing instructions (at 2:1)\n"
+    }
+  })
+}
+
 test "input that can't be read exits with 2" with scenarios {
   with_tool(() => {
     expect run_command("words x") == refused(2, "x: no such file or folder")
