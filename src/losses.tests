@@ -253,3 +253,17 @@ test "wherever something is added to a song, each export has it or lists a loss"
   expect sheet.write(song).contains("extra") == sheet_losses.find(song).listed().is_empty()
   expect normalize.write(song).text.contains("extra")
 }
+
+test "wherever a comment or an instruction is, each export lists just that" {
+  plain = ttml(skeleton.replace("@", "").replace("$", "").replace("#", ""))
+  at = each(
+    List
+      .filled_by(plain.size + 1, i => i)
+      .filter(i => i == 0 or plain[i - 1] == '>' or plain.get(i) == '<')
+  )
+  remark = each("<!-- note -->", "<?editor note?>", "<?xml-stylesheet href='a'?>")
+  parsed = document.parse("{plain[..at]}{remark}{plain[at..]}")
+  expected: List<Loss> = [("XML comments and processing instructions", 1 + plain[..at].count("\n"))]
+  expect sheet_losses.find(Song(parsed)).listed() == expected
+  expect normalize.write(Song(parsed)).lost.listed() == expected
+}
