@@ -3,7 +3,6 @@
 ## Open questions
 - **Is a timed `♪` a "sung syllable" that loose punctuation can belong to?** Here a sung syllable has a letter or a digit, so a spaced mark skips the `♪`. But a mark that touches the `♪` and nothing sung goes with it, so that `(♪)` stays one word.
 - **Is it a mistake to sing one line during a pause in another?** Here it is: singers count as singing a line from their first syllable in it to their last, even while someone else has the words between.
-- **Are XML comments and processing instructions losses?** Here they aren't part of the song, so both exports drop them without listing them.
 
 ## Rules that must always hold
 1. A word is never active outside its parent's interval.
@@ -44,5 +43,6 @@
 - Normalized TTML puts each loose mark in a span with its syllable's times and labels, except in a line of plain text. Where that could change a word or add a mistake, as with a shared word or a spaced mark that's never active, the line's marks stay loose, and their times are listed as lost.
 - A tie rounds to the later time. Messages are never rounded.
 - A container's time before or after its words is only listed as lost if it has a `begin`, `end` or `dur` of its own. The sheet doesn't list a label that applies to no word.
+- Both exports drop XML comments and processing instructions, and list them.
 - Each kind of loss is listed once, with its first three places and a count of the rest. An export exits with 0 whatever it lists.
 - `--out` is written whole or not at all, and can't be the input file.

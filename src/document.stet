@@ -19,7 +19,7 @@ const apple_namespaces: List<Text> = [
 ]
 
 // `preamble` is what the root holds apart from the body, which is usually just the head.
-pub data Document { root: Tag, preamble: List<Element>, body: Node }
+pub data Document { root: Tag, preamble: List<Element>, body: Node, remarks: List<Position> }
 
 pub data Node {
   kind: Kind,
@@ -71,7 +71,7 @@ data Context { rates: Rates, styles: Styles }
 data Inherited { voice: Voice = Voice {}, keeps_spaces: Bool = false }
 
 pub fn parse(text: Str) -> Document {
-  root = xml_reader.parse(text, tt)
+  xml.File { root, remarks } = xml_reader.parse(text, tt)
   if not root.tag.name.matches(tt, "tt") { fail root.tag.invalid("expected TTML's <tt> element") }
   context = Context { rates: read_rates(root.tag), styles: Styles(root) }
   inherited = Inherited {}.through(root.tag, context.styles)
@@ -89,7 +89,7 @@ pub fn parse(text: Str) -> Document {
   }
 
   empty = Node { kind: :container(:body), position: root.tag.position, voice: Voice {} }
-  Document { root: root.tag, preamble, body: body else empty }
+  Document { root: root.tag, preamble, body: body else empty, remarks }
 }
 
 // Apple's lyric files look like TTML, but all of their times count from the start of the song.

@@ -28,6 +28,10 @@ pub fn Losses.add(edit self, what: Str, position: Position) {
   @places.get_or_insert(what, Set()).add((position.line, position.column))
 }
 
+pub fn Losses.add_remarks(edit self, remarks: [Position]) {
+  for position in remarks { @add("XML comments and processing instructions", position) }
+}
+
 // Records that an export rounds this interval, if that changes it.
 pub fn Losses.add_rounding(edit self, active: Interval, precision: Precision, position: Position) {
   if not active.begin.fits(precision) or (active.end is some(end) and not end.fits(precision)) {

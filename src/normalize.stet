@@ -36,6 +36,7 @@ pub fn write(song: Song) -> Normalized {
 
   var sections = song.document.preamble.map(section => Content.element(section))
   sections.append(builder.container(song.body, song.body, :body, Seconds.whole(0), depth: 1))
+  builder.lost.add_remarks(song.document.remarks)
   root = Element { tag: song.document.root, children: indented(sections, depth: 0) }
   Normalized { text: xml_writer.write(root), lost: builder.lost }
 }

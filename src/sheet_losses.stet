@@ -20,6 +20,7 @@ pub fn find(song: Song) -> Losses {
   check_ends(sheet.rows(song.parts), edit lost)
   check_markup(song.body, edit lost)
   check_head(song.document, edit lost)
+  lost.add_remarks(song.document.remarks)
   lost
 }
 

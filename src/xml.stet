@@ -10,6 +10,9 @@ pub data Tag { name: Name, attributes: List<Attribute> = [], position: Position 
 pub data Element { tag: Tag, children: List<Content> = [] }
 pub type Content = element(Element) | text(Text)
 
+// `remarks` says where the comments and processing instructions were. They aren't in the tree.
+pub data File { root: Element, remarks: List<Position> }
+
 // Why a file can't be read, and where.
 pub data Invalid { position: Position, message: Text }
 

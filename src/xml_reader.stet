@@ -13,18 +13,21 @@ type Reader {
   input: scan.Scanner,
   default_namespace: Str,
   scopes: Scopes = [],
+  remarks: List<Position> = [],
   counted: Size = 0,
   position: Position = Position { line: 1, column: 1 },
 }
 
 // An element that's in no namespace is put in `default_namespace`.
-pub fn parse(source: Str, default_namespace: Str) -> Element {
+pub fn parse(source: Str, default_namespace: Str) -> xml.File {
   text = source.trim_prefix("\u{feff}").replace("\r\n", "\n").replace("\r", "\n")
   var reader = Reader { input: scan.new(text), default_namespace }
   _ = reader.input.eat_chars_while(is_allowed)
   if not reader.input.is_at_end() { fail reader.invalid("XML doesn't allow this character") }
   reader.input = scan.new(text)
 
+  has_declaration = ["<?xml ", "<?xml\t", "<?xml\n"].any(opening => text.starts_with(opening))
+  if has_declaration { reader.skip_past("?>") }
   reader.skip_filler()
   if reader.input.eat("<!DOCTYPE") {
     _ = reader.input.eat_until_one_of(ascii_set("[>"))
@@ -38,7 +41,7 @@ pub fn parse(source: Str, default_namespace: Str) -> Element {
   root = reader.element() catch TooDeep(_) { fail reader.invalid("elements are nested too deeply") }
   reader.skip_filler()
   if not reader.input.is_at_end() { fail reader.invalid("expected the end of the file") }
-  root
+  xml.File { root, remarks: reader.remarks }
 }
 
 fn is_allowed(char: Char) -> Bool {
@@ -66,10 +69,16 @@ fn Reader.demand(edit self, token: Str) {
 
 // Skips one comment or processing instruction, and returns whether there was one.
 fn Reader.skip_remark(edit self) -> Bool {
+  position = @here()
   close = if @input.eat("<!--") { "-->" } else if @input.eat("<?") { "?>" } else { return false }
+  @skip_past(close)
+  @remarks.push(position)
+  true
+}
+
+fn Reader.skip_past(edit self, close: Str) {
   _ = @input.eat_until_text(close)
   @demand(close)
-  true
 }
 
 fn Reader.skip_filler(edit self) {

@@ -4,21 +4,23 @@ fn refusal(text: Str) -> Text {
 }
 
 test "references, CDATA and comments make one text" {
-  root = parse("<a>caf&#233;&#x21;<!-- no -->&amp;<![CDATA[<b>&]]><?no?>\r\n</a>", "")
+  root = parse("<a>caf&#233;&#x21;<!-- no -->&amp;<![CDATA[<b>&]]><?no?>\r\n</a>", "").root
   expect root.children == [:text("café!&<b>&\n")]
 }
 
 test "what's around the root is skipped" {
   text =
     "\u{feff}<?xml version='1.0'?>\n<!DOCTYPE a>\n<!-- x --> <a b = '\"1&lt;\n2' /><!-- y -->\n"
-  tag = parse(text, "").tag
+  tag = parse(text, "").root.tag
   expect tag.get("", "b") == "\"1< 2"
   expect tag.position == Position { line: 3, column: 12 }
 }
 
 test "a declaration of a namespace lasts until its element ends" {
-  root =
-    parse(`<a xmlns:n="one"><n:b n:x="1" x="2" xmlns:n="two"/><n:c/><d xmlns=""/></a>`, "usual")
+  root = parse(
+    `<a xmlns:n="one"><n:b n:x="1" x="2" xmlns:n="two"/><n:c/><d xmlns=""/></a>`,
+    "usual",
+  ).root
   [:element(b), :element(c), :element(d)] = root.children else panic("three children")
   expect [root, b, c, d].map(element => element.tag.name.namespace)
     == ["usual", "two", "one", "usual"]

@@ -1,6 +1,6 @@
 import ./xml_reader
 
-fn rewritten(source: Str) -> Text { write(xml_reader.parse(source, "home")).lines()[1] }
+fn rewritten(source: Str) -> Text { write(xml_reader.parse(source, "home").root).lines()[1] }
 
 test "special characters are escaped" {
   source = `<a xmlns="home" b="&quot;&amp;&lt;&#10;&#9;" xml:id="c">&lt;&amp;]]&gt;&#13;"é<d/></a>`
