@@ -114,3 +114,7 @@ test "lyrics that would be skipped or mistimed are refused" {
   expect refusal(ttml("", "ttp:tickRate='0'")).contains("a positive whole number")
   expect refusal(ttml("", "ttp:frameRateMultiplier='1 0'")).contains("two positive whole numbers")
 }
+
+test "a full-width space before an attribute is refused" {
+  expect refusal(song("<p begin='1s' \u{3000}end='2s'>a</p>")) == "3:15: expected a name"
+}
