@@ -39,6 +39,26 @@ test "broken XML is refused, with its line and column" {
   expect refusal("<a>\u{1b}</a>") == "1:4: XML doesn't allow this character"
 }
 
+test "no space, quotation mark or dash is taken for part of a name" {
+  codes = List
+    .filled_by(0x3001, code => code)
+    .filter(code => Char.of(u32(code))?.is_space() == true or 0x200e <= code <= 0x202e)
+  odd = try Char.of(u32(each(codes)))
+  parsed = parse(each("<a {odd}b='1'/>", "<a b{odd}='1'/>", "<a{odd} b='1'/>"), "") catch _ {
+    expect odd is not ' ' | '\t' | '\n' | '\r'
+    return
+  }
+
+  expect parsed.root.tag.name.local == "a" and parsed.root.tag.get("", "b") == "1"
+}
+
+test "a name may be in any script, but can't begin with a digit or a mark" {
+  letter = each("a", "_", "é", "я", "歌", "𠮷")
+  other = each("1", "-", ".", "·", "\u{301}", "‿")
+  expect refusal("<{letter}{other}/>") == "accepted"
+  expect refusal("<{other}{letter}/>") == "1:2: expected a name"
+}
+
 test "an unknown reference is refused" {
   reference = each("&nbsp;", "& ", "&#0;", "&#xd800;", "&#99999999999999999999;")
   expect refusal("<a>{reference}</a>") == "1:4: expected a reference such as &amp; or &#233;"
