@@ -51,7 +51,10 @@ fn times_around_gaps(timed: Timed, outer: [Text]) -> List<Text> {
   timed.children.flat_map(child => times_around_gaps(child, outer + own))
 }
 
-test "untimed spans take no time from a space or a break" (styled: List<Bool>, is_apple: Bool) {
+// With the elements above and below them, these are as deep as a file may be.
+type Wrappers = List<Bool> where it.size <= 251
+
+test "untimed spans take no time from a space or a break" (styled: Wrappers, is_apple: Bool) {
   var gap: Text = each(" ", "<br/>", " <br/><span/>", "<metadata/> <set/>")
   for has_style in styled {
     gap = "<span{if has_style { " style='s'" } else { "" }}>{gap}</span>"
