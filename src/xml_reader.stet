@@ -161,14 +161,25 @@ fn Reader.namespace_of(self, prefix: Str, position: Position) -> Text {
   @default_namespace
 }
 
+// These are XML's ranges, less the Ogham space.
+fn can_begin_name(char: Char) -> Bool {
+  match Int(char) {
+    0xd7 | 0xf7 | 0x37e | 0x1680 => false
+    0xc0..=0x2ff | 0x370..=0x1fff | 0x200c..=0x200d | 0x2070..=0x218f | 0x2c00..=0x2fef => true
+    0x3001..=0xd7ff | 0xf900..=0xfdcf | 0xfdf0..=0xfffd | 0x10000..=0xeffff => true
+    else => char is 'a'..='z' | 'A'..='Z' | '_'
+  }
+}
+
 fn is_name_char(char: Char) -> Bool {
-  char is 'a'..='z' | 'A'..='Z' | '0'..='9' | '_' | '-' | '.' or Int(char) >= 0xb7
+  can_begin_name(char)
+    or char is '0'..='9' | '-' | '.'
+    or Int(char) is 0xb7 | 0x300..=0x36f | 0x203f..=0x2040
 }
 
 fn Reader.name_part(edit self) -> Text {
-  letters: Text = @input.eat_chars_while(is_name_char)
-  if letters.is_empty() { fail @invalid("expected a name") }
-  letters
+  if @input.peek().map(can_begin_name) != true { fail @invalid("expected a name") }
+  @input.eat_chars_while(is_name_char)
 }
 
 fn Reader.name(edit self) -> Name {
