@@ -25,5 +25,9 @@ expect_text words.tsv "$(printf '1.000\t3.000\t-\tlead\tcut\ttonight')"
 expect_exit 2 "$PROGRAM" words missing
 expect_text err 'no such file or folder'
 
+cp in.ttml same.ttml
+expect_exit 2 "$PROGRAM" sheet - -o same.ttml < same.ttml
+expect_text err 'would overwrite the input'
+
 expect_exit 0 "$PROGRAM" --help
 expect_text out usage
