@@ -25,9 +25,22 @@ expect_text words.tsv "$(printf '1.000\t3.000\t-\tlead\tcut\ttonight')"
 expect_exit 2 "$PROGRAM" words missing
 expect_text err 'no such file or folder'
 
+# No command overwrites its input, however the two are named. Any other file can be replaced.
 cp in.ttml same.ttml
-expect_exit 2 "$PROGRAM" sheet - -o same.ttml < same.ttml
-expect_text err 'would overwrite the input'
+ln -s same.ttml soft
+ln same.ttml hard
+for command in check words sheet ttml; do
+  for input in same.ttml soft hard /dev/stdin -; do
+    for output in same.ttml ./same.ttml soft hard; do
+      expect_exit 2 "$PROGRAM" $command $input -o $output < same.ttml
+      expect_text err 'would overwrite the input'
+      cmp same.ttml in.ttml
+    done
+  done
+done
+expect_exit 0 "$PROGRAM" words - -o words.tsv < same.ttml
+cat same.ttml | "$PROGRAM" words - -o words.tsv
+expect_text words.tsv tonight
 
 expect_exit 0 "$PROGRAM" --help
 expect_text out usage
