@@ -45,4 +45,4 @@
 - A container's time before or after its words is only listed as lost if it has a `begin`, `end` or `dur` of its own. The sheet doesn't list a label that applies to no word.
 - Both exports drop XML comments and processing instructions, and list them.
 - Each kind of loss is listed once, with its first three places and a count of the rest. An export exits with 0 whatever it lists.
-- `--out` is written whole or not at all, and can't be the input file.
+- `--out` is written whole or not at all, and can't be the input file, even if that's redirected to standard input. A file that's piped in can't be recognized.

@@ -3,7 +3,7 @@ import cli
 import io
 import printf
 import scan { Position }
-import system
+import system { Stdin }
 import ./document
 import ./losses { Losses }
 import ./mistakes
@@ -48,8 +48,15 @@ fn Command.file(self) -> cli.FileOrDash {
   }
 }
 
+fn is_input(file: cli.FileOrDash, output: Path) -> Bool {
+  if file.path() is some(input) { return io.is_same_file(input, output) }
+  Stdin.stat_file() is :ok(redirected)
+    and io.stat(output) is some(existing)
+    and existing.is_same_file(redirected)
+}
+
 fn read_source(file: cli.FileOrDash, out: cli.File?) -> Text {
-  if file.path() is some(input) and out is some(output) and io.is_same_file(input, output.path()) {
+  if out is some(output) and is_input(file, output.path()) {
     fail Failure { exit_code: bad_input, message: "--out would overwrite the input" }
   }
 
