@@ -25,7 +25,7 @@ Both exports list the mistakes, and what the export loses, on standard error, by
 - `begin`, `end`, `dur` and `timeContainer` work as in TTML, in clock times, offsets, frames or ticks. Singers come from `ttm:agent`, and background vocals from `ttm:role="x-bg"`.
 - In Apple's lyric files, which have `itunes:timing`, every time counts from the start of the song. `--times absolute` or `--times relative` overrides that.
 - A file named `-` is standard input.
-- The exit code is 1 if `check` finds a mistake, 2 for bad input or options, and 3 if the output can't be written.
+- The exit code is 1 if `check` finds a mistake, 2 for bad input or options, and 3 if the output or an export's list can't be written.
 
 ## Loose punctuation
 Files that time only their words leave commas, dashes and brackets outside the spans. A text between two tags is *loose punctuation* if it has no letter or digit, and the line or span directly around it holds a sung one elsewhere. Translations and readings aren't sung.

@@ -4,6 +4,7 @@ import io
 import printf
 import scan { Position }
 import system { Stdin }
+import unix { Stderr }
 import ./document
 import ./losses { Losses }
 import ./mistakes
@@ -106,7 +107,11 @@ fn list_mistakes(file: cli.FileOrDash, resolved: Song) -> List<Text> {
 
 // An export's warnings go to standard error, so that they can't end up in it.
 fn warn(file: cli.FileOrDash, resolved: Song, lost: Losses) {
-  for line in list_mistakes(file, resolved) + lost.report() { io.print_error(line) }
+  for line in list_mistakes(file, resolved) + lost.report() {
+    if Stderr.write("{printf.replace_control_chars(line)}\n") is not :done {
+      fail Failure { exit_code: lost_output, message: "can't write the list of losses" }
+    }
+  }
 }
 
 fn write(out: cli.File?, text: Str) {
