@@ -44,9 +44,11 @@ expect_text words.tsv tonight
 
 # An export whose list of losses can't be written hasn't succeeded.
 with_full_stderr() { "$@" 2> /dev/full; }
-expect_exit 3 with_full_stderr "$PROGRAM" sheet in.ttml
-expect_exit 3 with_full_stderr "$PROGRAM" ttml in.ttml
-echo '<tt/>' | expect_exit 0 with_full_stderr "$PROGRAM" sheet -
+if [ -c /dev/full ]; then
+  expect_exit 3 with_full_stderr "$PROGRAM" sheet in.ttml
+  expect_exit 3 with_full_stderr "$PROGRAM" ttml in.ttml
+  echo '<tt/>' | expect_exit 0 with_full_stderr "$PROGRAM" sheet -
+fi
 
 expect_exit 0 "$PROGRAM" --help
 expect_text out usage
