@@ -14,6 +14,9 @@ pub type Part {
   // Singers and background vocals are kept apart.
   claim every word in @words { word.voice == @voice }
 
+  // A row never begins after one of its words does, or ends before.
+  claim every word in @words { interval.is_within(word.active, @active) }
+
 // Returns the parts in the order in which they begin, without the words that are never active.
 pub fn split(lines: [Line]) -> List<Part> {
   // Every active word is in a part of its own line.
@@ -48,11 +51,18 @@ fn split_line(line: Line) -> List<Part> {
       active,
     })
 
-    part.active = hull(part.active, active) else panic("a hull covers both intervals")
-    part.words.push(word)
+    part.add(word)
   }
 
   by_voice.values()
+}
+
+fn Part.add(edit self, word: Word) {
+  proved require word.voice == @voice
+  claim @words == old @words + [word] and @voice == old @voice and @position == old @position
+
+  @active = hull(@active, word.active) else panic("a hull covers both intervals")
+  @words.push(word)
 }
 
 pub fn Part.text(self) -> Text { @words.map(word => word.text()).join(" ") }

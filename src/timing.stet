@@ -213,7 +213,7 @@ fn clip(
   site = site_of(node)
   scheduled = if begin is some(moment) { interval.between(moment, end) } else { none }
   active = intersection(scheduled, parent.active)
-  wanted = meant_time(scheduled, intersection(scheduled, parent.wanted))
+  wanted = meant_time(scheduled, parent.wanted)
 
   fault: Fault? = if begin is none {
     if parent.wanted is none { parent.fault } else { Fault { cause: :never_starts, site } }
@@ -241,8 +241,14 @@ fn clip(
 }
 
 // A node with no end of its own is meant to end with its parent, so that doesn't cut it off.
-fn meant_time(scheduled: Interval?, inside_parent: Interval?) -> Interval? {
-  if scheduled is some(open) and open.end is none and inside_parent is some(shared) {
+fn meant_time(scheduled: Interval?, outer: Interval?) -> Interval? {
+  // A parent can't hide a cut: a node is meant to have its own begin, and any end of its own.
+  claim result?.begin == scheduled?.begin
+  claim if scheduled?.end is not none { result == scheduled }
+
+  if scheduled is some(open)
+      and open.end is none
+      and intersection(scheduled, outer) is some(shared) {
     interval.between(open.begin, shared.end)
   } else {
     scheduled

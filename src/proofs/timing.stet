@@ -60,7 +60,7 @@ spec fn planned_texts(
     none
   }
 
-  wanted = meant_time(scheduled, intersection(scheduled, outer_wanted))
+  wanted = meant_time(scheduled, outer_wanted)
   active = intersection(scheduled, outer_active)
   match node.kind {
     :text(text) => [TimedText { text, voice: node.voice, wanted, active }]
