@@ -2,7 +2,13 @@
 
 ## Open questions
 - **Is a timed `♪` a "sung syllable" that loose punctuation can belong to?** Here a sung syllable has a letter or a digit, so a spaced mark skips the `♪`. But a mark that touches the `♪` and nothing sung goes with it, so that `(♪)` stays one word.
-- **Is it a mistake to sing one line during a pause in another?** Here it is: singers count as singing a line from their first syllable in it to their last, even while someone else has the words between.
+- **Is it a mistake to sing one line during a pause in another?** Here it is: singers count as singing a line from their first syllable in it to their last, even while someone else has the words between. The alternative is to report only syllables that are sung at once, which would miss two lines whose words interleave.
+- **Should a timed mark in a word be checked, as with the `%` of `100%` or the `〜` of `あ〜`?** Here it's punctuation, so the word ends with its last letter or digit, and a cut in the mark isn't reported. The alternative is to count any mark whose span has times.
+- **Should a comma that isn't loose add a singer to its word?** Here it does: if b sings "there" in a's line, and `<span>,</span>` or the text `, you` follows, the sheet has `a & b: there,`. The alternative is to credit only the letters.
+- **Should an untimed translation or reading keep its line open?** Here it does, as in TTML, so in a sequence the next line never starts, and is reported. The alternative is that it takes no time, like loose punctuation.
+- **Should the indentation inside a ruby container end a word?** Here it does, since the syllables don't touch in the source. The alternative is to ignore it as layout.
+- **Should a file with no times be checked for overlaps?** Here all of its lines last forever, so each singer's lines overlap, even with `itunes:timing="None"`. The alternative is one report that it isn't timed.
+- **May the singers in one label be limited?** Here they aren't, and each word has a copy of them, so a 19 KB file whose line names 2,000 singers can take 1.9 GB.
 
 ## Rules that must always hold
 1. A word is never active outside its parent's interval.

@@ -39,11 +39,11 @@ A spaced mark keeps its own row in `words`. A span or a line that holds only mar
 **The rule is a guess,** from where a mark is and not from what it means. In `dit « oui »` the spaced `«` goes with "dit", though it opens "oui". To choose for yourself, put the mark inside its word's span.
 
 ## What's proved
-The proofs begin once the file is parsed, and end before anything is printed.
+The proofs begin once the file is parsed, and end before anything is printed. Collecting every line from the verses, and telling a letter from a mark, are only tested.
 - No span, line or verse is active outside its parent's interval, and no word outside its line's. Cutting an interval keeps just the moments that it shares with its parent's. Working out each element's own begin and end is only tested.
 - Adding, scaling and comparing times is exact. (That reducing a fraction leaves no remainder is checked on every call.) Rounding is off by at most half a step, and never swaps two times.
 - Joining syllables loses and reorders none, and ends a word only at a space or between a lead and a background vocal. Finding the spaces in the source is only tested.
-- The words that are gathered for one row of the sheet all have the same singers, and their syllables are all lead or all background. Inheriting the labels and printing the row are only tested.
+- The words that are gathered for one row of the sheet all have the same singers, and their syllables are all lead or all background. The row's time covers each of them. Inheriting the labels, that the row is no longer than its words, that they're in order and not repeated, and printing it are only tested.
 - Every active word is gathered for a row, and every other word's place is on the sheet's list of losses. The other kinds of loss are only tested.
 - Two lines are only picked as an overlap if the same named leads are singing both at once, and the time given is exactly the time that they share. Singers count as singing a line from their first syllable in it to their last, pauses and all. Whenever two lines do overlap like that, one of them is picked. (That the lines are in order of time is checked on every call.)
 - There's one report at each overlap and at each syllable that's cut off or never active, and there's no other. That leaves out loose marks, and any mark in a word that has a letter. A report's wording, and which container it blames, are only tested.
@@ -52,7 +52,8 @@ The proofs begin once the file is parsed, and end before anything is printed.
 ## What's only tested
 Generated songs have relative or absolute times, several verses, duets, background vocals, translations, readings, line breaks, spaces inside texts, punctuation, styles and animations. On each of them:
 - The table of words, the whole sheet, the sheet's list of losses, and each mistake's place and active time are compared with a plain model.
-- Normalized TTML is read back and compared with its source. Whatever times it drops or rounds have to be on its list of losses.
+- The container that's blamed for cutting a syllable short has to begin or end at the cut.
+- Normalized TTML is read back and compared with its source. Whatever times it drops or rounds have to be on its list of losses, and metadata has to describe the same text.
 - The song is read with and without its loose punctuation, and has to have the same words and mistakes.
 
-Another test adds an attribute, an element or a text at each place in a small song, and each export has to keep it or list a loss. Reading and writing XML and times, the title and the singers' names are tested by examples. A file of 3 MB and 30,000 lines takes about a second, and 350 to 600 MB of memory.
+Other tests add an attribute, an element, a text or a comment at each place in a small song, and each export has to keep it or list a loss. Finding ruby readings is tested on generated styles. Reading and writing XML and times, the title and the singers' names are tested by examples. A file of 3 MB and 30,000 lines takes about a second, and 350 to 600 MB of memory.
