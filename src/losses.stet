@@ -29,6 +29,8 @@ pub fn Losses.add(edit self, what: Str, position: Position) {
 }
 
 pub fn Losses.add_remarks(edit self, remarks: [Position]) {
+  claim @includes(old self)
+
   for position in remarks { @add("XML comments and processing instructions", position) }
 }
 
