@@ -211,3 +211,27 @@ test "a span or a line that holds only marks has its own times" with scenarios {
     ])
   })
 }
+
+test "a held note that's cut off is reported" with scenarios {
+  line = "<p end='3s'><span end='1s'>あ</span><span begin='1s' end='5s'>〜</span></p>"
+  report = `-:3:36: "〜" in "あ〜" is cut off by the line at 3:1:`
+    + " timed from 00:01.000 to 00:05.000, but active from 00:01.000 to 00:03.000\n"
+  with_tool(() => {
+    expect run_on("check", [line]) == CommandResult { exit_code: 1, stdout: report }
+  })
+}
+
+test "a mark lengthens its word only if its own span gives it a duration" with scenarios {
+  line = "<p end='9s'><span end='1s'>100</span><span begin='1s' end='3s'>%</span>"
+    + " <span begin='3s' end='4s'>yours</span><span begin='5s' end='5s'>,</span>"
+    + " <span begin='5s' end='6s'>now</span><span>!</span>"
+    + " <span begin='7s' end='8s'>oh</span><span begin='8s' dur='3s'>~</span></p>"
+  with_tool(() => {
+    expect run_on("words", [line]) == word_rows([
+      "1 0.000 3.000 - lead whole 100%",
+      "1 3.000 4.000 - lead whole yours,",
+      "1 5.000 6.000 - lead whole now!",
+      "1 7.000 9.000 - lead cut oh~",
+    ])
+  })
+}
