@@ -1,5 +1,6 @@
 import ./helpers
 import ./document
+import ./word_table
 
 fn found(lines: [Str]) -> List<Text> {
   parsed = document.parse(helpers.song(lines.join("\n")))
@@ -100,9 +101,12 @@ table Label | attributes: Str                 | is_known_lead: Bool {
 type Second = Int where 1 <= it <= 6
 data Sung { label: Label, begin: Second, length: Second }
 
+fn Sung.around(self, element: Str, content: Str) -> Text {
+  "<{element} {@label.attributes} begin='{@begin}' dur='{@length}'>{content}</{element}>"
+}
+
 test "a line is reported just when it begins during another by the same lead" (lines: List<Sung>) {
-  written =
-    lines.map(line => "<p {line.label.attributes} begin='{line.begin}' dur='{line.length}'>x</p>")
+  written = lines.map(line => line.around("p", "x"))
   parsed = document.parse(helpers.song(written.join("\n")))
 
   var expected = List<Int>()
@@ -116,4 +120,24 @@ test "a line is reported just when it begins during another by the same lead" (l
   }
 
   expect find(Song(parsed)).map(mistake => mistake.position.line) == expected
+}
+
+// Returns the words and the mistakes of a song whose first word ends with this syllable.
+fn with_last_syllable(last: Str, held: Sung, line: Sung, other: Sung) -> List<Text> {
+  lines = [
+    line.around("p", "<span dur='1'>a</span>{held.around("span", last)}"),
+    other.around("p", "b"),
+  ]
+  parsed = document.parse(helpers.song(lines.join("\n")))
+  [word_table.write(Song(parsed).lines, is_exact: true)] + found(lines)
+}
+
+test "a timed mark counts just as a letter in its place would" (
+  held: Sung,
+  line: Sung,
+  other: Sung,
+) {
+  mark = each("〜", "%", "♪")
+  expect with_last_syllable(mark, held, line, other)
+    == with_last_syllable("Z", held, line, other).map(text => text.replace("Z", mark))
 }

@@ -11,6 +11,7 @@ pub data Placed {
   piece: Piece,
   is_absolute: Bool,
   is_loose: Bool = false,
+  is_timed_mark: Bool = false,
   begin: Int = 0,
   end: Int = forever_ticks,
   since: Int = 0,
@@ -70,6 +71,7 @@ fn Placed.children(self) -> List<Placed> {
       piece,
       is_absolute: @is_absolute,
       is_loose: @piece.has_loose(piece),
+      is_timed_mark: @piece.times_its_marks() and begin < min(end, @end),
       begin,
       end: if end < forever_ticks { end } else { @end },
       since: max(@since, begin),
@@ -181,10 +183,11 @@ fn Word.without_loose(self) -> List<Syllable> {
   @syllables.filter(syllable => not syllable.is_loose or @is_loose())
 }
 
-// A word has the times of its letters, or else of its timed marks, or else of its loose ones.
+// A word has the times of its letters and its timed marks. If it has no letter, it has those of its
+// marks that aren't loose, or else of its loose ones.
 pub fn Word.timekeepers(self) -> List<Syllable> {
-  sung = @syllables.filter(syllable => syllable.is_sung())
-  if sung.is_empty() { @without_loose() } else { sung }
+  if not @text().contains("x") { return @without_loose() }
+  @syllables.filter(syllable => syllable.is_sung() or syllable.owner.is_timed_mark)
 }
 
 fn Word.heard(self) -> List<Placed> {

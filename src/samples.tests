@@ -151,6 +151,11 @@ pub fn Piece.has_loose(self, child: Piece) -> Bool {
   not child.text.is_blank() and not child.text.contains("x") and @holds_singing()
 }
 
+// Whether this is a span that has nothing sung in it, and gives its marks an end.
+pub fn Piece.times_its_marks(self) -> Bool {
+  @kind is :span and not @holds_singing() and (@group.end is not none or @group.dur is not none)
+}
+
 fn Piece.attributes(self) -> Text {
   var values = Map<Text, List<Text>>()
   if @group.begin is some(ticks) { values["begin"] = ["{ticks}t"] }
