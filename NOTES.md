@@ -3,7 +3,6 @@
 ## Open questions
 - **Is a timed `♪` a "sung syllable" that loose punctuation can belong to?** Here a sung syllable has a letter or a digit, so a spaced mark skips the `♪`. But a mark that touches the `♪` and nothing sung goes with it, so that `(♪)` stays one word.
 - **Is it a mistake to sing one line during a pause in another?** Here it is: singers count as singing a line from their first syllable in it to their last, even while someone else has the words between. The alternative is to report only syllables that are sung at once, which would miss two lines whose words interleave.
-- **Should a timed mark in a word be checked, as with the `%` of `100%` or the `〜` of `あ〜`?** Here it's punctuation, so the word ends with its last letter or digit, and a cut in the mark isn't reported. The alternative is to count any mark whose span has times.
 - **Should a comma that isn't loose add a singer to its word?** Here it does: if b sings "there" in a's line, and `<span>,</span>` or the text `, you` follows, the sheet has `a & b: there,`. The alternative is to credit only the letters.
 - **Should an untimed translation or reading keep its line open?** Here it does, as in TTML, so in a sequence the next line never starts, and is reported. The alternative is that it takes no time, like loose punctuation.
 - **Should the indentation inside a ruby container end a word?** Here it does, since the syllables don't touch in the source. The alternative is to ignore it as layout.
@@ -16,7 +15,7 @@
 3. Syllables that touch in the source remain one word.
 4. Each row of the sheet is in one voice: all of its words have the same singers, and are all lead or all background.
 5. Overlapping lines from different singers are never reported as a timing mistake.
-6. Nothing is lost silently: every word that's cut off is reported, and an export lists what it leaves out.
+6. Nothing is lost silently: every word that's cut off is reported, even if only a timed mark in it is cut, and an export lists what it leaves out.
 7. Loose punctuation never changes when a sung syllable is active or who sings it, and never causes a timing mistake.
 
 ## Other rules
@@ -35,7 +34,6 @@
 - Any Unicode space, or a `<br/>`, ends a word, unless it's in the middle of a translation or a reading. A word lasts from its earliest active syllable to its latest.
 - Spaces and `<br/>` take no time, so a line with no end of its own ends with its last word.
 - A word whose singer changes stays whole, and is credited to all of its singers. A lead and a background syllable are never joined.
-- Punctuation that touches a word is part of it, but doesn't affect its time and isn't checked, even in a span of its own.
 - A loose mark that touches a word outside its own element is printed with that word, unless their layers differ, and changes neither its times nor its singers.
 - An overlap is a mistake only between the lead vocals of two lines that name exactly the same singers. Lines with no label aren't reported. In a shared word, each syllable counts for its own singers.
 
@@ -46,7 +44,8 @@
 - A spaced mark beside a shared word has only its own syllable's singers, so it's on their row of the sheet.
 - Normalized TTML rounds to milliseconds, and keeps the head, the other attributes and the metadata, but no animations.
 - In normalized TTML only the element directly around a text has times, since a container's begin would shift them. In Apple's files containers keep theirs too. Text that's never active is kept, with no duration.
-- Normalized TTML puts each loose mark in a span with its syllable's times and labels, except in a line of plain text. Where that could change a word or add a mistake, as with a shared word or a spaced mark that's never active, the line's marks stay loose, and their times are listed as lost.
+- An untimed mark in a word that has a letter is written in a bare span inside the one with its times, so that it stays untimed. A timed mark that's written with no duration stops counting.
+- Normalized TTML puts each loose mark in a span with its syllable's times and labels, except in a line of plain text. Where that could change a word or add a mistake, as with a shared word, a mark that has another word's times, or a spaced mark that's never active, the line's marks stay loose, and their times are listed as lost.
 - A tie rounds to the later time. Messages are never rounded.
 - A container's time before or after its words is only listed as lost if it has a `begin`, `end` or `dur` of its own. The sheet doesn't list a label that applies to no word.
 - Both exports drop XML comments and processing instructions, and list them.

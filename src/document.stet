@@ -54,9 +54,9 @@ pub data Timing {
   is_sequence: Bool = false,
 }
 
-pub fn Timing.has_times(self) -> Bool {
-  @begin is not none or @end is not none or @duration is not none
-}
+pub fn Timing.has_times(self) -> Bool { @begin is not none or @has_end() }
+
+pub fn Timing.has_end(self) -> Bool { @end is not none or @duration is not none }
 
 // `singers` holds sorted ids, and is empty if nothing has a label.
 pub data Voice { singers: List<Text> = [], layer: Layer = :lead }

@@ -12,6 +12,7 @@ pub type Syllable {
   pub readonly text: Text,
   pub readonly follows_space: Bool,
   pub readonly is_sung: Bool,  // It has a letter or a digit. A timed ♪ is neither sung nor loose.
+  pub readonly is_timed_mark: Bool,
   pub readonly is_loose: Bool,
   pub readonly voice: Voice,
   pub readonly position: Position,
@@ -19,7 +20,7 @@ pub type Syllable {
   pub readonly active: Interval?,
   pub readonly fault: Fault?,
 }
-  claim not (@is_sung and @is_loose)
+  claim not ((@is_sung or @is_timed_mark) and @is_loose)
   claim (@fault is none) == timing.is_whole(@wanted, @active)
 
 pub type Syllables = List<Syllable> where it.size > 0
@@ -33,6 +34,11 @@ pub type Word {
   claim has_singers_of(@voice, @syllables)
   claim has_time_of(@active, @syllables)
 
+  // A word never ends before a held note does.
+  claim every syllable in @syllables {
+    if syllable.is_sung or syllable.is_timed_mark { is_within(syllable.active, @active) }
+  }
+
   // No background syllable is in a lead word, and no lead one in a background word.
   claim every syllable in @syllables { syllable.voice.layer == @voice.layer }
 
@@ -42,10 +48,11 @@ spec fn counts_in(word: [Syllable], syllable: Syllable) -> Bool {
 }
 
 spec fn is_sounded_in(word: [Syllable], syllable: Syllable) -> Bool {
-  counts_in(word, syllable) and (syllable.is_sung or every other in word { not other.is_sung })
+  counts_in(word, syllable)
+    and (syllable.is_sung or syllable.is_timed_mark or every other in word { not other.is_sung })
 }
 
-// Nobody sings loose punctuation, or a timed mark in a word that has a letter.
+// Nobody sings loose punctuation, or an untimed mark in a word that has a letter.
 pub spec fn performed_in(word: Word) -> [Syllable] {
   word.syllables
     .filter(syllable => is_sounded_in(word.syllables, syllable))
@@ -92,7 +99,7 @@ fn line_of(timed: Timed) -> Line {
     == timed_texts(timed).flat_map(pieces_of)
 
   var syllables = List<Syllable>(), follows_space = true
-  collect(timed, edit syllables, edit follows_space)
+  collect(timed, edit syllables, edit follows_space, is_timed_mark: false)
   Line { position: timed.node.position, active: timed.active, words: words_of(syllables) }
 }
 
@@ -135,8 +142,13 @@ spec fn piece_of(whole: TimedText, text: Str) -> [TimedText] {
 }
 
 // Adds the syllables that are sung in `timed`. `follows_space` says whether there has been a space
-// since the last one.
-fn collect(timed: Timed, edit syllables: List<Syllable>, edit follows_space: Bool) {
+// since the last one. `is_timed_mark` only matters for a text.
+fn collect(
+  timed: Timed,
+  edit syllables: List<Syllable>,
+  edit follows_space: Bool,
+  is_timed_mark: Bool,
+) {
   claim every outer: Interval? {
     if is_within(timed.active, outer) and are_within(old syllables, outer) {
       are_within(syllables, outer)
@@ -165,7 +177,7 @@ fn collect(timed: Timed, edit syllables: List<Syllable>, edit follows_space: Boo
         }
 
         child_start = syllables.size
-        collect(child, edit syllables, edit follows_space)
+        collect(child, edit syllables, edit follows_space, times_its_marks(timed))
         if child.node.kind is :loose_punctuation(_) {
           for at in child_start..syllables.size { own_marks.push(at - start) }
         }
@@ -187,6 +199,7 @@ fn collect(timed: Timed, edit syllables: List<Syllable>, edit follows_space: Boo
         text: piece,
         follows_space,
         is_sung: node.kind is :text(_) and has_letter_or_digit(piece),
+        is_timed_mark: node.kind is :text(_) and is_timed_mark,
         is_loose: node.kind is :loose_punctuation(_),
         voice: node.voice,
         position: node.position,
@@ -203,6 +216,16 @@ fn collect(timed: Timed, edit syllables: List<Syllable>, edit follows_space: Boo
 
   // The spaces between a translation's own words don't part the syllables around it.
   if node.voice.layer is :annotation { follows_space = had_space or has_space_at_edge(node) }
+}
+
+// Whether the texts directly in this element are timed marks. In a sequence they have no duration.
+fn times_its_marks(timed: Timed) -> Bool {
+  node = timed.node
+  node.kind is :container(:span)
+    and not node.holds_singing
+    and node.timing.has_end()
+    and not node.timing.is_sequence
+    and timed.wanted is not none
 }
 
 fn has_space_at_edge(node: Node) -> Bool {
@@ -368,10 +391,12 @@ fn voice_of(syllables: Syllables) -> Voice {
 fn sounded(syllables: [Syllable]) -> List<Syllable> {
   claim result == syllables.filter(syllable => is_sounded_in(syllables, syllable))
 
-  sung = syllables.filter(syllable => syllable.is_sung)
-  if not sung.is_empty() { return sung }
-  timed = syllables.filter(syllable => not syllable.is_loose)
-  if timed.is_empty() { syllables } else { timed }
+  if syllables.any(syllable => syllable.is_sung) {
+    return syllables.filter(syllable => syllable.is_sung or syllable.is_timed_mark)
+  }
+
+  own = syllables.filter(syllable => not syllable.is_loose)
+  if own.is_empty() { syllables } else { own }
 }
 
 // Returns the syllables that can be cut off, or overlap.
@@ -380,6 +405,8 @@ pub fn Word.performed(self) -> List<Syllable> {
 
   sounded(@syllables).filter(syllable => not syllable.is_loose)
 }
+
+pub fn Word.is_sung(self) -> Bool { @syllables.any(syllable => syllable.is_sung) }
 
 pub fn Word.text(self) -> Text { @syllables.map(syllable => syllable.text).join("") }
 

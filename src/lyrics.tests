@@ -45,7 +45,7 @@ test "untimed punctuation doesn't stretch a word" {
   ) == ["oh, 1..2", "♪ 0..9"]
 }
 
-test "in any script, a timed letter lengthens its word, and a mark doesn't" {
+test "in any script, a letter lengthens its word, and a mark only does if it's timed" {
   (low, high, end) = each(
     (0x064e, 0x0650, 2),  // Arabic vowels
     (0x093e, 0x094c, 2),  // Devanagari vowels
@@ -61,7 +61,21 @@ test "in any script, a timed letter lengthens its word, and a mark doesn't" {
   )
   last = try Char.of(u32(each(low..=high)))
   expect timed_words("<p><span end='1s'>a</span><span end='2s'>{last}</span></p>")
+    == ["a{last} 0..2"]
+  expect timed_words("<p end='2s'><span end='1s'>a</span><span>{last}</span></p>")
     == ["a{last} 0..{end}"]
+}
+
+test "a mark isn't timed by a begin, by an outer span, or by one that holds a letter" {
+  mark = each(
+    "<span begin='2s'>~</span>",
+    "<span end='5s'><span>~</span></span>",
+    "<span end='5s'>~ b</span>",
+    "<span end='5s' timeContainer='seq'>~</span>",
+    "<span begin='2s' end='2s' dur='1s'>~</span>",
+  )
+  word = words_in("<p end='3s'><span end='1s'>a</span>{mark}</p>")[0]
+  expect (word.text(), brief(word.active), word.is_whole()) == ("a~", "0..1", true)
 }
 
 // In `content`, A, B and ♪ stand for timed spans. A has a singer, and the others are background.

@@ -53,6 +53,13 @@ fn cuts_in_line(line: Line) -> List<Mistake> {
 fn cuts_in(word: Word) -> List<Mistake> {
   claim places_of(result) == cut_places(word)
 
+  // A word that's cut off is reported, even if only a timed mark in it is cut.
+  claim every syllable in word.syllables {
+    if (syllable.is_sung or syllable.is_timed_mark) and syllable.active != syllable.wanted {
+      places_of(result).has(syllable.position)
+    }
+  }
+
   context = if word.syllables.size > 1 { " in \"{abridged(word.text())}\"" } else { "" }
   var cut = word.performed()
   cut.retain(syllable => syllable.fault is not none)

@@ -5,7 +5,7 @@
 import scan { Position }
 import unicode
 import ./document { Level, Node, background_role, tt, ttm }
-import ./interval { Interval }
+import ./interval { Interval, hull }
 import ./losses { Losses }
 import ./lyrics { Line, Syllable, Word }
 import ./seconds { Seconds, milliseconds }
@@ -25,6 +25,9 @@ type Builder {
   // The current line's loose marks that are still to be timed, with the next one last. It's none
   // if they stay loose.
   marks: List<Syllable>? = none,
+
+  // Where the current line has marks that would change their words if they were timed.
+  untimed_marks: Set<Position> = Set(),
 }
 
 pub fn write(song: Song) -> Normalized {
@@ -130,6 +133,7 @@ fn is_animation(other: Element) -> Bool {
 fn Builder.begin_line(edit self, is_leaf: Bool) {
   line = @lines[0]
   @lines = @lines[1..]
+  @untimed_marks = Set.of(line.words.flat_map(untimed_mark_places))
   marks = line.words.flat_map(loose_marks)
   @marks = none
   if is_leaf or marks.is_empty() { return }
@@ -140,16 +144,28 @@ fn Builder.begin_line(edit self, is_leaf: Bool) {
   }
 }
 
-// A mark in a span of its own reads back as a timed one, which counts toward its word's singers,
-// and if the word has no letter, toward its times and its mistakes too.
+// A mark in a span of its own reads back as a timed one, which counts toward its word's singers and
+// times. If the word has no letter, one that's never active is a mistake too.
 fn allows_timed_marks(word: Word) -> Bool {
   if word.syllables.any(syllable => syllable.voice != word.syllables[0].voice) { return false }
-  if word.syllables.any(syllable => syllable.is_sung) { return true }
+  if word.is_sung() {
+    // With no end, a mark still isn't timed.
+    return loose_marks(word)
+      .all(mark => mark.active?.end is none or hull(word.active, mark.active) == word.active)
+  }
+
   loose_marks(word).all(mark => mark.active is not none and mark.active == word.active)
 }
 
 fn loose_marks(word: Word) -> List<Syllable> {
   word.syllables.filter(syllable => syllable.is_loose)
+}
+
+fn untimed_mark_places(word: Word) -> List<Position> {
+  if not word.is_sung() { return [] }
+  word.syllables
+    .filter(syllable => not (syllable.is_sung or syllable.is_timed_mark or syllable.is_loose))
+    .map(mark => mark.position)
 }
 
 fn Builder.child(
@@ -165,7 +181,10 @@ fn Builder.child(
     :container(level) => @container(timed, parent, level, anchor, depth)
     :space(text) => [:text(text)]
     :loose_punctuation(text) => @punctuation(text, node, anchor)
-    :text(text) => [if is_in_leaf { :text(text) } else { @timed_span(:text(text), timed, anchor) }]
+    :text(text) => {
+      content = @text(text, timed)
+      [if is_in_leaf { content } else { @timed_span(content, timed, anchor) }]
+    }
     :line_break => {
       // An untimed break would leave a blank line on the screen for the whole song.
       bare = element("br", node.attributes, [], node.position)
@@ -177,6 +196,14 @@ fn Builder.child(
     }
     :other(other) => [:element(other)]
   }
+}
+
+// An untimed mark gets a bare span, so that the end that's written around it doesn't make it timed.
+fn Builder.text(self, text: Str, timed: Timed) -> Content {
+  node = timed.node
+  would_become_timed =
+    not node.holds_singing and timed.active?.end is not none and @untimed_marks.has(node.position)
+  if would_become_timed { element("span", [], [:text(text)], node.position) } else { :text(text) }
 }
 
 fn Builder.punctuation(edit self, text: Str, node: Node, anchor: Seconds) -> List<Content> {

@@ -108,6 +108,15 @@ test "a loose mark is written with its syllable's times, singers and layer" {
     == "<p ttm:agent='a'>{tag}(</span>{tag}oh</span>{tag})</span></p>"
 }
 
+test "an untimed mark in a sung word is written so that it stays untimed" {
+  word = "<span begin='0' end='1'>a</span>"
+  expect line("<p end='9s'>{word}<span>,</span> <span>♪</span></p>")
+    == "<p>{word}<span begin='0' end='9'><span>,</span></span> <span begin='0' end='9'>♪</span></p>"
+
+  unchanged = "<p>{word}<span begin='1'{each("", " end='2'")}>~</span></p>"
+  expect line(unchanged) == unchanged
+}
+
 test "loose punctuation needs no span in a line of plain text" {
   source = "<p begin='1' end='2'>a<br/>…</p>"
   expect line(source) == source
@@ -119,6 +128,7 @@ test "a line's marks stay loose if a span would change a word or be reported" {
   content = each(
     "{timed}<span ttm:agent='b'>, {timed}</span>",
     "<span begin='0' end='1'>♪</span><span>, {timed}</span>",
+    "<span begin='0' end='1'>b</span><span>, {timed}</span>",
     "<span ttm:agent='b'>{timed}</span>{timed} !",
     "{timed} <span begin='2' end='2'>b</span> !",
   )

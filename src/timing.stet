@@ -230,7 +230,7 @@ fn clip(
 
   timing = node.timing
   opens = (timing.begin is not none or is_in_sequence) and active?.begin == begin
-  closes = (timing.end is not none or timing.duration is not none) and active?.end == end
+  closes = timing.has_end() and active?.end == end
   Parent {
     opener: if opens { site } else { parent.opener },
     closer: if closes { site } else { parent.closer },
