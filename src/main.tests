@@ -235,3 +235,20 @@ test "a mark lengthens its word only if its own span gives it a duration" with s
     ])
   })
 }
+
+test "a comma that isn't loose adds no singer either" with scenarios {
+  first = "<p end='9s' ttm:agent='v1'><span end='1s'>Hello</span>"
+    + " <span begin='1s' end='2s' ttm:agent='v2'>there</span><span>,</span></p>"
+  second =
+    "<p begin='10s' end='14s' ttm:agent='v1'><span end='1s' ttm:agent='v2'>there</span>, you</p>"
+  with_tool(() => {
+    expect run_on("words", [first, second]) == word_rows([
+      "1 0.000 1.000 v1 lead whole Hello",
+      "1 1.000 2.000 v2 lead whole there,",
+      "2 10.000 11.000 v2 lead whole there,",
+      "2 10.000 14.000 v1 lead whole you",
+    ])
+
+    expect not run_on("sheet", [first, second]).stderr.contains("who sings which syllable")
+  })
+}
