@@ -39,6 +39,15 @@ pub type Word {
     if syllable.is_sung or syllable.is_timed_mark { is_within(syllable.active, @active) }
   }
 
+  // Nobody is credited with a sung word for an untimed mark.
+  claim if any syllable in @syllables { syllable.is_sung } {
+    every singer in @voice.singers {
+      any each in @syllables {
+        (each.is_sung or each.is_timed_mark) and each.voice.singers.has(singer)
+      }
+    }
+  }
+
   // No background syllable is in a lead word, and no lead one in a background word.
   claim every syllable in @syllables { syllable.voice.layer == @voice.layer }
 

@@ -183,8 +183,8 @@ fn Word.without_loose(self) -> List<Syllable> {
   @syllables.filter(syllable => not syllable.is_loose or @is_loose())
 }
 
-// A word has the times of its letters and its timed marks. If it has no letter, it has those of its
-// marks that aren't loose, or else of its loose ones.
+// A word has the times and singers of its letters and its timed marks. If it has no letter, it has
+// those of its marks that aren't loose, or else of its loose ones.
 pub fn Word.timekeepers(self) -> List<Syllable> {
   if not @text().contains("x") { return @without_loose() }
   @syllables.filter(syllable => syllable.is_sung() or syllable.owner.is_timed_mark)
@@ -201,7 +201,7 @@ fn Word.begin(self) -> Int { @heard().map(owner => owner.since).min() else forev
 fn Word.end(self) -> Int { @heard().map(owner => owner.until).max() else forever_ticks }
 
 pub fn Word.singers(self) -> List<Text> {
-  named = @without_loose().flat_map(syllable => syllable.owner.singers())
+  named = @timekeepers().flat_map(syllable => syllable.owner.singers())
   samples.singers.filter(singer => named.has(singer))
 }
 
