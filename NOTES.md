@@ -3,7 +3,6 @@
 ## Open questions
 - **Is a timed `♪` a "sung syllable" that loose punctuation can belong to?** Here a sung syllable has a letter or a digit, so a spaced mark skips the `♪`. But a mark that touches the `♪` and nothing sung goes with it, so that `(♪)` stays one word.
 - **Is it a mistake to sing one line during a pause in another?** Here it is: singers count as singing a line from their first syllable in it to their last, even while someone else has the words between. The alternative is to report only syllables that are sung at once, which would miss two lines whose words interleave.
-- **Should a comma that isn't loose add a singer to its word?** Here it does: if b sings "there" in a's line, and `<span>,</span>` or the text `, you` follows, the sheet has `a & b: there,`. The alternative is to credit only the letters.
 - **Should an untimed translation or reading keep its line open?** Here it does, as in TTML, so in a sequence the next line never starts, and is reported. The alternative is that it takes no time, like loose punctuation.
 - **Should the indentation inside a ruby container end a word?** Here it does, since the syllables don't touch in the source. The alternative is to ignore it as layout.
 - **Should a file with no times be checked for overlaps?** Here all of its lines last forever, so each singer's lines overlap, even with `itunes:timing="None"`. The alternative is one report that it isn't timed.
@@ -17,6 +16,7 @@
 5. Overlapping lines from different singers are never reported as a timing mistake.
 6. Nothing is lost silently: every word that's cut off is reported, even if only a timed mark in it is cut, and an export lists what it leaves out.
 7. Loose punctuation never changes when a sung syllable is active or who sings it, and never causes a timing mistake.
+8. A mark that isn't timed adds no time or singer to a word that has a letter or digit.
 
 ## Other rules
 ### Reading

@@ -28,7 +28,7 @@ Both exports list the mistakes, and what the export loses, on standard error, by
 - The exit code is 1 if `check` finds a mistake, 2 for bad input or options, and 3 if the output or an export's list can't be written.
 
 ## Held notes and other marks
-A mark that touches a word is part of it. It's *timed* if the span directly around it holds no sung letter or digit, and that span's own `end` or `dur` gives it some duration before any cut. A timed mark, such as the `〜` that holds `あ〜`, counts like any other syllable. Any other mark adds no time to a word that has a letter or digit, and isn't checked there.
+A mark that touches a word is part of it. It's *timed* if the span directly around it holds no sung letter or digit, and that span's own `end` or `dur` gives it some duration before any cut. A timed mark, such as the `〜` that holds `あ〜`, counts like any other syllable. Any other mark adds no time or singer to a word that has a letter or digit, and isn't checked there.
 
 ## Loose punctuation
 Files that time only their words leave commas, dashes and brackets outside the spans. A text between two tags is *loose punctuation* if it has no letter or digit, and the line or span directly around it holds a sung one elsewhere. Translations and readings aren't sung.
@@ -46,6 +46,7 @@ The proofs begin once the file is parsed, and end before anything is printed. Co
 - No span, line or verse is active outside its parent's interval, and no word outside its line's. Cutting an interval keeps just the moments that it shares with its parent's. Working out each element's own begin and end is only tested.
 - Adding, scaling and comparing times is exact. (That reducing a fraction leaves no remainder is checked on every call.) Rounding is off by at most half a step, and never swaps two times.
 - Joining syllables loses and reorders none, and ends a word only at a space or between a lead and a background vocal. Finding the spaces in the source is only tested.
+- A word that has a letter or digit has just the times and singers of its syllables that have one, and of its timed marks. Its state is only tested.
 - The words that are gathered for one row of the sheet all have the same singers, and their syllables are all lead or all background. The row's time covers each of them. Inheriting the labels, that the row is no longer than its words, that they're in order and not repeated, and printing it are only tested.
 - Every active word is gathered for a row, and every other word's place is on the sheet's list of losses. The other kinds of loss are only tested.
 - Two lines are only picked as an overlap if the same named leads are singing both at once, and the time given is exactly the time that they share. Singers count as singing a line from their first syllable in it to their last, pauses and all. Whenever two lines do overlap like that, one of them is picked. (That the lines are in order of time is checked on every call.)

@@ -50,10 +50,15 @@ fn spare_time(placed: Placed) -> Loss {
   ("the time that a {name} lasts before or after its words", placed.piece.line)
 }
 
+fn is_shared(word: model.Word) -> Bool {
+  voiced = if word.text().contains("x") { word.timekeepers() } else { word.syllables }
+  voiced.any(syllable => syllable.owner.singers() != word.singers())
+}
+
 fn words_lost_from_sheet(sample: Sample) -> List<Loss> {
   model.words(sample).filter_map(word => if not word.is_active() {
     ("the word \"{word.text()}\", which is never active", word.syllables[0].line)
-  } else if word.syllables.any(syllable => syllable.owner.singers() != word.singers()) {
+  } else if is_shared(word) {
     ("who sings which syllable of \"{word.text()}\"", word.syllables[0].line)
   } else {
     none

@@ -23,6 +23,8 @@ pub type Syllable {
   claim not ((@is_sung or @is_timed_mark) and @is_loose)
   claim (@fault is none) == timing.is_whole(@wanted, @active)
 
+pub fn Syllable.is_untimed_mark(self) -> Bool { not (@is_sung or @is_timed_mark) }
+
 pub type Syllables = List<Syllable> where it.size > 0
 
 pub type Word {
@@ -30,7 +32,8 @@ pub type Word {
   pub readonly voice: Voice,
   pub readonly active: Interval?,
 }
-  // Loose punctuation adds no singer to a word, and no time.
+  // Loose punctuation adds no singer to a word, and no time. Nor does an untimed mark to a sung
+  // one.
   claim has_singers_of(@voice, @syllables)
   claim has_time_of(@active, @syllables)
 
@@ -52,13 +55,9 @@ pub type Word {
   claim every syllable in @syllables { syllable.voice.layer == @voice.layer }
 
 // A loose mark only counts in a word that has nothing else.
-spec fn counts_in(word: [Syllable], syllable: Syllable) -> Bool {
-  not syllable.is_loose or every other in word { other.is_loose }
-}
-
 spec fn is_sounded_in(word: [Syllable], syllable: Syllable) -> Bool {
-  counts_in(word, syllable)
-    and (syllable.is_sung or syllable.is_timed_mark or every other in word { not other.is_sung })
+  if any other in word { other.is_sung } { return syllable.is_sung or syllable.is_timed_mark }
+  not syllable.is_loose or every other in word { other.is_loose }
 }
 
 // Nobody sings loose punctuation, or an untimed mark in a word that has a letter.
@@ -71,7 +70,7 @@ pub spec fn performed_in(word: Word) -> [Syllable] {
 spec fn has_singers_of(voice: Voice, word: [Syllable]) -> Bool {
   every singer: Text {
     voice.singers.has(singer) == any syllable in word {
-      counts_in(word, syllable) and syllable.voice.singers.has(singer)
+      is_sounded_in(word, syllable) and syllable.voice.singers.has(singer)
     }
   }
 }
@@ -376,32 +375,30 @@ fn word_of(syllables: Syllables) -> Word {
     active = hull(active, syllable.active)
   }
 
-  Word { voice: voice_of(syllables), syllables, active }
+  voice = Voice { singers: singers_of(timekeepers), layer: syllables[0].voice.layer }
+  Word { voice, syllables, active }
 }
 
-// A word that's shared between singers belongs to them all. Its loose punctuation adds none, though
-// a mark at the edge of a span may belong to another word.
-fn voice_of(syllables: Syllables) -> Voice {
-  claim has_singers_of(result, syllables)
-
-  is_loose = syllables.all(syllable => syllable.is_loose)
-  var singers = List<Text>()
-  for syllable in syllables {
-    if is_loose or not syllable.is_loose { singers.extend(syllable.voice.singers) }
+// A word that's shared between singers belongs to them all.
+fn singers_of(syllables: [Syllable]) -> List<Text> {
+  claim every singer: Text {
+    result.has(singer) == any syllable in syllables { syllable.voice.singers.has(singer) }
   }
 
+  var singers = List<Text>()
+  for syllable in syllables { singers.extend(syllable.voice.singers) }
   singers.sort()
   singers.dedup()
-  Voice { singers, layer: syllables[0].voice.layer }
+  singers
 }
 
-// Returns the syllables that give a word its time. A comma in an untimed span lasts for the whole
-// line, and mustn't stretch the word that it touches.
+// Returns the syllables that give a word its time and its singers. A comma in an untimed span has
+// those of the whole line, and mustn't add them to the word that it touches.
 fn sounded(syllables: [Syllable]) -> List<Syllable> {
   claim result == syllables.filter(syllable => is_sounded_in(syllables, syllable))
 
   if syllables.any(syllable => syllable.is_sung) {
-    return syllables.filter(syllable => syllable.is_sung or syllable.is_timed_mark)
+    return syllables.filter(syllable => not syllable.is_untimed_mark())
   }
 
   own = syllables.filter(syllable => not syllable.is_loose)

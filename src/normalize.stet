@@ -164,7 +164,7 @@ fn loose_marks(word: Word) -> List<Syllable> {
 fn untimed_mark_places(word: Word) -> List<Position> {
   if not word.is_sung() { return [] }
   word.syllables
-    .filter(syllable => not (syllable.is_sung or syllable.is_timed_mark or syllable.is_loose))
+    .filter(syllable => syllable.is_untimed_mark() and not syllable.is_loose)
     .map(mark => mark.position)
 }
 

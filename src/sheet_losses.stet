@@ -55,12 +55,18 @@ fn check_part(part: Part, edit lost: Losses) {
       lost.add("the times of words and syllables", part.position)
     }
 
-    if word.syllables.any(syllable => syllable.voice != part.voice) {
+    if is_shared(word) {
       lost.add("who sings which syllable of \"{word.text()}\"", word.position())
     }
   }
 
   lost.add_rounding(part.active, hundredths, part.position)
+}
+
+// Nobody sings an untimed mark in a word that has a letter.
+fn is_shared(word: Word) -> Bool {
+  is_sung = word.is_sung()
+  word.syllables.any(each => each.voice != word.voice and not (is_sung and each.is_untimed_mark()))
 }
 
 // On a sheet, a row lasts until the next later one begins.

@@ -97,13 +97,28 @@ fn stateless_words(song: Song) -> Text {
   word_table.write(song.lines, is_exact: false).replace("cut", "whole")
 }
 
+// A timed mark that's never active is written with no duration, so it stops adding its singers.
+fn words_to_read_back(song: Song) -> Text {
+  var rows: List<Text> = stateless_words(song).lines().map(row => "{row}\n")
+  for at, word in song.lines.flat_map(line => line.words) {
+    if not word.is_sung() { continue }
+    left = word.performed().filter(syllable => syllable.is_sung or syllable.active is not none)
+    names = samples.singers.filter(name => left.any(syllable => syllable.voice.singers.has(name)))
+    var cells: List<Text> = rows[at + 1].split('\t').map(cell => "{cell}")
+    cells[3] = if names.is_empty() { "-" } else { names.join(" ") }
+    rows[at + 1] = cells.join("\t")
+  }
+
+  rows.join("")
+}
+
 test "normalized TTML has the same words, and no more mistakes" (draw: Draw) {
   // A shorter tick can round a word away. losses.tests checks that it's listed then.
   var sample = draw.sample()
   if sample.tick is :quarter_millisecond { sample.tick = :quarter_hundredth }
   parsed = document.parse(sample.source())
   normalized = document.parse(normalize.write(Song(parsed, sample.chosen)).text)
-  expect stateless_words(Song(normalized)) == stateless_words(Song(parsed, sample.chosen))
+  expect stateless_words(Song(normalized)) == words_to_read_back(Song(parsed, sample.chosen))
   expect mistakes.find(Song(normalized)).size <= mistakes.find(Song(parsed, sample.chosen)).size
 }
 
