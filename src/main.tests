@@ -252,3 +252,15 @@ test "a comma that isn't loose adds no singer either" with scenarios {
     expect not run_on("sheet", [first, second]).stderr.contains("who sings which syllable")
   })
 }
+
+test "an untimed translation doesn't hold up the next line" with scenarios {
+  with_tool(() => {
+    expect run_on("sheet", [
+      "<div timeContainer='seq'>",
+      "<p><span dur='1s'>Hola</span><span ttm:role='x-translation'>Hello</span></p>",
+      "<p><span dur='2s'>amigo</span><span ttm:role='x-translation' dur='3s'>friend</span></p>",
+      "<p dur='1s'>ven</p>",
+      "</div>",
+    ]).stdout == "[00:00.00]Hola\n[00:01.00]amigo\n[00:03.00]\n[00:04.00]ven\n[00:05.00]\n"
+  })
+}
