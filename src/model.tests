@@ -45,10 +45,15 @@ fn schedule(parent: Piece, start: Int, is_absolute: Bool) -> List<(Int, Int)> {
     ].filter_map(time => time)
     end = max(begin, stated.min() else natural_end(parent, child, begin, is_absolute))
     times.push((begin, end))
-    if parent.group.is_sequence { slot = end }
+    if parent.group.is_sequence and not is_endless_gloss(parent, child, end) { slot = end }
   }
 
   times
+}
+
+// Nothing waits for a translation or a reading that's beside singing, and would never end.
+fn is_endless_gloss(parent: Piece, child: Piece, end: Int) -> Bool {
+  child.gloss is not none and end >= forever_ticks and parent.holds_singing()
 }
 
 fn natural_end(parent: Piece, child: Piece, begin: Int, is_absolute: Bool) -> Int {
@@ -60,7 +65,12 @@ fn natural_end(parent: Piece, child: Piece, begin: Int, is_absolute: Bool) -> In
     return if parent.group.is_sequence { begin } else { forever_ticks }
   }
 
-  schedule(child, begin, is_absolute).map(((_, end)) => end).max() else begin
+  var latest = begin
+  for at, (_, end) in schedule(child, begin, is_absolute) {
+    if not is_endless_gloss(child, child.children[at], end) { latest = max(latest, end) }
+  }
+
+  latest
 }
 
 fn Placed.children(self) -> List<Placed> {

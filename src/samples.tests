@@ -142,7 +142,7 @@ fn Piece.lay_out(edit self, edit last_line: Int) {
   }
 }
 
-fn Piece.holds_singing(self) -> Bool {
+pub fn Piece.holds_singing(self) -> Bool {
   not @is_unsung and (@text.contains("x") or @children.any(child => child.holds_singing()))
 }
 

@@ -5,7 +5,7 @@ import ./helpers { brief }
 import ./mistakes
 import ./model
 import ./normalize
-import ./samples { Sample }
+import ./samples { Gloss, Sample }
 import ./seconds { Seconds }
 import ./sheet
 import ./sheet_losses
@@ -123,9 +123,9 @@ test "normalized TTML has the same words, and no more mistakes" (draw: Draw) {
 }
 
 // Describes each syllable that isn't loose, and each mistake, but not the word that it quotes.
-fn singing(sample: Sample, hides_loose_marks: Bool) -> List<Text> {
-  parsed = document.parse(sample.source(hides_loose_marks))
-  song = Song(parsed, sample.chosen)
+fn singing(source: Str, chosen: Times?) -> List<Text> {
+  parsed = document.parse(source)
+  song = Song(parsed, chosen)
   var facts = List<Text>()
   for word in song.lines.flat_map(line => line.words) {
     for at, own in word.syllables.filter(syllable => not syllable.is_loose) {
@@ -144,7 +144,27 @@ fn singing(sample: Sample, hides_loose_marks: Bool) -> List<Text> {
 // This doesn't depend on which syllable a mark belongs to.
 test "loose punctuation changes nothing that's sung, and no mistake" (draw: Draw) {
   sample = draw.sample()
-  expect singing(sample, hides_loose_marks: false) == singing(sample, hides_loose_marks: true)
+  expect singing(sample.source(), sample.chosen)
+    == singing(sample.source(hides_loose_marks: true), sample.chosen)
+}
+
+test "endless unsung text after each letter changes nothing that's sung" (
+  draw: Draw,
+  gloss: Gloss,
+) {
+  sample = draw.sample()
+  unsung = "<span {gloss.attribute}='{gloss.value}' begin='2t'><span>t</span></span>"
+
+  // This is as long, so that no element moves.
+  empty = "{"<span".pad_end(unsung.size - 2)}/>"
+
+  // Then every letter is sung.
+  var source = sample.source()
+  for other in Gloss.all { source = source.replace("{other.value}'", "'") }
+  expect singing(source.replace("x<", "x{unsung}<"), sample.chosen)
+    == singing(source.replace("x<", "x{empty}<"), sample.chosen)
+  expect singing(source.replace("x</span>", "x</span>{unsung}"), sample.chosen)
+    == singing(source.replace("x</span>", "x</span>{empty}"), sample.chosen)
 }
 
 test "wherever elements can nest, memory doesn't multiply with their depth" {
