@@ -3,7 +3,6 @@
 ## Open questions
 - **Is a timed `♪` a "sung syllable" that loose punctuation can belong to?** Here a sung syllable has a letter or a digit, so a spaced mark skips the `♪`. But a mark that touches the `♪` and nothing sung goes with it, so that `(♪)` stays one word.
 - **Is it a mistake to sing one line during a pause in another?** Here it is: singers count as singing a line from their first syllable in it to their last, even while someone else has the words between. The alternative is to report only syllables that are sung at once, which would miss two lines whose words interleave.
-- **Should an untimed translation or reading keep its line open?** Here it does, as in TTML, so in a sequence the next line never starts, and is reported. The alternative is that it takes no time, like loose punctuation.
 - **Should the indentation inside a ruby container end a word?** Here it does, since the syllables don't touch in the source. The alternative is to ignore it as layout.
 - **Should a file with no times be checked for overlaps?** Here all of its lines last forever, so each singer's lines overlap, even with `itunes:timing="None"`. The alternative is one report that it isn't timed.
 - **May the singers in one label be limited?** Here they aren't, and each word has a copy of them, so a 19 KB file whose line names 2,000 singers can take 1.9 GB.
@@ -30,6 +29,7 @@
 ### Timing
 - With both `end` and `dur`, the earlier wins. An end before the begin means no duration, and its words are reported as never active.
 - Apart from loose punctuation, text with no end lasts as long as its container, and that doesn't count as being cut off. Directly in a sequence it has no duration.
+- A span of translation or reading that would never end takes no time, if the line or span directly around it holds a sung letter or digit. It doesn't keep that element open or delay its next sibling, but it lasts as any text with no end does.
 - A cut is blamed on the nearest container whose own begin or end makes it, and on the begin if both ends are cut.
 - Any Unicode space, or a `<br/>`, ends a word, unless it's in the middle of a translation or a reading. A word lasts from its earliest active syllable to its latest.
 - Spaces and `<br/>` take no time, so a line with no end of its own ends with its last word.

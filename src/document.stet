@@ -28,6 +28,7 @@ pub data Node {
   timing: Timing = Timing {},
   keeps_spaces: Bool = false,
   holds_singing: Bool = false,       // It has a sung letter or digit, at any depth.
+  is_aside: Bool = false,            // It's an unsung span, and its parent holds singing.
   attributes: List<Attribute> = [],  // These leave out the ones that `timing` came from.
   children: List<Node> = [],
 }
@@ -124,6 +125,7 @@ fn read_container(element: Element, level: Level, outer: Inherited, context: Con
   holds_singing = children.any(child => child.holds_singing)
   if holds_singing {
     for edit child in children {
+      child.is_aside = child.kind is :container(:span) and child.voice.layer is :annotation
       if child.kind is :text(text) and not has_letter_or_digit(text) {
         child.kind = :loose_punctuation(text)
       }

@@ -169,16 +169,23 @@ fn timed_characters(text: Str, times: Str) -> List<(Char, Text)> {
   text.chars.filter(char => char != ' ').map(char => (char, "{times}"))
 }
 
+// Unsung text that's written with no end can't keep its line open, so it has its written times.
+fn written_characters(timed: Timed, holder: document.Timing) -> List<(Char, Text)> {
+  node = timed.node
+  match node.kind {
+    :text(text) if node.voice.layer is :annotation and not holder.has_end() =>
+      timed_characters(text, "{holder.begin else panic("every text is given a begin")}..")
+    :text(text) | :loose_punctuation(text) => timed_characters(text, brief(timed.active))
+    else => timed.children.flat_map(child => written_characters(child, node.timing))
+  }
+}
+
 test "normalized TTML keeps every text, sung or not, with its times rounded once" (draw: Draw) {
   sample = draw.sample()
   parsed = document.parse(sample.source())
   read_back = document.parse(normalize.write(Song(parsed, sample.chosen)).text)
   body = Song(read_back).body
-  var written = nodes(body).flat_map(timed => match timed.node.kind {
-    :text(text) | :loose_punctuation(text) => timed_characters(text, brief(timed.active))
-    else => []
-  })
-
+  var written = written_characters(body, body.node.timing)
   for placed in model.pieces(sample) {
     for (char, times) in timed_characters(
       placed.piece.text,

@@ -100,13 +100,18 @@ fn is_just_spacing(node: Node) -> Bool {
 }
 
 // TTML can't say that a container never ends, so it reads back as ending with its last text.
-fn gains_an_end(timed: Timed) -> Bool { is_endless(timed) and not has_endless_text(timed) }
+// If it holds singing, an endless translation won't keep it open.
+fn gains_an_end(timed: Timed) -> Bool {
+  is_endless(timed) and not has_endless_text(timed, skips_unsung: timed.node.holds_singing)
+}
 
 fn is_endless(timed: Timed) -> Bool { timed.active is some(active) and active.end is none }
 
-fn has_endless_text(timed: Timed) -> Bool {
+fn has_endless_text(timed: Timed, skips_unsung: Bool) -> Bool {
+  if skips_unsung and timed.node.voice.layer is :annotation { return false }
   is_endless(timed)
-    and (timed.node.kind is :text(_) or timed.children.any(child => has_endless_text(child)))
+    and (timed.node.kind is :text(_)
+      or timed.children.any(child => has_endless_text(child, skips_unsung)))
 }
 
 // Whether this container has text, and its own times do for everything in it.

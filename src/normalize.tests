@@ -147,6 +147,11 @@ test "what's lost is listed" {
   ]
 }
 
+test "an endless translation is kept, and lasts as long as its line" {
+  expect line("<p begin='1s'><span dur='1s'>a</span><span ttm:role='x-roman'>b</span></p>")
+    == "<p><span begin='1' end='2'>a</span><span begin='1' end='2' ttm:role='x-roman'>b</span></p>"
+}
+
 test "a translation's own times are listed if they're lost" {
   expect lost("<p><span ttm:role='x-translation' end='1s'><span>a</span></span></p>").is_empty()
   expect lost("<p><span ttm:role='x-translation' end='9s'><span end='1s'>a</span></span></p>")
@@ -154,7 +159,9 @@ test "a translation's own times are listed if they're lost" {
 }
 
 test "an endless line in Apple's dialect is listed if it would read back with an end" {
-  source = "<p begin='1'><span timeContainer='seq'>a</span><span end='2'>b</span></p>"
+  unsung =
+    each("", "<span ttm:role='x-roman'>c</span>", "<span><span tts:ruby='text'>c</span></span>")
+  source = "<p begin='1'><span timeContainer='seq'>a</span><span end='2'>b</span>{unsung}</p>"
   expect normalized(helpers.song(source, "itunes:timing='Word'")).lost.report()
     == ["lost: the time that a line lasts before or after its words (at 3:1)"]
 }

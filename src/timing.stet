@@ -137,12 +137,16 @@ fn Slot.end_of(self, node: Node) -> Seconds? {
 
     if child.kind is :loose_punctuation(_) { continue }
     end = slot.end_of(child)
+    if is_endless_aside(child, end) { continue }
     latest = later_end(latest, end)
     slot.advance(end)
   }
 
   latest
 }
+
+// Neither its parent nor its next sibling waits for a translation that would never end.
+fn is_endless_aside(node: Node, end: Seconds?) -> Bool { node.is_aside and end is none }
 
 // TTML times a span that holds nothing but text as it does bare text.
 fn is_plain_text(node: Node) -> Bool {
@@ -165,7 +169,9 @@ fn resolve_node(node: Node, edit slot: Slot, parent: Parent) -> Timed {
 
   var child_slot = slot.inside(node)
   end = slot.end_of(node)
-  if node.kind is not :loose_punctuation(_) { slot.advance(end) }
+  if node.kind is not :loose_punctuation(_) and not is_endless_aside(node, end) {
+    slot.advance(end)
+  }
 
   own = clip(node, child_slot.start, end, slot.is_in_sequence, parent)
   is_wrapper =

@@ -91,6 +91,18 @@ test "nothing starts after a line that never ends" {
     == "a 0..; b never, line never_starts"
 }
 
+test "endless unsung text only takes no time if it's directly beside singing" {
+  (content, next) = each(
+    ("<span dur='1s'>a</span>#", "1..2"),
+    ("<span timeContainer='seq'>#<span dur='1s'>a</span></span>", "1..2"),
+    ("<span dur='1s'>a</span><span>#</span>", "never, line never_starts"),
+    ("<span dur='1s'>♪</span>#", "never, line never_starts"),
+  )
+  line = content.replace("#", "<span ttm:role='x-roman' begin='3s'><span dur='4s'>b</span>c</span>")
+  expect resolved(ttml("<body timeContainer='seq'><p>{line}</p><p dur='1s'>d</p></body>"))
+    .ends_with("; d {next}")
+}
+
 test "absolute times count from the song's start, and are cut off at both ends" {
   source = song(`
     <p begin="10" end="14"><span begin="9" end="11">a</span>

@@ -14,7 +14,9 @@ spec fn first_slot_in(slot: Slot, node: Node) -> Slot {
 }
 
 spec fn slot_after(slot: Slot, node: Node) -> Slot {
-  if slot.is_in_sequence { Slot { ..slot, start: planned_end(slot, node) } } else { slot }
+  end = planned_end(slot, node)
+  if node.is_aside and end is none { return slot }
+  if slot.is_in_sequence { Slot { ..slot, start: end } } else { slot }
 }
 
 spec fn planned_end(slot: Slot, node: Node) -> Seconds? {
@@ -44,6 +46,7 @@ spec fn planned_slot(first: Slot, nodes: [Node]) -> (Slot, Seconds?) {
   last = nodes.last() else return (first, first.start)
   (slot, latest) = planned_slot(first, nodes[..nodes.size - 1])
   end = planned_end(slot, last)
+  if last.is_aside and end is none { return (slot, latest) }
   (if slot.is_in_sequence { Slot { ..slot, start: end } } else { slot }, later_end(latest, end))
 }
 
