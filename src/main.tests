@@ -264,3 +264,14 @@ test "an untimed translation doesn't hold up the next line" with scenarios {
     ]).stdout == "[00:00.00]Hola\n[00:01.00]amigo\n[00:03.00]\n[00:04.00]ven\n[00:05.00]\n"
   })
 }
+
+test "indented ruby doesn't split a word" with scenarios {
+  with_tool(() => {
+    expect run_on("sheet", [
+      "<p><span tts:ruby='container' end='2s'>",
+      "  <span tts:ruby='base'>歌</span>",
+      "  <span tts:ruby='text'>うた</span>",
+      "</span><span begin='2s' end='3s'>う</span> <span begin='3s' end='4s'>よ</span></p>",
+    ]).stdout == "[00:00.00]歌う よ\n[00:04.00]\n"
+  })
+}
