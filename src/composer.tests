@@ -2,7 +2,7 @@
 // that most of their words are never active.
 import random
 import ./samples {
-  Gloss, Group, Item, Label, Paragraph, Phrase, Sample, Section, Tick, Verse, max_ticks,
+  Gloss, Group, Item, Label, Paragraph, Phrase, RubyBox, Sample, Section, Tick, Verse, max_ticks,
 }
 import ./timing { Times }
 
@@ -95,11 +95,19 @@ fn Composer.items(edit self, start: Int, most: Int) -> List<Item> {
   List.filled_by(@rng.between(1, most), _ => @item(start, most))
 }
 
+// Half of the time, this puts a space on each side of each item.
+fn Composer.indented(edit self, items: [Item]) -> List<Item> {
+  if @rng.chance(0.5) { return items }
+  items.flat_map(item => [Item.bare(:space), item]) + [Item.bare(:space)]
+}
+
 fn Composer.item(edit self, start: Int, most: Int) -> Item {
   if most > 1 and @rng.chance(0.2) {
     group = @group(start, delay: 1, length: 6)
     items = @items(group.begin else start, most - 2)
-    return if @is_odd() { :glossed(@one_of(Gloss.all), group, items) } else { :span(group, items) }
+    if @is_odd() { return :ruby(@one_of(RubyBox.all), group, @indented(items)) }
+    if @is_odd() { return :glossed(@one_of(Gloss.all), group, @indented(items)) }
+    return :span(group, items)
   }
 
   if @rng.chance(0.4) {

@@ -31,12 +31,14 @@ test "a reading that's marked by a style isn't sung" {
   expect voices(parse(text).body) == ["東京:  lead", "とうきょう:  annotation"]
 }
 
-table Ruby | value: Str      | is_sung: Bool {
-  base     | "base"          | true
-  plain    | "none"          | true
-  reading  | "text"          | false
-  readings | "textContainer" | false
-  bracket  | "delimiter"     | false
+table Ruby | value: Str      | is_sung: Bool | is_container: Bool {
+  whole    | "container"     | true          | true
+  base     | "base"          | true          | false
+  bases    | "baseContainer" | true          | true
+  plain    | "none"          | true          | false
+  reading  | "text"          | false         | false
+  readings | "textContainer" | false         | true
+  bracket  | "delimiter"     | false         | false
 }
 
 // Each reference counts on from the next style, so there's no loop, but there may be no such style.
@@ -57,13 +59,31 @@ fn applied(elements: [Styled], at: Int) -> List<Ruby> {
     + [element.ruby].filter_map(kind => kind)
 }
 
-test "the last ruby that's applied says whether a span is sung" (span: Styled, styles: Styling) {
+fn styled_song(span: Styled, styles: Styling, content: Str) -> Text {
   var declared = List.filled_by(styles.size, at => "<style {styles[at].attributes(at + 1)}/>")
   if each(false, true) { declared.reverse() }
   head = "<head><styling>{declared.join("")}</styling></head>"
-  text = ttml("{head}<body><p><span {span.attributes(0)}>a</span></p></body>")
+  ttml("{head}<body><div><p><span {span.attributes(0)}>{content}</span></p></div></body>")
+}
+
+test "the last ruby that's applied says whether a span is sung" (span: Styled, styles: Styling) {
+  text = styled_song(span, styles, "a")
   is_sung = applied([span] + styles, 0).last()?.is_sung else true
   expect voices(parse(text).body) == ["a:  {if is_sung { "lead" } else { "annotation" }}"]
+}
+
+fn has_space(node: Node) -> Bool {
+  node.kind is :space(_) or node.children.any(child => has_space(child))
+}
+
+test "only ordinary spaces directly in a ruby container are layout" (
+  span: Styled,
+  styles: Styling,
+) {
+  (gap, is_ordinary) =
+    each((" \t\n&#13;", true), (" &#160;", false), ("\u{3000}", false), ("<span> </span>", false))
+  is_container = applied([span] + styles, 0).last()?.is_container else false
+  expect has_space(first_line(styled_song(span, styles, gap))) != (is_container and is_ordinary)
 }
 
 test "a long chain of styles is followed, and a loop ends" {

@@ -105,6 +105,7 @@ fn markup_lost_from_sheet(placed: Placed) -> List<Loss> {
   if piece.kind is :br { lost.push("breaks within a line") }
   if piece.kind is :set { lost.push("the element <set>") }
   if piece.group.has_style { lost.push("the attribute style") }
+  if piece.ruby is not none { lost.push("the attribute tts:ruby") }
   if piece.gloss is some(gloss) { lost.push("the attribute {gloss.attribute}") }
   if piece.is_unsung and not piece.text.is_blank() { lost.push("translations and readings") }
   if not piece.is_unsung and outlasts_words(placed) { lost.push(spare_time(placed).0) }

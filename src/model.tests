@@ -12,6 +12,7 @@ pub data Placed {
   is_absolute: Bool,
   is_loose: Bool = false,
   is_timed_mark: Bool = false,
+  is_layout: Bool = false,
   begin: Int = 0,
   end: Int = forever_ticks,
   since: Int = 0,
@@ -81,6 +82,7 @@ fn Placed.children(self) -> List<Placed> {
       piece,
       is_absolute: @is_absolute,
       is_loose: @piece.has_loose(piece),
+      is_layout: @piece.has_layout(piece),
       is_timed_mark: @piece.times_its_marks() and begin < min(end, @end),
       begin,
       end: if end < forever_ticks { end } else { @end },
@@ -126,9 +128,11 @@ fn Syllable.is_sung(self) -> Bool { @text.contains("x") }
 
 // Lists the syllables, with none for each space.
 fn Placed.syllables(self) -> List<Syllable?> {
+  if @is_layout { return [] }
   if @piece.kind is :br { return [none] }
   if @piece.is_unsung {
     shown = @descendants()
+      .filter(inner => not inner.is_layout)
       .map(inner => if inner.piece.kind is :br { " " } else { inner.piece.text })
       .join("")
     return if shown.starts_with(" ") or shown.ends_with(" ") { [none] } else { [] }

@@ -20,6 +20,13 @@ pub table Gloss | attribute: Str | value: Str {
   translation   | "ttm:role"     | "x-translation"
   romanization  | "ttm:role"     | "x-roman"
   ruby          | "tts:ruby"     | "text"
+  readings      | "tts:ruby"     | "textContainer"
+}
+
+// The ruby containers whose content is sung.
+pub table RubyBox | value: Str {
+  whole           | "container"
+  bases           | "baseContainer"
 }
 
 // An element's attributes.
@@ -53,6 +60,7 @@ pub type Item =
   | leaf(Group, Phrase)
   | span(Group, List<Item>)
   | glossed(Gloss, Group, List<Item>)
+  | ruby(RubyBox, Group, List<Item>)
   | line_break
   | animation
 
@@ -83,6 +91,7 @@ pub data Piece {
   kind: Kind,
   group: Group = Group {},
   gloss: Gloss? = none,
+  ruby: RubyBox? = none,
   text: Text = "",
   children: List<Piece> = [],
   line: Int = 0,
@@ -113,6 +122,7 @@ fn Item.piece(self) -> Piece {
     :leaf(group, phrase) => element(:span, group, [Item.bare(phrase).piece()])
     :span(group, items) => element(:span, group, items.map(item => item.piece()))
     :glossed(gloss, group, items) => Piece { ..Item.span(group, items).piece(), gloss }
+    :ruby(ruby, group, items) => Piece { ..Item.span(group, items).piece(), ruby }
     :line_break => Piece { kind: :br }
     :animation => Piece { kind: :set }
   }
@@ -151,6 +161,11 @@ pub fn Piece.has_loose(self, child: Piece) -> Bool {
   not child.text.is_blank() and not child.text.contains("x") and @holds_singing()
 }
 
+// Whether this child of the piece is a ruby container's indentation.
+pub fn Piece.has_layout(self, child: Piece) -> Bool {
+  child.text == " " and (@ruby is not none or @gloss == :readings)
+}
+
 // Whether this is a span that has nothing sung in it, and gives its marks an end.
 pub fn Piece.times_its_marks(self) -> Bool {
   @kind is :span and not @holds_singing() and (@group.end is not none or @group.dur is not none)
@@ -165,6 +180,7 @@ fn Piece.attributes(self) -> Text {
   if @group.label is some(label) { values["ttm:agent"] = [label.ids] }
   if @group.is_background { values["ttm:role"] = ["x-bg"] }
   if @group.has_style { values["style"] = ["s"] }
+  if @ruby is some(ruby) { values["tts:ruby"] = [ruby.value] }
   if @gloss is some(gloss) { values.get_or_insert(gloss.attribute, []).push(gloss.value) }
   values.map((name, words) => " {name}='{words.join(" ")}'").join("")
 }
