@@ -3,7 +3,6 @@
 ## Open questions
 - **Is a timed `♪` a "sung syllable" that loose punctuation can belong to?** Here a sung syllable has a letter or a digit, so a spaced mark skips the `♪`. But a mark that touches the `♪` and nothing sung goes with it, so that `(♪)` stays one word.
 - **Is it a mistake to sing one line during a pause in another?** Here it is: singers count as singing a line from their first syllable in it to their last, even while someone else has the words between. The alternative is to report only syllables that are sung at once, which would miss two lines whose words interleave.
-- **Should the indentation inside a ruby container end a word?** Here it does, since the syllables don't touch in the source. The alternative is to ignore it as layout.
 - **Should a file with no times be checked for overlaps?** Here all of its lines last forever, so each singer's lines overlap, even with `itunes:timing="None"`. The alternative is one report that it isn't timed.
 - **May the singers in one label be limited?** Here they aren't, and each word has a copy of them, so a 19 KB file whose line names 2,000 singers can take 1.9 GB.
 
@@ -32,6 +31,7 @@
 - A span of translation or reading that would never end takes no time, if the line or span directly around it holds a sung letter or digit. It doesn't keep that element open or delay its next sibling, but it lasts as any text with no end does.
 - A cut is blamed on the nearest container whose own begin or end makes it, and on the begin if both ends are cut.
 - Any Unicode space, or a `<br/>`, ends a word, unless it's in the middle of a translation or a reading. A word lasts from its earliest active syllable to its latest.
+- A text of only ordinary spaces, tabs and newlines, directly inside a ruby `container`, `baseContainer` or `textContainer`, is layout and doesn't end a word, even under `xml:space="preserve"`.
 - Spaces and `<br/>` take no time, so a line with no end of its own ends with its last word.
 - A word whose singer changes stays whole, and is credited to all of its singers. A lead and a background syllable are never joined.
 - A loose mark that touches a word outside its own element is printed with that word, unless their layers differ, and changes neither its times nor its singers.
@@ -45,6 +45,7 @@
 - Normalized TTML rounds to milliseconds, and keeps the head, the other attributes and the metadata, but no animations.
 - In normalized TTML only the element directly around a text has times, since a container's begin would shift them. In Apple's files containers keep theirs too. Text that's never active is kept, with no duration.
 - An untimed mark in a word that has a letter is written in a bare span inside the one with its times, so that it stays untimed. A timed mark that's written with no duration stops counting.
+- In a ruby container, normalized TTML puts a space that ends a word in a bare span. It keeps the layout, unless the container has text of its own.
 - Normalized TTML puts each loose mark in a span with its syllable's times and labels, except in a line of plain text. Where that could change a word or add a mistake, as with a shared word, a mark that has another word's times, or a spaced mark that's never active, the line's marks stay loose, and their times are listed as lost.
 - A tie rounds to the later time. Messages are never rounded.
 - A container's time before or after its words is only listed as lost if it has a `begin`, `end` or `dur` of its own. The sheet doesn't list a label that applies to no word.

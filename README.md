@@ -54,10 +54,10 @@ The proofs begin once the file is parsed, and end before anything is printed. Co
 - Adding, changing or removing loose punctuation changes no other syllable's times, singers or layer, or whether it's cut off. A loose mark adds no time or singer to a word that has anything else in it, and a word of just loose marks counts toward no overlap. Which text is loose, which syllable a mark belongs to, and that a mark never joins or splits two words, are only tested.
 
 ## What's only tested
-Generated songs have relative or absolute times, several verses, duets, background vocals, translations, readings, line breaks, spaces inside texts, punctuation, styles and animations. On each of them:
+Generated songs have relative or absolute times, several verses, duets, background vocals, translations, readings, indented ruby, line breaks, spaces inside texts, punctuation, styles and animations. On each of them:
 - The table of words, the whole sheet, the sheet's list of losses, and each mistake's place and active time are compared with a plain model.
 - The container that's blamed for cutting a syllable short has to begin or end at the cut.
 - Normalized TTML is read back and compared with its source. Whatever times it drops or rounds have to be on its list of losses, and metadata has to describe the same text.
 - The song is read with and without its loose punctuation, and has to have the same words and mistakes. So it has with an endless translation or reading after each letter.
 
-Other tests add an attribute, an element, a text or a comment at each place in a small song, and each export has to keep it or list a loss. Finding ruby readings is tested on generated styles. Reading and writing XML and times, the title and the singers' names are tested by examples. A file of 3 MB and 30,000 lines takes about a second, and 350 to 600 MB of memory.
+Other tests add an attribute, an element, a text or a comment at each place in a small song, and each export has to keep it or list a loss. Finding ruby readings and containers is tested on generated styles. Reading and writing XML and times, the title and the singers' names are tested by examples. A file of 3 MB and 30,000 lines takes about a second, and 350 to 600 MB of memory.

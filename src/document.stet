@@ -27,6 +27,7 @@ pub data Node {
   voice: Voice,
   timing: Timing = Timing {},
   keeps_spaces: Bool = false,
+  is_ruby_container: Bool = false,
   holds_singing: Bool = false,       // It has a sung letter or digit, at any depth.
   is_aside: Bool = false,            // It's an unsung span, and its parent holds singing.
   attributes: List<Attribute> = [],  // These leave out the ones that `timing` came from.
@@ -38,6 +39,7 @@ pub type Kind =
   | text(Text)               // It has something to show, and takes time.
   | loose_punctuation(Text)  // It has no letter or digit, but its element holds a sung one.
   | space(Text)
+  | layout(Text)  // This is a ruby container's indentation, which doesn't end a word.
   | line_break
   | other(Element)  // This is metadata or an animation.
 
@@ -111,10 +113,12 @@ pub fn is_time_setting(name: xml.Name) -> Bool {
 fn read_container(element: Element, level: Level, outer: Inherited, context: Context) -> Node {
   tag = element.tag
   inherited = outer.through(tag, context.styles)
+  is_ruby_container = context.styles.is_container(tag)
   var children = List<Node>()
   for content in element.children {
     match content {
-      :text(text) if level.holds_text => children.push(read_text(text, tag.position, inherited))
+      :text(text) if level.holds_text =>
+        children.push(read_text(text, tag.position, inherited, is_ruby_container))
       :text(stray) => refuse_text(tag, stray)
       :element(child) => children.push(
         read_child(child, level, inherited, context) else fail misplaced(child.tag, tag)
@@ -138,6 +142,7 @@ fn read_container(element: Element, level: Level, outer: Inherited, context: Con
     voice: inherited.voice,
     timing: read_timing(tag, context.rates),
     keeps_spaces: inherited.keeps_spaces,
+    is_ruby_container,
     holds_singing,
     attributes: tag.attributes.filter(attribute => not is_timing(attribute.name)),
     children,
@@ -192,12 +197,21 @@ fn refuse_text(parent: Tag, text: Str) {
   }
 }
 
-fn read_text(written: Str, position: Position, inherited: Inherited) -> Node {
+fn read_text(written: Str, position: Position, inherited: Inherited, is_in_ruby: Bool) -> Node {
   text: Text = if inherited.keeps_spaces { written } else { collapse_spaces(written) }
-  kind: Kind = if unicode.trim(text).is_empty() { :space(text) } else { :text(text) }
+  kind: Kind = if is_in_ruby and is_indentation(text) {
+    :layout(text)
+  } else if unicode.trim(text).is_empty() {
+    :space(text)
+  } else {
+    :text(text)
+  }
+
   holds_singing = inherited.voice.layer is not :annotation and has_letter_or_digit(text)
   Node { kind, position, voice: inherited.voice, holds_singing }
 }
+
+pub fn is_indentation(text: Str) -> Bool { collapse_spaces(text) == " " }
 
 fn collapse_spaces(text: Str) -> Text {
   var collapsed = ""

@@ -219,7 +219,7 @@ fn collect(
       follows_space = false
     }
     :space(_) | :line_break => follows_space = true
-    :other(_) => {}
+    :layout(_) | :other(_) => {}
   }
 
   // The spaces between a translation's own words don't part the syllables around it.
@@ -246,7 +246,7 @@ fn all_text(node: Node) -> Text {
     :text(text) | :loose_punctuation(text) | :space(text) => text
     :line_break => "\n"
     :container(_) => node.children.map(child => all_text(child)).join("")
-    :other(_) => ""
+    :layout(_) | :other(_) => ""
   }
 }
 

@@ -60,8 +60,18 @@ fn Builder.container(
   is_leaf = is_timed_as_one(timed)
   if level is :line { @begin_line(is_leaf) }
   var children = List<Content>()
+  has_text = node.children.any(child => child.kind is :text(_) | :loose_punctuation(_))
   for child in timed.children {
-    children.append(@child(child, shown, is_leaf, own_anchor, depth + 1))
+    // If what's between them is dropped, layout would join a text, and read back as a space.
+    is_layout = child.node.kind is :layout(_)
+    if is_layout and has_text { continue }
+
+    written = @child(child, shown, is_leaf, own_anchor, depth + 1)
+    if node.is_ruby_container and not is_layout {
+      children.append(with_spaces_in_spans(written, node.position))
+    } else {
+      children.append(written)
+    }
   }
 
   var attributes = @kept_attributes(node, level)
@@ -95,7 +105,7 @@ fn is_just_spacing(node: Node) -> Bool {
     :container(:span) =>
       not node.timing.has_times() and node.children.all(child => is_just_spacing(child))
     :container(_) | :text(_) | :loose_punctuation(_) => false
-    :space(_) | :line_break | :other(_) => true
+    :space(_) | :layout(_) | :line_break | :other(_) => true
   }
 }
 
@@ -126,7 +136,7 @@ fn is_timed_as_one(timed: Timed) -> Bool {
       :loose_punctuation(_) => timed.node.kind is :container(:line)
       // Dropping it would join two texts, and a mark that's joined to a letter isn't loose.
       :other(other) => not (has_several_texts and is_animation(other))
-      :space(_) | :line_break => true
+      :space(_) | :layout(_) | :line_break => true
     })
 }
 
@@ -184,7 +194,7 @@ fn Builder.child(
   node = timed.node
   match node.kind {
     :container(level) => @container(timed, parent, level, anchor, depth)
-    :space(text) => [:text(text)]
+    :space(text) | :layout(text) => [:text(text)]
     :loose_punctuation(text) => @punctuation(text, node, anchor)
     :text(text) => {
       content = @text(text, timed)
@@ -296,6 +306,17 @@ fn indented(take children: List<Content>, depth: Int) -> List<Content> {
 
   if not laid_out.is_empty() { laid_out.push(:text("\n" + "  ".repeat(depth))) }
   laid_out
+}
+
+// Directly in a ruby container, a space would read back as layout.
+fn with_spaces_in_spans(take children: List<Content>, position: Position) -> List<Content> {
+  for edit child in children {
+    if child is :text(text) and document.is_indentation(text) {
+      child = element("span", [], [:text(text)], position)
+    }
+  }
+
+  children
 }
 
 // Removes a space that follows another, or that's at either end of a line.

@@ -73,6 +73,23 @@ test "texts that only an animation parted stay apart" {
   expect line("<p end='0s'>a <set/>,</p>") == "<p><span begin='0' end='0'>a </span>,</p>"
 }
 
+test "in a ruby container, layout stays layout and a space stays a space" {
+  word = "<span begin='0' end='1'>a</span>"
+  (content, written) = each(
+    (" {word} {word} ", " {word} {word} "),
+    ("<span>{word} {word}</span>", "{word}<span> </span>{word}"),
+    ("{word}, {word}", "{word}<span begin='0' end='1'>,</span><span> </span>{word}"),
+  )
+  expect line("<p><span tts:ruby='container'>{content}</span></p>")
+    == "<p><span tts:ruby='container'>{written}</span></p>"
+}
+
+test "layout isn't joined to a mark that stays loose" {
+  start = "<p><span begin='0' ttm:agent='b'>a</span><span tts:ruby='container'>"
+  rest = "-<span begin='0'>b</span></span></p>"
+  expect line("{start} {each("<span/>", "<set/>")}{rest}") == start + rest
+}
+
 test "preserved spaces and metadata are kept" {
   expect line("<p xml:space='preserve'> <span>a  b</span><metadata>c</metadata></p>")
     == "<p xml:space='preserve'> <span begin='0'>a  b</span><metadata>c</metadata></p>"

@@ -1,8 +1,8 @@
-// Finds ruby readings, whether tts:ruby is on an element or on a style that it refers to.
+// Finds ruby readings and containers, whether tts:ruby is on an element or on one of its styles.
 import ./document { tt, tts }
 import ./xml { Element, Tag }
 
-type Ruby = sung | reading
+data Ruby { is_reading: Bool, is_container: Bool }
 
 // The tts:ruby that each style sets, by its id.
 pub type Styles { ruby: Map<Text, Ruby?> }
@@ -46,10 +46,15 @@ fn references(tag: Tag) -> List<Str> { (tag.get("", "style") else "").words().li
 // An element's own attribute wins, and then the last of its styles that has one.
 fn Styles.ruby_of(self, tag: Tag) -> Ruby? {
   if tag.get(tts, "ruby") is some(own) {
-    return if own is "text" | "textContainer" | "delimiter" { :reading } else { :sung }
+    return Ruby {
+      is_reading: own is "text" | "textContainer" | "delimiter",
+      is_container: own is "container" | "baseContainer" | "textContainer",
+    }
   }
 
   references(tag).filter_map(id => try @ruby.get(id)).last()
 }
 
-pub fn Styles.is_reading(self, tag: Tag) -> Bool { @ruby_of(tag) == :reading }
+pub fn Styles.is_reading(self, tag: Tag) -> Bool { @ruby_of(tag)?.is_reading else false }
+
+pub fn Styles.is_container(self, tag: Tag) -> Bool { @ruby_of(tag)?.is_container else false }

@@ -161,10 +161,10 @@ pub fn Piece.has_loose(self, child: Piece) -> Bool {
   not child.text.is_blank() and not child.text.contains("x") and @holds_singing()
 }
 
+fn Piece.is_ruby_container(self) -> Bool { @ruby is not none or @gloss == :readings }
+
 // Whether this child of the piece is a ruby container's indentation.
-pub fn Piece.has_layout(self, child: Piece) -> Bool {
-  child.text == " " and (@ruby is not none or @gloss == :readings)
-}
+pub fn Piece.has_layout(self, child: Piece) -> Bool { child.text == " " and @is_ruby_container() }
 
 // Whether this is a span that has nothing sung in it, and gives its marks an end.
 pub fn Piece.times_its_marks(self) -> Bool {
@@ -198,7 +198,11 @@ fn escaped(text: Str, hides_marks: Bool) -> Text {
 
 fn Piece.markup(self, hides_loose_marks: Bool) -> Text {
   content = @children.map(child => if child.kind is :text {
-    escaped(child.text, hides_loose_marks and @has_loose(child))
+    is_hidden = hides_loose_marks and @has_loose(child)
+    text = escaped(child.text, is_hidden)
+
+    // The spaces that hidden marks leave mustn't turn into layout.
+    if is_hidden and @is_ruby_container() { text.replace(" ", "\u{a0}") } else { text }
   } else {
     child.markup(hides_loose_marks)
   })

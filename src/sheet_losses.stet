@@ -92,7 +92,7 @@ fn check_markup(timed: Timed, edit lost: Losses) {
       lost.add("translations and readings", node.position)
     :line_break => lost.add("breaks within a line", node.position)
     :other(element) => lost.add("the element <{element.tag.name}>", node.position)
-    :container(_) | :text(_) | :loose_punctuation(_) | :space(_) => {}
+    :container(_) | :text(_) | :loose_punctuation(_) | :space(_) | :layout(_) => {}
   }
 
   // A translation is lost whole, so its times aren't listed too.
