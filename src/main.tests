@@ -275,3 +275,19 @@ test "indented ruby doesn't split a word" with scenarios {
     ]).stdout == "[00:00.00]歌う よ\n[00:04.00]\n"
   })
 }
+
+test "a song with no times gets one report, and no overlaps" with scenarios {
+  verse = ["<div ttm:agent='v1'>", "<p>one</p>", "<p>two</p>", "<p>three</p>", "</div>"]
+  apple = helpers.ttml("<body>\n{verse.join("\n")}\n</body>", "itunes:timing='None'")
+  report = "-:2:1: the song has no times\n"
+  with_tool(() => {
+    expect run_command("check -", input: apple) == CommandResult { exit_code: 1, stdout: report }
+    expect run_on("sheet", verse) == CommandResult {
+      stdout: "[00:00.00]v1: one\n[00:00.00]v1: two\n[00:00.00]v1: three\n",
+      stderr: report + "lost: the grouping of lines into verses (at 3:1)\n",
+    }
+
+    exported = run_on("ttml", verse)
+    expect exported.exit_code == 0 and exported.stderr == report
+  })
+}
