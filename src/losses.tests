@@ -28,8 +28,7 @@ fn is_rounded(active: (Int, Int)?, tick: Tick, steps: Int) -> Bool {
 
 // Whether this element has times of its own that those of its texts don't imply.
 fn outlasts_words(placed: Placed) -> Bool {
-  group = placed.piece.group
-  if [group.begin, group.end, group.dur].all(time => time is none) { return false }
+  if not placed.piece.group.has_times() { return false }
   texts = placed.descendants().filter(
     inner => inner.is_active()
       and not (inner.piece.text.is_blank() or inner.is_loose)

@@ -308,7 +308,15 @@ fn minutes_and_seconds(seconds: Int) -> Text {
 
 // Returns the line and the gist of each mistake. A gist names no column, and no container to blame.
 pub fn mistakes(sample: Sample) -> List<(Int, Text)> {
+  if is_untimed(sample) {
+    return [(2, "the song has no times")] + cut_syllables(sample)
+  }
+
   (cut_syllables(sample) + overlaps(sample)).sorted_by(((line, _)) => line)
+}
+
+pub fn is_untimed(sample: Sample) -> Bool {
+  not words(sample).is_empty() and not pieces(sample).any(placed => placed.piece.group.has_times())
 }
 
 fn cut_syllables(sample: Sample) -> List<(Int, Text)> {

@@ -40,6 +40,8 @@ pub data Group {
   has_style: Bool = false,
 }
 
+pub fn Group.has_times(self) -> Bool { [@begin, @end, @dur].any(time => time is not none) }
+
 // The only letter is x.
 pub table Phrase | text: Str {
   letter         | "x"

@@ -23,6 +23,7 @@ fn gist(message: Str) -> Text {
     return "{rest.cut(':').0} {rest.cut(' ').1 else ""}"
   }
 
+  if not message.starts_with("\"") { return message }
   outcome = if message.contains("never active") {
     "never"
   } else {
@@ -38,6 +39,21 @@ test "the cut-off syllables and the overlaps match the model" (draw: Draw) {
   found = mistakes.find(Song(parsed, sample.chosen))
   expect found.map(mistake => (mistake.position.line, gist(mistake.message)))
     == model.mistakes(sample)
+}
+
+test "any song that loses its times is told so first, and has no overlaps" (draw: Draw) {
+  sample = draw.sample()
+  var source = sample.source()
+  for name in ["begin", "end", "dur"] { source = source.replace(" {name}=", " old-{name}=") }
+  parsed = document.parse(source)
+  var found = mistakes.find(Song(parsed, sample.chosen))
+  if not model.words(sample).is_empty() {
+    expect found.first()
+      == mistakes.Mistake { position: parsed.body.position, message: "the song has no times" }
+    found.remove(0)
+  }
+
+  expect found.filter(mistake => not mistake.message.contains("is never active")) == []
 }
 
 test "a syllable is cut short just where the container that's blamed begins or ends" (draw: Draw) {
