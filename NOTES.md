@@ -3,7 +3,6 @@
 ## Open questions
 - **Is a timed `♪` a "sung syllable" that loose punctuation can belong to?** Here a sung syllable has a letter or a digit, so a spaced mark skips the `♪`. But a mark that touches the `♪` and nothing sung goes with it, so that `(♪)` stays one word.
 - **Is it a mistake to sing one line during a pause in another?** Here it is: singers count as singing a line from their first syllable in it to their last, even while someone else has the words between. The alternative is to report only syllables that are sung at once, which would miss two lines whose words interleave.
-- **Should a file with no times be checked for overlaps?** Here all of its lines last forever, so each singer's lines overlap, even with `itunes:timing="None"`. The alternative is one report that it isn't timed.
 - **May the singers in one label be limited?** Here they aren't, and each word has a copy of them, so a 19 KB file whose line names 2,000 singers can take 1.9 GB.
 
 ## Rules that must always hold
@@ -36,6 +35,7 @@
 - A word whose singer changes stays whole, and is credited to all of its singers. A lead and a background syllable are never joined.
 - A loose mark that touches a word outside its own element is printed with that word, unless their layers differ, and changes neither its times nor its singers.
 - An overlap is a mistake only between the lead vocals of two lines that name exactly the same singers. Lines with no label aren't reported. In a shared word, each syllable counts for its own singers.
+- If a song has a word, and no body, verse, line or span has a `begin`, `end` or `dur`, its first mistake is `the song has no times`, at the body, and it has no overlaps.
 
 ### Output
 - `words` rounds to milliseconds unless it's given `--exact`. It prints `-` for no singer, no end, or no time at all. A word's state is `whole`, `cut` or `never`.

@@ -50,7 +50,7 @@ The proofs begin once the file is parsed, and end before anything is printed. Co
 - The words that are gathered for one row of the sheet all have the same singers, and their syllables are all lead or all background. The row's time covers each of them. Inheriting the labels, that the row is no longer than its words, that they're in order and not repeated, and printing it are only tested.
 - Every active word is gathered for a row, and every other word's place is on the sheet's list of losses. The other kinds of loss are only tested.
 - Two lines are only picked as an overlap if the same named leads are singing both at once, and the time given is exactly the time that they share. Singers count as singing a line from their first syllable in it to their last, pauses and all. Whenever two lines do overlap like that, one of them is picked. (That the lines are in order of time is checked on every call.)
-- There's one report at each overlap and at each syllable that's cut off or never active, and there's no other. That leaves out loose marks, and untimed marks in a word that has a letter. A report's wording, and which container it blames, are only tested.
+- There's one report at each overlap and at each syllable that's cut off or never active, and there's no other. That leaves out loose marks, and untimed marks in a word that has a letter. A song with no times has one report at its body, which comes first, in place of its overlaps. Whether a song has times, a report's wording, and which container it blames, are only tested.
 - Adding, changing or removing loose punctuation changes no other syllable's times, singers or layer, or whether it's cut off. A loose mark adds no time or singer to a word that has anything else in it, and a word of just loose marks counts toward no overlap. Which text is loose, which syllable a mark belongs to, and that a mark never joins or splits two words, are only tested.
 
 ## What's only tested

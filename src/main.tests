@@ -53,7 +53,7 @@ const duet_mistake = `duet.ttml:19:60: "ever" in "forever" is cut off by the lin
 test "check exits with 1 only if it finds a mistake" with scenarios {
   with_tool(() => {
     expect run_command("check duet.ttml") == CommandResult { exit_code: 1, stdout: duet_mistake }
-    expect run_command("check -", input: helpers.song("<p>la</p>")) == CommandResult {}
+    expect run_command("check -", input: helpers.song("<p end='1s'>la</p>")) == CommandResult {}
   })
 }
 

@@ -1,5 +1,6 @@
 // Finds a song's timing mistakes.
 import scan { Position }
+import ./document { Node }
 import ./lyrics { Line, Syllable, Word }
 import ./overlaps { Clash }
 import ./song { Song }
@@ -13,18 +14,50 @@ pub data Mistake { position: Position, message: Text }
 // Returns the mistakes in the order of the source.
 pub fn find(song: Song) -> List<Mistake> {
   // There's a report at each syllable that's cut off and at each overlap, and there's no other.
-  claim if overlaps.find(song.lines) returns clashes {
+  claim if not is_untimed(song) and overlaps.find(song.lines) returns clashes {
     is_permutation(
       places_of(result),
       song.lines.flat_map(cut_places_in) + clash_places(clashes, song.lines),
     )
   }
 
-  cuts = song.lines.flat_map(cuts_in_line)
-  found = overlaps.find(song.lines)
-  overlapping = found.map(clash => describe_clash(clash, song.lines))
-  prove places_of(cuts) == song.lines.flat_map(cut_places_in)
-  prove places_of(overlapping) == clash_places(found, song.lines)
+  // A song with no times has a first report at its body, and none for overlaps.
+  claim if is_untimed(song) {
+    result.first()?.position == song.document.body.position
+      and is_permutation(places_of(result[1..]), song.lines.flat_map(cut_places_in))
+  }
+
+  if not is_untimed(song) {
+    return cuts_and_clashes(song.lines, overlaps.find(song.lines))
+  }
+
+  var mistakes = cuts_and_clashes(song.lines, [])
+  mistakes.insert(0, Mistake {
+    position: song.document.body.position,
+    message: "the song has no times",
+  })
+
+  mistakes
+}
+
+fn is_untimed(song: Song) -> Bool {
+  not holds_times(song.document.body) and song.lines.any(line => not line.words.is_empty())
+}
+
+fn holds_times(node: Node) -> Bool {
+  node.timing.has_times() or node.children.any(child => holds_times(child))
+}
+
+fn cuts_and_clashes(lines: [Line], clashes: [Clash]) -> List<Mistake> {
+  claim is_permutation(
+    places_of(result),
+    lines.flat_map(cut_places_in) + clash_places(clashes, lines),
+  )
+
+  cuts = lines.flat_map(cuts_in_line)
+  overlapping = clashes.map(clash => describe_clash(clash, lines))
+  prove places_of(cuts) == lines.flat_map(cut_places_in)
+  prove places_of(overlapping) == clash_places(clashes, lines)
   var mistakes = cuts + overlapping
   mistakes.sort_by(mistake => (mistake.position.line, mistake.position.column))
   mistakes

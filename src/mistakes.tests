@@ -31,6 +31,7 @@ test "a word that ends just as its line does isn't cut off" {
 test "a word that's never active is reported with the reason" {
   expect found(["<p timeContainer='seq'>a</p>", "<div timeContainer='seq'><p>b</p><p>c</p></div>"])
     == [
+      "2:1: the song has no times",
       `3:1: "a" is never active: its text has no duration`,
       `4:34: "c" is never active: the line at 4:34 follows something that never ends`,
     ]
@@ -94,7 +95,7 @@ test "a spaced mark after a shared word makes no overlap, and hides none" {
 
 test "a spaced mark doesn't change the order of a line's overlaps" {
   duet = "<p>{each("", "- ")}<span ttm:agent='a'>♪</span> <span ttm:agent='b'>x</span></p>"
-  expect found(["<p ttm:agent='a'>x</p>", "<p ttm:agent='b'>x</p>", duet]) == [
+  expect found(["<p ttm:agent='a' begin='0s'>x</p>", "<p ttm:agent='b'>x</p>", duet]) == [
     "5:1: this line overlaps the line at 3:1 from 00:00.000 on, and both are sung by a",
     "5:1: this line overlaps the line at 4:1 from 00:00.000 on, and both are sung by b",
   ]

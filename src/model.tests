@@ -308,11 +308,13 @@ fn minutes_and_seconds(seconds: Int) -> Text {
 
 // Returns the line and the gist of each mistake. A gist names no column, and no container to blame.
 pub fn mistakes(sample: Sample) -> List<(Int, Text)> {
-  if is_untimed(sample) {
-    return [(2, "the song has no times")] + cut_syllables(sample)
+  others: List<(Int, Text)> = if is_untimed(sample) {
+    [(2, "the song has no times")]
+  } else {
+    overlaps(sample)
   }
 
-  (cut_syllables(sample) + overlaps(sample)).sorted_by(((line, _)) => line)
+  (cut_syllables(sample) + others).sorted_by(((line, _)) => line)
 }
 
 pub fn is_untimed(sample: Sample) -> Bool {

@@ -135,7 +135,11 @@ test "normalized TTML has the same words, and no more mistakes" (draw: Draw) {
   parsed = document.parse(sample.source())
   normalized = document.parse(normalize.write(Song(parsed, sample.chosen)).text)
   expect stateless_words(Song(normalized)) == words_to_read_back(Song(parsed, sample.chosen))
-  expect mistakes.find(Song(normalized)).size <= mistakes.find(Song(parsed, sample.chosen)).size
+
+  // A song with no times is written as beginning at 0, so then its lines can overlap.
+  if model.is_untimed(sample) { sample.group.begin = 0 }
+  timed = document.parse(sample.source())
+  expect mistakes.find(Song(normalized)).size <= mistakes.find(Song(timed, sample.chosen)).size
 }
 
 // Describes each syllable that isn't loose, and each mistake, but not the word that it quotes.
@@ -171,8 +175,8 @@ test "endless unsung text after each letter changes nothing that's sung" (
   sample = draw.sample()
   unsung = "<span {gloss.attribute}='{gloss.value}' begin='2t'><span>t</span></span>"
 
-  // This is as long, so that no element moves.
-  empty = "{"<span".pad_end(unsung.size - 2)}/>"
+  // This is as long, so that no element moves, and gives the song a time too.
+  empty = "{"<span dur='0t'".pad_end(unsung.size - 2)}/>"
 
   // Then every letter is sung.
   var source = sample.source()
@@ -193,7 +197,7 @@ test "wherever elements can nest, memory doesn't multiply with their depth" {
     ("<body><p ttm:role='x-roman'>#</p></body>", "span", "a<br/>"),
   )
   nested = "<{wrapper}>".repeat(200) + item.repeat(2000) + "</{wrapper}>".repeat(200)
-  source = helpers.ttml(outside.replace("#", nested))
+  source = helpers.ttml(outside.replace("<body>", "<body begin='0s'>").replace("#", nested))
   expect tasks.isolated(limits: tasks.Limits { memory: 48 << 20 }, () => {
     parsed = document.parse(source)
     song = Song(parsed)

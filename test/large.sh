@@ -37,5 +37,5 @@ echo "<tt><body><p>$(repeat 50000 '(<span/>')<span begin='1s' end='2s'>la</span>
 "$PROGRAM" ttml marks.ttml | "$PROGRAM" words - | cmp - marks.tsv
 
 # Nor may each of 5,000 marks, at each of 250 levels, look for the letter in a syllable of 3 MB.
-echo "<tt><body><p>$(repeat 250 "<span>$(repeat 20 '(<span/>')")$(repeat 3000000 '!')a$(repeat 250 '</span>')</p></body></tt>" > scan.ttml
+echo "<tt><body><p end='1s'>$(repeat 250 "<span>$(repeat 20 '(<span/>')")$(repeat 3000000 '!')a$(repeat 250 '</span>')</p></body></tt>" > scan.ttml
 "$PROGRAM" check scan.ttml
