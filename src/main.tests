@@ -291,3 +291,11 @@ test "a song with no times gets one report, and no overlaps" with scenarios {
     expect exported.exit_code == 0 and exported.stderr == report
   })
 }
+
+test "a label with 65 singers is refused" with scenarios {
+  label = List.filled_by(65, at => "v{at + 1}").join(" ")
+  with_tool(() => {
+    expect run_on("words", ["<p end='1s' ttm:agent='{label}'>all</p>"])
+      == refused(2, "-:3:1: ttm:agent can't name more than 64 different singers")
+  })
+}
