@@ -135,6 +135,21 @@ test "lyrics that would be skipped or mistimed are refused" {
   expect refusal(ttml("", "ttp:frameRateMultiplier='1 0'")).contains("two positive whole numbers")
 }
 
+type SingerCount = Int where 0 <= it <= 2000
+
+test "any label is refused just if it names more than 64 different singers" (drawn: SingerCount) {
+  count = each(drawn, 64, 65)
+  label = "ttm:agent='{List.filled_by(count, at => "v{at} ").join("").repeat(each(1, 2))}'"
+  (name, line) = each(("tt", 1), ("body", 2), ("div", 3), ("p", 4), ("span", 5))
+  plain = ttml("<body >\n<div >\n<p >\n<span >a</span></p></div></body>")
+  expect refusal(plain.replace("<{name} ", "<{name} {label} "))
+    == if count <= 64 {
+      "accepted"
+    } else {
+      "{line}:1: ttm:agent can't name more than 64 different singers"
+    }
+}
+
 test "a full-width space before an attribute is refused" {
   expect refusal(song("<p begin='1s' \u{3000}end='2s'>a</p>")) == "3:15: expected a name"
 }
