@@ -3,7 +3,6 @@
 ## Open questions
 - **Is a timed `♪` a "sung syllable" that loose punctuation can belong to?** Here a sung syllable has a letter or a digit, so a spaced mark skips the `♪`. But a mark that touches the `♪` and nothing sung goes with it, so that `(♪)` stays one word.
 - **Is it a mistake to sing one line during a pause in another?** Here it is: singers count as singing a line from their first syllable in it to their last, even while someone else has the words between. The alternative is to report only syllables that are sung at once, which would miss two lines whose words interleave.
-- **May the singers in one label be limited?** Here they aren't, and each word has a copy of them, so a 19 KB file whose line names 2,000 singers can take 1.9 GB.
 
 ## Rules that must always hold
 1. A word is never active outside its parent's interval.
@@ -20,7 +19,7 @@
 - A file has to be UTF-8, on the media time base, with no DOCTYPE declarations, at most 256 elements deep, and with at most 5,000 digits in a row in a time.
 - Text outside a `<p>`, an unknown or misplaced TTML element, and a malformed time are refused. An element with no namespace counts as TTML's, and one in another namespace holds no lyrics.
 - `1:02.5` and `62.5` are accepted as times. The times of regions and animations don't affect words.
-- The nearest `ttm:agent` replaces those around it, and may name several singers.
+- The nearest `ttm:agent` replaces those around it, and may name up to 64 different singers. One that names more is refused.
 - A letter is any alphabetic character in Unicode, which includes vowel signs and numerals such as 〇.
 - Text with the role `x-translation` or `x-roman`, and ruby readings, aren't words, and aren't checked. `tts:ruby` may come from a style in the head.
 

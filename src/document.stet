@@ -13,6 +13,8 @@ pub const ttm = "http://www.w3.org/ns/ttml#metadata"
 pub const ttp = "http://www.w3.org/ns/ttml#parameter"
 pub const tts = "http://www.w3.org/ns/ttml#styling"
 
+const max_singers = 64  // This limits a label, since each of its words has a copy of it.
+
 const apple_namespaces: List<Text> = [
   "http://music.apple.com/lyric-ttml-internal",
   "http://itunes.apple.com/lyric-ttml-extensions",
@@ -230,6 +232,10 @@ fn collapse_spaces(text: Str) -> Text {
 fn Inherited.through(self, tag: Tag, styles: Styles) -> Inherited {
   var singers: List<Text> = (tag.get(ttm, "agent") else "").words().map(id => "{id}").sorted()
   singers.dedup()
+  if singers.size > max_singers {
+    fail tag.invalid("ttm:agent can't name more than {max_singers} different singers")
+  }
+
   if singers.is_empty() { singers = @voice.singers }
   Inherited {
     voice: Voice { singers, layer: layer_of(tag, @voice.layer, styles) },
