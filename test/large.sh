@@ -39,3 +39,15 @@ echo "<tt><body><p>$(repeat 50000 '(<span/>')<span begin='1s' end='2s'>la</span>
 # Nor may each of 5,000 marks, at each of 250 levels, look for the letter in a syllable of 3 MB.
 echo "<tt><body><p end='1s'>$(repeat 250 "<span>$(repeat 20 '(<span/>')")$(repeat 3000000 '!')a$(repeat 250 '</span>')</p></body></tt>" > scan.ttml
 "$PROGRAM" check scan.ttml
+
+# This is one word of 20,000 syllables and marks of each kind, with as many singers as a label allows.
+singers=$(awk 'BEGIN { while (count < 64) printf "v%d ", ++count }')
+{
+  printf '<tt xmlns:m="http://www.w3.org/ns/ttml#metadata"><body><p end="9s" m:agent="%s">' "$singers"
+  repeat 5000 '<span end="1s">la</span>-<span end="2s">~</span><span>,</span>'
+  printf '</p></body></tt>'
+} > held.ttml
+"$PROGRAM" check held.ttml
+"$PROGRAM" words held.ttml > held.tsv
+[ "$(tail -n 1 held.tsv | cut -f 3)" = 2.000 ]
+"$PROGRAM" ttml held.ttml 2> err | "$PROGRAM" words - | cmp - held.tsv
