@@ -1,8 +1,8 @@
 # Notes
 
 ## Open questions
-- **Is a timed `♪` a "sung syllable" that loose punctuation can belong to?** Here a sung syllable has a letter or a digit, so a spaced mark skips the `♪`. But a mark that touches the `♪` and nothing sung goes with it, so that `(♪)` stays one word.
-- **Is it a mistake to sing one line during a pause in another?** Here it is: singers count as singing a line from their first syllable in it to their last, even while someone else has the words between. The alternative is to report only syllables that are sung at once, which would miss two lines whose words interleave.
+- **Is a mark timed if its span has a `dur`, but never starts?** That happens in a sequence, after something that never ends. Here it has no time even before a cut, so it isn't timed, and isn't reported if its word has a letter. The alternative is to report it as never active, as a letter would be.
+- **Should a song with no times still have none once it's normalized?** Here its lines are written with a `begin` of 0, so `check` takes that export as timed, and finds overlaps in it.
 
 ## Rules that must always hold
 1. A word is never active outside its parent's interval.
@@ -31,9 +31,10 @@
 - Any Unicode space, or a `<br/>`, ends a word, unless it's in the middle of a translation or a reading. A word lasts from its earliest active syllable to its latest.
 - A text of only ordinary spaces, tabs and newlines, directly inside a ruby `container`, `baseContainer` or `textContainer`, is layout and doesn't end a word, even under `xml:space="preserve"`.
 - Spaces and `<br/>` take no time, so a line with no end of its own ends with its last word.
-- A word whose singer changes stays whole, and is credited to all of its singers. A lead and a background syllable are never joined.
+- A word whose singer changes stays whole, and is credited to all of its singers. In a word of only marks, each one that isn't loose counts, timed or not. A lead and a background syllable are never joined.
+- No timed mark, even a `♪`, is a sung syllable when loose punctuation looks for its owner. But a loose mark that touches one and nothing sung goes with it, so that `(♪)` stays one word.
 - A loose mark that touches a word outside its own element is printed with that word, unless their layers differ, and changes neither its times nor its singers.
-- An overlap is a mistake only between the lead vocals of two lines that name exactly the same singers. Lines with no label aren't reported. In a shared word, each syllable counts for its own singers.
+- An overlap is a mistake only between the lead vocals of two lines that name exactly the same singers. Lines with no label aren't reported. In a shared word, each syllable counts for its own singers. Singing one line during a pause in another is an overlap, even while someone else has the words between.
 - If a song has a word, and no body, verse, line or span has a `begin`, `end` or `dur`, its first mistake is `the song has no times`, at the body, and it has no overlaps.
 
 ### Output
@@ -47,7 +48,7 @@
 - In a ruby container, normalized TTML puts a space that ends a word in a bare span. It keeps the layout, unless the container has text of its own.
 - Normalized TTML puts each loose mark in a span with its syllable's times and labels, except in a line of plain text. Where that could change a word or add a mistake, as with a shared word, a mark that has another word's times, or a spaced mark that's never active, the line's marks stay loose, and their times are listed as lost.
 - A tie rounds to the later time. Messages are never rounded.
-- A container's time before or after its words is only listed as lost if it has a `begin`, `end` or `dur` of its own. The sheet doesn't list a label that applies to no word.
+- A container's time before or after its words is only listed as lost if it has a `begin`, `end` or `dur` of its own. The sheet doesn't list a label that applies to no word, such as that of an untimed mark in a word that has a letter.
 - Both exports drop XML comments and processing instructions, and list them.
 - Each kind of loss is listed once, with its first three places and a count of the rest. An export exits with 0 whatever it lists.
 - `--out` is written whole or not at all, and can't be the input file, even if that's redirected to standard input. A file that's piped in can't be recognized.

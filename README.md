@@ -37,7 +37,7 @@ It takes no time, and is never reported as a mistake. Each piece of it, between 
 1. the one that it touches, directly or through other loose punctuation, or the earlier if it touches two
 2. otherwise the nearest before it, or else the nearest after it
 
-A spaced mark keeps its own row in `words`. A span or a line that holds only marks, such as a timed `♪`, has its own times and is checked, and loose marks that touch nothing else go with it.
+A spaced mark keeps its own row in `words`. A span or a line that holds only marks, such as a timed `♪`, isn't loose. As a word by itself it has its own times and is checked, and loose marks that touch nothing else go with it.
 
 **The rule is a guess,** from where a mark is and not from what it means. In `dit « oui »` the spaced `«` goes with "dit", though it opens "oui". To choose for yourself, put the mark inside its word's span.
 
@@ -58,6 +58,6 @@ Generated songs have relative or absolute times, several verses, duets, backgrou
 - The table of words, the whole sheet, the sheet's list of losses, and each mistake's place and active time are compared with a plain model.
 - The container that's blamed for cutting a syllable short has to begin or end at the cut.
 - Normalized TTML is read back and compared with its source. Whatever times it drops or rounds have to be on its list of losses, and metadata has to describe the same text.
-- The song is read with and without its loose punctuation, and has to have the same words and mistakes. So it has with an endless translation or reading after each letter.
+- The song is read with and without its loose punctuation, and has to have the same words and mistakes. The same goes for an endless translation or reading after each letter.
 
 Other tests add an attribute, an element, a text or a comment at each place in a small song, and each export has to keep it or list a loss. Finding ruby readings and containers is tested on generated styles. Reading and writing XML and times, the title and the singers' names are tested by examples. A file of 3 MB and 30,000 lines takes about a second, and 350 to 600 MB of memory.
