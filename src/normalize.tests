@@ -1,5 +1,6 @@
 import ./composer { Draw }
 import ./helpers
+import ./word_table
 
 fn normalized(source: Str) -> Normalized {
   parsed = document.parse(source)
@@ -64,6 +65,22 @@ test "untimed spans take no time from a space or a break" (styled: Wrappers, is_
   read_back =
     document.parse(normalized(helpers.song("<p begin='1' end='5'>a{gap}b</p>", dialect)).text)
   expect times_around_gaps(Song(read_back).body, []).filter(times => times != "1..5") == []
+}
+
+// The spans in `content` are as deep as a file may be.
+fn deepest_song(content: Str, dialect: Str = "") -> Text {
+  nested = "<span style='s'>".repeat(251) + content + "</span>".repeat(251)
+  helpers.song("<p end='5s'><span end='1s'>a</span>{nested}</p>", dialect)
+}
+
+fn words_of(source: Str) -> Text {
+  parsed = document.parse(source)
+  word_table.write(Song(parsed).lines, is_exact: true)
+}
+
+test "a break that's as deep as a file may be reads back" {
+  source = deepest_song(" <br/><span/>")
+  expect words_of(normalized(source).text) == words_of(source)
 }
 
 test "texts that only an animation parted stay apart" {
