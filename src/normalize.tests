@@ -83,6 +83,17 @@ test "a break that's as deep as a file may be reads back" {
   expect words_of(normalized(source).text) == words_of(source)
 }
 
+test "any two things that are as deep as a file may be read back as the same words" {
+  items: List<Text> = ["", "<br/>", "<set/>"] + ["b", ",", " "].flat_map(text => {
+    spans =
+      ["", "end='2s'", "style='s' timeContainer='seq'"].map(own => "<span {own}>{text}</span>")
+    spans + ["{text}"]
+  })
+
+  source = deepest_song(each(items) + each(items), each("", "itunes:timing='Word'"))
+  expect words_of(normalized(source).text) == words_of(source)
+}
+
 test "texts that only an animation parted stay apart" {
   expect line("<p end='1s'>a<set/></p>") == "<p begin='0' end='1'>a</p>"
   expect line("<p end='1s'>a<set/>b</p>")
