@@ -47,6 +47,7 @@
 - An untimed mark in a word that has a letter is written in a bare span inside the one with its times, so that it stays untimed. A timed mark that's written with no duration stops counting.
 - In a ruby container, normalized TTML puts a space that ends a word in a bare span. It keeps the layout, unless the container has text of its own.
 - Normalized TTML puts each loose mark in a span with its syllable's times and labels, except in a line of plain text. Where that could change a word or add a mistake, as with a shared word, a mark that has another word's times, or a spaced mark that's never active, the line's marks stay loose, and their times are listed as lost.
+- Normalized TTML is never too deep to read back. A span that won't fit is merged with its parent, whose times are listed as lost.
 - A tie rounds to the later time. Messages are never rounded.
 - A container's time before or after its words is only listed as lost if it has a `begin`, `end` or `dur` of its own. The sheet doesn't list a label that applies to no word, such as that of an untimed mark in a word that has a letter.
 - Both exports drop XML comments and processing instructions, and list them.

@@ -254,7 +254,7 @@ fn layer_of(tag: Tag, outer: Layer, styles: Styles) -> Layer {
   if is_annotation { :annotation } else if roles.has(background_role) { :background } else { outer }
 }
 
-fn is_timing(name: xml.Name) -> Bool {
+pub fn is_timing(name: xml.Name) -> Bool {
   name.namespace.is_empty() and name.local is "begin" | "end" | "dur" | "timeContainer"
 }
 

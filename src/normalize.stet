@@ -13,6 +13,7 @@ import ./song { Song }
 import ./time_text
 import ./timing { Timed }
 import ./xml { Attribute, Content, Element, Name, Tag }
+import ./xml_reader
 import ./xml_writer
 
 pub data Normalized { text: Text, lost: Losses }
@@ -40,8 +41,24 @@ pub fn write(song: Song) -> Normalized {
   var sections = song.document.preamble.map(section => Content.element(section))
   sections.append(builder.container(song.body, song.body, :body, Seconds.whole(0), depth: 1))
   builder.lost.add_remarks(song.document.remarks)
-  root = Element { tag: song.document.root, children: indented(sections, depth: 0) }
+  var root = Element { tag: song.document.root, children: indented(sections, depth: 0) }
+  keep_within(xml_reader.max_levels, edit root, edit builder.lost)
   Normalized { text: xml_writer.write(root), lost: builder.lost }
+}
+
+// A span that was added may be a level too deep to read back. Then its parent takes its content and
+// its times, or if it's around a break, it gives way to the break.
+fn keep_within(levels: Int, edit outer: Element, edit lost: Losses) {
+  if levels > 1 {
+    for edit child in outer.children {
+      if edit child is :element(inner) { keep_within(levels - 1, edit inner, edit lost) }
+    }
+  } else if outer.children is [:element(inner)] {
+    lost.add("the times of a span that's nested too deeply", outer.tag.position)
+    kept = outer.tag.attributes.filter(attribute => not document.is_timing(attribute.name))
+    outer = copy inner
+    outer.tag.attributes.append(kept)
+  }
 }
 
 // What's never active keeps its text, and both begins and ends at `anchor`, which is the edge of

@@ -2,6 +2,9 @@
 import scan { Position }
 import ./xml { Attribute, Content, Element, Invalid, Name, Tag }
 
+// Every later pass recurses too, and this keeps them all within the stack.
+pub const max_levels = 256
+
 const spaces = ascii_set(" \t\n")
 
 // The namespaces that each open element declares, by prefix, with the innermost last.
@@ -87,7 +90,7 @@ fn Reader.skip_filler(edit self) {
 }
 
 fn Reader.element(edit self) -> Element {
-  max_depth 256  // Every later pass recurses too, and this keeps them all within the stack.
+  max_depth max_levels
 
   tag = @open_tag()
   var children = List<Content>()
