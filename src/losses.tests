@@ -169,15 +169,21 @@ fn timed_characters(text: Str, times: Str) -> List<(Char, Text)> {
   text.chars.filter(char => char != ' ').map(char => (char, "{times}"))
 }
 
-// Unsung text that's written with no end can't keep its line open, so it has its written times.
-fn written_characters(timed: Timed, holder: document.Timing) -> List<(Char, Text)> {
-  node = timed.node
-  match node.kind {
-    :text(text) if node.voice.layer is :annotation and not holder.has_end() =>
-      timed_characters(text, "{holder.begin else panic("every text is given a begin")}..")
-    :text(text) | :loose_punctuation(text) => timed_characters(text, brief(timed.active))
-    else => timed.children.flat_map(child => written_characters(child, node.timing))
-  }
+fn has_text_with_no_end(timed: Timed) -> Bool {
+  not timed.node.timing.has_end() and timed.children.any(child => child.node.kind is :text(_))
+}
+
+// An endless translation can't keep its line open, so its texts have the times that are written.
+fn written_characters(timed: Timed, is_in_endless_aside: Bool = false) -> List<(Char, Text)> {
+  is_as_written =
+    is_in_endless_aside or (timed.node.is_aside and nodes(timed).any(has_text_with_no_end))
+  own = timed.node.timing
+  written = if own.begin is some(begin) { interval.between(begin, own.end) } else { none }
+  timed.children.flat_map(child => match child.node.kind {
+    :text(text) | :loose_punctuation(text) =>
+      timed_characters(text, brief(if is_as_written { written } else { child.active }))
+    else => written_characters(child, is_as_written)
+  })
 }
 
 test "normalized TTML keeps every text, sung or not, with its times rounded once" (draw: Draw) {
@@ -185,7 +191,7 @@ test "normalized TTML keeps every text, sung or not, with its times rounded once
   parsed = document.parse(sample.source())
   read_back = document.parse(normalize.write(Song(parsed, sample.chosen)).text)
   body = Song(read_back).body
-  var written = written_characters(body, body.node.timing)
+  var written = written_characters(body)
   for placed in model.pieces(sample) {
     for (char, times) in timed_characters(
       placed.piece.text,

@@ -197,6 +197,12 @@ test "an endless translation is kept, and lasts as long as its line" {
     == "<p><span begin='1' end='2'>a</span><span begin='1' end='2' ttm:role='x-roman'>b</span></p>"
 }
 
+test "an endless reading keeps its times, even if its line will read back with an end" {
+  reading = "<span begin='2' end='3'>b</span><span begin='0'>c</span>"
+  source = "<p><span timeContainer='seq'>a</span><span tts:ruby='text'>{reading}</span></p>"
+  expect line(source, "itunes:timing='Word'").contains(reading)
+}
+
 test "a translation's own times are listed if they're lost" {
   expect lost("<p><span ttm:role='x-translation' end='1s'><span>a</span></span></p>").is_empty()
   expect lost("<p><span ttm:role='x-translation' end='9s'><span end='1s'>a</span></span></p>")
