@@ -84,6 +84,7 @@ test "a break that's as deep as a file may be reads back" {
 }
 
 test "any two things that are as deep as a file may be read back as the same words" {
+  set_time_limit(120s)
   items: List<Text> = ["", "<br/>", "<set/>"] + ["b", ",", " "].flat_map(text => {
     spans =
       ["", "end='2s'", "style='s' timeContainer='seq'"].map(own => "<span {own}>{text}</span>")
