@@ -1,8 +1,8 @@
 # Notes
 
 ## Open questions
-- **Is a mark timed if its span has a `dur`, but never starts?** That happens in a sequence, after something that never ends. Here it has no time even before a cut, so it isn't timed, and isn't reported if its word has a letter. The alternative is to report it as never active, as a letter would be.
-- **Should a song with no times still have none once it's normalized?** Here its lines are written with a `begin` of 0, so `check` takes that export as timed, and finds overlaps in it.
+- **Which times does a stamp stand for, when rounding is listed?** Here it's every time that a player gets from it: those of all the words and syllables in its piece that round to the piece's, and an end that has no stamp because the next piece begins then. So a word that ends at 1.996, before one that begins at 2, is listed. The alternative is to list only the one time that was printed.
+- **Should a title that looks like a stamp be refused too?** Here it isn't, since `[ti:…]` is no row.
 
 ## Rules that must always hold
 1. A word is never active outside its parent's interval.
@@ -13,6 +13,9 @@
 6. Nothing is lost silently: every word that's cut off is reported, even if only a timed mark in it is cut, and an export lists what it leaves out.
 7. Loose punctuation never changes when a sung syllable is active or who sings it, and never causes a timing mistake.
 8. A mark that isn't timed adds no time or singer to a word that has a letter or digit.
+9. Deleting the stamps gives exactly the sheet that's written without `--stamps`.
+10. Within a row, the stamps never go backwards, and none is earlier than the row's own time.
+11. Every stamp is the active begin or end of the piece beside it, rounded once from its exact time.
 
 ## Other rules
 ### Reading
@@ -32,6 +35,7 @@
 - A text of only ordinary spaces, tabs and newlines, directly inside a ruby `container`, `baseContainer` or `textContainer`, is layout and doesn't end a word, even under `xml:space="preserve"`.
 - Spaces and `<br/>` take no time, so a line with no end of its own ends with its last word.
 - A word whose singer changes stays whole, and is credited to all of its singers. In a word of only marks, each one that isn't loose counts, timed or not. A lead and a background syllable are never joined.
+- A mark that never starts, after something endless in a sequence, isn't timed, even if its span has a `dur`.
 - No timed mark, even a `♪`, is a sung syllable when loose punctuation looks for its owner. But a loose mark that touches one and nothing sung goes with it, so that `(♪)` stays one word.
 - A loose mark that touches a word outside its own element is printed with that word, unless their layers differ, and changes neither its times nor its singers.
 - An overlap is a mistake only between the lead vocals of two lines that name exactly the same singers. Lines with no label aren't reported. In a shared word, each syllable counts for its own singers. Singing one line during a pause in another is an overlap, even while someone else has the words between.
@@ -44,6 +48,7 @@
 - A spaced mark beside a shared word has only its own syllable's singers, so it's on their row of the sheet.
 - Normalized TTML rounds to milliseconds, and keeps the head, the other attributes and the metadata, but no animations.
 - In normalized TTML only the element directly around a text has times, since a container's begin would shift them. In Apple's files containers keep theirs too. Text that's never active is kept, with no duration.
+- If no body, verse, line or span has a time or is a sequence, normalized TTML has no times either. Its spans and its list of losses are the same as if it had them.
 - An untimed mark in a word that has a letter is written in a bare span inside the one with its times, so that it stays untimed. A timed mark that's written with no duration stops counting.
 - In a ruby container, normalized TTML puts a space that ends a word in a bare span. It keeps the layout, unless the container has text of its own.
 - Normalized TTML puts each loose mark in a span with its syllable's times and labels, except in a line of plain text. Where that could change a word or add a mistake, as with a shared word, a mark that has another word's times, or a spaced mark that's never active, the line's marks stay loose, and their times are listed as lost.
@@ -53,3 +58,16 @@
 - Both exports drop XML comments and processing instructions, and list them.
 - Each kind of loss is listed once, with its first three places and a count of the rest. An export exits with 0 whatever it lists.
 - `--out` is written whole or not at all, and can't be the input file, even if that's redirected to standard input. A file that's piped in can't be recognized.
+
+### Stamps
+These rules are for `sheet --stamps`. They compare rounded times, within one row.
+- With `words`, each word is a *piece*, with its active times. A word of only loose marks is no piece.
+- With `syllables`, a word is divided just before each active syllable that counts for its times, except the first, and each piece has that syllable's active times. Any other syllable stays in the piece before it, or else the first.
+- Successive pieces with the same begin and the same end become one, with whatever is between them.
+- A piece's begin is stamped directly before it. Its end, if it has one, is stamped directly after it if it's the row's last piece, or ends before the next begins.
+- If a piece would begin earlier than the one before it, that row falls back from `syllables` to `words`, and from `words` to no stamps.
+- A song is refused if a row's caption or text has `<`, then digits 0 to 9, then a colon, even if that row has no stamps or the colon is the caption's own. The message has the line of the first such row.
+- `the times of words and syllables` is listed only for a row that fell back to no stamps. A row of only loose marks has none, but didn't fall back.
+- `the times of syllables` is listed if a piece holds an active syllable that counts for its word's times, and whose times differ from the piece's.
+- `the end of a word or syllable that overlaps the next` is listed if a piece is still active after the next begins.
+- A row's end isn't listed if its last stamp gives it. Rounding is listed if it changes a time that a stamp stands for.
