@@ -145,16 +145,11 @@ fn lost_by_rounding(placed: Placed, tick: Tick) -> List<Loss> {
 }
 
 // Returns what the export, which reads back as `written`, doesn't have of this element or text.
-fn lost_from_ttml(placed: Placed, tick: Tick, written: [Timed]) -> List<Loss> {
+fn lost_from_ttml(placed: Placed, tick: Tick, written: Timed) -> List<Loss> {
   piece = placed.piece
   if piece.kind is :set { return [("animations", piece.line)] }
   if not (piece.text.is_blank() or placed.is_loose) { return lost_by_rounding(placed, tick) }
-  is_kept = written.any(
-    timed => timed.node.kind is :container(level)
-      and level.element == piece.kind.name
-      and timed.node.timing.has_times()
-      and brief(timed.active) == exported(placed.active(), tick)
-  )
+  is_kept = has_element(written, piece.kind.name, exported(placed.active(), tick))
   if outlasts_words(placed) and not is_kept { [spare_time(placed)] } else { [] }
 }
 
@@ -173,12 +168,26 @@ fn has_text_with_no_end(timed: Timed) -> Bool {
   not timed.node.timing.has_end() and timed.children.any(child => child.node.kind is :text(_))
 }
 
-// An endless translation can't keep its line open, so its texts have the times that are written.
+// An endless translation can't keep its line open, so what it holds has the times that are written.
+fn is_endless_aside(timed: Timed) -> Bool {
+  timed.node.is_aside and nodes(timed).any(has_text_with_no_end)
+}
+
+fn written_times(timed: Timed) -> Interval? {
+  interval.between(try timed.node.timing.begin, timed.node.timing.end)
+}
+
+fn has_element(timed: Timed, name: Str, times: Str, is_in_endless_aside: Bool = false) -> Bool {
+  :container(level) = timed.node.kind else return false
+  is_as_written = is_in_endless_aside or is_endless_aside(timed)
+  own = brief(if is_as_written { written_times(timed) } else { timed.active })
+  (level.element == name and timed.node.timing.has_times() and own == times)
+    or timed.children.any(child => has_element(child, name, times, is_as_written))
+}
+
 fn written_characters(timed: Timed, is_in_endless_aside: Bool = false) -> List<(Char, Text)> {
-  is_as_written =
-    is_in_endless_aside or (timed.node.is_aside and nodes(timed).any(has_text_with_no_end))
-  own = timed.node.timing
-  written = if own.begin is some(begin) { interval.between(begin, own.end) } else { none }
+  is_as_written = is_in_endless_aside or is_endless_aside(timed)
+  written = written_times(timed)
   timed.children.flat_map(child => match child.node.kind {
     :text(text) | :loose_punctuation(text) =>
       timed_characters(text, brief(if is_as_written { written } else { child.active }))
@@ -215,7 +224,7 @@ test "normalized TTML lists whatever doesn't read back, and no loss that can't b
   written = nodes(body)
   pieces = model.pieces(sample)
 
-  var missing = pieces.flat_map(placed => lost_from_ttml(placed, sample.tick, written))
+  var missing = pieces.flat_map(placed => lost_from_ttml(placed, sample.tick, body))
   written_lines = written.filter(timed => timed.node.kind is :container(:line))
   for at, line in model.lines(sample) {
     if has_untimed_mark(written_lines[at]) {

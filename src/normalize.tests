@@ -204,6 +204,12 @@ test "an endless reading keeps its times, even if its line will read back with a
   expect line(source, "itunes:timing='Word'").contains(reading)
 }
 
+test "a span with no active text keeps its times in an endless reading too" {
+  reading = "<span begin='2' end='3' timeContainer='seq' style='s'>b</span>c"
+  source = "<p><span timeContainer='seq'>a</span><span tts:ruby='text'>{reading}</span></p>"
+  expect line(source, "itunes:timing='Word'").contains("<span begin='2' end='3' style='s'>")
+}
+
 test "a translation's own times are listed if they're lost" {
   expect lost("<p><span ttm:role='x-translation' end='1s'><span>a</span></span></p>").is_empty()
   expect lost("<p><span ttm:role='x-translation' end='9s'><span end='1s'>a</span></span></p>")
