@@ -63,6 +63,14 @@ pub fn Timing.has_times(self) -> Bool { @begin is not none or @has_end() }
 
 pub fn Timing.has_end(self) -> Bool { @end is not none or @duration is not none }
 
+pub fn Node.holds_times(self) -> Bool {
+  @timing.has_times() or @children.any(child => child.holds_times())
+}
+
+pub fn Node.holds_sequence(self) -> Bool {
+  @timing.is_sequence or @children.any(child => child.holds_sequence())
+}
+
 // `singers` holds sorted ids, and is empty if nothing has a label.
 pub data Voice { singers: List<Text> = [], layer: Layer = :lead }
 

@@ -195,12 +195,25 @@ fn written_characters(timed: Timed, is_in_endless_aside: Bool = false) -> List<(
   })
 }
 
+// An export with no times has none written, so every text is taken by when it's active.
+fn characters(body: Timed) -> List<(Char, Text)> {
+  nodes(body).flat_map(timed => match timed.node.kind {
+    :text(text) | :loose_punctuation(text) => timed_characters(text, brief(timed.active))
+    else => []
+  })
+}
+
 test "normalized TTML keeps every text, sung or not, with its times rounded once" (draw: Draw) {
   sample = draw.sample()
   parsed = document.parse(sample.source())
   read_back = document.parse(normalize.write(Song(parsed, sample.chosen)).text)
   body = Song(read_back).body
-  var written = written_characters(body)
+  var written = if model.is_exported_with_times(sample) {
+    written_characters(body)
+  } else {
+    characters(body)
+  }
+
   for placed in model.pieces(sample) {
     for (char, times) in timed_characters(
       placed.piece.text,

@@ -292,6 +292,26 @@ test "a song with no times gets one report, and no overlaps" with scenarios {
   })
 }
 
+test "the export of a song with no times has none either" with scenarios {
+  lines = [`<p ttm:agent="v1">one line</p>`, `<p ttm:agent="v1">and another</p>`]
+  flat = """
+    <?xml version="1.0" encoding="UTF-8"?>
+    <tt xmlns="http://www.w3.org/ns/ttml" xmlns:ttm="http://www.w3.org/ns/ttml#metadata">
+      <body>
+        <p ttm:agent="v1">one line</p>
+        <p ttm:agent="v1">and another</p>
+      </body>
+    </tt>
+
+    """
+  with_tool(() => {
+    expect run_on("ttml", lines)
+      == CommandResult { stdout: flat, stderr: "-:2:1: the song has no times\n" }
+    expect run_command("check -", input: flat)
+      == CommandResult { exit_code: 1, stdout: "-:3:3: the song has no times\n" }
+  })
+}
+
 test "a label with 65 singers is refused" with scenarios {
   label = List.filled_by(65, at => "v{at + 1}").join(" ")
   with_tool(() => {

@@ -1,6 +1,5 @@
 // Finds a song's timing mistakes.
 import scan { Position }
-import ./document { Node }
 import ./lyrics { Line, Syllable, Word }
 import ./overlaps { Clash }
 import ./song { Song }
@@ -41,11 +40,7 @@ pub fn find(song: Song) -> List<Mistake> {
 }
 
 fn is_untimed(song: Song) -> Bool {
-  not holds_times(song.document.body) and song.lines.any(line => not line.words.is_empty())
-}
-
-fn holds_times(node: Node) -> Bool {
-  node.timing.has_times() or node.children.any(child => holds_times(child))
+  not song.document.body.holds_times() and song.lines.any(line => not line.words.is_empty())
 }
 
 fn cuts_and_clashes(lines: [Line], clashes: [Clash]) -> List<Mistake> {

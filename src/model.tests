@@ -321,6 +321,10 @@ pub fn is_untimed(sample: Sample) -> Bool {
   not words(sample).is_empty() and not pieces(sample).any(placed => placed.piece.group.has_times())
 }
 
+pub fn is_exported_with_times(sample: Sample) -> Bool {
+  pieces(sample).any(placed => placed.piece.group.has_times() or placed.piece.group.is_sequence)
+}
+
 fn cut_syllables(sample: Sample) -> List<(Int, Text)> {
   words(sample)
     .flat_map(word => word.timekeepers())

@@ -19,6 +19,7 @@ import ./xml_writer
 pub data Normalized { text: Text, lost: Losses }
 
 type Builder {
+  writes_times: Bool,
   times_containers: Bool,
   lost: Losses,
   lines: [Line],  // These haven't been begun yet.
@@ -33,6 +34,8 @@ type Builder {
 
 pub fn write(song: Song) -> Normalized {
   var builder = Builder {
+    // A sequence can leave a text never active, and the export needs times to say so.
+    writes_times: song.document.body.holds_times() or song.document.body.holds_sequence(),
     times_containers: song.document.is_apple_dialect(),
     lost: Losses(),
     lines: song.lines,
@@ -266,6 +269,7 @@ fn Builder.times(
   anchor: Seconds,
   position: Position,
 ) -> List<Attribute> {
+  if not @writes_times { return [] }
   active = interval else return [time("begin", anchor), time("end", anchor)]
   @lost.add_rounding(active, milliseconds, position)
   end = active.end else return [time("begin", active.begin)]

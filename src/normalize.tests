@@ -33,6 +33,16 @@ test "in Apple's dialect a line keeps its times" {
   expect line(source, "itunes:timing='Word'") == source
 }
 
+test "a song with no times gets none, in either dialect" {
+  source = each("<p>a<br/>b</p>", "<p><br/></p>", "<p><span>a</span> <span style='s'>b</span></p>")
+  expect line(source, each("", "itunes:timing='None'")) == source
+}
+
+test "one time or one sequence anywhere gives every line its times" {
+  other = each("<p begin='0s'/>", "<p><span dur='1s'/></p>", "<div timeContainer='seq'/>")
+  expect line("<p>a</p>{other}") == "<p begin='0'>a</p>"
+}
+
 test "a syllable that's never active stays in its word, with no duration" {
   expect line("<p end='1s'><span>for</span><span begin='2s'>ever</span></p>")
     == "<p><span begin='0' end='1'>for</span><span begin='1' end='1'>ever</span></p>"
@@ -121,7 +131,7 @@ test "layout isn't joined to a mark that stays loose" {
 
 test "preserved spaces and metadata are kept" {
   expect line("<p xml:space='preserve'> <span>a  b</span><metadata>c</metadata></p>")
-    == "<p xml:space='preserve'> <span begin='0'>a  b</span><metadata>c</metadata></p>"
+    == "<p xml:space='preserve'> <span>a  b</span><metadata>c</metadata></p>"
 }
 
 test "a span's metadata stays in its span" {

@@ -136,10 +136,27 @@ test "normalized TTML has the same words, and no more mistakes" (draw: Draw) {
   normalized = document.parse(normalize.write(Song(parsed, sample.chosen)).text)
   expect stateless_words(Song(normalized)) == words_to_read_back(Song(parsed, sample.chosen))
 
-  // A song with no times is written as beginning at 0, so then its lines can overlap.
-  if model.is_untimed(sample) { sample.group.begin = 0 }
+  // A song with a sequence but no times is written as beginning at 0, so its lines can overlap.
+  if model.is_untimed(sample) and model.is_exported_with_times(sample) { sample.group.begin = 0 }
   timed = document.parse(sample.source())
   expect mistakes.find(Song(normalized)).size <= mistakes.find(Song(timed, sample.chosen)).size
+}
+
+test "any song with no times and no sequence is normalized without times" (draw: Draw) {
+  var source = draw.sample().source()
+  for name in ["begin", "end", "dur", "timeContainer"] {
+    source = source.replace(" {name}=", " old-{name}=")
+  }
+
+  parsed = document.parse(source)
+  written = normalize.write(Song(parsed)).text
+  expect not [" begin=", " end=", " dur="].any(name => written.contains(name))
+
+  normalized = document.parse(written)
+  expect summary(Song(normalized)) == summary(Song(parsed))
+  expect stateless_words(Song(normalized)) == stateless_words(Song(parsed))
+  expect mistakes.find(Song(normalized)).map(mistake => mistake.message)
+    == mistakes.find(Song(parsed)).map(mistake => mistake.message)
 }
 
 // Describes each syllable that isn't loose, and each mistake, but not the word that it quotes.
