@@ -12,6 +12,7 @@ import ./normalize
 import ./sheet
 import ./sheet_losses
 import ./song { Song }
+import ./stamps
 import ./timing { Times }
 import ./word_table
 import ./xml
@@ -27,15 +28,20 @@ data Options {
 type Command =
   | check(file: cli.FileOrDash)  // report timing mistakes, and exit with 1 if there are any
   | words(file: cli.FileOrDash, WordOptions)  // list every word with its absolute times
-  | sheet(file: cli.FileOrDash)  // write a simple timed lyric sheet (LRC)
+  | sheet(file: cli.FileOrDash, SheetOptions)  // write a simple timed lyric sheet (LRC)
   | ttml(file: cli.FileOrDash)  // write normalized TTML
 
 data WordOptions {
   exact: Bool,  // print times as exact fractions of seconds
 }
 
+data SheetOptions {
+  stamps: stamps.Unit?,  // put the time of each of these in its row (enhanced LRC)
+}
+
 Options is cli.Cli { out as "-o --out", times as "--times", command as "COMMAND" }
 WordOptions is cli.Cli
+SheetOptions is cli.Cli { stamps as "--stamps" }
 
 const found_mistakes: u8 = 1
 const bad_input: u8 = 2
@@ -45,7 +51,7 @@ data Failure { exit_code: u8, message: Text }
 
 fn Command.file(self) -> cli.FileOrDash {
   match self {
-    :check(file) | :words(file, _) | :sheet(file) | :ttml(file) => file
+    :check(file) | :words(file, _) | :sheet(file, _) | :ttml(file) => file
   }
 }
 
@@ -83,8 +89,8 @@ fn run(options: Options) -> u8 {
       if not report.is_empty() { return found_mistakes }
     }
     :words(_, chosen) => write(options.out, word_table.write(resolved.lines, chosen.exact))
-    :sheet(_) => {
-      write(options.out, sheet.write(resolved))
+    :sheet(_, chosen) => {
+      write(options.out, sheet.write(resolved, chosen.stamps))
       warn(file, resolved, sheet_losses.find(resolved))
     }
     :ttml(_) => {

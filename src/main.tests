@@ -312,6 +312,76 @@ test "the export of a song with no times has none either" with scenarios {
   })
 }
 
+fn span(begin: Str, end: Str, text: Str) -> Text {
+  "<span begin='{begin}s' end='{end}s'>{text}</span>"
+}
+
+test "--stamps words puts each word's times on the sheet" with scenarios {
+  lines = [
+    "<p begin='10s' end='15.3s' ttm:agent='v1'>{span("10", "10.4", "Stay")}"
+      + " {span("10.5", "11", "to")}{span("11", "12", "night")} <span ttm:role='x-bg'>"
+      + "{span("11.5", "13.5", "(stay")} {span("13.5", "15.3", "now)")}</span></p>",
+    "<p begin='14s' end='18s' ttm:agent='v2'>{span("14", "15.4", "Or")}"
+      + " {span("15.4", "16", "for")}{span("16", "18.4", "ever")} {span("18.4", "19", "more")}</p>",
+  ]
+  apple = helpers.ttml("<body>\n{lines.join("\n")}\n</body>", "itunes:timing='Word'")
+  with_tool(() => {
+    stamped = run_command("sheet - --stamps words", input: apple)
+    expect stamped.exit_code == 0
+    expect stamped.stdout == """
+      [00:10.00]v1: <00:10.00>Stay<00:10.40> <00:10.50>tonight<00:12.00>
+      [00:11.50]v1 (background): <00:11.50>(stay <00:13.50>now)<00:15.30>
+      [00:14.00]v2: <00:14.00>Or <00:15.40>forever<00:18.00>
+      [00:18.00]
+
+      """
+    expect run_on("sheet --stamps words --times absolute -o a.lrc", lines)
+      == CommandResult { stderr: stamped.stderr }
+    expect read_file("a.lrc") == stamped.stdout
+    expect stamped.stderr.starts_with(run_command("check -", input: apple).stdout)
+  })
+}
+
+test "words with the same times share their stamps" with scenarios {
+  with_tool(() => {
+    expect run_on("sheet --stamps words", [
+      "<p begin='1s' end='4s'>[softly] I &lt;3 you</p>",
+      "<p begin='4s' end='8s'>{span("0", "2", "hold on")} {span("2", "4", "♪")}</p>",
+      "<p begin='9s'>to the end</p>",
+    ]).stdout == """
+      [00:01.00] <00:01.00>[softly] I <3 you<00:04.00>
+      [00:04.00]<00:04.00>hold on <00:06.00>♪<00:08.00>
+      [00:08.00]
+      [00:09.00]<00:09.00>to the end
+
+      """
+  })
+}
+
+test "stamps are rounded once, and then compared" with scenarios {
+  line = "<p>{span("1.0046", "2.001", "one")} {span("2.004", "3.5", "two")}"
+    + " {span("3.005", "4", "three")} {span("3.014", "4.004", "four")}</p>"
+  with_tool(() => {
+    stamped = run_on("sheet --stamps words", [line])
+    expect stamped.stdout
+      == "[00:01.00]<00:01.00>one <00:02.00>two <00:03.01>three four<00:04.00>\n[00:04.00]\n"
+  })
+}
+
+test "--stamps with another value, or on another command, is a bad option" with scenarios {
+  arguments = each(
+    "sheet duet.ttml --stamps lines",
+    "sheet duet.ttml --stamps",
+    "check duet.ttml --stamps words",
+    "words duet.ttml --stamps words",
+    "ttml duet.ttml --stamps words",
+  )
+  with_tool(() => {
+    outcome = run_command(arguments)
+    expect outcome.exit_code == 2 and outcome.stdout == "" and outcome.stderr.contains("--stamps")
+  })
+}
+
 test "a label with 65 singers is refused" with scenarios {
   label = List.filled_by(65, at => "v{at + 1}").join(" ")
   with_tool(() => {

@@ -1,5 +1,6 @@
 // A plain model of what a song means, which counts in ticks and shares none of the code.
 import ./samples { Label, Piece, Sample, Tick }
+import ./stamps { Unit }
 
 // Any time from here on stands for never.
 pub const forever_ticks = 1_000_000
@@ -280,12 +281,66 @@ pub fn rounded(ticks: Int, tick: Tick, steps: Int) -> Int? {
   (2 * ticks * steps + tick.per_second) / (2 * tick.per_second)
 }
 
+// A begin and an end, in hundredths.
+pub data Rounded { begin: Int, end: Int? }
+
+pub fn in_hundredths(since: Int, until: Int, tick: Tick) -> Rounded {
+  Rounded {
+    begin: rounded(since, tick, 100) else panic("it's active"),
+    end: rounded(until, tick, 100),
+  }
+}
+
+// A stretch of a row's text. It's what the rules for stamps call a piece, unless it has no times.
+pub data Run { text: Text, times: Rounded? = none }
+
+fn Word.runs(self, tick: Tick) -> List<Run> {
+  if @is_loose() { return [Run { text: @text() }] }
+  [Run { text: @text(), times: in_hundredths(@begin(), @end(), tick) }]
+}
+
+fn Row.runs(self, tick: Tick) -> List<Run> {
+  var runs = List<Run>()
+  for run in @words.map(word => word.runs(tick)).join([Run { text: " " }]) {
+    previous = runs.find_last_where(other => other.times is not none)
+    runs.push(run)
+    if previous is some(at) and runs[at].times == run.times {
+      joined = runs.split_off(at)
+      runs.push(Run { text: joined.map(other => other.text).join(""), times: run.times })
+    }
+  }
+
+  runs
+}
+
+// Returns none if the row falls back to no stamps, or if none were asked for.
+pub fn Row.stamped_runs(self, unit: Unit?, tick: Tick) -> List<Run>? {
+  if unit is none { return none }
+  runs = @runs(tick)
+  if runs.filter_map(run => run.times?.begin).is_sorted() { runs } else { none }
+}
+
+pub fn Row.text(self, unit: Unit?, tick: Tick) -> Text {
+  runs = @stamped_runs(unit, tick) else return @words.map(word => word.text()).join(" ")
+  var text = ""
+  for at, run in runs {
+    next = runs[at + 1..].filter_map(other => other.times).first()
+    if run.times is some(times) { text.add("<{sheet_time(times.begin)}>") }
+    text.add(run.text)
+    if run.times?.end is some(end) and not (next is some(later) and later.begin <= end) {
+      text.add("<{sheet_time(end)}>")
+    }
+  }
+
+  text
+}
+
 // Returns what `sheet` prints.
-pub fn sheet(sample: Sample) -> Text {
+pub fn sheet(sample: Sample, unit: Unit? = none) -> Text {
   var printed = List<(Int, Text)>(), sung = List<(Int, Int?)>()
   for row in rows(sample) {
     begin = rounded(row.begin(), sample.tick, 100) else panic("a row is active")
-    printed.push((begin, row.words[0].caption() + row.words.map(word => word.text()).join(" ")))
+    printed.push((begin, row.words[0].caption() + row.text(unit, sample.tick)))
     sung.push((begin, rounded(row.end(), sample.tick, 100)))
   }
 
@@ -298,8 +353,12 @@ pub fn sheet(sample: Sample) -> Text {
 
   printed
     .sorted_by(((time, _)) => time)
-    .map(((time, text)) => "[{minutes_and_seconds(time / 100)}.{(time % 100).zero_pad(2)}]{text}\n")
+    .map(((time, text)) => "[{sheet_time(time)}]{text}\n")
     .join("")
+}
+
+pub fn sheet_time(hundredths: Int) -> Text {
+  "{minutes_and_seconds(hundredths / 100)}.{(hundredths % 100).zero_pad(2)}"
 }
 
 fn minutes_and_seconds(seconds: Int) -> Text {

@@ -3,23 +3,30 @@ import ./document { Voice }
 import ./interval { ends_before, later_end }
 import ./metadata
 import ./parts { Part }
-import ./seconds { Seconds, hundredths }
+import ./seconds { Seconds }
 import ./song { Song }
+import ./stamps { Piece, Stamp, Unit, rounded }
 import ./time_text
 
 // `time` is already rounded. A row with no part is blank, and marks where everyone stops singing.
-pub data Row { time: Seconds, part: read Part? }
+// It has no `pieces` if stamps weren't asked for, or if it fell back to none.
+pub data Row { time: Seconds, part: read Part?, pieces: List<Piece>? = none }
+
+pub fn Row.stamps(self) -> List<Stamp> {
+  if @pieces is some(pieces) { stamps.place(pieces) } else { [] }
+}
 
 // `parts` are in the order in which they begin.
-pub fn rows(parts: [Part]) -> List<Row> {
+pub fn rows(parts: [Part], unit: Unit? = none) -> List<Row> {
   // Each part has one row, and they stay in order.
   claim result.filter_map(row => row.part) == parts
 
   var laid_out = List<Row>(), last_end: Seconds? = Seconds.whole(0)
   for index, part in parts {
-    laid_out.push(Row { time: stamp(part.active.begin), part })
-    last_end = later_end(last_end, part.active.end.map(stamp))
-    next_begin = parts.get(index + 1).map(next => stamp(next.active.begin))
+    pieces = if unit is some(chosen) { stamps.pieces_of(part, chosen) } else { none }
+    laid_out.push(Row { time: rounded(part.active.begin), part, pieces })
+    last_end = later_end(last_end, part.active.end.map(rounded))
+    next_begin = parts.get(index + 1).map(next => rounded(next.active.begin))
     if last_end is some(time) and ends_before(last_end, next_begin) {
       laid_out.push(Row { time, part: none })
     }
@@ -28,22 +35,36 @@ pub fn rows(parts: [Part]) -> List<Row> {
   laid_out
 }
 
-pub fn stamp(time: Seconds) -> Seconds { time.nearest(hundredths) }
-
-pub fn write(song: Song) -> Text {
+pub fn write(song: Song, unit: Unit? = none) -> Text {
   singers = Set.of(song.parts.flat_map(part => part.voice.singers))
   labels = metadata.labels(song.document, singers)
   var output = ""
   if metadata.title(song.document) is some(title) { output.add("[ti:{title}]\n") }
-  for row in rows(song.parts) {
-    text = if row.part is some(part) { caption(part.voice, labels) + part.text() } else { "" }
+  for row in rows(song.parts, unit) {
+    output.add("[{time_text.for_sheet(row.time)}]")
+    if row.part is some(part) {
+      heading = caption(part.voice, labels)
+      text = part.text()
 
-    // A bracket straight after the time would be read as a second time, or as a tag.
-    separator = if text.starts_with("[") { " " } else { "" }
-    output.add("[{time_text.for_sheet(row.time)}]{separator}{text}\n")
+      // A bracket straight after the time would be read as a second time, or as a tag.
+      separator = if (heading + text).starts_with("[") { " " } else { "" }
+      output.add("{separator}{heading}{with_stamps(text, row.stamps())}")
+    }
+
+    output.add("\n")
   }
 
   output
+}
+
+fn with_stamps(text: Str, placed: [Stamp]) -> Text {
+  var stamped = "", done: Size = 0
+  for stamp in placed {
+    stamped.add("{text[done..stamp.at]}<{time_text.for_sheet(stamp.time)}>")
+    done = stamp.at
+  }
+
+  stamped + text[done..]
 }
 
 fn caption(voice: Voice, labels: Map<Text, Text>) -> Text {

@@ -7,6 +7,7 @@ import ./parts { Part }
 import ./seconds { Seconds, hundredths }
 import ./sheet
 import ./song { Song }
+import ./stamps
 import ./timing { Timed }
 import ./xml { Attribute, Element }
 
@@ -76,7 +77,7 @@ fn check_ends(rows: [sheet.Row], edit lost: Losses) {
   var implied_end: Seconds? = none
   for index, row in reverse rows {
     if rows.get(index + 1) is some(next) and next.time != row.time { implied_end = next.time }
-    if row.part is some(part) and part.active.end.map(sheet.stamp) != implied_end {
+    if row.part is some(part) and part.active.end.map(stamps.rounded) != implied_end {
       lost.add("the end of a row that doesn't stop where the next begins", part.position)
     }
   }

@@ -1,0 +1,71 @@
+// Works out the stamps that give a row of the sheet the times of its words (enhanced LRC).
+import ./interval { Interval, ends_before }
+import ./lyrics { Word }
+import ./parts { Part }
+import ./seconds { Seconds, hundredths }
+
+pub type Unit = | words
+
+// What a player lights at once, which is the bytes `start..stop` of its row's text. Its `begin` and
+// `end` are rounded.
+pub type Piece {
+  pub readonly start: Size,
+  pub readonly stop: Size,
+  pub readonly begin: Seconds,
+  pub readonly end: Seconds?,
+}
+
+// `time` is rounded, and is written before the byte `at` of its row's text.
+pub data Stamp { at: Size, time: Seconds }
+
+pub fn rounded(time: Seconds) -> Seconds { time.nearest(hundredths) }
+
+fn Piece.new(start: Size, stop: Size, active: Interval) -> Piece {
+  Piece { start, stop, begin: rounded(active.begin), end: active.end.map(rounded) }
+}
+
+// Returns none if the row falls back to no stamps.
+pub fn pieces_of(part: Part, _unit: Unit) -> List<Piece>? {
+  var pieces = List<Piece>()
+  for piece in take divide(part) {
+    if edit pieces.last() is some(last) {
+      if piece.begin.is_before(last.begin) { return none }
+      if piece.begin == last.begin and piece.end == last.end {
+        last.stop = piece.stop
+        continue
+      }
+    }
+
+    pieces.push(piece)
+  }
+
+  pieces
+}
+
+fn divide(part: Part) -> List<Piece> {
+  var pieces = List<Piece>(), start: Size = 0
+  for word in part.words {
+    stop = start + word.text().size
+    pieces.append(as_one_piece(word, start, stop))
+    start = stop + 1  // A row has one space between its words.
+  }
+
+  pieces
+}
+
+fn as_one_piece(word: Word, start: Size, stop: Size) -> List<Piece> {
+  if word.performed().is_empty() { return [] }
+  [Piece(start, stop, word.active else panic("a row's words are active"))]
+}
+
+pub fn place(pieces: [Piece]) -> List<Stamp> {
+  var stamps = List<Stamp>()
+  for index, piece in pieces {
+    stamps.push(Stamp { at: piece.start, time: piece.begin })
+    if piece.end is some(time) and ends_before(time, pieces.get(index + 1)?.begin) {
+      stamps.push(Stamp { at: piece.stop, time })
+    }
+  }
+
+  stamps
+}
