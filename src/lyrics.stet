@@ -412,6 +412,15 @@ pub fn Word.performed(self) -> List<Syllable> {
   sounded(@syllables).filter(syllable => not syllable.is_loose)
 }
 
+// Returns when each syllable is active, or none for one that isn't performed.
+pub fn Word.performed_times(self) -> List<Interval?> {
+  is_sung = @is_sung()
+  @syllables.map(syllable => {
+    if syllable.is_loose or (is_sung and syllable.is_untimed_mark()) { return none }
+    syllable.active
+  })
+}
+
 pub fn Word.is_sung(self) -> Bool { @syllables.any(syllable => syllable.is_sung) }
 
 pub fn Word.text(self) -> Text { @syllables.map(syllable => syllable.text).join("") }

@@ -368,6 +368,52 @@ test "stamps are rounded once, and then compared" with scenarios {
   })
 }
 
+test "--stamps syllables divides a word, even one that's held or shared" with scenarios {
+  with_tool(() => {
+    expect run_on("sheet --stamps syllables", [
+      "<p begin='58s' end='64s'>{span("0", "1", "夜")}{span("1", "2", "に")}"
+        + "{span("2.5", "3", "駆")}{span("3", "4", "ける")}{span("4", "6", "〜")}</p>",
+      "<p begin='64s' end='67s' ttm:agent='v1'>{span("0", "1", "all")} {span("1", "2", "to")}"
+        + "<span begin='2s' end='3s' ttm:agent='v2'>gether</span></p>",
+    ]).stdout == """
+      [00:58.00]<00:58.00>夜<00:59.00>に<01:00.00><01:00.50>駆<01:01.00>ける<01:02.00>〜<01:04.00>
+      [01:04.00]v1: <01:04.00>all<01:05.00>
+      [01:05.00]v1 & v2: <01:05.00>to<01:06.00>gether<01:07.00>
+      [01:07.00]
+
+      """
+  })
+}
+
+test "untimed marks, and syllables that are never active, get no stamps" with scenarios {
+  line = "<p end='9s'>— {span("1", "2", "dit")} « {span("3", "4", "oui")} »"
+    + " ({span("4", "5", "rock")}-{span("5", "6", "ing")}<span>,</span>"
+    + " {span("7", "9", "for")}{span("9", "10", "ever")})</p>"
+  with_tool(() => {
+    expect run_on("sheet --stamps syllables", [line]).stdout
+      == "[00:01.00]— <00:01.00>dit<00:02.00> « <00:03.00>oui » <00:04.00>(rock-<00:05.00>ing,"
+        + "<00:06.00> <00:07.00>forever)<00:09.00>\n[00:09.00]\n"
+  })
+}
+
+test "a row that's out of order falls back to words, or to no stamps" with scenarios {
+  with_tool(() => {
+    stamped = run_on("sheet --stamps syllables", [
+      "<p>{span("2", "3", "to")}{span("1", "2", "night")}"
+        + " {span("3", "4", "a")}{span("4", "5", "gain")}</p>",
+      "<p>{span("7", "8", "late")} {span("5", "6", "ear")}{span("6", "7", "ly")}</p>",
+      "<p>{span("8", "9", "good")}{span("9", "10", "bye")}</p>",
+    ])
+    expect stamped.stdout == """
+      [00:01.00]<00:01.00>tonight <00:03.00>again<00:05.00>
+      [00:05.00]late early
+      [00:08.00]<00:08.00>good<00:09.00>bye<00:10.00>
+      [00:10.00]
+
+      """
+  })
+}
+
 test "--stamps with another value, or on another command, is a bad option" with scenarios {
   arguments = each(
     "sheet duet.ttml --stamps lines",

@@ -294,14 +294,31 @@ pub fn in_hundredths(since: Int, until: Int, tick: Tick) -> Rounded {
 // A stretch of a row's text. It's what the rules for stamps call a piece, unless it has no times.
 pub data Run { text: Text, times: Rounded? = none }
 
-fn Word.runs(self, tick: Tick) -> List<Run> {
+fn Word.runs(self, unit: Unit, tick: Tick) -> List<Run> {
   if @is_loose() { return [Run { text: @text() }] }
-  [Run { text: @text(), times: in_hundredths(@begin(), @end(), tick) }]
+  if unit is :words {
+    return [Run { text: @text(), times: in_hundredths(@begin(), @end(), tick) }]
+  }
+
+  counted = @timekeepers().filter(syllable => syllable.owner.is_active())
+  places = List.filled_by(@syllables.size, at => at).filter(at => counted.has(@syllables[at]))
+  var runs = List<Run>()
+  for number, at in places {
+    held =
+      @syllables[(if number == 0 { 0 } else { at })..(places.get(number + 1) else @syllables.size)]
+    owner = @syllables[at].owner
+    runs.push(Run {
+      text: Word { syllables: held }.text(),
+      times: in_hundredths(owner.since, owner.until, tick),
+    })
+  }
+
+  runs
 }
 
-fn Row.runs(self, tick: Tick) -> List<Run> {
+fn Row.runs(self, unit: Unit, tick: Tick) -> List<Run> {
   var runs = List<Run>()
-  for run in @words.map(word => word.runs(tick)).join([Run { text: " " }]) {
+  for run in @words.map(word => word.runs(unit, tick)).join([Run { text: " " }]) {
     previous = runs.find_last_where(other => other.times is not none)
     runs.push(run)
     if previous is some(at) and runs[at].times == run.times {
@@ -315,9 +332,9 @@ fn Row.runs(self, tick: Tick) -> List<Run> {
 
 // Returns none if the row falls back to no stamps, or if none were asked for.
 pub fn Row.stamped_runs(self, unit: Unit?, tick: Tick) -> List<Run>? {
-  if unit is none { return none }
-  runs = @runs(tick)
-  if runs.filter_map(run => run.times?.begin).is_sorted() { runs } else { none }
+  runs = @runs(try unit, tick)
+  if runs.filter_map(run => run.times?.begin).is_sorted() { return runs }
+  if unit == :syllables { @stamped_runs(:words, tick) } else { none }
 }
 
 pub fn Row.text(self, unit: Unit?, tick: Tick) -> Text {

@@ -1,10 +1,10 @@
-// Works out the stamps that give a row of the sheet the times of its words (enhanced LRC).
+// Works out the stamps that put word and syllable times in a row of the sheet (enhanced LRC).
 import ./interval { Interval, ends_before }
 import ./lyrics { Word }
 import ./parts { Part }
 import ./seconds { Seconds, hundredths }
 
-pub type Unit = | words
+pub type Unit = words | syllables
 
 // What a player lights at once, which is the bytes `start..stop` of its row's text. Its `begin` and
 // `end` are rounded.
@@ -25,9 +25,15 @@ fn Piece.new(start: Size, stop: Size, active: Interval) -> Piece {
 }
 
 // Returns none if the row falls back to no stamps.
-pub fn pieces_of(part: Part, _unit: Unit) -> List<Piece>? {
+pub fn pieces_of(part: Part, unit: Unit) -> List<Piece>? {
+  if unit is :syllables and merge(divide(part, :syllables)) is some(pieces) { return pieces }
+  merge(divide(part, :words))
+}
+
+// Joins successive pieces that have the same times. Returns none if any are out of order.
+fn merge(take divided: List<Piece>) -> List<Piece>? {
   var pieces = List<Piece>()
-  for piece in take divide(part) {
+  for piece in take divided {
     if edit pieces.last() is some(last) {
       if piece.begin.is_before(last.begin) { return none }
       if piece.begin == last.begin and piece.end == last.end {
@@ -42,11 +48,15 @@ pub fn pieces_of(part: Part, _unit: Unit) -> List<Piece>? {
   pieces
 }
 
-fn divide(part: Part) -> List<Piece> {
+fn divide(part: Part, unit: Unit) -> List<Piece> {
   var pieces = List<Piece>(), start: Size = 0
   for word in part.words {
     stop = start + word.text().size
-    pieces.append(as_one_piece(word, start, stop))
+    pieces.append(match unit {
+      :words => as_one_piece(word, start, stop)
+      :syllables => by_syllable(word, start)
+    })
+
     start = stop + 1  // A row has one space between its words.
   }
 
@@ -56,6 +66,20 @@ fn divide(part: Part) -> List<Piece> {
 fn as_one_piece(word: Word, start: Size, stop: Size) -> List<Piece> {
   if word.performed().is_empty() { return [] }
   [Piece(start, stop, word.active else panic("a row's words are active"))]
+}
+
+fn by_syllable(word: Word, start: Size) -> List<Piece> {
+  var pieces = List<Piece>(), stop = start
+  for index, time in word.performed_times() {
+    stop += word.syllables[index].text.size
+    if time is some(active) {
+      pieces.push(Piece(pieces.last()?.stop else start, stop, active))
+    } else if edit pieces.last() is some(last) {
+      last.stop = stop
+    }
+  }
+
+  pieces
 }
 
 pub fn place(pieces: [Piece]) -> List<Stamp> {
