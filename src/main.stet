@@ -77,10 +77,7 @@ fn run(options: Options) -> u8 {
     fail Failure { exit_code: bad_input, message: "{e.unquoted()}" }
   }
 
-  parsed = document.parse(source) catch e {
-    fail Failure { exit_code: bad_input, message: located(file, e.position, e.message) }
-  }
-
+  parsed = document.parse(source) catch e { fail refusal(file, e) }
   resolved = Song(parsed, options.times)
   match options.command {
     :check(_) => {
@@ -90,7 +87,8 @@ fn run(options: Options) -> u8 {
     }
     :words(_, chosen) => write(options.out, word_table.write(resolved.lines, chosen.exact))
     :sheet(_, chosen) => {
-      write(options.out, sheet.write(resolved, chosen.stamps))
+      text = sheet.write(resolved, chosen.stamps) catch e { fail refusal(file, e) }
+      write(options.out, text)
       warn(file, resolved, sheet_losses.find(resolved))
     }
     :ttml(_) => {
@@ -101,6 +99,10 @@ fn run(options: Options) -> u8 {
   }
 
   0
+}
+
+fn refusal(file: cli.FileOrDash, invalid: xml.Invalid) -> Failure {
+  Failure { exit_code: bad_input, message: located(file, invalid.position, invalid.message) }
 }
 
 fn located(file: cli.FileOrDash, position: Position, message: Str) -> Text {

@@ -414,6 +414,20 @@ test "a row that's out of order falls back to words, or to no stamps" with scena
   })
 }
 
+test "text that looks like a stamp is bad input, and nothing is written" with scenarios {
+  lines = [
+    "<p begin='1s' end='2s'>fine</p>",
+    "<p begin='2s' end='4s'>meet at &lt;10:30.00&gt; sharp</p>",
+  ]
+  message = "-:4:1: a player would take part of this line's text or caption for a stamp:"
+    + " it has <, then digits, then a colon"
+  with_tool(() => {
+    expect run_on("sheet --stamps words", lines) == refused(2, message)
+    expect run_on("sheet --stamps words -o a.lrc", lines) == refused(2, message)
+    expect read_file("a.lrc") is none
+  })
+}
+
 test "--stamps with another value, or on another command, is a bad option" with scenarios {
   arguments = each(
     "sheet duet.ttml --stamps lines",

@@ -7,6 +7,7 @@ import ./seconds { Seconds }
 import ./song { Song }
 import ./stamps { Piece, Stamp, Unit, rounded }
 import ./time_text
+import ./xml
 
 // `time` is already rounded. A row with no part is blank, and marks where everyone stops singing.
 // It has no `pieces` if stamps weren't asked for, or if it fell back to none.
@@ -45,9 +46,17 @@ pub fn write(song: Song, unit: Unit? = none) -> Text {
     if row.part is some(part) {
       heading = caption(part.voice, labels)
       text = part.text()
+      plain = heading + text
+      if unit is not none and has_false_stamp(plain) {
+        fail xml.Invalid {
+          position: part.position,
+          message: "a player would take part of this line's text or caption for a stamp:"
+            + " it has <, then digits, then a colon",
+        }
+      }
 
       // A bracket straight after the time would be read as a second time, or as a tag.
-      separator = if (heading + text).starts_with("[") { " " } else { "" }
+      separator = if plain.starts_with("[") { " " } else { "" }
       output.add("{separator}{heading}{with_stamps(text, row.stamps())}")
     }
 
@@ -55,6 +64,16 @@ pub fn write(song: Song, unit: Unit? = none) -> Text {
   }
 
   output
+}
+
+const digits = ascii_set("0123456789")
+
+fn has_false_stamp(text: Str) -> Bool {
+  rest = text.cut('<').1 else return false
+  rest.split('<').any(after => {
+    count = after.skip(0, digits)
+    count > 0 and after.get(count) == ':'
+  })
 }
 
 fn with_stamps(text: Str, placed: [Stamp]) -> Text {

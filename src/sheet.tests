@@ -1,9 +1,10 @@
+import scan { Position }
 import tasks
 import ./helpers
 
-fn sheet_of(source: Str) -> List<Text> {
+fn sheet_of(source: Str, unit: Unit? = none) -> List<Text> {
   parsed = document.parse(source)
-  write(Song(parsed)).lines().map(line => "{line}")
+  write(Song(parsed), unit).lines().map(line => "{line}")
 }
 
 fn rows_of(lines: [Str]) -> List<Text> { sheet_of(helpers.song(lines.join(""))) }
@@ -53,6 +54,40 @@ test "singers who have the same name can be told apart" {
   lines = ["a", "b", "c"].map(id => "<p ttm:agent='{id}'>la</p>")
   expect sheet_of(helpers.ttml("<head>{agents.join("")}</head><body>{lines.join("")}</body>"))
     == ["[00:00.00]Jo Li (a): la", "[00:00.00]Jo Li (b): la", "[00:00.00]c: la"]
+}
+
+test has_false_stamp {
+  "<0:"             => true
+  "a <3 <<1234: b"  => true
+  "<3"              => false
+  "10:30 <"         => false
+  "<: <3 : < 3:"    => false
+  "<1.5: <a1: <-1:" => false
+  "<３: <3："       => false
+}
+
+test "a row that seems to have a stamp is refused, but only if stamps are asked for" {
+  line = each(
+    "<p><span end='1s'>&lt;1</span><span begin='1s'>0</span>:</p>",
+    "<p><span begin='1s'>late</span> &lt;1:</p>",
+    "<p>a <span ttm:role='x-bg'>&lt;1:</span></p>",
+    "<p ttm:agent='named'>a</p>",
+    "<p ttm:agent='&lt;3'>a</p>",
+  )
+  singer = "<ttm:agent xml:id='named'><ttm:name>&lt;1:2&gt;</ttm:name></ttm:agent>"
+  source = helpers.ttml("<head>{singer}</head><body><p>fine</p>\n{line}</body>")
+  expect sheet_of(source) succeeds
+  expect sheet_of(source, each(Unit.all)) fails xml.Invalid {
+    position: Position { line: 3, column: 1 },
+    ..,
+  }
+}
+
+test "what seems to be a stamp isn't refused if it's in no row" {
+  line = "<p end='1s'>a <span begin='1s'>&lt;1:</span><span ttm:role='x-roman'>&lt;1:</span></p>"
+  source = helpers.ttml("<head><ttm:title>&lt;1:</ttm:title></head><body>{line}</body>")
+  expect sheet_of(source, each(Unit.all))
+    == ["[ti:<1:]", "[00:00.00]<00:00.00>a<00:01.00>", "[00:01.00]"]
 }
 
 test "nested metadata isn't copied at each level" {
