@@ -1,7 +1,7 @@
 // The list of what an export leaves out.
 import scan { Position }
 import ./interval { Interval, hull }
-import ./seconds { Precision }
+import ./seconds { Precision, Seconds }
 import ./timing { Timed }
 import ./xml
 
@@ -36,7 +36,12 @@ pub fn Losses.add_remarks(edit self, remarks: [Position]) {
 
 // Records that an export rounds this interval, if that changes it.
 pub fn Losses.add_rounding(edit self, active: Interval, precision: Precision, position: Position) {
-  if not active.begin.fits(precision) or (active.end is some(end) and not end.fits(precision)) {
+  @add_rounded_time(active.begin, precision, position)
+  if active.end is some(end) { @add_rounded_time(end, precision, position) }
+}
+
+pub fn Losses.add_rounded_time(edit self, time: Seconds, precision: Precision, position: Position) {
+  if not time.fits(precision) {
     @add("exact times, which are rounded to 1/{precision} of a second", position)
   }
 }

@@ -8,6 +8,7 @@ import ./samples { Sample, Tick }
 import ./sheet
 import ./sheet_losses
 import ./song { Song }
+import ./stamps { Unit }
 
 // What's lost, and the line of the element that had it.
 type Loss = (Text, Int)
@@ -69,8 +70,30 @@ fn time_of(row: Str) -> Int? {
   (try row[1..3].to_int()) * 6000 + (try row[4..6].to_int()) * 100 + (try row[7..9].to_int())
 }
 
-// A player shows all of a row at once, until the sheet's next time.
-fn rows_lost_from_sheet(sample: Sample) -> List<Loss> {
+fn lost_from_pieces(runs: [model.Run], tick: Tick) -> List<Text> {
+  var lost = List<Text>()
+  for at, run in runs {
+    times = run.times else continue
+    next = runs[at + 1..].filter_map(other => other.times).first()
+    overlaps = next is some(later) and not (times.end is some(end) and end <= later.begin)
+    if overlaps {
+      lost.push("the end of a word or syllable that overlaps the next")
+    }
+
+    shown = run.syllables.filter(((begin, end)) => model.in_hundredths(begin, end, tick) == times)
+    if shown != run.syllables { lost.push("the times of syllables") }
+    for (begin, end) in run.exact + shown {
+      if is_rounded((begin, if overlaps { forever_ticks } else { end }), tick, 100) {
+        lost.push("exact times, which are rounded to 1/100 of a second")
+      }
+    }
+  }
+
+  lost
+}
+
+// Without stamps, a player shows all of a row at once, until the sheet's next time.
+fn rows_lost_from_sheet(sample: Sample, unit: Unit?) -> List<Loss> {
   printed = model.sheet(sample).lines().filter_map(time_of)
   rows = model.rows(sample)
   var lost = List<Loss>()
@@ -80,7 +103,11 @@ fn rows_lost_from_sheet(sample: Sample) -> List<Loss> {
       lost.push(("which voices share a line", row.line))
     }
 
-    if row.words.any(word => word.syllables.any(syllable => syllable.owner.active() != active)) {
+    if row.stamped_runs(unit, sample.tick) is some(runs) {
+      lost.append(lost_from_pieces(runs, sample.tick).map(what => (what, row.line)))
+    } else if row.words.any(
+      word => word.syllables.any(syllable => syllable.owner.active() != active)
+    ) {
       lost.push(("the times of words and syllables", row.line))
     }
 
@@ -89,7 +116,10 @@ fn rows_lost_from_sheet(sample: Sample) -> List<Loss> {
     }
 
     begin = rounded(row.begin(), sample.tick, 100) else panic("a row is active")
-    if printed.filter(time => time > begin).min() != rounded(row.end(), sample.tick, 100) {
+    end = rounded(row.end(), sample.tick, 100)
+    is_stamped =
+      row.text(unit, sample.tick).cut_last('<').1 is some(last) and time_of("<{last}") == end
+    if printed.filter(time => time > begin).min() != end and not is_stamped {
       lost.push(("the end of a row that doesn't stop where the next begins", row.line))
     }
   }
@@ -114,10 +144,13 @@ fn markup_lost_from_sheet(placed: Placed) -> List<Loss> {
 test "a sheet lists just what the model says that it loses" (draw: Draw) {
   sample = draw.sample()
   parsed = document.parse(sample.source())
-  expected = words_lost_from_sheet(sample)
-    + rows_lost_from_sheet(sample)
-    + model.pieces(sample).flat_map(markup_lost_from_sheet)
-  expect sheet_losses.find(Song(parsed, sample.chosen)).listed() == Set.of(expected).keys().sorted()
+  always_lost =
+    words_lost_from_sheet(sample) + model.pieces(sample).flat_map(markup_lost_from_sheet)
+  units: List<Unit?> = [none, :words, :syllables]
+  for unit in units {
+    expect sheet_losses.find(Song(parsed, sample.chosen), unit).listed()
+      == Set.of(always_lost + rows_lost_from_sheet(sample, unit)).keys().sorted()
+  }
 }
 
 fn nodes(timed: Timed) -> List<Timed> { [timed] + timed.children.flat_map(child => nodes(child)) }

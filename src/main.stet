@@ -89,7 +89,7 @@ fn run(options: Options) -> u8 {
     :sheet(_, chosen) => {
       text = sheet.write(resolved, chosen.stamps) catch e { fail refusal(file, e) }
       write(options.out, text)
-      warn(file, resolved, sheet_losses.find(resolved))
+      warn(file, resolved, sheet_losses.find(resolved, chosen.stamps))
     }
     :ttml(_) => {
       normalized = normalize.write(resolved)

@@ -339,6 +339,7 @@ test "--stamps words puts each word's times on the sheet" with scenarios {
       == CommandResult { stderr: stamped.stderr }
     expect read_file("a.lrc") == stamped.stdout
     expect stamped.stderr.starts_with(run_command("check -", input: apple).stdout)
+    expect stamped.stderr.contains("lost: the times of syllables (at 3:1, 4:1)")
   })
 }
 
@@ -365,6 +366,11 @@ test "stamps are rounded once, and then compared" with scenarios {
     stamped = run_on("sheet --stamps words", [line])
     expect stamped.stdout
       == "[00:01.00]<00:01.00>one <00:02.00>two <00:03.01>three four<00:04.00>\n[00:04.00]\n"
+    expect stamped.stderr == """
+      lost: exact times, which are rounded to 1/100 of a second (at 3:1)
+      lost: the end of a word or syllable that overlaps the next (at 3:1)
+
+      """
   })
 }
 
@@ -409,6 +415,11 @@ test "a row that's out of order falls back to words, or to no stamps" with scena
       [00:05.00]late early
       [00:08.00]<00:08.00>good<00:09.00>bye<00:10.00>
       [00:10.00]
+
+      """
+    expect stamped.stderr == """
+      lost: the times of syllables (at 3:1)
+      lost: the times of words and syllables (at 4:1)
 
       """
   })

@@ -292,12 +292,20 @@ pub fn in_hundredths(since: Int, until: Int, tick: Tick) -> Rounded {
 }
 
 // A stretch of a row's text. It's what the rules for stamps call a piece, unless it has no times.
-pub data Run { text: Text, times: Rounded? = none }
+// `exact` has the ticks that those were rounded from, and `syllables` those of each that counts.
+pub data Run {
+  text: Text,
+  times: Rounded? = none,
+  exact: List<(Int, Int)> = [],
+  syllables: List<(Int, Int)> = [],
+}
 
 fn Word.runs(self, unit: Unit, tick: Tick) -> List<Run> {
   if @is_loose() { return [Run { text: @text() }] }
   if unit is :words {
-    return [Run { text: @text(), times: in_hundredths(@begin(), @end(), tick) }]
+    times = in_hundredths(@begin(), @end(), tick)
+    syllables = @heard().filter_map(owner => owner.active())
+    return [Run { text: @text(), times, exact: [(@begin(), @end())], syllables }]
   }
 
   counted = @timekeepers().filter(syllable => syllable.owner.is_active())
@@ -310,6 +318,8 @@ fn Word.runs(self, unit: Unit, tick: Tick) -> List<Run> {
     runs.push(Run {
       text: Word { syllables: held }.text(),
       times: in_hundredths(owner.since, owner.until, tick),
+      exact: [(owner.since, owner.until)],
+      syllables: [(owner.since, owner.until)],
     })
   }
 
@@ -323,7 +333,12 @@ fn Row.runs(self, unit: Unit, tick: Tick) -> List<Run> {
     runs.push(run)
     if previous is some(at) and runs[at].times == run.times {
       joined = runs.split_off(at)
-      runs.push(Run { text: joined.map(other => other.text).join(""), times: run.times })
+      runs.push(Run {
+        text: joined.map(other => other.text).join(""),
+        times: run.times,
+        exact: joined.flat_map(other => other.exact),
+        syllables: joined.flat_map(other => other.syllables),
+      })
     }
   }
 

@@ -1,5 +1,7 @@
 // Works out what a song has that its sheet doesn't.
+import scan { Position }
 import ./document { Document, background_role, ttm }
+import ./interval { ends_before }
 import ./losses { Losses }
 import ./lyrics { Line, Word }
 import ./metadata
@@ -7,18 +9,22 @@ import ./parts { Part }
 import ./seconds { Seconds, hundredths }
 import ./sheet
 import ./song { Song }
-import ./stamps
+import ./stamps { Piece, Unit }
 import ./timing { Timed }
 import ./xml { Attribute, Element }
 
-pub fn find(song: Song) -> Losses {
+pub fn find(song: Song, unit: Unit? = none) -> Losses {
   // The words that aren't on the sheet are all listed.
   claim every line in song.lines { lists_inactive(result, line.words) }
 
   var lost = Losses()
   for line in song.lines { check_line(line, edit lost) }
-  for part in song.parts { check_part(part, edit lost) }
-  check_ends(sheet.rows(song.parts), edit lost)
+  rows = sheet.rows(song.parts, unit)
+  for row in rows {
+    if row.part is some(part) { check_part(part, row.pieces, edit lost) }
+  }
+
+  check_ends(rows, edit lost)
   check_markup(song.body, edit lost)
   check_head(song.document, edit lost)
   lost.add_remarks(song.document.remarks)
@@ -48,11 +54,12 @@ fn check_line(line: Line, edit lost: Losses) {
   if voices.size > 1 { lost.add("which voices share a line", line.position) }
 }
 
-fn check_part(part: Part, edit lost: Losses) {
+fn check_part(part: Part, pieces: List<Piece>?, edit lost: Losses) {
   claim lost.includes(old lost)
 
+  if pieces is some(stamped) { check_pieces(stamped, part.position, edit lost) }
   for word in part.words {
-    if word.syllables.any(syllable => syllable.active != part.active) {
+    if pieces is none and word.syllables.any(syllable => syllable.active != part.active) {
       lost.add("the times of words and syllables", part.position)
     }
 
@@ -64,20 +71,45 @@ fn check_part(part: Part, edit lost: Losses) {
   lost.add_rounding(part.active, hundredths, part.position)
 }
 
+fn check_pieces(pieces: [Piece], position: Position, edit lost: Losses) {
+  claim lost.includes(old lost)
+
+  for index, piece in pieces {
+    overlaps_next = pieces.get(index + 1) is some(next) and ends_before(next.begin, piece.end)
+    if overlaps_next {
+      lost.add("the end of a word or syllable that overlaps the next", position)
+    }
+
+    for active in piece.held {
+      if not piece.has_times_of(active) {
+        lost.add("the times of syllables", position)
+      } else if overlaps_next {
+        lost.add_rounded_time(active.begin, hundredths, position)
+      } else {
+        // If its end has no stamp, the next piece's begin stands for it.
+        lost.add_rounding(active, hundredths, position)
+      }
+    }
+  }
+}
+
 // Nobody sings an untimed mark in a word that has a letter.
 fn is_shared(word: Word) -> Bool {
   is_sung = word.is_sung()
   word.syllables.any(each => each.voice != word.voice and not (is_sung and each.is_untimed_mark()))
 }
 
-// On a sheet, a row lasts until the next later one begins.
+// On a sheet, a row lasts until the next later one begins, unless its last stamp gives its end.
 fn check_ends(rows: [sheet.Row], edit lost: Losses) {
   claim lost.includes(old lost)
 
   var implied_end: Seconds? = none
   for index, row in reverse rows {
     if rows.get(index + 1) is some(next) and next.time != row.time { implied_end = next.time }
-    if row.part is some(part) and part.active.end.map(stamps.rounded) != implied_end {
+    part = row.part else continue
+    end = part.active.end.map(stamps.rounded)
+    is_stamped = end is not none and row.pieces?.last()?.end == end
+    if end != implied_end and not is_stamped {
       lost.add("the end of a row that doesn't stop where the next begins", part.position)
     }
   }

@@ -1,12 +1,14 @@
 import ./helpers { ttml }
 
-fn lost_from(source: Str) -> List<Text> {
+fn lost_from(source: Str, unit: Unit? = none) -> List<Text> {
   parsed = document.parse(source)
-  find(Song(parsed)).report().map(line => "{line.trim_prefix("lost: ")}")
+  find(Song(parsed), unit).report().map(line => "{line.trim_prefix("lost: ")}")
 }
 
 // The lines begin at line 3, and aren't in a verse.
-fn lost(lines: [Str]) -> List<Text> { lost_from(ttml("<body>\n{lines.join("\n")}</body>")) }
+fn lost(lines: [Str], unit: Unit? = none) -> List<Text> {
+  lost_from(ttml("<body>\n{lines.join("\n")}</body>"), unit)
+}
 
 test "plain timed lines lose nothing" {
   expect lost([
@@ -71,4 +73,46 @@ test "what the head has around its items, or in the title, is listed" {
 test "a common loss is counted" {
   expect lost(["<p>{"<br/>".repeat(5)}</p>"])
     == ["breaks within a line (at 3:4, 3:9, 3:14 and 2 more)"]
+}
+
+fn sung(begin: Str, end: Str) -> Text { "<span begin='{begin}' end='{end}'>a</span>" }
+
+test "with stamps, only the syllables that share a piece lose their times" {
+  line = "<p>{sung("1", "2")}{sung("2", "3")}<span>,</span></p>"
+  expect lost([line], :words) == ["the times of syllables (at 3:1)"]
+  expect lost([line], :syllables) == []
+}
+
+test "a row's end isn't lost if its last stamp gives it" {
+  other = "<p begin='3' end='9'>b</p>"
+  expect lost(["<p>{sung("1", "2")} {sung("2", "5")}</p>", other], :words) == []
+  expect lost(["<p>{sung("1", "5")} {sung("2", "4")}</p>", other], :words) == [
+    "the end of a word or syllable that overlaps the next (at 3:1)",
+    "the end of a row that doesn't stop where the next begins (at 3:1)",
+  ]
+}
+
+test "rounding is listed for each time that a stamp stands for" {
+  middle = each(
+    sung("2.004", "3"),
+    sung("2", "2.501"),
+    sung("2", "2.996"),
+    sung("2", "3.004"),
+    "{sung("2", "3")} {sung("2.001", "3")}",
+    "{sung("2", "3")}{sung("2.001", "3")}",
+  )
+  expect lost(["<p>{sung("1", "2")} {middle} {sung("3", "4")}</p>"], each(Unit.all))
+    == ["exact times, which are rounded to 1/100 of a second (at 3:1)"]
+}
+
+test "a time that no stamp stands for is lost, and not rounded" {
+  expect lost(["<p>{sung("1", "2.001")}{sung("2.001", "3")}</p>"], :words)
+    == ["the times of syllables (at 3:1)"]
+  expect lost(["<p>{sung("1", "2.501")} {sung("2", "3")}</p>"], :words)
+    == ["the end of a word or syllable that overlaps the next (at 3:1)"]
+}
+
+test "a row of only loose marks hasn't fallen back" {
+  expect lost(["<p ttm:agent='a'>u<span ttm:agent='b'>s</span> !</p>"], each(Unit.all))
+    == ["which voices share a line (at 3:1)", `who sings which syllable of "us" (at 3:1)`]
 }

@@ -7,12 +7,13 @@ import ./seconds { Seconds, hundredths }
 pub type Unit = words | syllables
 
 // What a player lights at once, which is the bytes `start..stop` of its row's text. Its `begin` and
-// `end` are rounded.
+// `end` are rounded, and `held` has the exact times of the words and syllables that count in it.
 pub type Piece {
   pub readonly start: Size,
   pub readonly stop: Size,
   pub readonly begin: Seconds,
   pub readonly end: Seconds?,
+  pub readonly held: List<Interval>,
 }
 
 // `time` is rounded, and is written before the byte `at` of its row's text.
@@ -21,7 +22,11 @@ pub data Stamp { at: Size, time: Seconds }
 pub fn rounded(time: Seconds) -> Seconds { time.nearest(hundredths) }
 
 fn Piece.new(start: Size, stop: Size, active: Interval) -> Piece {
-  Piece { start, stop, begin: rounded(active.begin), end: active.end.map(rounded) }
+  Piece { start, stop, begin: rounded(active.begin), end: active.end.map(rounded), held: [active] }
+}
+
+pub fn Piece.has_times_of(self, active: Interval) -> Bool {
+  @begin == rounded(active.begin) and @end == active.end.map(rounded)
 }
 
 // Returns none if the row falls back to no stamps.
@@ -38,6 +43,7 @@ fn merge(take divided: List<Piece>) -> List<Piece>? {
       if piece.begin.is_before(last.begin) { return none }
       if piece.begin == last.begin and piece.end == last.end {
         last.stop = piece.stop
+        last.held.append(piece.held)
         continue
       }
     }
@@ -64,8 +70,12 @@ fn divide(part: Part, unit: Unit) -> List<Piece> {
 }
 
 fn as_one_piece(word: Word, start: Size, stop: Size) -> List<Piece> {
-  if word.performed().is_empty() { return [] }
-  [Piece(start, stop, word.active else panic("a row's words are active"))]
+  syllable_times = word.performed_times().filter_map(time => time)
+  if syllable_times.is_empty() { return [] }  // It has only loose marks.
+
+  var piece = Piece(start, stop, word.active else panic("a row's words are active"))
+  piece.held.append(syllable_times)
+  [piece]
 }
 
 fn by_syllable(word: Word, start: Size) -> List<Piece> {
