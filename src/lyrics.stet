@@ -414,6 +414,11 @@ pub fn Word.performed(self) -> List<Syllable> {
 
 // Returns when each syllable is active, or none for one that isn't performed.
 pub fn Word.performed_times(self) -> List<Interval?> {
+  claim result.size == @syllables.size
+  claim every at, syllable in @syllables {
+    result[at] == if performed_in(self).has(syllable) { syllable.active } else { none }
+  }
+
   is_sung = @is_sung()
   @syllables.map(syllable => {
     if syllable.is_loose or (is_sung and syllable.is_untimed_mark()) { return none }

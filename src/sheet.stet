@@ -3,7 +3,7 @@ import ./document { Voice }
 import ./interval { ends_before, later_end }
 import ./metadata
 import ./parts { Part }
-import ./seconds { Seconds }
+import ./seconds { Seconds, precedes }
 import ./song { Song }
 import ./stamps { Piece, Stamp, Unit, rounded }
 import ./time_text
@@ -11,10 +11,30 @@ import ./xml
 
 // `time` is already rounded. A row with no part is blank, and marks where everyone stops singing.
 // It has no `pieces` if stamps weren't asked for, or if it fell back to none.
-pub data Row { time: Seconds, part: read Part?, pieces: List<Piece>? = none }
+pub type Row {
+  pub readonly time: Seconds,
+  pub readonly part: read Part?,
+  pub readonly pieces: List<Piece>? = none,
+}
+  // Each piece has the times of one of the row's own words or syllables, rounded once.
+  claim if @pieces is some(pieces) {
+    @part is some(part)
+      and stamps.rounds_to(part.active.begin, @time)
+      and stamps.are_timed_by(pieces, part)
+      and stamps.are_in_order(pieces)
+  }
 
 pub fn Row.stamps(self) -> List<Stamp> {
-  if @pieces is some(pieces) { stamps.place(pieces) } else { [] }
+  // They never go backwards, and none is earlier than the row's own time.
+  claim every i in 1..result.size { not precedes(result[i].time, result[i - 1].time) }
+  claim every stamp in result { not precedes(stamp.time, @time) }
+
+  pieces = @pieces else return []
+  if @part is some(part) {
+    proof stamps.none_begins_early(pieces, part, @time)
+  }
+
+  stamps.place(pieces)
 }
 
 // `parts` are in the order in which they begin.
