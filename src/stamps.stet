@@ -98,7 +98,6 @@ fn merge(take divided: List<Piece>) -> List<Piece>? {
 
   var pieces = List<Piece>()
   for at, piece in take divided {
-    invariant are_in_order((old divided)[..at])
     invariant pieces.last()?.begin == (old divided)[..at].last()?.begin
 
     if edit pieces.last() is some(last) {
