@@ -6,7 +6,8 @@ import ./samples {
 }
 import ./timing { Times }
 
-const composed_per_draw = 8
+const composed_per_draw = 10
+const karaoke_per_draw = 2
 
 // The input of a test on songs.
 pub data Draw { drawn: Sample, seed: u32 }
@@ -20,21 +21,27 @@ pub fn Draw.sample(self) -> Sample {
   // Stet often draws the same seed, so the drawn song is mixed in.
   var seed = u64(@seed) * composed_per_draw + u64(number)
   for byte in @drawn.source().bytes { seed = seed *% 31 +% u64(byte) }
-  composed = compose(seed)
+  composed = compose(seed, is_karaoke: number <= karaoke_per_draw)
   _ = each([composed.source()])  // This puts the song's TTML in the report of a failure.
   composed
 }
 
 // `timed_share` is how many of the elements have times, and `odd_share` how many have each of the
 // rarer features. They vary, so that some songs are plain and others crowded.
-type Composer { rng: random.Rng, is_absolute: Bool, timed_share: F64, odd_share: F64 }
+type Composer {
+  rng: random.Rng,
+  is_absolute: Bool,
+  is_karaoke: Bool,
+  timed_share: F64,
+  odd_share: F64,
+}
 
-fn compose(seed: u64) -> Sample {
+fn compose(seed: u64, is_karaoke: Bool) -> Sample {
   var rng = random.new(seed)
   is_absolute = rng.chance(0.5)
   timed_share = [0.4, 0.8, 1.0][rng.below(3)]
   odd_share = [0.0, 0.1, 0.3][rng.below(3)]
-  var composer = Composer { rng, is_absolute, timed_share, odd_share }
+  var composer = Composer { rng, is_absolute, is_karaoke, timed_share, odd_share }
   composer.song()
 }
 
@@ -87,8 +94,26 @@ fn Composer.section(edit self, start: Int) -> Section {
 }
 
 fn Composer.paragraph(edit self, start: Int) -> Paragraph {
+  if @is_karaoke { return @karaoke_line(start) }
   group = @group(start, delay: 5, length: 9)
   Paragraph { group, items: @items(group.begin else start, most: 5) }
+}
+
+// Returns a long line whose syllables are mostly in order, with some ties, gaps and overlaps.
+fn Composer.karaoke_line(edit self, start: Int) -> Paragraph {
+  var items = List<Item>(), begin = if @is_absolute { start } else { 0 }
+  for _ in 0..@rng.between(3, 8) {
+    begin = (begin + @rng.between(if @is_odd() { -2 } else { 0 }, 3)).clamp(0, max_ticks)
+    group = Group { begin, dur: if @is_odd() { none } else { @rng.between(1, 4) } }
+    items.push(:leaf(group, if @rng.chance(0.7) { :letter } else { @one_of(Phrase.all) }))
+    if @rng.chance(0.4) {
+      items.push(:bare(@one_of([Phrase.space, :comma, :spaced_marks])))
+    }
+
+    if @is_odd() { items.push(@item(begin, most: 1)) }
+  }
+
+  Paragraph { group: Group {}, items }
 }
 
 fn Composer.items(edit self, start: Int, most: Int) -> List<Item> {

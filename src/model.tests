@@ -202,7 +202,7 @@ fn Word.without_loose(self) -> List<Syllable> {
 // those of its marks that aren't loose, or else of its loose ones.
 pub fn Word.timekeepers(self) -> List<Syllable> {
   if not @text().contains("x") { return @without_loose() }
-  @syllables.filter(syllable => syllable.is_sung() or syllable.owner.is_timed_mark)
+  @without_loose().filter(syllable => syllable.is_sung() or syllable.owner.is_timed_mark)
 }
 
 fn Word.heard(self) -> List<Placed> {

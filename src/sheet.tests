@@ -56,6 +56,13 @@ test "singers who have the same name can be told apart" {
     == ["[00:00.00]Jo Li (a): la", "[00:00.00]Jo Li (b): la", "[00:00.00]c: la"]
 }
 
+test "a loose mark is no piece, even if it has a timed mark's times" {
+  line = "<p><span end='1'>a</span><span end='2'>(<span begin='1' end='2'>~</span>"
+    + " <span begin='1.5'>b</span></span></p>"
+  expect sheet_of(helpers.song(line), :syllables)[0]
+    == "[00:00.00]<00:00.00>a(<00:01.00>~ <00:01.50>b<00:02.00>"
+}
+
 test has_false_stamp {
   "<0:"             => true
   "a <3 <<1234: b"  => true

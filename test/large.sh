@@ -15,6 +15,8 @@ repeat() { awk -v count="$1" -v text="$2" 'BEGIN { while (count-- > 0) printf "%
 "$PROGRAM" check long.ttml
 [ "$("$PROGRAM" words long.ttml --exact | tail -n 1 | cut -f 3)" = 3003 ]
 [ "$("$PROGRAM" sheet long.ttml 2> err | tail -n 1)" = '[50:03.00]' ]
+[ "$("$PROGRAM" sheet long.ttml --stamps syllables 2> err | tail -n 2 | head -n 1)" \
+  = '[50:02.90]v1: <50:02.90>oh <50:02.93>to<50:02.97>day<50:03.00>' ]
 [ "$("$PROGRAM" ttml long.ttml 2> err | grep -c '<p ')" = 30000 ]
 
 # This is nested as deeply as the reader allows.
@@ -51,3 +53,12 @@ singers=$(awk 'BEGIN { while (count < 64) printf "v%d ", ++count }')
 "$PROGRAM" words held.ttml > held.tsv
 [ "$(tail -n 1 held.tsv | cut -f 3)" = 2.000 ]
 "$PROGRAM" ttml held.ttml 2> err | "$PROGRAM" words - | cmp - held.tsv
+
+# This is one word of 60,000 syllables, each a second long. Stamping it mustn't take a search for each.
+echo "<tt><body><p timeContainer='seq'>$(repeat 60000 '<span dur="1s">♪</span>')</p></body></tt>" > notes.ttml
+[ "$("$PROGRAM" sheet notes.ttml --stamps syllables | tr -cd '<' | wc -c)" -eq 60001 ]
+[ "$("$PROGRAM" sheet notes.ttml --stamps words 2> err | tr -cd '<' | wc -c)" -eq 2 ]
+
+# Nor may joining 100,000 words into one piece, or looking in them for what seems to be a stamp.
+echo "<tt><body><p end='1s'>$(repeat 100000 '&lt;3 ')</p></body></tt>" > hearts.ttml
+[ "$("$PROGRAM" sheet hearts.ttml --stamps words | tr -cd '>' | wc -c)" -eq 2 ]
