@@ -27,6 +27,17 @@ Both exports list the mistakes, and what the export loses, on standard error, by
 - A file named `-` is standard input.
 - The exit code is 1 if `check` finds a mistake, 2 for bad input or options, and 3 if the output or an export's list can't be written.
 
+## Word and syllable times
+For karaoke players, `sheet --stamps words` and `--stamps syllables` put *stamps* in each row (enhanced LRC). By syllable, the first row above is:
+
+    [00:10.00]Ann: <00:10.00>Stay <00:11.00>to<00:11.33>night<00:13.00>
+
+- Each begin is stamped, and so is an end that comes before a pause or is the row's last. Neighbors with the same times share their stamps. Loose punctuation gets none.
+- A row whose syllables are out of order is stamped by word, and one whose words are has no stamps. The times that this loses are listed, as is an end that overlaps the next word or syllable.
+- A song is refused if a row's own text or caption has what a player would take for a stamp, such as `<10:`.
+
+NOTES.md has the exact rules.
+
 ## Held notes and other marks
 A mark that touches a word is part of it. It's *timed* if the span directly around it holds no sung letter or digit, and that span's own `end` or `dur` gives it some duration before any cut. A timed mark, such as the `〜` that holds `あ〜`, counts like any other syllable. Any other mark adds no time or singer to a word that has a letter or digit, and isn't checked there.
 
@@ -49,15 +60,17 @@ The proofs begin once the file is parsed, and end before anything is printed. Co
 - A word that has a letter or digit has just the times and singers of its syllables that have one, and of its timed marks. Its state is only tested.
 - The words that are gathered for one row of the sheet all have the same singers, and their syllables are all lead or all background. The row's time covers each of them. Inheriting the labels, that the row is no longer than its words, that they're in order and not repeated, and printing it are only tested.
 - Every active word is gathered for a row, and every other word's place is on the sheet's list of losses. The other kinds of loss are only tested.
+- A row's stamps never go backwards, and none is earlier than the row's own time. Each is the active begin or end of one of that row's words, or of a syllable that counts for its times, rounded once to the nearest hundredth. That it's beside that word or syllable in the text, which of them get stamps, when a row falls back, and that stamps change nothing else on the sheet, are only tested.
 - Two lines are only picked as an overlap if the same named leads are singing both at once, and the time given is exactly the time that they share. Singers count as singing a line from their first syllable in it to their last, pauses and all. Whenever two lines do overlap like that, one of them is picked. (That the lines are in order of time is checked on every call.)
 - There's one report at each overlap and at each syllable that's cut off or never active, and there's no other. That leaves out loose marks, and untimed marks in a word that has a letter. A song with no times has one report at its body, which comes first, in place of its overlaps. Whether a song has times, a report's wording, and which container it blames, are only tested.
 - Adding, changing or removing loose punctuation changes no other syllable's times, singers or layer, or whether it's cut off. A loose mark adds no time or singer to a word that has anything else in it, and a word of just loose marks counts toward no overlap. Which text is loose, which syllable a mark belongs to, and that a mark never joins or splits two words, are only tested.
 
 ## What's only tested
 Generated songs have relative or absolute times, several verses, duets, background vocals, translations, readings, indented ruby, line breaks, spaces inside texts, punctuation, styles and animations. On each of them:
-- The table of words, the whole sheet, the sheet's list of losses, and each mistake's place and active time are compared with a plain model.
+- The table of words, the whole sheet and its list of losses (plain, and with each kind of stamps), and each mistake's place and active time are compared with a plain model.
+- Deleting the stamps has to give the plain sheet, and the printed ones have to be in order.
 - The container that's blamed for cutting a syllable short has to begin or end at the cut.
-- Normalized TTML is read back and compared with its source. Whatever times it drops or rounds have to be on its list of losses, and metadata has to describe the same text.
+- Normalized TTML is read back and compared with its source. Whatever times it drops or rounds have to be on its list of losses, and metadata has to describe the same text. With the song's times and sequences taken out, the export has to have no times, and the same words and mistakes.
 - The song is read with and without its loose punctuation, and has to have the same words and mistakes. The same goes for an endless translation or reading after each letter.
 
-Other tests add an attribute, an element, a text or a comment at each place in a small song, and each export has to keep it or list a loss. Finding ruby readings and containers is tested on generated styles. Reading and writing XML and times, the title and the singers' names are tested by examples. A file of 3 MB and 30,000 lines takes about a second, and 350 to 600 MB of memory.
+Other tests add an attribute, an element, a text or a comment at each place in a small song, and each export has to keep it or list a loss. Finding ruby readings and containers is tested on generated styles. Reading and writing XML and times, the title, the singers' names and refusing text that looks like a stamp are tested by examples. A file of 3 MB and 30,000 lines takes about a second, and 350 to 600 MB of memory.
