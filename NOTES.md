@@ -1,8 +1,7 @@
 # Notes
 
 ## Open questions
-- **Which times does a stamp stand for, when rounding is listed?** Here it's every time that a player gets from it: those of all the words and syllables in its piece that round to the piece's, and an end that has no stamp because the next piece begins then. So a word that ends at 1.996, before one that begins at 2, is listed. The alternative is to list only the one time that was printed.
-- **Should a title that looks like a stamp be refused too?** Here it isn't, since `[ti:…]` is no row.
+- **Should `--singer` cut a word that's shared between singers?** The ticket leaves out every syllable that the singer doesn't sing, but rule 3, from SPEC.md, keeps touching syllables as one word. Here rule 3 wins: if Ann sings "to" and Ben "gether", both sheets read `Ann & Ben: together`, with the whole word's times. The same goes for a touching syllable with no singer. The alternative is to relax rule 3, and give Ann "to" and Ben "gether".
 
 ## Rules that must always hold
 1. A word is never active outside its parent's interval.
@@ -16,6 +15,7 @@
 9. Deleting the stamps gives exactly the sheet that's written without `--stamps`.
 10. Within a row, the stamps never go backwards, and none is earlier than the row's own time.
 11. Every stamp is the active begin or end of the piece beside it, rounded once from its exact time.
+12. Every active syllable that a singer sings is on their own sheet.
 
 ## Other rules
 ### Reading
@@ -66,8 +66,19 @@ These rules are for `sheet --stamps`. They compare rounded times, within one row
 - Successive pieces with the same begin and the same end become one, with whatever is between them.
 - A piece's begin is stamped directly before it. Its end, if it has one, is stamped directly after it if it's the row's last piece, or ends before the next begins.
 - If a piece would begin earlier than the one before it, that row falls back from `syllables` to `words`, and from `words` to no stamps.
-- A song is refused if a row's caption or text has `<`, then digits 0 to 9, then a colon, even if that row has no stamps or the colon is the caption's own. The message has the line of the first such row.
+- A song is refused if a row's caption or text has `<`, then digits 0 to 9, then a colon, even if that row has no stamps or the colon is the caption's own. The message has the line of the first such row. Only a row that's written is refused, and the title is no row.
 - `the times of words and syllables` is listed only for a row that fell back to no stamps. A row of only loose marks has none, but didn't fall back.
 - `the times of syllables` is listed if a piece holds an active syllable that counts for its word's times, and whose times differ from the piece's.
 - `the end of a word or syllable that overlaps the next` is listed if a piece is still active after the next begins.
 - A row's end isn't listed if its last stamp gives it. Rounding is listed if it changes a time that a stamp stands for.
+- A stamp stands for every time that a player gets from it: those of all the words and syllables in its piece that round to the piece's, and an end that has no stamp because the next piece begins then.
+
+### A singer's own sheet
+These rules are for `sheet --singer ID`.
+- It has the full sheet's rows whose singers include ID, lead or background, with the same title, captions, text, stamps and order. ID is compared exactly, and is never a name or a list. The `-` that `words` prints for no singer is no id.
+- A shared word is whole on the sheet of each singer that `words` credits with it, even one whose own syllable is never active. Nobody gets a word for a mark that adds no singer to it.
+- A blank row marks where all of this sheet's rows have stopped.
+- A sheet with no rows is refused as bad input, with `ID sings nothing`. Nothing is written, and no mistakes or losses are listed.
+- The mistakes are those of the whole song.
+- `what others sing` is listed at each line that has a row left out, even one with no singer or of only loose marks.
+- A row's times, ends and rounding are listed only if it's written, going by this sheet's own rows. Every other loss is the full sheet's, including who sings which syllable of a word that's left out, and a container's time before or after its words.
