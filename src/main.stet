@@ -37,11 +37,12 @@ data WordOptions {
 
 data SheetOptions {
   stamps: stamps.Unit?,  // put the time of each of these in its row (enhanced LRC)
+  singer: Text?,         // keep only what the singer with this id sings
 }
 
 Options is cli.Cli { out as "-o --out", times as "--times", command as "COMMAND" }
 WordOptions is cli.Cli
-SheetOptions is cli.Cli { stamps as "--stamps" }
+SheetOptions is cli.Cli { stamps as "--stamps", singer as "--singer ID" }
 
 const found_mistakes: u8 = 1
 const bad_input: u8 = 2
@@ -87,7 +88,7 @@ fn run(options: Options) -> u8 {
     }
     :words(_, chosen) => write(options.out, word_table.write(resolved.lines, chosen.exact))
     :sheet(_, chosen) => {
-      text = sheet.write(resolved, chosen.stamps) catch e { fail refusal(file, e) }
+      text = sheet.write(resolved, chosen.stamps, chosen.singer) catch e { fail refusal(file, e) }
       write(options.out, text)
       warn(file, resolved, sheet_losses.find(resolved, chosen.stamps))
     }

@@ -250,6 +250,12 @@ fn exact(ticks: Int, tick: Tick) -> Text {
   "{ticks / common}/{tick.per_second / common}".trim_suffix("/1")
 }
 
+// A singer's sheet keeps their syllables, and so the rest of each word that has one.
+pub fn Word.is_kept(self, singer: Str?) -> Bool {
+  id = singer else return true
+  @timekeepers().any(syllable => syllable.owner.singers().has(id))
+}
+
 // What one voice sings of a line.
 pub data Row { line: Int, words: List<Word> }
 
@@ -258,10 +264,10 @@ pub fn Row.begin(self) -> Int { @words.map(word => word.begin()).min() else fore
 pub fn Row.end(self) -> Int { @words.map(word => word.end()).max() else forever_ticks }
 
 // Returns the rows of the active words, in the order in which they begin.
-pub fn rows(sample: Sample) -> List<Row> {
+pub fn rows(sample: Sample, singer: Str? = none) -> List<Row> {
   var found = List<Row>()
   for line in lines(sample) {
-    kept = line.words.filter(word => word.is_active())
+    kept = line.words.filter(word => word.is_active() and word.is_kept(singer))
     for _, words in kept.group_by(word => word.caption()) {
       found.push(Row { line: line.line, words })
     }
@@ -368,9 +374,9 @@ pub fn Row.text(self, unit: Unit?, tick: Tick) -> Text {
 }
 
 // Returns what `sheet` prints.
-pub fn sheet(sample: Sample, unit: Unit? = none) -> Text {
+pub fn sheet(sample: Sample, unit: Unit? = none, singer: Str? = none) -> Text {
   var printed = List<(Int, Text)>(), sung = List<(Int, Int?)>()
-  for row in rows(sample) {
+  for row in rows(sample, singer) {
     begin = rounded(row.begin(), sample.tick, 100) else panic("a row is active")
     printed.push((begin, row.words[0].caption() + row.text(unit, sample.tick)))
     sung.push((begin, rounded(row.end(), sample.tick, 100)))

@@ -66,3 +66,10 @@ fn Part.add(edit self, word: Word) {
 }
 
 pub fn Part.text(self) -> Text { @words.map(word => word.text()).join(" ") }
+
+// Whether it's on this singer's sheet. With no singer that's the full sheet, which has every part.
+// A shared word goes whole to each of its singers, since syllables that touch remain one word.
+pub fn Part.is_for(self, singer: Str?) -> Bool {
+  id = singer else return true
+  @voice.singers.has(id)
+}

@@ -9,7 +9,7 @@ import ./stamps { Piece, Stamp, Unit, rounded }
 import ./time_text
 import ./xml
 
-// `time` is already rounded. A row with no part is blank, and marks where everyone stops singing.
+// `time` is already rounded. A row with no part is blank, and marks where all before it have ended.
 // It has no `pieces` if stamps weren't asked for, or if it fell back to none.
 pub type Row {
   pub readonly time: Seconds,
@@ -38,16 +38,24 @@ pub fn Row.stamps(self) -> List<Stamp> {
 }
 
 // `parts` are in the order in which they begin.
-pub fn rows(parts: [Part], unit: Unit? = none) -> List<Row> {
-  // Each part has one row, and they stay in order.
-  claim result.filter_map(row => row.part) == parts
+pub fn rows(parts: [Part], unit: Unit? = none, singer: Str? = none) -> List<Row> {
+  // Each part has one row, or each of the singer's does, and they stay in order.
+  claim if singer is none { result.filter_map(row => row.part) == parts }
+  claim if singer is some(id) {
+    result.filter_map(row => row.part) == parts.filter(part => part.voice.singers.has(id))
+  }
+
+  var kept = List<read Part>()
+  for part in parts {
+    if part.is_for(singer) { kept.push(part) }
+  }
 
   var laid_out = List<Row>(), last_end: Seconds? = Seconds.whole(0)
-  for index, part in parts {
+  for index, part in kept {
     pieces = if unit is some(chosen) { stamps.pieces_of(part, chosen) } else { none }
     laid_out.push(Row { time: rounded(part.active.begin), part, pieces })
     last_end = later_end(last_end, part.active.end.map(rounded))
-    next_begin = parts.get(index + 1).map(next => rounded(next.active.begin))
+    next_begin = kept.get(index + 1).map(next => rounded(next.active.begin))
     if last_end is some(time) and ends_before(last_end, next_begin) {
       laid_out.push(Row { time, part: none })
     }
@@ -56,12 +64,12 @@ pub fn rows(parts: [Part], unit: Unit? = none) -> List<Row> {
   laid_out
 }
 
-pub fn write(song: Song, unit: Unit? = none) -> Text {
+pub fn write(song: Song, unit: Unit? = none, singer: Str? = none) -> Text {
   singers = Set.of(song.parts.flat_map(part => part.voice.singers))
   labels = metadata.labels(song.document, singers)
   var output = ""
   if metadata.title(song.document) is some(title) { output.add("[ti:{title}]\n") }
-  for row in rows(song.parts, unit) {
+  for row in rows(song.parts, unit, singer) {
     output.add("[{time_text.for_sheet(row.time)}]")
     if row.part is some(part) {
       heading = caption(part.voice, labels)

@@ -9,6 +9,7 @@ import ./samples { Gloss, Sample }
 import ./seconds { Seconds }
 import ./sheet
 import ./sheet_losses
+import ./stamps { Unit }
 import ./word_table
 
 test "the words match the model" (draw: Draw) {
@@ -78,6 +79,33 @@ test "the sheet's rows, times, order and blank rows match the model" (draw: Draw
   sample = draw.sample()
   parsed = document.parse(sample.source())
   expect sheet.write(Song(parsed, sample.chosen)) == model.sheet(sample)
+}
+
+const units: List<Unit?> = [none, :words, :syllables]
+
+test "each singer's sheet matches the model" (draw: Draw) {
+  sample = draw.sample()
+  parsed = document.parse(sample.source())
+  song = Song(parsed, sample.chosen)
+  for singer in samples.singers {
+    for unit in units {
+      expect sheet.write(song, unit, singer) == model.sheet(sample, unit, singer)
+    }
+  }
+}
+
+// This is what the team did by hand, and doesn't depend on the model.
+test "a singer's rows are those of the full sheet that name them" (draw: Draw) {
+  sample = draw.sample()
+  parsed = document.parse(sample.source())
+  song = Song(parsed, sample.chosen)
+  for singer in samples.singers {
+    for unit in units {
+      own = sheet.write(song, unit, singer)
+      expect own.lines().filter(row => not row.ends_with("]"))
+        == sheet.write(song, unit).lines().filter(row => row.contains(singer))
+    }
+  }
 }
 
 fn summary(song: Song) -> List<List<Text>> {
