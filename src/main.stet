@@ -88,7 +88,16 @@ fn run(options: Options) -> u8 {
     }
     :words(_, chosen) => write(options.out, word_table.write(resolved.lines, chosen.exact))
     :sheet(_, chosen) => {
-      text = sheet.write(resolved, chosen.stamps, chosen.singer) catch e { fail refusal(file, e) }
+      text = sheet.write(resolved, chosen.stamps, chosen.singer) catch e {
+        fail match e {
+          xml.Invalid(invalid) => refusal(file, invalid)
+          sheet.SingsNothing { singer } => Failure {
+            exit_code: bad_input,
+            message: "{file.text()}: {singer} sings nothing",
+          }
+        }
+      }
+
       write(options.out, text)
       warn(file, resolved, sheet_losses.find(resolved, chosen.stamps))
     }

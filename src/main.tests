@@ -593,6 +593,25 @@ test "a singer's sheet comes with the whole song's mistakes" with scenarios {
   })
 }
 
+test "a singer's sheet with no rows is bad input, and nothing is written" with scenarios {
+  (id, input) = each(
+    ("v2", late_entry()),
+    ("Ann", harbor_lights()),
+    ("V1", harbor_lights()),
+    ("-", helpers.song("<p>nobody</p>")),
+    ("v2", helpers.song("<p ttm:agent='v2'>({sung_by("v1", "1", "2", "hey")}<span>!</span></p>")),
+    ("v1", helpers.song("")),
+  )
+  with_tool(() => {
+    for options in ["", " --stamps words", " -o a.lrc"] {
+      expect run_command("sheet - --singer {id}{options}", input: input)
+        == refused(2, "-: {id} sings nothing")
+    }
+
+    expect read_file("a.lrc") is none
+  })
+}
+
 test "--singer with no id, or on another command, is a bad option" with scenarios {
   arguments = each(
     "sheet duet.ttml --singer",

@@ -64,12 +64,17 @@ pub fn rows(parts: [Part], unit: Unit? = none, singer: Str? = none) -> List<Row>
   laid_out
 }
 
+pub data SingsNothing { singer: Text }
+
 pub fn write(song: Song, unit: Unit? = none, singer: Str? = none) -> Text {
+  laid_out = rows(song.parts, unit, singer)
+  if singer is some(id) and laid_out.is_empty() { fail SingsNothing { singer: id } }
+
   singers = Set.of(song.parts.flat_map(part => part.voice.singers))
   labels = metadata.labels(song.document, singers)
   var output = ""
   if metadata.title(song.document) is some(title) { output.add("[ti:{title}]\n") }
-  for row in rows(song.parts, unit, singer) {
+  for row in laid_out {
     output.add("[{time_text.for_sheet(row.time)}]")
     if row.part is some(part) {
       heading = caption(part.voice, labels)

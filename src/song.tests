@@ -89,7 +89,11 @@ test "each singer's sheet matches the model" (draw: Draw) {
   song = Song(parsed, sample.chosen)
   for singer in samples.singers {
     for unit in units {
-      expect sheet.write(song, unit, singer) == model.sheet(sample, unit, singer)
+      if model.rows(sample, singer).is_empty() {
+        expect sheet.write(song, unit, singer) fails sheet.SingsNothing { .. }
+      } else {
+        expect sheet.write(song, unit, singer) == model.sheet(sample, unit, singer)
+      }
     }
   }
 }
@@ -101,7 +105,7 @@ test "a singer's rows are those of the full sheet that name them" (draw: Draw) {
   song = Song(parsed, sample.chosen)
   for singer in samples.singers {
     for unit in units {
-      own = sheet.write(song, unit, singer)
+      own = sheet.write(song, unit, singer) catch sheet.SingsNothing(_) { "" }
       expect own.lines().filter(row => not row.ends_with("]"))
         == sheet.write(song, unit).lines().filter(row => row.contains(singer))
     }
