@@ -93,14 +93,19 @@ fn lost_from_pieces(runs: [model.Run], tick: Tick) -> List<Text> {
 }
 
 // Without stamps, a player shows all of a row at once, until the sheet's next time.
-fn rows_lost_from_sheet(sample: Sample, unit: Unit?) -> List<Loss> {
-  printed = model.sheet(sample).lines().filter_map(time_of)
+fn rows_lost_from_sheet(sample: Sample, unit: Unit?, singer: Str? = none) -> List<Loss> {
+  printed = model.sheet(sample, singer: singer).lines().filter_map(time_of)
   rows = model.rows(sample)
   var lost = List<Loss>()
   for row in rows {
     active = (row.begin(), row.end())
     if rows.count(other => other.line == row.line) > 1 {
       lost.push(("which voices share a line", row.line))
+    }
+
+    if row.words.any(word => not word.is_kept(singer)) {
+      lost.push(("what others sing", row.line))
+      continue
     }
 
     if row.stamped_runs(unit, sample.tick) is some(runs) {
@@ -150,6 +155,21 @@ test "a sheet lists just what the model says that it loses" (draw: Draw) {
   for unit in units {
     expect sheet_losses.find(Song(parsed, sample.chosen), unit).listed()
       == Set.of(always_lost + rows_lost_from_sheet(sample, unit)).keys().sorted()
+  }
+}
+
+test "a singer's sheet lists just what the model says that it loses" (draw: Draw) {
+  sample = draw.sample()
+  parsed = document.parse(sample.source())
+  song = Song(parsed, sample.chosen)
+  always_lost =
+    words_lost_from_sheet(sample) + model.pieces(sample).flat_map(markup_lost_from_sheet)
+  units: List<Unit?> = [none, :words, :syllables]
+  for singer in samples.singers {
+    for unit in units {
+      expect sheet_losses.find(song, unit, singer).listed()
+        == Set.of(always_lost + rows_lost_from_sheet(sample, unit, singer)).keys().sorted()
+    }
   }
 }
 

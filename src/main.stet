@@ -99,7 +99,7 @@ fn run(options: Options) -> u8 {
       }
 
       write(options.out, text)
-      warn(file, resolved, sheet_losses.find(resolved, chosen.stamps))
+      warn(file, resolved, sheet_losses.find(resolved, chosen.stamps, chosen.singer))
     }
     :ttml(_) => {
       normalized = normalize.write(resolved)

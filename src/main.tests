@@ -509,6 +509,15 @@ test "--singer keeps what one singer sings, with blank rows of its own" with sce
   })
 }
 
+test "--singer lists what others sing" with scenarios {
+  with_tool(() => {
+    for (id, place) in [("v1", "4:1"), ("v2", "3:1")] {
+      own = run_command("sheet - --singer {id}", input: harbor_lights())
+      expect own.exit_code == 0 and own.stderr.contains("lost: what others sing (at {place})\n")
+    }
+  })
+}
+
 test "--singer matches a whole id, and keeps the full sheet's captions" with scenarios {
   input = with_head(
     [agent("v1", "Ann"), agent("v3", "Ann")],

@@ -13,15 +13,24 @@ import ./stamps { Piece, Unit }
 import ./timing { Timed }
 import ./xml { Attribute, Element }
 
-pub fn find(song: Song, unit: Unit? = none) -> Losses {
+pub fn find(song: Song, unit: Unit? = none, singer: Str? = none) -> Losses {
   // The words that aren't on the sheet are all listed.
   claim every line in song.lines { lists_inactive(result, line.words) }
 
   var lost = Losses()
   for line in song.lines { check_line(line, edit lost) }
-  rows = sheet.rows(song.parts, unit)
-  for row in rows {
-    if row.part is some(part) { check_part(part, row.pieces, edit lost) }
+  rows = sheet.rows(song.parts, unit, singer)
+
+  // This goes by the parts, so that what's left out is listed in the full sheet's order too.
+  var next_row: Size = 0
+  for part in song.parts {
+    if part.is_for(singer) {
+      if rows[next_row].part is none { next_row += 1 }  // It follows a blank row.
+      check_part(part, rows[next_row].pieces, edit lost)
+      next_row += 1
+    } else {
+      check_left_out(part, edit lost)
+    }
   }
 
   check_ends(rows, edit lost)
@@ -63,12 +72,23 @@ fn check_part(part: Part, pieces: List<Piece>?, edit lost: Losses) {
       lost.add("the times of words and syllables", part.position)
     }
 
-    if is_shared(word) {
-      lost.add("who sings which syllable of \"{word.text()}\"", word.position())
-    }
+    check_singers(word, edit lost)
   }
 
   lost.add_rounding(part.active, hundredths, part.position)
+}
+
+fn check_left_out(part: Part, edit lost: Losses) {
+  claim lost.includes(old lost)
+
+  lost.add("what others sing", part.position)
+  for word in part.words { check_singers(word, edit lost) }
+}
+
+fn check_singers(word: Word, edit lost: Losses) {
+  if is_shared(word) {
+    lost.add("who sings which syllable of \"{word.text()}\"", word.position())
+  }
 }
 
 fn check_pieces(pieces: [Piece], position: Position, edit lost: Losses) {

@@ -1,13 +1,13 @@
 import ./helpers { ttml }
 
-fn lost_from(source: Str, unit: Unit? = none) -> List<Text> {
+fn lost_from(source: Str, unit: Unit? = none, singer: Str? = none) -> List<Text> {
   parsed = document.parse(source)
-  find(Song(parsed), unit).report().map(line => "{line.trim_prefix("lost: ")}")
+  find(Song(parsed), unit, singer).report().map(line => "{line.trim_prefix("lost: ")}")
 }
 
 // The lines begin at line 3, and aren't in a verse.
-fn lost(lines: [Str], unit: Unit? = none) -> List<Text> {
-  lost_from(ttml("<body>\n{lines.join("\n")}</body>"), unit)
+fn lost(lines: [Str], unit: Unit? = none, singer: Str? = none) -> List<Text> {
+  lost_from(ttml("<body>\n{lines.join("\n")}</body>"), unit, singer)
 }
 
 test "plain timed lines lose nothing" {
@@ -115,4 +115,51 @@ test "a time that no stamp stands for is lost, and not rounded" {
 test "a row of only loose marks hasn't fallen back" {
   expect lost(["<p ttm:agent='a'>u<span ttm:agent='b'>s</span> !</p>"], each(Unit.all))
     == ["which voices share a line (at 3:1)", `who sings which syllable of "us" (at 3:1)`]
+}
+
+test "a singer's sheet lists each line that has something active left out" {
+  lines = [
+    "<p ttm:agent='a b'>ours</p>",
+    "<p ttm:agent='b'>theirs</p>",
+    "<p>nobody's</p>",
+    "<p ttm:agent='b' end='0'>late</p>",
+    "<p ttm:agent='a'>mine <span ttm:agent='b' ttm:role='x-bg'>ooh</span></p>",
+  ]
+  expect lost(lines, singer: "a") == [
+    `the word "late", which is never active (at 6:1)`,
+    "which voices share a line (at 7:1)",
+    "what others sing (at 4:1, 5:1, 7:1)",
+  ]
+}
+
+test "only a singer's own rows lose their times, ends and rounding" {
+  lines = [
+    "<p ttm:agent='a' end='3'>mine</p>",
+    "<p ttm:agent='b'>{sung("1.001", "2")}{sung("2", "5")} {sung("3", "4")}</p>",
+  ]
+  units: List<Unit?> = [none, :words, :syllables]
+  expect lost(lines, each(units), "a") == ["what others sing (at 4:1)"]
+}
+
+test "a row's end is lost if only another singer's row would have marked it" {
+  lines = [
+    "<p ttm:agent='a' end='5'>long</p>",
+    "<p ttm:agent='a' ttm:role='x-bg' begin='1' end='2'>ooh</p>",
+    "<p ttm:agent='b' begin='2' end='5'>theirs</p>",
+  ]
+  ends = "the end of a row that doesn't stop where the next begins"
+  expect lost(lines) == ["{ends} (at 3:1)"]
+  expect lost(lines, singer: "a") == ["what others sing (at 5:1)", "{ends} (at 3:1, 4:1)"]
+}
+
+test "shared words are listed in order, whether or not they're on the singer's sheet" {
+  lines = [
+    "<p ttm:agent='c'>the<span ttm:agent='b'>m</span></p>",
+    "<p ttm:agent='a'>u<span ttm:agent='b'>s</span></p>",
+  ]
+  expect lost(lines, singer: "a") == [
+    "what others sing (at 3:1)",
+    `who sings which syllable of "them" (at 3:1)`,
+    `who sings which syllable of "us" (at 4:1)`,
+  ]
 }
