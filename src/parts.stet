@@ -27,7 +27,7 @@ pub fn split(lines: [Line]) -> List<Part> {
   parts
 }
 
-spec fn has_active_words(parts: [Part], position: Position, words: [Word]) -> Bool {
+pub spec fn has_active_words(parts: [Part], position: Position, words: [Word]) -> Bool {
   every word in words {
     word.active is none or any part in parts { part.position == position and part.words.has(word) }
   }

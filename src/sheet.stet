@@ -1,6 +1,9 @@
 // Writes a simple timed lyric sheet, in the LRC format, with a row for each voice in each line.
+part proofs/sheet
+
 import ./document { Voice }
 import ./interval { ends_before, later_end }
+import ./lyrics { Line, Word }
 import ./metadata
 import ./parts { Part }
 import ./seconds { Seconds, precedes }
@@ -45,13 +48,24 @@ pub fn rows(parts: [Part], unit: Unit? = none, singer: Str? = none) -> List<Row>
     result.filter_map(row => row.part) == parts.filter(part => part.voice.singers.has(id))
   }
 
-  var kept = List<read Part>()
-  for part in parts {
-    if part.is_for(singer) { kept.push(part) }
+  // There's no sheet of only blank rows.
+  claim result.is_empty() == result.filter_map(row => row.part).is_empty()
+
+  // Nobody is given a word that has no syllable of theirs.
+  claim every row in result {
+    if singer is some(id) and row.part is some(part) {
+      every word in part.words {
+        any syllable in word.syllables { syllable.voice.singers.has(id) }
+      }
+    }
   }
 
+  kept = kept_for(singer, parts)
   var laid_out = List<Row>(), last_end: Seconds? = Seconds.whole(0)
   for index, part in kept {
+    invariant laid_out.filter_map(row => row.part) == kept[..index]
+    invariant laid_out.is_empty() == (index == 0)
+
     pieces = if unit is some(chosen) { stamps.pieces_of(part, chosen) } else { none }
     laid_out.push(Row { time: rounded(part.active.begin), part, pieces })
     last_end = later_end(last_end, part.active.end.map(rounded))
@@ -64,9 +78,64 @@ pub fn rows(parts: [Part], unit: Unit? = none, singer: Str? = none) -> List<Row>
   laid_out
 }
 
+// This borrows the parts, where `filter` would copy them.
+fn kept_for(singer: Str?, parts: [Part]) -> List<read Part> {
+  claim if singer is none { result == parts }
+  claim if singer is some(id) { result == parts.filter(part => part.voice.singers.has(id)) }
+
+  var kept = List<read Part>()
+  for at, part in parts {
+    invariant if singer is none { kept == parts[..at] }
+    invariant if singer is some(id) {
+      kept == parts[..at].filter(each => each.voice.singers.has(id))
+    }
+
+    if part.is_for(singer) { kept.push(part) }
+  }
+
+  kept
+}
+
+// Every active syllable that a singer sings is in one of their rows, with the rest of its word.
+pub proof fn singer_misses_nothing(lines: [Line], unit: Unit?, singer: Text) {
+  claim if parts.split(lines) returns sung {
+    if rows(sung, unit, singer) returns own { has_singing(own, lines, singer) }
+  }
+
+  prove every sung: List<Part> {
+    every own: List<Row> {
+      if are_chosen_from(own, sung, lines, singer) { has_singing(own, lines, singer) }
+    }
+  } by {
+    if are_chosen_from(own, sung, lines, singer) { keeps_singing(lines, sung, own, singer) }
+  }
+}
+
+spec fn has_singing(own: [Row], lines: [Line], singer: Text) -> Bool {
+  every line in lines {
+    every word in line.words {
+      if is_active_for(word, singer) {
+        any row in own {
+          row.part is some(part) and part.position == line.position and part.words.has(word)
+        }
+      }
+    }
+  }
+}
+
+spec fn is_active_for(word: Word, singer: Text) -> Bool {
+  any syllable in lyrics.performed_in(word) {
+    syllable.active is not none and syllable.voice.singers.has(singer)
+  }
+}
+
 pub data SingsNothing { singer: Text }
 
 pub fn write(song: Song, unit: Unit? = none, singer: Str? = none) -> Text {
+  // A singer is told that they sing nothing just when no part is theirs.
+  claim (fails SingsNothing)
+    == (singer is some(id) and every part in song.parts { not part.voice.singers.has(id) })
+
   laid_out = rows(song.parts, unit, singer)
   if singer is some(id) and laid_out.is_empty() { fail SingsNothing { singer: id } }
 

@@ -16,14 +16,20 @@ import ./xml { Attribute, Element }
 pub fn find(song: Song, unit: Unit? = none, singer: Str? = none) -> Losses {
   // The words that aren't on the sheet are all listed.
   claim every line in song.lines { lists_inactive(result, line.words) }
+  claim if singer is some(id) { lists_others(result, song.parts, id) }
 
   var lost = Losses()
   for line in song.lines { check_line(line, edit lost) }
+  prove every line in song.lines { lists_inactive(lost, line.words) }
+  spec from_lines = lost
   rows = sheet.rows(song.parts, unit, singer)
 
   // This goes by the parts, so that what's left out is listed in the full sheet's order too.
   var next_row: Size = 0
-  for part in song.parts {
+  for at, part in song.parts {
+    invariant if singer is some(id) { lists_others(lost, song.parts[..at], id) }
+    invariant lost.includes(from_lines)
+
     if part.is_for(singer) {
       if rows[next_row].part is none { next_row += 1 }  // It follows a blank row.
       check_part(part, rows[next_row].pieces, edit lost)
@@ -45,6 +51,12 @@ spec fn lists_inactive(lost: Losses, words: [Word]) -> Bool {
     word.active is not none or any what: Text {
       what.ends_with("which is never active") and lost.lists(what, word.syllables[0].position)
     }
+  }
+}
+
+spec fn lists_others(lost: Losses, parts: [Part], singer: Str) -> Bool {
+  every part in parts {
+    part.voice.singers.has(singer) or lost.lists("what others sing", part.position)
   }
 }
 
@@ -79,7 +91,7 @@ fn check_part(part: Part, pieces: List<Piece>?, edit lost: Losses) {
 }
 
 fn check_left_out(part: Part, edit lost: Losses) {
-  claim lost.includes(old lost)
+  claim lost.lists("what others sing", part.position) and lost.includes(old lost)
 
   lost.add("what others sing", part.position)
   for word in part.words { check_singers(word, edit lost) }
