@@ -84,12 +84,7 @@ fn kept_for(singer: Str?, parts: [Part]) -> List<read Part> {
   claim if singer is some(id) { result == parts.filter(part => part.voice.singers.has(id)) }
 
   var kept = List<read Part>()
-  for at, part in parts {
-    invariant if singer is none { kept == parts[..at] }
-    invariant if singer is some(id) {
-      kept == parts[..at].filter(each => each.voice.singers.has(id))
-    }
-
+  for part in parts {
     if part.is_for(singer) { kept.push(part) }
   }
 

@@ -22,10 +22,6 @@ proof fn keeps_singing(lines: [Line], sung: [Part], own: [Row], singer: Text) {
   claim has_singing(own, lines, singer)
 
   prove every part in sung {
-    if part.voice.singers.has(singer) { own.filter_map(row => row.part).has(part) }
-  }
-
-  prove every part in sung {
     if part.voice.singers.has(singer) {
       any row in own { row.part is some(kept) and kept == part }
     }
