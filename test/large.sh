@@ -62,3 +62,14 @@ echo "<tt><body><p timeContainer='seq'>$(repeat 60000 '<span dur="1s">♪</span>
 # Nor may joining 100,000 words into one piece, or looking in them for what seems to be a stamp.
 echo "<tt><body><p end='1s'>$(repeat 100000 '&lt;3 ')</p></body></tt>" > hearts.ttml
 [ "$("$PROGRAM" sheet hearts.ttml --stamps words | tr -cd '>' | wc -c)" -eq 2 ]
+
+# Two singers take turns for 30,000 lines. Finding a part's row mustn't take a search for each.
+{
+  printf '<tt xmlns:m="http://www.w3.org/ns/ttml#metadata"><body timeContainer="seq">'
+  repeat 15000 '<p dur="1s" m:agent="v1">call</p><p dur="1s" m:agent="v2">answer</p>'
+  printf '</body></tt>'
+} > turns.ttml
+"$PROGRAM" sheet turns.ttml --singer v2 --stamps words -o v2.lrc 2> err
+[ "$(grep -c '>answer<' v2.lrc)" = 15000 ]
+[ "$(wc -l < v2.lrc)" -eq 30000 ]
+grep -q '^lost: what others sing (at .* and 14997 more)$' err
