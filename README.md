@@ -38,6 +38,19 @@ For karaoke players, `sheet --stamps words` and `--stamps syllables` put *stamps
 
 NOTES.md has the exact rules.
 
+## A sheet for each singer
+`sheet --singer ID` keeps just the rows that one singer sings, as lead or background, alone or with others. ID is an id as `words` prints it, and not a name. With `--singer v1`, the sheet above is:
+
+    [ti:Harbor Lights]
+    [00:10.00]Ann: Stay tonight
+    [00:12.00]Ann (background): (stay)
+    [00:14.00]
+
+- The title, the captions and the order are the full sheet's. A blank row marks where this sheet's rows have all stopped.
+- **A word that's shared between singers is whole on each one's sheet,** since syllables that touch remain one word.
+- The mistakes are the whole song's. The losses gain `what others sing`, and have a row's times only if it's written.
+- A sheet with no rows is refused as bad input, with `ID sings nothing`.
+
 ## Held notes and other marks
 A mark that touches a word is part of it. It's *timed* if the span directly around it holds no sung letter or digit, and that span's own `end` or `dur` gives it some duration before any cut. A timed mark, such as the `〜` that holds `あ〜`, counts like any other syllable. Any other mark adds no time or singer to a word that has a letter or digit, and isn't checked there.
 
@@ -59,7 +72,8 @@ The proofs begin once the file is parsed, and end before anything is printed. Co
 - Joining syllables loses and reorders none, and ends a word only at a space or between a lead and a background vocal. Finding the spaces in the source is only tested.
 - A word that has a letter or digit has just the times and singers of its syllables that have one, and of its timed marks. Its state is only tested.
 - The words that are gathered for one row of the sheet all have the same singers, and their syllables are all lead or all background. The row's time covers each of them. Inheriting the labels, that the row is no longer than its words, that they're in order and not repeated, and printing it are only tested.
-- Every active word is gathered for a row, and every other word's place is on the sheet's list of losses. The other kinds of loss are only tested.
+- Every active word is gathered for a row of the full sheet, and every other word's place is on the sheet's list of losses. The other kinds of loss are only tested.
+- With `--singer`, the rows that are chosen are just those of the full sheet that have that singer, in the same order. Every active syllable that they sing is in one, with its whole word, and every word there has a syllable of theirs. (Nobody sings a loose mark, or an untimed mark in a word that has a letter.) Each line that has a row left out is listed under `what others sing`, and the singer is said to sing nothing just when no row is theirs. The captions, the blank rows, the rest of the list and printing are only tested.
 - A row's stamps never go backwards, and none is earlier than the row's own time. Each is the active begin or end of one of that row's words, or of a syllable that counts for its times, rounded once to the nearest hundredth. That it's beside that word or syllable in the text, which of them get stamps, when a row falls back, and that stamps change nothing else on the sheet, are only tested.
 - Two lines are only picked as an overlap if the same named leads are singing both at once, and the time given is exactly the time that they share. Singers count as singing a line from their first syllable in it to their last, pauses and all. Whenever two lines do overlap like that, one of them is picked. (That the lines are in order of time is checked on every call.)
 - There's one report at each overlap and at each syllable that's cut off or never active, and there's no other. That leaves out loose marks, and untimed marks in a word that has a letter. A song with no times has one report at its body, which comes first, in place of its overlaps. Whether a song has times, a report's wording, and which container it blames, are only tested.
@@ -68,6 +82,7 @@ The proofs begin once the file is parsed, and end before anything is printed. Co
 ## What's only tested
 Generated songs have relative or absolute times, several verses, duets, background vocals, translations, readings, indented ruby, line breaks, spaces inside texts, punctuation, styles and animations. On each of them:
 - The table of words, the whole sheet and its list of losses (plain, and with each kind of stamps), and each mistake's place and active time are compared with a plain model.
+- So are each singer's sheet and its losses. Its rows also have to be the full sheet's rows that name that singer.
 - Deleting the stamps has to give the plain sheet, and the printed ones have to be in order.
 - The container that's blamed for cutting a syllable short has to begin or end at the cut.
 - Normalized TTML is read back and compared with its source. Whatever times it drops or rounds have to be on its list of losses, and metadata has to describe the same text. With the song's times and sequences taken out, the export has to have no times, and the same words and mistakes.
