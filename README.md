@@ -66,18 +66,37 @@ A spaced mark keeps its own row in `words`. A span or a line that holds only mar
 **The rule is a guess,** from where a mark is and not from what it means. In `dit « oui »` the spaced `«` goes with "dit", though it opens "oui". To choose for yourself, put the mark inside its word's span.
 
 ## What's proved
-The proofs begin once the file is parsed, and end before anything is printed. Collecting every line from the verses, telling a letter from a mark, and which marks are timed, are only tested.
+The proofs begin once the file is parsed, and end before anything is printed. They don't cover normalized TTML. Every rule below also relies on these, which are only tested:
+- inheriting singers, and telling lead vocals, background vocals and translations apart
+- telling a letter from a mark, and which marks are loose or timed
+- collecting every line from the verses, and passing each step's result on to the next
+
+A syllable *counts* unless it's a loose mark, or an untimed mark in a word that has a letter or digit.
+
+**Times**
 - No span, line or verse is active outside its parent's interval, and no word outside its line's. Cutting an interval keeps just the moments that it shares with its parent's. Working out each element's own begin and end is only tested.
-- Adding, scaling and comparing times is exact. (That reducing a fraction leaves no remainder is checked on every call.) Rounding is off by at most half a step, and never swaps two times.
+- Adding and scaling times is exact, and so is telling which is earlier. (That reducing a fraction leaves no remainder is checked on every call.) Recognizing two times as equal is only tested.
+- Rounding is off by at most half a step, and never swaps two times.
+
+**Words**
 - Joining syllables loses and reorders none, and ends a word only at a space or between a lead and a background vocal. Finding the spaces in the source is only tested.
-- A word that has a letter or digit has just the times and singers of its syllables that have one, and of its timed marks. Its state is only tested.
-- The words that are gathered for one row of the sheet all have the same singers, and their syllables are all lead or all background. The row's time covers each of them. Inheriting the labels, that the row is no longer than its words, that they're in order and not repeated, and printing it are only tested.
-- Every active word is gathered for a row of the full sheet, and every other word's place is on the sheet's list of losses. The other kinds of loss are only tested.
-- With `--singer`, the rows that are chosen are just those of the full sheet that have that singer, in the same order. Every active syllable that they sing is in one, with its whole word, and every word there has a syllable of theirs. (Nobody sings a loose mark, or an untimed mark in a word that has a letter.) Each line that has a row left out is listed under `what others sing`, and the singer is said to sing nothing just when no row is theirs. The captions, the blank rows, the rest of the list and printing are only tested.
-- A row's stamps never go backwards, and none is earlier than the row's own time. Each is the active begin or end of one of that row's words, or of a syllable that counts for its times, rounded once to the nearest hundredth. That it's beside that word or syllable in the text, which of them get stamps, when a row falls back, and that stamps change nothing else on the sheet, are only tested.
-- Two lines are only picked as an overlap if the same named leads are singing both at once, and the time given is exactly the time that they share. Singers count as singing a line from their first syllable in it to their last, pauses and all. Whenever two lines do overlap like that, one of them is picked. (That the lines are in order of time is checked on every call.)
-- There's one report at each overlap and at each syllable that's cut off or never active, and there's no other. That leaves out loose marks, and untimed marks in a word that has a letter. A song with no times has one report at its body, which comes first, in place of its overlaps. Whether a song has times, a report's wording, and which container it blames, are only tested.
-- Adding, changing or removing loose punctuation changes no other syllable's times, singers or layer, or whether it's cut off. A loose mark adds no time or singer to a word that has anything else in it, and a word of just loose marks counts toward no overlap. Which text is loose, which syllable a mark belongs to, and that a mark never joins or splits two words, are only tested.
+- A word that has a letter or digit has just the times and singers of its syllables that count. Whether it's called `whole` or `cut` is only tested.
+- Adding, changing or removing loose punctuation changes no other syllable's times, singers or layer, or whether it's cut off. A loose mark adds no time or singer to a word that has anything else in it. Which syllable a mark belongs to, and that it never joins or splits two words, are only tested.
+
+**Mistakes**
+- A line is reported as an overlap only if the same lead singers are singing it and another line at once. The time given is exactly the time that the two share. Whenever two lines overlap like that, at least one of them is reported. (That the lines are in order of time is checked on every call.)
+  - The singers have to be named, and exactly the same, so `v1` never overlaps `v1 v2`.
+  - They're singing a line from their first syllable in it that counts to their last, pauses and all.
+- Each syllable that counts has one report if it's cut off or never active. Apart from overlaps, nothing else is reported, unless the song has no times. Then that's reported first, and overlaps aren't.
+- Whether a song has times, a report's wording, and which container it blames, are only tested.
+
+**The sheet**
+- Every active word is in a row of the full sheet. The place of every other word is on the list of losses, though the printed list shows just three places for each loss.
+- A row's words all have the same singers, and their syllables are all lead or all background. The row's time covers each word. That it's no longer than its words, and that they're in order and not repeated, are only tested.
+- A row's stamps never go backwards, and none is earlier than the row's own time. Each is the active begin or end of one of that row's words, or of a syllable that counts there, rounded once to the nearest hundredth. Where the stamps go in the text, which times get one, when a row falls back, and that stamps change nothing else on the sheet, are only tested.
+- With `--singer`, the rows are just those of the full sheet that have that singer, in the same order. Each line that has a row left out is listed under `what others sing`, and `sings nothing` comes just when no row is theirs.
+- Every active syllable of theirs that counts is in one of those rows, with its whole word. **Those rows can have other singers' syllables too.** Each word there has a syllable or a mark of theirs, but it may be one that's never active.
+- The captions, the blank rows and every other kind of loss are only tested.
 
 ## What's only tested
 Generated songs have relative or absolute times, several verses, duets, background vocals, translations, readings, indented ruby, line breaks, spaces inside texts, punctuation, styles and animations. On each of them:
