@@ -292,6 +292,20 @@ test "a song with no times gets one report, and no overlaps" with scenarios {
   })
 }
 
+test "a song's length doesn't give it times" with scenarios {
+  input = helpers.ttml("<body dur='180s'>\n<p>Hello</p>\n<p>there</p>\n</body>")
+  report = "-:2:1: the song has no times\n"
+  with_tool(() => {
+    expect run_command("check -", input: input) == CommandResult { exit_code: 1, stdout: report }
+    expect run_command("sheet -", input: input)
+      == CommandResult { stdout: "[00:00.00]Hello\n[00:00.00]there\n[03:00.00]\n", stderr: report }
+
+    exported = run_command("ttml -", input: input)
+    expect exported.stdout.contains(`<p begin="00:00:00.000" end="00:03:00.000">Hello</p>`)
+    expect exported.stderr == report
+  })
+}
+
 test "the export of a song with no times has none either" with scenarios {
   lines = [`<p ttm:agent="v1">one line</p>`, `<p ttm:agent="v1">and another</p>`]
   flat = """
