@@ -43,14 +43,14 @@ test "one singer can't sing two lines at once" {
   ]
 }
 
-test "one time on any body, verse, line or span makes a song timed" {
+test "one time on any verse, line or span makes a song timed" {
   place = each(1..=7)
   var body: Text = "<body#1><div#2><p#3><span#4>♪</span><span#5 ttm:role='x-roman'/>"
     + "<set#6/></p></div><metadata#7/></body>"
   body = body.replace("#{place}", each(" begin='0s'", " end='1s'", " dur='1s'"))
   for other in 1..=7 { body = body.replace("#{other}", "") }
   parsed = document.parse(helpers.ttml(body))
-  expect find(Song(parsed)).size == if place <= 5 { 0 } else { 1 }
+  expect find(Song(parsed)).size == if 2 <= place <= 5 { 0 } else { 1 }
 }
 
 fn sung(singer: Str, begin: Int, end: Int, text: Str) -> Text {

@@ -415,7 +415,9 @@ pub fn mistakes(sample: Sample) -> List<(Int, Text)> {
 }
 
 pub fn is_untimed(sample: Sample) -> Bool {
-  not words(sample).is_empty() and not pieces(sample).any(placed => placed.piece.group.has_times())
+  not words(sample).is_empty()
+    and not pieces(sample)
+      .any(placed => placed.piece.kind is not :body and placed.piece.group.has_times())
 }
 
 pub fn is_exported_with_times(sample: Sample) -> Bool {

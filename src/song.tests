@@ -46,7 +46,8 @@ test "any song that loses its times is told so first, and has no overlaps" (draw
   sample = draw.sample()
   var source = sample.source()
   for name in ["begin", "end", "dur"] { source = source.replace(" {name}=", " old-{name}=") }
-  parsed = document.parse(source)
+  own = each("", " begin='1s'", " end='9s'", " dur='9s'")
+  parsed = document.parse(source.replace("<body", "<body{own}"))
   var found = mistakes.find(Song(parsed, sample.chosen))
   if not model.words(sample).is_empty() {
     expect found.first()
