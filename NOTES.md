@@ -39,7 +39,7 @@
 - No timed mark, even a `♪`, is a sung syllable when loose punctuation looks for its owner. But a loose mark that touches one and nothing sung goes with it, so that `(♪)` stays one word.
 - A loose mark that touches a word outside its own element is printed with that word, unless their layers differ, and changes neither its times nor its singers.
 - An overlap is a mistake only between the lead vocals of two lines that name exactly the same singers. Lines with no label aren't reported. In a shared word, each syllable counts for its own singers. Singing one line during a pause in another is an overlap, even while someone else has the words between.
-- If a song has a word, and no body, verse, line or span has a `begin`, `end` or `dur`, its first mistake is `the song has no times`, at the body, and it has no overlaps.
+- If a song has a word, and no verse, line or span has a `begin`, `end` or `dur`, its first mistake is `the song has no times`, at the body, and it has no overlaps. The body's own times don't count.
 
 ### Output
 - `words` rounds to milliseconds unless it's given `--exact`. It prints `-` for no singer, no end, or no time at all. A word's state is `whole`, `cut` or `never`.

@@ -39,8 +39,10 @@ pub fn find(song: Song) -> List<Mistake> {
   mistakes
 }
 
+// The body's own times don't count, since they only give the song's length.
 fn is_untimed(song: Song) -> Bool {
-  not song.document.body.holds_times() and song.lines.any(line => not line.words.is_empty())
+  not song.document.body.children.any(child => child.holds_times())
+    and song.lines.any(line => not line.words.is_empty())
 }
 
 fn cuts_and_clashes(lines: [Line], clashes: [Clash]) -> List<Mistake> {

@@ -169,9 +169,9 @@ test "normalized TTML has the same words, and no more mistakes" (draw: Draw) {
   normalized = document.parse(normalize.write(Song(parsed, sample.chosen)).text)
   expect stateless_words(Song(normalized)) == words_to_read_back(Song(parsed, sample.chosen))
 
-  // A song with a sequence but no times is written as beginning at 0, so its lines can overlap.
-  if model.is_untimed(sample) and model.is_exported_with_times(sample) { sample.group.begin = 0 }
-  timed = document.parse(sample.source())
+  // An export that has any times gives them to every line, so that any of them can overlap.
+  instant = if model.is_exported_with_times(sample) { "<span dur='0t'/>" } else { "" }
+  timed = document.parse(sample.source().replace("</p>", "{instant}</p>"))
   expect mistakes.find(Song(normalized)).size <= mistakes.find(Song(timed, sample.chosen)).size
 }
 
@@ -247,7 +247,8 @@ test "wherever elements can nest, memory doesn't multiply with their depth" {
     ("<body><p ttm:role='x-roman'>#</p></body>", "span", "a<br/>"),
   )
   nested = "<{wrapper}>".repeat(200) + item.repeat(2000) + "</{wrapper}>".repeat(200)
-  source = helpers.ttml(outside.replace("<body>", "<body begin='0s'>").replace("#", nested))
+  timed = outside.replace("<body>", "<body><div begin='0s'>").replace("</body>", "</div></body>")
+  source = helpers.ttml(timed.replace("#", nested))
   expect tasks.isolated(limits: tasks.Limits { memory: 48 << 20 }, () => {
     parsed = document.parse(source)
     song = Song(parsed)
