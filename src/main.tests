@@ -306,6 +306,49 @@ test "a song's length doesn't give it times" with scenarios {
   })
 }
 
+test "a line with no times is reported in its place, and overlaps nothing" with scenarios {
+  lines = [
+    "<p begin='4s' end='8s'>one</p>",
+    "<p>forgot</p>",
+    "<p begin='7s' end='9s'>early</p>",
+    "<p><span begin='10s' end='11s'>two</span></p>",
+    "<div begin='12s' end='14s'><p>three</p></div>",
+    "<p> </p>",
+    "<div timeContainer='seq'><p begin='20s' dur='2s'>four</p><p>five</p></div>",
+    "<div>",
+    "<p ttm:agent='v2'>forgot too</p>",
+    "</div>",
+  ]
+  input = helpers.ttml("<body dur='180s' ttm:agent='v1'>\n{lines.join("\n")}\n</body>")
+  report = """
+    -:4:1: this line has no times
+    -:5:1: this line overlaps the line at 3:1 from 00:07.000 to 00:08.000, and both are sung by v1
+    -:11:1: this line has no times
+
+    """
+  with_tool(() => {
+    expect run_command("check -", input: input) == CommandResult { exit_code: 1, stdout: report }
+  })
+}
+
+test "the exports write a line with no times, and list it" with scenarios {
+  lines = [
+    "<p begin='4s' end='8s' ttm:agent='v1'>one</p>",
+    "<p ttm:agent='v2'>forgot</p>",
+    "<p begin='15s' end='18s' ttm:agent='v1'>two</p>",
+  ]
+  report = "-:4:1: this line has no times\n"
+  with_tool(() => {
+    sheet = run_on("sheet", lines)
+    expect sheet.stdout == "[00:00.00]v2: forgot\n[00:04.00]v1: one\n[00:15.00]v1: two\n"
+    expect sheet.exit_code == 0 and sheet.stderr.starts_with(report)
+
+    exported = run_on("ttml", lines)
+    expect exported.stdout.contains(`<p begin="00:00:00.000" ttm:agent="v2">forgot</p>`)
+    expect exported.exit_code == 0 and exported.stderr == report
+  })
+}
+
 test "the export of a song with no times has none either" with scenarios {
   lines = [`<p ttm:agent="v1">one line</p>`, `<p ttm:agent="v1">and another</p>`]
   flat = """
