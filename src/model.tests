@@ -14,6 +14,7 @@ pub data Placed {
   is_loose: Bool = false,
   is_timed_mark: Bool = false,
   is_layout: Bool = false,
+  is_scheduled: Bool = false,  // It's in a verse that has times, or in a sequence.
   begin: Int = 0,
   end: Int = forever_ticks,
   since: Int = 0,
@@ -84,6 +85,9 @@ fn Placed.children(self) -> List<Placed> {
       is_absolute: @is_absolute,
       is_loose: @piece.has_loose(piece),
       is_layout: @piece.has_layout(piece),
+      is_scheduled: @is_scheduled
+        or @piece.group.is_sequence
+        or (@piece.kind is :div and @piece.group.has_times()),
       is_timed_mark: @piece.times_its_marks() and begin < min(end, @end),
       begin,
       end: if end < forever_ticks { end } else { @end },
@@ -179,14 +183,17 @@ fn touched(side: [Syllable?]) -> Syllable? {
 pub data Word { syllables: List<Syllable> }
 
 // `line` is where its <p> is in the file.
-pub data Line { line: Int, words: List<Word> }
+pub data Line { line: Int, words: List<Word>, is_untimed: Bool }
 
 pub fn lines(sample: Sample) -> List<Line> {
   pieces(sample).filter(placed => placed.piece.kind is :p).map(placed => {
     runs = placed.syllables()
       .chunks_by(syllable => syllable?.owner.is_background)
       .map(run => Word { syllables: run.filter_map(syllable => syllable) })
-    Line { line: placed.piece.line, words: runs.filter(word => not word.syllables.is_empty()) }
+    words = runs.filter(word => not word.syllables.is_empty())
+    has_times = ([placed] + placed.descendants()).any(inner => inner.piece.group.has_times())
+    is_untimed = not (words.is_empty() or has_times or placed.is_scheduled)
+    Line { line: placed.piece.line, words, is_untimed }
   })
 }
 
@@ -405,13 +412,13 @@ fn minutes_and_seconds(seconds: Int) -> Text {
 
 // Returns the line and the gist of each mistake. A gist names no column, and no container to blame.
 pub fn mistakes(sample: Sample) -> List<(Int, Text)> {
-  others: List<(Int, Text)> = if is_untimed(sample) {
-    [(2, "the song has no times")]
-  } else {
-    overlaps(sample)
+  if is_untimed(sample) {
+    return [(2, "the song has no times")] + cut_syllables(sample).sorted_by(((line, _)) => line)
   }
 
-  (cut_syllables(sample) + others).sorted_by(((line, _)) => line)
+  untimed: List<(Int, Text)> =
+    lines(sample).filter(line => line.is_untimed).map(line => (line.line, "this line has no times"))
+  (untimed + cut_syllables(sample) + overlaps(sample)).sorted_by(((line, _)) => line)
 }
 
 pub fn is_untimed(sample: Sample) -> Bool {
@@ -458,7 +465,10 @@ fn Line.turns(self) -> List<Turn> {
 
 // A line that begins during others by the same singers is reported with the one that ends last.
 fn overlaps(sample: Sample) -> List<(Int, Text)> {
-  turns = lines(sample).flat_map(line => line.turns()).sorted_by(turn => turn.begin)
+  turns = lines(sample)
+    .filter(line => not line.is_untimed)
+    .flat_map(line => line.turns())
+    .sorted_by(turn => turn.begin)
   var found = List<(Int, Text)>()
   for at, turn in turns {
     during = turns[..at].filter(other => other.singers == turn.singers and turn.begin < other.end)

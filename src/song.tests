@@ -58,6 +58,20 @@ test "any song that loses its times is told so first, and has no overlaps" (draw
   expect found.filter(mistake => not mistake.message.contains("is never active")) == []
 }
 
+// This doesn't depend on the model's mistakes.
+test "a forgotten line never passes, and puts no blame on the others" (draw: Draw) {
+  var sample = draw.sample()
+  sample.group = samples.Group { label: sample.group.label, dur: each(none, samples.max_ticks) }
+  source = sample.source().replace("</body>", "<p dur='1t'/>\n#</body>")
+  forgotten =
+    each("<p>x</p>", "<p ttm:agent='ann'><span>♪</span></p>", "<div><p ttm:agent='ben'>x</p></div>")
+  with_line = document.parse(source.replace("\n#", "\n{forgotten}"))
+  without_line = document.parse(source.replace("\n#", ""))
+  expect mistakes.find(Song(with_line, sample.chosen)).map(mistake => mistake.message)
+    == mistakes.find(Song(without_line, sample.chosen)).map(mistake => mistake.message)
+      + ["this line has no times"]
+}
+
 test "a syllable is cut short just where the container that's blamed begins or ends" (draw: Draw) {
   sample = draw.sample()
   parsed = document.parse(sample.source())
