@@ -16,6 +16,7 @@
 10. Within a row, the stamps never go backwards, and none is earlier than the row's own time.
 11. Every stamp is the active begin or end of the piece beside it, rounded once from its exact time.
 12. Every active syllable that a singer sings is on their own sheet.
+13. `check` never passes a song that has an untimed line.
 
 ## Other rules
 ### Reading
@@ -40,6 +41,7 @@
 - A loose mark that touches a word outside its own element is printed with that word, unless their layers differ, and changes neither its times nor its singers.
 - An overlap is a mistake only between the lead vocals of two lines that name exactly the same singers. Lines with no label aren't reported. In a shared word, each syllable counts for its own singers. Singing one line during a pause in another is an overlap, even while someone else has the words between.
 - If a song has a word, and no verse, line or span has a `begin`, `end` or `dur`, its first mistake is `the song has no times`, at the body, and it has no overlaps. The body's own times don't count.
+- In any other song, each untimed line is reported once, before the other mistakes at the same place. A time on a translation's span makes its line timed. Being a sequence itself doesn't.
 
 ### Output
 - `words` rounds to milliseconds unless it's given `--exact`. It prints `-` for no singer, no end, or no time at all. A word's state is `whole`, `cut` or `never`.

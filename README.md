@@ -27,6 +27,13 @@ Both exports list the mistakes, and what the export loses, on standard error, by
 - A file named `-` is standard input.
 - The exit code is 1 if `check` finds a mistake, 2 for bad input or options, and 3 if the output or an export's list can't be written.
 
+## Lines with no times
+A line with a word is *untimed* if neither it, any span in it, nor any verse around it has a `begin`, `end` or `dur`, and no verse or body around it is a sequence. It's reported as `this line has no times`, and takes no part in overlaps. If no verse, line or span has a time, the one report is `the song has no times`, even if the body has a length.
+
+**A forgotten line in a timed verse or a sequence isn't found,** since it gets its times from there.
+
+`words` and the exports still have an untimed line, for as long as the body lasts. Normalized TTML writes those times out, so run `check` on the source.
+
 ## Word and syllable times
 For karaoke players, `sheet --stamps words` and `--stamps syllables` put *stamps* in each row (enhanced LRC). By syllable, the first row above is:
 
@@ -86,9 +93,9 @@ A syllable *counts* unless it's a loose mark, or an untimed mark in a word that 
 **Mistakes**
 - A line is reported as an overlap only if the same lead singers are singing it and another line at once. The time given is exactly the time that the two share. Whenever two lines overlap like that, at least one of them is reported. (That the lines are in order of time is checked on every call.)
   - The singers have to be named, and exactly the same, so `v1` never overlaps `v1 v2`.
-  - They're singing a line from their first syllable in it that counts to their last, pauses and all.
-- Each syllable that counts has one report if it's cut off or never active. Apart from overlaps, nothing else is reported, unless the song has no times. Then that's reported first, and overlaps aren't.
-- Whether a song has times, a report's wording, and which container it blames, are only tested.
+  - They're singing a line from their first syllable in it that counts to their last, pauses and all. Nobody is singing an untimed line.
+- Each syllable that counts has one report if it's cut off or never active, and each untimed line has one. Apart from overlaps, nothing else is reported, unless the song has no times. Then that's reported first, and untimed lines and overlaps aren't. Either way, a song with an untimed line has a mistake.
+- Whether a song or a line has times, a report's wording, and which container it blames, are only tested.
 
 **The sheet**
 - Every active word is in a row of the full sheet. The place of every other word is on the list of losses, though the printed list shows just three places for each loss.

@@ -91,24 +91,36 @@ pub type Line {
   pub readonly position: Position,
   pub readonly active: Interval?,
   pub readonly words: List<Word>,
+  pub readonly is_untimed: Bool,  // It has a word, and nothing says when that's sung.
 }
   // No word is active outside its line, however deeply its syllables are nested.
   claim every word in @words { is_within(word.active, @active) }
 
-// Returns the lines in the order of the source.
-pub fn flatten(timed: Timed) -> List<Line> {
-  if timed.node.kind is :container(:line) { return [line_of(timed)] }
-  timed.children.flat_map(child => flatten(child))
+// Returns the lines in the order of the source. `is_scheduled` says whether an element around
+// `timed` gives them their times.
+pub fn flatten(timed: Timed, is_scheduled: Bool = false) -> List<Line> {
+  if timed.node.kind is :container(:line) { return [line_of(timed, is_scheduled)] }
+  timed.children.flat_map(child => flatten(child, is_scheduled or schedules_lines(timed.node)))
 }
 
-fn line_of(timed: Timed) -> Line {
+// The body's own times don't, since they only give the song's length.
+fn schedules_lines(node: Node) -> Bool {
+  node.timing.is_sequence or (node.kind is :container(:verse) and node.timing.has_times())
+}
+
+fn line_of(timed: Timed, is_scheduled: Bool) -> Line {
   // Whatever loose marks it has, its other syllables are just the pieces of its texts.
   claim own_texts(result.words.flat_map(word => word.syllables))
     == timed_texts(timed).flat_map(pieces_of)
 
   var syllables = List<Syllable>(), follows_space = true
   collect(timed, edit syllables, edit follows_space, is_timed_mark: false)
-  Line { position: timed.node.position, active: timed.active, words: words_of(syllables) }
+  Line {
+    position: timed.node.position,
+    active: timed.active,
+    words: words_of(syllables),
+    is_untimed: not (syllables.is_empty() or is_scheduled or timed.node.holds_times()),
+  }
 }
 
 fn words_of(syllables: [Syllable]) -> List<Word> {

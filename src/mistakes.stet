@@ -12,25 +12,32 @@ pub data Mistake { position: Position, message: Text }
 
 // Returns the mistakes in the order of the source.
 pub fn find(song: Song) -> List<Mistake> {
-  // There's a report at each syllable that's cut off and at each overlap, and there's no other.
+  // There's a report at each untimed line, each syllable that's cut off and each overlap, and
+  // there's no other.
   claim if not is_untimed(song) and overlaps.find(song.lines) returns clashes {
     is_permutation(
       places_of(result),
-      song.lines.flat_map(cut_places_in) + clash_places(clashes, song.lines),
+      untimed_places(song.lines)
+        + song.lines.flat_map(cut_places_in)
+        + clash_places(clashes, song.lines),
     )
   }
 
-  // A song with no times has a first report at its body, and none for overlaps.
+  // A song with no times has a first report at its body, and none for its lines or for overlaps.
   claim if is_untimed(song) {
     result.first()?.position == song.document.body.position
       and is_permutation(places_of(result[1..]), song.lines.flat_map(cut_places_in))
   }
 
+  // A song that has an untimed line never passes.
+  claim if any line in song.lines { line.is_untimed } { not result.is_empty() }
+
+  cuts = cuts_in_lines(song.lines)
   if not is_untimed(song) {
-    return cuts_and_clashes(song.lines, overlaps.find(song.lines))
+    return in_order(untimed_lines(song.lines) + cuts + overlapping_lines(song.lines))
   }
 
-  var mistakes = cuts_and_clashes(song.lines, [])
+  var mistakes = in_order(cuts)
   mistakes.insert(0, Mistake {
     position: song.document.body.position,
     message: "the song has no times",
@@ -45,22 +52,42 @@ fn is_untimed(song: Song) -> Bool {
     and song.lines.any(line => not line.words.is_empty())
 }
 
-fn cuts_and_clashes(lines: [Line], clashes: [Clash]) -> List<Mistake> {
-  claim is_permutation(
-    places_of(result),
-    lines.flat_map(cut_places_in) + clash_places(clashes, lines),
-  )
+fn in_order(take mistakes: List<Mistake>) -> List<Mistake> {
+  claim is_permutation(places_of(result), places_of(old mistakes))
 
-  cuts = lines.flat_map(cuts_in_line)
-  overlapping = clashes.map(clash => describe_clash(clash, lines))
-  prove places_of(cuts) == lines.flat_map(cut_places_in)
-  prove places_of(overlapping) == clash_places(clashes, lines)
-  var mistakes = cuts + overlapping
   mistakes.sort_by(mistake => (mistake.position.line, mistake.position.column))
   mistakes
 }
 
+fn untimed_lines(lines: [Line]) -> List<Mistake> {
+  claim places_of(result) == untimed_places(lines)
+
+  lines.filter_map(line => if line.is_untimed {
+    Mistake { position: line.position, message: "this line has no times" }
+  } else {
+    none
+  })
+}
+
+fn cuts_in_lines(lines: [Line]) -> List<Mistake> {
+  claim places_of(result) == lines.flat_map(cut_places_in)
+
+  lines.flat_map(cuts_in_line)
+}
+
+fn overlapping_lines(lines: [Line]) -> List<Mistake> {
+  claim if overlaps.find(lines) returns clashes {
+    places_of(result) == clash_places(clashes, lines)
+  }
+
+  overlaps.find(lines).map(clash => describe_clash(clash, lines))
+}
+
 spec fn places_of(mistakes: [Mistake]) -> [Position] { mistakes.map(mistake => mistake.position) }
+
+spec fn untimed_places(lines: [Line]) -> [Position] {
+  lines.filter(line => line.is_untimed).map(line => line.position)
+}
 
 spec fn clash_places(clashes: [Clash], lines: [Line]) -> [Position] {
   clashes.filter_map(clash => lines.get(clash.later)?.position)

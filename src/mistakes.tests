@@ -53,6 +53,20 @@ test "one time on any verse, line or span makes a song timed" {
   expect find(Song(parsed)).size == if 2 <= place <= 5 { 0 } else { 1 }
 }
 
+test "a line that's a sequence is still untimed, and its words are still checked" {
+  expect found(["<p end='1s'>a</p>", "<p timeContainer='seq'>b</p>"])
+    == ["4:1: this line has no times", `4:1: "b" is never active: its text has no duration`]
+}
+
+test "a line is timed by any span in it, and by a verse or a sequence at any height" {
+  line = each(
+    "<p>b<span><span ttm:role='x-roman' dur='1s'/></span></p>",
+    "<div end='9s'><div><p>b</p></div></div>",
+    "<div timeContainer='seq'><div><p>b</p></div></div>",
+  )
+  expect found(["<p end='1s'>a</p>", line]) == []
+}
+
 fn sung(singer: Str, begin: Int, end: Int, text: Str) -> Text {
   "<span ttm:agent='{singer}' begin='{begin}' end='{end}'>{text}</span>"
 }
@@ -94,11 +108,13 @@ test "a spaced mark after a shared word makes no overlap, and hides none" {
 }
 
 test "a spaced mark doesn't change the order of a line's overlaps" {
-  duet = "<p>{each("", "- ")}<span ttm:agent='a'>♪</span> <span ttm:agent='b'>x</span></p>"
-  expect found(["<p ttm:agent='a' begin='0s'>x</p>", "<p ttm:agent='b'>x</p>", duet]) == [
-    "5:1: this line overlaps the line at 3:1 from 00:00.000 on, and both are sung by a",
-    "5:1: this line overlaps the line at 4:1 from 00:00.000 on, and both are sung by b",
-  ]
+  duet =
+    "<p begin='0s'>{each("", "- ")}<span ttm:agent='a'>♪</span> <span ttm:agent='b'>x</span></p>"
+  expect found(["<p ttm:agent='a' begin='0s'>x</p>", "<p ttm:agent='b' begin='0s'>x</p>", duet])
+    == [
+      "5:1: this line overlaps the line at 3:1 from 00:00.000 on, and both are sung by a",
+      "5:1: this line overlaps the line at 4:1 from 00:00.000 on, and both are sung by b",
+    ]
 }
 
 table Label | attributes: Str                 | is_known_lead: Bool {

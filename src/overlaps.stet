@@ -72,7 +72,10 @@ spec fn is_singing(voice: Voice, line: Line, moment: Seconds) -> Bool {
     and any syllable in performed(line) { is_unfinished(sung_by(voice, syllable), moment) }
 }
 
-spec fn performed(line: Line) -> [Syllable] { line.words.flat_map(performed_in) }
+// An untimed line takes no part in overlaps.
+spec fn performed(line: Line) -> [Syllable] {
+  if line.is_untimed { [] } else { line.words.flat_map(performed_in) }
+}
 
 spec fn sung_by(voice: Voice, syllable: Syllable) -> Interval? {
   if syllable.voice == voice { syllable.active } else { none }
@@ -120,6 +123,8 @@ fn sort_by_begin(edit turns: [Turn]) {
 
 fn time_by_voice(line: Line) -> Map<Voice, Interval> {
   claim every voice: Voice { spans(result.get(voice), voice, performed(line)) }
+
+  if line.is_untimed { return Map() }
 
   syllables = line.words.flat_map(word => word.performed())
   var by_voice = Map<Voice, Interval>()
