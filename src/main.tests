@@ -400,6 +400,20 @@ test "--stamps words puts each word's times on the sheet" with scenarios {
   })
 }
 
+test "a stamped sheet lists a line's time, whatever span its mark is in" with scenarios {
+  with_tool(() => {
+    expect run_on("sheet --stamps words", [
+      "<p begin='10s' end='20s'>{span("4", "5", "Hello")}<span>!</span></p>",
+      "<p begin='20s' end='30s'>{span("4", "5", "Bye")}<span ttm:agent='v2'>!</span></p>",
+    ])
+      == CommandResult {
+        stdout: "[00:14.00]<00:14.00>Hello!<00:15.00>\n[00:15.00]\n"
+          + "[00:24.00]<00:24.00>Bye!<00:25.00>\n[00:25.00]\n",
+        stderr: "lost: the time that a line lasts before or after its words (at 3:1, 4:1)\n",
+      }
+  })
+}
+
 test "words with the same times share their stamps" with scenarios {
   with_tool(() => {
     expect run_on("sheet --stamps words", [

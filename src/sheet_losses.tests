@@ -43,6 +43,35 @@ test "loose punctuation has no times or singers of its own to lose" {
     == ["the time that a line lasts before or after its words (at 3:1)"]
 }
 
+const units: List<Unit?> = [none, :words, :syllables]
+
+test "a mark that adds no time to its word hides no container's time" {
+  mark = each("!", "<span>!</span>", "<span ttm:agent='v2'>!</span>")
+  word = "<span begin='4s' end='5s'>Hello</span>{mark}"
+  spare = "lasts before or after its words"
+  (line, listed): (Text, List<Text>) = match each(0..3) {
+    0 => ("<p begin='10s' end='20s'>{word}</p>", ["the time that a line {spare} (at 3:1)"])
+    1 => ("<p><span end='20s'>{word}</span></p>", ["the time that a span {spare} (at 3:4)"])
+    else => (
+      "<div end='20s'><p>{word}</p></div>",
+      ["the grouping of lines into verses (at 3:1)", "the time that a verse {spare} (at 3:1)"],
+    )
+  }
+
+  expect lost([line], each(units)) == listed
+}
+
+test "a mark that's a word by itself does have its own time" {
+  line = "<p end='9s'><span end='1s'>a</span><span ttm:agent='b'>! ♪</span></p>"
+  expect lost([line], :words) == ["which voices share a line (at 3:1)"]
+}
+
+test "a span's time is lost if it's around only an untimed mark" {
+  line = "<p><span end='1s'>a</span><span begin='1s' end='9s'><span>~</span></span></p>"
+  expect lost([line], each(units))
+    == ["the time that a span lasts before or after its words (at 3:27)"]
+}
+
 test "lost markup is listed" {
   head = "<head><ttm:title>a</ttm:title>\n<ttm:title>b</ttm:title>\n<styling/></head>"
   line = "<p style='s'>a\n<br/>\n<set/>\n<span ttm:role='x-roman'>b</span></p>"
@@ -137,7 +166,6 @@ test "only a singer's own rows lose their times, ends and rounding" {
     "<p ttm:agent='a' end='3'>mine</p>",
     "<p ttm:agent='b'>{sung("1.001", "2")}{sung("2", "5")} {sung("3", "4")}</p>",
   ]
-  units: List<Unit?> = [none, :words, :syllables]
   expect lost(lines, each(units), "a") == ["what others sing (at 4:1)"]
 }
 
