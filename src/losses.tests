@@ -4,7 +4,7 @@ import ./document
 import ./helpers { brief, ratio, ttml }
 import ./model { Placed, forever_ticks, rounded }
 import ./normalize
-import ./samples { Sample, Tick }
+import ./samples { Group, Item, Paragraph, Sample, Tick }
 import ./sheet
 import ./sheet_losses
 import ./song { Song }
@@ -27,17 +27,24 @@ fn is_rounded(active: (Int, Int)?, tick: Tick, steps: Int) -> Bool {
   [begin, end].any(ticks => ticks < forever_ticks and ticks * steps % tick.per_second != 0)
 }
 
-// Whether this element has times of its own that those of its texts don't imply.
-fn outlasts_words(placed: Placed) -> Bool {
-  if not placed.piece.group.has_times() { return false }
-  texts = placed.descendants().filter(
-    inner => inner.is_active()
-      and not (inner.piece.text.is_blank() or inner.is_loose)
-      and inner.piece.is_unsung == placed.piece.is_unsung
+// Whether this element has times of its own that those of these texts don't imply.
+fn outlasts(placed: Placed, texts: [Placed]) -> Bool {
+  active = texts.filter(text => text.is_active())
+  placed.piece.group.has_times()
+    and placed.is_active()
+    and (active.all(text => text.since > placed.since)
+      or active.all(text => text.until < placed.until))
+}
+
+// Normalized TTML has the times of every text that isn't loose.
+fn outlasts_texts(placed: Placed) -> Bool {
+  outlasts(
+    placed,
+    placed.descendants().filter(
+      inner => not (inner.piece.text.is_blank() or inner.is_loose)
+        and inner.piece.is_unsung == placed.piece.is_unsung
+    ),
   )
-  placed.is_active()
-    and (texts.all(text => text.since > placed.since)
-      or texts.all(text => text.until < placed.until))
 }
 
 fn spare_time(placed: Placed) -> Loss {
@@ -111,7 +118,7 @@ fn rows_lost_from_sheet(sample: Sample, unit: Unit?, singer: Str? = none) -> Lis
     if row.stamped_runs(unit, sample.tick) is some(runs) {
       lost.append(lost_from_pieces(runs, sample.tick).map(what => (what, row.line)))
     } else if row.words.any(
-      word => word.syllables.any(syllable => syllable.owner.active() != active)
+      word => word.timekeepers().any(syllable => syllable.owner.active() != active)
     ) {
       lost.push(("the times of words and syllables", row.line))
     }
@@ -142,15 +149,33 @@ fn markup_lost_from_sheet(placed: Placed) -> List<Loss> {
   if piece.ruby is not none { lost.push("the attribute tts:ruby") }
   if piece.gloss is some(gloss) { lost.push("the attribute {gloss.attribute}") }
   if piece.is_unsung and not piece.text.is_blank() { lost.push("translations and readings") }
-  if not piece.is_unsung and outlasts_words(placed) { lost.push(spare_time(placed).0) }
   lost.map(what => (what, piece.line))
+}
+
+// A sheet has only the times that words get from their syllables.
+fn times_lost_from_sheet(sample: Sample) -> List<Loss> {
+  counted = model.words(sample)
+    .flat_map(word => word.timekeepers())
+    .filter(syllable => not syllable.is_loose)
+    .map(syllable => syllable.owner)
+  model.pieces(sample)
+    .filter(
+      placed => not placed.piece.is_unsung
+        and outlasts(placed, placed.descendants().filter(inner => counted.has(inner)))
+    )
+    .map(spare_time)
+}
+
+fn lost_from_every_sheet(sample: Sample) -> List<Loss> {
+  words_lost_from_sheet(sample)
+    + times_lost_from_sheet(sample)
+    + model.pieces(sample).flat_map(markup_lost_from_sheet)
 }
 
 test "a sheet lists just what the model says that it loses" (draw: Draw) {
   sample = draw.sample()
   parsed = document.parse(sample.source())
-  always_lost =
-    words_lost_from_sheet(sample) + model.pieces(sample).flat_map(markup_lost_from_sheet)
+  always_lost = lost_from_every_sheet(sample)
   units: List<Unit?> = [none, :words, :syllables]
   for unit in units {
     expect sheet_losses.find(Song(parsed, sample.chosen), unit).listed()
@@ -162,14 +187,49 @@ test "a singer's sheet lists just what the model says that it loses" (draw: Draw
   sample = draw.sample()
   parsed = document.parse(sample.source())
   song = Song(parsed, sample.chosen)
-  always_lost =
-    words_lost_from_sheet(sample) + model.pieces(sample).flat_map(markup_lost_from_sheet)
+  always_lost = lost_from_every_sheet(sample)
   units: List<Unit?> = [none, :words, :syllables]
   for singer in samples.singers {
     for unit in units {
       expect sheet_losses.find(song, unit, singer).listed()
         == Set.of(always_lost + rows_lost_from_sheet(sample, unit, singer)).keys().sorted()
     }
+  }
+}
+
+// Ends each line that has an end of its own, and isn't a sequence, with a syllable and a span.
+fn with_last_span(sample: Sample, span: Item) -> Text {
+  var longer = sample
+  for edit section in longer.sections {
+    match edit section {
+      :line(line) => end_line(edit line, span)
+      :verse(verse) => for edit line in verse.paragraphs { end_line(edit line, span) }
+    }
+  }
+
+  longer.source()
+}
+
+fn end_line(edit line: Paragraph, span: Item) {
+  if line.group.is_sequence or (line.group.end is none and line.group.dur is none) { return }
+  line.items.append([:leaf(Group { dur: 1 }, :letter), span])
+}
+
+// A loss may quote its word.
+fn without_commas(lost: Losses) -> Set<Loss> {
+  Set.of(lost.listed().map(((what, line)) => (what.replace(",", ""), line)))
+}
+
+// This doesn't depend on the model.
+test "a mark that adds no time to its word changes nothing that a sheet lists" (draw: Draw) {
+  sample = draw.sample()
+  group = each(Group {}, Group { label: :ben }, Group { is_sequence: true })
+  marked = document.parse(with_last_span(sample, :leaf(group, :comma)))
+  unmarked = document.parse(with_last_span(sample, :span(group, [])))
+  units: List<Unit?> = [none, :words, :syllables]
+  for unit in units {
+    expect without_commas(sheet_losses.find(Song(marked, sample.chosen), unit))
+      == without_commas(sheet_losses.find(Song(unmarked, sample.chosen), unit))
   }
 }
 
@@ -203,7 +263,7 @@ fn lost_from_ttml(placed: Placed, tick: Tick, written: Timed) -> List<Loss> {
   if piece.kind is :set { return [("animations", piece.line)] }
   if not (piece.text.is_blank() or placed.is_loose) { return lost_by_rounding(placed, tick) }
   is_kept = has_element(written, piece.kind.name, exported(placed.active(), tick))
-  if outlasts_words(placed) and not is_kept { [spare_time(placed)] } else { [] }
+  if outlasts_texts(placed) and not is_kept { [spare_time(placed)] } else { [] }
 }
 
 // In a line of plain text, a loose mark has the line's times in any player.
@@ -300,7 +360,7 @@ test "normalized TTML lists whatever doesn't read back, and no loss that can't b
 
   // The export chooses which containers and marks get times, so it may list these too.
   var possible = pieces.flat_map(placed => lost_by_rounding(placed, sample.tick))
-    + pieces.filter(outlasts_words).map(spare_time)
+    + pieces.filter(outlasts_texts).map(spare_time)
   for syllable in model.words(sample).flat_map(word => word.syllables) {
     for (what, _) in lost_by_rounding(syllable.owner, sample.tick) {
       possible.push((what, syllable.line))
@@ -313,7 +373,7 @@ test "normalized TTML lists whatever doesn't read back, and no loss that can't b
 
   // A container whose times aren't listed as dropped has kept them, and so has rounded them.
   for placed in pieces.filter(
-    placed => outlasts_words(placed) and not listed.has(spare_time(placed))
+    placed => outlasts_texts(placed) and not listed.has(spare_time(placed))
   ) {
     expect lost_by_rounding(placed, sample.tick).filter(loss => not listed.has(loss)) == []
   }
