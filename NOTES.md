@@ -17,6 +17,7 @@
 11. Every stamp is the active begin or end of the piece beside it, rounded once from its exact time.
 12. Every active syllable that a singer sings is on their own sheet.
 13. `check` never passes a song that has an untimed line.
+14. A mark that adds no time to its word never hides a lost time from the sheet's list.
 
 ## Other rules
 ### Reading
@@ -57,6 +58,7 @@
 - Normalized TTML is never too deep to read back. A span that won't fit is merged with its parent, whose times are listed as lost.
 - A tie rounds to the later time. Messages are never rounded.
 - A container's time before or after its words is only listed as lost if it has a `begin`, `end` or `dur` of its own. The sheet doesn't list a label that applies to no word, such as that of an untimed mark in a word that has a letter.
+- On the sheet's list, the time of a container's words, or of a row's, is that of the syllables that count. So a span that has a time, and holds only an untimed mark of a sung word, is listed.
 - Both exports drop XML comments and processing instructions, and list them.
 - Each kind of loss is listed once, with its first three places and a count of the rest. An export exits with 0 whatever it lists.
 - `--out` is written whole or not at all, and can't be the input file, even if that's redirected to standard input. A file that's piped in can't be recognized.

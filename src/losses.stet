@@ -47,21 +47,27 @@ pub fn Losses.add_rounded_time(edit self, time: Seconds, precision: Precision, p
 }
 
 // Records that an export drops this container's own times, unless its words have the same ones.
-pub fn Losses.add_container_times(edit self, timed: Timed) {
+// The texts directly in the elements at `skipped` don't count.
+pub fn Losses.add_container_times(edit self, timed: Timed, skipped: Set<Position> = Set()) {
   :container(level) = timed.node.kind else return
   if not timed.node.timing.has_times() { return }
-  if timed.active != time_of_words(timed, timed.node.voice.layer is :annotation) {
+  if timed.active != time_of_words(timed, timed.node.voice.layer is :annotation, skipped) {
     @add("the time that a {level.name} lasts before or after its words", timed.node.position)
   }
 }
 
 // A translation's words count toward its own time, but not toward that of the line around it.
-fn time_of_words(timed: Timed, is_annotation: Bool) -> Interval? {
+fn time_of_words(timed: Timed, is_annotation: Bool, skipped: Set<Position>) -> Interval? {
   if timed.node.voice.layer is :annotation and not is_annotation { return none }
-  if timed.node.kind is :text(_) { return timed.active }
+  if timed.node.kind is :text(_) {
+    return if skipped.has(timed.node.position) { none } else { timed.active }
+  }
 
   var covered: Interval? = none
-  for child in timed.children { covered = hull(covered, time_of_words(child, is_annotation)) }
+  for child in timed.children {
+    covered = hull(covered, time_of_words(child, is_annotation, skipped))
+  }
+
   covered
 }
 

@@ -445,3 +445,16 @@ pub fn Word.text(self) -> Text { @syllables.map(syllable => syllable.text).join(
 pub fn Word.position(self) -> Position { @syllables[0].position }
 
 pub fn Word.is_whole(self) -> Bool { sounded(@syllables).all(syllable => syllable.fault is none) }
+
+// Whether every syllable that gives the word its time is active for just this interval.
+pub fn Word.is_timed_only_as(self, active: Interval) -> Bool {
+  sounded(@syllables).all(syllable => syllable.active == active)
+}
+
+// Returns the places of the marks that add no time to this word, though they aren't loose.
+pub fn Word.untimed_mark_places(self) -> List<Position> {
+  if not @is_sung() { return [] }
+  @syllables
+    .filter(syllable => syllable.is_untimed_mark() and not syllable.is_loose)
+    .map(mark => mark.position)
+}

@@ -168,7 +168,7 @@ fn is_animation(other: Element) -> Bool {
 fn Builder.begin_line(edit self, is_leaf: Bool) {
   line = @lines[0]
   @lines = @lines[1..]
-  @untimed_marks = Set.of(line.words.flat_map(untimed_mark_places))
+  @untimed_marks = Set.of(line.words.flat_map(word => word.untimed_mark_places()))
   marks = line.words.flat_map(loose_marks)
   @marks = none
   if is_leaf or marks.is_empty() { return }
@@ -194,13 +194,6 @@ fn allows_timed_marks(word: Word) -> Bool {
 
 fn loose_marks(word: Word) -> List<Syllable> {
   word.syllables.filter(syllable => syllable.is_loose)
-}
-
-fn untimed_mark_places(word: Word) -> List<Position> {
-  if not word.is_sung() { return [] }
-  word.syllables
-    .filter(syllable => syllable.is_untimed_mark() and not syllable.is_loose)
-    .map(mark => mark.position)
 }
 
 fn Builder.child(

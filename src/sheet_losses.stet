@@ -40,7 +40,7 @@ pub fn find(song: Song, unit: Unit? = none, singer: Str? = none) -> Losses {
   }
 
   check_ends(rows, edit lost)
-  check_markup(song.body, edit lost)
+  check_markup(song.body, Set.of(song.lines.flat_map(timeless_places)), edit lost)
   check_head(song.document, edit lost)
   lost.add_remarks(song.document.remarks)
   lost
@@ -80,7 +80,7 @@ fn check_part(part: Part, pieces: List<Piece>?, edit lost: Losses) {
 
   if pieces is some(stamped) { check_pieces(stamped, part.position, edit lost) }
   for word in part.words {
-    if pieces is none and word.syllables.any(syllable => syllable.active != part.active) {
+    if pieces is none and not word.is_timed_only_as(part.active) {
       lost.add("the times of words and syllables", part.position)
     }
 
@@ -147,7 +147,16 @@ fn check_ends(rows: [sheet.Row], edit lost: Losses) {
   }
 }
 
-fn check_markup(timed: Timed, edit lost: Losses) {
+// Returns the places of the line's elements whose own texts add no time to any word.
+fn timeless_places(line: Line) -> List<Position> {
+  marked = line.words.flat_map(word => word.untimed_mark_places())
+  if marked.is_empty() { return [] }
+
+  counted = Set.of(line.words.flat_map(word => word.performed()).map(syllable => syllable.position))
+  marked.filter(place => not counted.has(place))
+}
+
+fn check_markup(timed: Timed, timeless: Set<Position>, edit lost: Losses) {
   claim lost.includes(old lost)
 
   node = timed.node
@@ -161,12 +170,12 @@ fn check_markup(timed: Timed, edit lost: Losses) {
   }
 
   // A translation is lost whole, so its times aren't listed too.
-  if node.voice.layer is not :annotation { lost.add_container_times(timed) }
+  if node.voice.layer is not :annotation { lost.add_container_times(timed, skipped: timeless) }
   for attribute in node.attributes {
     if not is_in_caption(attribute) { lost.add("the attribute {attribute.name}", node.position) }
   }
 
-  for child in timed.children { check_markup(child, edit lost) }
+  for child in timed.children { check_markup(child, timeless, edit lost) }
 }
 
 fn is_in_caption(attribute: Attribute) -> Bool {
