@@ -253,6 +253,40 @@ test "a comma that isn't loose adds no singer either" with scenarios {
   })
 }
 
+test "italic punctuation doesn't make a duet a mistake" with scenarios {
+  lines = [
+    "<div ttm:agent='v1'><p end='4s'>Stay</p>",
+    "<p begin='2s' end='6s'><span ttm:agent='v2'>Go</span> <span tts:fontStyle='italic'>…</span></p>",
+    "</div>",
+  ]
+  with_tool(() => {
+    expect run_on("check", lines) == CommandResult {}
+    expect run_on("sheet", lines).stdout == "[00:00.00]v1: Stay\n[00:02.00]v2: Go …\n[00:06.00]\n"
+    expect run_on("ttml", lines).stdout.contains(
+      `<span tts:fontStyle="italic">`
+        + `<span begin="00:00:02.000" end="00:00:06.000" ttm:agent="v2">…</span></span>`
+    )
+  })
+}
+
+test "a styled mark doesn't keep a line open, but one with a singer isn't loose" with scenarios {
+  with_tool(() => {
+    expect run_on("words", [
+      "<div timeContainer='seq' ttm:agent='v1'>",
+      "<p><span dur='1s'>Hello</span><span tts:fontWeight='bold'>!</span></p>",
+      "<p dur='4s'>{sung_by("v2", "1", "2", "Go")} <span><span tts:fontStyle='italic'>…</span></span>"
+        + " <span ttm:agent='v3'>?</span></p>",
+      "</div>",
+    ])
+      == word_rows([
+        "1 0.000 1.000 v1 lead whole Hello!",
+        "2 2.000 3.000 v2 lead whole Go",
+        "2 2.000 3.000 v2 lead whole …",
+        "2 1.000 5.000 v3 lead whole ?",
+      ])
+  })
+}
+
 test "an untimed translation doesn't hold up the next line" with scenarios {
   with_tool(() => {
     expect run_on("sheet", [
