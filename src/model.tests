@@ -62,8 +62,8 @@ fn is_endless_gloss(parent: Piece, child: Piece, end: Int) -> Bool {
 fn natural_end(parent: Piece, child: Piece, begin: Int, is_absolute: Bool) -> Int {
   if parent.has_loose(child) { return begin }
   is_just_text = child.kind is :span
-    and child.children.any(inner => not inner.text.is_blank())
-    and child.children.all(inner => inner.kind is not :span)
+    and child.children.any(inner => not inner.text.is_blank() and not child.has_loose(inner))
+    and child.children.all(inner => inner.kind is not :span or inner.is_just_punctuation())
   if is_just_text or not child.text.is_blank() {
     return if parent.group.is_sequence { begin } else { forever_ticks }
   }
@@ -152,10 +152,15 @@ fn Placed.syllables(self) -> List<Syllable?> {
 
   for child in @children() {
     for syllable in child.syllables() {
-      if child.is_loose { loose.push(found.size) }
+      if child.is_loose or (child.piece.styles_singing and syllable?.is_loose == true) {
+        loose.push(found.size)
+      }
+
       found.push(syllable)
     }
   }
+
+  if @piece.styles_singing { return found }
 
   for at in loose {
     mark = found[at] else continue

@@ -97,7 +97,8 @@ pub data Piece {
   text: Text = "",
   children: List<Piece> = [],
   line: Int = 0,
-  is_unsung: Bool = false,  // It has a gloss, or is inside an element that has.
+  is_unsung: Bool = false,       // It has a gloss, or is inside an element that has.
+  styles_singing: Bool = false,  // It only styles, as does all between it and what holds singing.
 }
 
 pub type Kind = body | div | p | span | br | set | text
@@ -106,6 +107,7 @@ pub fn Sample.body(self) -> Piece {
   var body = element(:body, @group, @sections.map(section => section.piece()))
   var last_line = 1
   body.lay_out(edit last_line)
+  body.find_styling()
   body
 }
 
@@ -154,13 +156,35 @@ fn Piece.lay_out(edit self, edit last_line: Int) {
   }
 }
 
+// Fills in each piece's `styles_singing`.
+fn Piece.find_styling(edit self) {
+  is_near_singing = @holds_singing() or @styles_singing
+  for edit child in @children {
+    child.styles_singing = is_near_singing
+      and child.kind is :span
+      and not (child.holds_singing() or child.is_unsung)
+      and child.group == Group { has_style: child.group.has_style }
+    child.find_styling()
+  }
+}
+
 pub fn Piece.holds_singing(self) -> Bool {
   not @is_unsung and (@text.contains("x") or @children.any(child => child.holds_singing()))
 }
 
 // Whether this child of the piece is loose punctuation.
 pub fn Piece.has_loose(self, child: Piece) -> Bool {
-  not child.text.is_blank() and not child.text.contains("x") and @holds_singing()
+  not child.text.is_blank()
+    and not child.text.contains("x")
+    and (@holds_singing() or @styles_singing)
+}
+
+// Whether this is a span whose only texts are loose punctuation, with some in each of its spans.
+pub fn Piece.is_just_punctuation(self) -> Bool {
+  spans = @children.filter(child => child.kind is :span)
+  @styles_singing
+    and spans.all(span => span.is_just_punctuation())
+    and (not spans.is_empty() or @children.any(child => @has_loose(child)))
 }
 
 fn Piece.is_ruby_container(self) -> Bool { @ruby is not none or @gloss == :readings }
@@ -198,25 +222,28 @@ fn escaped(text: Str, hides_marks: Bool) -> Text {
     .join("")
 }
 
-fn Piece.markup(self, hides_loose_marks: Bool) -> Text {
-  content = @children.map(child => if child.kind is :text {
-    is_hidden = hides_loose_marks and @has_loose(child)
-    text = escaped(child.text, is_hidden)
+// How to write loose punctuation. It's only hidden where it's directly beside singing.
+pub data Marks { are_hidden: Bool = false, before: Text = "", after: Text = "" }
+
+fn Piece.markup(self, marks: Marks) -> Text {
+  content = @children.map(child => if child.kind is not :text {
+    child.markup(marks)
+  } else if @has_loose(child) {
+    is_hidden = marks.are_hidden and @holds_singing()
+    text = marks.before + escaped(child.text, is_hidden) + marks.after
 
     // The spaces that hidden marks leave mustn't turn into layout.
     if is_hidden and @is_ruby_container() { text.replace(" ", "\u{a0}") } else { text }
   } else {
-    child.markup(hides_loose_marks)
+    escaped(child.text, hides_marks: false)
   })
 
   "<{@kind.name}{@attributes()}\n>{content.join("")}</{@kind.name}>"
 }
 
-pub fn span_around(items: [Item]) -> Text {
-  Item.span(Group {}, items).piece().markup(hides_loose_marks: false)
-}
+pub fn span_around(items: [Item]) -> Text { Item.span(Group {}, items).piece().markup(Marks {}) }
 
-pub fn Sample.source(self, hides_loose_marks: Bool = false) -> Text {
+pub fn Sample.source(self, marks: Marks = Marks {}) -> Text {
   dialect = if @is_apple { "itunes:timing='Word'" } else { "" }
-  ttml(@body().markup(hides_loose_marks), "ttp:tickRate='{@tick.per_second}' {dialect}")
+  ttml(@body().markup(marks), "ttp:tickRate='{@tick.per_second}' {dialect}")
 }

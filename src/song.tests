@@ -5,7 +5,7 @@ import ./helpers { brief }
 import ./mistakes
 import ./model
 import ./normalize
-import ./samples { Gloss, Sample }
+import ./samples { Gloss, Marks, Sample }
 import ./seconds { Seconds }
 import ./sheet
 import ./sheet_losses
@@ -229,7 +229,25 @@ fn singing(source: Str, chosen: Times?) -> List<Text> {
 test "loose punctuation changes nothing that's sung, and no mistake" (draw: Draw) {
   sample = draw.sample()
   expect singing(sample.source(), sample.chosen)
-    == singing(sample.source(hides_loose_marks: true), sample.chosen)
+    == singing(sample.source(Marks { are_hidden: true }), sample.chosen)
+}
+
+// Returns a comment that's as long as these tags, so that no element moves.
+fn in_place_of(tags: Str) -> Text { "{"<!--".pad_end(tags.size - 3)}-->" }
+
+// This doesn't depend on the model's rule for which syllable a mark belongs to, or on its times.
+test "styling loose punctuation changes no word, and no mistake" (draw: Draw) {
+  sample = draw.sample()
+  (before, after) = each(
+    ("<span style='s'>", "</span>"),
+    ("<span><span tts:fontStyle='italic'><set/>", "</span></span>"),
+  )
+  styled = document.parse(sample.source(Marks { before, after }))
+  bare =
+    document.parse(sample.source(Marks { before: in_place_of(before), after: in_place_of(after) }))
+  expect word_table.write(Song(styled, sample.chosen).lines, is_exact: true)
+    == word_table.write(Song(bare, sample.chosen).lines, is_exact: true)
+  expect mistakes.find(Song(styled, sample.chosen)) == mistakes.find(Song(bare, sample.chosen))
 }
 
 test "endless unsung text after each letter changes nothing that's sung" (
