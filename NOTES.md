@@ -18,6 +18,7 @@
 12. Every active syllable that a singer sings is on their own sheet.
 13. `check` never passes a song that has an untimed line.
 14. A mark that adds no time to its word never hides a lost time from the sheet's list.
+15. Putting loose punctuation in a span that only styles changes no word's times or singers, and adds no mistake.
 
 ## Other rules
 ### Reading
@@ -39,6 +40,8 @@
 - A word whose singer changes stays whole, and is credited to all of its singers. In a word of only marks, each one that isn't loose counts, timed or not. A lead and a background syllable are never joined.
 - A mark that never starts, after something endless in a sequence, isn't timed, even if its span has a `dur`.
 - No timed mark, even a `♪`, is a sung syllable when loose punctuation looks for its owner. But a loose mark that touches one and nothing sung goes with it, so that `(♪)` stays one word.
+- A mark in a ruby reading or delimiter is part of that reading, and isn't loose, even if its span only styles.
+- A span that styles just loose punctuation is timed as that punctuation is. So an untimed span of text still has no duration in a sequence if it holds one, though any other span inside it, even an empty one, makes it endless.
 - A loose mark that touches a word outside its own element is printed with that word, unless their layers differ, and changes neither its times nor its singers.
 - An overlap is a mistake only between the lead vocals of two lines that name exactly the same singers. Lines with no label aren't reported. In a shared word, each syllable counts for its own singers. Singing one line during a pause in another is an overlap, even while someone else has the words between.
 - If a song has a word, and no verse, line or span has a `begin`, `end` or `dur`, its first mistake is `the song has no times`, at the body, and it has no overlaps. The body's own times don't count.
@@ -51,11 +54,12 @@
 - A spaced mark beside a shared word has only its own syllable's singers, so it's on their row of the sheet.
 - Normalized TTML rounds to milliseconds, and keeps the head, the other attributes and the metadata, but no animations.
 - In normalized TTML only the element directly around a text has times, since a container's begin would shift them. In Apple's files containers keep theirs too. Text that's never active is kept, with no duration.
-- If no body, verse, line or span has a time or is a sequence, normalized TTML has no times either. Its spans and its list of losses are the same as if it had them.
-- An untimed mark in a word that has a letter is written in a bare span inside the one with its times, so that it stays untimed. A timed mark that's written with no duration stops counting.
+- If no body, verse, line or span has a time or is a sequence, normalized TTML has no times either. Its list of losses is the same as if it had them. So are its spans, except where a mark could read back in another voice: a line's marks stay loose if one's word touches another word, or is only marks and follows another voice's, and a span of marks that has no label keeps `timeContainer="par"`.
+- An untimed mark that isn't loose, in a word that has a letter, is written in a bare span inside the one with its times, so that it stays untimed. A timed mark that's written with no duration stops counting.
 - In a ruby container, normalized TTML puts a space that ends a word in a bare span. It keeps the layout, unless the container has text of its own.
 - Normalized TTML puts each loose mark in a span with its syllable's times and labels, except in a line of plain text. Where that could change a word or add a mistake, as with a shared word, a mark that has another word's times, or a spaced mark that's never active, the line's marks stay loose, and their times are listed as lost.
-- Normalized TTML is never too deep to read back. A span that won't fit is merged with its parent, whose times are listed as lost.
+- A span that styles a loose mark stays around the mark's timed span, and has no times itself, even in Apple's files.
+- Normalized TTML is never too deep to read back. A span that won't fit is merged with its parent, whose times are listed as lost. If it's a loose mark's, the line's marks stay loose.
 - A tie rounds to the later time. Messages are never rounded.
 - A container's time before or after its words is only listed as lost if it has a `begin`, `end` or `dur` of its own. The sheet doesn't list a label that applies to no word, such as that of an untimed mark in a word that has a letter.
 - On the sheet's list, the time of a container's words, or of a row's, is that of the syllables that count. So a span that has a time, and holds only an untimed mark of a sung word, is listed.

@@ -64,18 +64,20 @@ A mark that touches a word is part of it. It's *timed* if the span directly arou
 ## Loose punctuation
 Files that time only their words leave commas, dashes and brackets outside the spans. A text between two tags is *loose punctuation* if it has no letter or digit, and the line or span directly around it holds a sung one elsewhere. Translations and readings aren't sung.
 
-It takes no time, and is never reported as a mistake. Each piece of it, between spaces, has the times, singers, layer and state of one sung syllable in that same line or span:
+Spans that *only style* may stand between the two, as in `<span tts:fontStyle="italic">…</span>`. Such a span holds no sung letter or digit, and has no `begin`, `end`, `dur`, `timeContainer`, `ttm:agent` or `ttm:role`. It needn't have any attribute. Normalized TTML keeps its style.
+
+Loose punctuation takes no time, and is never reported as a mistake. Each piece of it, between spaces, has the times, singers, layer and state of one sung syllable in the nearest line or span around it that holds any:
 1. the one that it touches, directly or through other loose punctuation, or the earlier if it touches two
 2. otherwise the nearest before it, or else the nearest after it
 
-A spaced mark keeps its own row in `words`. A span or a line that holds only marks, such as a timed `♪`, isn't loose. As a word by itself it has its own times and is checked, and loose marks that touch nothing else go with it.
+A spaced mark keeps its own row in `words`. A mark in a line of only marks, or in a span of them that does more than style, such as a timed `♪`, isn't loose. As a word by itself it has its own times and is checked, and loose marks that touch nothing else go with it.
 
 **The rule is a guess,** from where a mark is and not from what it means. In `dit « oui »` the spaced `«` goes with "dit", though it opens "oui". To choose for yourself, put the mark inside its word's span.
 
 ## What's proved
 The proofs begin once the file is parsed, and end before anything is printed. They don't cover normalized TTML. Every rule below also relies on these, which are only tested:
 - inheriting singers, and telling lead vocals, background vocals and translations apart
-- telling a letter from a mark, and which marks are loose or timed
+- telling a letter from a mark, which marks are loose or timed, and which spans only style
 - collecting every line from the verses, and passing each step's result on to the next
 
 A syllable *counts* unless it's a loose mark, or an untimed mark in a word that has a letter or digit.
@@ -88,7 +90,7 @@ A syllable *counts* unless it's a loose mark, or an untimed mark in a word that 
 **Words**
 - Joining syllables loses and reorders none, and ends a word only at a space or between a lead and a background vocal. Finding the spaces in the source is only tested.
 - A word that has a letter or digit has just the times and singers of its syllables that count. Whether it's called `whole` or `cut` is only tested.
-- Adding, changing or removing loose punctuation changes no other syllable's times, singers or layer, or whether it's cut off. A loose mark adds no time or singer to a word that has anything else in it. Which syllable a mark belongs to, and that it never joins or splits two words, are only tested.
+- Adding, changing or removing loose punctuation, along with any spans that style just it, changes no other syllable's times, singers or layer, or whether it's cut off. A loose mark adds no time or singer to a word that has anything else in it. Which syllable a mark belongs to, and that it never joins or splits two words, are only tested.
 
 **Mistakes**
 - A line is reported as an overlap only if the same lead singers are singing it and another line at once. The time given is exactly the time that the two share. Whenever two lines overlap like that, at least one of them is reported. (That the lines are in order of time is checked on every call.)
@@ -112,6 +114,6 @@ Generated songs have relative or absolute times, several verses, duets, backgrou
 - Deleting the stamps has to give the plain sheet, and the printed ones have to be in order.
 - The container that's blamed for cutting a syllable short has to begin or end at the cut.
 - Normalized TTML is read back and compared with its source. Whatever times it drops or rounds have to be on its list of losses, and metadata has to describe the same text. With the song's times and sequences taken out, the export has to have no times, and the same words and mistakes.
-- The song is read with and without its loose punctuation, and has to have the same words and mistakes. The same goes for an endless translation or reading after each letter.
+- The song is read with and without its loose punctuation, and has to have the same words and mistakes. The same goes for that punctuation in spans that only style, and for an endless translation or reading after each letter.
 
 Other tests add an attribute, an element, a text or a comment at each place in a small song, and each export has to keep it or list a loss. Finding ruby readings and containers is tested on generated styles. Reading and writing XML and times, the title, the singers' names and refusing text that looks like a stamp are tested by examples. A file of 3 MB and 30,000 lines takes about a second, and 350 to 600 MB of memory.

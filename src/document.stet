@@ -32,6 +32,8 @@ pub data Node {
   is_ruby_container: Bool = false,
   holds_singing: Bool = false,       // It has a sung letter or digit, at any depth.
   is_aside: Bool = false,            // It's an unsung span, and its parent holds singing.
+  only_styles: Bool = false,         // It's a span with no singing, timing or label.
+  is_around_marks: Bool = false,     // It only styles, and is just loose punctuation and spacing.
   attributes: List<Attribute> = [],  // These leave out the ones that `timing` came from.
   children: List<Node> = [],
 }
@@ -39,7 +41,7 @@ pub data Node {
 pub type Kind =
   | container(Level)
   | text(Text)               // It has something to show, and takes time.
-  | loose_punctuation(Text)  // It has no letter or digit, but its element holds a sung one.
+  | loose_punctuation(Text)  // It has no letter or digit, but is beside a sung one. See `loosen`.
   | space(Text)
   | layout(Text)  // This is a ruby container's indentation, which doesn't end a word.
   | line_break
@@ -70,6 +72,9 @@ pub fn Node.holds_times(self) -> Bool {
 pub fn Node.holds_sequence(self) -> Bool {
   @timing.is_sequence or @children.any(child => child.holds_sequence())
 }
+
+// Whether it's loose punctuation, bare or in spans that are there just for it.
+pub fn Node.is_punctuation(self) -> Bool { @kind is :loose_punctuation(_) or @is_around_marks }
 
 // `singers` holds sorted ids, and is empty if nothing has a label.
 pub data Voice { singers: List<Text> = [], layer: Layer = :lead }
@@ -140,9 +145,7 @@ fn read_container(element: Element, level: Level, outer: Inherited, context: Con
   if holds_singing {
     for edit child in children {
       child.is_aside = child.kind is :container(:span) and child.voice.layer is :annotation
-      if child.kind is :text(text) and not has_letter_or_digit(text) {
-        child.kind = :loose_punctuation(text)
-      }
+      loosen(edit child)
     }
   }
 
@@ -154,8 +157,25 @@ fn read_container(element: Element, level: Level, outer: Inherited, context: Con
     keeps_spaces: inherited.keeps_spaces,
     is_ruby_container,
     holds_singing,
+    only_styles: level is :span
+      and not holds_singing
+      and not tag.attributes.any(
+        attribute => is_timing(attribute.name) or is_label(attribute.name)
+      ),
     attributes: tag.attributes.filter(attribute => not is_timing(attribute.name)),
     children,
+  }
+}
+
+// In an element that holds singing, a text of only marks is loose, even inside spans that only
+// style. A reading's marks stay part of the reading.
+fn loosen(edit node: Node) {
+  if node.kind is :text(text) and not has_letter_or_digit(text) {
+    node.kind = :loose_punctuation(text)
+  } else if node.only_styles and node.voice.layer is not :annotation {
+    for edit child in node.children { loosen(edit child) }
+    node.is_around_marks = node.children.any(child => child.is_punctuation())
+      and node.children.all(child => child.is_punctuation() or child.kind is not :container(_))
   }
 }
 
@@ -265,6 +285,8 @@ fn layer_of(tag: Tag, outer: Layer, styles: Styles) -> Layer {
 pub fn is_timing(name: xml.Name) -> Bool {
   name.namespace.is_empty() and name.local is "begin" | "end" | "dur" | "timeContainer"
 }
+
+pub fn is_label(name: xml.Name) -> Bool { name.matches(ttm, "agent") or name.matches(ttm, "role") }
 
 fn read_timing(tag: Tag, rates: Rates) -> Timing {
   order = tag.get("", "timeContainer") else "par"

@@ -347,11 +347,17 @@ test "normalized TTML lists whatever doesn't read back, and no loss that can't b
   normalized = normalize.write(Song(parsed, sample.chosen))
   read_back = document.parse(normalized.text)
   body = Song(read_back).body
-  written = nodes(body)
   pieces = model.pieces(sample)
 
   var missing = pieces.flat_map(placed => lost_from_ttml(placed, sample.tick, body))
-  written_lines = written.filter(timed => timed.node.kind is :container(:line))
+
+  // An export with no times lists the marks that would stay loose if it had them.
+  var with_times = copy sample
+  if not model.is_exported_with_times(sample) { with_times.group.begin = 0 }
+  timed_source = document.parse(with_times.source())
+  timed_export = document.parse(normalize.write(Song(timed_source, sample.chosen)).text)
+  written_lines =
+    nodes(Song(timed_export).body).filter(timed => timed.node.kind is :container(:line))
   for at, line in model.lines(sample) {
     if has_untimed_mark(written_lines[at]) {
       missing.push(("the times of loose punctuation", line.line))

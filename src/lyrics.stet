@@ -198,8 +198,12 @@ fn collect(
 
         child_start = syllables.size
         collect(child, edit syllables, edit follows_space, times_its_marks(timed))
-        if child.node.kind is :loose_punctuation(_) {
-          for at in child_start..syllables.size { own_marks.push(at - start) }
+
+        // A loose mark finds its syllable in the nearest element that holds singing.
+        if node.holds_singing and not child.node.holds_singing {
+          for at in child_start..syllables.size {
+            if syllables[at].is_loose { own_marks.push(at - start) }
+          }
         }
       }
 
@@ -263,7 +267,7 @@ fn all_text(node: Node) -> Text {
 }
 
 // Gives the loose mark at each of these indexes the voice and timing of the syllable that it
-// belongs to. `syllables` are all those in the marks' own element.
+// belongs to. `syllables` are all those in the nearest element around the marks that holds singing.
 fn attach(marks: [Size], edit syllables: [Syllable]) {
   proved require every at in marks { at < syllables.size and syllables[at].is_loose }
   claim every outer: Interval? {

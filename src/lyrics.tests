@@ -41,7 +41,7 @@ test "untimed punctuation doesn't stretch a word" {
   expect timed_words("<p end='9s'>(<span begin='1s' end='2s'>oh</span>), ♪</p>")
     == ["(oh), 1..2", "♪ 1..2"]
   expect timed_words(
-    "<p end='9s'><span begin='1s' end='2s'>oh</span><span>,</span> <span>♪</span></p>"
+    "<p end='9s'><span begin='1s' end='2s'>oh</span><span begin='0s'>,</span> <span begin='0s'>♪</span></p>"
   ) == ["oh, 1..2", "♪ 0..9"]
 }
 
@@ -115,6 +115,26 @@ test "translations and readings neither own a mark nor make it loose" {
   unsung = "<span {each("ttm:role='x-translation'", "tts:ruby='text'")} end='1s'>c</span>"
   expect voiced_words("A {unsung}!") == "a 1..2 ann; ! 1..2 ann"
   expect voiced_words("… {unsung}") == "… 0..9"
+}
+
+test "a styled mark finds its syllable in the nearest element that holds singing" {
+  expect voiced_words("A <span style='s'>- <span>(</span></span>B")
+    == "a 1..2 ann; - 1..2 ann; (b 3..4"
+  expect voiced_words("A <span><span style='s'>«</span> B</span>") == "a 1..2 ann; « 3..4; b 3..4"
+  expect voiced_words("A <span style='s'>(♪) !</span>") == "a 1..2 ann; (♪) 5..6; ! 1..2 ann"
+}
+
+test "any timing or label on a span around a mark stops it from being loose" {
+  own = each(
+    "begin='0s'",
+    "end='9s'",
+    "dur='9s'",
+    "timeContainer='par'",
+    "ttm:agent=''",
+    "ttm:role='x-other'",
+  )
+  mark = each("<span {own}><span>!</span></span>", "<span><span {own}>!</span></span>")
+  expect voiced_words("A {mark}") == "a 1..2 ann; ! 0..9"
 }
 
 test "untimed text that has a letter keeps its own time, marks and all" {

@@ -238,7 +238,7 @@ test "a mark lengthens its word only if its own span gives it a duration" with s
 
 test "a comma that isn't loose adds no singer either" with scenarios {
   first = "<p end='9s' ttm:agent='v1'><span end='1s'>Hello</span>"
-    + " <span begin='1s' end='2s' ttm:agent='v2'>there</span><span>,</span></p>"
+    + " <span begin='1s' end='2s' ttm:agent='v2'>there</span><span begin='0s'>,</span></p>"
   second =
     "<p begin='10s' end='14s' ttm:agent='v1'><span end='1s' ttm:agent='v2'>there</span>, you</p>"
   with_tool(() => {

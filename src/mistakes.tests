@@ -79,9 +79,10 @@ test "two singers who share words may overlap each other" {
 }
 
 test "a comma's span doesn't make an overlap for the line's singer" {
+  comma = each("<span>,</span>", "<span begin='0s'>,</span>")
   expect found([
-    "<p ttm:agent='a'>{sung("b", 0, 2, "there")}<span>,</span></p>",
-    "<p ttm:agent='b'>{sung("a", 1, 3, "here")}<span>,</span></p>",
+    "<p ttm:agent='a'>{sung("b", 0, 2, "there")}{comma}</p>",
+    "<p ttm:agent='b'>{sung("a", 1, 3, "here")}{comma}</p>",
   ]) == []
 }
 

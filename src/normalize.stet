@@ -4,7 +4,7 @@
 // directly around a text gets times. In Apple's dialect it doesn't, and containers keep theirs.
 import scan { Position }
 import unicode
-import ./document { Level, Node, background_role, tt, ttm }
+import ./document { Level, Node, Voice, background_role, tt, ttm }
 import ./interval { Interval, hull }
 import ./losses { Losses }
 import ./lyrics { Line, Syllable, Word }
@@ -75,10 +75,13 @@ fn Builder.container(
   depth: Int,
 ) -> List<Content> {
   node = timed.node
-  shown = if is_just_spacing(node) { parent } else { timed }
+
+  // Such a span isn't active when its marks are, and with times they wouldn't be loose.
+  styles_marks = node.only_styles and has_own_marks(node)
+  shown = if styles_marks or is_just_spacing(node) { parent } else { timed }
   own_anchor = timed.active?.end else timed.active?.begin else anchor
   is_leaf = is_timed_as_one(timed)
-  if level is :line { @begin_line(is_leaf) }
+  if level is :line { @begin_line(is_leaf, has_mark_too_deep(node, depth)) }
   var children = List<Content>()
   has_text = node.children.any(child => child.kind is :text(_) | :loose_punctuation(_))
   for child in timed.children {
@@ -97,12 +100,11 @@ fn Builder.container(
   var attributes = @kept_attributes(node, level)
 
   // Outside its own element, loose punctuation could belong to another syllable.
-  has_loose_marks =
-    @marks is none and node.children.any(child => child.kind is :loose_punctuation(_))
+  has_loose_marks = @marks is none and has_own_marks(node)
   has_metadata = node.children.any(child => child.kind is :other(other) and not is_animation(other))
   is_needless =
     level is :span and attributes.is_empty() and not (is_leaf or has_loose_marks or has_metadata)
-  if is_leaf or (@times_containers and not is_needless) {
+  if is_leaf or (@times_containers and not (is_needless or styles_marks)) {
     attributes = @times(shown.active, anchor, shown.node.position) + attributes
     if gains_an_end(timed) { @lost.add_container_times(timed) }
   } else {
@@ -117,6 +119,13 @@ fn Builder.container(
   }
 
   [element(level.element, attributes, children, node.position)]
+}
+
+// Whether loose punctuation is in this element, with at most spans that only style around it.
+fn has_own_marks(node: Node) -> Bool {
+  node.children.any(
+    child => child.kind is :loose_punctuation(_) or (child.only_styles and has_own_marks(child))
+  )
 }
 
 // Such a span takes no time, but its spaces and breaks show for as long as its parent does.
@@ -165,18 +174,39 @@ fn is_animation(other: Element) -> Bool {
 }
 
 // Other players would show an untimed mark for the whole song, so each gets a span if that's safe.
-fn Builder.begin_line(edit self, is_leaf: Bool) {
+fn Builder.begin_line(edit self, is_leaf: Bool, is_too_deep: Bool) {
   line = @lines[0]
   @lines = @lines[1..]
   @untimed_marks = Set.of(line.words.flat_map(word => word.untimed_mark_places()))
   marks = line.words.flat_map(loose_marks)
   @marks = none
   if is_leaf or marks.is_empty() { return }
-  if line.words.all(allows_timed_marks) {
-    @marks = marks.reversed()
-  } else {
+  if is_too_deep or not line.words.all(allows_timed_marks) {
     @lost.add("the times of loose punctuation", line.position)
+  } else if @writes_times or not could_lose_a_mark(line.words) {
+    @marks = marks.reversed()
   }
+}
+
+// Whether a span around one of the loose marks in this node would be too deep to read back.
+fn has_mark_too_deep(node: Node, depth: Int) -> Bool {
+  if node.kind is :loose_punctuation(_) { return depth >= xml_reader.max_levels }
+  node.children.any(child => has_mark_too_deep(child, depth + 1))
+}
+
+// With no times, a mark's span may only style. Then the mark reads back as loose, perhaps in a
+// wider element, and could go to another voice that it touches or follows.
+fn could_lose_a_mark(words: [Word]) -> Bool {
+  var last_sung: Voice? = none
+  for at, word in words {
+    if word.is_sung() { last_sung = word.voice }
+    if loose_marks(word).is_empty() { continue }
+
+    touches_another = words[at..].first_items(2).any(each => not each.syllables[0].follows_space)
+    if touches_another or (last_sung is some(voice) and voice != word.voice) { return true }
+  }
+
+  false
 }
 
 // A mark in a span of its own reads back as a timed one, which counts toward its word's singers and
@@ -285,7 +315,17 @@ fn Builder.kept_attributes(edit self, node: Node, level: Level) -> List<Attribut
     }
   }
 
+  if not @writes_times and level is :span and would_start_styling(node) {
+    kept.push(Attribute { name: Name { local: "timeContainer" }, value: "par" })
+  }
+
   kept
+}
+
+// Whether this span's marks would become loose if its timing attributes were dropped.
+fn would_start_styling(span: Node) -> Bool {
+  not (span.only_styles or span.holds_singing or is_just_spacing(span))
+    and not span.attributes.any(attribute => document.is_label(attribute.name))
 }
 
 fn agent(singers: [Text]) -> Attribute { label("agent", singers.join(" ")) }

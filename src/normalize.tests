@@ -166,11 +166,36 @@ test "a loose mark is written with its syllable's times, singers and layer" {
 
 test "an untimed mark in a sung word is written so that it stays untimed" {
   word = "<span begin='0' end='1'>a</span>"
-  expect line("<p end='9s'>{word}<span>,</span> <span>♪</span></p>")
+  expect line("<p end='9s'>{word}<span begin='0s'>,</span> <span begin='0s'>♪</span></p>")
     == "<p>{word}<span begin='0' end='9'><span>,</span></span> <span begin='0' end='9'>♪</span></p>"
 
   unchanged = "<p>{word}<span begin='1'{each("", " end='2'")}>~</span></p>"
   expect line(unchanged) == unchanged
+}
+
+test "a styled mark keeps its style, in a span that has no times" {
+  word = "<span begin='5' end='6'>a</span>"
+  expect line("<p>{word}<span style='s'>! ?<br/></span></p>")
+    == "<p>{word}<span style='s'><span begin='5' end='6'>!</span> <span begin='5' end='6'>?</span>"
+      + "<span begin='0' end='6'><br/></span></span></p>"
+  expect line("<p begin='1' end='9'>{word}<span style='s'>!</span></p>", "itunes:timing='Word'")
+    == "<p begin='1' end='9'>{word}<span style='s'><span begin='5' end='6'>!</span></span></p>"
+}
+
+test "styled marks that are as deep as a file may be stay loose" {
+  source = deepest_song("<span style='t'>, !</span>", each("", "itunes:timing='Word'"))
+  expect words_of(normalized(source).text) == words_of(source)
+  expect normalized(source).lost.report().has("lost: the times of loose punctuation (at 3:1)")
+}
+
+test "with no times, a mark is written so that it keeps its voice" {
+  source = each(
+    "<p><span ttm:agent='b'>a</span> <span>! <span>c</span></span></p>",
+    "<p><span ttm:role='x-bg'>a</span><span>(<span>c</span></span></p>",
+    "<p><span ttm:agent='b'>a</span> <span timeContainer='par'>!</span></p>",
+  )
+  expect line(source) == source
+  expect lost(source).is_empty()
 }
 
 test "loose punctuation needs no span in a line of plain text" {

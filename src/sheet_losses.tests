@@ -72,6 +72,11 @@ test "a span's time is lost if it's around only an untimed mark" {
     == ["the time that a span lasts before or after its words (at 3:27)"]
 }
 
+test "a reading that's only a mark is listed as a reading" {
+  expect lost(["<p>a<span tts:ruby='delimiter'>(</span></p>"])
+    == ["the attribute tts:ruby (at 3:5)", "translations and readings (at 3:5)"]
+}
+
 test "lost markup is listed" {
   head = "<head><ttm:title>a</ttm:title>\n<ttm:title>b</ttm:title>\n<styling/></head>"
   line = "<p style='s'>a\n<br/>\n<set/>\n<span ttm:role='x-roman'>b</span></p>"

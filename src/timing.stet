@@ -42,7 +42,7 @@ pub spec fn timed_texts(timed: Timed) -> [TimedText] {
   }
 }
 
-// Removes the loose punctuation, at any depth.
+// Removes the loose punctuation at any depth, and the spans that are there just for it.
 pub spec fn without_marks(node: Node) -> Node {
   Node { ..node, children: all_without_marks(node.children) }
 }
@@ -53,10 +53,16 @@ spec fn all_without_marks(nodes: [Node]) -> [Node] {
 
   last = nodes.last() else return []
   others = all_without_marks(nodes[..nodes.size - 1])
-  if last.kind is :loose_punctuation(_) { others } else { others + [without_marks(last)] }
+  is_mark = last.kind is :loose_punctuation(_) or (last.is_around_marks and is_textless(last))
+  if is_mark { others } else { others + [without_marks(last)] }
 }
 
-// Loose punctuation can be added, changed or removed anywhere, and no text's times or voice change.
+spec fn is_textless(node: Node) -> Bool {
+  node.kind is not :text(_) and every child in node.children { is_textless(child) }
+}
+
+// Loose punctuation can be added, changed, styled or removed anywhere, and no text's times or voice
+// change.
 pub proof fn marks_change_no_time(body: Node, other: Node, times: Times) {
   require without_marks(body) == without_marks(other)
   claim if resolve(body, times) returns first and resolve(other, times) returns second {
@@ -135,7 +141,7 @@ fn Slot.end_of(self, node: Node) -> Seconds? {
   for at, child in node.children {
     invariant (slot, latest) == planned_slot(@inside(node), all_without_marks(node.children[..at]))
 
-    if child.kind is :loose_punctuation(_) { continue }
+    if child.is_punctuation() { continue }
     end = slot.end_of(child)
     if is_endless_aside(child, end) { continue }
     latest = later_end(latest, end)
@@ -148,30 +154,26 @@ fn Slot.end_of(self, node: Node) -> Seconds? {
 // Neither its parent nor its next sibling waits for a translation that would never end.
 fn is_endless_aside(node: Node, end: Seconds?) -> Bool { node.is_aside and end is none }
 
-// TTML times a span that holds nothing but text as it does bare text.
+// TTML times a span that holds nothing but text as it does bare text. Styling its loose punctuation
+// doesn't change that.
 fn is_plain_text(node: Node) -> Bool {
   if node.kind is not :container(:span) { return node.kind is :text(_) }
   node.children.any(child => child.kind is :text(_))
-    and not node.children.any(child => child.kind is :container(_))
+    and not node.children.any(child => child.kind is :container(_) and not child.is_around_marks)
 }
 
 fn resolve_node(node: Node, edit slot: Slot, parent: Parent) -> Timed {
   from node
   claim is_within(result.active, parent.active)
+  claim if is_textless(node) { timed_texts(result) == [] }
   claim timed_texts(result)
     == planned_texts(without_marks(node), old slot, parent.wanted, parent.active)
   claim slot
-    == if node.kind is :loose_punctuation(_) {
-      old slot
-    } else {
-      slot_after(old slot, without_marks(node))
-    }
+    == if node.is_punctuation() { old slot } else { slot_after(old slot, without_marks(node)) }
 
   var child_slot = slot.inside(node)
   end = slot.end_of(node)
-  if node.kind is not :loose_punctuation(_) and not is_endless_aside(node, end) {
-    slot.advance(end)
-  }
+  if not node.is_punctuation() and not is_endless_aside(node, end) { slot.advance(end) }
 
   own = clip(node, child_slot.start, end, slot.is_in_sequence, parent)
   is_wrapper =
@@ -180,6 +182,7 @@ fn resolve_node(node: Node, edit slot: Slot, parent: Parent) -> Timed {
   var children = List<Timed>()
   spec first_slot = child_slot
   for at, child in node.children {
+    invariant if is_textless(node) { children.flat_map(timed => timed_texts(timed)) == [] }
     invariant child_slot == planned_slot(first_slot, all_without_marks(node.children[..at])).0
     invariant children.flat_map(timed => timed_texts(timed)) == all_planned_texts(
       all_without_marks(node.children[..at]),

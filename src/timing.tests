@@ -86,6 +86,13 @@ test "in a sequence, untimed text and a backward span take no time" {
       + "c never, span has_no_duration; d 2..3"
 }
 
+test "a span of plain text is still one if its loose punctuation is styled" {
+  mark = each("!", "<span style='s'>!</span>", "<span><span>!</span> </span>")
+  expect resolved(
+    song("<p timeContainer='seq'><span>a<br/>{mark}</span><span dur='1s'>b</span></p>")
+  ) == "a never, span has_no_duration; b 0..1"
+}
+
 test "nothing starts after a line that never ends" {
   expect resolved(ttml(`<body timeContainer="seq"><p>a</p><p dur="1s">b</p></body>`))
     == "a 0..; b never, line never_starts"

@@ -38,7 +38,7 @@ spec fn has_text(nodes: [Node]) -> Bool {
 }
 
 spec fn has_container(nodes: [Node]) -> Bool {
-  any node in nodes { node.kind is :container(_) }
+  any node in nodes { node.kind is :container(_) and not node.is_around_marks }
 }
 
 // Returns the slot that follows these siblings, and the latest of their ends.
@@ -46,7 +46,7 @@ spec fn planned_slot(first: Slot, nodes: [Node]) -> (Slot, Seconds?) {
   last = nodes.last() else return (first, first.start)
   (slot, latest) = planned_slot(first, nodes[..nodes.size - 1])
   end = planned_end(slot, last)
-  if last.is_aside and end is none { return (slot, latest) }
+  if last.is_around_marks or (last.is_aside and end is none) { return (slot, latest) }
   (if slot.is_in_sequence { Slot { ..slot, start: end } } else { slot }, later_end(latest, end))
 }
 
