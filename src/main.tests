@@ -738,3 +738,37 @@ test "--singer with no id, or on another command, is a bad option" with scenario
     expect outcome.exit_code == 2 and outcome.stdout == "" and outcome.stderr.contains("--singer")
   })
 }
+
+test "ttml keeps a declaration that only an attribute's value uses" with scenarios {
+  declared = `xmlns:dc="http://purl.org/dc/elements/1.1/"`
+    + ` xmlns:xsi="http://www.w3.org/2001/XMLSchema-instance"`
+    + ` xmlns:dcterms="http://purl.org/dc/terms/"`
+  head = `<head><metadata><dc:date xsi:type="dcterms:W3CDTF">2020</dc:date></metadata></head>`
+  input = helpers.ttml("{head}<body><p begin='1s' end='2s'>Hi</p></body>", declared)
+  with_tool(() => {
+    expect run_command("ttml -", input: input) == exported_hi(" {declared}", head)
+  })
+}
+
+test "ttml lists a value's prefix that already has another meaning" with scenarios {
+  items = "<n:a xmlns:n='one'/>\n<n:b xmlns:n='two' type='n:c'/>"
+  input = helpers.ttml("<head><metadata>{items}</metadata></head>")
+  with_tool(() => {
+    expect run_command("ttml -", input: input).stderr == "lost: the namespace prefix n (at 3:1)\n"
+  })
+}
+
+// Returns what `ttml` prints for a song whose one line is Hi.
+fn exported_hi(declarations: Str, head: Str) -> CommandResult {
+  stdout = """
+    <?xml version="1.0" encoding="UTF-8"?>
+    <tt xmlns="http://www.w3.org/ns/ttml"{declarations}>
+      {head}
+      <body>
+        <p begin="00:00:01.000" end="00:00:02.000">Hi</p>
+      </body>
+    </tt>
+
+    """
+  CommandResult { stdout }
+}
