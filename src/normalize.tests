@@ -258,3 +258,63 @@ test "an endless line in Apple's dialect is listed if it would read back with an
   expect normalized(helpers.song(source, "itunes:timing='Word'")).lost.report()
     == ["lost: the time that a line lasts before or after its words (at 3:1)"]
 }
+
+// The export has a use for ttm, and makes up prefixes such as ns2.
+type Prefix = a | b | ttm | ns2
+
+table Space | uri: Str {
+  one       | "one"
+  two       | "two"
+  home      | "http://www.w3.org/ns/ttml"
+  labels    | "http://www.w3.org/ns/ttml#metadata"
+}
+
+// An element of metadata. Its attribute's value begins with `value`, and its name may use the
+// prefix that it declares.
+data Note { declared: (Prefix, Space)?, is_prefixed: Bool, value: Prefix, children: List<Note> }
+
+// Each element begins on a new line.
+fn Note.markup(self) -> Text {
+  var name = "note", attributes = "type='{@value.name}:x'"
+  if @declared is some((prefix, space)) {
+    attributes.add(" xmlns:{prefix.name}='{space.uri}'")
+    if @is_prefixed { name = "{prefix.name}:note" }
+  }
+
+  "\n<{name} {attributes}>{@children.map(child => child.markup()).join("")}</{name}>"
+}
+
+// Returns each value's prefix, and what it means there, in the order of the source.
+fn Note.meanings(self, outer: Map<Prefix, Space>) -> List<(Prefix, Space?)> {
+  var scope = copy outer
+  if @declared is some((prefix, space)) { scope[prefix] = space }
+  own: List<(Prefix, Space?)> = [(@value, scope.get(@value))]
+  own + @children.flat_map(child => child.meanings(scope))
+}
+
+// The notes begin at line 2.
+fn annotated(notes: [Note]) -> Text {
+  metadata = "<metadata>{notes.map(note => note.markup()).join("")}</metadata>"
+  label = "xmlns:m='{Space.labels.uri}' m:agent='v1'"
+  content = each("<head>{metadata}</head>", "<body {label}><p end='1s'>a{metadata}</p></body>")
+  "<tt xmlns='{Space.home.uri}'>{content}</tt>"
+}
+
+test "a value's prefix keeps its meaning, or else is listed" (notes: List<Note>) {
+  exported = normalized(annotated(notes))
+  root = exported.text.lines()[1]
+  var expected = Losses()
+  for at, (prefix, meaning) in notes.flat_map(note => note.meanings(Map())) {
+    space = meaning else continue
+    if root.contains(" xmlns:{prefix.name}=\"{space.uri}\"") { continue }
+
+    // It's only lost if the root gives it another meaning.
+    expect root.contains(" xmlns:{prefix.name}=")
+    expected.add("the namespace prefix {prefix.name}", Position { line: at + 2, column: 1 })
+  }
+
+  expect exported.lost.report() == expected.report()
+  for prefix in Prefix.all {
+    expect root.count(" xmlns:{prefix.name}=") <= min(exported.text.count("{prefix.name}:"), 1)
+  }
+}
