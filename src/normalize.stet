@@ -46,7 +46,12 @@ pub fn write(song: Song) -> Normalized {
   builder.lost.add_remarks(song.document.remarks)
   var root = Element { tag: song.document.root, children: indented(sections, depth: 0) }
   keep_within(xml_reader.max_levels, edit root, edit builder.lost)
-  Normalized { text: xml_writer.write(root), lost: builder.lost }
+  written = xml_writer.write(root)
+  for (prefix, position) in written.lost_prefixes {
+    builder.lost.add("the namespace prefix {prefix}", position)
+  }
+
+  Normalized { text: written.text, lost: builder.lost }
 }
 
 // A span that was added may be a level too deep to read back. Then its parent takes its content and
@@ -305,7 +310,7 @@ fn Builder.times(
 
 fn Builder.kept_attributes(edit self, node: Node, level: Level) -> List<Attribute> {
   var kept = List<Attribute>()
-  if level is :line and not node.voice.singers.is_empty() { kept.push(agent(node.voice.singers)) }
+  if level is :line and not node.voice.singers.is_empty() { kept.push(line_agent(node)) }
 
   for attribute in node.attributes {
     if attribute.name.matches("", "animate") {
@@ -326,6 +331,14 @@ fn Builder.kept_attributes(edit self, node: Node, level: Level) -> List<Attribut
 fn would_start_styling(span: Node) -> Bool {
   not (span.only_styles or span.holds_singing or is_just_spacing(span))
     and not span.attributes.any(attribute => document.is_label(attribute.name))
+}
+
+fn line_agent(line: Node) -> Attribute {
+  written = agent(line.voice.singers)
+  own = line.attributes.first_where(
+    each => each.name.matches(ttm, "agent") and each.value == written.value
+  )
+  Attribute { ..written, value_namespace: own?.value_namespace else "" }
 }
 
 fn agent(singers: [Text]) -> Attribute { label("agent", singers.join(" ")) }

@@ -318,3 +318,9 @@ test "a value's prefix keeps its meaning, or else is listed" (notes: List<Note>)
     expect root.count(" xmlns:{prefix.name}=") <= min(exported.text.count("{prefix.name}:"), 1)
   }
 }
+
+test "a lyric's attribute keeps its value's prefix, unless the export drops it" {
+  (attribute, count) = each(("style", 1), ("ttm:agent", 1), ("animate", 0))
+  source = helpers.song("<p xmlns:n='one' {attribute}='n:1'>a</p>")
+  expect normalized(source).text.count(`xmlns:n="one"`) == count
+}

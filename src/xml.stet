@@ -5,7 +5,11 @@ pub const namespace = "http://www.w3.org/XML/1998/namespace"
 
 // The prefix is only how the file spelled the namespace, so compare names with `matches`.
 pub data Name { namespace: Text = "", prefix: Text = "", local: Text }
-pub data Attribute { name: Name, value: Text }
+
+// If the value begins with a declared prefix and a colon, `value_namespace` is what that stands
+// for.
+pub data Attribute { name: Name, value: Text, value_namespace: Text = "" }
+
 pub data Tag { name: Name, attributes: List<Attribute> = [], position: Position }
 pub data Element { tag: Tag, children: List<Content> = [] }
 pub type Content = element(Element) | text(Text)

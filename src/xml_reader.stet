@@ -135,6 +135,9 @@ fn Reader.open_tag(edit self) -> Tag {
     key = (name.namespace, name.local)
     if seen.has(key) { fail Invalid { position, message: "{name} is given twice" } }
     seen.add(key)
+    if attribute.value.cut(':') is (prefix, some(_)) and not prefix.is_empty() {
+      attribute.value_namespace = @declaration_of(prefix) else ""
+    }
   }
 
   tag
@@ -151,12 +154,15 @@ fn Reader.close_tag(edit self, opened: Tag) {
   @demand(">")
 }
 
+// Returns the namespace that this prefix stands for here. An empty declaration takes it away.
+fn Reader.declaration_of(self, prefix: Str) -> Text? {
+  scope = try @scopes.last_where(each => each.has(prefix))
+  if scope[prefix].is_empty() { none } else { scope[prefix] }
+}
+
 fn Reader.namespace_of(self, prefix: Str, position: Position) -> Text {
   if prefix == "xml" { return xml.namespace }
-  if @scopes.last_where(scope => scope.has(prefix)) is some(scope) and scope[prefix] != "" {
-    return scope[prefix]
-  }
-
+  if @declaration_of(prefix) is some(uri) { return uri }
   if prefix != "" {
     fail Invalid { position, message: "the prefix {prefix} isn't declared" }
   }

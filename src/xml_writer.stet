@@ -1,31 +1,36 @@
 // Writes XML. The root's namespace is the default one, and the root declares all the others.
-import ./xml { Element, Name }
+import scan { Position }
+import ./xml { Attribute, Element, Name }
 
-// `prefixes` has the prefix that's been chosen for each namespace.
-type Writer { default_namespace: Text, prefixes: Map<Text, Text>, taken: Set<Text>, output: Text }
+// `lost_prefixes` are those that begin an attribute's value, and no longer mean what they did.
+pub data Written { text: Text, lost_prefixes: List<(Text, Position)> }
 
-pub fn write(root: Element) -> Text {
-  var writer = Writer {
-    default_namespace: root.tag.name.namespace,
-    prefixes: Map(),
-    taken: Set(),
-    output: "",
-  }
+type Writer {
+  default_namespace: Text,
+  prefixes: Map<Text, Text> = Map(),  // The prefix that names use for each namespace.
+  declared: Map<Text, Text> = Map(),  // The namespace of each prefix, in order of first use.
+  lost_prefixes: List<(Text, Position)> = [],
+  output: Text = "",
+}
 
+pub fn write(root: Element) -> Written {
+  var writer = Writer { default_namespace: root.tag.name.namespace }
   writer.after_name(root)
   var declarations = " xmlns=\"{escape_attribute(writer.default_namespace)}\""
-  for uri, prefix in writer.prefixes {
+  for prefix, uri in writer.declared {
     declarations.add(" xmlns:{prefix}=\"{escape_attribute(uri)}\"")
   }
 
   prolog = `<?xml version="1.0" encoding="UTF-8"?>`
-  "{prolog}\n<{root.tag.name.local}{declarations}{writer.output}\n"
+  text = "{prolog}\n<{root.tag.name.local}{declarations}{writer.output}\n"
+  Written { text, lost_prefixes: writer.lost_prefixes }
 }
 
 // Writes all of an element that follows the name in its opening tag.
 fn Writer.after_name(edit self, element: Element) {
   for attribute in element.tag.attributes {
     name = @attribute_name(attribute.name)
+    @keep_value_prefix(attribute, element.tag.position)
     @output.add(" {name}=\"{escape_attribute(attribute.value)}\"")
   }
 
@@ -59,15 +64,28 @@ fn Writer.prefix_for(edit self, name: Name) -> Text {
   if name.namespace == xml.namespace { return "xml" }
   if @prefixes.get(name.namespace) is some(chosen) { return chosen }
 
-  var prefix = name.prefix, number = @taken.size
-  while prefix.is_empty() or @taken.has(prefix) {
+  var prefix = name.prefix, number = @prefixes.size
+  while prefix.is_empty() or not @declare(prefix, name.namespace) {
     number += 1
     prefix = "ns{number}"
   }
 
-  @taken.add(prefix)
   @prefixes[name.namespace] = prefix
   prefix
+}
+
+// A value is written as it was, so unlike a name it can't be given another prefix.
+fn Writer.keep_value_prefix(edit self, attribute: Attribute, position: Position) {
+  if attribute.value_namespace.is_empty() { return }
+
+  prefix = attribute.value.cut(':').0
+  if prefix == "xml" { return }  // It needs no declaration.
+  if not @declare(prefix, attribute.value_namespace) { @lost_prefixes.push((prefix, position)) }
+}
+
+// Returns false if the prefix already stands for another namespace.
+fn Writer.declare(edit self, prefix: Str, uri: Str) -> Bool {
+  @declared.get_or_insert(prefix, uri) == uri
 }
 
 fn escape_text(text: Str) -> Text {
