@@ -758,6 +758,14 @@ test "ttml lists a value's prefix that already has another meaning" with scenari
   })
 }
 
+test "ttml leaves metadata that has no namespace without one" with scenarios {
+  head = `<head><metadata><note xmlns="">hi</note></metadata></head>`
+  input = helpers.ttml("{head}<body><p begin='1s' end='2s'>Hi</p></body>")
+  with_tool(() => {
+    expect run_command("ttml -", input: input) == exported_hi("", head)
+  })
+}
+
 // Returns what `ttml` prints for a song whose one line is Hi.
 fn exported_hi(declarations: Str, head: Str) -> CommandResult {
   stdout = """
