@@ -271,11 +271,26 @@ table Space | uri: Str {
 
 // An element of metadata. Its attribute's value begins with `value`, and its name may use the
 // prefix that it declares.
-data Note { declared: (Prefix, Space)?, is_prefixed: Bool, value: Prefix, children: List<Note> }
+data Note {
+  declared: (Prefix, Space)?,
+  unprefixed: Unprefixed,
+  is_prefixed: Bool,
+  value: Prefix,
+  children: List<Note>,
+}
+
+// The namespace that an element gives to names with no prefix.
+type Unprefixed = inherited | nothing | own(Space)
 
 // Each element begins on a new line.
 fn Note.markup(self) -> Text {
   var name = "note", attributes = "type='{@value.name}:x'"
+  match @unprefixed {
+    :inherited => {}
+    :nothing => attributes.add(" xmlns=''")
+    :own(space) => attributes.add(" xmlns='{space.uri}'")
+  }
+
   if @declared is some((prefix, space)) {
     attributes.add(" xmlns:{prefix.name}='{space.uri}'")
     if @is_prefixed { name = "{prefix.name}:note" }
@@ -323,4 +338,16 @@ test "a lyric's attribute keeps its value's prefix, unless the export drops it" 
   (attribute, count) = each(("style", 1), ("ttm:agent", 1), ("animate", 0))
   source = helpers.song("<p xmlns:n='one' {attribute}='n:1'>a</p>")
   expect normalized(source).text.count(`xmlns:n="one"`) == count
+}
+
+fn note_namespaces(outer: Element) -> List<Text> {
+  own: List<Text> = if outer.tag.name.local == "note" { [outer.tag.name.namespace] } else { [] }
+  own + outer.elements().flat_map(inner => note_namespaces(inner))
+}
+
+// These are read as any XML tool would, with no namespace put in place of none.
+test "every element of metadata keeps its namespace, or its lack of one" (notes: List<Note>) {
+  source = annotated(notes)
+  expect note_namespaces(xml_reader.parse(normalized(source).text, "").root)
+    == note_namespaces(xml_reader.parse(source, "").root)
 }
