@@ -54,6 +54,7 @@
 - A spaced mark beside a shared word has only its own syllable's singers, so it's on their row of the sheet.
 - Normalized TTML rounds to milliseconds, and keeps the head, the other attributes and the metadata, but no animations.
 - Normalized TTML declares each namespace on its root, in order of first use, by a name or by a kept attribute's value that begins with a declared prefix and a colon. It drops other declarations. A prefix's first use fixes its meaning. A later name gets another prefix, and a later value is listed, as in `the namespace prefix dcterms`.
+- If the source's root has TTML's namespace, an element with none keeps none in normalized TTML, at any depth inside `<metadata>`. Anywhere else it's written as TTML's.
 - In normalized TTML only the element directly around a text has times, since a container's begin would shift them. In Apple's files containers keep theirs too. Text that's never active is kept, with no duration.
 - If no body, verse, line or span has a time or is a sequence, normalized TTML has no times either. Its list of losses is the same as if it had them. So are its spans, except where a mark could read back in another voice: a line's marks stay loose if one's word touches another word, or is only marks and follows another voice's, and a span of marks that has no label keeps `timeContainer="par"`.
 - An untimed mark that isn't loose, in a word that has a letter, is written in a bare span inside the one with its times, so that it stays untimed. A timed mark that's written with no duration stops counting.

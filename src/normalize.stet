@@ -46,12 +46,22 @@ pub fn write(song: Song) -> Normalized {
   builder.lost.add_remarks(song.document.remarks)
   var root = Element { tag: song.document.root, children: indented(sections, depth: 0) }
   keep_within(xml_reader.max_levels, edit root, edit builder.lost)
+  if not root.tag.had_no_namespace { restore_namespaces(edit root, is_in_metadata: false) }
   written = xml_writer.write(root)
   for (prefix, position) in written.lost_prefixes {
     builder.lost.add("the namespace prefix {prefix}", position)
   }
 
   Normalized { text: written.text, lost: builder.lost }
+}
+
+// An element with no namespace is read as TTML's, but inside <metadata> it's the author's own.
+fn restore_namespaces(edit outer: Element, is_in_metadata: Bool) {
+  holds_metadata = is_in_metadata or outer.tag.name.matches(tt, "metadata")
+  if is_in_metadata and outer.tag.had_no_namespace { outer.tag.name.namespace = "" }
+  for edit child in outer.children {
+    if edit child is :element(inner) { restore_namespaces(edit inner, holds_metadata) }
+  }
 }
 
 // A span that was added may be a level too deep to read back. Then its parent takes its content and

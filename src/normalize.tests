@@ -351,3 +351,13 @@ test "every element of metadata keeps its namespace, or its lack of one" (notes:
   expect note_namespaces(xml_reader.parse(normalized(source).text, "").root)
     == note_namespaces(xml_reader.parse(source, "").root)
 }
+
+fn exported_head(source: Str) -> Text { normalized(source).text.lines()[2].trim() }
+
+test "an element with no namespace is TTML's outside metadata, or if the root has none" {
+  head = "<head xmlns=''><metadata><note>hi</note></metadata><styling/></head>"
+  expect exported_head("<tt>{head}</tt>")
+    == "<head><metadata><note>hi</note></metadata><styling/></head>"
+  expect exported_head(each(helpers.ttml(head), "<t:tt xmlns:t='{tt}'>{head}</t:tt>"))
+    == `<head><metadata><note xmlns="">hi</note></metadata><styling/></head>`
+}

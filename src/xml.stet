@@ -10,7 +10,13 @@ pub data Name { namespace: Text = "", prefix: Text = "", local: Text }
 // for.
 pub data Attribute { name: Name, value: Text, value_namespace: Text = "" }
 
-pub data Tag { name: Name, attributes: List<Attribute> = [], position: Position }
+pub data Tag {
+  name: Name,
+  attributes: List<Attribute> = [],
+  position: Position,
+  had_no_namespace: Bool = false,  // The reader has given its name the default one.
+}
+
 pub data Element { tag: Tag, children: List<Content> = [] }
 pub type Content = element(Element) | text(Text)
 

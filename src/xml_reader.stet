@@ -128,6 +128,7 @@ fn Reader.open_tag(edit self) -> Tag {
 
   @scopes.push(declared)
   tag.name.namespace = @namespace_of(tag.name.prefix, position)
+  tag.had_no_namespace = tag.name.prefix.is_empty() and @declaration_of("") is none
   var seen = Set<(Text, Text)>()
   for edit attribute in tag.attributes {
     edit name = attribute.name

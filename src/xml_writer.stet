@@ -15,7 +15,7 @@ type Writer {
 
 pub fn write(root: Element) -> Written {
   var writer = Writer { default_namespace: root.tag.name.namespace }
-  writer.after_name(root)
+  writer.after_name(root, root.tag.name.namespace)
   var declarations = " xmlns=\"{escape_attribute(writer.default_namespace)}\""
   for prefix, uri in writer.declared {
     declarations.add(" xmlns:{prefix}=\"{escape_attribute(uri)}\"")
@@ -26,8 +26,9 @@ pub fn write(root: Element) -> Written {
   Written { text, lost_prefixes: writer.lost_prefixes }
 }
 
-// Writes all of an element that follows the name in its opening tag.
-fn Writer.after_name(edit self, element: Element) {
+// Writes all of an element that follows the name in its opening tag. `unprefixed` is the namespace
+// of a name with no prefix there, which is the root's or none.
+fn Writer.after_name(edit self, element: Element, unprefixed: Str) {
   for attribute in element.tag.attributes {
     name = @attribute_name(attribute.name)
     @keep_value_prefix(attribute, element.tag.position)
@@ -42,7 +43,9 @@ fn Writer.after_name(edit self, element: Element) {
       :element(child) => {
         name = @element_name(child.tag.name)
         @output.add("<{name}")
-        @after_name(child)
+        inner = if name == child.tag.name.local { child.tag.name.namespace[..] } else { unprefixed }
+        if inner != unprefixed { @output.add(" xmlns=\"{escape_attribute(inner)}\"") }
+        @after_name(child, inner)
       }
     }
   }
@@ -52,7 +55,8 @@ fn Writer.after_name(edit self, element: Element) {
 }
 
 fn Writer.element_name(edit self, name: Name) -> Text {
-  if name.namespace == @default_namespace { name.local } else { "{@prefix_for(name)}:{name.local}" }
+  if name.namespace == @default_namespace or name.namespace.is_empty() { return name.local }
+  "{@prefix_for(name)}:{name.local}"
 }
 
 fn Writer.attribute_name(edit self, name: Name) -> Text {
