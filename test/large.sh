@@ -73,3 +73,25 @@ echo "<tt><body><p end='1s'>$(repeat 100000 '&lt;3 ')</p></body></tt>" > hearts.
 [ "$(grep -c '>answer<' v2.lrc)" = 15000 ]
 [ "$(wc -l < v2.lrc)" -eq 30000 ]
 grep -q '^lost: what others sing (at .* and 14997 more)$' err
+
+# This has 30,000 forgotten lines, which would all overlap.
+echo "<tt xmlns:m='http://www.w3.org/ns/ttml#metadata'><body m:agent='v1'><p end='1s'>la</p>$(repeat 30000 '<p>la</p>')</body></tt>" > forgot.ttml
+"$PROGRAM" check forgot.ttml > report || [ $? = 1 ]
+[ "$(grep -c 'this line has no times$' report)" = 30000 ]
+[ "$(wc -l < report)" -eq 30000 ]
+
+# This has 20,000 marks, inside as many spans that only style as leave room to time them.
+echo "<tt><body><p><span begin='1s' end='2s'>la</span>$(repeat 251 '<span style="s">')$(repeat 20000 '<span> !</span>')$(repeat 251 '</span>')</p></body></tt>" > styled.ttml
+"$PROGRAM" check styled.ttml
+"$PROGRAM" words styled.ttml > styled.tsv
+[ "$(cut -f 2 styled.tsv | grep -c '^1.000$')" = 20001 ]
+"$PROGRAM" ttml styled.ttml | "$PROGRAM" words - | cmp - styled.tsv
+
+# Each of 30,000 notes has no namespace, and gives its value's prefix a meaning of its own.
+{
+  printf '<tt xmlns="http://www.w3.org/ns/ttml"><head><metadata>'
+  awk 'BEGIN { while (count < 30000) printf "<note xmlns=\"\" xmlns:n=\"u%d\" type=\"n:a\"/>", ++count }'
+  printf '</metadata></head></tt>'
+} > prefixes.ttml
+[ "$("$PROGRAM" ttml prefixes.ttml 2> err | grep -o '<note xmlns=""' | wc -l)" -eq 30000 ]
+grep -q '^lost: the namespace prefix n (at .* and 29996 more)$' err
