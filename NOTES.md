@@ -1,7 +1,7 @@
 # Notes
 
 ## Open questions
-- **Should `--singer` cut a word that's shared between singers?** The ticket leaves out every syllable that the singer doesn't sing, but rule 3, from SPEC.md, keeps touching syllables as one word. Here rule 3 wins: if Ann sings "to" and Ben "gether", both sheets read `Ann & Ben: together`, with the whole word's times. The same goes for a touching syllable with no singer. The alternative is to relax rule 3, and give Ann "to" and Ben "gether".
+There are none.
 
 ## Rules that must always hold
 1. A word is never active outside its parent's interval.

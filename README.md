@@ -115,5 +115,6 @@ Generated songs have relative or absolute times, several verses, duets, backgrou
 - The container that's blamed for cutting a syllable short has to begin or end at the cut.
 - Normalized TTML is read back and compared with its source. Whatever times it drops or rounds have to be on its list of losses, and metadata has to describe the same text. With the song's times and sequences taken out, the export has to have no times, and the same words and mistakes.
 - The song is read with and without its loose punctuation, and has to have the same words and mistakes. The same goes for that punctuation in spans that only style, and for an endless translation or reading after each letter.
+- A forgotten line has to add its own report, and change no other. An untimed mark at the end of a line's last word has to change nothing on a sheet's list.
 
-Other tests add an attribute, an element, a text or a comment at each place in a small song, and each export has to keep it or list a loss. Finding ruby readings and containers is tested on generated styles. Reading and writing XML and times, the title, the singers' names and refusing text that looks like a stamp are tested by examples. A file of 3 MB and 30,000 lines takes about a second, and 350 to 600 MB of memory.
+Other tests add an attribute, an element, a text or a comment at each place in a small song, and each export has to keep it or list a loss. Finding ruby readings and containers is tested on generated styles. In generated metadata, each element has to keep its namespace, and each value's prefix has to keep its meaning or be listed. Reading and writing XML and times, the title, the singers' names and refusing text that looks like a stamp are tested by examples. A file of 3 MB and 30,000 lines takes about a second, and 350 to 600 MB of memory.
