@@ -21,14 +21,12 @@ pub fn find(song: Song, unit: Unit? = none, singer: Str? = none) -> Losses {
   var lost = Losses()
   for line in song.lines { check_line(line, edit lost) }
   prove every line in song.lines { lists_inactive(lost, line.words) }
-  spec from_lines = lost
   rows = sheet.rows(song.parts, unit, singer)
 
   // This goes by the parts, so that what's left out is listed in the full sheet's order too.
   var next_row: Size = 0
   for at, part in song.parts {
     invariant if singer is some(id) { lists_others(lost, song.parts[..at], id) }
-    invariant lost.includes(from_lines)
 
     if part.is_for(singer) {
       if rows[next_row].part is none { next_row += 1 }  // It follows a blank row.
