@@ -68,7 +68,7 @@ fn Writer.prefix_for(edit self, name: Name) -> Text {
   if name.namespace == xml.namespace { return "xml" }
   if @prefixes.get(name.namespace) is some(chosen) { return chosen }
 
-  var prefix = name.prefix, number = @prefixes.size
+  var prefix = name.prefix, number = @declared.size
   while prefix.is_empty() or not @declare(prefix, name.namespace) {
     number += 1
     prefix = "ns{number}"

@@ -23,7 +23,7 @@ test "a value's prefix is declared at its first use, even if names have another 
 
 test "a name gives way to a value that had its prefix first" {
   expect rewritten(`<a><b xmlns:n="one" x="n:1"/><n:c xmlns:n="two"/></a>`)
-    == `<a xmlns="home" xmlns:n="one" xmlns:ns1="two"><b x="n:1"/><ns1:c/></a>`
+    == `<a xmlns="home" xmlns:n="one" xmlns:ns2="two"><b x="n:1"/><ns2:c/></a>`
 }
 
 test "no other value keeps a declaration" {
