@@ -2,6 +2,10 @@
 import big { Nat }
 import ./interval { Interval }
 import ./seconds { Seconds }
+import ./stamps { Unit }
+
+// What --stamps can be.
+pub const units: List<Unit?> = [none, :words, :syllables]
 
 pub fn ratio(numerator: u64, denominator: u64) -> Seconds {
   Seconds.fraction(Nat.from_u64(numerator), Nat.from_u64(denominator))
@@ -18,6 +22,17 @@ pub fn ttml(content: Str, attributes: Str = "") -> Text {
 // Wraps `lines` in a document with one verse, so that they begin at line 3, column 1.
 pub fn song(lines: Str, attributes: Str = "") -> Text {
   ttml("<body><div>\n{lines}</div></body>", attributes)
+}
+
+// Wraps `lines` in a document with no verse. Each begins at column 1, from line 3 on.
+pub fn with_body(lines: [Str], attributes: Str = "") -> Text {
+  ttml("<body>\n{lines.join("\n")}\n</body>", attributes)
+}
+
+// Writes a timed span. Its times are in seconds.
+pub fn span(begin: Str, end: Str, text: Str = "a", singer: Str? = none) -> Text {
+  label = singer.map(id => " ttm:agent='{id}'") else ""
+  "<span{label} begin='{begin}s' end='{end}s'>{text}</span>"
 }
 
 // Writes an interval in exact seconds, as in 1..5/2, or 1.. if it has no end.

@@ -1,7 +1,7 @@
 // Checks on generated songs that each export lists what it leaves out, and where.
 import ./composer { Draw }
 import ./document
-import ./helpers { brief, ratio, ttml }
+import ./helpers { brief, ratio, ttml, units }
 import ./model { Placed, forever_ticks, rounded }
 import ./normalize
 import ./samples { Group, Item, Paragraph, Sample, Tick }
@@ -176,7 +176,6 @@ test "a sheet lists just what the model says that it loses" (draw: Draw) {
   sample = draw.sample()
   parsed = document.parse(sample.source())
   always_lost = lost_from_every_sheet(sample)
-  units: List<Unit?> = [none, :words, :syllables]
   for unit in units {
     expect sheet_losses.find(Song(parsed, sample.chosen), unit).listed()
       == Set.of(always_lost + rows_lost_from_sheet(sample, unit)).keys().sorted()
@@ -188,7 +187,6 @@ test "a singer's sheet lists just what the model says that it loses" (draw: Draw
   parsed = document.parse(sample.source())
   song = Song(parsed, sample.chosen)
   always_lost = lost_from_every_sheet(sample)
-  units: List<Unit?> = [none, :words, :syllables]
   for singer in samples.singers {
     for unit in units {
       expect sheet_losses.find(song, unit, singer).listed()
@@ -226,7 +224,6 @@ test "a mark that adds no time to its word changes nothing that a sheet lists" (
   group = each(Group {}, Group { label: :ben }, Group { is_sequence: true })
   marked = document.parse(with_last_span(sample, :leaf(group, :comma)))
   unmarked = document.parse(with_last_span(sample, :span(group, [])))
-  units: List<Unit?> = [none, :words, :syllables]
   for unit in units {
     expect without_commas(sheet_losses.find(Song(marked, sample.chosen), unit))
       == without_commas(sheet_losses.find(Song(unmarked, sample.chosen), unit))

@@ -1,6 +1,6 @@
 // These tests run the real main on a simulated machine.
 import server/scenarios { CommandResult, check_all_or_nothing, read_file, run_command }
-import ./helpers
+import ./helpers { span, with_body }
 
 const duet: [u8] = embed "../examples/duet.ttml"
 
@@ -131,7 +131,7 @@ test "whatever fails, --out is written whole or not at all" with scenarios {
 
 // Runs a command on a song with this body, which begins at line 3.
 fn run_on(command: Str, body: [Str]) -> CommandResult {
-  run_command("{command} -", input: helpers.ttml("<body>\n{body.join("\n")}\n</body>"))
+  run_command("{command} -", input: with_body(body))
 }
 
 test "a comma doesn't keep a line open" with scenarios {
@@ -274,7 +274,7 @@ test "a styled mark doesn't keep a line open, but one with a singer isn't loose"
     expect run_on("words", [
       "<div timeContainer='seq' ttm:agent='v1'>",
       "<p><span dur='1s'>Hello</span><span tts:fontWeight='bold'>!</span></p>",
-      "<p dur='4s'>{sung_by("v2", "1", "2", "Go")} <span><span tts:fontStyle='italic'>…</span></span>"
+      "<p dur='4s'>{span("1", "2", "Go", "v2")} <span><span tts:fontStyle='italic'>…</span></span>"
         + " <span ttm:agent='v3'>?</span></p>",
       "</div>",
     ])
@@ -312,7 +312,7 @@ test "indented ruby doesn't split a word" with scenarios {
 
 test "a song with no times gets one report, and no overlaps" with scenarios {
   verse = ["<div ttm:agent='v1'>", "<p>one</p>", "<p>two</p>", "<p>three</p>", "</div>"]
-  apple = helpers.ttml("<body>\n{verse.join("\n")}\n</body>", "itunes:timing='None'")
+  apple = with_body(verse, "itunes:timing='None'")
   report = "-:2:1: the song has no times\n"
   with_tool(() => {
     expect run_command("check -", input: apple) == CommandResult { exit_code: 1, stdout: report }
@@ -403,10 +403,6 @@ test "the export of a song with no times has none either" with scenarios {
   })
 }
 
-fn span(begin: Str, end: Str, text: Str) -> Text {
-  "<span begin='{begin}s' end='{end}s'>{text}</span>"
-}
-
 test "--stamps words puts each word's times on the sheet" with scenarios {
   lines = [
     "<p begin='10s' end='15.3s' ttm:agent='v1'>{span("10", "10.4", "Stay")}"
@@ -415,7 +411,7 @@ test "--stamps words puts each word's times on the sheet" with scenarios {
     "<p begin='14s' end='18s' ttm:agent='v2'>{span("14", "15.4", "Or")}"
       + " {span("15.4", "16", "for")}{span("16", "18.4", "ever")} {span("18.4", "19", "more")}</p>",
   ]
-  apple = helpers.ttml("<body>\n{lines.join("\n")}\n</body>", "itunes:timing='Word'")
+  apple = with_body(lines, "itunes:timing='Word'")
   with_tool(() => {
     stamped = run_command("sheet - --stamps words", input: apple)
     expect stamped.exit_code == 0
@@ -577,10 +573,6 @@ fn with_head(head: [Str], lines: [Str]) -> Text {
   )
 }
 
-fn sung_by(id: Str, begin: Str, end: Str, text: Str) -> Text {
-  "<span ttm:agent='{id}' begin='{begin}s' end='{end}s'>{text}</span>"
-}
-
 fn harbor_lights() -> Text {
   with_head(
     ["<ttm:title>Harbor Lights</ttm:title>", agent("v1", "Ann"), agent("v2", "Ben")],
@@ -645,8 +637,8 @@ test "--singer works with --stamps, --times and --out" with scenarios {
     [agent("v1", "Ann"), agent("v2", "Ben")],
     [
       "<p begin='1s' end='5s' ttm:agent='v1'>{span("0", "1", "Hold")},"
-        + " {sung_by("v2", "1", "2", "me")}, {span("2", "2.5", "clo")}{span("2.5", "3", "ser")}"
-        + " {sung_by("v2", "3", "4", "now")}</p>",
+        + " {span("1", "2", "me", "v2")}, {span("2", "2.5", "clo")}{span("2.5", "3", "ser")}"
+        + " {span("3", "4", "now", "v2")}</p>",
     ],
   )
   with_tool(() => {
@@ -663,9 +655,9 @@ test "--singer works with --stamps, --times and --out" with scenarios {
 
 test "a word stays whole on the sheet of each of its singers" with scenarios {
   lines = [
-    "<p>{sung_by("v1", "1", "2", "to")}{sung_by("v2", "2", "3", "gether")}</p>",
-    "<p end='5s'>{sung_by("v1", "4", "5", "for")}{sung_by("v2", "5", "6", "ever")}</p>",
-    "<p>{span("6", "7", "a")}{sung_by("v2", "7", "8", "gain")}</p>",
+    "<p>{span("1", "2", "to", "v1")}{span("2", "3", "gether", "v2")}</p>",
+    "<p end='5s'>{span("4", "5", "for", "v1")}{span("5", "6", "ever", "v2")}</p>",
+    "<p>{span("6", "7", "a")}{span("7", "8", "gain", "v2")}</p>",
   ]
   both = "[00:01.00]v1 & v2: together\n[00:03.00]\n[00:04.00]v1 & v2: forever\n[00:05.00]\n"
   with_tool(() => {
@@ -693,7 +685,7 @@ fn late_entry() -> Text {
     [agent("v1", "Ann"), agent("v2", "Ben")],
     [
       "<p begin='1s' end='3s' ttm:agent='v1'>{span("0", "2", "Stay")}"
-        + " {sung_by("v2", "4", "5", "late")}</p>",
+        + " {span("4", "5", "late", "v2")}</p>",
     ],
   )
 }
@@ -713,7 +705,7 @@ test "a singer's sheet with no rows is bad input, and nothing is written" with s
     ("Ann", harbor_lights()),
     ("V1", harbor_lights()),
     ("-", helpers.song("<p>nobody</p>")),
-    ("v2", helpers.song("<p ttm:agent='v2'>({sung_by("v1", "1", "2", "hey")}<span>!</span></p>")),
+    ("v2", helpers.song("<p ttm:agent='v2'>({span("1", "2", "hey", "v1")}<span>!</span></p>")),
     ("v1", helpers.song("")),
   )
   with_tool(() => {

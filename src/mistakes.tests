@@ -1,5 +1,5 @@
-import ./helpers
 import ./document
+import ./helpers { span }
 import ./word_table
 
 fn found(lines: [Str]) -> List<Text> {
@@ -67,29 +67,25 @@ test "a line is timed by any span in it, and by a verse or a sequence at any hei
   expect found(["<p end='1s'>a</p>", line]) == []
 }
 
-fn sung(singer: Str, begin: Int, end: Int, text: Str) -> Text {
-  "<span ttm:agent='{singer}' begin='{begin}' end='{end}'>{text}</span>"
-}
-
 test "two singers who share words may overlap each other" {
   expect found([
-    "<p>{sung("a", 0, 2, "我爱")}{sung("b", 2, 4, "你")}</p>",
-    "<p>{sung("a", 3, 5, "永远")}{sung("b", 5, 7, "不变")}</p>",
+    "<p>{span("0", "2", "我爱", "a")}{span("2", "4", "你", "b")}</p>",
+    "<p>{span("3", "5", "永远", "a")}{span("5", "7", "不变", "b")}</p>",
   ]) == []
 }
 
 test "a comma's span doesn't make an overlap for the line's singer" {
   comma = each("<span>,</span>", "<span begin='0s'>,</span>")
   expect found([
-    "<p ttm:agent='a'>{sung("b", 0, 2, "there")}{comma}</p>",
-    "<p ttm:agent='b'>{sung("a", 1, 3, "here")}{comma}</p>",
+    "<p ttm:agent='a'>{span("0", "2", "there", "b")}{comma}</p>",
+    "<p ttm:agent='b'>{span("1", "3", "here", "a")}{comma}</p>",
   ]) == []
 }
 
 test "sharing a word doesn't hide one singer's overlap" {
   expect found([
-    "<p>{sung("a", 0, 3, "toge")}{sung("b", 3, 4, "ther")}</p>",
-    "<p>{sung("a", 1, 2, "x")}</p>",
+    "<p>{span("0", "3", "toge", "a")}{span("3", "4", "ther", "b")}</p>",
+    "<p>{span("1", "2", "x", "a")}</p>",
   ])
     == [
       "4:1: this line overlaps the line at 3:1 from 00:01.000 to 00:02.000, and both are sung by a",

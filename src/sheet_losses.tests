@@ -1,13 +1,12 @@
-import ./helpers { ttml }
+import ./helpers { span, ttml, units, with_body }
 
 fn lost_from(source: Str, unit: Unit? = none, singer: Str? = none) -> List<Text> {
   parsed = document.parse(source)
   find(Song(parsed), unit, singer).report().map(line => "{line.trim_prefix("lost: ")}")
 }
 
-// The lines begin at line 3, and aren't in a verse.
 fn lost(lines: [Str], unit: Unit? = none, singer: Str? = none) -> List<Text> {
-  lost_from(ttml("<body>\n{lines.join("\n")}</body>"), unit, singer)
+  lost_from(with_body(lines), unit, singer)
 }
 
 test "plain timed lines lose nothing" {
@@ -42,8 +41,6 @@ test "loose punctuation has no times or singers of its own to lose" {
   expect lost(["<p end='2'>{word}</p>"])
     == ["the time that a line lasts before or after its words (at 3:1)"]
 }
-
-const units: List<Unit?> = [none, :words, :syllables]
 
 test "a mark that adds no time to its word hides no container's time" {
   mark = each("!", "<span>!</span>", "<span ttm:agent='v2'>!</span>")
@@ -109,18 +106,16 @@ test "a common loss is counted" {
     == ["breaks within a line (at 3:4, 3:9, 3:14 and 2 more)"]
 }
 
-fn sung(begin: Str, end: Str) -> Text { "<span begin='{begin}' end='{end}'>a</span>" }
-
 test "with stamps, only the syllables that share a piece lose their times" {
-  line = "<p>{sung("1", "2")}{sung("2", "3")}<span>,</span></p>"
+  line = "<p>{span("1", "2")}{span("2", "3")}<span>,</span></p>"
   expect lost([line], :words) == ["the times of syllables (at 3:1)"]
   expect lost([line], :syllables) == []
 }
 
 test "a row's end isn't lost if its last stamp gives it" {
   other = "<p begin='3' end='9'>b</p>"
-  expect lost(["<p>{sung("1", "2")} {sung("2", "5")}</p>", other], :words) == []
-  expect lost(["<p>{sung("1", "5")} {sung("2", "4")}</p>", other], :words) == [
+  expect lost(["<p>{span("1", "2")} {span("2", "5")}</p>", other], :words) == []
+  expect lost(["<p>{span("1", "5")} {span("2", "4")}</p>", other], :words) == [
     "the end of a word or syllable that overlaps the next (at 3:1)",
     "the end of a row that doesn't stop where the next begins (at 3:1)",
   ]
@@ -128,21 +123,21 @@ test "a row's end isn't lost if its last stamp gives it" {
 
 test "rounding is listed for each time that a stamp stands for" {
   middle = each(
-    sung("2.004", "3"),
-    sung("2", "2.501"),
-    sung("2", "2.996"),
-    sung("2", "3.004"),
-    "{sung("2", "3")} {sung("2.001", "3")}",
-    "{sung("2", "3")}{sung("2.001", "3")}",
+    span("2.004", "3"),
+    span("2", "2.501"),
+    span("2", "2.996"),
+    span("2", "3.004"),
+    "{span("2", "3")} {span("2.001", "3")}",
+    "{span("2", "3")}{span("2.001", "3")}",
   )
-  expect lost(["<p>{sung("1", "2")} {middle} {sung("3", "4")}</p>"], each(Unit.all))
+  expect lost(["<p>{span("1", "2")} {middle} {span("3", "4")}</p>"], each(Unit.all))
     == ["exact times, which are rounded to 1/100 of a second (at 3:1)"]
 }
 
 test "a time that no stamp stands for is lost, and not rounded" {
-  expect lost(["<p>{sung("1", "2.001")}{sung("2.001", "3")}</p>"], :words)
+  expect lost(["<p>{span("1", "2.001")}{span("2.001", "3")}</p>"], :words)
     == ["the times of syllables (at 3:1)"]
-  expect lost(["<p>{sung("1", "2.501")} {sung("2", "3")}</p>"], :words)
+  expect lost(["<p>{span("1", "2.501")} {span("2", "3")}</p>"], :words)
     == ["the end of a word or syllable that overlaps the next (at 3:1)"]
 }
 
@@ -169,7 +164,7 @@ test "a singer's sheet lists each line that has something active left out" {
 test "only a singer's own rows lose their times, ends and rounding" {
   lines = [
     "<p ttm:agent='a' end='3'>mine</p>",
-    "<p ttm:agent='b'>{sung("1.001", "2")}{sung("2", "5")} {sung("3", "4")}</p>",
+    "<p ttm:agent='b'>{span("1.001", "2")}{span("2", "5")} {span("3", "4")}</p>",
   ]
   expect lost(lines, each(units), "a") == ["what others sing (at 4:1)"]
 }

@@ -1,7 +1,7 @@
 // Tries each command on generated songs.
 import tasks
 import ./composer { Draw }
-import ./helpers { brief }
+import ./helpers { brief, units }
 import ./mistakes
 import ./model
 import ./normalize
@@ -9,7 +9,6 @@ import ./samples { Gloss, Marks, Sample }
 import ./seconds { Seconds }
 import ./sheet
 import ./sheet_losses
-import ./stamps { Unit }
 import ./word_table
 
 test "the words match the model" (draw: Draw) {
@@ -95,8 +94,6 @@ test "the sheet's rows, times, order and blank rows match the model" (draw: Draw
   parsed = document.parse(sample.source())
   expect sheet.write(Song(parsed, sample.chosen)) == model.sheet(sample)
 }
-
-const units: List<Unit?> = [none, :words, :syllables]
 
 test "each singer's sheet matches the model" (draw: Draw) {
   sample = draw.sample()
