@@ -1,8 +1,11 @@
 // Helpers that the tests of several modules share.
 import big { Nat }
+import ./document { Document }
 import ./interval { Interval }
 import ./seconds { Seconds }
+import ./song { Song }
 import ./stamps { Unit }
+import ./timing { Times }
 
 // What --stamps can be.
 pub const units: List<Unit?> = [none, :words, :syllables]
@@ -40,3 +43,12 @@ pub fn brief(interval: Interval?) -> Text {
   active = interval else return "never"
   "{active.begin}..{active.end.map(end => end.text()) else ""}"
 }
+
+// A file and what --times says. A Song borrows its document, so a helper returns this instead.
+pub data Parsed { document: Document, chosen: Times? }
+
+pub fn Parsed.new(source: Str, chosen: Times? = none) -> Parsed {
+  Parsed { document: document.parse(source), chosen }
+}
+
+pub fn Parsed.song(self) -> Song { Song(@document, @chosen) }

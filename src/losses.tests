@@ -1,13 +1,11 @@
 // Checks on generated songs that each export lists what it leaves out, and where.
 import ./composer { Draw }
-import ./document
-import ./helpers { brief, ratio, ttml, units }
+import ./helpers { Parsed, brief, ratio, ttml, units }
 import ./model { Placed, forever_ticks, rounded }
 import ./normalize
 import ./samples { Group, Item, Paragraph, Sample, Tick }
 import ./sheet
 import ./sheet_losses
-import ./song { Song }
 import ./stamps { Unit }
 
 // What's lost, and the line of the element that had it.
@@ -174,18 +172,17 @@ fn lost_from_every_sheet(sample: Sample) -> List<Loss> {
 
 test "a sheet lists just what the model says that it loses" (draw: Draw) {
   sample = draw.sample()
-  parsed = document.parse(sample.source())
+  song = sample.parse().song()
   always_lost = lost_from_every_sheet(sample)
   for unit in units {
-    expect sheet_losses.find(Song(parsed, sample.chosen), unit).listed()
+    expect sheet_losses.find(song, unit).listed()
       == Set.of(always_lost + rows_lost_from_sheet(sample, unit)).keys().sorted()
   }
 }
 
 test "a singer's sheet lists just what the model says that it loses" (draw: Draw) {
   sample = draw.sample()
-  parsed = document.parse(sample.source())
-  song = Song(parsed, sample.chosen)
+  song = sample.parse().song()
   always_lost = lost_from_every_sheet(sample)
   for singer in samples.singers {
     for unit in units {
@@ -196,7 +193,7 @@ test "a singer's sheet lists just what the model says that it loses" (draw: Draw
 }
 
 // Ends each line that has an end of its own, and isn't a sequence, with a syllable and a span.
-fn with_last_span(sample: Sample, span: Item) -> Text {
+fn with_last_span(sample: Sample, span: Item) -> Parsed {
   var longer = sample
   for edit section in longer.sections {
     match edit section {
@@ -205,7 +202,7 @@ fn with_last_span(sample: Sample, span: Item) -> Text {
     }
   }
 
-  longer.source()
+  longer.parse()
 }
 
 fn end_line(edit line: Paragraph, span: Item) {
@@ -222,11 +219,11 @@ fn without_commas(lost: Losses) -> Set<Loss> {
 test "a mark that adds no time to its word changes nothing that a sheet lists" (draw: Draw) {
   sample = draw.sample()
   group = each(Group {}, Group { label: :ben }, Group { is_sequence: true })
-  marked = document.parse(with_last_span(sample, :leaf(group, :comma)))
-  unmarked = document.parse(with_last_span(sample, :span(group, [])))
+  marked = with_last_span(sample, :leaf(group, :comma)).song()
+  unmarked = with_last_span(sample, :span(group, [])).song()
   for unit in units {
-    expect without_commas(sheet_losses.find(Song(marked, sample.chosen), unit))
-      == without_commas(sheet_losses.find(Song(unmarked, sample.chosen), unit))
+    expect without_commas(sheet_losses.find(marked, unit))
+      == without_commas(sheet_losses.find(unmarked, unit))
   }
 }
 
@@ -315,9 +312,7 @@ fn characters(body: Timed) -> List<(Char, Text)> {
 
 test "normalized TTML keeps every text, sung or not, with its times rounded once" (draw: Draw) {
   sample = draw.sample()
-  parsed = document.parse(sample.source())
-  read_back = document.parse(normalize.write(Song(parsed, sample.chosen)).text)
-  body = Song(read_back).body
+  body = Parsed(normalize.write(sample.parse().song()).text).song().body
   var written = if model.is_exported_with_times(sample) {
     written_characters(body)
   } else {
@@ -340,10 +335,8 @@ test "normalized TTML keeps every text, sung or not, with its times rounded once
 
 test "normalized TTML lists whatever doesn't read back, and no loss that can't be" (draw: Draw) {
   sample = draw.sample()
-  parsed = document.parse(sample.source())
-  normalized = normalize.write(Song(parsed, sample.chosen))
-  read_back = document.parse(normalized.text)
-  body = Song(read_back).body
+  normalized = normalize.write(sample.parse().song())
+  body = Parsed(normalized.text).song().body
   pieces = model.pieces(sample)
 
   var missing = pieces.flat_map(placed => lost_from_ttml(placed, sample.tick, body))
@@ -351,10 +344,8 @@ test "normalized TTML lists whatever doesn't read back, and no loss that can't b
   // An export with no times lists the marks that would stay loose if it had them.
   var with_times = copy sample
   if not model.is_exported_with_times(sample) { with_times.group.begin = 0 }
-  timed_source = document.parse(with_times.source())
-  timed_export = document.parse(normalize.write(Song(timed_source, sample.chosen)).text)
-  written_lines =
-    nodes(Song(timed_export).body).filter(timed => timed.node.kind is :container(:line))
+  timed_export = Parsed(normalize.write(with_times.parse().song()).text).song()
+  written_lines = nodes(timed_export.body).filter(timed => timed.node.kind is :container(:line))
   for at, line in model.lines(sample) {
     if has_untimed_mark(written_lines[at]) {
       missing.push(("the times of loose punctuation", line.line))
@@ -404,8 +395,7 @@ fn skeleton_with_extra() -> Text {
 }
 
 test "wherever something is added to a song, each export has it or lists a loss" {
-  parsed = document.parse(skeleton_with_extra())
-  song = Song(parsed)
+  song = Parsed(skeleton_with_extra()).song()
   expect sheet.write(song).contains("extra") == sheet_losses.find(song).listed().is_empty()
   expect normalize.write(song).text.contains("extra")
 }
@@ -418,8 +408,8 @@ test "wherever a comment or an instruction is, each export lists just that" {
       .filter(i => i == 0 or plain[i - 1] == '>' or plain.get(i) == '<')
   )
   remark = each("<!-- note -->", "<?editor note?>", "<?xml-stylesheet href='a'?>")
-  parsed = document.parse("{plain[..at]}{remark}{plain[at..]}")
+  song = Parsed("{plain[..at]}{remark}{plain[at..]}").song()
   expected: List<Loss> = [("XML comments and processing instructions", 1 + plain[..at].count("\n"))]
-  expect sheet_losses.find(Song(parsed)).listed() == expected
-  expect normalize.write(Song(parsed)).lost.listed() == expected
+  expect sheet_losses.find(song).listed() == expected
+  expect normalize.write(song).lost.listed() == expected
 }

@@ -1,10 +1,9 @@
-import ./document
-import ./helpers { span }
+import ./helpers { Parsed, span }
 import ./word_table
 
 fn found(lines: [Str]) -> List<Text> {
-  parsed = document.parse(helpers.song(lines.join("\n")))
-  find(Song(parsed)).map(mistake => "{xml.place(mistake.position)}: {mistake.message}")
+  song = Parsed(helpers.song(lines.join("\n"))).song()
+  find(song).map(mistake => "{xml.place(mistake.position)}: {mistake.message}")
 }
 
 test "a word that's cut off is reported with its exact times" {
@@ -49,8 +48,8 @@ test "one time on any verse, line or span makes a song timed" {
     + "<set#6/></p></div><metadata#7/></body>"
   body = body.replace("#{place}", each(" begin='0s'", " end='1s'", " dur='1s'"))
   for other in 1..=7 { body = body.replace("#{other}", "") }
-  parsed = document.parse(helpers.ttml(body))
-  expect find(Song(parsed)).size == if 2 <= place <= 5 { 0 } else { 1 }
+  song = Parsed(helpers.ttml(body)).song()
+  expect find(song).size == if 2 <= place <= 5 { 0 } else { 1 }
 }
 
 test "a line that's a sequence is still untimed, and its words are still checked" {
@@ -131,7 +130,7 @@ fn Sung.around(self, element: Str, content: Str) -> Text {
 
 test "a line is reported just when it begins during another by the same lead" (lines: List<Sung>) {
   written = lines.map(line => line.around("p", "x"))
-  parsed = document.parse(helpers.song(written.join("\n")))
+  song = Parsed(helpers.song(written.join("\n"))).song()
 
   var expected = List<Int>()
   for i, line in lines {
@@ -143,7 +142,7 @@ test "a line is reported just when it begins during another by the same lead" (l
     }
   }
 
-  expect find(Song(parsed)).map(mistake => mistake.position.line) == expected
+  expect find(song).map(mistake => mistake.position.line) == expected
 }
 
 // Returns the words and the mistakes of a song whose first word ends with this syllable.
@@ -152,8 +151,8 @@ fn with_last_syllable(last: Str, held: Sung, line: Sung, other: Sung) -> List<Te
     line.around("p", "<span dur='1'>a</span>{held.around("span", last)}"),
     other.around("p", "b"),
   ]
-  parsed = document.parse(helpers.song(lines.join("\n")))
-  [word_table.write(Song(parsed).lines, is_exact: true)] + found(lines)
+  song = Parsed(helpers.song(lines.join("\n"))).song()
+  [word_table.write(song.lines, is_exact: true)] + found(lines)
 }
 
 test "a timed mark counts just as a letter in its place would" (

@@ -1,11 +1,8 @@
 import ./composer { Draw }
-import ./helpers
+import ./helpers { Parsed }
 import ./word_table
 
-fn normalized(source: Str) -> Normalized {
-  parsed = document.parse(source)
-  write(Song(parsed))
-}
+fn normalized(source: Str) -> Normalized { write(Parsed(source).song()) }
 
 // Normalizes a song of one line, and returns that line. Its times are cut to their seconds.
 fn line(source: Str, attributes: Str = "") -> Text {
@@ -84,8 +81,7 @@ fn deepest_song(content: Str, dialect: Str = "") -> Text {
 }
 
 fn words_of(source: Str) -> Text {
-  parsed = document.parse(source)
-  word_table.write(Song(parsed).lines, is_exact: true)
+  word_table.write(Parsed(source).song().lines, is_exact: true)
 }
 
 test "a break that's as deep as a file may be reads back" {

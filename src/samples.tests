@@ -1,5 +1,5 @@
 // The songs that tests generate, and how they're written as TTML.
-import ./helpers { ttml }
+import ./helpers { Parsed, ttml }
 import ./timing { Times }
 
 pub const max_ticks = 24
@@ -247,3 +247,5 @@ pub fn Sample.source(self, marks: Marks = Marks {}) -> Text {
   dialect = if @is_apple { "itunes:timing='Word'" } else { "" }
   ttml(@body().markup(marks), "ttp:tickRate='{@tick.per_second}' {dialect}")
 }
+
+pub fn Sample.parse(self, marks: Marks = Marks {}) -> Parsed { Parsed(@source(marks), @chosen) }

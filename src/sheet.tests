@@ -1,10 +1,9 @@
 import scan { Position }
 import tasks
-import ./helpers
+import ./helpers { Parsed }
 
 fn sheet_of(source: Str, unit: Unit? = none) -> List<Text> {
-  parsed = document.parse(source)
-  write(Song(parsed), unit).lines().map(line => "{line}")
+  write(Parsed(source).song(), unit).lines().map(line => "{line}")
 }
 
 fn rows_of(lines: [Str]) -> List<Text> { sheet_of(helpers.song(lines.join(""))) }

@@ -1,8 +1,7 @@
-import ./helpers { span, ttml, units, with_body }
+import ./helpers { Parsed, span, ttml, units, with_body }
 
 fn lost_from(source: Str, unit: Unit? = none, singer: Str? = none) -> List<Text> {
-  parsed = document.parse(source)
-  find(Song(parsed), unit, singer).report().map(line => "{line.trim_prefix("lost: ")}")
+  find(Parsed(source).song(), unit, singer).report().map(line => "{line.trim_prefix("lost: ")}")
 }
 
 fn lost(lines: [Str], unit: Unit? = none, singer: Str? = none) -> List<Text> {

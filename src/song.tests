@@ -1,7 +1,7 @@
 // Tries each command on generated songs.
 import tasks
 import ./composer { Draw }
-import ./helpers { brief, units }
+import ./helpers { Parsed, brief, units }
 import ./mistakes
 import ./model
 import ./normalize
@@ -13,9 +13,7 @@ import ./word_table
 
 test "the words match the model" (draw: Draw) {
   sample = draw.sample()
-  parsed = document.parse(sample.source())
-  expect word_table.write(Song(parsed, sample.chosen).lines, is_exact: true)
-    == model.word_table(sample)
+  expect word_table.write(sample.parse().song().lines, is_exact: true) == model.word_table(sample)
 }
 
 fn gist(message: Str) -> Text {
@@ -35,8 +33,7 @@ fn gist(message: Str) -> Text {
 
 test "the cut-off syllables and the overlaps match the model" (draw: Draw) {
   sample = draw.sample()
-  parsed = document.parse(sample.source())
-  found = mistakes.find(Song(parsed, sample.chosen))
+  found = mistakes.find(sample.parse().song())
   expect found.map(mistake => (mistake.position.line, gist(mistake.message)))
     == model.mistakes(sample)
 }
@@ -46,11 +43,14 @@ test "any song that loses its times is told so first, and has no overlaps" (draw
   var source = sample.source()
   for name in ["begin", "end", "dur"] { source = source.replace(" {name}=", " old-{name}=") }
   own = each("", " begin='1s'", " end='9s'", " dur='9s'")
-  parsed = document.parse(source.replace("<body", "<body{own}"))
-  var found = mistakes.find(Song(parsed, sample.chosen))
+  song = Parsed(source.replace("<body", "<body{own}"), sample.chosen).song()
+  var found = mistakes.find(song)
   if not model.words(sample).is_empty() {
-    expect found.first()
-      == mistakes.Mistake { position: parsed.body.position, message: "the song has no times" }
+    expect found.first() == mistakes.Mistake {
+      position: song.document.body.position,
+      message: "the song has no times",
+    }
+
     found.remove(0)
   }
 
@@ -64,17 +64,15 @@ test "a forgotten line never passes, and puts no blame on the others" (draw: Dra
   source = sample.source().replace("</body>", "<p dur='1t'/>\n#</body>")
   forgotten =
     each("<p>x</p>", "<p ttm:agent='ann'><span>♪</span></p>", "<div><p ttm:agent='ben'>x</p></div>")
-  with_line = document.parse(source.replace("\n#", "\n{forgotten}"))
-  without_line = document.parse(source.replace("\n#", ""))
-  expect mistakes.find(Song(with_line, sample.chosen)).map(mistake => mistake.message)
-    == mistakes.find(Song(without_line, sample.chosen)).map(mistake => mistake.message)
-      + ["this line has no times"]
+  with_line = Parsed(source.replace("\n#", "\n{forgotten}"), sample.chosen).song()
+  without_line = Parsed(source.replace("\n#", ""), sample.chosen).song()
+  expect mistakes.find(with_line).map(mistake => mistake.message)
+    == mistakes.find(without_line).map(mistake => mistake.message) + ["this line has no times"]
 }
 
 test "a syllable is cut short just where the container that's blamed begins or ends" (draw: Draw) {
   sample = draw.sample()
-  parsed = document.parse(sample.source())
-  for word in Song(parsed, sample.chosen).lines.flat_map(line => line.words) {
+  for word in sample.parse().song().lines.flat_map(line => line.words) {
     for syllable in word.syllables {
       (some(wanted), some(active), some(fault)) =
         (syllable.wanted, syllable.active, syllable.fault) else continue
@@ -91,14 +89,12 @@ fn is_at(time: Seconds?, ticks: Int?, sample: Sample) -> Bool {
 
 test "the sheet's rows, times, order and blank rows match the model" (draw: Draw) {
   sample = draw.sample()
-  parsed = document.parse(sample.source())
-  expect sheet.write(Song(parsed, sample.chosen)) == model.sheet(sample)
+  expect sheet.write(sample.parse().song()) == model.sheet(sample)
 }
 
 test "each singer's sheet matches the model" (draw: Draw) {
   sample = draw.sample()
-  parsed = document.parse(sample.source())
-  song = Song(parsed, sample.chosen)
+  song = sample.parse().song()
   for singer in samples.singers {
     for unit in units {
       if model.rows(sample, singer).is_empty() {
@@ -113,8 +109,7 @@ test "each singer's sheet matches the model" (draw: Draw) {
 // This is what the team did by hand, and doesn't depend on the model.
 test "a singer's rows are those of the full sheet that name them" (draw: Draw) {
   sample = draw.sample()
-  parsed = document.parse(sample.source())
-  song = Song(parsed, sample.chosen)
+  song = sample.parse().song()
   for singer in samples.singers {
     for unit in units {
       own = sheet.write(song, unit, singer) catch sheet.SingsNothing(_) { "" }
@@ -146,10 +141,10 @@ fn summary(song: Song) -> List<List<Text>> {
 
 test "normalized TTML has the same syllables, whichever way its times are read" (draw: Draw) {
   sample = Sample { ..draw.sample(), tick: :second }  // Then nothing is rounded.
-  parsed = document.parse(sample.source())
-  normalized = document.parse(normalize.write(Song(parsed, sample.chosen)).text)
-  expect summary(Song(normalized)) == summary(Song(parsed, sample.chosen))
-  expect summary(Song(normalized, :absolute)) == summary(Song(parsed, sample.chosen))
+  song = sample.parse().song()
+  normalized = document.parse(normalize.write(song).text)
+  expect summary(Song(normalized)) == summary(song)
+  expect summary(Song(normalized, :absolute)) == summary(song)
 }
 
 // Returns the table of words without their states, since normalizing leaves nothing to cut off.
@@ -176,14 +171,14 @@ test "normalized TTML has the same words, and no more mistakes" (draw: Draw) {
   // A shorter tick can round a word away. losses.tests checks that it's listed then.
   var sample = draw.sample()
   if sample.tick is :quarter_millisecond { sample.tick = :quarter_hundredth }
-  parsed = document.parse(sample.source())
-  normalized = document.parse(normalize.write(Song(parsed, sample.chosen)).text)
-  expect stateless_words(Song(normalized)) == words_to_read_back(Song(parsed, sample.chosen))
+  song = sample.parse().song()
+  normalized = Parsed(normalize.write(song).text).song()
+  expect stateless_words(normalized) == words_to_read_back(song)
 
   // An export that has any times gives them to every line, so that any of them can overlap.
   instant = if model.is_exported_with_times(sample) { "<span dur='0t'/>" } else { "" }
-  timed = document.parse(sample.source().replace("</p>", "{instant}</p>"))
-  expect mistakes.find(Song(normalized)).size <= mistakes.find(Song(timed, sample.chosen)).size
+  timed = Parsed(sample.source().replace("</p>", "{instant}</p>"), sample.chosen).song()
+  expect mistakes.find(normalized).size <= mistakes.find(timed).size
 }
 
 test "any song with no times and no sequence is normalized without times" (draw: Draw) {
@@ -192,21 +187,20 @@ test "any song with no times and no sequence is normalized without times" (draw:
     source = source.replace(" {name}=", " old-{name}=")
   }
 
-  parsed = document.parse(source)
-  written = normalize.write(Song(parsed)).text
+  song = Parsed(source).song()
+  written = normalize.write(song).text
   expect not [" begin=", " end=", " dur="].any(name => written.contains(name))
 
-  normalized = document.parse(written)
-  expect summary(Song(normalized)) == summary(Song(parsed))
-  expect stateless_words(Song(normalized)) == stateless_words(Song(parsed))
-  expect mistakes.find(Song(normalized)).map(mistake => mistake.message)
-    == mistakes.find(Song(parsed)).map(mistake => mistake.message)
+  normalized = Parsed(written).song()
+  expect summary(normalized) == summary(song)
+  expect stateless_words(normalized) == stateless_words(song)
+  expect mistakes.find(normalized).map(mistake => mistake.message)
+    == mistakes.find(song).map(mistake => mistake.message)
 }
 
 // Describes each syllable that isn't loose, and each mistake, but not the word that it quotes.
 fn singing(source: Str, chosen: Times?) -> List<Text> {
-  parsed = document.parse(source)
-  song = Song(parsed, chosen)
+  song = Parsed(source, chosen).song()
   var facts = List<Text>()
   for word in song.lines.flat_map(line => line.words) {
     for at, own in word.syllables.filter(syllable => not syllable.is_loose) {
@@ -239,12 +233,11 @@ test "styling loose punctuation changes no word, and no mistake" (draw: Draw) {
     ("<span style='s'>", "</span>"),
     ("<span><span tts:fontStyle='italic'><set/>", "</span></span>"),
   )
-  styled = document.parse(sample.source(Marks { before, after }))
-  bare =
-    document.parse(sample.source(Marks { before: in_place_of(before), after: in_place_of(after) }))
-  expect word_table.write(Song(styled, sample.chosen).lines, is_exact: true)
-    == word_table.write(Song(bare, sample.chosen).lines, is_exact: true)
-  expect mistakes.find(Song(styled, sample.chosen)) == mistakes.find(Song(bare, sample.chosen))
+  styled = sample.parse(Marks { before, after }).song()
+  bare = sample.parse(Marks { before: in_place_of(before), after: in_place_of(after) }).song()
+  expect word_table.write(styled.lines, is_exact: true)
+    == word_table.write(bare.lines, is_exact: true)
+  expect mistakes.find(styled) == mistakes.find(bare)
 }
 
 test "endless unsung text after each letter changes nothing that's sung" (
@@ -279,8 +272,7 @@ test "wherever elements can nest, memory doesn't multiply with their depth" {
   timed = outside.replace("<body>", "<body><div begin='0s'>").replace("</body>", "</div></body>")
   source = helpers.ttml(timed.replace("#", nested))
   expect tasks.isolated(limits: tasks.Limits { memory: 48 << 20 }, () => {
-    parsed = document.parse(source)
-    song = Song(parsed)
+    song = Parsed(source).song()
     _ = (sheet.write(song), sheet_losses.find(song), normalize.write(song))
     mistakes.find(song).is_empty()
   })

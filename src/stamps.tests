@@ -1,22 +1,16 @@
 import ./composer { Draw }
-import ./document
 import ./model
 import ./sheet
-import ./song { Song }
 
 test "the stamped sheet matches the model" (draw: Draw) {
   sample = draw.sample()
-  parsed = document.parse(sample.source())
-  for unit in Unit.all {
-    expect sheet.write(Song(parsed, sample.chosen), unit) == model.sheet(sample, unit)
-  }
+  song = sample.parse().song()
+  for unit in Unit.all { expect sheet.write(song, unit) == model.sheet(sample, unit) }
 }
 
 // This reads the sheet as a player would, and doesn't depend on what a piece is.
 test "stamps change nothing else, and never go back from their row's time" (draw: Draw) {
-  sample = draw.sample()
-  parsed = document.parse(sample.source())
-  song = Song(parsed, sample.chosen)
+  song = draw.sample().parse().song()
   for unit in Unit.all {
     var unstamped = ""
     for row in sheet.write(song, unit).lines() {
