@@ -1,4 +1,8 @@
+import ./composer { Draw }
 import ./helpers { Parsed, span, ttml, units, with_body }
+import ./loss_model { Loss, lost_from_every_sheet, rows_lost_from_sheet }
+import ./losses { all_listed }
+import ./samples { Group, Item, Paragraph, Sample }
 
 fn lost_from(source: Str, unit: Unit? = none, singer: Str? = none) -> List<Text> {
   find(Parsed(source).song(), unit, singer).report().map(line => "{line.trim_prefix("lost: ")}")
@@ -189,4 +193,60 @@ test "shared words are listed in order, whether or not they're on the singer's s
     `who sings which syllable of "them" (at 3:1)`,
     `who sings which syllable of "us" (at 4:1)`,
   ]
+}
+
+test "a sheet lists just what the model says that it loses" (draw: Draw) {
+  sample = draw.sample()
+  song = sample.parse().song()
+  always_lost = lost_from_every_sheet(sample)
+  for unit in units {
+    expect all_listed(find(song, unit))
+      == Set.of(always_lost + rows_lost_from_sheet(sample, unit)).keys().sorted()
+  }
+}
+
+test "a singer's sheet lists just what the model says that it loses" (draw: Draw) {
+  sample = draw.sample()
+  song = sample.parse().song()
+  always_lost = lost_from_every_sheet(sample)
+  for singer in samples.singers {
+    for unit in units {
+      expect all_listed(find(song, unit, singer))
+        == Set.of(always_lost + rows_lost_from_sheet(sample, unit, singer)).keys().sorted()
+    }
+  }
+}
+
+// Ends each line that has an end of its own, and isn't a sequence, with a syllable and a span.
+fn with_last_span(sample: Sample, span: Item) -> Parsed {
+  var longer = sample
+  for edit section in longer.sections {
+    match edit section {
+      :line(line) => end_line(edit line, span)
+      :verse(verse) => for edit line in verse.paragraphs { end_line(edit line, span) }
+    }
+  }
+
+  longer.parse()
+}
+
+fn end_line(edit line: Paragraph, span: Item) {
+  if line.group.is_sequence or (line.group.end is none and line.group.dur is none) { return }
+  line.items.append([:leaf(Group { dur: 1 }, :letter), span])
+}
+
+// A loss may quote its word.
+fn without_commas(lost: Losses) -> Set<Loss> {
+  Set.of(all_listed(lost).map(((what, line)) => (what.replace(",", ""), line)))
+}
+
+// This doesn't depend on the model.
+test "a mark that adds no time to its word changes nothing that a sheet lists" (draw: Draw) {
+  sample = draw.sample()
+  group = each(Group {}, Group { label: :ben }, Group { is_sequence: true })
+  marked = with_last_span(sample, :leaf(group, :comma)).song()
+  unmarked = with_last_span(sample, :span(group, [])).song()
+  for unit in units {
+    expect without_commas(find(marked, unit)) == without_commas(find(unmarked, unit))
+  }
 }
