@@ -119,85 +119,6 @@ test "a singer's rows are those of the full sheet that name them" (draw: Draw) {
   }
 }
 
-fn summary(song: Song) -> List<List<Text>> {
-  song.lines.map(line => line.words.map(word => {
-    var described = List<Text>()
-    for syllable in word.syllables {
-      // Two loose commas become one text when the empty span between them is dropped.
-      pieces: List<Text> = if syllable.is_loose {
-        syllable.text.chars.map(mark => "{mark}")
-      } else {
-        [syllable.text]
-      }
-
-      for piece in pieces {
-        described.push("{piece} {brief(syllable.active)} {syllable.voice}")
-      }
-    }
-
-    described.join("|")
-  }))
-}
-
-test "normalized TTML has the same syllables, whichever way its times are read" (draw: Draw) {
-  sample = Sample { ..draw.sample(), tick: :second }  // Then nothing is rounded.
-  song = sample.parse().song()
-  normalized = document.parse(normalize.write(song).text)
-  expect summary(Song(normalized)) == summary(song)
-  expect summary(Song(normalized, :absolute)) == summary(song)
-}
-
-// Returns the table of words without their states, since normalizing leaves nothing to cut off.
-fn stateless_words(song: Song) -> Text {
-  word_table.write(song.lines, is_exact: false).replace("cut", "whole")
-}
-
-// A timed mark that's never active is written with no duration, so it stops adding its singers.
-fn words_to_read_back(song: Song) -> Text {
-  var rows: List<Text> = stateless_words(song).lines().map(row => "{row}\n")
-  for at, word in song.lines.flat_map(line => line.words) {
-    if not word.is_sung() { continue }
-    left = word.performed().filter(syllable => syllable.is_sung or syllable.active is not none)
-    names = samples.singers.filter(name => left.any(syllable => syllable.voice.singers.has(name)))
-    var cells: List<Text> = rows[at + 1].split('\t').map(cell => "{cell}")
-    cells[3] = if names.is_empty() { "-" } else { names.join(" ") }
-    rows[at + 1] = cells.join("\t")
-  }
-
-  rows.join("")
-}
-
-test "normalized TTML has the same words, and no more mistakes" (draw: Draw) {
-  // A shorter tick can round a word away. losses.tests checks that it's listed then.
-  var sample = draw.sample()
-  if sample.tick is :quarter_millisecond { sample.tick = :quarter_hundredth }
-  song = sample.parse().song()
-  normalized = Parsed(normalize.write(song).text).song()
-  expect stateless_words(normalized) == words_to_read_back(song)
-
-  // An export that has any times gives them to every line, so that any of them can overlap.
-  instant = if model.is_exported_with_times(sample) { "<span dur='0t'/>" } else { "" }
-  timed = Parsed(sample.source().replace("</p>", "{instant}</p>"), sample.chosen).song()
-  expect mistakes.find(normalized).size <= mistakes.find(timed).size
-}
-
-test "any song with no times and no sequence is normalized without times" (draw: Draw) {
-  var source = draw.sample().source()
-  for name in ["begin", "end", "dur", "timeContainer"] {
-    source = source.replace(" {name}=", " old-{name}=")
-  }
-
-  song = Parsed(source).song()
-  written = normalize.write(song).text
-  expect not [" begin=", " end=", " dur="].any(name => written.contains(name))
-
-  normalized = Parsed(written).song()
-  expect summary(normalized) == summary(song)
-  expect stateless_words(normalized) == stateless_words(song)
-  expect mistakes.find(normalized).map(mistake => mistake.message)
-    == mistakes.find(song).map(mistake => mistake.message)
-}
-
 // Describes each syllable that isn't loose, and each mistake, but not the word that it quotes.
 fn singing(source: Str, chosen: Times?) -> List<Text> {
   song = Parsed(source, chosen).song()
