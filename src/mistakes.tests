@@ -1,9 +1,35 @@
+import ./composer { Draw }
 import ./helpers { Parsed, span }
+import ./model
+import ./samples { Sample }
+import ./seconds { Seconds }
 import ./word_table
 
 fn found(lines: [Str]) -> List<Text> {
   song = Parsed(helpers.song(lines.join("\n"))).song()
   find(song).map(mistake => "{xml.place(mistake.position)}: {mistake.message}")
+}
+
+fn gist(message: Str) -> Text {
+  if message.strip_prefix("this line overlaps the line at ") is some(rest) {
+    return "{rest.cut(':').0} {rest.cut(' ').1 else ""}"
+  }
+
+  if not message.starts_with("\"") { return message }
+  outcome = if message.contains("never active") {
+    "never"
+  } else {
+    message.cut_text("but active ").1 else ""
+  }
+
+  "{message.trim_prefix("\"").cut('"').0} {outcome}"
+}
+
+test "the cut-off syllables and the overlaps match the model" (draw: Draw) {
+  sample = draw.sample()
+  found = find(sample.parse().song())
+  expect found.map(mistake => (mistake.position.line, gist(mistake.message)))
+    == model.mistakes(sample)
 }
 
 test "a word that's cut off is reported with its exact times" {
@@ -36,10 +62,21 @@ test "a word that's never active is reported with the reason" {
     ]
 }
 
-test "one singer can't sing two lines at once" {
-  expect found(["<p ttm:agent='a' begin='1s'>x</p>", "<p ttm:agent='a' end='2s'>y</p>"]) == [
-    "3:1: this line overlaps the line at 4:1 from 00:01.000 to 00:02.000, and both are sung by a",
-  ]
+fn is_at(time: Seconds?, ticks: Int?, sample: Sample) -> Bool {
+  ticks is some(count) and time == helpers.ratio(u64(count), u64(sample.tick.per_second))
+}
+
+test "a syllable is cut short just where the container that's blamed begins or ends" (draw: Draw) {
+  sample = draw.sample()
+  for word in sample.parse().song().lines.flat_map(line => line.words) {
+    for syllable in word.syllables {
+      (some(wanted), some(active), some(fault)) =
+        (syllable.wanted, syllable.active, syllable.fault) else continue
+      (begin, end) = model.own_edges(sample, fault.site.position.line)
+      expect (active.begin != wanted.begin and is_at(active.begin, begin, sample))
+        or (active.end != wanted.end and is_at(active.end, end, sample))
+    }
+  }
 }
 
 test "one time on any verse, line or span makes a song timed" {
@@ -64,6 +101,42 @@ test "a line is timed by any span in it, and by a verse or a sequence at any hei
     "<div timeContainer='seq'><div><p>b</p></div></div>",
   )
   expect found(["<p end='1s'>a</p>", line]) == []
+}
+
+test "any song that loses its times is told so first, and has no overlaps" (draw: Draw) {
+  sample = draw.sample()
+  var source = sample.source()
+  for name in ["begin", "end", "dur"] { source = source.replace(" {name}=", " old-{name}=") }
+  own = each("", " begin='1s'", " end='9s'", " dur='9s'")
+  song = Parsed(source.replace("<body", "<body{own}"), sample.chosen).song()
+  var found = find(song)
+  if not model.words(sample).is_empty() {
+    expect found.first()
+      == Mistake { position: song.document.body.position, message: "the song has no times" }
+
+    found.remove(0)
+  }
+
+  expect found.filter(mistake => not mistake.message.contains("is never active")) == []
+}
+
+// This doesn't depend on the model's mistakes.
+test "a forgotten line never passes, and puts no blame on the others" (draw: Draw) {
+  var sample = draw.sample()
+  sample.group = samples.Group { label: sample.group.label, dur: each(none, samples.max_ticks) }
+  source = sample.source().replace("</body>", "<p dur='1t'/>\n#</body>")
+  forgotten =
+    each("<p>x</p>", "<p ttm:agent='ann'><span>♪</span></p>", "<div><p ttm:agent='ben'>x</p></div>")
+  with_line = Parsed(source.replace("\n#", "\n{forgotten}"), sample.chosen).song()
+  without_line = Parsed(source.replace("\n#", ""), sample.chosen).song()
+  expect find(with_line).map(mistake => mistake.message)
+    == find(without_line).map(mistake => mistake.message) + ["this line has no times"]
+}
+
+test "one singer can't sing two lines at once" {
+  expect found(["<p ttm:agent='a' begin='1s'>x</p>", "<p ttm:agent='a' end='2s'>y</p>"]) == [
+    "3:1: this line overlaps the line at 4:1 from 00:01.000 to 00:02.000, and both are sung by a",
+  ]
 }
 
 test "two singers who share words may overlap each other" {

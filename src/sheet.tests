@@ -1,6 +1,9 @@
 import scan { Position }
 import tasks
-import ./helpers { Parsed }
+import ./composer { Draw }
+import ./helpers { Parsed, units }
+import ./model
+import ./samples
 
 fn sheet_of(source: Str, unit: Unit? = none) -> List<Text> {
   write(Parsed(source).song(), unit).lines().map(line => "{line}")
@@ -101,4 +104,36 @@ test "nested metadata isn't copied at each level" {
     "<head>{"<metadata>".repeat(250)}{"<ttm:a/>".repeat(5000)}{"</metadata>".repeat(250)}</head>"
   )
   expect tasks.isolated(limits: tasks.Limits { memory: 32 << 20 }, () => sheet_of(source)) == []
+}
+
+test "the sheet's rows, times, order and blank rows match the model" (draw: Draw) {
+  sample = draw.sample()
+  expect write(sample.parse().song()) == model.sheet(sample)
+}
+
+test "each singer's sheet matches the model" (draw: Draw) {
+  sample = draw.sample()
+  song = sample.parse().song()
+  for singer in samples.singers {
+    for unit in units {
+      if model.rows(sample, singer).is_empty() {
+        expect write(song, unit, singer) fails SingsNothing { .. }
+      } else {
+        expect write(song, unit, singer) == model.sheet(sample, unit, singer)
+      }
+    }
+  }
+}
+
+// This is what the team did by hand, and doesn't depend on the model.
+test "a singer's rows are those of the full sheet that name them" (draw: Draw) {
+  sample = draw.sample()
+  song = sample.parse().song()
+  for singer in samples.singers {
+    for unit in units {
+      own = write(song, unit, singer) catch SingsNothing(_) { "" }
+      expect own.lines().filter(row => not row.ends_with("]"))
+        == write(song, unit).lines().filter(row => row.contains(singer))
+    }
+  }
 }
