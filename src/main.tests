@@ -41,6 +41,8 @@ test "input that can't be read exits with 2" with scenarios {
     expect run_command("words x") == refused(2, "x: no such file or folder")
     expect run_command("words -", input: [0xff]) == refused(2, "-: the file isn't UTF-8")
     expect run_command("words -", input: "<tt>") == refused(2, "-:1:1: <tt> is never closed")
+    expect run_on("check", ["<p begin='1s' end='00:00:60'>late</p>"])
+      == refused(2, `-:3:1: end="00:00:60" isn't a valid time`)
     expect run_command("words").exit_code == 2
   })
 }

@@ -1,12 +1,22 @@
 // Runs `check`, and the exports on songs that have mistakes.
 import server/scenarios { CommandResult, run_command }
-import /src/helpers { with_body }
+import /src/helpers { span, with_body }
 import /src/main { duet_mistake, run_on, with_tool }
 
 test "check exits with 1 only if it finds a mistake" with scenarios {
   with_tool(() => {
     expect run_command("check duet.ttml") == CommandResult { exit_code: 1, stdout: duet_mistake }
     expect run_command("check -", input: helpers.song("<p end='1s'>la</p>")) == CommandResult {}
+  })
+}
+
+test "with absolute times, a word can be cut off at its line's begin" with scenarios {
+  line = "<p begin='10s' end='14s'>{span("9", "11", "early")}</p>"
+  report = `-:3:26: "early" is cut off by the line at 3:1:`
+    + " timed from 00:09.000 to 00:11.000, but active from 00:10.000 to 00:11.000\n"
+  with_tool(() => {
+    expect run_on("check --times absolute", [line])
+      == CommandResult { exit_code: 1, stdout: report }
   })
 }
 

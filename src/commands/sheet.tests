@@ -1,6 +1,7 @@
 // Runs `sheet` with no options.
 import server/scenarios { CommandResult, run_command }
 import /src/helpers
+import /src/helpers
 import /src/main { duet_mistake, duet_sheet, run_on, with_tool }
 
 const duet_sheet_losses = """
@@ -81,5 +82,19 @@ test "indented ruby doesn't split a word" with scenarios {
       "  <span tts:ruby='text'>うた</span>",
       "</span><span begin='2s' end='3s'>う</span> <span begin='3s' end='4s'>よ</span></p>",
     ]).stdout == "[00:00.00]歌う よ\n[00:04.00]\n"
+  })
+}
+
+test "a caption has the first name, and any space becomes an ordinary one" with scenarios {
+  names = "<ttm:name type='family'>Lee</ttm:name><ttm:name type='full'>Ann Lee</ttm:name>"
+  head = "<head><metadata><ttm:agent xml:id='v1'>{names}</ttm:agent></metadata></head>"
+  line = "<p begin='1s' end='3s' ttm:agent='v1'>夜\u{3000}空 oh\u{a0}yes</p>"
+  input = helpers.ttml("{head}<body>\n<!-- draft -->\n{line}</body>")
+  with_tool(() => {
+    expect run_command("sheet -", input: input) == CommandResult {
+      stdout: "[00:01.00]Lee: 夜 空 oh yes\n[00:03.00]\n",
+      stderr: "lost: the list of singers, apart from the names on the rows (at 2:17)\n"
+        + "lost: XML comments and processing instructions (at 3:1)\n",
+    }
   })
 }

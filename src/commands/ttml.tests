@@ -1,21 +1,34 @@
 // Runs `ttml`.
 import server/scenarios { CommandResult, run_command }
-import /src/helpers
+import /src/helpers { span, with_body }
 import /src/main { duet_mistake, duet_sheet, run_on, with_tool }
 
-// Returns what `ttml` prints for a song whose one line is Hi.
-fn exported_hi(declarations: Str, head: Str) -> CommandResult {
-  stdout = """
+const ttm_declaration = ` xmlns:ttm="http://www.w3.org/ns/ttml#metadata"`
+
+// Returns what `ttml` prints for a root with these attributes and this content.
+fn exported(attributes: Str, content: Str) -> Text {
+  """
     <?xml version="1.0" encoding="UTF-8"?>
-    <tt xmlns="http://www.w3.org/ns/ttml"{declarations}>
-      {head}
-      <body>
-        <p begin="00:00:01.000" end="00:00:02.000">Hi</p>
-      </body>
+    <tt xmlns="http://www.w3.org/ns/ttml"{attributes}>
+      {content.replace("\n", "\n  ")}
     </tt>
 
     """
-  CommandResult { stdout }
+}
+
+// Returns what `ttml` prints for a song whose one line is Hi.
+fn exported_hi(declarations: Str, head: Str) -> CommandResult {
+  line = `<p begin="00:00:01.000" end="00:00:02.000">Hi</p>`
+  CommandResult { stdout: exported(declarations, "{head}\n<body>\n  {line}\n</body>") }
+}
+
+// Writes the times that `ttml` gives to these whole seconds.
+fn times(begin: Int, end: Int) -> Text {
+  "begin=\"00:00:{begin.zero_pad(2)}.000\" end=\"00:00:{end.zero_pad(2)}.000\""
+}
+
+fn timed(begin: Int, end: Int, content: Str) -> Text {
+  "<span {times(begin, end)}>{content}</span>"
 }
 
 test "ttml writes the same words at the same times, with nothing left to cut off" with scenarios {
@@ -28,6 +41,43 @@ test "ttml writes the same words at the same times, with nothing left to cut off
     expect run_command("sheet flat.ttml").stdout == duet_sheet
     expect run_command("words flat.ttml").stdout
       == run_command("words duet.ttml").stdout.replace("cut", "whole")
+  })
+}
+
+test "ttml times each text, mark and break, and no container" with scenarios {
+  line = "<p begin='1s' end='5s'><set/><span end='1s'>Stay</span>, {span("1", "2", "now")}"
+    + "<span begin='0s'>!</span><br/>{span("2", "4", "for")}{span("4", "6", "ever")}</p>"
+  content = "{timed(11, 12, "Stay")}{timed(11, 12, ",")} {timed(12, 13, "now")}"
+    + "{timed(11, 15, "<span>!</span>")}{timed(11, 15, "<br/>")}"
+    + "{timed(13, 15, "for")}{timed(15, 15, "ever")}"
+  with_tool(() => {
+    outcome = run_on("ttml", ["<div begin='10s' ttm:agent='v1'>", line, "</div>"])
+    expect outcome.exit_code == 0 and outcome.stderr.contains("lost: animations (at 4:24)")
+    expect outcome.stdout == exported(ttm_declaration, """
+      <body>
+        <div ttm:agent="v1">
+          <p ttm:agent="v1">{content}</p>
+        </div>
+      </body>
+      """)
+  })
+}
+
+test "in Apple's files ttml times the containers too, but not a mark's style" with scenarios {
+  line = "<p begin='10' end='14' ttm:agent='v1'>{span("10", "12", "Go")}<span style='s'>!</span>"
+    + " <span ttm:role='x-bg'>({span("12", "14", "go")})</span></p>"
+  lead = "{timed(10, 12, "Go")}<span style=\"s\">{timed(10, 12, "!")}</span>"
+  background = ["(", "go", ")"].map(text => timed(12, 14, text)).join("")
+  root = ` xmlns:itunes="http://music.apple.com/lyric-ttml-internal"`
+    + "{ttm_declaration} itunes:timing=\"Word\""
+  stdout = exported(root, """
+    <body {times(0, 14)}>
+      <p {times(10, 14)} ttm:agent="v1">{lead} <span {times(10, 14)} ttm:role="x-bg">{background}</span></p>
+    </body>
+    """)
+  with_tool(() => {
+    outcome = run_command("ttml -", input: with_body([line], "itunes:timing='Word'"))
+    expect outcome == CommandResult { stdout }
   })
 }
 
@@ -48,6 +98,18 @@ test "the export of a song with no times has none either" with scenarios {
       == CommandResult { stdout: flat, stderr: "-:2:1: the song has no times\n" }
     expect run_command("check -", input: flat)
       == CommandResult { exit_code: 1, stdout: "-:3:3: the song has no times\n" }
+  })
+}
+
+test "with no times, ttml leaves marks as they are if they could change singer" with scenarios {
+  lines = [
+    `<p><span ttm:agent="v2">Go</span> <span timeContainer="par">!</span></p>`,
+    `<p><span ttm:agent="v2">Go</span> <span>« <span>on</span></span></p>`,
+  ]
+  stdout = exported(ttm_declaration, "<body>\n  {lines[0]}\n  {lines[1]}\n</body>")
+  with_tool(() => {
+    expect run_on("ttml", lines)
+      == CommandResult { stdout, stderr: "-:2:1: the song has no times\n" }
   })
 }
 

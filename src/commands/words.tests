@@ -1,6 +1,6 @@
 // Runs `words`.
-import server/scenarios { run_command }
-import /src/helpers { span }
+import server/scenarios { CommandResult, run_command }
+import /src/helpers { span, with_body }
 import /src/main { run_on, with_tool, word_rows }
 
 test "words lists each word's absolute times" with scenarios {
@@ -16,6 +16,29 @@ test "words lists each word's absolute times" with scenarios {
     input = helpers.song("<p begin='1f'>on</p><p dur='0s'>off</p>")
     expect run_command("words - --exact", input: input)
       == word_rows(["1 1/30 - - lead whole on", "2 - - - lead never off"])
+  })
+}
+
+test "frames and ticks add up exactly" with scenarios {
+  input = with_body(
+    [
+      "<p begin='00:00:01:15' timeContainer='seq'><span dur='1f'>oh</span> <span dur='1t'>yes</span></p>",
+    ],
+    "ttp:frameRate='30' ttp:frameRateMultiplier='1000 1001' ttp:tickRate='7'",
+  )
+  with_tool(() => {
+    expect run_command("words - --exact", input: input) == word_rows([
+      "1 3001/2000 2876/1875 - lead whole oh",
+      "1 2876/1875 22007/13125 - lead whole yes",
+    ])
+  })
+}
+
+test "a misspelled time is ignored" with scenarios {
+  line = "<p begin='20s' end='30s'><span begin='2s' duration='1s'>long</span></p>"
+  with_tool(() => {
+    expect run_on("words", [line]) == word_rows(["1 22.000 30.000 - lead whole long"])
+    expect run_on("check", [line]) == CommandResult {}
   })
 }
 
@@ -71,6 +94,15 @@ test "a mark lengthens its word only if its own span gives it a duration" with s
       "1 5.000 6.000 - lead whole now!",
       "1 7.000 9.000 - lead cut oh~",
     ])
+  })
+}
+
+test "a held note is untimed if a styling span is between it and its times" with scenarios {
+  held = span("1", "10", "<span style='s'>〜</span>")
+  line = "<p begin='10s' end='14s'><span end='1s'>あ</span>{held}</p>"
+  with_tool(() => {
+    expect run_on("words", [line]) == word_rows(["1 10.000 11.000 - lead whole あ〜"])
+    expect run_on("check", [line]) == CommandResult {}
   })
 }
 
