@@ -2,6 +2,7 @@
 import big { Nat }
 import scan { Position }
 import unicode
+import ./extras
 import ./ruby { Styles }
 import ./seconds { Seconds }
 import ./time_text { Rate, Rates }
@@ -30,18 +31,21 @@ pub data Node {
   timing: Timing = Timing {},
   keeps_spaces: Bool = false,
   is_ruby_container: Bool = false,
-  holds_singing: Bool = false,       // It has a sung letter or digit, at any depth.
-  is_aside: Bool = false,            // It's an unsung span, and its parent holds singing.
-  only_styles: Bool = false,         // It's a span with no singing, timing or label.
-  is_around_marks: Bool = false,     // It only styles, and is just loose punctuation and spacing.
+  holds_singing: Bool = false,  // It has a sung letter or digit, at any depth.
+  extra: Extra? = none,
   attributes: List<Attribute> = [],  // These leave out the ones that `timing` came from.
   children: List<Node> = [],
 }
 
+// A span that's beside singing, and mustn't hold it up. See extras.stet.
+pub type Extra =
+  | unsung_text  // It takes no time if it would never end.
+  | punctuation  // It's just loose punctuation and spacing, and takes no time at all.
+
 pub type Kind =
   | container(Level)
   | text(Text)               // It has something to show, and takes time.
-  | loose_punctuation(Text)  // It has no letter or digit, but is beside a sung one. See `loosen`.
+  | loose_punctuation(Text)  // It has no letter or digit, but is beside a sung one.
   | space(Text)
   | layout(Text)  // This is a ruby container's indentation, which doesn't end a word.
   | line_break
@@ -58,8 +62,12 @@ pub data Timing {
   begin: Seconds? = none,
   end: Seconds? = none,
   duration: Seconds? = none,
-  is_sequence: Bool = false,
+  order: Order? = none,  // This is its timeContainer.
 }
+
+pub type Order = par | seq
+
+pub fn Timing.is_sequence(self) -> Bool { @order == :seq }
 
 pub fn Timing.has_times(self) -> Bool { @begin is not none or @has_end() }
 
@@ -70,17 +78,21 @@ pub fn Node.holds_times(self) -> Bool {
 }
 
 pub fn Node.holds_sequence(self) -> Bool {
-  @timing.is_sequence or @children.any(child => child.holds_sequence())
+  @timing.is_sequence() or @children.any(child => child.holds_sequence())
 }
 
-// Whether it's loose punctuation, bare or in spans that are there just for it.
-pub fn Node.is_punctuation(self) -> Bool { @kind is :loose_punctuation(_) or @is_around_marks }
+pub fn Node.has_label(self) -> Bool { @attributes.any(attribute => is_label(attribute.name)) }
+
+// A styling span needn't have a style. It just says nothing about who sings, what or when.
+pub fn Node.is_styling_span(self) -> Bool {
+  @kind is :container(:span) and not @holds_singing and @timing == Timing {} and not @has_label()
+}
 
 // `singers` holds sorted ids, and is empty if nothing has a label.
 pub data Voice { singers: List<Text> = [], layer: Layer = :lead }
 
-// An annotation is text that nobody sings, such as a translation.
-pub type Layer = lead | background | annotation
+// Unsung text is a translation or a reading.
+pub type Layer = lead | background | unsung
 
 // What holds for every element of a document.
 data Context { rates: Rates, styles: Styles }
@@ -106,6 +118,7 @@ pub fn parse(text: Str) -> Document {
     }
   }
 
+  if edit body is some(found) { extras.classify(edit found) }
   empty = Node { kind: :container(:body), position: root.tag.position, voice: Voice {} }
   Document { root: root.tag, preamble, body: body else empty, remarks }
 }
@@ -141,14 +154,6 @@ fn read_container(element: Element, level: Level, outer: Inherited, context: Con
     }
   }
 
-  holds_singing = children.any(child => child.holds_singing)
-  if holds_singing {
-    for edit child in children {
-      child.is_aside = child.kind is :container(:span) and child.voice.layer is :annotation
-      loosen(edit child)
-    }
-  }
-
   Node {
     kind: :container(level),
     position: tag.position,
@@ -156,26 +161,9 @@ fn read_container(element: Element, level: Level, outer: Inherited, context: Con
     timing: read_timing(tag, context.rates),
     keeps_spaces: inherited.keeps_spaces,
     is_ruby_container,
-    holds_singing,
-    only_styles: level is :span
-      and not holds_singing
-      and not tag.attributes.any(
-        attribute => is_timing(attribute.name) or is_label(attribute.name)
-      ),
+    holds_singing: children.any(child => child.holds_singing),
     attributes: tag.attributes.filter(attribute => not is_timing(attribute.name)),
     children,
-  }
-}
-
-// In an element that holds singing, a text of only marks is loose, even inside spans that only
-// style. A reading's marks stay part of the reading.
-fn loosen(edit node: Node) {
-  if node.kind is :text(text) and not has_letter_or_digit(text) {
-    node.kind = :loose_punctuation(text)
-  } else if node.only_styles and node.voice.layer is not :annotation {
-    for edit child in node.children { loosen(edit child) }
-    node.is_around_marks = node.children.any(child => child.is_punctuation())
-      and node.children.all(child => child.is_punctuation() or child.kind is not :container(_))
   }
 }
 
@@ -237,7 +225,7 @@ fn read_text(written: Str, position: Position, inherited: Inherited, is_in_ruby:
     :text(text)
   }
 
-  holds_singing = inherited.voice.layer is not :annotation and has_letter_or_digit(text)
+  holds_singing = inherited.voice.layer is not :unsung and has_letter_or_digit(text)
   Node { kind, position, voice: inherited.voice, holds_singing }
 }
 
@@ -276,27 +264,31 @@ pub const background_role = "x-bg"
 
 fn layer_of(tag: Tag, outer: Layer, styles: Styles) -> Layer {
   roles = (tag.get(ttm, "role") else "").words().list()
-  is_annotation = outer is :annotation
+  is_unsung = outer is :unsung
     or roles.any(role => role is "x-translation" | "x-roman")
     or styles.is_reading(tag)
-  if is_annotation { :annotation } else if roles.has(background_role) { :background } else { outer }
+  if is_unsung { :unsung } else if roles.has(background_role) { :background } else { outer }
 }
 
 pub fn is_timing(name: xml.Name) -> Bool {
   name.namespace.is_empty() and name.local is "begin" | "end" | "dur" | "timeContainer"
 }
 
-pub fn is_label(name: xml.Name) -> Bool { name.matches(ttm, "agent") or name.matches(ttm, "role") }
+fn is_label(name: xml.Name) -> Bool { name.matches(ttm, "agent") or name.matches(ttm, "role") }
 
 fn read_timing(tag: Tag, rates: Rates) -> Timing {
-  order = tag.get("", "timeContainer") else "par"
-  if order is not "par" | "seq" { fail tag.invalid("timeContainer has to be par or seq") }
+  order = read_order(tag)
   Timing {
     begin: read_time(tag, "begin", rates),
     end: read_time(tag, "end", rates),
     duration: read_time(tag, "dur", rates),
-    is_sequence: order == "seq",
+    order,
   }
+}
+
+fn read_order(tag: Tag) -> Order? {
+  name = try tag.get("", "timeContainer")
+  Order.from_name(name) else fail tag.invalid("timeContainer has to be par or seq")
 }
 
 fn read_time(tag: Tag, name: Str, rates: Rates) -> Seconds? {

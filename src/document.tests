@@ -17,18 +17,18 @@ test "the nearest singer label is inherited" {
   expect voices(parse(text).body) == ["1: a lead", "2: b+c lead", "3: a lead"]
 }
 
-test "background vocals and annotations are inherited too" {
+test "background vocals and unsung text are inherited too" {
   text = song(
     "<p ttm:agent='a'><span ttm:role='lyrics x-bg'><span ttm:agent='b'>1</span>"
       + "<span ttm:role='x-translation'><span ttm:role='x-bg'>2</span></span></span></p>"
   )
-  expect voices(parse(text).body) == ["1: b background", "2: a annotation"]
+  expect voices(parse(text).body) == ["1: b background", "2: a unsung"]
 }
 
 test "a reading that's marked by a style isn't sung" {
   head = "<head><styling><style xml:id='rt' tts:ruby='text'/></styling></head>"
   text = ttml("{head}<body><p>東京<span style='rt'>とうきょう</span></p></body>")
-  expect voices(parse(text).body) == ["東京:  lead", "とうきょう:  annotation"]
+  expect voices(parse(text).body) == ["東京:  lead", "とうきょう:  unsung"]
 }
 
 table Ruby | value: Str      | is_sung: Bool | is_container: Bool {
@@ -69,7 +69,7 @@ fn styled_song(span: Styled, styles: Styling, content: Str) -> Text {
 test "the last ruby that's applied says whether a span is sung" (span: Styled, styles: Styling) {
   text = styled_song(span, styles, "a")
   is_sung = applied([span] + styles, 0).last()?.is_sung else true
-  expect voices(parse(text).body) == ["a:  {if is_sung { "lead" } else { "annotation" }}"]
+  expect voices(parse(text).body) == ["a:  {if is_sung { "lead" } else { "unsung" }}"]
 }
 
 fn has_space(node: Node) -> Bool {
@@ -91,18 +91,14 @@ test "a long chain of styles is followed, and a loop ends" {
     List.filled_by(5000, at => "<style xml:id='s{at}' style='s{at} s{at + 1} s{at + 1}'/>").join("")
   head = "<head><styling>{chain}<style xml:id='s5000' tts:ruby='text'/></styling></head>"
   expect voices(parse(ttml("{head}<body><p><span style='s0'>a</span></p></body>")).body)
-    == ["a:  annotation"]
+    == ["a:  unsung"]
 }
 
 test "times are read at the root's rates" {
   rates = "ttp:frameRate='24' ttp:frameRateMultiplier='1000 1001' ttp:tickRate='7'"
   line = first_line(song("<p begin='1f' end='3t' dur='2s' timeContainer='seq'/>", rates))
-  expect line.timing == Timing {
-    begin: ratio(1001, 24_000),
-    end: ratio(3, 7),
-    duration: ratio(2, 1),
-    is_sequence: true,
-  }
+  expect line.timing
+    == Timing { begin: ratio(1001, 24_000), end: ratio(3, 7), duration: ratio(2, 1), order: :seq }
 }
 
 test "spaces collapse unless they're preserved" {

@@ -51,21 +51,21 @@ pub fn Losses.add_rounded_time(edit self, time: Seconds, precision: Precision, p
 pub fn Losses.add_container_times(edit self, timed: Timed, skipped: Set<Position> = Set()) {
   :container(level) = timed.node.kind else return
   if not timed.node.timing.has_times() { return }
-  if timed.active != time_of_words(timed, timed.node.voice.layer is :annotation, skipped) {
+  if timed.active != time_of_words(timed, timed.node.voice.layer is :unsung, skipped) {
     @add("the time that a {level.name} lasts before or after its words", timed.node.position)
   }
 }
 
 // A translation's words count toward its own time, but not toward that of the line around it.
-fn time_of_words(timed: Timed, is_annotation: Bool, skipped: Set<Position>) -> Interval? {
-  if timed.node.voice.layer is :annotation and not is_annotation { return none }
+fn time_of_words(timed: Timed, is_unsung: Bool, skipped: Set<Position>) -> Interval? {
+  if timed.node.voice.layer is :unsung and not is_unsung { return none }
   if timed.node.kind is :text(_) {
     return if skipped.has(timed.node.position) { none } else { timed.active }
   }
 
   var covered: Interval? = none
   for child in timed.children {
-    covered = hull(covered, time_of_words(child, is_annotation, skipped))
+    covered = hull(covered, time_of_words(child, is_unsung, skipped))
   }
 
   covered

@@ -105,7 +105,7 @@ pub fn flatten(timed: Timed, is_scheduled: Bool = false) -> List<Line> {
 
 // The body's own times don't, since they only give the song's length.
 fn schedules_lines(node: Node) -> Bool {
-  node.timing.is_sequence or (node.kind is :container(:verse) and node.timing.has_times())
+  node.timing.is_sequence() or (node.kind is :container(:verse) and node.timing.has_times())
 }
 
 fn line_of(timed: Timed, is_scheduled: Bool) -> Line {
@@ -154,11 +154,7 @@ spec fn pieces_of(whole: TimedText) -> [TimedText] {
 }
 
 spec fn piece_of(whole: TimedText, text: Str) -> [TimedText] {
-  if text.is_empty() or whole.voice.layer is :annotation {
-    []
-  } else {
-    [TimedText { ..whole, text }]
-  }
+  if text.is_empty() or whole.voice.layer is :unsung { [] } else { [TimedText { ..whole, text }] }
 }
 
 // Adds the syllables that are sung in `timed`. `follows_space` says whether there has been a space
@@ -218,7 +214,7 @@ fn collect(
           .flat_map(whole => split_at_spaces(text)[..index].flat_map(each => piece_of(whole, each)))
 
       if index > 0 { follows_space = true }
-      if piece.is_empty() or node.voice.layer is :annotation { continue }
+      if piece.is_empty() or node.voice.layer is :unsung { continue }
       syllables.push(Syllable {
         text: piece,
         follows_space,
@@ -239,7 +235,7 @@ fn collect(
   }
 
   // The spaces between a translation's own words don't part the syllables around it.
-  if node.voice.layer is :annotation { follows_space = had_space or has_space_at_edge(node) }
+  if node.voice.layer is :unsung { follows_space = had_space or has_space_at_edge(node) }
 }
 
 // Whether the texts directly in this element are timed marks. In a sequence they have no duration.
@@ -248,7 +244,7 @@ fn times_its_marks(timed: Timed) -> Bool {
   node.kind is :container(:span)
     and not node.holds_singing
     and node.timing.has_end()
-    and not node.timing.is_sequence
+    and not node.timing.is_sequence()
     and timed.wanted is not none
 }
 

@@ -92,7 +92,7 @@ fn Builder.container(
   node = timed.node
 
   // Such a span isn't active when its marks are, and with times they wouldn't be loose.
-  styles_marks = node.only_styles and has_own_marks(node)
+  styles_marks = node.is_styling_span() and has_own_marks(node)
   shown = if styles_marks or is_just_spacing(node) { parent } else { timed }
   own_anchor = timed.active?.end else timed.active?.begin else anchor
   is_leaf = is_timed_as_one(timed)
@@ -139,7 +139,8 @@ fn Builder.container(
 // Whether loose punctuation is in this element, with at most spans that only style around it.
 fn has_own_marks(node: Node) -> Bool {
   node.children.any(
-    child => child.kind is :loose_punctuation(_) or (child.only_styles and has_own_marks(child))
+    child => child.kind is :loose_punctuation(_)
+      or (child.is_styling_span() and has_own_marks(child))
   )
 }
 
@@ -162,7 +163,7 @@ fn gains_an_end(timed: Timed) -> Bool {
 fn is_endless(timed: Timed) -> Bool { timed.active is some(active) and active.end is none }
 
 fn has_endless_text(timed: Timed, skips_unsung: Bool) -> Bool {
-  if skips_unsung and timed.node.voice.layer is :annotation { return false }
+  if skips_unsung and timed.node.voice.layer is :unsung { return false }
   is_endless(timed)
     and (timed.node.kind is :text(_)
       or timed.children.any(child => has_endless_text(child, skips_unsung)))
@@ -339,8 +340,8 @@ fn Builder.kept_attributes(edit self, node: Node, level: Level) -> List<Attribut
 
 // Whether this span's marks would become loose if its timing attributes were dropped.
 fn would_start_styling(span: Node) -> Bool {
-  not (span.only_styles or span.holds_singing or is_just_spacing(span))
-    and not span.attributes.any(attribute => document.is_label(attribute.name))
+  not (span.is_styling_span() or span.holds_singing or is_just_spacing(span))
+    and not span.has_label()
 }
 
 fn line_agent(line: Node) -> Attribute {

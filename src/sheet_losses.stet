@@ -160,15 +160,14 @@ fn check_markup(timed: Timed, timeless: Set<Position>, edit lost: Losses) {
   node = timed.node
   match node.kind {
     :container(:verse) => lost.add("the grouping of lines into verses", node.position)
-    :text(_) if node.voice.layer is :annotation =>
-      lost.add("translations and readings", node.position)
+    :text(_) if node.voice.layer is :unsung => lost.add("translations and readings", node.position)
     :line_break => lost.add("breaks within a line", node.position)
     :other(element) => lost.add("the element <{element.tag.name}>", node.position)
     :container(_) | :text(_) | :loose_punctuation(_) | :space(_) | :layout(_) => {}
   }
 
   // A translation is lost whole, so its times aren't listed too.
-  if node.voice.layer is not :annotation { lost.add_container_times(timed, skipped: timeless) }
+  if node.voice.layer is not :unsung { lost.add_container_times(timed, skipped: timeless) }
   for attribute in node.attributes {
     if not is_in_caption(attribute) { lost.add("the attribute {attribute.name}", node.position) }
   }

@@ -53,7 +53,7 @@ spec fn all_without_marks(nodes: [Node]) -> [Node] {
 
   last = nodes.last() else return []
   others = all_without_marks(nodes[..nodes.size - 1])
-  is_mark = last.kind is :loose_punctuation(_) or (last.is_around_marks and is_textless(last))
+  is_mark = last.kind is :loose_punctuation(_) or (last.extra == :punctuation and is_textless(last))
   if is_mark { others } else { others + [without_marks(last)] }
 }
 
@@ -119,7 +119,7 @@ fn Slot.stated_end(self, timing: Timing, begin: Seconds) -> Seconds? {
 
 // Returns the slot of the node's first child.
 fn Slot.inside(self, node: Node) -> Slot {
-  Slot { start: @begin_of(node.timing), is_in_sequence: node.timing.is_sequence, times: @times }
+  Slot { start: @begin_of(node.timing), is_in_sequence: node.timing.is_sequence(), times: @times }
 }
 
 // Moves on to the next sibling, given the end of this one.
@@ -141,9 +141,9 @@ fn Slot.end_of(self, node: Node) -> Seconds? {
   for at, child in node.children {
     invariant (slot, latest) == planned_slot(@inside(node), all_without_marks(node.children[..at]))
 
-    if child.is_punctuation() { continue }
+    if takes_no_time(child) { continue }
     end = slot.end_of(child)
-    if is_endless_aside(child, end) { continue }
+    if is_endless_unsung_text(child, end) { continue }
     latest = later_end(latest, end)
     slot.advance(end)
   }
@@ -151,15 +151,22 @@ fn Slot.end_of(self, node: Node) -> Seconds? {
   latest
 }
 
-// Neither its parent nor its next sibling waits for a translation that would never end.
-fn is_endless_aside(node: Node, end: Seconds?) -> Bool { node.is_aside and end is none }
+// Loose punctuation takes none, whether it's bare or in spans that are there just for it.
+fn takes_no_time(node: Node) -> Bool {
+  node.kind is :loose_punctuation(_) or node.extra == :punctuation
+}
+
+// Neither its parent nor its next sibling waits for unsung text that would never end.
+fn is_endless_unsung_text(node: Node, end: Seconds?) -> Bool {
+  node.extra == :unsung_text and end is none
+}
 
 // TTML times a span that holds nothing but text as it does bare text. Styling its loose punctuation
 // doesn't change that.
 fn is_plain_text(node: Node) -> Bool {
   if node.kind is not :container(:span) { return node.kind is :text(_) }
   node.children.any(child => child.kind is :text(_))
-    and not node.children.any(child => child.kind is :container(_) and not child.is_around_marks)
+    and not node.children.any(child => child.kind is :container(_) and child.extra != :punctuation)
 }
 
 fn resolve_node(node: Node, edit slot: Slot, parent: Parent) -> Timed {
@@ -169,11 +176,11 @@ fn resolve_node(node: Node, edit slot: Slot, parent: Parent) -> Timed {
   claim timed_texts(result)
     == planned_texts(without_marks(node), old slot, parent.wanted, parent.active)
   claim slot
-    == if node.is_punctuation() { old slot } else { slot_after(old slot, without_marks(node)) }
+    == if takes_no_time(node) { old slot } else { slot_after(old slot, without_marks(node)) }
 
   var child_slot = slot.inside(node)
   end = slot.end_of(node)
-  if not node.is_punctuation() and not is_endless_aside(node, end) { slot.advance(end) }
+  if not takes_no_time(node) and not is_endless_unsung_text(node, end) { slot.advance(end) }
 
   own = clip(node, child_slot.start, end, slot.is_in_sequence, parent)
   is_wrapper =

@@ -108,7 +108,7 @@ fn has_text_with_no_end(timed: Timed) -> Bool {
 // Unsung text with no end can't keep its line open, so the line may read back cutting it short. All
 // that's in such a span is taken by the times that are written on it.
 fn has_open_unsung_text(timed: Timed) -> Bool {
-  timed.node.is_aside and nodes(timed).any(has_text_with_no_end)
+  timed.node.extra == :unsung_text and nodes(timed).any(has_text_with_no_end)
 }
 
 fn written_times(timed: Timed) -> Interval? {

@@ -10,12 +10,12 @@ spec fn planned_song(body: Node, times: Times) -> [TimedText] {
 }
 
 spec fn first_slot_in(slot: Slot, node: Node) -> Slot {
-  Slot { ..slot, start: slot.begin_of(node.timing), is_in_sequence: node.timing.is_sequence }
+  Slot { ..slot, start: slot.begin_of(node.timing), is_in_sequence: node.timing.is_sequence() }
 }
 
 spec fn slot_after(slot: Slot, node: Node) -> Slot {
   end = planned_end(slot, node)
-  if node.is_aside and end is none { return slot }
+  if node.extra == :unsung_text and end is none { return slot }
   if slot.is_in_sequence { Slot { ..slot, start: end } } else { slot }
 }
 
@@ -38,7 +38,7 @@ spec fn has_text(nodes: [Node]) -> Bool {
 }
 
 spec fn has_container(nodes: [Node]) -> Bool {
-  any node in nodes { node.kind is :container(_) and not node.is_around_marks }
+  any node in nodes { node.kind is :container(_) and node.extra != :punctuation }
 }
 
 // Returns the slot that follows these siblings, and the latest of their ends.
@@ -46,7 +46,10 @@ spec fn planned_slot(first: Slot, nodes: [Node]) -> (Slot, Seconds?) {
   last = nodes.last() else return (first, first.start)
   (slot, latest) = planned_slot(first, nodes[..nodes.size - 1])
   end = planned_end(slot, last)
-  if last.is_around_marks or (last.is_aside and end is none) { return (slot, latest) }
+  if last.extra == :punctuation or (last.extra == :unsung_text and end is none) {
+    return (slot, latest)
+  }
+
   (if slot.is_in_sequence { Slot { ..slot, start: end } } else { slot }, later_end(latest, end))
 }
 
