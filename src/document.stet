@@ -73,12 +73,12 @@ pub fn Timing.has_times(self) -> Bool { @begin is not none or @has_end() }
 
 pub fn Timing.has_end(self) -> Bool { @end is not none or @duration is not none }
 
-pub fn Node.holds_times(self) -> Bool {
-  @timing.has_times() or @children.any(child => child.holds_times())
-}
+// Whether its own times say when lyrics are sung. The body's don't, since they only give the song's
+// length.
+pub fn Node.times_lyrics(self) -> Bool { @timing.has_times() and @kind is not :container(:body) }
 
-pub fn Node.holds_sequence(self) -> Bool {
-  @timing.is_sequence() or @children.any(child => child.holds_sequence())
+pub fn Node.holds_lyric_times(self) -> Bool {
+  @times_lyrics() or @children.any(child => child.holds_lyric_times())
 }
 
 pub fn Node.has_label(self) -> Bool { @attributes.any(attribute => is_label(attribute.name)) }

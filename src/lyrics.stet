@@ -103,10 +103,7 @@ pub fn flatten(timed: Timed, is_scheduled: Bool = false) -> List<Line> {
   timed.children.flat_map(child => flatten(child, is_scheduled or schedules_lines(timed.node)))
 }
 
-// The body's own times don't, since they only give the song's length.
-fn schedules_lines(node: Node) -> Bool {
-  node.timing.is_sequence() or (node.kind is :container(:verse) and node.timing.has_times())
-}
+fn schedules_lines(node: Node) -> Bool { node.timing.is_sequence() or node.times_lyrics() }
 
 fn line_of(timed: Timed, is_scheduled: Bool) -> Line {
   // Whatever loose marks it has, its other syllables are just the pieces of its texts.
@@ -119,7 +116,7 @@ fn line_of(timed: Timed, is_scheduled: Bool) -> Line {
     position: timed.node.position,
     active: timed.active,
     words: words_of(syllables),
-    is_untimed: not (syllables.is_empty() or is_scheduled or timed.node.holds_times()),
+    is_untimed: not (syllables.is_empty() or is_scheduled or timed.node.holds_lyric_times()),
   }
 }
 

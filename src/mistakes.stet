@@ -14,7 +14,7 @@ pub data Mistake { position: Position, message: Text }
 pub fn find(song: Song) -> List<Mistake> {
   // There's a report at each untimed line, each syllable that's cut off and each overlap, and
   // there's no other.
-  claim if not is_untimed(song) and overlaps.find(song.lines) returns clashes {
+  claim if not song.has_no_times() and overlaps.find(song.lines) returns clashes {
     is_permutation(
       places_of(result),
       untimed_places(song.lines)
@@ -24,7 +24,7 @@ pub fn find(song: Song) -> List<Mistake> {
   }
 
   // A song with no times has a first report at its body, and none for its lines or for overlaps.
-  claim if is_untimed(song) {
+  claim if song.has_no_times() {
     result.first()?.position == song.document.body.position
       and is_permutation(places_of(result[1..]), song.lines.flat_map(cut_places_in))
   }
@@ -33,7 +33,7 @@ pub fn find(song: Song) -> List<Mistake> {
   claim if any line in song.lines { line.is_untimed } { not result.is_empty() }
 
   cuts = cuts_in_lines(song.lines)
-  if not is_untimed(song) {
+  if not song.has_no_times() {
     return in_order(untimed_lines(song.lines) + cuts + overlapping_lines(song.lines))
   }
 
@@ -44,12 +44,6 @@ pub fn find(song: Song) -> List<Mistake> {
   })
 
   mistakes
-}
-
-// The body's own times don't count, since they only give the song's length.
-fn is_untimed(song: Song) -> Bool {
-  not song.document.body.children.any(child => child.holds_times())
-    and song.lines.any(line => not line.words.is_empty())
 }
 
 fn in_order(take mistakes: List<Mistake>) -> List<Mistake> {

@@ -417,7 +417,7 @@ fn minutes_and_seconds(seconds: Int) -> Text {
 
 // Returns the line and the gist of each mistake. A gist names no column, and no container to blame.
 pub fn mistakes(sample: Sample) -> List<(Int, Text)> {
-  if is_untimed(sample) {
+  if has_no_times(sample) {
     return [(2, "the song has no times")] + cut_syllables(sample).sorted_by(((line, _)) => line)
   }
 
@@ -426,7 +426,7 @@ pub fn mistakes(sample: Sample) -> List<(Int, Text)> {
   (untimed + cut_syllables(sample) + overlaps(sample)).sorted_by(((line, _)) => line)
 }
 
-pub fn is_untimed(sample: Sample) -> Bool {
+fn has_no_times(sample: Sample) -> Bool {
   not words(sample).is_empty()
     and not pieces(sample)
       .any(placed => placed.piece.kind is not :body and placed.piece.group.has_times())

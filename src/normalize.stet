@@ -34,8 +34,7 @@ type Builder {
 
 pub fn write(song: Song) -> Normalized {
   var builder = Builder {
-    // A sequence can leave a text never active, and the export needs times to say so.
-    writes_times: song.document.body.holds_times() or song.document.body.holds_sequence(),
+    writes_times: needs_times(song.document.body),
     times_containers: song.document.is_apple_dialect(),
     lost: Losses(),
     lines: song.lines,
@@ -53,6 +52,13 @@ pub fn write(song: Song) -> Normalized {
   }
 
   Normalized { text: written.text, lost: builder.lost }
+}
+
+// A sequence can leave a text never active, and the export needs times to say so.
+fn needs_times(node: Node) -> Bool {
+  node.timing.has_times()
+    or node.timing.is_sequence()
+    or node.children.any(child => needs_times(child))
 }
 
 // An element with no namespace is read as TTML's, but inside <metadata> it's the author's own.

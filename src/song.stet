@@ -16,3 +16,8 @@ pub fn Song.new(document: Document, chosen: Times? = none) -> Song {
   sung = parts.split(lines)
   Song { document, body, lines, parts: sung }
 }
+
+// Whether it has a word, but no time on any verse, line or span.
+pub fn Song.has_no_times(self) -> Bool {
+  not @document.body.holds_lyric_times() and @lines.any(line => not line.words.is_empty())
+}
