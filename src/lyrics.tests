@@ -1,3 +1,4 @@
+import ./document { Voice }
 import ./helpers { brief, song }
 import ./samples { Gloss, Item }
 

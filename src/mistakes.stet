@@ -1,9 +1,11 @@
 // Finds a song's timing mistakes.
 import scan { Position }
-import ./lyrics { Line, Syllable, Word }
+import ./lyrics { Line }
 import ./overlaps { Clash }
 import ./song { Song }
+import ./syllables { Syllable }
 import ./timing { Site, is_whole }
+import ./words { Word }
 import ./xml
 
 const quoted_bytes = 60
@@ -90,7 +92,7 @@ spec fn clash_places(clashes: [Clash], lines: [Line]) -> [Position] {
 spec fn cut_places_in(line: Line) -> [Position] { line.words.flat_map(cut_places) }
 
 spec fn cut_places(word: Word) -> [Position] {
-  lyrics.performed_in(word)
+  words.performed_in(word)
     .filter(syllable => not is_whole(syllable.wanted, syllable.active))
     .map(syllable => syllable.position)
 }

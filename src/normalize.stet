@@ -7,11 +7,13 @@ import unicode
 import ./document { Level, Node, Voice, background_role, tt, ttm }
 import ./interval { Interval, hull }
 import ./losses { Losses }
-import ./lyrics { Line, Syllable, Word }
+import ./lyrics { Line }
 import ./seconds { Seconds, milliseconds }
 import ./song { Song }
+import ./syllables { Syllable }
 import ./time_text
 import ./timing { Timed }
+import ./words { Word }
 import ./xml { Attribute, Content, Element, Name, Tag }
 import ./xml_reader
 import ./xml_writer

@@ -5,8 +5,10 @@ import ./document { Voice }
 import ./interval {
   Interval, ends_before, has_begun, hull, intersection, is_active_at, is_unfinished,
 }
-import ./lyrics { Line, Syllable, performed_in }
+import ./lyrics { Line }
 import ./seconds { Seconds, precedes }
+import ./syllables { Syllable }
+import ./words { performed_in }
 
 // The indexes of two lines that one voice would have to sing at once, and when.
 pub data Clash { earlier: Size, later: Size, voice: Voice, shared: Interval }

@@ -2,7 +2,8 @@
 import scan { Position }
 import ./document { Voice }
 import ./interval { Interval, hull }
-import ./lyrics { Line, Word }
+import ./lyrics { Line }
+import ./words { Word }
 
 // What one voice sings of the line at `position`. It's active from its first word to its last.
 pub type Part {

@@ -3,13 +3,14 @@ part proofs/sheet
 
 import ./document { Voice }
 import ./interval { ends_before, later_end }
-import ./lyrics { Line, Word }
+import ./lyrics { Line }
 import ./metadata
 import ./parts { Part }
 import ./seconds { Seconds, precedes }
 import ./song { Song }
 import ./stamps { Piece, Stamp, Unit, rounded }
 import ./time_text
+import ./words { Word }
 import ./xml
 
 // `time` is already rounded. A row with no part is blank, and marks where all before it have ended.
@@ -119,7 +120,7 @@ spec fn has_singing(own: [Row], lines: [Line], singer: Text) -> Bool {
 }
 
 spec fn is_active_for(word: Word, singer: Text) -> Bool {
-  any syllable in lyrics.performed_in(word) {
+  any syllable in words.performed_in(word) {
     syllable.active is not none and syllable.voice.singers.has(singer)
   }
 }

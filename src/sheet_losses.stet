@@ -3,7 +3,7 @@ import scan { Position }
 import ./document { Document, background_role, ttm }
 import ./interval { ends_before }
 import ./losses { Losses }
-import ./lyrics { Line, Word }
+import ./lyrics { Line }
 import ./metadata
 import ./parts { Part }
 import ./seconds { Seconds, hundredths }
@@ -11,6 +11,7 @@ import ./sheet
 import ./song { Song }
 import ./stamps { Piece, Unit }
 import ./timing { Timed }
+import ./words { Word }
 import ./xml { Attribute, Element }
 
 pub fn find(song: Song, unit: Unit? = none, singer: Str? = none) -> Losses {

@@ -2,9 +2,9 @@
 part proofs/stamps
 
 import ./interval { Interval, ends_before }
-import ./lyrics { Word }
 import ./parts { Part }
 import ./seconds { Seconds, hundredths, precedes }
+import ./words { Word }
 
 pub type Unit = words | syllables
 
@@ -50,7 +50,7 @@ spec fn is_rounded_from(piece: Piece, exact: Interval?) -> Bool {
 // Whether the piece has the times of this word, or of a syllable that counts in it.
 pub spec fn is_timed_by(piece: Piece, word: Word) -> Bool {
   is_rounded_from(piece, word.active)
-    or any syllable in lyrics.performed_in(word) { is_rounded_from(piece, syllable.active) }
+    or any syllable in words.performed_in(word) { is_rounded_from(piece, syllable.active) }
 }
 
 pub spec fn are_timed_by(pieces: [Piece], part: Part) -> Bool {

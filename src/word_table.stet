@@ -1,7 +1,8 @@
 // Lists every word with its absolute times, as tab-separated values.
-import ./lyrics { Line, Word }
+import ./lyrics { Line }
 import ./seconds { Seconds }
 import ./time_text
+import ./words { Word }
 
 pub fn write(lines: [Line], is_exact: Bool) -> Text {
   var output = "line\tbegin\tend\tsingers\tlayer\tstate\tword\n"
