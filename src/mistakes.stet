@@ -108,7 +108,7 @@ fn cuts_in(word: Word) -> List<Mistake> {
 
   // A word that's cut off is reported, even if only a timed mark in it is cut.
   claim every syllable in word.syllables {
-    if (syllable.is_sung or syllable.is_timed_mark) and syllable.active != syllable.wanted {
+    if syllable.kind is :sung | :timed_mark and syllable.active != syllable.wanted {
       places_of(result).has(syllable.position)
     }
   }

@@ -247,7 +247,7 @@ fn allows_timed_marks(word: Word) -> Bool {
 }
 
 fn loose_marks(word: Word) -> List<Syllable> {
-  word.syllables.filter(syllable => syllable.is_loose)
+  word.syllables.filter(syllable => syllable.kind is :loose_mark)
 }
 
 fn Builder.child(

@@ -127,7 +127,9 @@ fn check_pieces(pieces: [Piece], position: Position, edit lost: Losses) {
 // Nobody sings an untimed mark in a word that has a letter.
 fn is_shared(word: Word) -> Bool {
   is_sung = word.is_sung()
-  word.syllables.any(each => each.voice != word.voice and not (is_sung and each.is_untimed_mark()))
+  word.syllables.any(
+    each => each.voice != word.voice and not (is_sung and each.kind is :untimed_mark | :loose_mark)
+  )
 }
 
 // On a sheet, a row lasts until the next later one begins, unless its last stamp gives its end.

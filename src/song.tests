@@ -20,7 +20,7 @@ fn singing(source: Str, chosen: Times?) -> List<Text> {
   song = Parsed(source, chosen).song()
   var facts = List<Text>()
   for word in song.lines.flat_map(line => line.words) {
-    for at, own in word.syllables.filter(syllable => not syllable.is_loose) {
+    for at, own in word.syllables.filter(syllable => syllable.kind is not :loose_mark) {
       facts.push("{own.text} {brief(own.active)} {own.voice}")
       facts.push("at {at} in {brief(word.active)} {word.voice} {word.is_whole()}")
     }

@@ -11,19 +11,20 @@ import ./timing { Fault, Timed, TimedText, timed_texts }
 pub type Syllable {
   pub readonly text: Text,
   pub readonly follows_space: Bool,
-  pub readonly is_sung: Bool,  // It has a letter or a digit. A timed ♪ is neither sung nor loose.
-  pub readonly is_timed_mark: Bool,
-  pub readonly is_loose: Bool,
+  pub readonly kind: Kind,
   pub readonly voice: Voice,
   pub readonly position: Position,
   pub readonly wanted: Interval?,
   pub readonly active: Interval?,
   pub readonly fault: Fault?,
 }
-  claim not ((@is_sung or @is_timed_mark) and @is_loose)
   claim (@fault is none) == timing.is_whole(@wanted, @active)
 
-pub fn Syllable.is_untimed_mark(self) -> Bool { not (@is_sung or @is_timed_mark) }
+pub type Kind =
+  | sung          // It has a letter or a digit.
+  | timed_mark    // The span directly around it gives it a duration, as for a held note.
+  | untimed_mark  // It's neither timed nor loose.
+  | loose_mark    // It's a piece of loose punctuation.
 
 // Returns this loose mark with the voice and timing of the syllable that it belongs to.
 pub fn Syllable.attached_to(self, owner: Syllable) -> Syllable {
@@ -44,7 +45,7 @@ pub spec fn own_texts(syllables: [Syllable]) -> [TimedText] { syllables.flat_map
 
 spec fn own_text(syllable: Syllable) -> [TimedText] {
   Syllable { text, voice, wanted, active, .. } = syllable
-  if syllable.is_loose { [] } else { [TimedText { text, voice, wanted, active }] }
+  if syllable.kind is :loose_mark { [] } else { [TimedText { text, voice, wanted, active }] }
 }
 
 pub spec fn pieces_of(whole: TimedText) -> [TimedText] {
@@ -72,7 +73,7 @@ pub fn collect(
   claim own_texts(syllables) == own_texts(old syllables) + timed_texts(timed).flat_map(pieces_of)
   claim (old syllables).is_prefix_of(syllables)
   claim if timed.node.kind is :loose_punctuation(_) {
-    every at in (old syllables).size..syllables.size { syllables[at].is_loose }
+    every at in (old syllables).size..syllables.size { syllables[at].kind is :loose_mark }
   }
 
   node = timed.node
@@ -87,7 +88,7 @@ pub fn collect(
           == own_texts(old syllables)
             + timed.children[..index].flat_map(each => timed_texts(each)).flat_map(pieces_of)
         invariant every at in own_marks {
-          start + at < syllables.size and syllables[start + at].is_loose
+          start + at < syllables.size and syllables[start + at].kind is :loose_mark
         }
 
         child_start = syllables.size
@@ -96,7 +97,7 @@ pub fn collect(
         // A loose mark finds its syllable in the nearest element that holds singing.
         if node.holds_singing and not child.node.holds_singing {
           for at in child_start..syllables.size {
-            if syllables[at].is_loose { own_marks.push(at - start) }
+            if syllables[at].kind is :loose_mark { own_marks.push(at - start) }
           }
         }
       }
@@ -116,9 +117,7 @@ pub fn collect(
       syllables.push(Syllable {
         text: piece,
         follows_space,
-        is_sung: node.kind is :text(_) and has_letter_or_digit(piece),
-        is_timed_mark: node.kind is :text(_) and is_timed_mark,
-        is_loose: node.kind is :loose_punctuation(_),
+        kind: kind_of(piece, node, is_timed_mark),
         voice: node.voice,
         position: node.position,
         wanted: timed.wanted,
@@ -134,6 +133,12 @@ pub fn collect(
 
   // The spaces between a translation's own words don't part the syllables around it.
   if node.voice.layer is :unsung { follows_space = had_space or has_space_at_edge(node) }
+}
+
+fn kind_of(piece: Str, text: Node, is_timed_mark: Bool) -> Kind {
+  if text.kind is :loose_punctuation(_) { return :loose_mark }
+  if has_letter_or_digit(piece) { return :sung }
+  if is_timed_mark { :timed_mark } else { :untimed_mark }
 }
 
 // A space at either end leaves an empty piece there.

@@ -19,14 +19,14 @@ pub type Word {
 
   // A word never ends before a held note does.
   claim every syllable in @syllables {
-    if syllable.is_sung or syllable.is_timed_mark { is_within(syllable.active, @active) }
+    if syllable.kind is :sung | :timed_mark { is_within(syllable.active, @active) }
   }
 
   // Nobody is credited with a sung word for an untimed mark.
-  claim if any syllable in @syllables { syllable.is_sung } {
+  claim if any syllable in @syllables { syllable.kind is :sung } {
     every singer in @voice.singers {
       any each in @syllables {
-        (each.is_sung or each.is_timed_mark) and each.voice.singers.has(singer)
+        each.kind is :sung | :timed_mark and each.voice.singers.has(singer)
       }
     }
   }
@@ -36,15 +36,15 @@ pub type Word {
 
 // A loose mark only counts in a word that has nothing else.
 spec fn is_sounded_in(word: [Syllable], syllable: Syllable) -> Bool {
-  if any other in word { other.is_sung } { return syllable.is_sung or syllable.is_timed_mark }
-  not syllable.is_loose or every other in word { other.is_loose }
+  if any other in word { other.kind is :sung } { return syllable.kind is :sung | :timed_mark }
+  syllable.kind is not :loose_mark or every other in word { other.kind is :loose_mark }
 }
 
 // Nobody sings loose punctuation, or an untimed mark in a word that has a letter.
 pub spec fn performed_in(word: Word) -> [Syllable] {
   word.syllables
     .filter(syllable => is_sounded_in(word.syllables, syllable))
-    .filter(syllable => not syllable.is_loose)
+    .filter(syllable => syllable.kind is not :loose_mark)
 }
 
 spec fn has_singers_of(voice: Voice, word: [Syllable]) -> Bool {
@@ -72,11 +72,11 @@ spec fn has_time_of(active: Interval?, word: [Syllable]) -> Bool {
 fn sounded(syllables: [Syllable]) -> List<Syllable> {
   claim result == syllables.filter(syllable => is_sounded_in(syllables, syllable))
 
-  if syllables.any(syllable => syllable.is_sung) {
-    return syllables.filter(syllable => not syllable.is_untimed_mark())
+  if syllables.any(syllable => syllable.kind is :sung) {
+    return syllables.filter(syllable => syllable.kind is :sung | :timed_mark)
   }
 
-  own = syllables.filter(syllable => not syllable.is_loose)
+  own = syllables.filter(syllable => syllable.kind is not :loose_mark)
   if own.is_empty() { syllables } else { own }
 }
 
@@ -84,7 +84,7 @@ fn sounded(syllables: [Syllable]) -> List<Syllable> {
 pub fn Word.performed(self) -> List<Syllable> {
   claim result == performed_in(self)
 
-  sounded(@syllables).filter(syllable => not syllable.is_loose)
+  sounded(@syllables).filter(syllable => syllable.kind is not :loose_mark)
 }
 
 // Returns when each syllable is active, or none for one that isn't performed.
@@ -96,7 +96,7 @@ pub fn Word.performed_times(self) -> List<Interval?> {
 
   is_sung = @is_sung()
   @syllables.map(syllable => {
-    if syllable.is_loose or (is_sung and syllable.is_untimed_mark()) { return none }
+    if syllable.kind is :loose_mark or (is_sung and syllable.kind is :untimed_mark) { return none }
     syllable.active
   })
 }
@@ -104,12 +104,10 @@ pub fn Word.performed_times(self) -> List<Interval?> {
 // Returns the places of the marks that add no time to this word, though they aren't loose.
 pub fn Word.untimed_mark_places(self) -> List<Position> {
   if not @is_sung() { return [] }
-  @syllables
-    .filter(syllable => syllable.is_untimed_mark() and not syllable.is_loose)
-    .map(mark => mark.position)
+  @syllables.filter(syllable => syllable.kind is :untimed_mark).map(mark => mark.position)
 }
 
-pub fn Word.is_sung(self) -> Bool { @syllables.any(syllable => syllable.is_sung) }
+pub fn Word.is_sung(self) -> Bool { @syllables.any(syllable => syllable.kind is :sung) }
 
 pub fn Word.text(self) -> Text { @syllables.map(syllable => syllable.text).join("") }
 

@@ -20,7 +20,7 @@ fn summary(song: Song) -> List<List<Text>> {
     var described = List<Text>()
     for syllable in word.syllables {
       // Two loose commas become one text when the empty span between them is dropped.
-      pieces: List<Text> = if syllable.is_loose {
+      pieces: List<Text> = if syllable.kind is :loose_mark {
         syllable.text.chars.map(mark => "{mark}")
       } else {
         [syllable.text]
@@ -53,7 +53,8 @@ fn words_to_read_back(song: Song) -> Text {
   var rows: List<Text> = stateless_words(song).lines().map(row => "{row}\n")
   for at, word in song.lines.flat_map(line => line.words) {
     if not word.is_sung() { continue }
-    left = word.performed().filter(syllable => syllable.is_sung or syllable.active is not none)
+    left =
+      word.performed().filter(syllable => syllable.kind is :sung or syllable.active is not none)
     names = samples.singers.filter(name => left.any(syllable => syllable.voice.singers.has(name)))
     var cells: List<Text> = rows[at + 1].split('\t').map(cell => "{cell}")
     cells[3] = if names.is_empty() { "-" } else { names.join(" ") }
