@@ -48,14 +48,14 @@ fn words_lost_from_sheet(sample: Sample) -> List<Loss> {
 }
 
 fn is_shared(word: model.Word) -> Bool {
-  voiced = if word.text().contains("x") { word.timekeepers() } else { word.syllables }
+  voiced = if word.text().contains("x") { word.counted_or_all() } else { word.syllables }
   voiced.any(syllable => syllable.owner.singers() != word.singers())
 }
 
 // A sheet has only the times that words get from their syllables.
 fn times_lost_from_sheet(sample: Sample) -> List<Loss> {
   counted = model.words(sample)
-    .flat_map(word => word.timekeepers())
+    .flat_map(word => word.counted_or_all())
     .filter(syllable => not syllable.is_loose)
     .map(syllable => syllable.owner)
   model.pieces(sample)
@@ -98,7 +98,7 @@ pub fn rows_lost_from_sheet(sample: Sample, unit: Unit?, singer: Str? = none) ->
     if row.stamped_runs(unit, sample.tick) is some(runs) {
       lost.append(lost_from_pieces(runs, sample.tick).map(what => (what, row.line)))
     } else if row.words.any(
-      word => word.timekeepers().any(syllable => syllable.owner.active() != active)
+      word => word.counted_or_all().any(syllable => syllable.owner.active() != active)
     ) {
       lost.push(("the times of words and syllables", row.line))
     }

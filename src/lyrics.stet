@@ -15,6 +15,20 @@ pub type Line {
   // No word is active outside its line, however deeply its syllables are nested.
   claim every word in @words { is_within(word.active, @active) }
 
+// Returns the places of the elements that directly hold a mark whose own time doesn't count.
+pub fn Line.uncounted_time_places(self) -> List<Position> {
+  @words.flat_map(word => word.uncounted_time_places())
+}
+
+// Of those elements, returns the ones that don't also hold a syllable that counts.
+pub fn Line.wholly_uncounted_places(self) -> List<Position> {
+  uncounted = @uncounted_time_places()
+  if uncounted.is_empty() { return [] }
+
+  counted = Set.of(@words.flat_map(word => word.counted()).map(syllable => syllable.position))
+  uncounted.filter(place => not counted.has(place))
+}
+
 // Returns the lines in the order of the source. `is_scheduled` says whether an element around
 // `timed` gives them their times.
 pub fn flatten(timed: Timed, is_scheduled: Bool = false) -> List<Line> {

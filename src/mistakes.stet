@@ -92,7 +92,7 @@ spec fn clash_places(clashes: [Clash], lines: [Line]) -> [Position] {
 spec fn cut_places_in(line: Line) -> [Position] { line.words.flat_map(cut_places) }
 
 spec fn cut_places(word: Word) -> [Position] {
-  words.performed_in(word)
+  words.counted_in(word)
     .filter(syllable => not is_whole(syllable.wanted, syllable.active))
     .map(syllable => syllable.position)
 }
@@ -114,7 +114,7 @@ fn cuts_in(word: Word) -> List<Mistake> {
   }
 
   context = if word.syllables.size > 1 { " in \"{abridged(word.text())}\"" } else { "" }
-  var cut = word.performed()
+  var cut = word.counted()
   cut.retain(syllable => syllable.fault is not none)
   cut.map(syllable => Mistake {
     position: syllable.position,

@@ -212,13 +212,13 @@ fn Word.without_loose(self) -> List<Syllable> {
 
 // A word has the times and singers of its letters and its timed marks. If it has no letter, it has
 // those of its marks that aren't loose, or else of its loose ones.
-pub fn Word.timekeepers(self) -> List<Syllable> {
+pub fn Word.counted_or_all(self) -> List<Syllable> {
   if not @text().contains("x") { return @without_loose() }
   @without_loose().filter(syllable => syllable.is_sung() or syllable.owner.is_timed_mark)
 }
 
 fn Word.heard(self) -> List<Placed> {
-  @timekeepers().map(syllable => syllable.owner).filter(owner => owner.is_active())
+  @counted_or_all().map(syllable => syllable.owner).filter(owner => owner.is_active())
 }
 
 pub fn Word.is_active(self) -> Bool { not @heard().is_empty() }
@@ -228,7 +228,7 @@ fn Word.begin(self) -> Int { @heard().map(owner => owner.since).min() else forev
 fn Word.end(self) -> Int { @heard().map(owner => owner.until).max() else forever_ticks }
 
 pub fn Word.singers(self) -> List<Text> {
-  named = @timekeepers().flat_map(syllable => syllable.owner.singers())
+  named = @counted_or_all().flat_map(syllable => syllable.owner.singers())
   samples.singers.filter(singer => named.has(singer))
 }
 
@@ -238,7 +238,7 @@ pub fn Word.text(self) -> Text { @syllables.map(syllable => syllable.text).join(
 
 fn Word.state(self) -> Text {
   if not @is_active() { return "never" }
-  if @timekeepers().all(syllable => syllable.owner.is_whole()) { "whole" } else { "cut" }
+  if @counted_or_all().all(syllable => syllable.owner.is_whole()) { "whole" } else { "cut" }
 }
 
 // Returns what `words --exact` prints.
@@ -265,7 +265,7 @@ fn exact(ticks: Int, tick: Tick) -> Text {
 // A singer's sheet keeps their syllables, and so the rest of each word that has one.
 pub fn Word.is_kept(self, singer: Str?) -> Bool {
   id = singer else return true
-  @timekeepers().any(syllable => syllable.owner.singers().has(id))
+  @counted_or_all().any(syllable => syllable.owner.singers().has(id))
 }
 
 // What one voice sings of a line.
@@ -326,7 +326,7 @@ fn Word.runs(self, unit: Unit, tick: Tick) -> List<Run> {
     return [Run { text: @text(), times, exact: [(@begin(), @end())], syllables }]
   }
 
-  counted = @timekeepers().filter(syllable => syllable.owner.is_active())
+  counted = @counted_or_all().filter(syllable => syllable.owner.is_active())
   places = List.filled_by(@syllables.size, at => at).filter(at => counted.has(@syllables[at]))
   var runs = List<Run>()
   for number, at in places {
@@ -438,7 +438,7 @@ pub fn is_exported_with_times(sample: Sample) -> Bool {
 
 fn cut_syllables(sample: Sample) -> List<(Int, Text)> {
   words(sample)
-    .flat_map(word => word.timekeepers())
+    .flat_map(word => word.counted_or_all())
     .filter(syllable => not syllable.is_loose and not syllable.owner.is_whole())
     .map(syllable => {
       owner = syllable.owner

@@ -201,7 +201,7 @@ fn is_animation(other: Element) -> Bool {
 fn Builder.begin_line(edit self, is_leaf: Bool, is_too_deep: Bool) {
   line = @lines[0]
   @lines = @lines[1..]
-  @untimed_marks = Set.of(line.words.flat_map(word => word.untimed_mark_places()))
+  @untimed_marks = Set.of(line.uncounted_time_places())
   marks = line.words.flat_map(loose_marks)
   @marks = none
   if is_leaf or marks.is_empty() { return }

@@ -8,7 +8,7 @@ import ./interval {
 import ./lyrics { Line }
 import ./seconds { Seconds, precedes }
 import ./syllables { Syllable }
-import ./words { performed_in }
+import ./words { counted_in }
 
 // The indexes of two lines that one voice would have to sing at once, and when.
 pub data Clash { earlier: Size, later: Size, voice: Voice, shared: Interval }
@@ -70,13 +70,13 @@ spec fn reports(found: [Clash], line: Int, voice: Voice) -> Bool {
 
 // A voice sings a line from its first syllable to its last, pauses and all.
 spec fn is_singing(voice: Voice, line: Line, moment: Seconds) -> Bool {
-  (any syllable in performed(line) { has_begun(sung_by(voice, syllable), moment) })
-    and any syllable in performed(line) { is_unfinished(sung_by(voice, syllable), moment) }
+  (any syllable in counted_in_line(line) { has_begun(sung_by(voice, syllable), moment) })
+    and any syllable in counted_in_line(line) { is_unfinished(sung_by(voice, syllable), moment) }
 }
 
 // An untimed line takes no part in overlaps.
-spec fn performed(line: Line) -> [Syllable] {
-  if line.is_untimed { [] } else { line.words.flat_map(performed_in) }
+spec fn counted_in_line(line: Line) -> [Syllable] {
+  if line.is_untimed { [] } else { line.words.flat_map(counted_in) }
 }
 
 spec fn sung_by(voice: Voice, syllable: Syllable) -> Interval? {
@@ -90,17 +90,17 @@ data Turn { line: Size, voice: Voice, active: Interval }
 // Returns the turns in the order in which they begin, and then in that of the source.
 fn turns_of(lines: [Line]) -> List<Turn> {
   claim are_distinct(result) and are_in_order(result)
-  claim every i, line in lines { has_all_voices(result, i, performed(line)) }
+  claim every i, line in lines { has_all_voices(result, i, counted_in_line(line)) }
   claim every turn in result {
-    turn.line < lines.size and spans(turn.active, turn.voice, performed(lines[turn.line]))
+    turn.line < lines.size and spans(turn.active, turn.voice, counted_in_line(lines[turn.line]))
   }
 
   var turns = List<Turn>()
   for index, line in lines {
     invariant are_distinct(turns)
-    invariant every i in 0..index { has_all_voices(turns, i, performed(lines[i])) }
+    invariant every i in 0..index { has_all_voices(turns, i, counted_in_line(lines[i])) }
     invariant every turn in turns {
-      turn.line < index and spans(turn.active, turn.voice, performed(lines[turn.line]))
+      turn.line < index and spans(turn.active, turn.voice, counted_in_line(lines[turn.line]))
     }
 
     turns.append(time_by_voice(line).map((voice, active) => Turn { line: index, voice, active }))
@@ -124,11 +124,11 @@ fn sort_by_begin(edit turns: [Turn]) {
 }
 
 fn time_by_voice(line: Line) -> Map<Voice, Interval> {
-  claim every voice: Voice { spans(result.get(voice), voice, performed(line)) }
+  claim every voice: Voice { spans(result.get(voice), voice, counted_in_line(line)) }
 
   if line.is_untimed { return Map() }
 
-  syllables = line.words.flat_map(word => word.performed())
+  syllables = line.words.flat_map(word => word.counted())
   var by_voice = Map<Voice, Interval>()
   for at, syllable in syllables {
     invariant every voice: Voice { spans(by_voice.get(voice), voice, syllables[..at]) }

@@ -120,7 +120,7 @@ spec fn has_singing(own: [Row], lines: [Line], singer: Text) -> Bool {
 }
 
 spec fn is_active_for(word: Word, singer: Text) -> Bool {
-  any syllable in words.performed_in(word) {
+  any syllable in words.counted_in(word) {
     syllable.active is not none and syllable.voice.singers.has(singer)
   }
 }

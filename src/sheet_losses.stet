@@ -39,7 +39,11 @@ pub fn find(song: Song, unit: Unit? = none, singer: Str? = none) -> Losses {
   }
 
   check_ends(rows, edit lost)
-  check_markup(song.body, Set.of(song.lines.flat_map(timeless_places)), edit lost)
+  check_markup(
+    song.body,
+    Set.of(song.lines.flat_map(line => line.wholly_uncounted_places())),
+    edit lost,
+  )
   check_head(song.document, edit lost)
   lost.add_remarks(song.document.remarks)
   lost
@@ -97,7 +101,7 @@ fn check_left_out(part: Part, edit lost: Losses) {
 }
 
 fn check_singers(word: Word, edit lost: Losses) {
-  if is_shared(word) {
+  if word.is_shared() {
     lost.add("who sings which syllable of \"{word.text()}\"", word.position())
   }
 }
@@ -124,14 +128,6 @@ fn check_pieces(pieces: [Piece], position: Position, edit lost: Losses) {
   }
 }
 
-// Nobody sings an untimed mark in a word that has a letter.
-fn is_shared(word: Word) -> Bool {
-  is_sung = word.is_sung()
-  word.syllables.any(
-    each => each.voice != word.voice and not (is_sung and each.kind is :untimed_mark | :loose_mark)
-  )
-}
-
 // On a sheet, a row lasts until the next later one begins, unless its last stamp gives its end.
 fn check_ends(rows: [sheet.Row], edit lost: Losses) {
   claim lost.includes(old lost)
@@ -148,16 +144,7 @@ fn check_ends(rows: [sheet.Row], edit lost: Losses) {
   }
 }
 
-// Returns the places of the line's elements whose own texts add no time to any word.
-fn timeless_places(line: Line) -> List<Position> {
-  marked = line.words.flat_map(word => word.untimed_mark_places())
-  if marked.is_empty() { return [] }
-
-  counted = Set.of(line.words.flat_map(word => word.performed()).map(syllable => syllable.position))
-  marked.filter(place => not counted.has(place))
-}
-
-fn check_markup(timed: Timed, timeless: Set<Position>, edit lost: Losses) {
+fn check_markup(timed: Timed, uncounted: Set<Position>, edit lost: Losses) {
   claim lost.includes(old lost)
 
   node = timed.node
@@ -170,12 +157,12 @@ fn check_markup(timed: Timed, timeless: Set<Position>, edit lost: Losses) {
   }
 
   // A translation is lost whole, so its times aren't listed too.
-  if node.voice.layer is not :unsung { lost.add_container_times(timed, skipped: timeless) }
+  if node.voice.layer is not :unsung { lost.add_container_times(timed, skipped: uncounted) }
   for attribute in node.attributes {
     if not is_in_caption(attribute) { lost.add("the attribute {attribute.name}", node.position) }
   }
 
-  for child in timed.children { check_markup(child, timeless, edit lost) }
+  for child in timed.children { check_markup(child, uncounted, edit lost) }
 }
 
 fn is_in_caption(attribute: Attribute) -> Bool {

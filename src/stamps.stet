@@ -50,7 +50,7 @@ spec fn is_rounded_from(piece: Piece, exact: Interval?) -> Bool {
 // Whether the piece has the times of this word, or of a syllable that counts in it.
 pub spec fn is_timed_by(piece: Piece, word: Word) -> Bool {
   is_rounded_from(piece, word.active)
-    or any syllable in words.performed_in(word) { is_rounded_from(piece, syllable.active) }
+    or any syllable in words.counted_in(word) { is_rounded_from(piece, syllable.active) }
 }
 
 pub spec fn are_timed_by(pieces: [Piece], part: Part) -> Bool {
@@ -135,7 +135,7 @@ fn divide(part: Part, unit: Unit) -> List<Piece> {
 fn as_one_piece(word: Word, start: Size, stop: Size) -> List<Piece> {
   claim every piece in result { is_timed_by(piece, word) }
 
-  syllable_times = word.performed_times().filter_map(time => time)
+  syllable_times = word.counted_times().filter_map(time => time)
   if syllable_times.is_empty() { return [] }  // It has only loose marks.
 
   var piece = Piece(start, stop, word.active else panic("a row's words are active"))
@@ -147,7 +147,7 @@ fn by_syllable(word: Word, start: Size) -> List<Piece> {
   claim every piece in result { is_timed_by(piece, word) }
 
   var pieces = List<Piece>(), stop = start
-  for index, time in word.performed_times() {
+  for index, time in word.counted_times() {
     stop += word.syllables[index].text.size
     if time is some(active) {
       pieces.push(Piece(pieces.last()?.stop else start, stop, active))

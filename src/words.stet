@@ -3,7 +3,7 @@ import scan { Position }
 import ./document { Voice }
 import ./interval { Interval, has_begun, hull, is_unfinished, is_within }
 import ./seconds { Seconds }
-import ./syllables { Syllable, are_within }
+import ./syllables { Kind, Syllable, are_within }
 
 pub type Syllables = List<Syllable> where it.size > 0
 
@@ -34,91 +34,115 @@ pub type Word {
   // No background syllable is in a lead word, and no lead one in a background word.
   claim every syllable in @syllables { syllable.voice.layer == @voice.layer }
 
-// A loose mark only counts in a word that has nothing else.
-spec fn is_sounded_in(word: [Syllable], syllable: Syllable) -> Bool {
+// Every syllable counts but a loose mark, or an untimed mark in a word that has a letter or digit.
+spec fn counts_in(word: [Syllable], syllable: Syllable) -> Bool {
   if any other in word { other.kind is :sung } { return syllable.kind is :sung | :timed_mark }
-  syllable.kind is not :loose_mark or every other in word { other.kind is :loose_mark }
+  syllable.kind is not :loose_mark
 }
 
-// Nobody sings loose punctuation, or an untimed mark in a word that has a letter.
-pub spec fn performed_in(word: Word) -> [Syllable] {
-  word.syllables
-    .filter(syllable => is_sounded_in(word.syllables, syllable))
-    .filter(syllable => syllable.kind is not :loose_mark)
+pub spec fn counted_in(word: Word) -> [Syllable] {
+  word.syllables.filter(syllable => counts_in(word.syllables, syllable))
+}
+
+// Whether the word gets time and singers from it. A word of only loose marks has no other source.
+spec fn stands_for(word: [Syllable], syllable: Syllable) -> Bool {
+  counts_in(word, syllable) or every other in word { other.kind is :loose_mark }
 }
 
 spec fn has_singers_of(voice: Voice, word: [Syllable]) -> Bool {
   every singer: Text {
     voice.singers.has(singer) == any syllable in word {
-      is_sounded_in(word, syllable) and syllable.voice.singers.has(singer)
+      stands_for(word, syllable) and syllable.voice.singers.has(singer)
     }
   }
 }
 
-// Whether `active` runs from the word's earliest sounded syllable to its latest.
+// Whether `active` runs from the earliest syllable that stands for the word to the latest.
 spec fn has_time_of(active: Interval?, word: [Syllable]) -> Bool {
   every moment: Seconds {
-    some_begun = any each in word { is_sounded_in(word, each) and has_begun(each.active, moment) }
+    some_begun = any each in word { stands_for(word, each) and has_begun(each.active, moment) }
     some_left = any each in word {
-      is_sounded_in(word, each) and is_unfinished(each.active, moment)
+      stands_for(word, each) and is_unfinished(each.active, moment)
     }
 
     has_begun(active, moment) == some_begun and is_unfinished(active, moment) == some_left
   }
 }
 
-// Returns the syllables that give a word its time and its singers. A comma in an untimed span has
-// those of the whole line, and mustn't add them to the word that it touches.
-fn sounded(syllables: [Syllable]) -> List<Syllable> {
-  claim result == syllables.filter(syllable => is_sounded_in(syllables, syllable))
-
-  if syllables.any(syllable => syllable.kind is :sung) {
-    return syllables.filter(syllable => syllable.kind is :sung | :timed_mark)
-  }
-
-  own = syllables.filter(syllable => syllable.kind is not :loose_mark)
-  if own.is_empty() { syllables } else { own }
+// A syllable that counts gives its word time and singers, gets stamps, and can be cut off or
+// overlap. A comma in an untimed span has the time and singers of its whole line, and mustn't add
+// them to the word that it touches.
+table counts(kind: Kind, is_word_sung: Bool) -> Bool {
+  :sung or :timed_mark | _     => true
+  :untimed_mark        | false => true
+  :untimed_mark        | true  => false
+  :loose_mark          | _     => false
 }
 
-// Returns the syllables that can be cut off, or overlap.
-pub fn Word.performed(self) -> List<Syllable> {
-  claim result == performed_in(self)
+fn has_singing(syllables: [Syllable]) -> Bool { syllables.any(syllable => syllable.kind is :sung) }
 
-  sounded(@syllables).filter(syllable => syllable.kind is not :loose_mark)
+fn counted(syllables: [Syllable]) -> List<Syllable> {
+  claim result == syllables.filter(syllable => counts_in(syllables, syllable))
+
+  is_sung = has_singing(syllables)
+  syllables.filter(syllable => counts(syllable.kind, is_sung))
 }
 
-// Returns when each syllable is active, or none for one that isn't performed.
-pub fn Word.performed_times(self) -> List<Interval?> {
+// Nothing counts in a word of only loose marks, but it still has their time, singers and state.
+fn counted_or_all(syllables: [Syllable]) -> List<Syllable> {
+  claim result == syllables.filter(syllable => stands_for(syllables, syllable))
+
+  if syllables.all(syllable => syllable.kind is :loose_mark) { return syllables }
+  counted(syllables)
+}
+
+pub fn Word.counted(self) -> List<Syllable> {
+  claim result == counted_in(self)
+
+  counted(@syllables)
+}
+
+// Returns when each syllable is active, or none for one that doesn't count.
+pub fn Word.counted_times(self) -> List<Interval?> {
   claim result.size == @syllables.size
   claim every at, syllable in @syllables {
-    result[at] == if performed_in(self).has(syllable) { syllable.active } else { none }
+    result[at] == if counted_in(self).has(syllable) { syllable.active } else { none }
   }
 
   is_sung = @is_sung()
-  @syllables.map(syllable => {
-    if syllable.kind is :loose_mark or (is_sung and syllable.kind is :untimed_mark) { return none }
-    syllable.active
-  })
+  @syllables.map(syllable => if counts(syllable.kind, is_sung) { syllable.active } else { none })
 }
 
-// Returns the places of the marks that add no time to this word, though they aren't loose.
-pub fn Word.untimed_mark_places(self) -> List<Position> {
-  if not @is_sung() { return [] }
-  @syllables.filter(syllable => syllable.kind is :untimed_mark).map(mark => mark.position)
+// Returns where its syllables have times of their own that don't count. A loose mark has none of
+// its own, so it's left out.
+pub fn Word.uncounted_time_places(self) -> List<Position> {
+  is_sung = @is_sung()
+  @syllables
+    .filter(syllable => not counts(syllable.kind, is_sung) and syllable.kind is not :loose_mark)
+    .map(mark => mark.position)
 }
 
-pub fn Word.is_sung(self) -> Bool { @syllables.any(syllable => syllable.kind is :sung) }
+// Whether a syllable's voice differs from the word's. In a sung word it has to be one that counts,
+// but in a word of only marks, even a loose one will do.
+pub fn Word.is_shared(self) -> Bool {
+  is_sung = @is_sung()
+  @syllables.any(each => each.voice != @voice and (counts(each.kind, is_sung) or not is_sung))
+}
+
+pub fn Word.is_whole(self) -> Bool {
+  counted_or_all(@syllables).all(syllable => syllable.fault is none)
+}
+
+// Whether every syllable that gives the word its time is active for just this interval.
+pub fn Word.is_timed_only_as(self, active: Interval) -> Bool {
+  counted_or_all(@syllables).all(syllable => syllable.active == active)
+}
+
+pub fn Word.is_sung(self) -> Bool { has_singing(@syllables) }
 
 pub fn Word.text(self) -> Text { @syllables.map(syllable => syllable.text).join("") }
 
 pub fn Word.position(self) -> Position { @syllables[0].position }
-
-pub fn Word.is_whole(self) -> Bool { sounded(@syllables).all(syllable => syllable.fault is none) }
-
-// Whether every syllable that gives the word its time is active for just this interval.
-pub fn Word.is_timed_only_as(self, active: Interval) -> Bool {
-  sounded(@syllables).all(syllable => syllable.active == active)
-}
 
 pub fn words_of(syllables: [Syllable]) -> List<Word> {
   claim result.flat_map(word => word.syllables) == syllables
@@ -190,21 +214,21 @@ fn word_of(syllables: Syllables) -> Word {
   claim result.syllables == syllables
 
   var active: Interval? = none
-  timekeepers = sounded(syllables)
-  for at, syllable in timekeepers {
+  sources = counted_or_all(syllables)
+  for at, syllable in sources {
     invariant every moment: Seconds {
-      has_begun(active, moment) == any each in timekeepers[..at] { has_begun(each.active, moment) }
+      has_begun(active, moment) == any each in sources[..at] { has_begun(each.active, moment) }
     }
 
     invariant every moment: Seconds {
       is_unfinished(active, moment)
-        == any each in timekeepers[..at] { is_unfinished(each.active, moment) }
+        == any each in sources[..at] { is_unfinished(each.active, moment) }
     }
 
     active = hull(active, syllable.active)
   }
 
-  voice = Voice { singers: singers_of(timekeepers), layer: syllables[0].voice.layer }
+  voice = Voice { singers: singers_of(sources), layer: syllables[0].voice.layer }
   Word { voice, syllables, active }
 }
 

@@ -53,8 +53,7 @@ fn words_to_read_back(song: Song) -> Text {
   var rows: List<Text> = stateless_words(song).lines().map(row => "{row}\n")
   for at, word in song.lines.flat_map(line => line.words) {
     if not word.is_sung() { continue }
-    left =
-      word.performed().filter(syllable => syllable.kind is :sung or syllable.active is not none)
+    left = word.counted().filter(syllable => syllable.kind is :sung or syllable.active is not none)
     names = samples.singers.filter(name => left.any(syllable => syllable.voice.singers.has(name)))
     var cells: List<Text> = rows[at + 1].split('\t').map(cell => "{cell}")
     cells[3] = if names.is_empty() { "-" } else { names.join(" ") }

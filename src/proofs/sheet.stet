@@ -6,7 +6,7 @@ proof fn credits_singer(word: Word, singer: Text) {
     word.active is not none and word.voice.singers.has(singer)
   }
 
-  prove every syllable in words.performed_in(word) {
+  prove every syllable in words.counted_in(word) {
     if syllable.active is some(active) { interval.has_begun(word.active, active.begin) }
   }
 }

@@ -39,7 +39,7 @@ proof fn begins_in_time(piece: Piece, word: Word, row: Interval, time: Seconds) 
     rounds_in_order(row.begin, time, exact, piece.begin)
   }
 
-  prove every syllable in words.performed_in(word) {
+  prove every syllable in words.counted_in(word) {
     if syllable.active is some(active) { interval.has_begun(word.active, active.begin) }
   }
 }
