@@ -2,7 +2,7 @@
 part proofs/sheet
 
 import ./document { Voice }
-import ./interval { ends_before, later_end }
+import ./interval { later_end }
 import ./lyrics { Line }
 import ./metadata
 import ./parts { Part }
@@ -27,6 +27,14 @@ pub type Row {
       and stamps.are_timed_by(pieces, part)
       and stamps.are_in_order(pieces)
   }
+
+pub fn Row.new(part: Part, unit: Unit?) -> Row {
+  from part
+  claim result.part == part
+
+  pieces = if unit is some(chosen) { stamps.pieces_of(part, chosen) } else { none }
+  Row { time: rounded(part.active.begin), part, pieces }
+}
 
 pub fn Row.stamps(self) -> List<Stamp> {
   // They never go backwards, and none is earlier than the row's own time.
@@ -61,35 +69,34 @@ pub fn rows(parts: [Part], unit: Unit? = none, singer: Str? = none) -> List<Row>
     }
   }
 
-  kept = kept_for(singer, parts)
-  var laid_out = List<Row>(), last_end: Seconds? = Seconds.whole(0)
-  for index, part in kept {
-    invariant laid_out.filter_map(row => row.part) == kept[..index]
-    invariant laid_out.is_empty() == (index == 0)
-
-    pieces = if unit is some(chosen) { stamps.pieces_of(part, chosen) } else { none }
-    laid_out.push(Row { time: rounded(part.active.begin), part, pieces })
-    last_end = later_end(last_end, part.active.end.map(rounded))
-    next_begin = kept.get(index + 1).map(next => rounded(next.active.begin))
-    if last_end is some(time) and ends_before(last_end, next_begin) {
-      laid_out.push(Row { time, part: none })
-    }
+  var sung = List<Row>()
+  for part in parts {
+    if part.is_for(singer) { sung.push(Row(part, unit)) }
   }
 
-  laid_out
+  with_blank_rows(sung)
 }
 
-// This borrows the parts, where `filter` would copy them.
-fn kept_for(singer: Str?, parts: [Part]) -> List<read Part> {
-  claim if singer is none { result == parts }
-  claim if singer is some(id) { result == parts.filter(part => part.voice.singers.has(id)) }
+// Adds a blank row wherever all of these rows have stopped. They're in the order of their times.
+pub fn with_blank_rows(take sung: List<Row>) -> List<Row> {
+  claim result.filter_map(row => row.part) == (old sung).filter_map(row => row.part)
+  claim result.is_empty() == (old sung).is_empty()
 
-  var kept = List<read Part>()
-  for part in parts {
-    if part.is_for(singer) { kept.push(part) }
+  var laid_out = List<Row>(), last_end: Seconds? = sung.first()?.time
+  for at, row in take sung {
+    invariant laid_out.filter_map(each => each.part)
+      == (old sung)[..at].filter_map(each => each.part)
+
+    if last_end is some(time) and time.is_before(row.time) {
+      laid_out.push(Row { time, part: none })
+    }
+
+    last_end = later_end(last_end, (row.part?.active.end).map(rounded))
+    laid_out.push(row)
   }
 
-  kept
+  if last_end is some(time) { laid_out.push(Row { time, part: none }) }
+  laid_out
 }
 
 // Every active syllable that a singer sings is in one of their rows, with the rest of its word.

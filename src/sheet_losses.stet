@@ -1,4 +1,5 @@
-// Works out what a song has that its sheet doesn't.
+// Works out what a song has that its sheet doesn't. The list has each kind of loss in the order in
+// which it's first recorded.
 import scan { Position }
 import ./document { Document, background_role, ttm }
 import ./interval { ends_before }
@@ -7,7 +8,7 @@ import ./lyrics { Line }
 import ./metadata
 import ./parts { Part }
 import ./seconds { Seconds, hundredths }
-import ./sheet
+import ./sheet { Row }
 import ./song { Song }
 import ./stamps { Piece, Unit }
 import ./timing { Timed }
@@ -20,31 +21,30 @@ pub fn find(song: Song, unit: Unit? = none, singer: Str? = none) -> Losses {
   claim if singer is some(id) { lists_others(result, song.parts, id) }
 
   var lost = Losses()
-  for line in song.lines { check_line(line, edit lost) }
+  for line in song.lines { record_line(line, edit lost) }
   prove every line in song.lines { lists_inactive(lost, line.words) }
-  rows = sheet.rows(song.parts, unit, singer)
 
   // This goes by the parts, so that what's left out is listed in the full sheet's order too.
-  var next_row: Size = 0
+  var written = List<Row>()
   for at, part in song.parts {
     invariant if singer is some(id) { lists_others(lost, song.parts[..at], id) }
 
     if part.is_for(singer) {
-      if rows[next_row].part is none { next_row += 1 }  // It follows a blank row.
-      check_part(part, rows[next_row].pieces, edit lost)
-      next_row += 1
+      row = Row(part, unit)
+      record_written(part, row.pieces, edit lost)
+      written.push(row)
     } else {
-      check_left_out(part, edit lost)
+      record_left_out(part, edit lost)
     }
   }
 
-  check_ends(rows, edit lost)
-  check_markup(
+  record_ends(sheet.with_blank_rows(written), edit lost)
+  record_markup(
     song.body,
     Set.of(song.lines.flat_map(line => line.wholly_uncounted_places())),
     edit lost,
   )
-  check_head(song.document, edit lost)
+  record_head(song.document, edit lost)
   lost.add_remarks(song.document.remarks)
   lost
 }
@@ -63,7 +63,7 @@ spec fn lists_others(lost: Losses, parts: [Part], singer: Str) -> Bool {
   }
 }
 
-fn check_line(line: Line, edit lost: Losses) {
+fn record_line(line: Line, edit lost: Losses) {
   claim lists_inactive(lost, line.words) and lost.includes(old lost)
 
   var voices = Set<document.Voice>()
@@ -78,35 +78,35 @@ fn check_line(line: Line, edit lost: Losses) {
   if voices.size > 1 { lost.add("which voices share a line", line.position) }
 }
 
-fn check_part(part: Part, pieces: List<Piece>?, edit lost: Losses) {
+fn record_written(part: Part, pieces: List<Piece>?, edit lost: Losses) {
   claim lost.includes(old lost)
 
-  if pieces is some(stamped) { check_pieces(stamped, part.position, edit lost) }
+  if pieces is some(stamped) { record_pieces(stamped, part.position, edit lost) }
   for word in part.words {
     if pieces is none and not word.is_timed_only_as(part.active) {
       lost.add("the times of words and syllables", part.position)
     }
 
-    check_singers(word, edit lost)
+    record_singers(word, edit lost)
   }
 
   lost.add_rounding(part.active, hundredths, part.position)
 }
 
-fn check_left_out(part: Part, edit lost: Losses) {
+fn record_left_out(part: Part, edit lost: Losses) {
   claim lost.lists("what others sing", part.position) and lost.includes(old lost)
 
   lost.add("what others sing", part.position)
-  for word in part.words { check_singers(word, edit lost) }
+  for word in part.words { record_singers(word, edit lost) }
 }
 
-fn check_singers(word: Word, edit lost: Losses) {
+fn record_singers(word: Word, edit lost: Losses) {
   if word.is_shared() {
     lost.add("who sings which syllable of \"{word.text()}\"", word.position())
   }
 }
 
-fn check_pieces(pieces: [Piece], position: Position, edit lost: Losses) {
+fn record_pieces(pieces: [Piece], position: Position, edit lost: Losses) {
   claim lost.includes(old lost)
 
   for index, piece in pieces {
@@ -129,7 +129,7 @@ fn check_pieces(pieces: [Piece], position: Position, edit lost: Losses) {
 }
 
 // On a sheet, a row lasts until the next later one begins, unless its last stamp gives its end.
-fn check_ends(rows: [sheet.Row], edit lost: Losses) {
+fn record_ends(rows: [Row], edit lost: Losses) {
   claim lost.includes(old lost)
 
   var implied_end: Seconds? = none
@@ -144,7 +144,7 @@ fn check_ends(rows: [sheet.Row], edit lost: Losses) {
   }
 }
 
-fn check_markup(timed: Timed, uncounted: Set<Position>, edit lost: Losses) {
+fn record_markup(timed: Timed, uncounted: Set<Position>, edit lost: Losses) {
   claim lost.includes(old lost)
 
   node = timed.node
@@ -162,7 +162,7 @@ fn check_markup(timed: Timed, uncounted: Set<Position>, edit lost: Losses) {
     if not is_in_caption(attribute) { lost.add("the attribute {attribute.name}", node.position) }
   }
 
-  for child in timed.children { check_markup(child, uncounted, edit lost) }
+  for child in timed.children { record_markup(child, uncounted, edit lost) }
 }
 
 fn is_in_caption(attribute: Attribute) -> Bool {
@@ -170,7 +170,7 @@ fn is_in_caption(attribute: Attribute) -> Bool {
     or (attribute.name.matches(ttm, "role") and attribute.value == background_role)
 }
 
-fn check_head(source: Document, edit lost: Losses) {
+fn record_head(source: Document, edit lost: Losses) {
   claim lost.includes(old lost)
 
   for attribute in source.root.attributes {
@@ -179,14 +179,14 @@ fn check_head(source: Document, edit lost: Losses) {
     }
   }
 
-  for section in source.preamble { check_wrappers(section, edit lost) }
+  for section in source.preamble { record_wrappers(section, edit lost) }
 
   var has_title = false
   for item in metadata.items(source) {
     tag = item.tag
     if tag.name.matches(ttm, "title") and not has_title {
       has_title = true
-      check_attributes(item, edit lost)
+      record_attributes(item, edit lost)
       for inner in item.elements() {
         lost.add("the element <{inner.tag.name}>", inner.tag.position)
       }
@@ -199,19 +199,19 @@ fn check_head(source: Document, edit lost: Losses) {
 }
 
 // The head and its <metadata> may have attributes and text, as well as their items.
-fn check_wrappers(element: Element, edit lost: Losses) {
+fn record_wrappers(element: Element, edit lost: Losses) {
   claim lost.includes(old lost)
 
   if not metadata.is_wrapper(element) { return }
-  check_attributes(element, edit lost)
+  record_attributes(element, edit lost)
   if not element.own_text().is_blank() {
     lost.add("the text in <{element.tag.name}>", element.tag.position)
   }
 
-  for inner in element.elements() { check_wrappers(inner, edit lost) }
+  for inner in element.elements() { record_wrappers(inner, edit lost) }
 }
 
-fn check_attributes(element: Element, edit lost: Losses) {
+fn record_attributes(element: Element, edit lost: Losses) {
   for attribute in element.tag.attributes {
     lost.add("the attribute {attribute.name}", element.tag.position)
   }
