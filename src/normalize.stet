@@ -8,13 +8,16 @@ import ./document { Level, Node, Voice, background_role, tt, ttm }
 import ./interval { Interval, hull }
 import ./losses { Losses }
 import ./lyrics { Line }
+import ./normalize/markup { agent, element, label }
+import ./normalize/repairs
+import ./normalize/spacing
 import ./seconds { Seconds, milliseconds }
 import ./song { Song }
 import ./syllables { Syllable }
 import ./time_text
 import ./timing { Timed }
 import ./words { Word }
-import ./xml { Attribute, Content, Element, Name, Tag }
+import ./xml { Attribute, Content, Element, Name }
 import ./xml_reader
 import ./xml_writer
 
@@ -45,9 +48,8 @@ pub fn write(song: Song) -> Normalized {
   var sections = song.document.preamble.map(section => Content.element(section))
   sections.append(builder.container(song.body, song.body, :body, Seconds.whole(0), depth: 1))
   builder.lost.add_remarks(song.document.remarks)
-  var root = Element { tag: song.document.root, children: indented(sections, depth: 0) }
-  keep_within(xml_reader.max_levels, edit root, edit builder.lost)
-  if not root.tag.had_no_namespace { restore_namespaces(edit root, is_in_metadata: false) }
+  var root = Element { tag: song.document.root, children: spacing.indented(sections, depth: 0) }
+  repairs.apply(edit root, edit builder.lost)
   written = xml_writer.write(root)
   for (prefix, position) in written.lost_prefixes {
     builder.lost.add("the namespace prefix {prefix}", position)
@@ -61,30 +63,6 @@ fn needs_times(node: Node) -> Bool {
   node.timing.has_times()
     or node.timing.is_sequence()
     or node.children.any(child => needs_times(child))
-}
-
-// An element with no namespace is read as TTML's, but inside <metadata> it's the author's own.
-fn restore_namespaces(edit outer: Element, is_in_metadata: Bool) {
-  holds_metadata = is_in_metadata or outer.tag.name.matches(tt, "metadata")
-  if is_in_metadata and outer.tag.had_no_namespace { outer.tag.name.namespace = "" }
-  for edit child in outer.children {
-    if edit child is :element(inner) { restore_namespaces(edit inner, holds_metadata) }
-  }
-}
-
-// A span that was added may be a level too deep to read back. Then its parent takes its content and
-// its times, or if it's around a break, it gives way to the break.
-fn keep_within(levels: Int, edit outer: Element, edit lost: Losses) {
-  if levels > 1 {
-    for edit child in outer.children {
-      if edit child is :element(inner) { keep_within(levels - 1, edit inner, edit lost) }
-    }
-  } else if outer.children is [:element(inner)] {
-    lost.add("the times of a span that's nested too deeply", outer.tag.position)
-    kept = outer.tag.attributes.filter(attribute => not document.is_timing(attribute.name))
-    outer = copy inner
-    outer.tag.attributes.append(kept)
-  }
 }
 
 // What's never active keeps its text, and both begins and ends at `anchor`, which is the edge of
@@ -105,21 +83,7 @@ fn Builder.container(
   own_anchor = timed.active?.end else timed.active?.begin else anchor
   is_leaf = is_timed_as_one(timed)
   if level is :line { @begin_line(is_leaf, has_mark_too_deep(node, depth)) }
-  var children = List<Content>()
-  has_text = node.children.any(child => child.kind is :text(_) | :loose_punctuation(_))
-  for child in timed.children {
-    // If what's between them is dropped, layout would join a text, and read back as a space.
-    is_layout = child.node.kind is :layout(_)
-    if is_layout and has_text { continue }
-
-    written = @child(child, shown, is_leaf, own_anchor, depth + 1)
-    if node.is_ruby_container and not is_layout {
-      children.append(with_spaces_in_spans(written, node.position))
-    } else {
-      children.append(written)
-    }
-  }
-
+  children = @content(timed, shown, is_leaf, own_anchor, depth + 1)
   var attributes = @kept_attributes(node, level)
 
   // Outside its own element, loose punctuation could belong to another syllable.
@@ -135,13 +99,34 @@ fn Builder.container(
   }
 
   if is_needless { return children }
-  if not level.holds_text {
-    children = indented(children, depth)
-  } else if not node.keeps_spaces {
-    children = without_spare_spaces(children, level)
+  [element(level.element, attributes, spacing.lay_out(children, node, level, depth), node.position)]
+}
+
+fn Builder.content(
+  edit self,
+  timed: Timed,
+  shown: Timed,
+  is_leaf: Bool,
+  anchor: Seconds,
+  depth: Int,
+) -> List<Content> {
+  node = timed.node
+  if not node.is_ruby_container {
+    return timed.children.flat_map(child => @child(child, shown, is_leaf, anchor, depth))
   }
 
-  [element(level.element, attributes, children, node.position)]
+  keeps_layout = spacing.keeps_layout(node)
+  var content = List<Content>()
+  for child in timed.children {
+    written = @child(child, shown, is_leaf, anchor, depth)
+    if child.node.kind is not :layout(_) {
+      content.append(spacing.with_spaces_in_spans(written, node.position))
+    } else if keeps_layout {
+      content.append(written)
+    }
+  }
+
+  content
 }
 
 // Whether loose punctuation is in this element, with at most spans that only style around it.
@@ -360,60 +345,6 @@ fn line_agent(line: Node) -> Attribute {
   Attribute { ..written, value_namespace: own?.value_namespace else "" }
 }
 
-fn agent(singers: [Text]) -> Attribute { label("agent", singers.join(" ")) }
-
-fn label(local: Str, value: Str) -> Attribute {
-  Attribute { name: Name { namespace: ttm, prefix: "ttm", local }, value }
-}
-
 fn time(local: Str, moment: Seconds) -> Attribute {
   Attribute { name: Name { local }, value: time_text.for_ttml(moment) }
-}
-
-fn element(
-  local: Str,
-  take attributes: List<Attribute>,
-  take children: List<Content>,
-  position: Position,
-) -> Content {
-  :element(Element {
-    tag: Tag { name: Name { namespace: tt, local }, attributes, position },
-    children,
-  })
-}
-
-// Puts each child of an element that's at this depth on a line of its own.
-fn indented(take children: List<Content>, depth: Int) -> List<Content> {
-  var laid_out = List<Content>()
-  for child in take children {
-    laid_out.push(:text("\n" + "  ".repeat(depth + 1)))
-    laid_out.push(child)
-  }
-
-  if not laid_out.is_empty() { laid_out.push(:text("\n" + "  ".repeat(depth))) }
-  laid_out
-}
-
-// Directly in a ruby container, a space would read back as layout.
-fn with_spaces_in_spans(take children: List<Content>, position: Position) -> List<Content> {
-  for edit child in children {
-    if child is :text(text) and document.is_indentation(text) {
-      child = element("span", [], [:text(text)], position)
-    }
-  }
-
-  children
-}
-
-// Removes a space that follows another, or that's at either end of a line.
-fn without_spare_spaces(take children: List<Content>, level: Level) -> List<Content> {
-  var kept = List<Content>(), follows_space = level is :line
-  for child in take children {
-    is_space = child is :text(" ")
-    if not (is_space and follows_space) { kept.push(child) }
-    follows_space = is_space
-  }
-
-  if level is :line and follows_space { _ = kept.pop() }
-  kept
 }
