@@ -88,6 +88,15 @@ pub fn Node.is_styling_span(self) -> Bool {
   @kind is :container(:span) and not @holds_singing and @timing == Timing {} and not @has_label()
 }
 
+// Whether it shows only spaces and breaks, if anything, and has no times.
+pub fn Node.is_just_spacing(self) -> Bool {
+  match @kind {
+    :container(:span) => not @timing.has_times() and @children.all(child => child.is_just_spacing())
+    :container(_) | :text(_) | :loose_punctuation(_) => false
+    :space(_) | :layout(_) | :line_break | :other(_) => true
+  }
+}
+
 // `singers` holds sorted ids, and is empty if nothing has a label.
 pub data Voice { singers: List<Text> = [], layer: Layer = :lead }
 

@@ -1,31 +1,28 @@
 // Writes normalized TTML, in which every time is absolute and every line names its singers.
-//
-// In standard TTML a container's begin shifts all that it holds, so only the element that's
-// directly around a text gets times. In Apple's dialect it doesn't, and containers keep theirs.
 import scan { Position }
 import unicode
-import ./document { Level, Node, Voice, background_role, tt, ttm }
-import ./interval { Interval, hull }
+import ./document { Level, Node, background_role, tt, ttm }
+import ./interval { hull }
 import ./losses { Losses }
 import ./lyrics { Line }
 import ./normalize/markup { agent, element, label }
 import ./normalize/repairs
+import ./normalize/scheme { Scheme }
 import ./normalize/spacing
-import ./seconds { Seconds, milliseconds }
+import ./seconds { Seconds }
 import ./song { Song }
 import ./syllables { Syllable }
 import ./time_text
 import ./timing { Timed }
 import ./words { Word }
-import ./xml { Attribute, Content, Element, Name }
+import ./xml { Attribute, Content, Element }
 import ./xml_reader
 import ./xml_writer
 
 pub data Normalized { text: Text, lost: Losses }
 
 type Builder {
-  writes_times: Bool,
-  times_containers: Bool,
+  scheme: Scheme,
   lost: Losses,
   lines: [Line],  // These haven't been begun yet.
 
@@ -38,12 +35,7 @@ type Builder {
 }
 
 pub fn write(song: Song) -> Normalized {
-  var builder = Builder {
-    writes_times: needs_times(song.document.body),
-    times_containers: song.document.is_apple_dialect(),
-    lost: Losses(),
-    lines: song.lines,
-  }
+  var builder = Builder { scheme: Scheme(song.document), lost: Losses(), lines: song.lines }
 
   var sections = song.document.preamble.map(section => Content.element(section))
   sections.append(builder.container(song.body, song.body, :body, Seconds.whole(0), depth: 1))
@@ -56,13 +48,6 @@ pub fn write(song: Song) -> Normalized {
   }
 
   Normalized { text: written.text, lost: builder.lost }
-}
-
-// A sequence can leave a text never active, and the export needs times to say so.
-fn needs_times(node: Node) -> Bool {
-  node.timing.has_times()
-    or node.timing.is_sequence()
-    or node.children.any(child => needs_times(child))
 }
 
 // What's never active keeps its text, and both begins and ends at `anchor`, which is the edge of
@@ -79,20 +64,21 @@ fn Builder.container(
 
   // Such a span isn't active when its marks are, and with times they wouldn't be loose.
   styles_marks = node.is_styling_span() and has_own_marks(node)
-  shown = if styles_marks or is_just_spacing(node) { parent } else { timed }
+  shown = if styles_marks or node.is_just_spacing() { parent } else { timed }
   own_anchor = timed.active?.end else timed.active?.begin else anchor
   is_leaf = is_timed_as_one(timed)
   if level is :line { @begin_line(is_leaf, has_mark_too_deep(node, depth)) }
   children = @content(timed, shown, is_leaf, own_anchor, depth + 1)
   var attributes = @kept_attributes(node, level)
+  if @scheme.stand_in_for_times(node) is some(stand_in) { attributes.push(stand_in) }
 
   // Outside its own element, loose punctuation could belong to another syllable.
   has_loose_marks = @marks is none and has_own_marks(node)
   has_metadata = node.children.any(child => child.kind is :other(other) and not is_animation(other))
   is_needless =
     level is :span and attributes.is_empty() and not (is_leaf or has_loose_marks or has_metadata)
-  if is_leaf or (@times_containers and not (is_needless or styles_marks)) {
-    attributes = @times(shown.active, anchor, shown.node.position) + attributes
+  if is_leaf or (@scheme is :containers_too and not (is_needless or styles_marks)) {
+    attributes = @scheme.times(shown.active, anchor, shown.node.position, edit @lost) + attributes
     if gains_an_end(timed) { @lost.add_container_times(timed) }
   } else {
     @lost.add_container_times(timed)
@@ -137,16 +123,6 @@ fn has_own_marks(node: Node) -> Bool {
   )
 }
 
-// Such a span takes no time, but its spaces and breaks show for as long as its parent does.
-fn is_just_spacing(node: Node) -> Bool {
-  match node.kind {
-    :container(:span) =>
-      not node.timing.has_times() and node.children.all(child => is_just_spacing(child))
-    :container(_) | :text(_) | :loose_punctuation(_) => false
-    :space(_) | :layout(_) | :line_break | :other(_) => true
-  }
-}
-
 // TTML can't say that a container never ends, so it reads back as ending with its last text.
 // If it holds singing, an endless translation won't keep it open.
 fn gains_an_end(timed: Timed) -> Bool {
@@ -187,12 +163,12 @@ fn Builder.begin_line(edit self, is_leaf: Bool, is_too_deep: Bool) {
   line = @lines[0]
   @lines = @lines[1..]
   @untimed_marks = Set.of(line.uncounted_time_places())
-  marks = line.words.flat_map(loose_marks)
+  marks = line.words.flat_map(word => word.loose_marks())
   @marks = none
   if is_leaf or marks.is_empty() { return }
   if is_too_deep or not line.words.all(allows_timed_marks) {
     @lost.add("the times of loose punctuation", line.position)
-  } else if @writes_times or not could_lose_a_mark(line.words) {
+  } else if @scheme.keeps_voices_of_marks(line.words) {
     @marks = marks.reversed()
   }
 }
@@ -203,36 +179,17 @@ fn has_mark_too_deep(node: Node, depth: Int) -> Bool {
   node.children.any(child => has_mark_too_deep(child, depth + 1))
 }
 
-// With no times, a mark's span may only style. Then the mark reads back as loose, perhaps in a
-// wider element, and could go to another voice that it touches or follows.
-fn could_lose_a_mark(words: [Word]) -> Bool {
-  var last_sung: Voice? = none
-  for at, word in words {
-    if word.is_sung() { last_sung = word.voice }
-    if loose_marks(word).is_empty() { continue }
-
-    touches_another = words[at..].first_items(2).any(each => not each.syllables[0].follows_space)
-    if touches_another or (last_sung is some(voice) and voice != word.voice) { return true }
-  }
-
-  false
-}
-
 // A mark in a span of its own reads back as a timed one, which counts toward its word's singers and
 // times. If the word has no letter, one that's never active is a mistake too.
 fn allows_timed_marks(word: Word) -> Bool {
   if word.syllables.any(syllable => syllable.voice != word.syllables[0].voice) { return false }
   if word.is_sung() {
     // With no end, a mark still isn't timed.
-    return loose_marks(word)
+    return word.loose_marks()
       .all(mark => mark.active?.end is none or hull(word.active, mark.active) == word.active)
   }
 
-  loose_marks(word).all(mark => mark.active is not none and mark.active == word.active)
-}
-
-fn loose_marks(word: Word) -> List<Syllable> {
-  word.syllables.filter(syllable => syllable.kind is :loose_mark)
+  word.loose_marks().all(mark => mark.active is not none and mark.active == word.active)
 }
 
 fn Builder.child(
@@ -283,7 +240,7 @@ fn Builder.punctuation(edit self, text: Str, node: Node, anchor: Seconds) -> Lis
     if after.is_empty() { return pieces }
 
     mark = @marks?.pop() else panic("a line's words have all of its loose marks")
-    var attributes = @times(mark.active, anchor, node.position)
+    var attributes = @scheme.times(mark.active, anchor, node.position, edit @lost)
     if mark.voice.singers != node.voice.singers { attributes.push(agent(mark.voice.singers)) }
     if mark.voice.layer != node.voice.layer { attributes.push(label("role", background_role)) }
     pieces.push(element("span", attributes, [:text(mark.text)], node.position))
@@ -292,24 +249,12 @@ fn Builder.punctuation(edit self, text: Str, node: Node, anchor: Seconds) -> Lis
 }
 
 fn Builder.timed_span(edit self, content: Content, timed: Timed, anchor: Seconds) -> Content {
-  element("span", @times(timed.active, anchor, timed.node.position), [content], timed.node.position)
-}
-
-fn Builder.times(
-  edit self,
-  interval: Interval?,
-  anchor: Seconds,
-  position: Position,
-) -> List<Attribute> {
-  if not @writes_times { return [] }
-  active = interval else return [time("begin", anchor), time("end", anchor)]
-  @lost.add_rounding(active, milliseconds, position)
-  end = active.end else return [time("begin", active.begin)]
-  if end.rounded(milliseconds) == active.begin.rounded(milliseconds) {
-    @lost.add("a duration so short that it rounds to nothing", position)
-  }
-
-  [time("begin", active.begin), time("end", end)]
+  element(
+    "span",
+    @scheme.times(timed.active, anchor, timed.node.position, edit @lost),
+    [content],
+    timed.node.position,
+  )
 }
 
 fn Builder.kept_attributes(edit self, node: Node, level: Level) -> List<Attribute> {
@@ -324,17 +269,7 @@ fn Builder.kept_attributes(edit self, node: Node, level: Level) -> List<Attribut
     }
   }
 
-  if not @writes_times and level is :span and would_start_styling(node) {
-    kept.push(Attribute { name: Name { local: "timeContainer" }, value: "par" })
-  }
-
   kept
-}
-
-// Whether this span's marks would become loose if its timing attributes were dropped.
-fn would_start_styling(span: Node) -> Bool {
-  not (span.is_styling_span() or span.holds_singing or is_just_spacing(span))
-    and not span.has_label()
 }
 
 fn line_agent(line: Node) -> Attribute {
@@ -343,8 +278,4 @@ fn line_agent(line: Node) -> Attribute {
     each => each.name.matches(ttm, "agent") and each.value == written.value
   )
   Attribute { ..written, value_namespace: own?.value_namespace else "" }
-}
-
-fn time(local: Str, moment: Seconds) -> Attribute {
-  Attribute { name: Name { local }, value: time_text.for_ttml(moment) }
 }

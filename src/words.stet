@@ -140,6 +140,10 @@ pub fn Word.is_timed_only_as(self, active: Interval) -> Bool {
 
 pub fn Word.is_sung(self) -> Bool { has_singing(@syllables) }
 
+pub fn Word.loose_marks(self) -> List<Syllable> {
+  @syllables.filter(syllable => syllable.kind is :loose_mark)
+}
+
 pub fn Word.text(self) -> Text { @syllables.map(syllable => syllable.text).join("") }
 
 pub fn Word.position(self) -> Position { @syllables[0].position }
