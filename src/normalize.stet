@@ -1,41 +1,34 @@
 // Writes normalized TTML, in which every time is absolute and every line names its singers.
-import scan { Position }
-import unicode
-import ./document { Level, Node, background_role, tt, ttm }
-import ./interval { hull }
+import ./document { Level, Node, tt, ttm }
+import ./interval
 import ./losses { Losses }
 import ./lyrics { Line }
-import ./normalize/markup { agent, element, label }
+import ./normalize/marks { MarkWriter }
+import ./normalize/markup { agent, element }
 import ./normalize/repairs
 import ./normalize/scheme { Scheme }
 import ./normalize/spacing
 import ./seconds { Seconds }
 import ./song { Song }
-import ./syllables { Syllable }
+import ./syllables
 import ./time_text
 import ./timing { Timed }
-import ./words { Word }
+import ./words
 import ./xml { Attribute, Content, Element }
-import ./xml_reader
 import ./xml_writer
 
 pub data Normalized { text: Text, lost: Losses }
 
 type Builder {
   scheme: Scheme,
+  marks: MarkWriter,
   lost: Losses,
   lines: [Line],  // These haven't been begun yet.
-
-  // The current line's loose marks that are still to be timed, with the next one last. It's none
-  // if they stay loose.
-  marks: List<Syllable>? = none,
-
-  // Where the current line has marks that would change their words if they were timed.
-  untimed_marks: Set<Position> = Set(),
 }
 
 pub fn write(song: Song) -> Normalized {
-  var builder = Builder { scheme: Scheme(song.document), lost: Losses(), lines: song.lines }
+  scheme = Scheme(song.document)
+  var builder = Builder { scheme, marks: MarkWriter(scheme), lost: Losses(), lines: song.lines }
 
   var sections = song.document.preamble.map(section => Content.element(section))
   sections.append(builder.container(song.body, song.body, :body, Seconds.whole(0), depth: 1))
@@ -67,13 +60,13 @@ fn Builder.container(
   shown = if styles_marks or node.is_just_spacing() { parent } else { timed }
   own_anchor = timed.active?.end else timed.active?.begin else anchor
   is_leaf = is_timed_as_one(timed)
-  if level is :line { @begin_line(is_leaf, has_mark_too_deep(node, depth)) }
+  if level is :line { @begin_line(node, is_leaf, depth) }
   children = @content(timed, shown, is_leaf, own_anchor, depth + 1)
   var attributes = @kept_attributes(node, level)
   if @scheme.stand_in_for_times(node) is some(stand_in) { attributes.push(stand_in) }
 
   // Outside its own element, loose punctuation could belong to another syllable.
-  has_loose_marks = @marks is none and has_own_marks(node)
+  has_loose_marks = @marks.leaves_marks_loose() and has_own_marks(node)
   has_metadata = node.children.any(child => child.kind is :other(other) and not is_animation(other))
   is_needless =
     level is :span and attributes.is_empty() and not (is_leaf or has_loose_marks or has_metadata)
@@ -158,38 +151,9 @@ fn is_animation(other: Element) -> Bool {
   other.tag.name.matches(tt, "set") or other.tag.name.matches(tt, "animate")
 }
 
-// Other players would show an untimed mark for the whole song, so each gets a span if that's safe.
-fn Builder.begin_line(edit self, is_leaf: Bool, is_too_deep: Bool) {
-  line = @lines[0]
+fn Builder.begin_line(edit self, node: Node, is_leaf: Bool, depth: Int) {
+  @marks.begin_line(@lines[0], node, is_leaf, depth, edit @lost)
   @lines = @lines[1..]
-  @untimed_marks = Set.of(line.uncounted_time_places())
-  marks = line.words.flat_map(word => word.loose_marks())
-  @marks = none
-  if is_leaf or marks.is_empty() { return }
-  if is_too_deep or not line.words.all(allows_timed_marks) {
-    @lost.add("the times of loose punctuation", line.position)
-  } else if @scheme.keeps_voices_of_marks(line.words) {
-    @marks = marks.reversed()
-  }
-}
-
-// Whether a span around one of the loose marks in this node would be too deep to read back.
-fn has_mark_too_deep(node: Node, depth: Int) -> Bool {
-  if node.kind is :loose_punctuation(_) { return depth >= xml_reader.max_levels }
-  node.children.any(child => has_mark_too_deep(child, depth + 1))
-}
-
-// A mark in a span of its own reads back as a timed one, which counts toward its word's singers and
-// times. If the word has no letter, one that's never active is a mistake too.
-fn allows_timed_marks(word: Word) -> Bool {
-  if word.syllables.any(syllable => syllable.voice != word.syllables[0].voice) { return false }
-  if word.is_sung() {
-    // With no end, a mark still isn't timed.
-    return word.loose_marks()
-      .all(mark => mark.active?.end is none or hull(word.active, mark.active) == word.active)
-  }
-
-  word.loose_marks().all(mark => mark.active is not none and mark.active == word.active)
 }
 
 fn Builder.child(
@@ -204,9 +168,9 @@ fn Builder.child(
   match node.kind {
     :container(level) => @container(timed, parent, level, anchor, depth)
     :space(text) | :layout(text) => [:text(text)]
-    :loose_punctuation(text) => @punctuation(text, node, anchor)
+    :loose_punctuation(text) => @marks.loose_punctuation(text, node, anchor, edit @lost)
     :text(text) => {
-      content = @text(text, timed)
+      content = @marks.text(text, timed)
       [if is_in_leaf { content } else { @timed_span(content, timed, anchor) }]
     }
     :line_break => {
@@ -219,32 +183,6 @@ fn Builder.child(
       []
     }
     :other(other) => [:element(other)]
-  }
-}
-
-// An untimed mark gets a bare span, so that the end that's written around it doesn't make it timed.
-fn Builder.text(self, text: Str, timed: Timed) -> Content {
-  node = timed.node
-  would_become_timed =
-    not node.holds_singing and timed.active?.end is not none and @untimed_marks.has(node.position)
-  if would_become_timed { element("span", [], [:text(text)], node.position) } else { :text(text) }
-}
-
-fn Builder.punctuation(edit self, text: Str, node: Node, anchor: Seconds) -> List<Content> {
-  if @marks is none { return [:text(text)] }
-
-  var pieces = List<Content>(), rest = text
-  loop {
-    (spaces, after) = unicode.split_prefix_where(rest, char => char.is_space())
-    if not spaces.is_empty() { pieces.push(:text(spaces)) }
-    if after.is_empty() { return pieces }
-
-    mark = @marks?.pop() else panic("a line's words have all of its loose marks")
-    var attributes = @scheme.times(mark.active, anchor, node.position, edit @lost)
-    if mark.voice.singers != node.voice.singers { attributes.push(agent(mark.voice.singers)) }
-    if mark.voice.layer != node.voice.layer { attributes.push(label("role", background_role)) }
-    pieces.push(element("span", attributes, [:text(mark.text)], node.position))
-    rest = after[mark.text.size..]
   }
 }
 
