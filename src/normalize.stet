@@ -1,8 +1,10 @@
-// Writes normalized TTML, in which every time is absolute and every line names its singers.
-import ./document { Level, Node, tt, ttm }
+// Writes normalized TTML, in which every time is absolute and every line names its singers. This
+// module walks the song, and those in normalize/ decide how each thing in it is written.
+import ./document { Level, Node, ttm }
 import ./interval
 import ./losses { Losses }
 import ./lyrics { Line }
+import ./normalize/forms { Form }
 import ./normalize/marks { MarkWriter }
 import ./normalize/markup { agent, element }
 import ./normalize/repairs
@@ -26,13 +28,32 @@ type Builder {
   lines: [Line],  // These haven't been begun yet.
 }
 
+// What a node needs to know about the container that it's written in.
+data Context {
+  shown: read Timed,  // Breaks show while this is active. It's the container, or one around it.
+  anchor: Seconds,    // What's never active goes here, at the edge of the nearest active container.
+  is_leaf: Bool,
+  depth: Int,
+}
+
+fn Context.inside(self, container: Timed, form: Form) -> Context {
+  Context {
+    shown: if forms.shows_with_parent(container.node) { @shown } else { container },
+    anchor: container.active?.end else container.active?.begin else @anchor,
+    is_leaf: form is :leaf,
+    depth: @depth + 1,
+  }
+}
+
 pub fn write(song: Song) -> Normalized {
   scheme = Scheme(song.document)
   var builder = Builder { scheme, marks: MarkWriter(scheme), lost: Losses(), lines: song.lines }
 
   var sections = song.document.preamble.map(section => Content.element(section))
-  sections.append(builder.container(song.body, song.body, :body, Seconds.whole(0), depth: 1))
+  in_root = Context { shown: song.body, anchor: Seconds.whole(0), is_leaf: false, depth: 1 }
+  sections.append(builder.container(song.body, :body, in_root))
   builder.lost.add_remarks(song.document.remarks)
+
   var root = Element { tag: song.document.root, children: spacing.indented(sections, depth: 0) }
   repairs.apply(edit root, edit builder.lost)
   written = xml_writer.write(root)
@@ -43,63 +64,48 @@ pub fn write(song: Song) -> Normalized {
   Normalized { text: written.text, lost: builder.lost }
 }
 
-// What's never active keeps its text, and both begins and ends at `anchor`, which is the edge of
-// the nearest container that is active.
-fn Builder.container(
-  edit self,
-  timed: Timed,
-  parent: Timed,
-  level: Level,
-  anchor: Seconds,
-  depth: Int,
-) -> List<Content> {
+fn Builder.container(edit self, timed: Timed, level: Level, outer: Context) -> List<Content> {
   node = timed.node
-
-  // Such a span isn't active when its marks are, and with times they wouldn't be loose.
-  styles_marks = node.is_styling_span() and has_own_marks(node)
-  shown = if styles_marks or node.is_just_spacing() { parent } else { timed }
-  own_anchor = timed.active?.end else timed.active?.begin else anchor
-  is_leaf = is_timed_as_one(timed)
-  if level is :line { @begin_line(node, is_leaf, depth) }
-  children = @content(timed, shown, is_leaf, own_anchor, depth + 1)
-  var attributes = @kept_attributes(node, level)
+  var attributes = kept_attributes(node, level)
   if @scheme.stand_in_for_times(node) is some(stand_in) { attributes.push(stand_in) }
+  form = forms.choose(
+    timed,
+    @scheme,
+    has_attributes: not attributes.is_empty(),
+    marks_stay_loose: @marks.leaves_marks_loose(),
+  )
 
-  // Outside its own element, loose punctuation could belong to another syllable.
-  has_loose_marks = @marks.leaves_marks_loose() and has_own_marks(node)
-  has_metadata = node.children.any(child => child.kind is :other(other) and not is_animation(other))
-  is_needless =
-    level is :span and attributes.is_empty() and not (is_leaf or has_loose_marks or has_metadata)
-  if is_leaf or (@scheme is :containers_too and not (is_needless or styles_marks)) {
-    attributes = @scheme.times(shown.active, anchor, shown.node.position, edit @lost) + attributes
-    if gains_an_end(timed) { @lost.add_container_times(timed) }
-  } else {
-    @lost.add_container_times(timed)
-  }
+  if level is :line { @begin_line(node, form, outer.depth) }
+  inner = outer.inside(timed, form)
+  content = @content(timed, inner)
 
-  if is_needless { return children }
-  [element(level.element, attributes, spacing.lay_out(children, node, level, depth), node.position)]
+  // The list of losses is in the order of recording, so a container's follow its content's.
+  if node.attributes.any(names_animation) { @lost.add("animations", node.position) }
+  if form.has_times { attributes = @times(inner.shown, outer.anchor) + attributes }
+  if not form.has_times or forms.gains_an_end(timed) { @lost.add_container_times(timed) }
+
+  if form is :unwrapped { return content }
+  laid_out = spacing.lay_out(content, node, level, outer.depth)
+  [element(level.element, attributes, laid_out, node.position)]
 }
 
-fn Builder.content(
-  edit self,
-  timed: Timed,
-  shown: Timed,
-  is_leaf: Bool,
-  anchor: Seconds,
-  depth: Int,
-) -> List<Content> {
-  node = timed.node
-  if not node.is_ruby_container {
-    return timed.children.flat_map(child => @child(child, shown, is_leaf, anchor, depth))
-  }
+fn Builder.begin_line(edit self, node: Node, form: Form, depth: Int) {
+  @marks.begin_line(@lines[0], node, form is :leaf, depth, edit @lost)
+  @lines = @lines[1..]
+}
 
-  keeps_layout = spacing.keeps_layout(node)
+fn Builder.content(edit self, timed: Timed, context: Context) -> List<Content> {
+  if timed.node.is_ruby_container { return @ruby_content(timed, context) }
+  timed.children.flat_map(child => @child(child, context))
+}
+
+fn Builder.ruby_content(edit self, ruby: Timed, context: Context) -> List<Content> {
+  keeps_layout = spacing.keeps_layout(ruby.node)
   var content = List<Content>()
-  for child in timed.children {
-    written = @child(child, shown, is_leaf, anchor, depth)
+  for child in ruby.children {
+    written = @child(child, context)
     if child.node.kind is not :layout(_) {
-      content.append(spacing.with_spaces_in_spans(written, node.position))
+      content.append(spacing.with_spaces_in_spans(written, ruby.node.position))
     } else if keeps_layout {
       content.append(written)
     }
@@ -108,77 +114,18 @@ fn Builder.content(
   content
 }
 
-// Whether loose punctuation is in this element, with at most spans that only style around it.
-fn has_own_marks(node: Node) -> Bool {
-  node.children.any(
-    child => child.kind is :loose_punctuation(_)
-      or (child.is_styling_span() and has_own_marks(child))
-  )
-}
-
-// TTML can't say that a container never ends, so it reads back as ending with its last text.
-// If it holds singing, an endless translation won't keep it open.
-fn gains_an_end(timed: Timed) -> Bool {
-  is_endless(timed) and not has_endless_text(timed, skips_unsung: timed.node.holds_singing)
-}
-
-fn is_endless(timed: Timed) -> Bool { timed.active is some(active) and active.end is none }
-
-fn has_endless_text(timed: Timed, skips_unsung: Bool) -> Bool {
-  if skips_unsung and timed.node.voice.layer is :unsung { return false }
-  is_endless(timed)
-    and (timed.node.kind is :text(_)
-      or timed.children.any(child => has_endless_text(child, skips_unsung)))
-}
-
-// Whether this container has text, and its own times do for everything in it.
-fn is_timed_as_one(timed: Timed) -> Bool {
-  has_several_texts =
-    timed.children.count(child => child.node.kind is :text(_) | :loose_punctuation(_)) > 1
-  timed.children.any(child => child.node.kind is :text(_) | :line_break)
-    and timed.children.all(child => match child.node.kind {
-      :container(_) => false
-      :text(_) => child.active == timed.active
-      // In a span, a mark may be part of a word that's outside it.
-      :loose_punctuation(_) => timed.node.kind is :container(:line)
-      // Dropping it would join two texts, and a mark that's joined to a letter isn't loose.
-      :other(other) => not (has_several_texts and is_animation(other))
-      :space(_) | :layout(_) | :line_break => true
-    })
-}
-
-fn is_animation(other: Element) -> Bool {
-  other.tag.name.matches(tt, "set") or other.tag.name.matches(tt, "animate")
-}
-
-fn Builder.begin_line(edit self, node: Node, is_leaf: Bool, depth: Int) {
-  @marks.begin_line(@lines[0], node, is_leaf, depth, edit @lost)
-  @lines = @lines[1..]
-}
-
-fn Builder.child(
-  edit self,
-  timed: Timed,
-  parent: Timed,
-  is_in_leaf: Bool,
-  anchor: Seconds,
-  depth: Int,
-) -> List<Content> {
+fn Builder.child(edit self, timed: Timed, context: Context) -> List<Content> {
   node = timed.node
   match node.kind {
-    :container(level) => @container(timed, parent, level, anchor, depth)
+    :container(level) => @container(timed, level, context)
     :space(text) | :layout(text) => [:text(text)]
-    :loose_punctuation(text) => @marks.loose_punctuation(text, node, anchor, edit @lost)
-    :text(text) => {
-      content = @marks.text(text, timed)
-      [if is_in_leaf { content } else { @timed_span(content, timed, anchor) }]
-    }
-    :line_break => {
-      // An untimed break would leave a blank line on the screen for the whole song.
-      bare = element("br", node.attributes, [], node.position)
-      [if is_in_leaf { bare } else { @timed_span(bare, parent, anchor) }]
-    }
-    :other(other) if is_animation(other) => {
+    :loose_punctuation(text) => @marks.loose_punctuation(text, node, context.anchor, edit @lost)
+    :text(text) => [@with_times_of(timed, @marks.text(text, timed), context)]
+    // An untimed break would leave a blank line on the screen for the whole song.
+    :line_break => [
+      @with_times_of(context.shown, element("br", node.attributes, [], node.position), context),
+    ]
+    :other(other) if forms.is_animation(other) => {
       @lost.add("animations", node.position)
       []
     }
@@ -186,29 +133,33 @@ fn Builder.child(
   }
 }
 
-fn Builder.timed_span(edit self, content: Content, timed: Timed, anchor: Seconds) -> Content {
-  element(
-    "span",
-    @scheme.times(timed.active, anchor, timed.node.position, edit @lost),
-    [content],
-    timed.node.position,
-  )
+// Puts the content in a timed span, unless it's in a leaf, which has those times already.
+fn Builder.with_times_of(
+  edit self,
+  timed: Timed,
+  take content: Content,
+  context: Context,
+) -> Content {
+  if context.is_leaf { return content }
+  element("span", @times(timed, context.anchor), [content], timed.node.position)
 }
 
-fn Builder.kept_attributes(edit self, node: Node, level: Level) -> List<Attribute> {
-  var kept = List<Attribute>()
-  if level is :line and not node.voice.singers.is_empty() { kept.push(line_agent(node)) }
+fn Builder.times(edit self, timed: Timed, anchor: Seconds) -> List<Attribute> {
+  @scheme.times(timed.active, anchor, timed.node.position, edit @lost)
+}
 
-  for attribute in node.attributes {
-    if attribute.name.matches("", "animate") {
-      @lost.add("animations", node.position)
-    } else if not (level is :line and attribute.name.matches(ttm, "agent")) {
-      kept.push(attribute)
-    }
+// A line's singers come first, even if it only inherited them.
+fn kept_attributes(node: Node, level: Level) -> List<Attribute> {
+  var kept = node.attributes.filter(attribute => not names_animation(attribute))
+  if level is :line {
+    kept.retain(attribute => not attribute.name.matches(ttm, "agent"))
+    if not node.voice.singers.is_empty() { kept.insert(0, line_agent(node)) }
   }
 
   kept
 }
+
+fn names_animation(attribute: Attribute) -> Bool { attribute.name.matches("", "animate") }
 
 fn line_agent(line: Node) -> Attribute {
   written = agent(line.voice.singers)
