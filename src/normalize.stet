@@ -1,7 +1,6 @@
 // Writes normalized TTML, in which every time is absolute and every line names its singers. This
 // module walks the song, and those in normalize/ decide how each thing in it is written.
 import ./document { Level, Node, ttm }
-import ./interval
 import ./losses { Losses }
 import ./lyrics { Line }
 import ./normalize/forms { Form }
@@ -12,10 +11,7 @@ import ./normalize/scheme { Scheme }
 import ./normalize/spacing
 import ./seconds { Seconds }
 import ./song { Song }
-import ./syllables
-import ./time_text
 import ./timing { Timed }
-import ./words
 import ./xml { Attribute, Content, Element }
 import ./xml_writer
 
