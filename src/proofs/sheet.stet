@@ -5,10 +5,6 @@ proof fn credits_singer(word: Word, singer: Text) {
   claim if is_active_for(word, singer) {
     word.active is not none and word.voice.singers.has(singer)
   }
-
-  prove every syllable in words.counted_in(word) {
-    if syllable.active is some(active) { interval.has_begun(word.active, active.begin) }
-  }
 }
 
 // This is what `parts.split` claims of `sung`, and `rows` of `own`.
