@@ -31,8 +31,8 @@ pub data Node {
   timing: Timing = Timing {},
   keeps_spaces: Bool = false,
   is_ruby_container: Bool = false,
-  holds_singing: Bool = false,  // It has a sung letter or digit, at any depth.
-  extra: Extra? = none,
+  holds_singing: Bool = false,       // It has a sung letter or digit, at any depth.
+  extra: Extra? = none,              // This is none for all but the two kinds of span below.
   attributes: List<Attribute> = [],  // These leave out the ones that `timing` came from.
   children: List<Node> = [],
 }

@@ -1,12 +1,12 @@
 // Finds the syllable that each piece of loose punctuation belongs to.
 import ./syllables { Syllable, are_within }
-import ./interval
+import ./interval { Interval }
 
 // Gives the loose mark at each of these indexes the voice and timing of the syllable that it
 // belongs to. `syllables` are all those in the nearest element around the marks that holds singing.
 pub fn attach(marks: [Size], edit syllables: [Syllable]) {
   proved require every at in marks { at < syllables.size and syllables[at].kind is :loose_mark }
-  claim every outer: interval.Interval? {
+  claim every outer: Interval? {
     if are_within(old syllables, outer) { are_within(syllables, outer) }
   }
 
