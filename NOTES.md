@@ -35,7 +35,6 @@ README.md explains the terms that these rules use.
 - A text of only ordinary spaces, tabs and newlines, directly inside a ruby `container`, `baseContainer` or `textContainer`, is layout and doesn't end a word, even under `xml:space="preserve"`.
 - A word whose singer changes stays whole, and is credited to all of its singers. A lead and a background syllable are never joined.
 - A mark that never starts, after something endless in a sequence, isn't timed, even if its span has a `dur`.
-- A loose mark that touches nothing sung, but touches a mark that isn't loose, goes with that mark, so that `(♪)` stays one word.
 - A mark in a ruby reading or delimiter is part of that reading, and isn't loose, even in a styling span.
 - A span that styles just loose punctuation is timed as that punctuation is. So an untimed span of text still has no duration in a sequence if it holds one, though any other span inside it, even an empty one, makes it endless.
 - A loose mark that touches a word outside its own element is printed with that word, unless their layers differ, and changes neither its times nor its singers.

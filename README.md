@@ -33,7 +33,7 @@ This song is in examples/duet.ttml:
 </tt>
 ```
 
-A `<div>` is a verse, a `<p>` is a line, and a `<span>` is part of a line. These and the `<body>` are the *containers*. `begin`, `end` and `dur` (duration) give their times, here in seconds (`s`) and in frames (`f`) of 1/30 of a second. `timeContainer="seq"` makes a container a *sequence*, whose children follow one another. `ttm:agent` names the singers by their ids, and `ttm:role="x-bg"` marks a background vocal.
+A `<div>` is a verse, a `<p>` is a line, and a `<span>` is part of a line. These and the `<body>` are the *containers*. `begin`, `end` and `dur` (duration) give their times, here in seconds (`s`) and in frames (`f`) of 1/30 of a second. `timeContainer="seq"` makes a container a *sequence*, whose children follow one another. `ttm:agent` names the singers by their ids, and `ttm:role="x-bg"` marks a background vocal. Those two attributes are *labels*, which pass down to all that's inside the element.
 
 Build the command from the top of the project, and list the song's words:
 
@@ -46,7 +46,7 @@ Build the command from the top of the project, and list the song's words:
     2	12.500	13.167	v2	lead	whole	Or
     2	13.167	15.500	v2	lead	cut	forever
 
-The columns are separated by tabs, and the times are in seconds. A word is *active*, or being sung, only while every container around it is. Ben's line ends before "forever" does, so that word is *cut off*, which is a mistake:
+The columns are separated by tabs, and the times are in seconds. A word's *layer* is lead or background, and its *state* says how much of its time it gets. A word is *active*, or being sung, only while every container around it is. Ben's line ends before "forever" does, so that word is *cut off*, which is a mistake:
 
     $ tmp/lyricflat check examples/duet.ttml
     examples/duet.ttml:19:60: "ever" in "forever" is cut off by the line at 18:7: timed from 00:14+1/6 to 00:16+1/6, but active from 00:14+1/6 to 00:15.500
@@ -110,7 +110,7 @@ A *syllable* is a run of text with no space or tag in it, and syllables that tou
 
 A syllable *counts* unless it's a loose mark, or an untimed mark in a word that has a letter or digit. Only syllables that count are checked, and a word gets its times and singers from them.
 
-Loose punctuation takes no time. Each loose mark has the times, voice and state of one sung syllable in the nearest line or span around it that holds any. That's the one that it touches, directly or through other loose marks, or the earlier if it touches two. If it touches none, it's the nearest before it, or else the nearest after it. A mark with spaces around it is a word by itself, and has its own row in `words`.
+Loose punctuation takes no time. Each loose mark has the times, voice and state of one sung syllable in the nearest line or span around it that holds any. That's the one that it touches, directly or through other loose marks, or the earlier if it touches two. If it touches none, it's the nearest before it, or else the nearest after it. The exception is a loose mark that touches nothing sung, but does touch another kind of mark. It goes with that mark, so that `(♪)` stays one word. A mark with spaces around it is a word by itself, and has its own row in `words`.
 
 ## What `check` reports
 - It reports each syllable that counts and is cut off or never active.
@@ -147,7 +147,7 @@ The program is written in Stet, whose compiler proves that the claims in the cod
 | Subject | This is proved | This is only tested |
 |-|-|-|
 | Nesting | No span, line or verse is active outside its parent's time, and no word outside its line's. A cut keeps just the moments that the two share. | Each element's own begin and end are right. |
-| Arithmetic | Adding and scaling times is exact, and so is telling which is earlier. Rounding is off by at most half a step, and never swaps two times. | Equal times are recognized as equal. |
+| Arithmetic | Adding and scaling times is exact, and so is telling which is earlier. Rounding is off by at most half of the unit that it rounds to, and never swaps two times. | Equal times are recognized as equal. |
 | Joining words | No syllable is lost or reordered. A word ends only at a space, or between a lead and a background vocal. | The spaces in the source are found. |
 | A word's times | A word that has a letter or digit has just the times and singers of its syllables that count. | It's rightly called `whole` or `cut`. |
 | Loose punctuation | Adding, changing or removing it, along with any spans that style just it, changes no other syllable's times or voice, or whether it's cut off. A loose mark adds no time or singer to a word that has anything else in it. | A mark goes to the right syllable, and never joins or splits two words. |
